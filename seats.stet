@@ -1,0 +1,3 @@
+// A simulated row of cinema motion seats.
+
+pub module
