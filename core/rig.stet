@@ -1,0 +1,82 @@
+// A seat's mechanics: how far and fast its pistons go, how they tip it, and what its rider feels.
+//
+//            front
+//              o        ┬
+//              x        │ length      The rider sits over the x.
+//          o       o    ┴
+//        left     right
+//          ├─width─┤
+
+import ./film { FrameRate, Motion }
+import ./fixed { Share }
+import ./pistons { Pistons }
+
+pub const nm_per_mm = 1_000_000
+
+// In mm/s².
+internal const gravity = 9807
+
+// These ranges are wide enough for any seat, and keep the arithmetic within 64 bits.
+pub type Travel = Int where 1 <= it <= 1000
+pub type Speed = Int where 1 <= it <= 10_000
+pub type Span = Int where 200 <= it <= 2000
+
+pub data Rig {
+  travel_mm: Travel = 60,  // each way from center
+  speed_mm_per_s: Speed = 300,
+  length_mm: Span = 600,
+  width_mm: Span = 500,
+  head_height_mm: Span = 700,  // from the tops of the pistons to the rider's ears
+}
+
+// A piston's limits in nanometers: from center, and in one frame.
+pub data Limits { travel: Size, step: Size }
+
+// How far the seat is tipped, as the sines of two small angles, in billionths.
+internal data Lean { forward: Int = 0, right: Int = 0 }
+
+pub fn Rig.limits(self, rate: FrameRate) -> Limits {
+  claim result.travel == @travel_mm * 1_000_000
+  claim 0 < result.step and result.step * rate.frames <= @speed_mm_per_s * 1_000_000 * rate.seconds
+
+  Limits { travel: @travel_mm * nm_per_mm, step: rate.per_frame(@speed_mm_per_s * nm_per_mm) }
+}
+
+// The heights that raise the rider by `lift` nanometers and tip them by `lean`.
+internal fn Rig.pose(self, lift: Int, lean: Lean) -> Pistons {
+  pitch = fixed.scale(lean.forward, half_in_meters(@length_mm))
+  roll = fixed.scale(lean.right, half_in_meters(@width_mm))
+  Pistons { front: lift - pitch, left: lift + pitch + roll, right: lift + pitch - roll }
+}
+
+fn half_in_meters(span_mm: Span) -> Share { span_mm * fixed.one / 2000 }
+
+// The force that a rider's inner ear takes for acceleration: that of the head itself, plus the
+// part of gravity that a tilt turns sideways. `speedup` is this frame's step less the last one's.
+pub fn Rig.felt(self, rate: FrameRate, pose: Pistons, speedup: Pistons) -> Motion {
+  lift = per_second_squared(2 * speedup.front + speedup.left + speedup.right, rate) / 4
+  Motion {
+    surge: @felt_along(
+      2 * @length_mm,
+      rear_rise(pose),
+      per_second_squared(rear_rise(speedup), rate),
+    ),
+    sway: @felt_along(@width_mm, left_rise(pose), per_second_squared(left_rise(speedup), rate)),
+    heave: i32(lift / nm_per_mm),
+  }
+}
+
+// Raising one end of a span swings the head toward the other end, and then tilts it so that
+// gravity feels like a push the opposite way.
+fn Rig.felt_along(self, span_mm: Int, rise: Int, rise_acceleration: Int) -> i32 {
+  i32((rise_acceleration / 1000 * @head_height_mm / 1000 - rise * gravity / nm_per_mm) / span_mm)
+}
+
+// How far the two rear pistons are above the front one, added together.
+fn rear_rise(pose: Pistons) -> Int { pose.left + pose.right - 2 * pose.front }
+
+fn left_rise(pose: Pistons) -> Int { pose.left - pose.right }
+
+fn per_second_squared(per_frame_squared: Int, rate: FrameRate) -> Int {
+  per_frame_squared * rate.frames / rate.seconds * rate.frames / rate.seconds
+}
