@@ -51,6 +51,9 @@ internal fn Rig.pose(self, lift: Int, lean: Lean) -> Pistons {
 
 fn half_in_meters(span_mm: Span) -> Share { span_mm * fixed.one / 2000 }
 
+// The lean that carries the rider's head this many nanometers.
+internal fn Rig.lean_to_move_head(self, distance: Int) -> Int { distance * 1000 / @head_height_mm }
+
 // The force that a rider's inner ear takes for acceleration: that of the head itself, plus the
 // part of gravity that a tilt turns sideways. `speedup` is this frame's step less the last one's.
 pub fn Rig.felt(self, rate: FrameRate, pose: Pistons, speedup: Pistons) -> Motion {

@@ -1,0 +1,141 @@
+// The washout filter, which turns a camera's accelerations into the pose that a seat would take if
+// its pistons had no limits.
+//
+//     camera ─ smooth ─ smooth ─┬─ less its own slow average ────────────────── shove
+//                               └─ smooth ─ limit angle ─ limit rate ─ smooth ─ tilt
+//
+// Every stage only moves toward its input, so none can ring, drift or overflow.
+
+import ./film { FrameRate, Motion }
+import ./fixed { Share, approach }
+import ./pistons { Pistons }
+import ./rig { Lean, Rig, gravity, nm_per_mm }
+
+pub type ShoveMs = Int where 1 <= it <= 1000
+pub type SlowMs = Int where 1 <= it <= 60_000
+pub type Tilt = Int where 0 <= it <= 500
+pub type TiltRate = Int where 1 <= it <= 1000
+
+// How the seats feel. A milliradian (mrad) is about 1/17 of a degree.
+pub data Tuning {
+  // How long a forward or sideways shove pushes. Its size grows with the square of this.
+  shove_ms: ShoveMs = 80,
+  // The same for up and down, which can be longer since it doesn't tip the rider.
+  lift_ms: ShoveMs = 130,
+  // The time in which a shove creeps about two thirds of the way back to center.
+  creep_ms: SlowMs = 2000,
+  // The time constant of each of the two filters that keep bumps out of the tilt.
+  tilt_ms: SlowMs = 500,
+  max_tilt_mrad: Tilt = 120,
+  // People don't notice a turn of less than about 3 degrees a second.
+  tilt_mrad_per_s: TiltRate = 50,
+}
+
+// One axis's high-pass filter. All three fields are accelerations in nm/s².
+type Shove { half_smoothed: Int = 0, smoothed: Int = 0, average: Int = 0 }
+
+// The coefficients of a Shove. `reach` is the square of its time in seconds.
+type ShoveShape { kept: Share, average_kept: Share, reach: Share }
+
+pub type Washout {
+  rig: Rig,
+  flat: ShoveShape,
+  upright: ShoveShape,
+  tilt_kept: Share,
+  max_tilt: Size,
+  max_tilt_step: Size,
+  surge: Shove = Shove {},
+  sway: Shove = Shove {},
+  heave: Shove = Shove {},
+  ideal_tilt: Lean = Lean {},
+  slow_tilt: Lean = Lean {},
+  tilt: Lean = Lean {},
+}
+
+pub fn Washout.new(rig: Rig, tuning: Tuning, rate: FrameRate) -> Washout {
+  Washout {
+    rig,
+    flat: ShoveShape(tuning.shove_ms, tuning.creep_ms, rate),
+    upright: ShoveShape(tuning.lift_ms, tuning.creep_ms, rate),
+    tilt_kept: kept_each_frame(tuning.tilt_ms, rate),
+    max_tilt: tuning.max_tilt_mrad * 1_000_000,
+    max_tilt_step: rate.per_frame(tuning.tilt_mrad_per_s * 1_000_000),
+  }
+}
+
+// Takes the next frame's motion, and returns its pose.
+pub fn Washout.next(edit self, camera: Motion) -> Pistons {
+  // Starting to tilt swings the head against the shove. So the tilt is worked out first, from the
+  // frames before this one, and the shove has its first frame to itself.
+  @advance_tilt()
+
+  lean = Lean {
+    forward: @tilt.forward + @rig.lean_to_move_head(@surge.next(camera.surge, @flat)),
+    right: @tilt.right + @rig.lean_to_move_head(@sway.next(camera.sway, @flat)),
+  }
+
+  @rig.pose(@heave.next(camera.heave, @upright), lean)
+}
+
+fn Washout.advance_tilt(edit self) {
+  force = Lean { forward: tilt_for(@surge.smoothed), right: tilt_for(@sway.smoothed) }
+  @ideal_tilt = smoothed(@ideal_tilt, force, @tilt_kept)
+  allowed = turned(Lean {}, @ideal_tilt, @max_tilt)
+  @slow_tilt = turned(@slow_tilt, allowed, @max_tilt_step)
+  @tilt = smoothed(@tilt, @slow_tilt, @tilt_kept)
+}
+
+// Leaning back feels like speeding up.
+fn tilt_for(acceleration: Int) -> Int { -acceleration * 1000 / gravity }
+
+fn smoothed(from: Lean, goal: Lean, kept: Share) -> Lean {
+  Lean {
+    forward: approach(from.forward, goal.forward, kept),
+    right: approach(from.right, goal.right, kept),
+  }
+}
+
+// Turns straight toward `goal`, by no more than `limit` whatever the direction.
+fn turned(from: Lean, goal: Lean, limit: Size) -> Lean {
+  forward = goal.forward - from.forward
+  right = goal.right - from.right
+  if forward.abs() + right.abs() <= limit { return goal }
+  share = fixed.share_within(length_or_more(forward, right), limit)
+  Lean {
+    forward: from.forward + fixed.scale(forward, share),
+    right: from.right + fixed.scale(right, share),
+  }
+}
+
+// The length of a vector, rounded up. It uses only the top 30 bits, so that the squares fit.
+fn length_or_more(x: Int, y: Int) -> Int {
+  dropped = max(Int(u64(x.abs() | y.abs()).bit_width()) - 30, 0)
+  (a, b) = ((x.abs() >> dropped) + 1, (y.abs() >> dropped) + 1)
+  ((a * a + b * b).isqrt() + 1) << dropped
+}
+
+// Returns how far to move the rider's head, in nanometers. Smoothing an acceleration twice, and
+// multiplying by the time squared, starts out the same as integrating it twice, but levels off.
+fn Shove.next(edit self, camera: i32, shape: ShoveShape) -> Int {
+  @average = approach(@average, @smoothed, shape.average_kept)
+  @half_smoothed = approach(@half_smoothed, Int(camera) * nm_per_mm, shape.kept)
+  @smoothed = approach(@smoothed, @half_smoothed, shape.kept)
+  fixed.scale(@smoothed - @average, shape.reach)
+}
+
+fn ShoveShape.new(push_ms: ShoveMs, creep_ms: SlowMs, rate: FrameRate) -> ShoveShape {
+  // No shove is shorter than a frame.
+  seconds = max(push_ms * fixed.one / 1000, rate.per_frame(fixed.one))
+  ShoveShape {
+    kept: kept_each_frame(push_ms, rate),
+    average_kept: kept_each_frame(creep_ms, rate),
+    reach: fixed.scale(seconds, seconds),
+  }
+}
+
+// The coefficient of a low-pass filter. One that's quicker than a frame passes everything.
+fn kept_each_frame(time_ms: SlowMs, rate: FrameRate) -> Share {
+  claim result < fixed.one
+
+  fixed.one - fixed.share_within(time_ms * rate.frames, 1000 * rate.seconds)
+}
