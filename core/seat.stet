@@ -1,0 +1,73 @@
+// One seat. Every piston movement is made here, so this is where the limits are kept.
+
+import ./film { FrameRate }
+import ./fixed
+import ./pistons { Pistons, level }
+import ./rig { Limits, Rig }
+
+// How long a seat takes to lose the speed that it had when it was switched.
+const brake_time = 200ms
+
+// How long a seat takes to return to level, or to join the film. From the default tuning's
+// greatest tilt, that's a turn of about 3 degrees a second.
+const glide_time = 3s
+
+// What all the seats in a row share.
+pub data Drive { limits: Limits, brake_frames: Size, glide_frames: Size }
+  where 1 <= brake_frames <= glide_frames
+
+pub fn Drive.new(rig: Rig, rate: FrameRate) -> Drive {
+  claim result.limits == rig.limits(rate)
+
+  // Slow pistons get longer, so that a glide stays under their top speed.
+  slowest = 2s * rig.travel_mm / rig.speed_mm_per_s
+  Drive {
+    limits: rig.limits(rate),
+    brake_frames: rate.frames_in(brake_time),
+    glide_frames: rate.frames_in(max(glide_time, slowest)),
+  }
+}
+
+// A change between following the film and resting. An imaginary seat brakes from where this one
+// was, and this one crosses from that to its goal along an S-curve. So its speed never jumps,
+// however often it's switched.
+type Glide { braking: Pistons, first_step: Pistons, frames_left: Size }
+
+pub type Seat {
+  pub readonly pose: Pistons = level,
+  pub readonly step: Pistons = level,
+  pub readonly previous_step: Pistons = level,
+  is_following: Bool = true,
+  glide: Glide = Glide { braking: level, first_step: level, frames_left: 0 },
+}
+
+pub fn Seat.new() -> Seat { Seat {} }
+
+// Moves for one frame: with the film's pose if there is one, and otherwise back to level.
+pub fn Seat.advance(edit self, film_pose: Pistons?, drive: Drive) {
+  if (film_pose is not none) != @is_following {
+    @is_following = not @is_following
+    @glide = Glide { braking: @pose, first_step: @step, frames_left: drive.glide_frames }
+  }
+
+  var goal = film_pose else level
+  if @glide.frames_left > 0 { goal = @glide.next(goal, drive) }
+  pose = @pose.toward(goal.shrunk_to(drive.limits.travel), drive.limits.step)
+  @previous_step = @step
+  @step = pose.minus(@pose)
+  @pose = pose
+}
+
+fn Glide.next(edit self, goal: Pistons, drive: Drive) -> Pistons {
+  require @frames_left > 0
+
+  @frames_left -= 1
+  elapsed = drive.glide_frames - @frames_left
+  if elapsed < drive.brake_frames {
+    speed_left = fixed.share_within(drive.brake_frames, drive.brake_frames - elapsed)
+    @braking = @braking.plus(@first_step.scaled(speed_left))
+  }
+
+  still_to_go = fixed.smoothstep(fixed.share_within(drive.glide_frames, @frames_left))
+  goal.plus(@braking.minus(goal).scaled(still_to_go))
+}

@@ -1,0 +1,84 @@
+const mm = 1_000_000
+const standard = Drive(Rig {}, FrameRate { frames: 50 })
+
+// A rocking motion, of one swing a second and up to 250 mm/s.
+fn rocking(frame: Int) -> Pistons {
+  height = (40e6 * (F64(frame) / 8.0).sin()).to_int() else panic("a sine is finite")
+  Pistons { front: height, left: -height / 2, right: height / 4 }
+}
+
+fn rocked_for(frames: Int) -> Seat {
+  var seat = Seat()
+  for frame in 0..frames { seat.advance(rocking(frame), standard) }
+  seat
+}
+
+// The hardest that any piston is speeding up or slowing down, in mm/s².
+fn Seat.jolt(self) -> Int { @step.minus(@previous_step).reach() * 50 * 50 / mm }
+
+test "a seat plays a pose that's within its limits exactly" {
+  frame = each(0..50)
+  expect rocked_for(frame + 1).pose == rocking(frame)
+}
+
+test "a pose that's out of reach is reduced on all three pistons" {
+  var seat = Seat()
+  pose = Pistons { front: 600 * mm, left: -300 * mm, right: 100 * mm }
+  seat.advance(pose, standard)
+  expect seat.pose == Pistons { front: 6 * mm, left: -3 * mm, right: mm }
+  for _ in 0..20 { seat.advance(pose, standard) }
+  expect seat.pose == Pistons { front: 60 * mm, left: -30 * mm, right: 10 * mm }
+}
+
+test "a seat that's let go in mid-swing brakes, then only nears level, and is there in 3 s" {
+  var seat = rocked_for(each(10..60))
+
+  // Losing 250 mm/s in a fifth of a second takes 1250 mm/s², and the S-curve adds under 50.
+  for _ in 0..10 {
+    seat.advance(none, standard)
+    expect seat.jolt() < 1300
+  }
+
+  for _ in 10..150 {
+    before = seat.pose.reach()
+    seat.advance(none, standard)
+    expect seat.pose.reach() <= before and seat.jolt() < 50
+  }
+
+  expect seat.pose == level
+  seat.advance(none, standard)
+  expect seat.pose == level and seat.jolt() < 50
+}
+
+test "a seat rejoins the film gently, and is exactly in step after 3 s" {
+  var seat = Seat()
+  seat.advance(none, standard)
+  seat.advance(rocking(12), standard)
+  expect seat.jolt() < 50
+  for frame in 13..162 { seat.advance(rocking(frame), standard) }
+  expect seat.pose == rocking(161)
+}
+
+test "playing with the switch doesn't jolt the seat" (holds: List<u8>) {
+  var seat = rocked_for(10), frame = 10
+  for turn, hold in holds {
+    for _ in 0..=hold {
+      seat.advance(if turn % 2 == 0 { none } else { rocking(frame) }, standard)
+      frame += 1
+
+      // The rocking itself reaches 1563 mm/s². A dead stop would be 12,500.
+      expect seat.jolt() < 1700
+    }
+  }
+}
+
+test "slow pistons get a longer glide, and never need their top speed" {
+  drive = Drive(Rig { speed_mm_per_s: 10 }, FrameRate { frames: 50 })
+  var seat = Seat { pose: Pistons { front: 60 * mm, left: 0, right: -60 * mm } }
+  for _ in 0..12 * 50 {
+    seat.advance(none, drive)
+    expect 0 < seat.step.reach() < drive.limits.step
+  }
+
+  expect seat.pose == level
+}
