@@ -28,6 +28,16 @@ pub fn Drive.new(rig: Rig, rate: FrameRate) -> Drive {
   }
 }
 
+// Where a seat would come to rest if it began to brake after taking `step` to reach `pose`.
+internal fn Drive.stopping_point(self, pose: Pistons, step: Pistons) -> Pistons {
+  frames = @brake_frames - 1
+  Pistons {
+    front: pose.front + step.front * frames / 2,
+    left: pose.left + step.left * frames / 2,
+    right: pose.right + step.right * frames / 2,
+  }
+}
+
 // A change between following the film and resting. An imaginary seat brakes from where this one
 // was, and this one crosses from that to its goal along an S-curve. So its speed never jumps,
 // however often it's switched.

@@ -1,0 +1,61 @@
+import ./rig { Rig }
+
+const mm = 1_000_000
+const rate = FrameRate { frames: 20 }
+const standard = Drive(Rig {}, rate)
+
+fn raised(height: Int) -> Pistons {
+  Pistons { front: height, left: height / 2, right: -height / 4 }
+}
+
+// Each frame's reduced pose, and its gain.
+fn play(poses: [Pistons]) -> List<(Pistons, Int)> {
+  var ring = Lookahead(rate), played = List<(Pistons, Int)>()
+  for _ in poses {
+    while ring.has_room() and ring.added < poses.size {
+      ring.push(Cue { camera: Motion {}, pose: poses[ring.added] }, standard)
+    }
+
+    pose = ring.pop().pose
+    played.push((pose, ring.gain))
+  }
+
+  played
+}
+
+fn percent(gain: Share) -> Int { (gain * 100 + fixed.one / 2) / fixed.one }
+
+test "poses that fit come out unchanged and in order, around the ring and back" {
+  poses = List.filled_by(each(0, 1, 9, 10, 11, 100), frame => raised(frame * mm / 2))
+  expect play(poses) == poses.map(pose => (pose, fixed.one))
+}
+
+test "the gain eases down over the half second before a jump" {
+  poses = List.filled_by(20, frame => if frame < 12 { level } else { raised(75 * mm) })
+  played = play(poses)
+  expect played[..13].map(((_, gain)) => percent(gain))
+    == [100, 100, 100, 92, 84, 76, 68, 60, 52, 44, 36, 28, 20]
+  expect played[12].0.minus(raised(15 * mm)).reach() <= 1
+}
+
+test "a slow swell that's too high peaks once, with no flat top" {
+  poses = List.filled_by(81, frame => raised(frame * (80 - frame) * mm / 24))
+  heights = play(poses).map(((pose, _)) => pose.front)
+  expect poses[40].front > 66 * mm and 59 * mm < heights[40] <= 60 * mm
+  expect heights.count(height => height > 59_900_000) <= 8
+}
+
+test "the gain creeps back after a crash, all the way" {
+  poses = List.filled_by(200, frame => raised(if frame == 20 { 900 * mm } else { 10 * mm }))
+  played = play(poses)
+  for frame in 22..200 {
+    expect 0 <= played[frame].0.front - played[frame - 1].0.front <= mm / 4
+  }
+
+  expect played[199] == (raised(10 * mm), fixed.one)
+}
+
+test "every pose that comes out is within the travel" (heights: List<(i32, i32, i32)>) {
+  poses = heights.map(((front, left, right)) => Pistons { front, left, right })
+  expect play(poses).all(((pose, _)) => pose.reach() <= 60 * mm)
+}
