@@ -1,3 +1,157 @@
-// A simulated row of cinema motion seats.
+// A simulated row of cinema motion seats, each on three pistons.
+//
+// Call `Row.show` for each frame that the projector shows, and `Row.rest` for each frame's time in
+// which it shows nothing new. After either, `Row.pistons` and `Row.compare` describe each seat.
 
 pub module
+
+import ./core/film as films
+import ./core/fixed
+import ./core/lookahead { Cue, Lookahead }
+import ./core/pistons { level }
+import ./core/rig as rigs
+import ./core/seat { Drive, Seat }
+import ./core/washout { Washout }
+
+pub type Film = films.Film
+pub type FrameRate = films.FrameRate
+pub type Motion = films.Motion
+pub type Pistons = pistons.Pistons
+pub type Rig = rigs.Rig
+pub type Tuning = washout.Tuning
+
+// The settings' ranges. To test a number from outside, write `Travel.of(n)` or the like.
+pub type RateTerm = films.RateTerm
+pub type Travel = rigs.Travel
+pub type Speed = rigs.Speed
+pub type Span = rigs.Span
+pub type ShoveMs = washout.ShoveMs
+pub type SlowMs = washout.SlowMs
+pub type Tilt = washout.Tilt
+pub type TiltRate = washout.TiltRate
+
+// What the film asked for in one frame, and what a seat's rider felt.
+pub data Comparison { intended: Motion, felt: Motion }
+
+// A frame that can't be played. Each case holds the frame's number.
+pub type WrongFrame = not_in_film(Int) | already_passed(Int)
+
+WrongFrame is Shown {
+  fn text(self) -> Text {
+    match self {
+      :not_in_film(frame) => "the film has no frame {frame}"
+      :already_passed(frame) => "the seats have already passed frame {frame}"
+    }
+  }
+}
+
+// One showing of a film. The filters run once for the whole row, and each seat follows them.
+pub type Row {
+  pub readonly film: Film,
+  pub readonly rig: Rig,
+  drive: Drive,
+  washout: Washout,
+  lookahead: Lookahead,
+  intended: Motion,
+  seats: List<Seat>,
+}
+
+// The seats start level and switched on, and are numbered from 0.
+pub fn Row.new(film: Film, seat_count: Size, rig: Rig = Rig {}, tuning: Tuning = Tuning {}) -> Row {
+  Row {
+    film,
+    rig,
+    drive: Drive(rig, film.rate),
+    washout: Washout(rig, tuning, film.rate),
+    lookahead: Lookahead(film.rate),
+    intended: Motion {},
+    seats: List.filled(seat_count, Seat()),
+  }
+}
+
+// Moves the seats for the frame that's now on the screen, counting from 0. If frames were dropped,
+// the filters run through them, and the seats make a single frame's move toward this one.
+//
+// `camera` returns a frame's motion. It's asked for each frame once, in order, and at most half a
+// second ahead.
+pub fn Row.show(edit self, frame: Int, camera: fn(Size) -> Motion) fails WrongFrame {
+  if not 0 <= frame < @film.frame_count { fail :not_in_film(frame) }
+  if frame < @next_frame() { fail :already_passed(frame) }
+
+  for _ in @next_frame()..frame { _ = @next_cue(camera) }
+  cue = @next_cue(camera)
+  @intended = cue.camera
+  advance_all(edit @seats, cue.pose, @drive)
+}
+
+fn Row.next_cue(edit self, camera: fn(Size) -> Motion) -> Cue {
+  require @lookahead.taken < @film.frame_count
+
+  while @lookahead.has_room() and @lookahead.added < @film.frame_count {
+    motion = camera(@lookahead.added)
+    @lookahead.push(Cue { camera: motion, pose: @washout.next(motion) }, @drive)
+  }
+
+  @lookahead.pop()
+}
+
+// Lets one frame's time pass while the film is paused or over. The seats glide toward level, and
+// glide back into the film if it resumes.
+pub fn Row.rest(edit self) {
+  // Before the film, the seats are level already, and a glide would only mute its opening.
+  if @next_frame() == 0 { return }
+  @intended = Motion {}
+  advance_all(edit @seats, none, @drive)
+}
+
+fn advance_all(edit seats: [Seat], film_pose: Pistons?, drive: Drive) {
+  for edit seat in seats { seat.advance(film_pose, drive) }
+}
+
+// From the next frame, this seat glides to level and stays there.
+pub fn Row.switch_off(edit self, seat: Size) {
+  require seat < @seat_count()
+
+  @seats[seat].is_on = false
+}
+
+// From the next frame, this seat glides back into the film.
+pub fn Row.switch_on(edit self, seat: Size) {
+  require seat < @seat_count()
+
+  @seats[seat].is_on = true
+}
+
+pub fn Row.is_on(self, seat: Size) -> Bool {
+  require seat < @seat_count()
+
+  @seats[seat].is_on
+}
+
+pub fn Row.seat_count(self) -> Size { @seats.size }
+
+// The frame after the last one shown. It's the film's frame count once the film is over.
+pub fn Row.next_frame(self) -> Size { @lookahead.taken }
+
+// A seat's piston heights, in nanometers above center.
+pub fn Row.pistons(self, seat: Size) -> Pistons {
+  require seat < @seat_count()
+
+  @seats[seat].pose
+}
+
+// The latest frame's motion, beside what this seat's rider felt from the pistons' real movement.
+pub fn Row.compare(self, seat: Size) -> Comparison {
+  require seat < @seat_count()
+
+  Comparison { intended: @intended, felt: @seats[seat].felt(@rig, @film.rate) }
+}
+
+// How much of its full size the last frame shown was played at. It's under 100 around a movement
+// that's too big or too fast for the pistons.
+pub fn Row.gain_percent(self) -> Int { fixed.scale(100, @lookahead.gain) }
+
+// Whether every seat is level, centered and still.
+pub fn Row.is_parked(self) -> Bool {
+  @seats.all(seat => seat.pose == level and seat.step == level)
+}

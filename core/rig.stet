@@ -35,7 +35,7 @@ pub data Limits { travel: Size, step: Size }
 // How far the seat is tipped, as the sines of two small angles, in billionths.
 internal data Lean { forward: Int = 0, right: Int = 0 }
 
-pub fn Rig.limits(self, rate: FrameRate) -> Limits {
+internal fn Rig.limits(self, rate: FrameRate) -> Limits {
   claim result.travel == @travel_mm * 1_000_000
   claim 0 < result.step and result.step * rate.frames <= @speed_mm_per_s * 1_000_000 * rate.seconds
 
@@ -56,7 +56,7 @@ internal fn Rig.lean_to_move_head(self, distance: Int) -> Int { distance * 1000 
 
 // The force that a rider's inner ear takes for acceleration: that of the head itself, plus the
 // part of gravity that a tilt turns sideways. `speedup` is this frame's step less the last one's.
-pub fn Rig.felt(self, rate: FrameRate, pose: Pistons, speedup: Pistons) -> Motion {
+internal fn Rig.felt(self, rate: FrameRate, pose: Pistons, speedup: Pistons) -> Motion {
   lift = per_second_squared(2 * speedup.front + speedup.left + speedup.right, rate) / 4
   Motion {
     surge: @felt_along(

@@ -1,6 +1,6 @@
 // One seat. Every piston movement is made here, so this is where the limits are kept.
 
-import ./film { FrameRate }
+import ./film { FrameRate, Motion }
 import ./fixed
 import ./pistons { Pistons, level }
 import ./rig { Limits, Rig }
@@ -44,23 +44,30 @@ internal fn Drive.stopping_point(self, pose: Pistons, step: Pistons) -> Pistons 
 type Glide { braking: Pistons, first_step: Pistons, frames_left: Size }
 
 pub type Seat {
+  pub is_on: Bool = true,
   pub readonly pose: Pistons = level,
   pub readonly step: Pistons = level,
-  pub readonly previous_step: Pistons = level,
+  previous_step: Pistons = level,
   is_following: Bool = true,
   glide: Glide = Glide { braking: level, first_step: level, frames_left: 0 },
 }
 
 pub fn Seat.new() -> Seat { Seat {} }
 
-// Moves for one frame: with the film's pose if there is one, and otherwise back to level.
+// This frame's step less the last one's.
+fn Seat.speedup(self) -> Pistons { @step.minus(@previous_step) }
+
+pub fn Seat.felt(self, rig: Rig, rate: FrameRate) -> Motion { rig.felt(rate, @pose, @speedup()) }
+
+// Moves for one frame: with the film if it's playing and the seat is on, or else back to level.
 pub fn Seat.advance(edit self, film_pose: Pistons?, drive: Drive) {
-  if (film_pose is not none) != @is_following {
+  wanted = if @is_on { film_pose } else { none }
+  if (wanted is not none) != @is_following {
     @is_following = not @is_following
     @glide = Glide { braking: @pose, first_step: @step, frames_left: drive.glide_frames }
   }
 
-  var goal = film_pose else level
+  var goal = wanted else level
   if @glide.frames_left > 0 { goal = @glide.next(goal, drive) }
   pose = @pose.toward(goal.shrunk_to(drive.limits.travel), drive.limits.step)
   @previous_step = @step

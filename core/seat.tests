@@ -14,7 +14,7 @@ fn rocked_for(frames: Int) -> Seat {
 }
 
 // The hardest that any piston is speeding up or slowing down, in mm/s².
-fn Seat.jolt(self) -> Int { @step.minus(@previous_step).reach() * 50 * 50 / mm }
+fn Seat.jolt(self) -> Int { @speedup().reach() * 50 * 50 / mm }
 
 test "a seat plays a pose that's within its limits exactly" {
   frame = each(0..50)
