@@ -5,6 +5,7 @@
 
 pub module
 
+import ./core/comparison
 import ./core/film as films
 import ./core/fixed
 import ./core/lookahead { Cue, Lookahead }
@@ -13,11 +14,14 @@ import ./core/rig as rigs
 import ./core/seat { Drive, Seat }
 import ./core/washout { Washout }
 
+pub type AxisScore = comparison.AxisScore
+pub type Comparison = comparison.Comparison
 pub type Film = films.Film
 pub type FrameRate = films.FrameRate
 pub type Motion = films.Motion
 pub type Pistons = pistons.Pistons
 pub type Rig = rigs.Rig
+pub type Score = comparison.Score
 pub type Tuning = washout.Tuning
 
 // The settings' ranges. To test a number from outside, write `Travel.of(n)` or the like.
@@ -29,9 +33,6 @@ pub type ShoveMs = washout.ShoveMs
 pub type SlowMs = washout.SlowMs
 pub type Tilt = washout.Tilt
 pub type TiltRate = washout.TiltRate
-
-// What the film asked for in one frame, and what a seat's rider felt.
-pub data Comparison { intended: Motion, felt: Motion }
 
 // A frame that can't be played. Each case holds the frame's number.
 pub type WrongFrame = not_in_film(Int) | already_passed(Int)
