@@ -24,6 +24,9 @@ pub type Lookahead {
   cues: [Cue; capacity] = [Cue { camera: Motion {}, pose: level }; capacity],
   // The greatest gain at which each cue fits.
   ceilings: [Share; capacity] = [fixed.one; capacity],
+  reaches: [Int; capacity] = [0; capacity],
+  // For each of the frames taken last, a gain that suited every cue then in view.
+  safe_gains: [Share; capacity] = [fixed.one; capacity],
   pub readonly added: Size = 0,
   pub readonly taken: Size = 0,
   // The gain for the frame that was taken last.
@@ -49,6 +52,7 @@ pub fn Lookahead.push(edit self, cue: Cue, drive: Drive) {
   // Before frame 0, this slot still holds the level pose.
   previous = @cues[(@added + capacity - 1) % capacity].pose
   @ceilings[@added % capacity] = ceiling(cue.pose, cue.pose.minus(previous), drive)
+  @reaches[@added % capacity] = cue.pose.reach()
   @cues[@added % capacity] = cue
   @added += 1
 }
@@ -64,22 +68,38 @@ pub fn Lookahead.pop(edit self) -> Cue {
   require @taken < @added
 
   cue = @cues[@taken % capacity]
-  @gain = @next_gain(cue.pose)
+  safe_gain = @safe_gain()
+
+  // A film may open with an oversized movement, and there's no earlier frame to ease down in.
+  if @taken == 0 { @safe_gains = [safe_gain; capacity] }
+  @safe_gains[@taken % capacity] = safe_gain
+  @gain = @eased_gain()
   @taken += 1
   Cue { ..cue, pose: cue.pose.scaled(@gain) }
 }
 
-// The gain rises if it can, and otherwise falls on the gentlest straight line that stays under
-// every ceiling in view.
-fn Lookahead.next_gain(self, pose: Pistons) -> Share {
-  rise = min(@max_gain_rise, share_within(pose.reach(), @recovery_step))
-  var gain = min(@gain + rise, fixed.one)
-  for ahead in 0..@added - @taken {
-    limit = @ceilings[(@taken + ahead) % capacity]
-    if limit < gain {
-      gain = min(gain, limit + max(@gain - limit, 0) * ahead / (ahead + 1))
-    }
+// The greatest gain that's under every ceiling in view, and hasn't recovered too quickly.
+fn Lookahead.safe_gain(self) -> Share {
+  var lowest: Share = fixed.one, farthest = 0
+  for frame in @taken..@added {
+    lowest = min(lowest, @ceilings[frame % capacity])
+    farthest = max(farthest, @reaches[frame % capacity])
   }
 
-  gain
+  previous = @safe_gains[(@taken + capacity - 1) % capacity]
+  if lowest <= previous { return lowest }
+  min(lowest, previous + min(@max_gain_rise, share_within(farthest, @recovery_step)))
+}
+
+// An average of the last `depth` safe gains. Each of them had this frame in view, so the average is
+// safe for it too. The weights taper at both ends, since a corner in the gain is felt as a kick.
+fn Lookahead.eased_gain(self) -> Share {
+  var sum = 0, total_weight = 0
+  for age in 0..@depth {
+    weight = (age + 1) * (@depth - age)
+    sum += weight * @safe_gains[(@taken + capacity - age) % capacity]
+    total_weight += weight
+  }
+
+  sum / total_weight
 }

@@ -34,7 +34,7 @@ test "the gain eases down over the half second before a jump" {
   poses = List.filled_by(20, frame => if frame < 12 { level } else { raised(75 * mm) })
   played = play(poses)
   expect played[..13].map(((_, gain)) => percent(gain))
-    == [100, 100, 100, 92, 84, 76, 68, 60, 52, 44, 36, 28, 20]
+    == [100, 100, 100, 96, 90, 81, 71, 60, 49, 39, 30, 24, 20]
   expect played[12].0.minus(raised(15 * mm)).reach() <= 1
 }
 
@@ -58,4 +58,14 @@ test "the gain creeps back after a crash, all the way" {
 test "every pose that comes out is within the travel" (heights: List<(i32, i32, i32)>) {
   poses = heights.map(((front, left, right)) => Pistons { front, left, right })
   expect play(poses).all(((pose, _)) => pose.reach() <= 60 * mm)
+}
+
+test "a seat that's held high feels no kick when the gain comes back" {
+  poses = List.filled_by(300, frame => raised(if frame == 20 { 900 * mm } else { 40 * mm }))
+  heights = play(poses).map(((pose, _)) => pose.front)
+  expect heights[299] == 40 * mm
+  for frame in 23..300 {
+    speedup = heights[frame] - 2 * heights[frame - 1] + heights[frame - 2]
+    expect speedup.abs() * 20 * 20 < 15 * mm
+  }
 }
