@@ -1,0 +1,138 @@
+// A plain version of a seat that follows the film: floats, meters and seconds, and the whole film
+// at once. It calls none of the package's code.
+
+import seats { Film, FrameRate, Motion, Rig, Row, Tuning }
+
+type Vector = List<F64>
+
+const gravity = 9.807
+
+fn thousandths(n: Int) -> F64 { F64(n) / 1000.0 }
+
+fn peak(values: [F64]) -> F64 {
+  values.map(x => x.abs()).max() else panic("there are no values")
+}
+
+fn mix(a: Vector, b: Vector, part: F64) -> Vector {
+  List.filled_by(a.size, i => a[i] + (b[i] - a[i]) * part)
+}
+
+fn fitting(size: F64, limit: F64) -> F64 {
+  if size <= limit { 1.0 } else { limit / size }
+}
+
+// Runs a filter over a signal, starting from zero.
+fn filtered(signal: [Vector], next: fn(Vector, Vector) -> Vector) -> List<Vector> {
+  var state = List.filled(signal[0].size, 0.0), output = List<Vector>()
+  for input in signal {
+    state = next(state, input)
+    output.push(state)
+  }
+
+  output
+}
+
+fn low_pass(signal: [Vector], ms: Int, dt: F64) -> List<Vector> {
+  filtered(signal, (state, input) => mix(state, input, fitting(thousandths(ms), dt)))
+}
+
+fn delayed(signal: [Vector]) -> List<Vector> {
+  List.filled_by(signal.size, t => if t == 0 {
+    signal[0].map(_ => 0.0)
+  } else {
+    copy signal[t - 1]
+  })
+}
+
+fn within(from: Vector, goal: Vector, limit: F64) -> Vector {
+  mix(from, goal, fitting((goal[0] - from[0]).hypot(goal[1] - from[1]), limit))
+}
+
+fn shoves(signal: [Vector], ms: Int, creep_ms: Int, dt: F64) -> List<Vector> {
+  smooth = low_pass(low_pass(signal, ms, dt), ms, dt)
+  average = low_pass(delayed(smooth), creep_ms, dt)
+  time = max(thousandths(ms), dt)
+  List.filled_by(signal.size, t => {
+    List.filled_by(signal[t].size, i => (smooth[t][i] - average[t][i]) * time * time)
+  })
+}
+
+fn tilts(flat: [Vector], tuning: Tuning, dt: F64) -> List<Vector> {
+  smooth = delayed(low_pass(low_pass(flat, tuning.shove_ms, dt), tuning.shove_ms, dt))
+  ideal = low_pass(smooth.map(force => force.map(a => -a / gravity)), tuning.tilt_ms, dt)
+  allowed = ideal.map(tilt => within([0.0, 0.0], tilt, thousandths(tuning.max_tilt_mrad)))
+  max_turn = thousandths(tuning.tilt_mrad_per_s) * dt
+  low_pass(filtered(allowed, (tilt, goal) => within(tilt, goal, max_turn)), tuning.tilt_ms, dt)
+}
+
+fn full_poses(track: [Motion], rig: Rig, tuning: Tuning, dt: F64) -> List<Vector> {
+  flat = track.map(camera => [camera.surge, camera.sway].map(a => thousandths(a)))
+  upright = track.map(camera => [camera.heave].map(a => thousandths(a)))
+  shove = shoves(flat, tuning.shove_ms, tuning.creep_ms, dt)
+  lift = shoves(upright, tuning.lift_ms, tuning.creep_ms, dt)
+  tilt = tilts(flat, tuning, dt)
+  head = thousandths(rig.head_height_mm)
+  List.filled_by(track.size, t => {
+    pitch = (tilt[t][0] + shove[t][0] / head) * thousandths(rig.length_mm) / 2.0
+    roll = (tilt[t][1] + shove[t][1] / head) * thousandths(rig.width_mm) / 2.0
+    [-pitch, pitch + roll, pitch - roll].map(height => lift[t][0] + height)
+  })
+}
+
+fn distance(a: Vector, b: Vector) -> F64 { peak([a[0] - b[0], a[1] - b[1], a[2] - b[2]]) }
+
+fn gains(poses: [Vector], rig: Rig, fps: F64) -> List<F64> {
+  depth = (fps / 2.0).ceil().to_int_clamped(1, 32)
+  before = delayed(poses)
+  var safe = List<F64>()
+  for t in 0..poses.size {
+    previous = safe.last() else 1.0
+    var gain = min(1.0, previous + 1.0 / fps.ceil())
+    for n in t..min(t + depth, poses.size) {
+      stop = mix(before[n], poses[n], ((fps / 5.0).ceil() + 1.0) / 2.0)
+      gain = min(gain, fitting(peak(poses[n] + stop), thousandths(rig.travel_mm)))
+      gain =
+        min(gain, fitting(distance(before[n], poses[n]) * fps, thousandths(rig.speed_mm_per_s)))
+      gain = min(gain, previous + fitting(peak(poses[n]), 0.005 / fps))
+    }
+
+    safe.push(gain)
+  }
+
+  List.filled_by(poses.size, t => {
+    var sum = 0.0
+    for age in 0..depth {
+      sum += F64((age + 1) * (depth - age)) * safe[max(t - age, 0)]
+    }
+
+    sum / F64(depth * (depth + 1) * (depth + 2) / 6)
+  })
+}
+
+fn expect_agreement(rig: Rig, tuning: Tuning, rate: FrameRate, shots: [(i16, i16, i16)]) {
+  var track = List<Motion>()
+  for (surge, sway, heave) in shots { track.grow_by(25, Motion { surge, sway, heave }) }
+  fps = F64(rate.frames) / F64(rate.seconds)
+  poses = full_poses(track, rig, tuning, 1.0 / fps)
+  var row = Row(Film { frame_count: track.size, rate }, 1, rig, tuning), pose = List.filled(3, 0.0)
+  for frame, gain in gains(poses, rig, fps) {
+    goal = poses[frame].map(height => height * gain)
+    pose = mix(pose, goal, fitting(distance(pose, goal) * fps, thousandths(rig.speed_mm_per_s)))
+    row.show(frame, n => track[n])
+    real = [row.pistons(0).front, row.pistons(0).left, row.pistons(0).right]
+    expect distance(pose, real.map(nm => F64(nm) / 1e9)) < thousandths(rig.travel_mm) / 1000.0
+  }
+}
+
+test "the standard seat matches the model" (shots: [(i16, i16, i16); 4]) {
+  expect_agreement(Rig {}, Tuning {}, FrameRate { frames: 24_000, seconds: 1001 }, shots)
+}
+
+test "any seat matches the model" (
+  rig: Rig,
+  tuning: Tuning,
+  rate: FrameRate,
+  shots: [(i16, i16, i16); 4],
+) {
+  expect_agreement(rig, tuning, rate, shots)
+}
