@@ -15,6 +15,11 @@ pub fn Pistons.reach(self) -> Int {
   max(@front.abs(), max(@left.abs(), @right.abs()))
 }
 
+// The same as `reach() <= limit`, but quicker.
+internal fn Pistons.fits(self, limit: Size) -> Bool {
+  -limit <= @front <= limit and -limit <= @left <= limit and -limit <= @right <= limit
+}
+
 pub fn Pistons.plus(self, other: Pistons) -> Pistons {
   Pistons { front: @front + other.front, left: @left + other.left, right: @right + other.right }
 }

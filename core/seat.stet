@@ -1,5 +1,6 @@
 // One seat. Every piston movement is made here, so this is where the limits are kept.
 
+import hint
 import ./film { FrameRate, Motion }
 import ./fixed
 import ./pistons { Pistons, level }
@@ -61,23 +62,31 @@ pub fn Seat.felt(self, rig: Rig, rate: FrameRate) -> Motion { rig.felt(rate, @po
 
 // Moves for one frame: with the film if it's playing and the seat is on, or else back to level.
 pub fn Seat.advance(edit self, film_pose: Pistons?, drive: Drive) {
-  wanted = if @is_on { film_pose } else { none }
-  if (wanted is not none) != @is_following {
-    @is_following = not @is_following
+  should_follow = @is_on and film_pose is not none
+  if should_follow != @is_following {
+    @is_following = should_follow
     @glide = Glide { braking: @pose, first_step: @step, frames_left: drive.glide_frames }
   }
 
-  var goal = wanted else level
+  var goal = level
+  if @is_on and film_pose is some(pose) { goal = pose }
   if @glide.frames_left > 0 { goal = @glide.next(goal, drive) }
-  pose = @pose.toward(goal.shrunk_to(drive.limits.travel), drive.limits.step)
   @previous_step = @step
-  @step = pose.minus(@pose)
-  @pose = pose
+  @step = allowed_step(@pose, goal, drive.limits)
+  @pose = @pose.plus(@step)
+}
+
+inline fn allowed_step(from: Pistons, goal: Pistons, limits: Limits) -> Pistons {
+  // The lookahead has nearly always made the goal fit already.
+  step = goal.minus(from)
+  if goal.fits(limits.travel) and step.fits(limits.step) { return step }
+  from.toward(goal.shrunk_to(limits.travel), limits.step).minus(from)
 }
 
 fn Glide.next(edit self, goal: Pistons, drive: Drive) -> Pistons {
   require @frames_left > 0
 
+  hint.no_inline()  // Few seats glide at once, and this would crowd the loop over all of them.
   @frames_left -= 1
   elapsed = drive.glide_frames - @frames_left
   if elapsed < drive.brake_frames {
