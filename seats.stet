@@ -56,6 +56,24 @@ pub type Row {
   intended: Motion,
   seats: List<Seat>,
 }
+  // No piston is ever past its travel.
+  claim every seat in @seats { seat.pose.is_within(@rig.travel_mm * 1_000_000) }
+  // No call moves a piston farther than its top speed allows in one frame.
+  claim every pub method {
+    @rig == old @rig
+      and @film == old @film
+      and @drive == old @drive
+      and are_near(@seats, old @seats, @drive.limits.step)
+  }
+  claim @drive.limits.step * @film.rate.frames
+    <= @rig.speed_mm_per_s * 1_000_000 * @film.rate.seconds
+  claim @drive.limits.travel == @rig.travel_mm * 1_000_000
+  // No frame past the film's last is read or played.
+  claim @lookahead.added <= @film.frame_count
+
+spec fn are_near(now: [Seat], before: [Seat], limit: Int) -> Bool {
+  now.size == before.size and every i, seat in now { seat.pose.is_near(before[i].pose, limit) }
+}
 
 // The seats start level and switched on, and are numbered from 0.
 pub fn Row.new(film: Film, seat_count: Size, rig: Rig = Rig {}, tuning: Tuning = Tuning {}) -> Row {
@@ -76,6 +94,9 @@ pub fn Row.new(film: Film, seat_count: Size, rig: Rig = Rig {}, tuning: Tuning =
 // `camera` returns a frame's motion. It's asked for each frame once, in order, and at most half a
 // second ahead.
 pub fn Row.show(edit self, frame: Int, camera: fn(Size) -> Motion) fails WrongFrame {
+  claim succeeds == ((old self).next_frame() <= frame < @film.frame_count)
+  claim if succeeds { @next_frame() == frame + 1 } else { identical(self, old self) }
+
   if not 0 <= frame < @film.frame_count { fail :not_in_film(frame) }
   if frame < @next_frame() { fail :already_passed(frame) }
 

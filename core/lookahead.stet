@@ -67,6 +67,8 @@ fn ceiling(pose: Pistons, step: Pistons, drive: Drive) -> Share {
 pub fn Lookahead.pop(edit self) -> Cue {
   require @taken < @added
 
+  claim result.pose.is_fraction_of(@cues[old @taken % capacity].pose, @gain, fixed.one)
+
   cue = @cues[@taken % capacity]
   safe_gain = @safe_gain()
 

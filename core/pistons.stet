@@ -41,6 +41,7 @@ internal fn Pistons.scaled(self, share: Share) -> Pistons {
 // Reduces all three by one factor, just enough that none is beyond `limit`.
 internal fn Pistons.shrunk_to(self, limit: Size) -> Pistons {
   claim result.is_within(limit) and result.is_between(level, self)
+  claim result.is_near(self, max(@reach() - limit, 0))
   claim if @is_within(limit) {
     result == self
   } else {
@@ -60,6 +61,7 @@ fn shrink(height: Int, limit: Size, reach: Int) -> Int {
   require limit < reach and -reach <= height <= reach
 
   claim result == height * limit / reach
+  claim limit - reach <= height - result <= reach - limit
   claim -limit <= result <= limit and min(height, 0) <= result <= max(height, 0)
 
   Int(i128(height) * limit / reach)

@@ -62,6 +62,23 @@ pub fn Seat.felt(self, rig: Rig, rate: FrameRate) -> Motion { rig.felt(rate, @po
 
 // Moves for one frame: with the film if it's playing and the seat is on, or else back to level.
 pub fn Seat.advance(edit self, film_pose: Pistons?, drive: Drive) {
+  claim if (old @pose).is_within(drive.limits.travel) { @pose.is_within(drive.limits.travel) }
+  claim @pose.is_near(old @pose, drive.limits.step)
+  claim @is_on == old @is_on
+
+  // A seat that's playing the film departs from it only by reducing all three pistons together.
+  claim if (old self).is_playing() and film_pose is some(wanted) {
+    @is_playing()
+      and @pose == (old @pose).toward(wanted.shrunk_to(drive.limits.travel), drive.limits.step)
+  }
+
+  // One that's off or resting comes a frame nearer to being level, and stays there once it is.
+  claim every frames: Size {
+    if (not @is_on or film_pose is none) and (old self).can_level_in(frames, drive) {
+      @can_level_in(max(frames - 1, 0), drive)
+    }
+  }
+
   should_follow = @is_on and film_pose is not none
   if should_follow != @is_following {
     @is_following = should_follow
@@ -96,4 +113,17 @@ fn Glide.next(edit self, goal: Pistons, drive: Drive) -> Pistons {
 
   still_to_go = fixed.smoothstep(fixed.share_within(drive.glide_frames, @frames_left))
   goal.plus(@braking.minus(goal).scaled(still_to_go))
+}
+
+// Whether the seat is on, and has finished joining the film.
+pub spec fn Seat.is_playing(self) -> Bool { @is_on and @is_following and @glide.frames_left == 0 }
+
+// Whether this many frames are enough for the glide, and then for whatever the speed limit has left
+// undone. With no frames, it means that the seat is level.
+pub spec fn Seat.can_level_in(self, frames: Int, drive: Drive) -> Bool {
+  gliding = if @is_following { drive.glide_frames } else { @glide.frames_left }
+  distance = (frames - gliding) * drive.limits.step
+  frames >= gliding
+    and @pose.is_within(drive.limits.travel)
+    and if gliding > 0 { drive.limits.travel <= distance } else { @pose.is_within(distance) }
 }
