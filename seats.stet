@@ -68,12 +68,13 @@ pub type Row {
   claim @drive.limits.step * @film.rate.frames
     <= @rig.speed_mm_per_s * 1_000_000 * @film.rate.seconds
   claim @drive.limits.travel == @rig.travel_mm * 1_000_000
+  claim every seat in @seats { seat.glide_frames_left() <= @drive.glide_frames }
+  // Nothing moves before the film starts.
+  claim if @lookahead.taken == 0 {
+    every seat in @seats { seat.is_idle() }
+  }
   // No frame past the film's last is read or played.
   claim @lookahead.added <= @film.frame_count
-
-spec fn are_near(now: [Seat], before: [Seat], limit: Int) -> Bool {
-  now.size == before.size and every i, seat in now { seat.pose.is_near(before[i].pose, limit) }
-}
 
 // The seats start level and switched on, and are numbered from 0.
 pub fn Row.new(film: Film, seat_count: Size, rig: Rig = Rig {}, tuning: Tuning = Tuning {}) -> Row {
@@ -96,11 +97,21 @@ pub fn Row.new(film: Film, seat_count: Size, rig: Rig = Rig {}, tuning: Tuning =
 pub fn Row.show(edit self, frame: Int, camera: fn(Size) -> Motion) fails WrongFrame {
   claim succeeds == ((old self).next_frame() <= frame < @film.frame_count)
   claim if succeeds { @next_frame() == frame + 1 } else { identical(self, old self) }
+  claim if succeeds and (old self).is_reading(camera) {
+    @is_reading(camera) and @intended == camera(frame)
+  }
+
+  claim if succeeds { are_leveling(@seats, old @seats, @drive) }
 
   if not 0 <= frame < @film.frame_count { fail :not_in_film(frame) }
   if frame < @next_frame() { fail :already_passed(frame) }
 
-  for _ in @next_frame()..frame { _ = @next_cue(camera) }
+  for _ in @next_frame()..frame {
+    invariant if (old self).is_reading(camera) { @is_reading(camera) }
+
+    _ = @next_cue(camera)
+  }
+
   cue = @next_cue(camera)
   @intended = cue.camera
   advance_all(edit @seats, cue.pose, @drive)
@@ -109,7 +120,13 @@ pub fn Row.show(edit self, frame: Int, camera: fn(Size) -> Motion) fails WrongFr
 fn Row.next_cue(edit self, camera: fn(Size) -> Motion) -> Cue {
   require @lookahead.taken < @film.frame_count
 
+  claim if (old self).is_reading(camera) {
+    @is_reading(camera) and result.camera == camera(old @lookahead.taken)
+  }
+
   while @lookahead.has_room() and @lookahead.added < @film.frame_count {
+    invariant if (old self).is_reading(camera) { @lookahead.holds(camera) }
+
     motion = camera(@lookahead.added)
     @lookahead.push(Cue { camera: motion, pose: @washout.next(motion) }, @drive)
   }
@@ -120,6 +137,8 @@ fn Row.next_cue(edit self, camera: fn(Size) -> Motion) -> Cue {
 // Lets one frame's time pass while the film is paused or over. The seats glide toward level, and
 // glide back into the film if it resumes.
 pub fn Row.rest(edit self) {
+  claim are_leveling(@seats, old @seats, @drive)
+
   // Before the film, the seats are level already, and a glide would only mute its opening.
   if @next_frame() == 0 { return }
   @intended = Motion {}
@@ -127,6 +146,8 @@ pub fn Row.rest(edit self) {
 }
 
 fn advance_all(edit seats: [Seat], film_pose: Pistons?, drive: Drive) {
+  claim are_leveling(seats, old seats, drive)
+
   for edit seat in seats { seat.advance(film_pose, drive) }
 }
 
@@ -176,4 +197,27 @@ pub fn Row.gain_percent(self) -> Int { fixed.scale(100, @lookahead.gain) }
 // Whether every seat is level, centered and still.
 pub fn Row.is_parked(self) -> Bool {
   @seats.all(seat => seat.pose == level and seat.step == level)
+}
+
+// The claims above and in proved.stet are written in these terms, which are never compiled.
+
+spec fn are_near(now: [Seat], before: [Seat], limit: Int) -> Bool {
+  now.size == before.size and every i, seat in now { seat.pose.is_near(before[i].pose, limit) }
+}
+
+// Whether each seat that's off has come a frame nearer to being level.
+spec fn are_leveling(now: [Seat], before: [Seat], drive: Drive) -> Bool {
+  now.size == before.size and every i, seat in now { seat.is_leveling_from(before[i], drive) }
+}
+
+pub spec fn Row.is_reading(self, camera: fn(Size) -> Motion) -> Bool { @lookahead.holds(camera) }
+
+// Whether this many frames cover a glide, and then the whole travel at top speed.
+pub spec fn Row.is_time_to_level(self, frames: Int) -> Bool {
+  frames >= @drive.glide_frames
+    and (frames - @drive.glide_frames) * @drive.limits.step >= @drive.limits.travel
+}
+
+pub spec fn Row.is_leveling(self, seat: Size, frames: Int) -> Bool {
+  seat < @seats.size and not @seats[seat].is_on and @seats[seat].can_level_in(frames, @drive)
 }

@@ -105,3 +105,8 @@ fn Lookahead.eased_gain(self) -> Share {
 
   sum / total_weight
 }
+
+// Whether each frame in the ring has the motion that `camera` gives for that frame.
+pub spec fn Lookahead.holds(self, camera: fn(Size) -> Motion) -> Bool {
+  every frame in @taken..@added { @cues[frame % capacity].camera == camera(frame) }
+}

@@ -121,9 +121,30 @@ pub spec fn Seat.is_playing(self) -> Bool { @is_on and @is_following and @glide.
 // Whether this many frames are enough for the glide, and then for whatever the speed limit has left
 // undone. With no frames, it means that the seat is level.
 pub spec fn Seat.can_level_in(self, frames: Int, drive: Drive) -> Bool {
+  if @is_idle() { return true }
   gliding = if @is_following { drive.glide_frames } else { @glide.frames_left }
   distance = (frames - gliding) * drive.limits.step
   frames >= gliding
     and @pose.is_within(drive.limits.travel)
     and if gliding > 0 { drive.limits.travel <= distance } else { @pose.is_within(distance) }
+}
+
+pub spec fn Seat.glide_frames_left(self) -> Int { @glide.frames_left }
+
+// Whether the seat is level, with no speed left to lose.
+pub spec fn Seat.is_idle(self) -> Bool {
+  @pose == level
+    and if @is_following {
+      @step == level
+    } else {
+      @glide.braking == level and @glide.first_step == level
+    }
+}
+
+pub spec fn Seat.is_leveling_from(self, before: Seat, drive: Drive) -> Bool {
+  @is_on == before.is_on and every frames: Size {
+    if not @is_on and before.can_level_in(frames, drive) {
+      @can_level_in(max(frames - 1, 0), drive)
+    }
+  }
 }
