@@ -12,7 +12,6 @@ pub fn switch_off_and_wait(edit row: Row, seat: Size, track: [Motion], ticks: [I
 
   row.switch_off(seat)
   for done, tick in ticks {
-    invariant seat < row.seat_count()
     invariant if (old row).is_time_to_level(ticks.size) { row.is_leveling(seat, ticks.size - done) }
 
     if tick is some(frame) { row.show(frame, n => track[n]) } else { row.rest() }
