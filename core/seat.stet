@@ -1,6 +1,5 @@
 // One seat. Every piston movement is made here, so this is where the limits are kept.
 
-import hint
 import ./film { FrameRate, Motion }
 import ./fixed
 import ./pistons { Pistons, level }
@@ -103,7 +102,6 @@ inline fn allowed_step(from: Pistons, goal: Pistons, limits: Limits) -> Pistons 
 fn Glide.next(edit self, goal: Pistons, drive: Drive) -> Pistons {
   require @frames_left > 0
 
-  hint.no_inline()  // Few seats glide at once, and this would crowd the loop over all of them.
   @frames_left -= 1
   elapsed = drive.glide_frames - @frames_left
   if elapsed < drive.brake_frames {
