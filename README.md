@@ -43,7 +43,7 @@ demo/ previews a mine cart ride as a table, and bench/ times a ten-minute film. 
     stet build bench/main.stet -o tmp/bench && tmp/bench
 
 ## What's proved
-These hold for every rig, tuning and film, in calls that return.
+These hold for every rig and tuning, and every film whose camera reads from a list, in calls that return.
 - No piston is ever past its travel, and no call moves one farther than its top speed allows in a frame.
 - The lookahead's gain, the travel limit and the speed limit each reduce all three pistons by the same fraction, to the nanometer.
 - `show` accepts exactly the film's frames that haven't passed, and a refusal changes nothing. The intended motion that it reports is that frame's own, however many were dropped. That the pistons move on that same frame is only tested.

@@ -67,6 +67,7 @@ pub type Row {
   }
   claim @drive.limits.step * @film.rate.frames
     <= @rig.speed_mm_per_s * 1_000_000 * @film.rate.seconds
+    < (@drive.limits.step + 1) * @film.rate.frames
   claim @drive.limits.travel == @rig.travel_mm * 1_000_000
   claim every seat in @seats { seat.glide_frames_left() <= @drive.glide_frames }
   // Nothing moves before the film starts.
