@@ -19,10 +19,10 @@
 - An oversized movement reduces the whole pose, tilt included, from up to half a second before it. A seat that's already tilted may then turn faster than the tuning's tilt rate.
 - Afterward the motion returns to full size slowly, which can take several seconds.
 - The ring holds 32 frames, so above 64 frames a second it sees less than half a second ahead.
-- A fast movement is kept far enough from the end of travel that a seat could still brake.
+- A seat that's following the film always stays far enough from the end of travel that it could still brake.
 - A seat that's switched off while it's moving brakes for a fifth of a second, so it may go a little farther from level first.
 - Pistons that are too slow for a 3-second glide get a longer one.
-- After dropped frames, the seats catch up as fast as their pistons allow. A film can't be rewound: park the seats, and start a new `Row`.
+- After dropped frames, the seats catch up as fast as their pistons allow, but slow down near the end of travel. A film can't be rewound: park the seats, and start a new `Row`.
 - A cut between shots isn't detected. If the track has its jump as an acceleration, it's played as a crash.
 - Felt motion is the force at the rider's head, for small angles. It leaves out the sense of turning.
 - Frame rates run from 1 to 1000 a second. That range and those of the other settings are there to keep the fixed-point arithmetic within 64 bits.

@@ -38,6 +38,30 @@ internal fn Drive.stopping_point(self, pose: Pistons, step: Pistons) -> Pistons 
   }
 }
 
+// Whether a seat that took `step` to reach `pose` could still stop within its travel.
+inline fn Drive.has_room_to_brake(self, pose: Pistons, step: Pistons) -> Bool {
+  @stopping_point(pose, step).fits(@limits.travel)
+}
+
+// Moves in a straight line toward `goal`, as far as the top speed allows while leaving room to
+// brake. A seat may be switched off on any frame, even one on which it's catching up.
+internal fn Drive.chase(self, from: Pistons, goal: Pistons) -> Pistons {
+  way = goal.minus(from)
+  reach = way.reach()
+  front = @longest_step(from.front, way.front, reach)
+  left = @longest_step(from.left, way.left, reach)
+  right = @longest_step(from.right, way.right, reach)
+  from.toward(goal, min(min(@limits.step, front), min(left, right)))
+}
+
+// One piston has `way` to go from `height`, and the one with the farthest to go has `reach`. This
+// is the longest step of that one which leaves this one room to brake.
+fn Drive.longest_step(self, height: Int, way: Int, reach: Int) -> Size {
+  room = @limits.travel - if way > 0 { height } else { -height }
+  own_step = (2 * room + 1) / (@brake_frames + 1)
+  if way.abs() <= own_step { reach } else { ((own_step + 1) * reach - 1) / way.abs() }
+}
+
 // A change between following the film and resting. An imaginary seat brakes from where this one
 // was, and this one crosses from that to its goal along an S-curve. So its speed never jumps,
 // however often it's switched.
@@ -67,8 +91,7 @@ pub fn Seat.advance(edit self, film_pose: Pistons?, drive: Drive) {
 
   // A seat that's playing the film departs from it only by reducing all three pistons together.
   claim if (old self).is_playing() and film_pose is some(wanted) {
-    @is_playing()
-      and @pose == (old @pose).toward(wanted.shrunk_to(drive.limits.travel), drive.limits.step)
+    @is_playing() and @pose == drive.chase(old @pose, wanted.shrunk_to(drive.limits.travel))
   }
 
   // One that's off or resting comes a frame nearer to being level, and stays there once it is.
@@ -88,15 +111,24 @@ pub fn Seat.advance(edit self, film_pose: Pistons?, drive: Drive) {
   if @is_on and film_pose is some(pose) { goal = pose }
   if @glide.frames_left > 0 { goal = @glide.next(goal, drive) }
   @previous_step = @step
-  @step = allowed_step(@pose, goal, drive.limits)
+  @step = allowed_step(@pose, goal, @is_following, drive)
   @pose = @pose.plus(@step)
 }
 
-inline fn allowed_step(from: Pistons, goal: Pistons, limits: Limits) -> Pistons {
+inline fn allowed_step(from: Pistons, goal: Pistons, is_following: Bool, drive: Drive) -> Pistons {
   // The lookahead has nearly always made the goal fit already.
   step = goal.minus(from)
-  if goal.fits(limits.travel) and step.fits(limits.step) { return step }
-  from.toward(goal.shrunk_to(limits.travel), limits.step).minus(from)
+  if step.fits(drive.limits.step) and drive.has_room_to_brake(goal, step) { return step }
+
+  // A seat that isn't following the film is braking already.
+  within = goal.shrunk_to(drive.limits.travel)
+  next = if is_following {
+    drive.chase(from, within)
+  } else {
+    from.toward(within, drive.limits.step)
+  }
+
+  next.minus(from)
 }
 
 fn Glide.next(edit self, goal: Pistons, drive: Drive) -> Pistons {

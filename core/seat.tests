@@ -26,8 +26,16 @@ test "a pose that's out of reach is reduced on all three pistons" {
   pose = Pistons { front: 600 * mm, left: -300 * mm, right: 100 * mm }
   seat.advance(pose, standard)
   expect seat.pose == Pistons { front: 6 * mm, left: -3 * mm, right: mm }
-  for _ in 0..20 { seat.advance(pose, standard) }
-  expect seat.pose == Pistons { front: 60 * mm, left: -30 * mm, right: 10 * mm }
+  for _ in 0..200 { seat.advance(pose, standard) }
+
+  // It slows as it nears the end, and stops where even a 1 nm step would leave no room to brake.
+  expect seat.pose == Pistons { front: 60 * mm - 4, left: -30 * mm + 4, right: 10 * mm - 4 }
+}
+
+test "a piston that's at the end of its travel doesn't hold the others back" {
+  var seat = Seat { pose: Pistons { front: 60 * mm - 1, left: 0, right: 0 } }
+  seat.advance(Pistons { front: 60 * mm, left: 20 * mm, right: -10 * mm }, standard)
+  expect seat.pose == Pistons { front: 60 * mm - 1, left: 6 * mm, right: -3 * mm }
 }
 
 test "a seat that's let go in mid-swing brakes, then only nears level, and is there in 3 s" {

@@ -81,6 +81,22 @@ fn full_poses(track: [Motion], rig: Rig, tuning: Tuning, dt: F64) -> List<Vector
 
 fn distance(a: Vector, b: Vector) -> F64 { peak([a[0] - b[0], a[1] - b[1], a[2] - b[2]]) }
 
+// A step, and then a fifth of a second of braking, cover this many times the step.
+fn steps_to_stop(fps: F64) -> F64 { ((fps / 5.0).ceil() + 1.0) / 2.0 }
+
+fn moved(pose: Vector, goal: Vector, rig: Rig, fps: F64) -> Vector {
+  var part = fitting(distance(pose, goal) * fps, thousandths(rig.speed_mm_per_s))
+  for i, height in pose {
+    room = thousandths(rig.travel_mm) - if goal[i] > height { height } else { -height }
+    to_stop = (goal[i] - height).abs() * steps_to_stop(fps)
+
+    // A nanometer keeps rounding from leaving a piston that's at its end with no room at all.
+    part = min(part, fitting(to_stop, room + 1e-9))
+  }
+
+  mix(pose, goal, part)
+}
+
 fn gains(poses: [Vector], rig: Rig, fps: F64) -> List<F64> {
   depth = (fps / 2.0).ceil().to_int_clamped(1, 32)
   before = delayed(poses)
@@ -89,7 +105,7 @@ fn gains(poses: [Vector], rig: Rig, fps: F64) -> List<F64> {
     previous = safe.last() else 1.0
     var gain = min(1.0, previous + 1.0 / fps.ceil())
     for n in t..min(t + depth, poses.size) {
-      stop = mix(before[n], poses[n], ((fps / 5.0).ceil() + 1.0) / 2.0)
+      stop = mix(before[n], poses[n], steps_to_stop(fps))
       gain = min(gain, fitting(peak(poses[n] + stop), thousandths(rig.travel_mm)))
       gain =
         min(gain, fitting(distance(before[n], poses[n]) * fps, thousandths(rig.speed_mm_per_s)))
@@ -117,7 +133,7 @@ fn expect_agreement(rig: Rig, tuning: Tuning, rate: FrameRate, shots: [(i16, i16
   var row = Row(Film { frame_count: track.size, rate }, 1, rig, tuning), pose = List.filled(3, 0.0)
   for frame, gain in gains(poses, rig, fps) {
     goal = poses[frame].map(height => height * gain)
-    pose = mix(pose, goal, fitting(distance(pose, goal) * fps, thousandths(rig.speed_mm_per_s)))
+    pose = moved(pose, goal, rig, fps)
     row.show(frame, n => track[n])
     real = [row.pistons(0).front, row.pistons(0).left, row.pistons(0).right]
     expect distance(pose, real.map(nm => F64(nm) / 1e9)) < thousandths(rig.travel_mm) / 1000.0
