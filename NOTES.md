@@ -21,6 +21,7 @@
 - The ring holds 32 frames, so above 64 frames a second it sees less than half a second ahead.
 - A seat that's following the film always stays far enough from the end of travel that it could still brake.
 - A seat that's switched off while it's moving brakes for a fifth of a second, so it may go a little farther from level first.
+- If the film resumes or the seat is switched on while it's braking close to the end of travel, it waits up to that fifth of a second before it glides back in.
 - Pistons that are too slow for a 3-second glide get a longer one.
 - After dropped frames, the seats catch up as fast as their pistons allow, but slow down near the end of travel. A film can't be rewound: park the seats, and start a new `Row`.
 - A cut between shots isn't detected. If the track has its jump as an acceleration, it's played as a crash.

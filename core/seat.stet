@@ -101,19 +101,23 @@ pub fn Seat.advance(edit self, film_pose: Pistons?, drive: Drive) {
     }
   }
 
-  should_follow = @is_on and film_pose is not none
+  should_follow = @is_on and film_pose is not none and (@is_following or @can_rejoin(drive))
   if should_follow != @is_following {
     @is_following = should_follow
     @glide = Glide { braking: @pose, first_step: @step, frames_left: drive.glide_frames }
   }
 
   var goal = level
-  if @is_on and film_pose is some(pose) { goal = pose }
+  if @is_following and film_pose is some(pose) { goal = pose }
   if @glide.frames_left > 0 { goal = @glide.next(goal, drive) }
   @previous_step = @step
   @step = allowed_step(@pose, goal, @is_following, drive)
   @pose = @pose.plus(@step)
 }
+
+// Rejoining the film starts the braking over, which makes it longer. So a seat that's braking close
+// to the end of its travel carries on until it has twice the room that it would need.
+fn Seat.can_rejoin(self, drive: Drive) -> Bool { drive.has_room_to_brake(@pose, @step.plus(@step)) }
 
 inline fn allowed_step(from: Pistons, goal: Pistons, is_following: Bool, drive: Drive) -> Pistons {
   // The lookahead has nearly always made the goal fit already.

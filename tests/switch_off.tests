@@ -70,6 +70,21 @@ test "a seat returns smoothly from every moment of a catch-up" {
   }
 }
 
+test "a pause that ends while the seat is still braking doesn't jolt it" {
+  var ride = Ride(FrameRate { frames: 50 })
+  ride.tick(0, lift)
+  for frame in 35..=each(35..50) { ride.tick(frame, lift) }
+  paused = each(1..12)
+  for tick in 0..160 + paused {
+    ride.tick(if tick < paused { none } else { ride.row.next_frame() }, lift)
+    expect ride.jolt() < 1600.0
+  }
+
+  var unpaused = Ride(FrameRate { frames: 50 })
+  for frame in 0..ride.row.next_frame() { unpaused.tick(frame, lift) }
+  expect ride.row.pistons(0) == unpaused.row.pistons(0)
+}
+
 type Action = play(Frames) | drop(u8) | pause(Frames) | flip
 type Frames = Int where 1 <= it <= 40
 
