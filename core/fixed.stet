@@ -1,7 +1,12 @@
 // Fixed-point arithmetic. All of it rounds toward zero, so that left and right behave alike, and
 // whatever decays ends at exactly zero.
 
+must only panic explicitly
+
 pub const one = 1 << 30
+
+// The difference between two numbers of this size still fits an Int.
+const max_filtered = 1 << 61
 
 // A fraction from 0 to 1, where `one` is the whole.
 pub type Share = Int where 0 <= it <= one
@@ -24,6 +29,8 @@ pub fn share_within(size: Int, limit: Size) -> Share {
 // The point that has `kept` of the way from `from` to `goal` still to go. Calling it on its own
 // result, once a frame, makes a first-order low-pass filter.
 pub fn approach(from: Int, goal: Int, kept: Share) -> Int {
+  require -max_filtered <= from <= max_filtered and -max_filtered <= goal <= max_filtered
+
   claim min(from, goal) <= result <= max(from, goal)
 
   // Rounding never leaves a filter stuck short of its goal.

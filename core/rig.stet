@@ -32,8 +32,22 @@ pub data Rig {
 // A piston's limits in nanometers: from center, and in one frame.
 pub data Limits { travel: Size, step: Size }
 
-// How far the seat is tipped, as the sines of two small angles, in billionths.
-internal data Lean { forward: Int = 0, right: Int = 0 }
+// The farthest, in nanometers, that the largest acceleration could ask to move a rider.
+internal const max_shove = (1 << 32) * nm_per_mm
+internal type Distance = Int where -max_shove <= it <= max_shove
+
+// The sine of a small angle, in billionths. Until the gain has reduced it, it may be far above 1.
+internal type Angle = Int where -(1 << 55) <= it <= 1 << 55
+
+// How far the seat is tipped.
+internal data Lean { forward: Angle = 0, right: Angle = 0 }
+
+// The farthest that any lift and lean could put a piston.
+internal const max_pose = 1 << 57
+
+internal fn Lean.fits(self, limit: Size) -> Bool {
+  -limit <= @forward <= limit and -limit <= @right <= limit
+}
 
 internal fn Rig.limits(self, rate: FrameRate) -> Limits {
   claim result.travel == @travel_mm * 1_000_000
@@ -43,7 +57,9 @@ internal fn Rig.limits(self, rate: FrameRate) -> Limits {
 }
 
 // The heights that raise the rider by `lift` nanometers and tip them by `lean`.
-internal fn Rig.pose(self, lift: Int, lean: Lean) -> Pistons {
+internal fn Rig.pose(self, lift: Distance, lean: Lean) -> Pistons {
+  claim result.is_within(max_pose)
+
   pitch = fixed.scale(lean.forward, half_in_meters(@length_mm))
   roll = fixed.scale(lean.right, half_in_meters(@width_mm))
   Pistons { front: lift - pitch, left: lift + pitch + roll, right: lift + pitch - roll }
@@ -52,7 +68,11 @@ internal fn Rig.pose(self, lift: Int, lean: Lean) -> Pistons {
 fn half_in_meters(span_mm: Span) -> Share { span_mm * fixed.one / 2000 }
 
 // The lean that carries the rider's head this many nanometers.
-internal fn Rig.lean_to_move_head(self, distance: Int) -> Int { distance * 1000 / @head_height_mm }
+internal fn Rig.lean_to_move_head(self, distance: Distance) -> Int {
+  claim -5 * max_shove <= result <= 5 * max_shove
+
+  distance * 1000 / @head_height_mm
+}
 
 // The force that a rider's inner ear takes for acceleration: that of the head itself, plus the
 // part of gravity that a tilt turns sideways. `speedup` is this frame's step less the last one's.

@@ -6,10 +6,12 @@
 //
 // Every stage only moves toward its input, so none can ring, drift or overflow.
 
+must only panic explicitly
+
 import ./film { FrameRate, Motion }
 import ./fixed { Share, approach }
 import ./pistons { Pistons }
-import ./rig { Lean, Rig, gravity, nm_per_mm }
+import ./rig { Angle, Distance, Lean, Rig, gravity, max_pose, nm_per_mm }
 
 pub type ShoveMs = Int where 1 <= it <= 1000
 pub type SlowMs = Int where 1 <= it <= 60_000
@@ -31,8 +33,15 @@ pub data Tuning {
   tilt_mrad_per_s: TiltRate = 50,
 }
 
-// One axis's high-pass filter. All three fields are accelerations in nm/s².
-type Shove { half_smoothed: Int = 0, smoothed: Int = 0, average: Int = 0 }
+// Any of a camera's accelerations, in nm/s².
+type Acceleration = Int where -(1 << 31) * nm_per_mm <= it <= (1 << 31) * nm_per_mm
+
+// One axis's high-pass filter.
+type Shove {
+  half_smoothed: Acceleration = 0,
+  smoothed: Acceleration = 0,
+  average: Acceleration = 0,
+}
 
 // The coefficients of a Shove. `reach` is the square of its time in seconds.
 type ShoveShape { kept: Share, average_kept: Share, reach: Share }
@@ -50,7 +59,7 @@ pub type Washout {
   ideal_tilt: Lean = Lean {},
   slow_tilt: Lean = Lean {},
   tilt: Lean = Lean {},
-}
+} where max_tilt <= 500_000_000 and slow_tilt.fits(max_tilt) and tilt.fits(max_tilt)
 
 pub fn Washout.new(rig: Rig, tuning: Tuning, rate: FrameRate) -> Washout {
   Washout {
@@ -65,6 +74,8 @@ pub fn Washout.new(rig: Rig, tuning: Tuning, rate: FrameRate) -> Washout {
 
 // Takes the next frame's motion, and returns its pose.
 pub fn Washout.next(edit self, camera: Motion) -> Pistons {
+  claim result.is_within(max_pose)
+
   // Starting to tilt swings the head against the shove. So the tilt is worked out first, from the
   // frames before this one, and the shove has its first frame to itself.
   @advance_tilt()
@@ -86,9 +97,11 @@ fn Washout.advance_tilt(edit self) {
 }
 
 // Leaning back feels like speeding up.
-fn tilt_for(acceleration: Int) -> Int { -acceleration * 1000 / gravity }
+fn tilt_for(acceleration: Acceleration) -> Angle { -acceleration * 1000 / gravity }
 
 fn smoothed(from: Lean, goal: Lean, kept: Share) -> Lean {
+  claim is_between(result, from, goal)
+
   Lean {
     forward: approach(from.forward, goal.forward, kept),
     right: approach(from.right, goal.right, kept),
@@ -97,6 +110,10 @@ fn smoothed(from: Lean, goal: Lean, kept: Share) -> Lean {
 
 // Turns straight toward `goal`, by no more than `limit` whatever the direction.
 fn turned(from: Lean, goal: Lean, limit: Size) -> Lean {
+  claim is_between(result, from, goal)
+  claim -limit <= result.forward - from.forward <= limit
+  claim -limit <= result.right - from.right <= limit
+
   forward = goal.forward - from.forward
   right = goal.right - from.right
   if forward.abs() + right.abs() <= limit { return goal }
@@ -109,14 +126,25 @@ fn turned(from: Lean, goal: Lean, limit: Size) -> Lean {
 
 // The length of a vector, rounded up. It uses only the top 30 bits, so that the squares fit.
 fn length_or_more(x: Int, y: Int) -> Int {
-  dropped = max(Int(u64(x.abs() | y.abs()).bit_width()) - 30, 0)
+  require -(1 << 56) <= x <= 1 << 56 and -(1 << 56) <= y <= 1 << 56
+
+  claim -result <= x <= result and -result <= y <= result
+
+  dropped = excess_bits(x.abs(), y.abs())
   (a, b) = ((x.abs() >> dropped) + 1, (y.abs() >> dropped) + 1)
   ((a * a + b * b).isqrt() + 1) << dropped
 }
 
+// How many bits two numbers have to lose for both to fit in 30.
+fn excess_bits(a: Size, b: Size) -> Int {
+  claim 0 <= result <= 27 and a >> result < 1 << 30 and b >> result < 1 << 30
+
+  max(Int(u64(a | b).bit_width()) - 30, 0)
+}
+
 // Returns how far to move the rider's head, in nanometers. Smoothing an acceleration twice, and
 // multiplying by the time squared, starts out the same as integrating it twice, but levels off.
-fn Shove.next(edit self, camera: i32, shape: ShoveShape) -> Int {
+fn Shove.next(edit self, camera: i32, shape: ShoveShape) -> Distance {
   @average = approach(@average, @smoothed, shape.average_kept)
   @half_smoothed = approach(@half_smoothed, Int(camera) * nm_per_mm, shape.kept)
   @smoothed = approach(@smoothed, @half_smoothed, shape.kept)
@@ -138,4 +166,9 @@ fn kept_each_frame(time_ms: SlowMs, rate: FrameRate) -> Share {
   claim result < fixed.one
 
   fixed.one - fixed.share_within(time_ms * rate.frames, 1000 * rate.seconds)
+}
+
+spec fn is_between(lean: Lean, a: Lean, b: Lean) -> Bool {
+  min(a.forward, b.forward) <= lean.forward <= max(a.forward, b.forward)
+    and min(a.right, b.right) <= lean.right <= max(a.right, b.right)
 }
