@@ -69,7 +69,7 @@ pub type Row {
     <= @rig.speed_mm_per_s * 1_000_000 * @film.rate.seconds
     < (@drive.limits.step + 1) * @film.rate.frames
   claim @drive.limits.travel == @rig.travel_mm * 1_000_000
-  claim every seat in @seats { seat.glide_frames_left() <= @drive.glide_frames }
+  claim every seat in @seats { seat.is_sound(@drive) }
   // Nothing moves before the film starts.
   claim if @lookahead.taken == 0 {
     every seat in @seats { seat.is_idle() }
@@ -147,6 +147,10 @@ pub fn Row.rest(edit self) {
 }
 
 fn advance_all(edit seats: [Seat], film_pose: Pistons?, drive: Drive) {
+  proved require every seat in seats { seat.is_sound(drive) }
+
+  claim every seat in seats { seat.is_sound(drive) }
+  claim are_near(seats, old seats, drive.limits.step)
   claim are_leveling(seats, old seats, drive)
 
   for edit seat in seats { seat.advance(film_pose, drive) }

@@ -59,8 +59,18 @@ pub fn Lookahead.push(edit self, cue: Cue, drive: Drive) {
 
 // The stopping point has to fit too, since a seat may be switched off on any frame.
 fn ceiling(pose: Pistons, step: Pistons, drive: Drive) -> Share {
-  farthest = max(pose.reach(), drive.stopping_point(pose, step).reach())
+  farthest = max(pose.reach(), stopping_point(pose, step, drive).reach())
   min(share_within(farthest, drive.limits.travel), share_within(step.reach(), drive.limits.step))
+}
+
+// Where a seat would come to rest if it began to brake after taking `step` to reach `pose`.
+fn stopping_point(pose: Pistons, step: Pistons, drive: Drive) -> Pistons {
+  frames = drive.brake_frames - 1
+  Pistons {
+    front: pose.front + step.front * frames / 2,
+    left: pose.left + step.left * frames / 2,
+    right: pose.right + step.right * frames / 2,
+  }
 }
 
 // Takes the oldest frame, with its pose reduced by the gain.

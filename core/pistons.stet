@@ -70,11 +70,8 @@ fn shrink(height: Int, limit: Size, reach: Int) -> Int {
 // Moves in a straight line toward `goal`, with no piston going farther than `max_step`.
 internal fn Pistons.toward(self, goal: Pistons, max_step: Size) -> Pistons {
   claim result.is_near(self, max_step) and result.is_between(self, goal)
-  claim if goal.is_near(self, max_step) {
-    result == goal
-  } else {
-    result.minus(self).is_fraction_of(goal.minus(self), max_step, goal.minus(self).reach())
-  }
+  claim result == @along(goal, max_step)
+  claim result.distance_from(self) == min(max_step, goal.distance_from(self))
 
   @plus(goal.minus(self).shrunk_to(max_step))
 }
@@ -99,4 +96,35 @@ pub spec fn Pistons.is_fraction_of(self, full: Pistons, part: Int, whole: Int) -
     and @front == full.front * part / whole
     and @left == full.left * part / whole
     and @right == full.right * part / whole
+}
+
+// How far the piston that's farthest from `other` is from it.
+pub spec fn Pistons.distance_from(self, other: Pistons) -> Int {
+  max(gap(@front, other.front), max(gap(@left, other.left), gap(@right, other.right)))
+}
+
+spec fn gap(a: Int, b: Int) -> Int { max(a - b, b - a) }
+
+// The point on the straight line to `goal` at which the farthest piston has gone `distance`. All
+// three have gone the same fraction of their way, to the nanometer.
+pub spec fn Pistons.along(self, goal: Pistons, distance: Int) -> Pistons {
+  whole = goal.distance_from(self)
+  Pistons {
+    front: @front + part_of(goal.front - @front, distance, whole),
+    left: @left + part_of(goal.left - @left, distance, whole),
+    right: @right + part_of(goal.right - @right, distance, whole),
+  }
+}
+
+// A fraction of `way`, rounded toward zero. It's never less than none of it, or more than all.
+pub spec fn part_of(way: Int, part: Int, whole: Int) -> Int {
+  opaque
+
+  claim min(way, 0) <= result <= max(way, 0)
+  claim if 0 <= part <= whole and -whole <= way <= whole { -part <= result <= part }
+  claim if 0 <= part <= whole and way == whole { result == part }
+  claim if 0 <= part <= whole and way == -whole { result == -part }
+  claim if part >= whole { result == way }
+
+  if part >= whole { way } else if part <= 0 { 0 } else { way * part / whole }
 }

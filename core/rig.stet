@@ -31,6 +31,7 @@ pub data Rig {
 
 // A piston's limits in nanometers: from center, and in one frame.
 pub data Limits { travel: Size, step: Size }
+  where nm_per_mm <= travel <= 1000 * nm_per_mm and 1000 <= step <= 10_000 * nm_per_mm
 
 // The farthest, in nanometers, that the largest acceleration could ask to move a rider.
 internal const max_shove = (1 << 32) * nm_per_mm

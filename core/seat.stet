@@ -1,8 +1,10 @@
 // One seat. Every piston movement is made here, so this is where the limits are kept.
 
+part proofs/seat
+
 import ./film { FrameRate, Motion }
 import ./fixed
-import ./pistons { Pistons, level }
+import ./pistons { Pistons, level, part_of }
 import ./rig { Limits, Rig }
 
 // How long a seat takes to lose the speed that it had when it was switched.
@@ -14,7 +16,7 @@ const glide_time = 3s
 
 // What all the seats in a row share.
 pub data Drive { limits: Limits, brake_frames: Size, glide_frames: Size }
-  where 1 <= brake_frames <= glide_frames
+  where 1 <= brake_frames <= 200 and brake_frames <= glide_frames
 
 pub fn Drive.new(rig: Rig, rate: FrameRate) -> Drive {
   claim result.limits == rig.limits(rate)
@@ -28,37 +30,68 @@ pub fn Drive.new(rig: Rig, rate: FrameRate) -> Drive {
   }
 }
 
-// Where a seat would come to rest if it began to brake after taking `step` to reach `pose`.
-internal fn Drive.stopping_point(self, pose: Pistons, step: Pistons) -> Pistons {
-  frames = @brake_frames - 1
-  Pistons {
-    front: pose.front + step.front * frames / 2,
-    left: pose.left + step.left * frames / 2,
-    right: pose.right + step.right * frames / 2,
-  }
-}
-
-// Whether a seat that took `step` to reach `pose` could still stop within its travel.
+// Whether a seat that took `step` to reach `pose` could still stop within its travel. Braking
+// evenly covers `brake_frames - 1` half steps.
 inline fn Drive.has_room_to_brake(self, pose: Pistons, step: Pistons) -> Bool {
-  @stopping_point(pose, step).fits(@limits.travel)
+  (half_steps, limit) = (@brake_frames - 1, 2 * @limits.travel)
+  -limit <= 2 * pose.front + half_steps * step.front <= limit
+    and -limit <= 2 * pose.left + half_steps * step.left <= limit
+    and -limit <= 2 * pose.right + half_steps * step.right <= limit
 }
 
 // Moves in a straight line toward `goal`, as far as the top speed allows while leaving room to
 // brake. A seat may be switched off on any frame, even one on which it's catching up.
-internal fn Drive.chase(self, from: Pistons, goal: Pistons) -> Pistons {
+fn Drive.chase(self, from: Pistons, goal: Pistons) -> Pistons {
+  proved require from.is_within(@limits.travel) and goal.is_within(@limits.travel)
+
+  claim @is_chase(from, goal, result)
+  claim result.is_between(from, goal) and @is_safe_move(from, result)
+
   way = goal.minus(from)
   reach = way.reach()
   front = @longest_step(from.front, way.front, reach)
   left = @longest_step(from.left, way.left, reach)
   right = @longest_step(from.right, way.right, reach)
-  from.toward(goal, min(min(@limits.step, front), min(left, right)))
+  distance = min(min(@limits.step, front), min(left, right))
+  prove reach == goal.distance_from(from)
+  prove every d in 0..=reach { @is_safe_move(from, from.along(goal, d)) == (d <= distance) } by {
+    spec to = from.along(goal, d)
+    prove to.distance_from(from) == d
+    prove @can_stop(to.front, to.front - from.front) == (d <= front)
+    prove @can_stop(to.left, to.left - from.left) == (d <= left)
+    prove @can_stop(to.right, to.right - from.right) == (d <= right)
+  }
+
+  prove @is_safe_move(from, from.along(goal, distance))
+  prove @is_safe_move(from, from.along(goal, reach)) == (reach <= distance)
+  prove if distance < reach { not @is_safe_move(from, from.along(goal, distance + 1)) }
+  from.toward(goal, distance)
 }
 
 // One piston has `way` to go from `height`, and the one with the farthest to go has `reach`. This
 // is the longest step of that one which leaves this one room to brake.
 fn Drive.longest_step(self, height: Int, way: Int, reach: Int) -> Size {
+  proved require -@limits.travel <= height <= @limits.travel
+  proved require -reach <= way <= reach <= 2 * @limits.travel
+
+  claim result <= reach
+  claim every distance in 0..=reach {
+    step = part_of(way, distance, reach)
+    (distance <= result) == @can_stop(height + step, step)
+  }
+
   room = @limits.travel - if way > 0 { height } else { -height }
-  own_step = (2 * room + 1) / (@brake_frames + 1)
+  own_step = 2 * room / (@brake_frames + 1)
+  prove every distance in 0..=reach {
+    step = part_of(way, distance, reach)
+    @can_stop(height + step, step) == (-own_step <= step <= own_step)
+      and (-own_step <= step <= own_step)
+        == (way.abs() <= own_step or distance <= ((own_step + 1) * reach - 1) / way.abs())
+  } by {
+    step_with_room(self, height, part_of(way, distance, reach), room)
+    if way.abs() > own_step { longest_part(way, way.abs(), distance, reach, own_step) }
+  }
+
   if way.abs() <= own_step { reach } else { ((own_step + 1) * reach - 1) / way.abs() }
 }
 
@@ -85,13 +118,15 @@ pub fn Seat.felt(self, rig: Rig, rate: FrameRate) -> Motion { rig.felt(rate, @po
 
 // Moves for one frame: with the film if it's playing and the seat is on, or else back to level.
 pub fn Seat.advance(edit self, film_pose: Pistons?, drive: Drive) {
-  claim if (old @pose).is_within(drive.limits.travel) { @pose.is_within(drive.limits.travel) }
+  proved require @is_sound(drive)
+
+  claim @is_sound(drive)
   claim @pose.is_near(old @pose, drive.limits.step)
   claim @is_on == old @is_on
 
   // A seat that's playing the film departs from it only by reducing all three pistons together.
   claim if (old self).is_playing() and film_pose is some(wanted) {
-    @is_playing() and @pose == drive.chase(old @pose, wanted.shrunk_to(drive.limits.travel))
+    @is_playing() and drive.is_chase(old @pose, wanted.shrunk_to(drive.limits.travel), @pose)
   }
 
   // One that's off or resting comes a frame nearer to being level, and stays there once it is.
@@ -149,6 +184,43 @@ fn Glide.next(edit self, goal: Pistons, drive: Drive) -> Pistons {
   goal.plus(@braking.minus(goal).scaled(still_to_go))
 }
 
+// Whether a piston that took `step` to reach `height` would stop within its travel, if it lost that
+// speed evenly over the braking time.
+spec fn Drive.can_stop(self, height: Int, step: Int) -> Bool {
+  -2 * @limits.travel <= 2 * height + step * (@brake_frames - 1) <= 2 * @limits.travel
+}
+
+// Whether one frame's move is within the top speed, and leaves every piston room to brake.
+pub spec fn Drive.is_safe_move(self, from: Pistons, to: Pistons) -> Bool {
+  to.is_near(from, @limits.step)
+    and @can_stop(to.front, to.front - from.front)
+    and @can_stop(to.left, to.left - from.left)
+    and @can_stop(to.right, to.right - from.right)
+}
+
+// Whether a move takes all three pistons the same fraction of the way to `goal`, and stops short
+// only because another nanometer wouldn't be safe.
+pub spec fn Drive.is_chase(self, from: Pistons, goal: Pistons, to: Pistons) -> Bool {
+  if @is_safe_move(from, goal) { return to == goal }
+  moved = to.distance_from(from)
+  moved < goal.distance_from(from)
+    and to == from.along(goal, moved)
+    and not @is_safe_move(from, from.along(goal, moved + 1))
+}
+
+// What's true of a seat after every frame.
+pub spec fn Seat.is_sound(self, drive: Drive) -> Bool {
+  @pose.is_within(drive.limits.travel)
+    and @step.is_within(drive.limits.step)
+    and @previous_step.is_within(drive.limits.step)
+    and @glide.frames_left <= drive.glide_frames
+    and if @is_following {
+      drive.can_stop(@pose.front, @step.front)
+        and drive.can_stop(@pose.left, @step.left)
+        and drive.can_stop(@pose.right, @step.right)
+    }
+}
+
 // Whether the seat is on, and has finished joining the film.
 pub spec fn Seat.is_playing(self) -> Bool { @is_on and @is_following and @glide.frames_left == 0 }
 
@@ -162,8 +234,6 @@ pub spec fn Seat.can_level_in(self, frames: Int, drive: Drive) -> Bool {
     and @pose.is_within(drive.limits.travel)
     and if gliding > 0 { drive.limits.travel <= distance } else { @pose.is_within(distance) }
 }
-
-pub spec fn Seat.glide_frames_left(self) -> Int { @glide.frames_left }
 
 // Whether the seat is level, with no speed left to lose.
 pub spec fn Seat.is_idle(self) -> Bool {

@@ -29,7 +29,7 @@ test "a pose that's out of reach is reduced on all three pistons" {
   for _ in 0..200 { seat.advance(pose, standard) }
 
   // It slows as it nears the end, and stops where even a 1 nm step would leave no room to brake.
-  expect seat.pose == Pistons { front: 60 * mm - 4, left: -30 * mm + 4, right: 10 * mm - 4 }
+  expect seat.pose == Pistons { front: 60 * mm - 5, left: -30 * mm + 5, right: 10 * mm - 5 }
 }
 
 test "a piston that's at the end of its travel doesn't hold the others back" {
