@@ -40,8 +40,12 @@ pub fn stays_on_frame(
   true
 }
 
-// Showing a frame is fit for a real-time loop, if the camera is.
+// Showing a frame is fit for a real-time loop, if the camera is. It never asks for a frame that
+// isn't in the film, since that would be a panic here.
 pub fn show_from_track(edit row: Row, frame: Int, track: [Motion]) {
+  require track.size == row.film.frame_count
+
+  claim never panics
   claim never allocates
   claim terminates
 

@@ -5,6 +5,8 @@
 
 pub module
 
+must only panic explicitly
+
 import ./core/comparison
 import ./core/film as films
 import ./core/fixed
@@ -68,6 +70,7 @@ pub type Row {
   claim @drive.limits.step * @film.rate.frames
     <= @rig.speed_mm_per_s * 1_000_000 * @film.rate.seconds
     < (@drive.limits.step + 1) * @film.rate.frames
+  claim @drive.is_for(@rig, @film.rate)
   claim @drive.limits.travel == @rig.travel_mm * 1_000_000
   claim every seat in @seats { seat.is_sound(@drive) }
   // Nothing moves before the film starts.
@@ -107,13 +110,18 @@ pub fn Row.show(edit self, frame: Int, camera: fn(Size) -> Motion) fails WrongFr
   if not 0 <= frame < @film.frame_count { fail :not_in_film(frame) }
   if frame < @next_frame() { fail :already_passed(frame) }
 
-  for _ in @next_frame()..frame {
-    invariant if (old self).is_reading(camera) { @is_reading(camera) }
+  var cue = @next_cue(camera)
+  while @lookahead.taken <= frame {
+    invariant @lookahead.taken <= frame + 1
+    invariant if (old self).is_reading(camera) {
+      @is_reading(camera) and cue.camera == camera(@lookahead.taken - 1)
+    }
 
-    _ = @next_cue(camera)
+    decreases frame + 1 - @lookahead.taken
+
+    cue = @next_cue(camera)
   }
 
-  cue = @next_cue(camera)
   @intended = cue.camera
   advance_all(edit @seats, cue.pose, @drive)
 }
@@ -121,12 +129,14 @@ pub fn Row.show(edit self, frame: Int, camera: fn(Size) -> Motion) fails WrongFr
 fn Row.next_cue(edit self, camera: fn(Size) -> Motion) -> Cue {
   require @lookahead.taken < @film.frame_count
 
+  claim @lookahead.taken == old @lookahead.taken + 1
   claim if (old self).is_reading(camera) {
     @is_reading(camera) and result.camera == camera(old @lookahead.taken)
   }
 
   while @lookahead.has_room() and @lookahead.added < @film.frame_count {
     invariant if (old self).is_reading(camera) { @lookahead.holds(camera) }
+    decreases @film.frame_count - @lookahead.added
 
     motion = camera(@lookahead.added)
     @lookahead.push(Cue { camera: motion, pose: @washout.next(motion) }, @drive)
@@ -146,7 +156,7 @@ pub fn Row.rest(edit self) {
   advance_all(edit @seats, none, @drive)
 }
 
-fn advance_all(edit seats: [Seat], film_pose: Pistons?, drive: Drive) {
+fn advance_all(edit seats: [Seat], film_pose: rigs.WantedPose?, drive: Drive) {
   proved require every seat in seats { seat.is_sound(drive) }
 
   claim every seat in seats { seat.is_sound(drive) }

@@ -14,6 +14,10 @@ pub type Score {
 
 // Sums over the frames so far. No film is long enough to fill an i128.
 pub type AxisScore { frames: Size = 0, intended: i128 = 0, felt: i128 = 0, error: i128 = 0 }
+  where is_sum(intended, frames) and is_sum(felt, frames) and is_sum(error, frames)
+
+// Whether so many frames could add up to this. No gap between two i32s is over 2³².
+fn is_sum(sum: i128, frames: Size) -> Bool { 0 <= sum <= i128(frames) << 32 }
 
 pub fn Score.new() -> Score {
   Score { surge: AxisScore {}, sway: AxisScore {}, heave: AxisScore {} }
@@ -25,11 +29,11 @@ pub fn Score.add(edit self, frame: Comparison) {
   @heave.add(frame.intended.heave, frame.felt.heave)
 }
 
-fn AxisScore.add(edit self, intended: Int, felt: Int) {
+fn AxisScore.add(edit self, intended: i32, felt: i32) {
   @frames += 1
-  @intended += intended.abs()
-  @felt += felt.abs()
-  @error += (felt - intended).abs()
+  @intended += Int(intended).abs()
+  @felt += Int(felt).abs()
+  @error += (Int(felt) - intended).abs()
 }
 
 // The average size of the intended motion, in mm/s². Like the next two, it's none with no frames.
@@ -42,5 +46,7 @@ pub fn AxisScore.mean_felt(self) -> Int? { @mean(@felt) }
 pub fn AxisScore.mean_error(self) -> Int? { @mean(@error) }
 
 fn AxisScore.mean(self, sum: i128) -> Int? {
+  require is_sum(sum, @frames)
+
   if @frames == 0 { none } else { Int(sum / @frames) }
 }

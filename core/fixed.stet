@@ -1,8 +1,6 @@
 // Fixed-point arithmetic. All of it rounds toward zero, so that left and right behave alike, and
 // whatever decays ends at exactly zero.
 
-must only panic explicitly
-
 pub const one = 1 << 30
 
 // The difference between two numbers of this size still fits an Int.

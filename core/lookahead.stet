@@ -4,6 +4,7 @@
 import ./film { FrameRate, Motion }
 import ./fixed { Share, share_within }
 import ./pistons { Pistons, level }
+import ./rig { WantedPose }
 import ./seat { Drive }
 
 const capacity = 32
@@ -15,7 +16,7 @@ const recovery_time = 1s
 const recovery_nm_per_s = 5_000_000
 
 // A frame's motion, and the pose that plays it.
-pub data Cue { camera: Motion, pose: Pistons }
+pub data Cue { camera: Motion, pose: WantedPose }
 
 pub type Depth = Int where 1 <= it <= capacity
 
@@ -47,29 +48,33 @@ pub fn Lookahead.new(rate: FrameRate) -> Lookahead {
 pub fn Lookahead.has_room(self) -> Bool { @added - @taken < @depth }
 
 pub fn Lookahead.push(edit self, cue: Cue, drive: Drive) {
-  require @has_room()
+  require @has_room() and @added < 1 << 56
+
+  claim @added == old @added + 1
 
   // Before frame 0, this slot still holds the level pose.
   previous = @cues[(@added + capacity - 1) % capacity].pose
-  @ceilings[@added % capacity] = ceiling(cue.pose, cue.pose.minus(previous), drive)
+  @ceilings[@added % capacity] = ceiling(cue.pose, previous, drive)
   @reaches[@added % capacity] = cue.pose.reach()
   @cues[@added % capacity] = cue
   @added += 1
 }
 
 // The stopping point has to fit too, since a seat may be switched off on any frame.
-fn ceiling(pose: Pistons, step: Pistons, drive: Drive) -> Share {
+fn ceiling(pose: WantedPose, previous: WantedPose, drive: Drive) -> Share {
+  step = pose.minus(previous)
   farthest = max(pose.reach(), stopping_point(pose, step, drive).reach())
   min(share_within(farthest, drive.limits.travel), share_within(step.reach(), drive.limits.step))
 }
 
 // Where a seat would come to rest if it began to brake after taking `step` to reach `pose`.
-fn stopping_point(pose: Pistons, step: Pistons, drive: Drive) -> Pistons {
+// A distance that's too far for an Int is cut short, since its ceiling is zero either way.
+inline fn stopping_point(pose: Pistons, step: Pistons, drive: Drive) -> Pistons {
   frames = drive.brake_frames - 1
   Pistons {
-    front: pose.front + step.front * frames / 2,
-    left: pose.left + step.left * frames / 2,
-    right: pose.right + step.right * frames / 2,
+    front: pose.front + step.front.saturating_mul(frames) / 2,
+    left: pose.left + step.left.saturating_mul(frames) / 2,
+    right: pose.right + step.right.saturating_mul(frames) / 2,
   }
 }
 
@@ -77,6 +82,7 @@ fn stopping_point(pose: Pistons, step: Pistons, drive: Drive) -> Pistons {
 pub fn Lookahead.pop(edit self) -> Cue {
   require @taken < @added
 
+  claim @taken == old @taken + 1
   claim result.pose.is_fraction_of(@cues[old @taken % capacity].pose, @gain, fixed.one)
 
   cue = @cues[@taken % capacity]
@@ -108,6 +114,8 @@ fn Lookahead.safe_gain(self) -> Share {
 fn Lookahead.eased_gain(self) -> Share {
   var sum = 0, total_weight = 0
   for age in 0..@depth {
+    invariant 0 <= sum <= total_weight * fixed.one and age <= total_weight <= age * 1024
+
     weight = (age + 1) * (@depth - age)
     sum += weight * @safe_gains[(@taken + capacity - age) % capacity]
     total_weight += weight

@@ -8,23 +8,34 @@ pub data Pistons { front: Int, left: Int, right: Int }
 
 pub const level = Pistons { front: 0, left: 0, right: 0 }
 
+// Two heights of this size can be added or subtracted. It's over four million kilometers.
+const max_height = (1 << 62) - 1
+
 // How far the farthest piston is from zero.
 pub fn Pistons.reach(self) -> Int {
+  require @fits(Int.max_value())
+
   claim @is_within(result) and not @is_within(result - 1)
 
   max(@front.abs(), max(@left.abs(), @right.abs()))
 }
 
 // The same as `reach() <= limit`, but quicker.
-internal fn Pistons.fits(self, limit: Size) -> Bool {
+internal fn Pistons.fits(self, limit: Int) -> Bool {
+  require limit >= 0
+
   -limit <= @front <= limit and -limit <= @left <= limit and -limit <= @right <= limit
 }
 
-pub fn Pistons.plus(self, other: Pistons) -> Pistons {
+pub inline fn Pistons.plus(self, other: Pistons) -> Pistons {
+  require @fits(max_height) and other.fits(max_height)
+
   Pistons { front: @front + other.front, left: @left + other.left, right: @right + other.right }
 }
 
-pub fn Pistons.minus(self, other: Pistons) -> Pistons {
+pub inline fn Pistons.minus(self, other: Pistons) -> Pistons {
+  require @fits(max_height) and other.fits(max_height)
+
   Pistons { front: @front - other.front, left: @left - other.left, right: @right - other.right }
 }
 
@@ -40,6 +51,8 @@ internal fn Pistons.scaled(self, share: Share) -> Pistons {
 
 // Reduces all three by one factor, just enough that none is beyond `limit`.
 internal fn Pistons.shrunk_to(self, limit: Size) -> Pistons {
+  require @fits(max_height)
+
   claim result.is_within(limit) and result.is_between(level, self)
   claim result.is_near(self, max(@reach() - limit, 0))
   claim if @is_within(limit) {
@@ -69,6 +82,8 @@ fn shrink(height: Int, limit: Size, reach: Int) -> Int {
 
 // Moves in a straight line toward `goal`, with no piston going farther than `max_step`.
 internal fn Pistons.toward(self, goal: Pistons, max_step: Size) -> Pistons {
+  require @fits(max_height / 2) and goal.fits(max_height / 2)
+
   claim result.is_near(self, max_step) and result.is_between(self, goal)
   claim result == @along(goal, max_step)
   claim result.distance_from(self) == min(max_step, goal.distance_from(self))

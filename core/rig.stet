@@ -29,9 +29,13 @@ pub data Rig {
   head_height_mm: Span = 700,  // from the tops of the pistons to the rider's ears
 }
 
+// The ends of those ranges, in nanometers and nanometers a second.
+const max_travel = 1000 * nm_per_mm
+const max_speed = 10_000 * nm_per_mm
+
 // A piston's limits in nanometers: from center, and in one frame.
 pub data Limits { travel: Size, step: Size }
-  where nm_per_mm <= travel <= 1000 * nm_per_mm and 1000 <= step <= 10_000 * nm_per_mm
+  where nm_per_mm <= travel <= max_travel and 1000 <= step <= max_speed
 
 // The farthest, in nanometers, that the largest acceleration could ask to move a rider.
 internal const max_shove = (1 << 32) * nm_per_mm
@@ -43,14 +47,20 @@ internal type Angle = Int where -(1 << 55) <= it <= 1 << 55
 // How far the seat is tipped.
 internal data Lean { forward: Angle = 0, right: Angle = 0 }
 
-// The farthest that any lift and lean could put a piston.
-internal const max_pose = 1 << 57
+// Heights that some lift and lean ask for, whatever the pistons' limits.
+pub type WantedPose = Pistons where it.fits(max_wanted)
+internal const max_wanted = 1 << 57
+
+// Heights that some rig can reach, and the step between two of those.
+internal type Pose = Pistons where it.fits(max_travel)
+internal type Step = Pistons where it.fits(2 * max_travel)
 
 internal fn Lean.fits(self, limit: Size) -> Bool {
   -limit <= @forward <= limit and -limit <= @right <= limit
 }
 
 internal fn Rig.limits(self, rate: FrameRate) -> Limits {
+  claim never panics
   claim result.travel == @travel_mm * 1_000_000
   claim 0 < result.step and result.step * rate.frames <= @speed_mm_per_s * 1_000_000 * rate.seconds
 
@@ -58,9 +68,7 @@ internal fn Rig.limits(self, rate: FrameRate) -> Limits {
 }
 
 // The heights that raise the rider by `lift` nanometers and tip them by `lean`.
-internal fn Rig.pose(self, lift: Distance, lean: Lean) -> Pistons {
-  claim result.is_within(max_pose)
-
+internal fn Rig.pose(self, lift: Distance, lean: Lean) -> WantedPose {
   pitch = fixed.scale(lean.forward, half_in_meters(@length_mm))
   roll = fixed.scale(lean.right, half_in_meters(@width_mm))
   Pistons { front: lift - pitch, left: lift + pitch + roll, right: lift + pitch - roll }
@@ -78,6 +86,9 @@ internal fn Rig.lean_to_move_head(self, distance: Distance) -> Int {
 // The force that a rider's inner ear takes for acceleration: that of the head itself, plus the
 // part of gravity that a tilt turns sideways. `speedup` is this frame's step less the last one's.
 internal fn Rig.felt(self, rate: FrameRate, pose: Pistons, speedup: Pistons) -> Motion {
+  proved require pose.is_within(@travel_mm * nm_per_mm)
+  proved require speedup.is_within(2 * @limits(rate).step)
+
   lift = per_second_squared(2 * speedup.front + speedup.left + speedup.right, rate) / 4
   Motion {
     surge: @felt_along(
@@ -93,14 +104,23 @@ internal fn Rig.felt(self, rate: FrameRate, pose: Pistons, speedup: Pistons) -> 
 // Raising one end of a span swings the head toward the other end, and then tilts it so that
 // gravity feels like a push the opposite way.
 fn Rig.felt_along(self, span_mm: Int, rise: Int, rise_acceleration: Int) -> i32 {
+  proved require span_mm >= 200 and -4 * max_travel <= rise <= 4 * max_travel
+  proved require -8000 * max_speed <= rise_acceleration <= 8000 * max_speed
+
   i32((rise_acceleration / 1000 * @head_height_mm / 1000 - rise * gravity / nm_per_mm) / span_mm)
 }
 
 // How far the two rear pistons are above the front one, added together.
-fn rear_rise(pose: Pistons) -> Int { pose.left + pose.right - 2 * pose.front }
+inline fn rear_rise(pose: Pistons) -> Int { pose.left + pose.right - 2 * pose.front }
 
-fn left_rise(pose: Pistons) -> Int { pose.left - pose.right }
+inline fn left_rise(pose: Pistons) -> Int { pose.left - pose.right }
 
 fn per_second_squared(per_frame_squared: Int, rate: FrameRate) -> Int {
+  // A sum over four pistons, each of which may go from top speed one way to top speed the other.
+  spec limit = 8 * max_speed
+  proved require -limit * rate.seconds <= per_frame_squared * rate.frames <= limit * rate.seconds
+
+  claim -1000 * limit <= result <= 1000 * limit
+
   per_frame_squared * rate.frames / rate.seconds * rate.frames / rate.seconds
 }

@@ -5,7 +5,7 @@ part proofs/seat
 import ./film { FrameRate, Motion }
 import ./fixed
 import ./pistons { Pistons, level, part_of }
-import ./rig { Limits, Rig }
+import ./rig { Limits, Pose, Rig, Step, WantedPose }
 
 // How long a seat takes to lose the speed that it had when it was switched.
 const brake_time = 200ms
@@ -19,7 +19,7 @@ pub data Drive { limits: Limits, brake_frames: Size, glide_frames: Size }
   where 1 <= brake_frames <= 200 and brake_frames <= glide_frames
 
 pub fn Drive.new(rig: Rig, rate: FrameRate) -> Drive {
-  claim result.limits == rig.limits(rate)
+  claim result.is_for(rig, rate)
 
   // Slow pistons get longer, so that a glide stays under their top speed.
   slowest = 2s * rig.travel_mm / rig.speed_mm_per_s
@@ -41,7 +41,7 @@ inline fn Drive.has_room_to_brake(self, pose: Pistons, step: Pistons) -> Bool {
 
 // Moves in a straight line toward `goal`, as far as the top speed allows while leaving room to
 // brake. A seat may be switched off on any frame, even one on which it's catching up.
-fn Drive.chase(self, from: Pistons, goal: Pistons) -> Pistons {
+fn Drive.chase(self, from: Pose, goal: Pose) -> Pose {
   proved require from.is_within(@limits.travel) and goal.is_within(@limits.travel)
 
   claim @is_chase(from, goal, result)
@@ -98,13 +98,13 @@ fn Drive.longest_step(self, height: Int, way: Int, reach: Int) -> Size {
 // A change between following the film and resting. An imaginary seat brakes from where this one
 // was, and this one crosses from that to its goal along an S-curve. So its speed never jumps,
 // however often it's switched.
-type Glide { braking: Pistons, first_step: Pistons, frames_left: Size }
+type Glide { braking: Pose, first_step: Step, frames_left: Size }
 
 pub type Seat {
   pub is_on: Bool = true,
-  pub readonly pose: Pistons = level,
-  pub readonly step: Pistons = level,
-  previous_step: Pistons = level,
+  pub readonly pose: Pose = level,
+  pub readonly step: Step = level,
+  previous_step: Step = level,
   is_following: Bool = true,
   glide: Glide = Glide { braking: level, first_step: level, frames_left: 0 },
 }
@@ -112,12 +112,16 @@ pub type Seat {
 pub fn Seat.new() -> Seat { Seat {} }
 
 // This frame's step less the last one's.
-fn Seat.speedup(self) -> Pistons { @step.minus(@previous_step) }
+inline fn Seat.speedup(self) -> Pistons { @step.minus(@previous_step) }
 
-pub fn Seat.felt(self, rig: Rig, rate: FrameRate) -> Motion { rig.felt(rate, @pose, @speedup()) }
+pub fn Seat.felt(self, rig: Rig, rate: FrameRate) -> Motion {
+  proved require @is_within(rig.limits(rate))
+
+  rig.felt(rate, @pose, @speedup())
+}
 
 // Moves for one frame: with the film if it's playing and the seat is on, or else back to level.
-pub fn Seat.advance(edit self, film_pose: Pistons?, drive: Drive) {
+pub fn Seat.advance(edit self, film_pose: WantedPose?, drive: Drive) {
   proved require @is_sound(drive)
 
   claim @is_sound(drive)
@@ -142,47 +146,57 @@ pub fn Seat.advance(edit self, film_pose: Pistons?, drive: Drive) {
     @glide = Glide { braking: @pose, first_step: @step, frames_left: drive.glide_frames }
   }
 
-  var goal = level
+  var goal: WantedPose = level
   if @is_following and film_pose is some(pose) { goal = pose }
   if @glide.frames_left > 0 { goal = @glide.next(goal, drive) }
+  next = next_pose(@pose, goal, @is_following, drive)
   @previous_step = @step
-  @step = allowed_step(@pose, goal, @is_following, drive)
-  @pose = @pose.plus(@step)
+  @step = next.minus(@pose)
+  @pose = next
 }
 
 // Rejoining the film starts the braking over, which makes it longer. So a seat that's braking close
 // to the end of its travel carries on until it has twice the room that it would need.
-fn Seat.can_rejoin(self, drive: Drive) -> Bool { drive.has_room_to_brake(@pose, @step.plus(@step)) }
-
-inline fn allowed_step(from: Pistons, goal: Pistons, is_following: Bool, drive: Drive) -> Pistons {
-  // The lookahead has nearly always made the goal fit already.
-  step = goal.minus(from)
-  if step.fits(drive.limits.step) and drive.has_room_to_brake(goal, step) { return step }
-
-  // A seat that isn't following the film is braking already.
-  within = goal.shrunk_to(drive.limits.travel)
-  next = if is_following {
-    drive.chase(from, within)
-  } else {
-    from.toward(within, drive.limits.step)
-  }
-
-  next.minus(from)
+inline fn Seat.can_rejoin(self, drive: Drive) -> Bool {
+  drive.has_room_to_brake(@pose, @step.plus(@step))
 }
 
-fn Glide.next(edit self, goal: Pistons, drive: Drive) -> Pistons {
+inline fn next_pose(from: Pose, goal: WantedPose, is_following: Bool, drive: Drive) -> Pose {
+  // The lookahead has nearly always made the goal fit already.
+  step = goal.minus(from)
+  if step.fits(drive.limits.step) {
+    // Most poses are so far from the ends that they leave room to brake even at top speed.
+    clear = drive.limits.travel - drive.limits.step * drive.brake_frames / 2
+    if clear >= 0 and goal.fits(clear) { return goal }
+    if goal.fits(drive.limits.travel) and drive.has_room_to_brake(goal, step) { return goal }
+  }
+
+  // A seat that isn't following the film is braking already.
+  within: Pose = goal.shrunk_to(drive.limits.travel)
+  if is_following { drive.chase(from, within) } else { from.toward(within, drive.limits.step) }
+}
+
+fn Glide.next(edit self, goal: WantedPose, drive: Drive) -> WantedPose {
   require @frames_left > 0
+  proved require @is_sound(drive)
+
+  claim @is_sound(drive) and result.is_between(@braking, goal)
 
   @frames_left -= 1
   elapsed = drive.glide_frames - @frames_left
   if elapsed < drive.brake_frames {
     speed_left = fixed.share_within(drive.brake_frames, drive.brake_frames - elapsed)
+    proof brakes_in_time(drive, @braking.front, @first_step.front, elapsed, speed_left)
+    proof brakes_in_time(drive, @braking.left, @first_step.left, elapsed, speed_left)
+    proof brakes_in_time(drive, @braking.right, @first_step.right, elapsed, speed_left)
     @braking = @braking.plus(@first_step.scaled(speed_left))
   }
 
   still_to_go = fixed.smoothstep(fixed.share_within(drive.glide_frames, @frames_left))
   goal.plus(@braking.minus(goal).scaled(still_to_go))
 }
+
+pub spec fn Drive.is_for(self, rig: Rig, rate: FrameRate) -> Bool { @limits == rig.limits(rate) }
 
 // Whether a piston that took `step` to reach `height` would stop within its travel, if it lost that
 // speed evenly over the braking time.
@@ -208,12 +222,36 @@ pub spec fn Drive.is_chase(self, from: Pistons, goal: Pistons, to: Pistons) -> B
     and not @is_safe_move(from, from.along(goal, moved + 1))
 }
 
+// Whether a piston that's been braking from `first_step` for so many frames will stop within its
+// travel. Its steps to come are 1 / `brake_frames` of the first, and each multiple up to `left`.
+spec fn Drive.will_stop(self, height: Int, first_step: Int, elapsed: Int) -> Bool {
+  opaque
+
+  left = max(@brake_frames - 1 - elapsed, 0)
+  limit = 2 * @brake_frames * @limits.travel
+  -limit <= 2 * @brake_frames * height + first_step * left * (left + 1) <= limit
+}
+
+spec fn Glide.is_sound(self, drive: Drive) -> Bool {
+  elapsed = drive.glide_frames - @frames_left
+  elapsed >= 0
+    and @first_step.is_within(drive.limits.step)
+    and @braking.is_within(drive.limits.travel)
+    and drive.will_stop(@braking.front, @first_step.front, elapsed)
+    and drive.will_stop(@braking.left, @first_step.left, elapsed)
+    and drive.will_stop(@braking.right, @first_step.right, elapsed)
+}
+
+pub spec fn Seat.is_within(self, limits: Limits) -> Bool {
+  @pose.is_within(limits.travel)
+    and @step.is_within(limits.step)
+    and @previous_step.is_within(limits.step)
+}
+
 // What's true of a seat after every frame.
 pub spec fn Seat.is_sound(self, drive: Drive) -> Bool {
-  @pose.is_within(drive.limits.travel)
-    and @step.is_within(drive.limits.step)
-    and @previous_step.is_within(drive.limits.step)
-    and @glide.frames_left <= drive.glide_frames
+  @is_within(drive.limits)
+    and @glide.is_sound(drive)
     and if @is_following {
       drive.can_stop(@pose.front, @step.front)
         and drive.can_stop(@pose.left, @step.left)

@@ -6,12 +6,10 @@
 //
 // Every stage only moves toward its input, so none can ring, drift or overflow.
 
-must only panic explicitly
-
 import ./film { FrameRate, Motion }
 import ./fixed { Share, approach }
 import ./pistons { Pistons }
-import ./rig { Angle, Distance, Lean, Rig, gravity, max_pose, nm_per_mm }
+import ./rig { Angle, Distance, Lean, Rig, WantedPose, gravity, nm_per_mm }
 
 pub type ShoveMs = Int where 1 <= it <= 1000
 pub type SlowMs = Int where 1 <= it <= 60_000
@@ -73,9 +71,7 @@ pub fn Washout.new(rig: Rig, tuning: Tuning, rate: FrameRate) -> Washout {
 }
 
 // Takes the next frame's motion, and returns its pose.
-pub fn Washout.next(edit self, camera: Motion) -> Pistons {
-  claim result.is_within(max_pose)
-
+pub fn Washout.next(edit self, camera: Motion) -> WantedPose {
   // Starting to tilt swings the head against the shove. So the tilt is worked out first, from the
   // frames before this one, and the shove has its first frame to itself.
   @advance_tilt()

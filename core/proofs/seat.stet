@@ -22,3 +22,23 @@ proof fn longest_part(way: Int, size: Int, part: Int, whole: Int, limit: Int) {
   quotient_bound(size * part, whole, limit + 1)
   quotient_bound((limit + 1) * whole - 1, size, part)
 }
+
+// A frame of braking keeps a piston within its travel, and on course to stop there.
+proof fn brakes_in_time(drive: Drive, height: Int, first_step: Int, elapsed: Int, speed: Int) {
+  spec (frames, travel) = (drive.brake_frames, drive.limits.travel)
+
+  require 1 <= elapsed < frames and -travel <= height <= travel
+  require 0 <= speed and frames * speed <= (frames - elapsed) * fixed.one
+  require drive.will_stop(height, first_step, elapsed - 1)
+
+  spec step = first_step * speed / fixed.one
+  claim -travel <= height + step <= travel and drive.will_stop(height + step, first_step, elapsed)
+
+  left = frames - elapsed
+  prove min(first_step * left, 0) <= frames * step <= max(first_step * left, 0)
+  prove if first_step >= 0 {
+    first_step * left * (left - 1) >= 0
+  } else {
+    first_step * left * (left - 1) <= 0
+  }
+}

@@ -1,0 +1,22 @@
+#!/bin/sh
+# Adds the package to a new program, as a user would. The package's own proof only sees the cameras
+# that are written here, and this shows that its guards are proved for any other camera too.
+set -eu
+
+package=$PWD
+program=$(mktemp -d)
+trap 'rm -rf "$program"' EXIT
+cd "$program"
+
+stet new . tool empty >/dev/null
+stet add "$package" cinema/seats >added.txt 2>&1 || { cat added.txt; exit 1; }
+cat added.txt
+
+# The one that's left is on a Score's count of frames, which has room for 2^56 of them.
+grep -q 'has 1 unproved guard that could panic\.' added.txt
+
+# The README's example is its only block of Stet.
+sed -n '/^```stet$/,/^```$/p' "$package/README.md" | grep -v '^```' >example.stet
+stet build example.stet -o example
+./example >printed.txt
+test "$(wc -l <printed.txt)" -eq 120
