@@ -79,6 +79,8 @@ pub type Row {
   }
   // No frame past the film's last is read or played.
   claim @lookahead.added <= @film.frame_count
+  claim @lookahead.is_for(@drive)
+  claim @lookahead.is_topped_up() or @lookahead.added == @film.frame_count
 
 // The seats start level and switched on, and are numbered from 0.
 pub fn Row.new(film: Film, seat_count: Size, rig: Rig = Rig {}, tuning: Tuning = Tuning {}) -> Row {
@@ -112,7 +114,7 @@ pub fn Row.show(edit self, frame: Int, camera: fn(Size) -> Motion) fails WrongFr
 
   var cue = @next_cue(camera)
   while @lookahead.taken <= frame {
-    invariant @lookahead.taken <= frame + 1
+    invariant @lookahead.taken <= frame + 1 and cue.pose.is_within(@drive.limits.travel)
     invariant if (old self).is_reading(camera) {
       @is_reading(camera) and cue.camera == camera(@lookahead.taken - 1)
     }
@@ -130,6 +132,7 @@ fn Row.next_cue(edit self, camera: fn(Size) -> Motion) -> Cue {
   require @lookahead.taken < @film.frame_count
 
   claim @lookahead.taken == old @lookahead.taken + 1
+  claim result.pose.is_within(@drive.limits.travel)
   claim if (old self).is_reading(camera) {
     @is_reading(camera) and result.camera == camera(old @lookahead.taken)
   }
@@ -158,6 +161,9 @@ pub fn Row.rest(edit self) {
 
 fn advance_all(edit seats: [Seat], film_pose: rigs.WantedPose?, drive: Drive) {
   proved require every seat in seats { seat.is_sound(drive) }
+
+  // The gain has made the pose fit, so the travel limit has nothing left to cut off.
+  proved require if film_pose is some(pose) { pose.is_within(drive.limits.travel) }
 
   claim every seat in seats { seat.is_sound(drive) }
   claim are_near(seats, old seats, drive.limits.step)

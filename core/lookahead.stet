@@ -36,6 +36,14 @@ pub type Lookahead {
   max_gain_rise: Share,
   recovery_step: Size,
 } where taken <= added <= taken + depth
+  // Each safe gain that will be averaged for a frame is under that frame's ceiling.
+  claim if @taken > 0 {
+    every frame in @taken..@added {
+      every earlier in frame - @depth + 1..@taken {
+        @safe_gains[(earlier + capacity) % capacity] <= @ceilings[frame % capacity]
+      }
+    }
+  }
 
 pub fn Lookahead.new(rate: FrameRate) -> Lookahead {
   Lookahead {
@@ -49,8 +57,10 @@ pub fn Lookahead.has_room(self) -> Bool { @added - @taken < @depth }
 
 pub fn Lookahead.push(edit self, cue: Cue, drive: Drive) {
   require @has_room() and @added < 1 << 56
+  proved require @is_topped_up()
 
   claim @added == old @added + 1
+  claim if (old self).is_for(drive) { @is_for(drive) }
 
   // Before frame 0, this slot still holds the level pose.
   previous = @cues[(@added + capacity - 1) % capacity].pose
@@ -62,6 +72,8 @@ pub fn Lookahead.push(edit self, cue: Cue, drive: Drive) {
 
 // The stopping point has to fit too, since a seat may be switched off on any frame.
 fn ceiling(pose: WantedPose, previous: WantedPose, drive: Drive) -> Share {
+  claim pose.distance_from(level) * result <= drive.limits.travel * fixed.one
+
   step = pose.minus(previous)
   farthest = max(pose.reach(), stopping_point(pose, step, drive).reach())
   min(share_within(farthest, drive.limits.travel), share_within(step.reach(), drive.limits.step))
@@ -84,6 +96,14 @@ pub fn Lookahead.pop(edit self) -> Cue {
 
   claim @taken == old @taken + 1
   claim result.pose.is_fraction_of(@cues[old @taken % capacity].pose, @gain, fixed.one)
+  claim @gain <= @ceilings[old @taken % capacity]
+
+  // The gain makes the pose fit, so the travel limit has nothing left to cut off.
+  claim every drive: Drive {
+    if (old self).is_for(drive) {
+      @is_for(drive) and result.pose.is_within(drive.limits.travel)
+    }
+  }
 
   cue = @cues[@taken % capacity]
   safe_gain = @safe_gain()
@@ -98,8 +118,12 @@ pub fn Lookahead.pop(edit self) -> Cue {
 
 // The greatest gain that's under every ceiling in view, and hasn't recovered too quickly.
 fn Lookahead.safe_gain(self) -> Share {
+  claim every frame in @taken..@added { result <= @ceilings[frame % capacity] }
+
   var lowest: Share = fixed.one, farthest = 0
   for frame in @taken..@added {
+    invariant every seen in @taken..frame { lowest <= @ceilings[seen % capacity] }
+
     lowest = min(lowest, @ceilings[frame % capacity])
     farthest = max(farthest, @reaches[frame % capacity])
   }
@@ -112,9 +136,17 @@ fn Lookahead.safe_gain(self) -> Share {
 // An average of the last `depth` safe gains. Each of them had this frame in view, so the average is
 // safe for it too. The weights taper at both ends, since a corner in the gain is felt as a kick.
 fn Lookahead.eased_gain(self) -> Share {
+  spec limit = @ceilings[@taken % capacity]
+  proved require every age in 0..@depth {
+    @safe_gains[(@taken + capacity - age) % capacity] <= limit
+  }
+
+  claim result <= limit
+
   var sum = 0, total_weight = 0
   for age in 0..@depth {
     invariant 0 <= sum <= total_weight * fixed.one and age <= total_weight <= age * 1024
+    invariant sum <= total_weight * limit
 
     weight = (age + 1) * (@depth - age)
     sum += weight * @safe_gains[(@taken + capacity - age) % capacity]
@@ -127,4 +159,16 @@ fn Lookahead.eased_gain(self) -> Share {
 // Whether each frame in the ring has the motion that `camera` gives for that frame.
 pub spec fn Lookahead.holds(self, camera: fn(Size) -> Motion) -> Bool {
   every frame in @taken..@added { @cues[frame % capacity].camera == camera(frame) }
+}
+
+// Whether the ring was full when the last frame was taken. A frame that's added later than that
+// comes too late for the gain to ease down.
+pub spec fn Lookahead.is_topped_up(self) -> Bool { @taken == 0 or @added >= @taken + @depth - 1 }
+
+// Whether each pose in the ring would be within the travel at its ceiling.
+pub spec fn Lookahead.is_for(self, drive: Drive) -> Bool {
+  every frame in @taken..@added {
+    @cues[frame % capacity].pose.distance_from(level) * @ceilings[frame % capacity]
+      <= drive.limits.travel * fixed.one
+  }
 }
