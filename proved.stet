@@ -1,6 +1,8 @@
 // Laws about whole showings. This file is only here for its proofs, and users can't import it.
 
 import ./core/pistons { level }
+import ./core/seat { Drive }
+import ./core/washout { Washout }
 import ./seats { Film, FrameRate, Motion, Rig, Row, Tuning }
 
 // A seat that's switched off ends up exactly level, whatever it was doing and whatever is shown
@@ -18,26 +20,42 @@ pub fn switch_off_and_wait(edit row: Row, seat: Size, track: [Motion], ticks: [I
   }
 }
 
-// The lookahead never shifts the film: the frame that's played is the one that was asked for,
-// however many were dropped or refused before it.
+// The lookahead never shifts the film, however many frames were dropped or refused. What's reported
+// is the motion of the frame that was asked for. The pistons make for the washout's pose for that
+// frame, at one gain that brings it within the travel, and go as far toward it as is safe.
 pub fn stays_on_frame(
   track: [Motion],
   rate: FrameRate,
   rig: Rig,
   tuning: Tuning,
-  frames: [Int],
-) -> Bool {
-  claim result
+  seat_count: Size,
+  seat: Size,
+  earlier: [Int],
+  frame: Int,
+) -> ProofOnly<Bool> {
+  require seat < seat_count
 
-  var row = Row(Film { frame_count: track.size, rate }, 1, rig, tuning)
-  for frame in frames {
-    invariant row.film.frame_count == track.size and row.is_reading(n => track[n])
+  claim if succeeds { result }
 
-    row.show(frame, n => track[n]) catch _ { continue }
-    if row.compare(0).intended != track[frame] { return false }
+  film = Film { frame_count: track.size, rate }
+  var row = Row(film, seat_count, rig, tuning)
+  for other in earlier {
+    invariant row.film == film and row.rig == rig and row.tuning == tuning
+    invariant row.is_reading(n => track[n]) and row.is_playing(seat)
+
+    row.show(other, n => track[n]) catch _ {}
   }
 
-  true
+  before = row.pistons(seat)
+  row.show(frame, n => track[n])
+  (after, reported) = (row.pistons(seat), row.compare(seat).intended)
+
+  spec goal = Washout(rig, tuning, rate).pose_for(track, frame).at_gain(row.gain())
+  proof_only(
+    reported == track[frame]
+      and goal.is_within(rig.travel_mm * 1_000_000)
+      and Drive(rig, rate).is_chase(before, goal, after)
+  )
 }
 
 // Showing a frame is fit for a real-time loop, if the camera is. It never asks for a frame that

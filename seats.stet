@@ -52,11 +52,14 @@ WrongFrame is Shown {
 pub type Row {
   pub readonly film: Film,
   pub readonly rig: Rig,
+  pub readonly tuning: Tuning,
   drive: Drive,
   washout: Washout,
   lookahead: Lookahead,
   intended: Motion,
   seats: List<Seat>,
+  // Every motion that the camera has given, from frame 0. It's only kept in proofs.
+  track: ProofOnly<List<Motion>>,
 }
   // No piston is ever past its travel.
   claim every seat in @seats { seat.pose.is_within(@rig.travel_mm * 1_000_000) }
@@ -64,13 +67,14 @@ pub type Row {
   claim every pub method {
     @rig == old @rig
       and @film == old @film
+      and @tuning == old @tuning
       and @drive == old @drive
       and are_near(@seats, old @seats, @drive.limits.step)
   }
   claim @drive.limits.step * @film.rate.frames
     <= @rig.speed_mm_per_s * 1_000_000 * @film.rate.seconds
     < (@drive.limits.step + 1) * @film.rate.frames
-  claim @drive.is_for(@rig, @film.rate)
+  claim @drive == Drive(@rig, @film.rate)
   claim @drive.limits.travel == @rig.travel_mm * 1_000_000
   claim every seat in @seats { seat.is_sound(@drive) }
   // Nothing moves before the film starts.
@@ -79,6 +83,13 @@ pub type Row {
   }
   // No frame past the film's last is read or played.
   claim @lookahead.added <= @film.frame_count
+  // The filter has taken each frame once, in order, and the ring has each one's own pose.
+  claim @track.size == @lookahead.added
+  claim @washout == Washout(@rig, @tuning, @film.rate).after(@track)
+  claim every frame in @lookahead.taken..@lookahead.added {
+    @lookahead.cue(frame).camera == @track[frame]
+      and @lookahead.cue(frame).pose == @full_pose(frame)
+  }
   claim @lookahead.is_for(@drive)
   claim @lookahead.is_topped_up() or @lookahead.added == @film.frame_count
 
@@ -87,11 +98,13 @@ pub fn Row.new(film: Film, seat_count: Size, rig: Rig = Rig {}, tuning: Tuning =
   Row {
     film,
     rig,
+    tuning,
     drive: Drive(rig, film.rate),
     washout: Washout(rig, tuning, film.rate),
     lookahead: Lookahead(film.rate),
     intended: Motion {},
     seats: List.filled(seat_count, Seat()),
+    track: proof_only([]),
   }
 }
 
@@ -107,6 +120,9 @@ pub fn Row.show(edit self, frame: Int, camera: fn(Size) -> Motion) fails WrongFr
     @is_reading(camera) and @intended == camera(frame)
   }
 
+  // A seat that's playing makes for this frame's pose, which is reduced on all three together.
+  claim if succeeds { are_chasing(@seats, old @seats, @played_pose(frame), @drive) }
+  claim if succeeds { @played_pose(frame).is_within(@rig.travel_mm * 1_000_000) }
   claim if succeeds { are_leveling(@seats, old @seats, @drive) }
 
   if not 0 <= frame < @film.frame_count { fail :not_in_film(frame) }
@@ -115,10 +131,8 @@ pub fn Row.show(edit self, frame: Int, camera: fn(Size) -> Motion) fails WrongFr
   var cue = @next_cue(camera)
   while @lookahead.taken <= frame {
     invariant @lookahead.taken <= frame + 1 and cue.pose.is_within(@drive.limits.travel)
-    invariant if (old self).is_reading(camera) {
-      @is_reading(camera) and cue.camera == camera(@lookahead.taken - 1)
-    }
-
+    invariant @is_latest(cue)
+    invariant if (old self).is_reading(camera) { @is_reading(camera) }
     decreases frame + 1 - @lookahead.taken
 
     cue = @next_cue(camera)
@@ -133,19 +147,27 @@ fn Row.next_cue(edit self, camera: fn(Size) -> Motion) -> Cue {
 
   claim @lookahead.taken == old @lookahead.taken + 1
   claim result.pose.is_within(@drive.limits.travel)
-  claim if (old self).is_reading(camera) {
-    @is_reading(camera) and result.camera == camera(old @lookahead.taken)
-  }
+  claim @is_latest(result)
+  claim if (old self).is_reading(camera) { @is_reading(camera) }
 
   while @lookahead.has_room() and @lookahead.added < @film.frame_count {
-    invariant if (old self).is_reading(camera) { @lookahead.holds(camera) }
+    invariant if (old self).is_reading(camera) { @is_reading(camera) }
     decreases @film.frame_count - @lookahead.added
 
-    motion = camera(@lookahead.added)
-    @lookahead.push(Cue { camera: motion, pose: @washout.next(motion) }, @drive)
+    @add_frame(camera(@lookahead.added))
   }
 
   @lookahead.pop()
+}
+
+fn Row.add_frame(edit self, motion: Motion) {
+  require @lookahead.has_room() and @lookahead.added < @film.frame_count
+
+  claim @lookahead.added == old @lookahead.added + 1
+  claim @track == old @track + [motion]
+
+  @lookahead.push(Cue { camera: motion, pose: @washout.next(motion) }, @drive)
+  @track = proof_only(@track + [motion])
 }
 
 // Lets one frame's time pass while the film is paused or over. The seats glide toward level, and
@@ -168,6 +190,7 @@ fn advance_all(edit seats: [Seat], film_pose: rigs.WantedPose?, drive: Drive) {
   claim every seat in seats { seat.is_sound(drive) }
   claim are_near(seats, old seats, drive.limits.step)
   claim are_leveling(seats, old seats, drive)
+  claim if film_pose is some(pose) { are_chasing(seats, old seats, pose, drive) }
 
   for edit seat in seats { seat.advance(film_pose, drive) }
 }
@@ -231,7 +254,46 @@ spec fn are_leveling(now: [Seat], before: [Seat], drive: Drive) -> Bool {
   now.size == before.size and every i, seat in now { seat.is_leveling_from(before[i], drive) }
 }
 
-pub spec fn Row.is_reading(self, camera: fn(Size) -> Motion) -> Bool { @lookahead.holds(camera) }
+// Whether each seat that was playing the film still is, and has gone as far toward `goal` as it
+// may.
+spec fn are_chasing(now: [Seat], before: [Seat], goal: Pistons, drive: Drive) -> Bool {
+  now.size == before.size and every i, seat in now {
+    if before[i].is_playing() {
+      seat.is_playing() and drive.is_chase(before[i].pose, goal, seat.pose)
+    }
+  }
+}
+
+// Whether `camera` agrees with every frame that has been read so far.
+pub spec fn Row.is_reading(self, camera: fn(Size) -> Motion) -> Bool {
+  every frame, motion in @track { motion == camera(frame) }
+}
+
+// The washout's pose for a frame that has been read, before any gain.
+spec fn Row.full_pose(self, frame: Int) -> Pistons {
+  require 0 <= frame < @track.size
+
+  Washout(@rig, @tuning, @film.rate).pose_for(@track, frame)
+}
+
+spec fn Row.played_pose(self, frame: Int) -> Pistons {
+  require 0 <= frame < @track.size
+
+  @full_pose(frame).at_gain(@gain())
+}
+
+// The gain for the last frame shown, where 2³⁰ is full size.
+pub spec fn Row.gain(self) -> Int { @lookahead.gain }
+
+pub spec fn Row.is_playing(self, seat: Size) -> Bool {
+  seat < @seats.size and @seats[seat].is_playing()
+}
+
+// Whether a cue has the motion of the frame that was taken last, and its pose at the current gain.
+spec fn Row.is_latest(self, cue: Cue) -> Bool {
+  frame = @lookahead.taken - 1
+  0 <= frame < @track.size and cue.camera == @track[frame] and cue.pose == @played_pose(frame)
+}
 
 // Whether this many frames cover a glide, and then the whole travel at top speed.
 pub spec fn Row.is_time_to_level(self, frames: Int) -> Bool {

@@ -50,7 +50,10 @@ test "a wrong frame is refused, and changes nothing" {
   expect row.show(9, road) fails :already_passed(9)
   expect row.show(-1, road) fails :not_in_film(-1)
   expect row.show(1000, road) fails :not_in_film(1000)
-  expect row == row_on_the_road(10)
+  before = row_on_the_road(10)
+  expect (row.washout, row.lookahead, row.intended)
+    == (before.washout, before.lookahead, before.intended)
+  expect row.seats == before.seats
 }
 
 expect "{WrongFrame.not_in_film(7)}" == "the film has no frame 7"

@@ -60,6 +60,8 @@ pub fn Lookahead.push(edit self, cue: Cue, drive: Drive) {
   proved require @is_topped_up()
 
   claim @added == old @added + 1
+  claim @cue(old @added) == cue
+  claim every frame in @taken..old @added { @cue(frame) == (old self).cue(frame) }
   claim if (old self).is_for(drive) { @is_for(drive) }
 
   // Before frame 0, this slot still holds the level pose.
@@ -95,7 +97,8 @@ pub fn Lookahead.pop(edit self) -> Cue {
   require @taken < @added
 
   claim @taken == old @taken + 1
-  claim result.pose.is_fraction_of(@cues[old @taken % capacity].pose, @gain, fixed.one)
+  claim result.camera == @cue(old @taken).camera
+  claim result.pose == @cue(old @taken).pose.at_gain(@gain)
   claim @gain <= @ceilings[old @taken % capacity]
 
   // The gain makes the pose fit, so the travel limit has nothing left to cut off.
@@ -156,10 +159,7 @@ fn Lookahead.eased_gain(self) -> Share {
   sum / total_weight
 }
 
-// Whether each frame in the ring has the motion that `camera` gives for that frame.
-pub spec fn Lookahead.holds(self, camera: fn(Size) -> Motion) -> Bool {
-  every frame in @taken..@added { @cues[frame % capacity].camera == camera(frame) }
-}
+pub spec fn Lookahead.cue(self, frame: Size) -> Cue { @cues[frame % capacity] }
 
 // Whether the ring was full when the last frame was taken. A frame that's added later than that
 // comes too late for the gain to ease down.

@@ -40,7 +40,7 @@ pub inline fn Pistons.minus(self, other: Pistons) -> Pistons {
 }
 
 internal fn Pistons.scaled(self, share: Share) -> Pistons {
-  claim result.is_fraction_of(self, share, fixed.one)
+  claim result.is_fraction_of(self, share, fixed.one) and result == @at_gain(share)
 
   Pistons {
     front: fixed.scale(@front, share),
@@ -142,4 +142,13 @@ pub spec fn part_of(way: Int, part: Int, whole: Int) -> Int {
   claim if part >= whole { result == way }
 
   if part >= whole { way } else if part <= 0 { 0 } else { way * part / whole }
+}
+
+// All three at the same gain, to the nanometer.
+pub spec fn Pistons.at_gain(self, gain: Int) -> Pistons {
+  Pistons {
+    front: part_of(@front, gain, fixed.one),
+    left: part_of(@left, gain, fixed.one),
+    right: part_of(@right, gain, fixed.one),
+  }
 }

@@ -19,7 +19,8 @@ pub data Drive { limits: Limits, brake_frames: Size, glide_frames: Size }
   where 1 <= brake_frames <= 200 and brake_frames <= glide_frames
 
 pub fn Drive.new(rig: Rig, rate: FrameRate) -> Drive {
-  claim result.is_for(rig, rate)
+  claim never panics
+  claim result.limits == rig.limits(rate)
 
   // Slow pistons get longer, so that a glide stays under their top speed.
   slowest = 2s * rig.travel_mm / rig.speed_mm_per_s
@@ -195,8 +196,6 @@ fn Glide.next(edit self, goal: WantedPose, drive: Drive) -> WantedPose {
   still_to_go = fixed.smoothstep(fixed.share_within(drive.glide_frames, @frames_left))
   goal.plus(@braking.minus(goal).scaled(still_to_go))
 }
-
-pub spec fn Drive.is_for(self, rig: Rig, rate: FrameRate) -> Bool { @limits == rig.limits(rate) }
 
 // Whether a piston that took `step` to reach `height` would stop within its travel, if it lost that
 // speed evenly over the braking time.

@@ -164,6 +164,28 @@ fn kept_each_frame(time_ms: SlowMs, rate: FrameRate) -> Share {
   fixed.one - fixed.share_within(time_ms * rate.frames, 1000 * rate.seconds)
 }
 
+// `next` as a function, which a claim can call.
+pub fn Washout.stepped(self, camera: Motion) -> (Washout, WantedPose) {
+  claim never panics
+
+  var washout = copy self
+  pose = washout.next(camera)
+  (washout, pose)
+}
+
+// The filter once it has taken these frames.
+pub spec fn Washout.after(self, track: [Motion]) -> Washout {
+  camera = track.last() else return self
+  @after(track[..track.size - 1]).stepped(camera).0
+}
+
+// The pose that the filter gives for one frame of a track, from that frame and those before it.
+pub spec fn Washout.pose_for(self, track: [Motion], frame: Int) -> Pistons {
+  require 0 <= frame < track.size
+
+  @after(track[..frame]).stepped(track[frame]).1
+}
+
 spec fn is_between(lean: Lean, a: Lean, b: Lean) -> Bool {
   min(a.forward, b.forward) <= lean.forward <= max(a.forward, b.forward)
     and min(a.right, b.right) <= lean.right <= max(a.right, b.right)
