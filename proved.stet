@@ -1,6 +1,6 @@
 // Laws about whole showings. This file is only here for its proofs, and users can't import it.
 
-import ./core/pistons { level }
+import ./core/pistons { Pistons, level }
 import ./core/seat { Drive }
 import ./core/washout { Washout }
 import ./seats { Film, FrameRate, Motion, Rig, Row, Tuning }
@@ -56,6 +56,49 @@ pub fn stays_on_frame(
       and goal.is_within(rig.travel_mm * 1_000_000)
       and Drive(rig, rate).is_chase(before, goal, after)
   )
+}
+
+// A film that the pistons can play is played exactly, each pose on its own frame.
+pub fn plays_in_full(
+  track: [Motion],
+  rate: FrameRate,
+  rig: Rig,
+  tuning: Tuning,
+  last: Size,
+) -> Pistons {
+  require last < track.size
+
+  spec washout = Washout(rig, tuning, rate)
+  spec is_playable = every frame in 0..track.size {
+    Drive(rig, rate).can_play(washout.pose_for(track, frame - 1), washout.pose_for(track, frame))
+  }
+
+  claim succeeds and if is_playable { result == washout.pose_for(track, last) }
+
+  film = Film { frame_count: track.size, rate }
+  var row = Row(film, 1, rig, tuning)
+  for frame in 0..last + 1 {
+    invariant row.film == film and row.rig == rig and row.tuning == tuning
+    invariant row.is_reading(n => track[n]) and row.is_playing(0) and row.next_frame() == frame
+    invariant if is_playable { row.pistons(0) == washout.pose_for(track, frame - 1) }
+
+    row.show(frame, n => track[n])
+    proof later_frames_change_nothing(washout, row.motions_read(), track)
+    prove if is_playable { row.gain() == 1 << 30 }
+    prove if is_playable {
+      Drive(rig, rate).can_play(washout.pose_for(track, frame - 1), washout.pose_for(track, frame))
+    }
+  }
+
+  row.pistons(0)
+}
+
+proof fn later_frames_change_nothing(washout: Washout, start: [Motion], track: [Motion]) {
+  require start.size <= track.size and every frame, motion in start { motion == track[frame] }
+
+  claim every frame in -1..start.size {
+    washout.pose_for(start, frame) == washout.pose_for(track, frame)
+  }
 }
 
 // Showing a frame is fit for a real-time loop, if the camera is. It never asks for a frame that

@@ -90,6 +90,13 @@ pub type Row {
     @lookahead.cue(frame).camera == @track[frame]
       and @lookahead.cue(frame).pose == @full_pose(frame)
   }
+  claim @lookahead.last_pose() == @full_pose(@track.size - 1)
+  // Only a movement that's too big is reduced.
+  claim if every frame in 0..@track.size {
+    @drive.can_play(@full_pose(frame - 1), @full_pose(frame))
+  } {
+    @lookahead.is_at_full_size()
+  }
   claim @lookahead.is_for(@drive)
   claim @lookahead.is_topped_up() or @lookahead.added == @film.frame_count
 
@@ -271,16 +278,12 @@ pub spec fn Row.is_reading(self, camera: fn(Size) -> Motion) -> Bool {
 
 // The washout's pose for a frame that has been read, before any gain.
 spec fn Row.full_pose(self, frame: Int) -> Pistons {
-  require 0 <= frame < @track.size
-
   Washout(@rig, @tuning, @film.rate).pose_for(@track, frame)
 }
 
-spec fn Row.played_pose(self, frame: Int) -> Pistons {
-  require 0 <= frame < @track.size
+spec fn Row.played_pose(self, frame: Int) -> Pistons { @full_pose(frame).at_gain(@gain()) }
 
-  @full_pose(frame).at_gain(@gain())
-}
+pub spec fn Row.motions_read(self) -> [Motion] { @track }
 
 // The gain for the last frame shown, where 2³⁰ is full size.
 pub spec fn Row.gain(self) -> Int { @lookahead.gain }

@@ -63,6 +63,10 @@ pub fn Lookahead.push(edit self, cue: Cue, drive: Drive) {
   claim @cue(old @added) == cue
   claim every frame in @taken..old @added { @cue(frame) == (old self).cue(frame) }
   claim if (old self).is_for(drive) { @is_for(drive) }
+  claim @last_pose() == cue.pose
+  claim if (old self).is_at_full_size() and drive.can_play((old self).last_pose(), cue.pose) {
+    @is_at_full_size()
+  }
 
   // Before frame 0, this slot still holds the level pose.
   previous = @cues[(@added + capacity - 1) % capacity].pose
@@ -74,6 +78,7 @@ pub fn Lookahead.push(edit self, cue: Cue, drive: Drive) {
 
 // The stopping point has to fit too, since a seat may be switched off on any frame.
 fn ceiling(pose: WantedPose, previous: WantedPose, drive: Drive) -> Share {
+  claim if drive.can_play(previous, pose) { result == fixed.one }
   claim pose.distance_from(level) * result <= drive.limits.travel * fixed.one
 
   step = pose.minus(previous)
@@ -99,6 +104,7 @@ pub fn Lookahead.pop(edit self) -> Cue {
   claim @taken == old @taken + 1
   claim result.camera == @cue(old @taken).camera
   claim result.pose == @cue(old @taken).pose.at_gain(@gain)
+  claim if (old self).is_at_full_size() { @is_at_full_size() }
   claim @gain <= @ceilings[old @taken % capacity]
 
   // The gain makes the pose fit, so the travel limit has nothing left to cut off.
@@ -122,10 +128,12 @@ pub fn Lookahead.pop(edit self) -> Cue {
 // The greatest gain that's under every ceiling in view, and hasn't recovered too quickly.
 fn Lookahead.safe_gain(self) -> Share {
   claim every frame in @taken..@added { result <= @ceilings[frame % capacity] }
+  claim if @is_at_full_size() { result == fixed.one }
 
   var lowest: Share = fixed.one, farthest = 0
   for frame in @taken..@added {
     invariant every seen in @taken..frame { lowest <= @ceilings[seen % capacity] }
+    invariant if @is_at_full_size() { lowest == fixed.one }
 
     lowest = min(lowest, @ceilings[frame % capacity])
     farthest = max(farthest, @reaches[frame % capacity])
@@ -145,11 +153,13 @@ fn Lookahead.eased_gain(self) -> Share {
   }
 
   claim result <= limit
+  claim if @is_at_full_size() { result == fixed.one }
 
   var sum = 0, total_weight = 0
   for age in 0..@depth {
     invariant 0 <= sum <= total_weight * fixed.one and age <= total_weight <= age * 1024
     invariant sum <= total_weight * limit
+    invariant if @is_at_full_size() { sum == total_weight * fixed.one }
 
     weight = (age + 1) * (@depth - age)
     sum += weight * @safe_gains[(@taken + capacity - age) % capacity]
@@ -160,6 +170,15 @@ fn Lookahead.eased_gain(self) -> Share {
 }
 
 pub spec fn Lookahead.cue(self, frame: Size) -> Cue { @cues[frame % capacity] }
+
+pub spec fn Lookahead.last_pose(self) -> Pistons { @cues[(@added + capacity - 1) % capacity].pose }
+
+// Whether nothing has had to be reduced.
+pub spec fn Lookahead.is_at_full_size(self) -> Bool {
+  @gain == fixed.one and every slot in 0..capacity {
+    @ceilings[slot] == fixed.one and @safe_gains[slot] == fixed.one
+  }
+}
 
 // Whether the ring was full when the last frame was taken. A frame that's added later than that
 // comes too late for the gain to ease down.

@@ -211,6 +211,11 @@ pub spec fn Drive.is_safe_move(self, from: Pistons, to: Pistons) -> Bool {
     and @can_stop(to.right, to.right - from.right)
 }
 
+// Whether a pose can be played as it is, in the frame after `previous`.
+pub spec fn Drive.can_play(self, previous: Pistons, pose: Pistons) -> Bool {
+  pose.is_within(@limits.travel) and @is_safe_move(previous, pose)
+}
+
 // Whether a move takes all three pistons the same fraction of the way to `goal`, and stops short
 // only because another nanometer wouldn't be safe.
 pub spec fn Drive.is_chase(self, from: Pistons, goal: Pistons, to: Pistons) -> Bool {

@@ -8,7 +8,7 @@
 
 import ./film { FrameRate, Motion }
 import ./fixed { Share, approach }
-import ./pistons { Pistons }
+import ./pistons { Pistons, level }
 import ./rig { Angle, Distance, Lean, Rig, WantedPose, gravity, nm_per_mm }
 
 pub type ShoveMs = Int where 1 <= it <= 1000
@@ -180,10 +180,9 @@ pub spec fn Washout.after(self, track: [Motion]) -> Washout {
 }
 
 // The pose that the filter gives for one frame of a track, from that frame and those before it.
+// Outside the track, it's level.
 pub spec fn Washout.pose_for(self, track: [Motion], frame: Int) -> Pistons {
-  require 0 <= frame < track.size
-
-  @after(track[..frame]).stepped(track[frame]).1
+  if 0 <= frame < track.size { @after(track[..frame]).stepped(track[frame]).1 } else { level }
 }
 
 spec fn is_between(lean: Lean, a: Lean, b: Lean) -> Bool {
