@@ -1,7 +1,7 @@
 // Laws about whole showings. This file is only here for its proofs, and users can't import it.
 
+import ./core/drive { Drive }
 import ./core/pistons { Pistons, level }
-import ./core/seat { Drive }
 import ./core/washout { Washout }
 import ./seats { Film, FrameRate, Motion, Rig, Row, Tuning }
 

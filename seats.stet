@@ -8,12 +8,13 @@ pub module
 must only panic explicitly
 
 import ./core/comparison
+import ./core/drive { Drive }
 import ./core/film as films
 import ./core/fixed
 import ./core/lookahead { Cue, Lookahead }
 import ./core/pistons { level }
 import ./core/rig as rigs
-import ./core/seat { Drive, Seat }
+import ./core/seat { Seat }
 import ./core/washout { Washout }
 
 pub type AxisScore = comparison.AxisScore

@@ -1,11 +1,11 @@
 // A ring of the next half second's poses. When one of them is too big or too fast, the gain is
 // eased down before it arrives, so that the movement is played smaller, and isn't cut off.
 
+import ./drive { Drive }
 import ./film { FrameRate, Motion }
 import ./fixed { Share, share_within }
 import ./pistons { Pistons, level }
 import ./rig { WantedPose }
-import ./seat { Drive }
 
 const capacity = 32
 const horizon = 500ms
@@ -122,6 +122,14 @@ pub fn Lookahead.pop(edit self) -> Cue {
   @safe_gains[@taken % capacity] = safe_gain
   @gain = @eased_gain()
   @taken += 1
+
+  // This is spelled out because the prover only sometimes finds it.
+  prove every drive: Drive {
+    if (old self).is_for(drive) { cue.pose.at_gain(@gain).is_within(drive.limits.travel) }
+  } by {
+    fits_under_ceiling(cue.pose, @gain, @ceilings[old @taken % capacity], drive.limits.travel)
+  }
+
   Cue { ..cue, pose: cue.pose.scaled(@gain) }
 }
 
@@ -190,4 +198,14 @@ pub spec fn Lookahead.is_for(self, drive: Drive) -> Bool {
     @cues[frame % capacity].pose.distance_from(level) * @ceilings[frame % capacity]
       <= drive.limits.travel * fixed.one
   }
+}
+
+proof fn fits_under_ceiling(pose: Pistons, gain: Share, limit: Share, travel: Size) {
+  require gain <= limit
+
+  claim if pose.distance_from(level) * limit <= travel * fixed.one {
+    pose.at_gain(gain).is_within(travel)
+  }
+
+  mul_monotonic(gain, limit, pose.distance_from(level))
 }

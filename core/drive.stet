@@ -1,0 +1,145 @@
+// How far a seat's pistons may move in one frame, and how long they take to brake and to glide.
+
+part proofs/drive
+
+import ./film { FrameRate }
+import ./pistons { Pistons, part_of }
+import ./rig { Limits, Pose, Rig, WantedPose }
+
+// How long a seat takes to lose the speed that it had when it was switched.
+const brake_time = 200ms
+
+// How long a seat takes to return to level, or to join the film. From the default tuning's
+// greatest tilt, that's a turn of about 3 degrees a second.
+const glide_time = 3s
+
+// What all the seats in a row share.
+pub data Drive { limits: Limits, brake_frames: Size, glide_frames: Size }
+  where 1 <= brake_frames <= 200 and brake_frames <= glide_frames
+
+pub fn Drive.new(rig: Rig, rate: FrameRate) -> Drive {
+  claim never panics
+  claim result.limits == rig.limits(rate)
+
+  // Slow pistons get longer, so that a glide stays under their top speed.
+  slowest = 2s * rig.travel_mm / rig.speed_mm_per_s
+  Drive {
+    limits: rig.limits(rate),
+    brake_frames: rate.frames_in(brake_time),
+    glide_frames: rate.frames_in(max(glide_time, slowest)),
+  }
+}
+
+// Whether a seat that took `step` to reach `pose` could still stop within its travel. Braking
+// evenly covers `brake_frames - 1` half steps.
+internal inline fn Drive.has_room_to_brake(self, pose: Pose, step: Pistons) -> Bool {
+  require step.fits(1 << 40)
+
+  (half_steps, limit) = (@brake_frames - 1, 2 * @limits.travel)
+  -limit <= 2 * pose.front + half_steps * step.front <= limit
+    and -limit <= 2 * pose.left + half_steps * step.left <= limit
+    and -limit <= 2 * pose.right + half_steps * step.right <= limit
+}
+
+// Where one frame takes a seat that's making for `goal`.
+internal inline fn Drive.next_pose(self, from: Pose, goal: WantedPose, is_following: Bool) -> Pose {
+  proved require from.is_within(@limits.travel)
+
+  // The lookahead has nearly always made the goal fit already.
+  step = goal.minus(from)
+  if step.fits(@limits.step) {
+    // Most poses are so far from the ends that they leave room to brake even at top speed.
+    clear = @limits.travel - @limits.step * @brake_frames / 2
+    if clear >= 0 and goal.fits(clear) { return goal }
+    if goal.fits(@limits.travel) and @has_room_to_brake(goal, step) { return goal }
+  }
+
+  // A seat that isn't following the film is braking already.
+  within: Pose = goal.shrunk_to(@limits.travel)
+  if is_following { @chase(from, within) } else { from.toward(within, @limits.step) }
+}
+
+// Moves in a straight line toward `goal`, as far as the top speed allows while leaving room to
+// brake. A seat may be switched off on any frame, even one on which it's catching up.
+fn Drive.chase(self, from: Pose, goal: Pose) -> Pose {
+  proved require from.is_within(@limits.travel) and goal.is_within(@limits.travel)
+
+  claim @is_chase(from, goal, result)
+  claim result.is_between(from, goal) and @is_safe_move(from, result)
+
+  way = goal.minus(from)
+  reach = way.reach()
+  front = @longest_step(from.front, way.front, reach)
+  left = @longest_step(from.left, way.left, reach)
+  right = @longest_step(from.right, way.right, reach)
+  distance = min(min(@limits.step, front), min(left, right))
+  prove reach == goal.distance_from(from)
+  prove every d in 0..=reach { @is_safe_move(from, from.along(goal, d)) == (d <= distance) } by {
+    spec to = from.along(goal, d)
+    prove to.distance_from(from) == d
+    prove @can_stop(to.front, to.front - from.front) == (d <= front)
+    prove @can_stop(to.left, to.left - from.left) == (d <= left)
+    prove @can_stop(to.right, to.right - from.right) == (d <= right)
+  }
+
+  prove @is_safe_move(from, from.along(goal, distance))
+  prove @is_safe_move(from, from.along(goal, reach)) == (reach <= distance)
+  prove if distance < reach { not @is_safe_move(from, from.along(goal, distance + 1)) }
+  from.toward(goal, distance)
+}
+
+// One piston has `way` to go from `height`, and the one with the farthest to go has `reach`. This
+// is the longest step of that one which leaves this one room to brake.
+fn Drive.longest_step(self, height: Int, way: Int, reach: Int) -> Size {
+  proved require -@limits.travel <= height <= @limits.travel
+  proved require -reach <= way <= reach <= 2 * @limits.travel
+
+  claim result <= reach
+  claim every distance in 0..=reach {
+    step = part_of(way, distance, reach)
+    (distance <= result) == @can_stop(height + step, step)
+  }
+
+  room = @limits.travel - if way > 0 { height } else { -height }
+  own_step = 2 * room / (@brake_frames + 1)
+  prove every distance in 0..=reach {
+    step = part_of(way, distance, reach)
+    @can_stop(height + step, step) == (-own_step <= step <= own_step)
+      and (-own_step <= step <= own_step)
+        == (way.abs() <= own_step or distance <= ((own_step + 1) * reach - 1) / way.abs())
+  } by {
+    step_with_room(self, height, part_of(way, distance, reach), room)
+    if way.abs() > own_step { longest_part(way, way.abs(), distance, reach, own_step) }
+  }
+
+  if way.abs() <= own_step { reach } else { ((own_step + 1) * reach - 1) / way.abs() }
+}
+
+// Whether a piston that took `step` to reach `height` would stop within its travel, if it lost that
+// speed evenly over the braking time.
+pub spec fn Drive.can_stop(self, height: Int, step: Int) -> Bool {
+  -2 * @limits.travel <= 2 * height + step * (@brake_frames - 1) <= 2 * @limits.travel
+}
+
+// Whether one frame's move is within the top speed, and leaves every piston room to brake.
+pub spec fn Drive.is_safe_move(self, from: Pistons, to: Pistons) -> Bool {
+  to.is_near(from, @limits.step)
+    and @can_stop(to.front, to.front - from.front)
+    and @can_stop(to.left, to.left - from.left)
+    and @can_stop(to.right, to.right - from.right)
+}
+
+// Whether a pose can be played as it is, in the frame after `previous`.
+pub spec fn Drive.can_play(self, previous: Pistons, pose: Pistons) -> Bool {
+  pose.is_within(@limits.travel) and @is_safe_move(previous, pose)
+}
+
+// Whether a move takes all three pistons the same fraction of the way to `goal`, and stops short
+// only because another nanometer wouldn't be safe.
+pub spec fn Drive.is_chase(self, from: Pistons, goal: Pistons, to: Pistons) -> Bool {
+  if @is_safe_move(from, goal) { return to == goal }
+  moved = to.distance_from(from)
+  moved < goal.distance_from(from)
+    and to == from.along(goal, moved)
+    and not @is_safe_move(from, from.along(goal, moved + 1))
+}
