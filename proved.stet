@@ -1,6 +1,6 @@
 // Laws about whole showings. This file is only here for its proofs, and users can't import it.
 
-import ./core/drive { Drive }
+import ./core/drive { Drive, is_gentle, is_time_to_level, max_speedup_is_gentle }
 import ./core/pistons { Pistons, level }
 import ./core/washout { Washout }
 import ./seats { Film, FrameRate, Motion, Rig, Row, Tuning }
@@ -10,14 +10,60 @@ import ./seats { Film, FrameRate, Motion, Rig, Row, Tuning }
 pub fn switch_off_and_wait(edit row: Row, seat: Size, track: [Motion], ticks: [Int?]) {
   require seat < row.seat_count()
 
-  claim if succeeds and (old row).is_time_to_level(ticks.size) { row.pistons(seat) == level }
+  spec is_enough = is_time_to_level((old row).rig, (old row).film.rate, ticks.size)
+  claim if succeeds and is_enough { row.pistons(seat) == level }
 
   row.switch_off(seat)
   for done, tick in ticks {
-    invariant if (old row).is_time_to_level(ticks.size) { row.is_leveling(seat, ticks.size - done) }
+    invariant seat < row.seat_count() and not row.is_on(seat)
+    invariant if is_enough { row.can_level_in(seat, ticks.size - done) }
 
     if tick is some(frame) { row.show(frame, n => track[n]) } else { row.rest() }
   }
+}
+
+// A pause levels every seat in that same time, and a frame later the row is parked.
+pub fn pause_and_wait(edit row: Row, frames: Size) {
+  spec is_enough = is_time_to_level((old row).rig, (old row).film.rate, frames)
+  claim if is_enough { row.is_parked() }
+
+  for done in 0..frames {
+    invariant if is_enough {
+      every seat in 0..row.seat_count() { row.can_level_in(seat, frames - done) }
+    }
+
+    row.rest()
+  }
+
+  row.rest()
+}
+
+// No rider is jolted by a switch-off or a pause. The row may be in any state, and the seat may be
+// off already, so this covers every frame of the way back, from the first to the last.
+pub fn returns_smoothly(
+  edit row: Row,
+  seat: Size,
+  track: [Motion],
+  before: Int?,
+  tick: Int?,
+) -> Int {
+  require seat < row.seat_count()
+
+  claim if succeeds { is_gentle(old row.rig, old row.film.rate, result) }
+
+  start = row.pistons(seat)
+  if before is some(frame) { row.show(frame, n => track[n]) } else { row.rest() }
+  middle = row.pistons(seat)
+  if tick is some(frame) {
+    row.switch_off(seat)
+    row.show(frame, n => track[n])
+  } else {
+    row.rest()
+  }
+
+  change = row.pistons(seat).minus(middle).minus(middle.minus(start)).reach()
+  proof max_speedup_is_gentle(row.rig, row.film.rate, change)
+  change
 }
 
 // The lookahead never shifts the film, however many frames were dropped or refused. What's reported

@@ -131,7 +131,7 @@ pub fn Row.show(edit self, frame: Int, camera: fn(Size) -> Motion) fails WrongFr
   // A seat that's playing makes for this frame's pose, which is reduced on all three together.
   claim if succeeds { are_chasing(@seats, old @seats, @played_pose(frame), @drive) }
   claim if succeeds { @played_pose(frame).is_within(@rig.travel_mm * 1_000_000) }
-  claim if succeeds { are_leveling(@seats, old @seats, @drive) }
+  claim if succeeds { are_leveling(@seats, old @seats, @drive, is_resting: false) }
 
   if not 0 <= frame < @film.frame_count { fail :not_in_film(frame) }
   if frame < @next_frame() { fail :already_passed(frame) }
@@ -181,7 +181,7 @@ fn Row.add_frame(edit self, motion: Motion) {
 // Lets one frame's time pass while the film is paused or over. The seats glide toward level, and
 // glide back into the film if it resumes.
 pub fn Row.rest(edit self) {
-  claim are_leveling(@seats, old @seats, @drive)
+  claim are_leveling(@seats, old @seats, @drive, is_resting: true)
 
   // Before the film, the seats are level already, and a glide would only mute its opening.
   if @next_frame() == 0 { return }
@@ -197,7 +197,7 @@ fn advance_all(edit seats: [Seat], film_pose: rigs.WantedPose?, drive: Drive) {
 
   claim every seat in seats { seat.is_sound(drive) }
   claim are_near(seats, old seats, drive.limits.step)
-  claim are_leveling(seats, old seats, drive)
+  claim are_leveling(seats, old seats, drive, is_resting: film_pose is none)
   claim if film_pose is some(pose) { are_chasing(seats, old seats, pose, drive) }
 
   for edit seat in seats { seat.advance(film_pose, drive) }
@@ -257,9 +257,13 @@ spec fn are_near(now: [Seat], before: [Seat], limit: Int) -> Bool {
   now.size == before.size and every i, seat in now { seat.pose.is_near(before[i].pose, limit) }
 }
 
-// Whether each seat that's off has come a frame nearer to being level.
-spec fn are_leveling(now: [Seat], before: [Seat], drive: Drive) -> Bool {
-  now.size == before.size and every i, seat in now { seat.is_leveling_from(before[i], drive) }
+// Whether each seat that's off or resting has come smoothly a frame nearer to being level.
+spec fn are_leveling(now: [Seat], before: [Seat], drive: Drive, is_resting: Bool) -> Bool {
+  now.size == before.size and every i, seat in now {
+    seat.is_on == before[i].is_on
+      and seat.step == seat.pose.minus(before[i].pose)
+      and if is_resting or not seat.is_on { seat.is_leveling_from(before[i], drive) }
+  }
 }
 
 // Whether each seat that was playing the film still is, and has gone as far toward `goal` as it
@@ -299,12 +303,7 @@ spec fn Row.is_latest(self, cue: Cue) -> Bool {
   0 <= frame < @track.size and cue.camera == @track[frame] and cue.pose == @played_pose(frame)
 }
 
-// Whether this many frames cover a glide, and then the whole travel at top speed.
-pub spec fn Row.is_time_to_level(self, frames: Int) -> Bool {
-  frames >= @drive.glide_frames
-    and (frames - @drive.glide_frames) * @drive.limits.step >= @drive.limits.travel
-}
-
-pub spec fn Row.is_leveling(self, seat: Size, frames: Int) -> Bool {
-  seat < @seats.size and not @seats[seat].is_on and @seats[seat].can_level_in(frames, @drive)
+// Whether a seat that stays off or resting will be level within this many frames.
+pub spec fn Row.can_level_in(self, seat: Int, frames: Int) -> Bool {
+  0 <= seat < @seats.size and @seats[seat].frames_to_level(@drive) <= max(frames, 0)
 }

@@ -4,6 +4,7 @@ part proofs/drive
 
 import ./film { FrameRate }
 import ./pistons { Pistons, part_of }
+import ./proofs/curve { cancel }
 import ./rig { Limits, Pose, Rig, WantedPose }
 
 // How long a seat takes to lose the speed that it had when it was switched.
@@ -15,19 +16,29 @@ const glide_time = 3s
 
 // What all the seats in a row share.
 pub data Drive { limits: Limits, brake_frames: Size, glide_frames: Size }
-  where 1 <= brake_frames <= 200 and brake_frames <= glide_frames
+  where 1 <= brake_frames <= 200
+    and 3 <= glide_frames
+    // A glide is long enough that it never needs the top speed, even while it's still braking.
+    and 15 * (brake_frames - 1) < glide_frames
+    and 20 * limits.travel <= 11 * glide_frames * limits.step
 
 pub fn Drive.new(rig: Rig, rate: FrameRate) -> Drive {
   claim never panics
   claim result.limits == rig.limits(rate)
 
+  // The braking lasts a fifth of a second, and the glide at least three, rounded up to a frame.
+  claim (result.brake_frames - 1) * 5 * rate.seconds
+    < rate.frames
+    <= result.brake_frames * 5 * rate.seconds
+  claim result.glide_frames * rate.seconds >= 3 * rate.frames
+  claim not is_time_to_level(rig, rate, result.glide_frames - 1)
+
   // Slow pistons get longer, so that a glide stays under their top speed.
   slowest = 2s * rig.travel_mm / rig.speed_mm_per_s
-  Drive {
-    limits: rig.limits(rate),
-    brake_frames: rate.frames_in(brake_time),
-    glide_frames: rate.frames_in(max(glide_time, slowest)),
-  }
+  time = max(glide_time, slowest)
+  (limits, glide_frames) = (rig.limits(rate), rate.frames_in(time))
+  proof glide_fits_its_time(rig, rate, limits, time.micros(), glide_frames)
+  Drive { limits, brake_frames: rate.frames_in(brake_time), glide_frames }
 }
 
 // Whether a seat that took `step` to reach `pose` could still stop within its travel. Braking
@@ -44,6 +55,13 @@ internal inline fn Drive.has_room_to_brake(self, pose: Pose, step: Pistons) -> B
 // Where one frame takes a seat that's making for `goal`.
 internal inline fn Drive.next_pose(self, from: Pose, goal: WantedPose, is_following: Bool) -> Pose {
   proved require from.is_within(@limits.travel)
+
+  claim result.is_within(@limits.travel) and result.is_near(from, @limits.step)
+  claim if is_following {
+    @is_safe_move(from, result) and @is_chase(from, goal.shrunk_to(@limits.travel), result)
+  } else if goal.is_within(@limits.travel) and goal.is_near(from, @limits.step) {
+    result == goal
+  }
 
   // The lookahead has nearly always made the goal fit already.
   step = goal.minus(from)
@@ -142,4 +160,30 @@ pub spec fn Drive.is_chase(self, from: Pistons, goal: Pistons, to: Pistons) -> B
   moved < goal.distance_from(from)
     and to == from.along(goal, moved)
     and not @is_safe_move(from, from.along(goal, moved + 1))
+}
+
+// The most that a piston's step changes from one frame to the next on its way back to level. The
+// parts are the braking, the S-curve, the two together, and rounding.
+pub spec fn Drive.max_speedup(self) -> Int {
+  squared = @glide_frames * @glide_frames
+  @limits.step / @brake_frames
+    + 6 * @limits.travel / squared
+    + 3 * @limits.step * @brake_frames / squared
+    + 24
+}
+
+// Whether this many frames last 3 seconds, and long enough to cover the travel at half the top
+// speed.
+pub spec fn is_time_to_level(rig: Rig, rate: FrameRate, frames: Int) -> Bool {
+  frames * rate.seconds >= 3 * rate.frames
+    and frames * rate.seconds * rig.speed_mm_per_s >= 2 * rig.travel_mm * rate.frames
+}
+
+// Whether a change of this many nanometers in a piston's step is gentle. Apart from 24 nm of
+// rounding, it's an acceleration that's no more than losing the top speed in a fifth of a second,
+// plus a little for the glide. For the default rig, that's 1570 mm/s².
+pub spec fn is_gentle(rig: Rig, rate: FrameRate, change: Int) -> Bool {
+  (speed, travel) = (rig.speed_mm_per_s * 1_000_000, rig.travel_mm * 1_000_000)
+  nm_per_s2 = 51 * speed / 10 + min(2 * travel / 3 + 1, 11 * speed / 10)
+  (change - 24) * rate.frames * rate.frames <= nm_per_s2 * rate.seconds * rate.seconds
 }

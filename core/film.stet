@@ -27,6 +27,10 @@ pub fn FrameRate.time_of(self, frame: Size) -> Duration {
 pub fn FrameRate.frames_in(self, time: Duration) -> Int {
   require time >= 0s
 
+  claim (result - 1) * @seconds * 1_000_000
+    < time.micros() * @frames
+    <= result * @seconds * 1_000_000
+
   period = @seconds * 1_000_000
   Int((i128(time.micros()) * @frames + period - 1) / period)
 }

@@ -40,6 +40,10 @@ pub fn approach(from: Int, goal: Int, kept: Share) -> Int {
 // An S-curve from 0 to 1 that's flat at both ends: 3x² - 2x³.
 pub fn smoothstep(x: Share) -> Share {
   claim if x == 0 or x == one { result == x }
+  claim result * one * one <= cubic(x, one) < (result + 1) * one * one
 
   Int((i128(x * x) * (3 * one - 2 * x)) >> 60)
 }
+
+// The exact S-curve at `x / whole`, times `whole` cubed.
+pub spec fn cubic(x: Int, whole: Int) -> Int { x * x * (3 * whole - 2 * x) }

@@ -6,6 +6,7 @@ import ./drive { Drive }
 import ./film { FrameRate, Motion }
 import ./fixed
 import ./pistons { Pistons, level }
+import ./proofs/glide { braking_step, eased, glides_on, is_on_course, starts_on_course }
 import ./rig { Limits, Pose, Rig, Step, WantedPose }
 
 // A change between following the film and resting. An imaginary seat brakes from where this one
@@ -38,7 +39,7 @@ pub fn Seat.advance(edit self, film_pose: WantedPose?, drive: Drive) {
   proved require @is_sound(drive)
 
   claim @is_sound(drive)
-  claim @pose.is_near(old @pose, drive.limits.step)
+  claim @pose.is_near(old @pose, drive.limits.step) and @step == @pose.minus(old @pose)
   claim @is_on == old @is_on
 
   // A seat that's playing the film departs from it only by reducing all three pistons together.
@@ -46,17 +47,24 @@ pub fn Seat.advance(edit self, film_pose: WantedPose?, drive: Drive) {
     @is_playing() and drive.is_chase(old @pose, wanted.shrunk_to(drive.limits.travel), @pose)
   }
 
-  // One that's off or resting comes a frame nearer to being level, and stays there once it is.
-  claim every frames: Size {
-    if (not @is_on or film_pose is none) and (old self).can_level_in(frames, drive) {
-      @can_level_in(max(frames - 1, 0), drive)
-    }
-  }
+  // One that's off or resting comes smoothly a frame nearer to being level, and then stays there.
+  claim if not @is_on or film_pose is none { @is_leveling_from(old self, drive) }
 
   should_follow = @is_on and film_pose is not none and (@is_following or @can_rejoin(drive))
   if should_follow != @is_following {
     @is_following = should_follow
     @glide = Glide { braking: @pose, first_step: @step, frames_left: drive.glide_frames }
+    proof starts_on_course(drive, @pose.front, @step.front)
+    proof starts_on_course(drive, @pose.left, @step.left)
+    proof starts_on_course(drive, @pose.right, @step.right)
+  }
+
+  proof if not @is_following and @glide.frames_left > 0 {
+    (braking, first_step, elapsed) =
+      (@glide.braking, @glide.first_step, drive.glide_frames - @glide.frames_left)
+    glides_on(drive, @pose.front, @step.front, braking.front, first_step.front, elapsed)
+    glides_on(drive, @pose.left, @step.left, braking.left, first_step.left, elapsed)
+    glides_on(drive, @pose.right, @step.right, braking.right, first_step.right, elapsed)
   }
 
   var goal: WantedPose = level
@@ -79,6 +87,9 @@ fn Glide.next(edit self, goal: WantedPose, drive: Drive) -> WantedPose {
   proved require @is_sound(drive)
 
   claim @is_sound(drive) and result.is_between(@braking, goal)
+  claim @frames_left == old @frames_left - 1 and @first_step == old @first_step
+  claim @is_after(old self, drive)
+  claim if goal == level { @is_at(result, drive) }
 
   @frames_left -= 1
   elapsed = drive.glide_frames - @frames_left
@@ -114,6 +125,30 @@ spec fn Glide.is_sound(self, drive: Drive) -> Bool {
     and will_stop(drive, @braking.right, @first_step.right, elapsed)
 }
 
+// Whether the imaginary seat has braked for one frame more than in `before`.
+spec fn Glide.is_after(self, before: Glide, drive: Drive) -> Bool {
+  elapsed = max(drive.glide_frames - @frames_left, 0)
+  @braking.front == before.braking.front + braking_step(drive, @first_step.front, elapsed)
+    and @braking.left == before.braking.left + braking_step(drive, @first_step.left, elapsed)
+    and @braking.right == before.braking.right + braking_step(drive, @first_step.right, elapsed)
+}
+
+// Whether a glide to level has come to this pose.
+spec fn Glide.is_at(self, pose: Pistons, drive: Drive) -> Bool {
+  elapsed = drive.glide_frames - @frames_left
+  pose.front == eased(drive, @braking.front, elapsed)
+    and pose.left == eased(drive, @braking.left, elapsed)
+    and pose.right == eased(drive, @braking.right, elapsed)
+}
+
+// Whether a seat is exactly where a glide to level has put it, with nothing cut off by a limit.
+spec fn Glide.is_followed_by(self, pose: Pistons, step: Pistons, drive: Drive) -> Bool {
+  elapsed = max(drive.glide_frames - @frames_left, 0)
+  is_on_course(drive, pose.front, step.front, @braking.front, @first_step.front, elapsed)
+    and is_on_course(drive, pose.left, step.left, @braking.left, @first_step.left, elapsed)
+    and is_on_course(drive, pose.right, step.right, @braking.right, @first_step.right, elapsed)
+}
+
 pub spec fn Seat.is_within(self, limits: Limits) -> Bool {
   @pose.is_within(limits.travel)
     and @step.is_within(limits.step)
@@ -128,37 +163,30 @@ pub spec fn Seat.is_sound(self, drive: Drive) -> Bool {
       drive.can_stop(@pose.front, @step.front)
         and drive.can_stop(@pose.left, @step.left)
         and drive.can_stop(@pose.right, @step.right)
+    } else if @glide.frames_left > 0 {
+      @glide.is_followed_by(@pose, @step, drive)
+    } else {
+      @pose == level and @step.is_within(drive.max_speedup())
     }
 }
 
 // Whether the seat is on, and has finished joining the film.
 pub spec fn Seat.is_playing(self) -> Bool { @is_on and @is_following and @glide.frames_left == 0 }
 
-// Whether this many frames are enough for the glide, and then for whatever the speed limit has left
-// undone. With no frames, it means that the seat is level.
-pub spec fn Seat.can_level_in(self, frames: Int, drive: Drive) -> Bool {
-  if @is_idle() { return true }
-  gliding = if @is_following { drive.glide_frames } else { @glide.frames_left }
-  distance = (frames - gliding) * drive.limits.step
-  frames >= gliding
-    and @pose.is_within(drive.limits.travel)
-    and if gliding > 0 { drive.limits.travel <= distance } else { @pose.is_within(distance) }
-}
-
 // Whether the seat is level, with no speed left to lose.
 pub spec fn Seat.is_idle(self) -> Bool {
   @pose == level
-    and if @is_following {
-      @step == level
-    } else {
-      @glide.braking == level and @glide.first_step == level
-    }
+    and @step == level
+    and (@is_following or @glide.braking == level and @glide.first_step == level)
 }
 
+// The most frames that the seat needs to become level, if it's off or resting from now on.
+pub spec fn Seat.frames_to_level(self, drive: Drive) -> Int {
+  if @is_idle() { 0 } else if @is_following { drive.glide_frames } else { @glide.frames_left }
+}
+
+// Whether the seat has come a frame nearer to being level, with no jump in its speed.
 pub spec fn Seat.is_leveling_from(self, before: Seat, drive: Drive) -> Bool {
-  @is_on == before.is_on and every frames: Size {
-    if not @is_on and before.can_level_in(frames, drive) {
-      @can_level_in(max(frames - 1, 0), drive)
-    }
-  }
+  @frames_to_level(drive) <= max(before.frames_to_level(drive) - 1, 0)
+    and @step.is_near(before.step, drive.max_speedup())
 }

@@ -1,0 +1,269 @@
+// One piston's way back to level: it's under the top speed, and its speed never jumps.
+
+import ../drive { Drive }
+import ../fixed { one }
+import ./curve { cancel, to_go }
+
+// The imaginary seat's step, once it has been braking from `first_step` for `elapsed` frames.
+pub spec fn braking_step(drive: Drive, first_step: Int, elapsed: Size) -> Int {
+  opaque
+
+  claim if first_step == 0 { result == 0 }
+
+  if elapsed >= drive.brake_frames { return 0 }
+  first_step * fixed.share_within(drive.brake_frames, drive.brake_frames - elapsed) / one
+}
+
+// The real seat's height when the imaginary one is at `braking`.
+pub spec fn eased(drive: Drive, braking: Int, elapsed: Int) -> Int {
+  opaque
+
+  claim if braking == 0 { result == 0 }
+
+  braking * to_go(drive.glide_frames, elapsed) / one
+}
+
+// Whether a piston took `step` to reach `height` by following its glide exactly.
+pub spec fn is_on_course(
+  drive: Drive,
+  height: Int,
+  step: Int,
+  braking: Int,
+  first_step: Int,
+  elapsed: Size,
+) -> Bool {
+  height == eased(drive, braking, elapsed)
+    and height - step
+      == eased(drive, braking - braking_step(drive, first_step, elapsed), elapsed - 1)
+}
+
+pub proof fn starts_on_course(drive: Drive, height: Int, step: Int) {
+  claim is_on_course(drive, height, step, height, step, 0)
+}
+
+pub proof fn glides_on(
+  drive: Drive,
+  height: Int,
+  step: Int,
+  braking: Int,
+  first_step: Int,
+  elapsed: Size,
+) {
+  require elapsed < drive.glide_frames and is_within(braking, drive.limits.travel)
+  require is_within(first_step, min(drive.limits.step, 2_000_000_000))
+  require is_on_course(drive, height, step, braking, first_step, elapsed)
+
+  spec next = eased(drive, braking + braking_step(drive, first_step, elapsed + 1), elapsed + 1)
+  claim is_within(next - height, drive.limits.step)
+  claim is_within(next - height - step, drive.max_speedup())
+  claim if elapsed + 1 == drive.glide_frames {
+    next == 0 and is_within(height, drive.max_speedup())
+  }
+
+  stays_under_top_speed(drive, braking, first_step, elapsed)
+  changes_speed_gently(drive, braking, first_step, elapsed)
+  if elapsed + 1 == drive.glide_frames { arrives_gently(drive, braking) }
+}
+
+spec fn is_within(value: Int, limit: Int) -> Bool { -limit <= value <= limit }
+
+spec fn size(value: Int) -> Int { max(value, -value) }
+
+proof fn product_is_within(a: Int, a_limit: Int, b: Int, b_limit: Int) {
+  require is_within(a, a_limit) and is_within(b, b_limit)
+
+  claim is_within(a * b, a_limit * b_limit)
+}
+
+proof fn eased_is_close(drive: Drive, braking: Int, elapsed: Int) {
+  claim is_within(
+    one * eased(drive, braking, elapsed) - braking * to_go(drive.glide_frames, elapsed),
+    one - 1,
+  )
+}
+
+// The braking step falls in a straight line, from the first step to nothing.
+proof fn brakes_evenly(drive: Drive, first_step: Int, elapsed: Size) {
+  require is_within(first_step, min(drive.limits.step, 2_000_000_000))
+    and elapsed <= drive.glide_frames
+
+  spec (frames, step) = (drive.brake_frames, braking_step(drive, first_step, elapsed))
+  spec ideal = first_step * max(frames - elapsed, 0)
+  claim size(step) <= size(first_step)
+  claim size(step) * frames <= drive.limits.step * max(frames - elapsed, 0)
+  claim if first_step >= 0 {
+    ideal - 3 * frames < step * frames <= ideal
+  } else {
+    ideal <= step * frames < ideal + 3 * frames
+  }
+
+  if elapsed < frames {
+    share = fixed.share_within(frames, frames - elapsed)
+    prove frames * share <= (frames - elapsed) * one < frames * (share + 1)
+    prove size(step) == size(first_step) * share / one
+    prove min(first_step, 0) <= step <= max(first_step, 0)
+    scaled_closely(size(first_step), share, frames - elapsed, frames)
+    mul_monotonic(size(first_step), drive.limits.step, frames - elapsed)
+  }
+}
+
+proof fn scaled_closely(value: Int, share: Int, part: Int, whole: Int) {
+  require 0 <= value <= 2 * one and share >= 0 and whole > 0
+  require whole * share <= part * one < whole * (share + 1)
+
+  claim value * part - 3 * whole < value * share / one * whole <= value * part
+
+  scaled = value * share / one
+  mul_monotonic(whole * share, part * one, value)
+  mul_monotonic(part * one, whole * (share + 1), value)
+  mul_monotonic(scaled * one, value * share, whole)
+  mul_monotonic(value * share + 1, (scaled + 1) * one, whole)
+  mul_monotonic(value, 2 * one, whole)
+}
+
+proof fn stays_under_top_speed(drive: Drive, braking: Int, first_step: Int, elapsed: Size) {
+  require elapsed < drive.glide_frames and is_within(braking, drive.limits.travel)
+  require is_within(first_step, min(drive.limits.step, 2_000_000_000))
+
+  spec step = braking_step(drive, first_step, elapsed + 1)
+  claim is_within(
+    eased(drive, braking + step, elapsed + 1) - eased(drive, braking, elapsed),
+    drive.limits.step,
+  )
+
+  after = to_go(drive.glide_frames, elapsed + 1)
+  fall = to_go(drive.glide_frames, elapsed) - after
+  curve.falls_slowly(drive.glide_frames, elapsed)
+  brakes_evenly(drive, first_step, elapsed + 1)
+  curve_fits_spare_speed(drive, max(2 * fall - 5, 0), elapsed + 1, drive.limits.step - size(step))
+  eased_is_close(drive, braking, elapsed)
+  eased_is_close(drive, braking + step, elapsed + 1)
+  product_is_within(step, size(step), after, one)
+  product_is_within(braking, drive.limits.travel, 2 * fall, max(2 * fall - 5, 0) + 5)
+}
+
+// The braking frees speed faster than the S-curve takes it up, with some left over for rounding.
+proof fn curve_fits_spare_speed(drive: Drive, twice_fall: Int, elapsed: Int, spare: Int) {
+  spec (frames, travel, top) = (drive.glide_frames, drive.limits.travel, drive.limits.step)
+
+  require elapsed > 0 and 0 <= twice_fall and twice_fall * frames <= 3 * one
+  require twice_fall * frames * frames <= 12 * elapsed * one
+  require spare * drive.brake_frames >= top * min(elapsed, drive.brake_frames)
+
+  claim travel * twice_fall <= (2 * spare - 7) * one
+
+  mul_monotonic(20 * travel, 11 * frames * top, twice_fall)
+  if elapsed >= drive.brake_frames {
+    cancel(top, spare, drive.brake_frames)
+    mul_monotonic(twice_fall * frames, 3 * one, top)
+  } else {
+    ratio = if drive.brake_frames > 100 { 14 } else { 7 }
+    mul_monotonic(1, elapsed, top)
+    prove spare >= 70 / ratio
+    mul_monotonic(twice_fall * frames * frames, 12 * elapsed * one, top)
+    mul_monotonic(ratio * drive.brake_frames, frames, spare)
+    cancel(ratio * twice_fall * frames * top, 12 * one * spare, frames)
+  }
+}
+
+proof fn changes_speed_gently(drive: Drive, braking: Int, first_step: Int, elapsed: Size) {
+  require elapsed < drive.glide_frames and is_within(braking, drive.limits.travel)
+  require is_within(first_step, min(drive.limits.step, 2_000_000_000))
+
+  spec step = braking_step(drive, first_step, elapsed)
+  spec next_step = braking_step(drive, first_step, elapsed + 1)
+  claim is_within(
+    eased(drive, braking + next_step, elapsed + 1)
+      - 2 * eased(drive, braking, elapsed)
+      + eased(drive, braking - step, elapsed - 1),
+    drive.max_speedup(),
+  )
+
+  (frames, travel, top) = (drive.glide_frames, drive.limits.travel, drive.limits.step)
+  (before, now, after) =
+    (to_go(frames, elapsed - 1), to_go(frames, elapsed), to_go(frames, elapsed + 1))
+  curve.bends_slowly(frames, elapsed)
+  eased_is_close(drive, braking - step, elapsed - 1)
+  eased_is_close(drive, braking, elapsed)
+  eased_is_close(drive, braking + next_step, elapsed + 1)
+
+  // The braking.
+  brakes_gently(drive, first_step, elapsed)
+  product_is_within(next_step - step, top / drive.brake_frames + 4, after, one)
+
+  // The S-curve.
+  bend = before - 2 * now + after
+  curve_is_gentle(travel, frames * frames, braking, bend)
+
+  // The two together.
+  brakes_evenly(drive, first_step, elapsed)
+  both_are_gentle(drive, step, before - after, elapsed)
+
+  prove (braking + next_step) * after - 2 * braking * now + (braking - step) * before
+    == (next_step - step) * after + braking * bend - step * (before - after)
+}
+
+proof fn brakes_gently(drive: Drive, first_step: Int, elapsed: Size) {
+  require is_within(first_step, min(drive.limits.step, 2_000_000_000))
+    and elapsed < drive.glide_frames
+
+  spec change =
+    braking_step(drive, first_step, elapsed + 1) - braking_step(drive, first_step, elapsed)
+  claim is_within(change, drive.limits.step / drive.brake_frames + 4)
+
+  brakes_evenly(drive, first_step, elapsed)
+  brakes_evenly(drive, first_step, elapsed + 1)
+  prove (size(change) - 3) * drive.brake_frames <= drive.limits.step
+  quotient_bound(drive.limits.step, drive.brake_frames, size(change) - 3)
+}
+
+// A bound that holds when multiplied by `divisor` also holds of the quotient, rounded up.
+proof fn divided(value: Int, limit: Int, divisor: Int) {
+  require divisor > 0 and limit >= 0 and value * divisor <= limit * one
+
+  claim value <= (limit / divisor + 1) * one
+
+  cancel(value, (limit / divisor + 1) * one, divisor)
+}
+
+proof fn curve_is_gentle(travel: Int, squared: Int, braking: Int, bend: Int) {
+  require is_within(braking, travel) and travel <= one and squared > 0
+  require (bend - 5) * squared <= 6 * one and (-bend - 5) * squared <= 6 * one
+
+  claim is_within(braking * bend, (6 * travel / squared + 6) * one)
+
+  mul_monotonic((size(bend) - 5) * squared, 6 * one, travel)
+  divided(travel * (size(bend) - 5), 6 * travel, squared)
+  product_is_within(braking, travel, bend, size(bend))
+}
+
+proof fn both_are_gentle(drive: Drive, step: Int, fall: Int, elapsed: Size) {
+  spec (frames, top) = (drive.brake_frames, drive.limits.step)
+  spec squared = drive.glide_frames * drive.glide_frames
+
+  require size(step) <= 2_000_000_000 and size(step) * frames <= top * max(frames - elapsed, 0)
+  require fall >= -4 and (fall - 5) * squared <= max(12 * elapsed, 3) * one
+
+  claim is_within(step * fall, (3 * top * frames / squared + 11) * one)
+
+  (left, rise, excess) = (max(frames - elapsed, 0), max(12 * elapsed, 3), max(fall - 5, 0))
+  prove (frames - 2 * elapsed) * (frames - 2 * elapsed) >= 0
+  prove left * rise <= 3 * frames * frames
+  mul_monotonic(size(step) * frames, top * left, rise)
+  mul_monotonic(left * rise, 3 * frames * frames, top)
+  cancel(size(step) * rise, 3 * top * frames, frames)
+  mul_monotonic(excess * squared, rise * one, size(step))
+  divided(size(step) * excess, 3 * top * frames, squared)
+  product_is_within(step, size(step), fall, excess + 5)
+}
+
+proof fn arrives_gently(drive: Drive, braking: Int) {
+  require is_within(braking, drive.limits.travel)
+
+  claim is_within(eased(drive, braking, drive.glide_frames - 1), drive.max_speedup())
+
+  frames = drive.glide_frames
+  curve.ends_flat(frames)
+  eased_is_close(drive, braking, frames - 1)
+  curve_is_gentle(drive.limits.travel, frames * frames, braking, to_go(frames, frames - 1))
+}
