@@ -90,3 +90,21 @@ test "slow pistons get a longer glide, and never need their top speed" {
 
   expect seat.pose == level
 }
+
+test "a seat starts to rejoin the film by the time that it has braked, on any rig" (
+  rig: Rig,
+  rate: FrameRate,
+  swings: [(i32, i32, i32, u8); 3],
+  paused: u8,
+) {
+  drive = Drive(rig, rate)
+  var seat = Seat(), pose = level
+  for (front, left, right, frames) in swings {
+    pose = Pistons { front, left, right }
+    for _ in 0..frames { seat.advance(pose, drive) }
+  }
+
+  for _ in 0..paused { seat.advance(none, drive) }
+  for _ in 0..=max(drive.brake_frames - paused, 0) { seat.advance(pose, drive) }
+  expect seat.is_following
+}
