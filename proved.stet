@@ -5,9 +5,12 @@ import ./core/pistons { Pistons, level }
 import ./core/washout { Washout }
 import ./seats { Film, FrameRate, Motion, Rig, Row, Tuning }
 
-// A seat that's switched off ends up exactly level, whatever it was doing and whatever is shown
-// next. Each tick is a frame to show, or none for a pause.
-pub fn switch_off_and_wait(edit row: Row, seat: Size, track: [Motion], ticks: [Int?]) {
+// What happens in one frame's time: a frame is shown, or none in a pause, and switches may be used.
+pub data Tick { frame: Int?, switched_on: Size?, switched_off: Size? }
+
+// A seat that's switched off ends up exactly level, whatever it was doing, whatever is shown next,
+// and whatever its neighbors do.
+pub fn switch_off_and_wait(edit row: Row, seat: Size, track: [Motion], ticks: [Tick]) {
   require seat < row.seat_count()
 
   spec is_enough = is_time_to_level((old row).rig, (old row).film.rate, ticks.size)
@@ -18,7 +21,9 @@ pub fn switch_off_and_wait(edit row: Row, seat: Size, track: [Motion], ticks: [I
     invariant seat < row.seat_count() and not row.is_on(seat)
     invariant if is_enough { row.can_level_in(seat, ticks.size - done) }
 
-    if tick is some(frame) { row.show(frame, n => track[n]) } else { row.rest() }
+    if tick.switched_on is some(other) and other != seat { row.switch_on(other) }
+    if tick.switched_off is some(other) { row.switch_off(other) }
+    if tick.frame is some(frame) { row.show(frame, n => track[n]) } else { row.rest() }
   }
 }
 

@@ -211,12 +211,20 @@ fn advance_all(edit seats: [Seat], film_pose: rigs.WantedPose?, drive: Drive) {
 pub fn Row.switch_off(edit self, seat: Size) {
   require seat < @seat_count()
 
+  claim every other in 0..@seat_count() {
+    @is_on(other) == (other != seat and (old self).is_on(other))
+  }
+
   @seats[seat].is_on = false
 }
 
 // From the next frame, this seat glides back into the film.
 pub fn Row.switch_on(edit self, seat: Size) {
   require seat < @seat_count()
+
+  claim every other in 0..@seat_count() {
+    @is_on(other) == (other == seat or (old self).is_on(other))
+  }
 
   @seats[seat].is_on = true
 }

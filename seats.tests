@@ -90,6 +90,15 @@ test "a seat that's switched off ignores the film, and leaves its neighbors play
   expect row.pistons(1) == row.pistons(0)
 }
 
+test "switching one seat on leaves another off" {
+  var row = row_on_the_road(50)
+  row.switch_off(0)
+  row.switch_off(1)
+  row.switch_on(1)
+  for frame in 50..122 { row.show(frame, road) }
+  expect row.pistons(0) == level and row.pistons(1) == row.pistons(2)
+}
+
 test "a pause parks the seats without using up the film" {
   var row = row_on_the_road(50)
   for _ in 0..73 {
