@@ -152,3 +152,44 @@ test "any seat matches the model" (
 ) {
   expect_agreement(rig, tuning, rate, shots)
 }
+
+// The force at a rider's head in mm/s², from the pistons' heights in three frames in a row.
+fn felt_from(heights: [Vector], rig: Rig, fps: F64) -> Vector {
+  (length, width) = (thousandths(rig.length_mm), thousandths(rig.width_mm))
+  poses = heights.map(pose => {
+    rear = (pose[1] + pose[2]) / 2.0
+    [(rear - pose[0]) / length, (pose[1] - pose[2]) / width, (pose[0] + rear) / 2.0]
+  })
+
+  List.filled_by(3, axis => {
+    speedup = (poses[2][axis] - 2.0 * poses[1][axis] + poses[0][axis]) * fps * fps
+    swing = speedup * thousandths(rig.head_height_mm) - poses[2][axis] * gravity
+    1000.0 * if axis == 2 { speedup } else { swing }
+  })
+}
+
+test "what a rider feels follows from the pistons, through drops, pauses and switching" (
+  rig: Rig,
+  rate: FrameRate,
+  shots: [Motion; 4],
+  ticks: List<(u8?, Bool)>,
+) {
+  fps = F64(rate.frames) / F64(rate.seconds)
+  var row = Row(Film { frame_count: 1 << 30, rate }, 2, rig)
+  var heights = List.filled(2, List.filled(3, 0.0))
+  for (dropped, is_on) in ticks {
+    if is_on { row.switch_on(1) } else { row.switch_off(1) }
+    if dropped is some(count) {
+      row.show(row.next_frame() + count, n => shots[n / 9 % 4])
+    } else {
+      row.rest()
+    }
+
+    (pose, felt) = (row.pistons(1), row.compare(1).felt)
+    heights.push([pose.front, pose.left, pose.right].map(nm => F64(nm) / 1e9))
+    expected = felt_from(heights.last_items(3), rig, fps)
+
+    // It's rounded toward zero to a whole mm/s², after some much smaller roundings.
+    expect distance(expected, [felt.surge, felt.sway, felt.heave].map(a => F64(a))) < 1.05
+  }
+}
