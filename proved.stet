@@ -129,7 +129,6 @@ pub fn plays_in_full(
   film = Film { frame_count: track.size, rate }
   var row = Row(film, 1, rig, tuning)
   for frame in 0..last + 1 {
-    invariant row.film == film and row.rig == rig and row.tuning == tuning
     invariant row.is_reading(n => track[n]) and row.is_playing(0) and row.next_frame() == frame
     invariant if is_playable { row.pistons(0) == washout.pose_for(track, frame - 1) }
 

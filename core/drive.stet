@@ -91,18 +91,13 @@ fn Drive.chase(self, from: Pose, goal: Pose) -> Pose {
   left = @longest_step(from.left, way.left, reach)
   right = @longest_step(from.right, way.right, reach)
   distance = min(min(@limits.step, front), min(left, right))
-  prove reach == goal.distance_from(from)
+
+  // The safe moves along the line are just those up to `distance`.
   prove every d in 0..=reach { @is_safe_move(from, from.along(goal, d)) == (d <= distance) } by {
-    spec to = from.along(goal, d)
-    prove to.distance_from(from) == d
-    prove @can_stop(to.front, to.front - from.front) == (d <= front)
-    prove @can_stop(to.left, to.left - from.left) == (d <= left)
-    prove @can_stop(to.right, to.right - from.right) == (d <= right)
+    prove from.along(goal, d).distance_from(from) == d
   }
 
-  prove @is_safe_move(from, from.along(goal, distance))
   prove @is_safe_move(from, from.along(goal, reach)) == (reach <= distance)
-  prove if distance < reach { not @is_safe_move(from, from.along(goal, distance + 1)) }
   from.toward(goal, distance)
 }
 
@@ -125,9 +120,6 @@ fn Drive.longest_step(self, height: Int, way: Int, reach: Int) -> Size {
     @can_stop(height + step, step) == (-own_step <= step <= own_step)
       and (-own_step <= step <= own_step)
         == (way.abs() <= own_step or distance <= ((own_step + 1) * reach - 1) / way.abs())
-  } by {
-    step_with_room(self, height, part_of(way, distance, reach), room)
-    if way.abs() > own_step { longest_part(way, way.abs(), distance, reach, own_step) }
   }
 
   if way.abs() <= own_step { reach } else { ((own_step + 1) * reach - 1) / way.abs() }

@@ -84,7 +84,16 @@ fn ceiling(pose: WantedPose, previous: WantedPose, drive: Drive) -> Share {
 
   step = pose.minus(previous)
   farthest = max(pose.reach(), stopping_point(pose, step, drive).reach())
-  min(share_within(farthest, drive.limits.travel), share_within(step.reach(), drive.limits.step))
+  share =
+    min(share_within(farthest, drive.limits.travel), share_within(step.reach(), drive.limits.step))
+
+  // A smaller share of a smaller reach fits too.
+  proof {
+    mul_monotonic(pose.distance_from(level), farthest, share)
+    mul_monotonic(share, share_within(farthest, drive.limits.travel), farthest)
+  }
+
+  share
 }
 
 // Where a seat would come to rest if it began to brake after taking `step` to reach `pose`.
@@ -142,9 +151,6 @@ fn Lookahead.safe_gain(self) -> Share {
 
   var lowest: Share = fixed.one, farthest = 0
   for frame in @taken..@added {
-    invariant every seen in @taken..frame { lowest <= @ceilings[seen % capacity] }
-    invariant if @is_at_full_size() { lowest == fixed.one }
-
     lowest = min(lowest, @ceilings[frame % capacity])
     farthest = max(farthest, @reaches[frame % capacity])
   }
@@ -167,7 +173,6 @@ fn Lookahead.eased_gain(self) -> Share {
 
   var sum = 0, total_weight = 0
   for age in 0..@depth {
-    invariant 0 <= sum <= total_weight * fixed.one and age <= total_weight <= age * 1024
     invariant sum <= total_weight * limit
     invariant if @is_at_full_size() { sum == total_weight * fixed.one }
 

@@ -54,9 +54,13 @@ pub fn Seat.advance(edit self, film_pose: WantedPose?, drive: Drive) {
   if should_follow != @is_following {
     @is_following = should_follow
     @glide = Glide { braking: @pose, first_step: @step, frames_left: drive.glide_frames }
-    proof starts_on_course(drive, @pose.front, @step.front)
-    proof starts_on_course(drive, @pose.left, @step.left)
-    proof starts_on_course(drive, @pose.right, @step.right)
+
+    // A new glide starts from exactly where the seat is, at the speed that it has.
+    proof {
+      starts_on_course(drive, @pose.front, @step.front)
+      starts_on_course(drive, @pose.left, @step.left)
+      starts_on_course(drive, @pose.right, @step.right)
+    }
   }
 
   proof if not @is_following and @glide.frames_left > 0 {

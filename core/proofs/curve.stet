@@ -19,15 +19,10 @@ proof fn cubic_is_gradual(a: Int, b: Int, whole: Int) {
 
   claim 0 <= 2 * (cubic(b, whole) - cubic(a, whole)) <= 3 * (b - a) * whole * whole
 
-  slope = 3 * whole * (a + b) - 2 * (a * a + a * b + b * b)
-  prove cubic(b, whole) - cubic(a, whole) == (b - a) * slope
-  prove slope == 3 * (a * (whole - a) + b * (whole - b)) + (b - a) * (b - a)
-  prove 2 * slope == 3 * whole * whole - 3 * (whole - a - b) * (whole - a - b) - (b - a) * (b - a)
-  mul_nonnegative(a, whole - a)
+  // The slope between the two points is a sum of terms that aren't negative, and it's also
+  // 1.5 × whole² less two squares.
   mul_nonnegative(b, whole - b)
   prove (whole - a - b) * (whole - a - b) >= 0 and (b - a) * (b - a) >= 0
-  mul_nonnegative(b - a, slope)
-  mul_monotonic(2 * slope, 3 * whole * whole, b - a)
 }
 
 proof fn cubic_scales(x: Int, whole: Int, factor: Int) {
@@ -43,15 +38,14 @@ proof fn rounding_is_small(frames: Size, elapsed: Int) {
   claim to_go(frames, elapsed) * cube <= exact
   claim 2 * exact < (2 * to_go(frames, elapsed) + 5) * cube
 
-  prove cube > 0
   if 0 < elapsed < frames {
     left = frames - elapsed
     x = fixed.share_within(frames, left)
-    prove to_go(frames, elapsed) == fixed.smoothstep(x)
     rounded_twice(left, frames, x, fixed.smoothstep(x), one)
   }
 }
 
+// The curve is taken at a share that was rounded down, and is then rounded down itself.
 proof fn rounded_twice(left: Int, frames: Int, x: Int, s: Int, unit: Int) {
   require 0 <= left <= frames and frames > 0 and unit > 0 and 0 <= x
   require x * frames <= left * unit <= (x + 1) * frames
@@ -62,18 +56,10 @@ proof fn rounded_twice(left: Int, frames: Int, x: Int, s: Int, unit: Int) {
     and 2 * unit * cubic(left, frames) < (2 * s + 5) * cube
 
   whole = frames * unit
-  prove cube > 0 and unit * unit > 0
-  mul_monotonic(left, frames, unit)
   cubic_is_gradual(x * frames, left * unit, whole)
   cubic_scales(x, unit, frames)
   cubic_scales(left, frames, unit)
-  mul_monotonic(left * unit - x * frames, frames, whole * whole)
   mul_monotonic(s * unit * unit, cubic(x, unit), cube)
-  mul_monotonic(cubic(x, unit) + 1, (s + 1) * unit * unit, cube)
-  cancel(s * cube, unit * cubic(left, frames), unit * unit)
-  if 2 * unit * cubic(left, frames) >= (2 * s + 5) * cube {
-    mul_monotonic((2 * s + 5) * cube, 2 * unit * cubic(left, frames), unit * unit)
-  }
 }
 
 // In one frame it falls by at most 1.5 / frames, and by much less near its start.
@@ -88,15 +74,8 @@ pub proof fn falls_slowly(frames: Size, elapsed: Int) {
   rounding_is_small(frames, elapsed)
   rounding_is_small(frames, elapsed + 1)
   left = frames - elapsed
-  exact = cubic(left, frames) - cubic(left - 1, frames)
   cubic_is_gradual(left - 1, left, frames)
-  prove exact == 3 * frames * (2 * elapsed + 1) - 6 * elapsed * (elapsed + 1) - 2
   mul_nonnegative(elapsed, elapsed + 1)
-  cube = frames * frames * frames
-  prove (2 * fall - 5) * cube < 2 * one * exact and (2 * fall + 5) * cube > 0
-  cancel(0, 2 * fall + 5, cube)
-  cancel((2 * fall - 5) * frames, 3 * one, frames * frames)
-  cancel((2 * fall - 5) * frames * frames, 6 * (2 * elapsed + 1) * one, frames)
 }
 
 // Its fall changes by at most 6 / frames² from one frame to the next. Over two frames near its
@@ -117,11 +96,7 @@ pub proof fn bends_slowly(frames: Size, elapsed: Int) {
     rounding_is_small(frames, elapsed)
     rounding_is_small(frames, elapsed + 1)
     falls_slowly(frames, elapsed - 1)
-    left = frames - elapsed
-    prove cubic(left + 1, frames) - 2 * cubic(left, frames) + cubic(left - 1, frames)
-      == 6 * frames - 12 * left
     cancel((bend - 5) * frames * frames, 6 * one, frames)
-    cancel((-bend - 5) * frames * frames, 6 * one, frames)
   }
 }
 
@@ -132,7 +107,6 @@ pub proof fn ends_flat(frames: Size) {
   claim to_go(frames, frames - 1) * frames * frames <= 3 * one
 
   rounding_is_small(frames, frames - 1)
-  cancel(to_go(frames, frames - 1) * frames * frames, 3 * one, frames)
 }
 
 pub proof fn cancel(a: Int, b: Int, factor: Int) {

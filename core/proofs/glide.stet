@@ -41,6 +41,8 @@ pub proof fn starts_on_course(drive: Drive, height: Int, step: Int) {
   claim is_on_course(drive, height, step, height, step, 0)
 }
 
+// A piston that's on course can take its next step: it's under the top speed, and close to the
+// last.
 pub proof fn glides_on(
   drive: Drive,
   height: Int,
@@ -75,13 +77,6 @@ proof fn product_is_within(a: Int, a_limit: Int, b: Int, b_limit: Int) {
   claim is_within(a * b, a_limit * b_limit)
 }
 
-proof fn eased_is_close(drive: Drive, braking: Int, elapsed: Int) {
-  claim is_within(
-    one * eased(drive, braking, elapsed) - braking * to_go(drive.glide_frames, elapsed),
-    one - 1,
-  )
-}
-
 // The braking step falls in a straight line, from the first step to nothing.
 proof fn brakes_evenly(drive: Drive, first_step: Int, elapsed: Size) {
   require is_within(first_step, min(drive.limits.step, 2_000_000_000))
@@ -99,9 +94,7 @@ proof fn brakes_evenly(drive: Drive, first_step: Int, elapsed: Size) {
 
   if elapsed < frames {
     share = fixed.share_within(frames, frames - elapsed)
-    prove frames * share <= (frames - elapsed) * one < frames * (share + 1)
     prove size(step) == size(first_step) * share / one
-    prove min(first_step, 0) <= step <= max(first_step, 0)
     scaled_closely(size(first_step), share, frames - elapsed, frames)
     mul_monotonic(size(first_step), drive.limits.step, frames - elapsed)
   }
@@ -113,12 +106,7 @@ proof fn scaled_closely(value: Int, share: Int, part: Int, whole: Int) {
 
   claim value * part - 3 * whole < value * share / one * whole <= value * part
 
-  scaled = value * share / one
   mul_monotonic(whole * share, part * one, value)
-  mul_monotonic(part * one, whole * (share + 1), value)
-  mul_monotonic(scaled * one, value * share, whole)
-  mul_monotonic(value * share + 1, (scaled + 1) * one, whole)
-  mul_monotonic(value, 2 * one, whole)
 }
 
 proof fn stays_under_top_speed(drive: Drive, braking: Int, first_step: Int, elapsed: Size) {
@@ -136,8 +124,6 @@ proof fn stays_under_top_speed(drive: Drive, braking: Int, first_step: Int, elap
   curve.falls_slowly(drive.glide_frames, elapsed)
   brakes_evenly(drive, first_step, elapsed + 1)
   curve_fits_spare_speed(drive, max(2 * fall - 5, 0), elapsed + 1, drive.limits.step - size(step))
-  eased_is_close(drive, braking, elapsed)
-  eased_is_close(drive, braking + step, elapsed + 1)
   product_is_within(step, size(step), after, one)
   product_is_within(braking, drive.limits.travel, 2 * fall, max(2 * fall - 5, 0) + 5)
 }
@@ -155,13 +141,8 @@ proof fn curve_fits_spare_speed(drive: Drive, twice_fall: Int, elapsed: Int, spa
   mul_monotonic(20 * travel, 11 * frames * top, twice_fall)
   if elapsed >= drive.brake_frames {
     cancel(top, spare, drive.brake_frames)
-    mul_monotonic(twice_fall * frames, 3 * one, top)
   } else {
     ratio = if drive.brake_frames > 100 { 14 } else { 7 }
-    mul_monotonic(1, elapsed, top)
-    prove spare >= 70 / ratio
-    mul_monotonic(twice_fall * frames * frames, 12 * elapsed * one, top)
-    mul_monotonic(ratio * drive.brake_frames, frames, spare)
     cancel(ratio * twice_fall * frames * top, 12 * one * spare, frames)
   }
 }
@@ -183,9 +164,10 @@ proof fn changes_speed_gently(drive: Drive, braking: Int, first_step: Int, elaps
   (before, now, after) =
     (to_go(frames, elapsed - 1), to_go(frames, elapsed), to_go(frames, elapsed + 1))
   curve.bends_slowly(frames, elapsed)
-  eased_is_close(drive, braking - step, elapsed - 1)
-  eased_is_close(drive, braking, elapsed)
-  eased_is_close(drive, braking + next_step, elapsed + 1)
+
+  // Apart from rounding, the change in speed is the sum of three terms.
+  prove (braking + next_step) * after - 2 * braking * now + (braking - step) * before
+    == (next_step - step) * after + braking * (before - 2 * now + after) - step * (before - after)
 
   // The braking.
   brakes_gently(drive, first_step, elapsed)
@@ -198,9 +180,6 @@ proof fn changes_speed_gently(drive: Drive, braking: Int, first_step: Int, elaps
   // The two together.
   brakes_evenly(drive, first_step, elapsed)
   both_are_gentle(drive, step, before - after, elapsed)
-
-  prove (braking + next_step) * after - 2 * braking * now + (braking - step) * before
-    == (next_step - step) * after + braking * bend - step * (before - after)
 }
 
 proof fn brakes_gently(drive: Drive, first_step: Int, elapsed: Size) {
@@ -214,7 +193,6 @@ proof fn brakes_gently(drive: Drive, first_step: Int, elapsed: Size) {
   brakes_evenly(drive, first_step, elapsed)
   brakes_evenly(drive, first_step, elapsed + 1)
   prove (size(change) - 3) * drive.brake_frames <= drive.limits.step
-  quotient_bound(drive.limits.step, drive.brake_frames, size(change) - 3)
 }
 
 // A bound that holds when multiplied by `divisor` also holds of the quotient, rounded up.
@@ -222,8 +200,6 @@ proof fn divided(value: Int, limit: Int, divisor: Int) {
   require divisor > 0 and limit >= 0 and value * divisor <= limit * one
 
   claim value <= (limit / divisor + 1) * one
-
-  cancel(value, (limit / divisor + 1) * one, divisor)
 }
 
 proof fn curve_is_gentle(travel: Int, squared: Int, braking: Int, bend: Int) {
@@ -233,8 +209,6 @@ proof fn curve_is_gentle(travel: Int, squared: Int, braking: Int, bend: Int) {
   claim is_within(braking * bend, (6 * travel / squared + 6) * one)
 
   mul_monotonic((size(bend) - 5) * squared, 6 * one, travel)
-  divided(travel * (size(bend) - 5), 6 * travel, squared)
-  product_is_within(braking, travel, bend, size(bend))
 }
 
 proof fn both_are_gentle(drive: Drive, step: Int, fall: Int, elapsed: Size) {
@@ -248,13 +222,9 @@ proof fn both_are_gentle(drive: Drive, step: Int, fall: Int, elapsed: Size) {
 
   (left, rise, excess) = (max(frames - elapsed, 0), max(12 * elapsed, 3), max(fall - 5, 0))
   prove (frames - 2 * elapsed) * (frames - 2 * elapsed) >= 0
-  prove left * rise <= 3 * frames * frames
   mul_monotonic(size(step) * frames, top * left, rise)
   mul_monotonic(left * rise, 3 * frames * frames, top)
-  cancel(size(step) * rise, 3 * top * frames, frames)
-  mul_monotonic(excess * squared, rise * one, size(step))
   divided(size(step) * excess, 3 * top * frames, squared)
-  product_is_within(step, size(step), fall, excess + 5)
 }
 
 proof fn arrives_gently(drive: Drive, braking: Int) {
@@ -264,6 +234,5 @@ proof fn arrives_gently(drive: Drive, braking: Int) {
 
   frames = drive.glide_frames
   curve.ends_flat(frames)
-  eased_is_close(drive, braking, frames - 1)
   curve_is_gentle(drive.limits.travel, frames * frames, braking, to_go(frames, frames - 1))
 }

@@ -15,9 +15,4 @@ proof fn brakes_in_time(drive: Drive, height: Int, first_step: Int, elapsed: Int
 
   left = frames - elapsed
   prove min(first_step * left, 0) <= frames * step <= max(first_step * left, 0)
-  prove if first_step >= 0 {
-    first_step * left * (left - 1) >= 0
-  } else {
-    first_step * left * (left - 1) <= 0
-  }
 }
