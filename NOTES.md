@@ -3,6 +3,7 @@
 ## Open questions
 - **What are the real seat's measurements?** The spec gives none. The defaults in `Rig` are a guess at a typical seat, with one piston in front and two behind.
 - **How should three upright pistons shove a rider forward or sideways?** They can't slide the seat, so a shove is a small, quick lean that carries the rider's head that way. The slow tilt then goes the other way. The felt motion includes the brief false cue between the two.
+- **Should catching up after dropped frames be gentle?** The spec ties the seats to the frame count, so they catch up as soon as they can. A piston may then go from rest to top speed in one frame, and stop as suddenly, which a rider would feel as a bump that isn't in the film.
 - **Should the seats be level on the film's last frame?** That would fade out the finale, so they play it in full, and return to level afterward.
 
 ## Rules that must always hold
@@ -10,7 +11,7 @@
 2. No piston moves faster than its top speed.
 3. A movement that's too big is reduced on all three pistons together, so it keeps its shape.
 4. The seats play the frame that's on the screen: never early, never late, and never past the film's last.
-5. A seat that's switched off returns smoothly to level and stays there, whatever the film does.
+5. A seat that's switched off returns smoothly to level and stays there, whatever the film does and whatever the seat was doing, even catching up after dropped frames.
 6. Sudden motion is felt at once, a lasting force becomes a slow tilt, and then the seat creeps back to center unnoticed.
 7. A frame takes the same small amount of work for each seat, however long the film is.
 

@@ -43,16 +43,36 @@ demo/ previews a mine cart ride as a table, and bench/ times a ten-minute film. 
     stet build bench/main.stet -o tmp/bench && tmp/bench
 
 ## What's proved
-These hold for every rig and tuning, and every film whose camera reads from a list, in calls that return.
+These hold for every rig, tuning and frame rate, and every film whose camera reads from a list. Most are stated in proved.stet, or on `Row` in seats.stet.
+
+**Limits**
 - No piston is ever past its travel, and no call moves one farther than its top speed allows in a frame.
-- The lookahead's gain, the travel limit and the speed limit each reduce all three pistons by the same fraction, to the nanometer.
-- `show` accepts exactly the film's frames that haven't passed, and a refusal changes nothing. The intended motion that it reports is that frame's own, however many were dropped. That the pistons move on that same frame is only tested.
-- A seat that's switched off becomes exactly level and stays so, whatever is shown. It takes no longer than a glide and then one run from the end of travel at top speed. That the glide alone is enough, lasts 3 seconds and is smooth is only tested.
-- Showing a frame from a list always ends, and allocates nothing.
+- A seat that's following the film always has room to brake before the end of its travel.
+
+**Playing the film**
+- `show` accepts exactly the film's frames that haven't passed, and a refusal changes nothing. The intended motion that it reports is that frame's own, however many were dropped.
+- A seat that's playing makes for the washout's pose for that same frame, with one gain on all three pistons. That gain always brings the pose within the travel, so nothing is left to cut off.
+- The seat reaches that pose if its top speed and its room to brake allow. Otherwise all three pistons go the same fraction of the way, to the nanometer, and as far as they may.
+- If no pose in a film is too big or too fast, and no frame is dropped, the pistons are at exactly the washout's pose on every frame.
+
+Those stop at the washout, whose poses they take as given. They don't say how far an oversized movement is reduced, only that it's enough. Nor do they say where a seat is while it glides back into the film, beyond the limits above.
+
+**Switching off, and pausing**
+- The way back to level is smooth on every frame, whatever the seat was doing. No piston's acceleration is over 5.1 × `speed_mm_per_s`, plus the smaller of ⅔ × `travel_mm` and 1.1 × `speed_mm_per_s`. For the default rig that's 1570 mm/s². Rounding may add 24 nm to a change of step, which is 0.06 mm/s² at 50 frames a second.
+- The seat is exactly level after 3 seconds, or after 2 × travel / speed if that's longer, rounded up to a whole frame. In a pause, the row is parked a frame later.
+- A seat that's off stays level, whatever is shown and whichever other seats are switched.
+
+**Running**
+- The package's arithmetic never overflows, and its indexes are in range. The one exception is a `Score`'s count of frames, which has room for 2⁵⁶. That's the one guard that `stet add` reports.
+- Showing a frame always ends, never panics, allocates nothing, and asks for no frame outside the film.
+- Each seat's work has no loop, and working out the gain takes at most 64 passes of one. The filter runs once for each of the film's frames. That its own work is constant is by design, since the prover has no cost for its square root.
 
 ## What's only tested
 - A shove is felt on its own frame, and a lasting force through the tilt. The filter keeps the tilt within its angle and rate, the creep back from a lift is under 50 mm/s², and it ends at exactly center.
-- The pistons agree with a floating-point model to a thousandth of their travel, and the felt motion agrees with cases worked by hand. Neither has been compared with a real seat.
-- The arithmetic doesn't overflow, even for the largest accelerations at the ends of the settings' ranges.
+- The gain eases down ahead of an oversized movement, reduces it no more than it has to, and creeps back afterward.
+- A seat that's switched on again, or whose film resumes, rejoins it gently and is then in step. Gentleness is tested only on the default rig.
+- The pistons agree with a floating-point model to a thousandth of their travel. The felt motion agrees with a model to about 1 mm/s², and with cases worked by hand. Neither has been compared with a real seat.
+- A `Score`'s averages, `gain_percent` and `time_of` give the right numbers.
 
-Overflow, a setting's range and a seat's number are checked at run time, and panic if they're wrong. The constant work per seat is by design, and is only measured.
+## What's checked at run time
+A caller's mistake panics: a setting outside its range, a seat's number that isn't in the row, a negative time for `frames_in`, or `Pistons` so large that `plus`, `minus` or `reach` could overflow. A panic in the camera is the caller's own.

@@ -218,7 +218,8 @@ pub fn Row.switch_off(edit self, seat: Size) {
   @seats[seat].is_on = false
 }
 
-// From the next frame, this seat glides back into the film.
+// From the next frame, this seat glides back into the film. One that's braking close to the end of
+// its travel waits until it has room.
 pub fn Row.switch_on(edit self, seat: Size) {
   require seat < @seat_count()
 
