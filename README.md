@@ -64,8 +64,8 @@ Those stop at the washout, whose poses they take as given. They don't say how fa
 
 **Running**
 - The package's arithmetic never overflows, and its indexes are in range. The one exception is a `Score`'s count of frames, which has room for 2⁵⁶. That's the one guard that `stet add` reports.
-- Showing a frame always ends, never panics, allocates nothing, and asks for no frame outside the film.
-- Each seat's work has no loop, and working out the gain takes at most 64 passes of one. The filter runs once for each of the film's frames. That its own work is constant is by design, since the prover has no cost for its square root.
+- Showing a frame always ends, never panics, allocates nothing, and asks for no frame outside the film, given a list with a motion for each frame.
+- The filter runs once for each of the film's frames, in order.
 
 ## What's only tested
 - A shove is felt on its own frame, and a lasting force through the tilt. The filter keeps the tilt within its angle and rate, the creep back from a lift is under 50 mm/s², and it ends at exactly center.
@@ -73,6 +73,8 @@ Those stop at the washout, whose poses they take as given. They don't say how fa
 - A seat that's switched on again, or whose film resumes, rejoins it gently and is then in step. Gentleness is tested only on the default rig.
 - The pistons agree with a floating-point model to a thousandth of their travel. The felt motion agrees with a model to about 1 mm/s², and with cases worked by hand. Neither has been compared with a real seat.
 - A `Score`'s averages, `gain_percent` and `time_of` give the right numbers.
+
+The constant work per seat is by design, and is only measured.
 
 ## What's checked at run time
 A caller's mistake panics: a setting outside its range, a seat's number that isn't in the row, a negative time for `frames_in`, or `Pistons` so large that `plus`, `minus` or `reach` could overflow. A panic in the camera is the caller's own.

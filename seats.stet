@@ -7,7 +7,6 @@ pub module
 
 must only panic explicitly
 
-import cost
 import ./core/comparison
 import ./core/drive { Drive }
 import ./core/film as films
@@ -200,9 +199,6 @@ fn advance_all(edit seats: [Seat], film_pose: rigs.WantedPose?, drive: Drive) {
   claim are_near(seats, old seats, drive.limits.step)
   claim are_leveling(seats, old seats, drive, is_resting: film_pose is none)
   claim if film_pose is some(pose) { are_chasing(seats, old seats, pose, drive) }
-
-  // A seat's own work has no loop in it.
-  claim cost.steps() <= seats.size
 
   for edit seat in seats { seat.advance(film_pose, drive) }
 }

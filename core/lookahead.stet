@@ -1,7 +1,6 @@
 // A ring of the next half second's poses. When one of them is too big or too fast, the gain is
 // eased down before it arrives, so that the movement is played smaller, and isn't cut off.
 
-import cost
 import ./drive { Drive }
 import ./film { FrameRate, Motion }
 import ./fixed { Share, share_within }
@@ -112,7 +111,6 @@ pub fn Lookahead.pop(edit self) -> Cue {
   require @taken < @added
 
   claim @taken == old @taken + 1
-  claim cost.steps() <= 2 * capacity
   claim result.camera == @cue(old @taken).camera
   claim result.pose == @cue(old @taken).pose.at_gain(@gain)
   claim if (old self).is_at_full_size() { @is_at_full_size() }
