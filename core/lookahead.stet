@@ -83,16 +83,10 @@ fn ceiling(pose: WantedPose, previous: WantedPose, drive: Drive) -> Share {
 
   step = pose.minus(previous)
   farthest = max(pose.reach(), stopping_point(pose, step, drive).reach())
-  share =
-    min(share_within(farthest, drive.limits.travel), share_within(step.reach(), drive.limits.step))
-
-  // A smaller share of a smaller reach fits too.
-  proof {
-    mul_monotonic(pose.distance_from(level), farthest, share)
-    mul_monotonic(share, share_within(farthest, drive.limits.travel), farthest)
-  }
-
-  share
+  for_travel = share_within(farthest, drive.limits.travel)
+  for_speed = share_within(step.reach(), drive.limits.step)
+  proof less_fits_too(pose.distance_from(level), farthest, min(for_travel, for_speed), for_travel)
+  min(for_travel, for_speed)
 }
 
 // Where a seat would come to rest if it began to brake after taking `step` to reach `pose`.
@@ -213,4 +207,10 @@ proof fn fits_under_ceiling(pose: Pistons, gain: Share, limit: Share, travel: Si
   }
 
   mul_monotonic(gain, limit, pose.distance_from(level))
+}
+
+proof fn less_fits_too(reach: Int, farthest: Int, share: Int, largest: Int) {
+  require 0 <= reach <= farthest and 0 <= share <= largest
+
+  claim reach * share <= farthest * largest
 }
