@@ -153,6 +153,28 @@ test "any seat matches the model" (
   expect_agreement(rig, tuning, rate, shots)
 }
 
+test "a seat that's tilted as far as its travel allows matches the model" {
+  rig = Rig {
+    travel_mm: 2,
+    speed_mm_per_s: 12,
+    length_mm: 1962,
+    width_mm: 1962,
+    head_height_mm: 1962,
+  }
+
+  tuning = Tuning {
+    shove_ms: 1,
+    lift_ms: 1,
+    creep_ms: 1,
+    tilt_ms: 1,
+    max_tilt_mrad: 2,
+    tilt_mrad_per_s: 9,
+  }
+
+  shots: [(i16, i16, i16); 4] = [(11, 9, 0), (8, 0, 6), (0, 0, 0), (0, 0, 0)]
+  expect_agreement(rig, tuning, FrameRate { frames: 12 }, shots)
+}
+
 // The force at a rider's head in mm/s², from the pistons' heights in three frames in a row.
 fn felt_from(heights: [Vector], rig: Rig, fps: F64) -> Vector {
   (length, width) = (thousandths(rig.length_mm), thousandths(rig.width_mm))
