@@ -124,3 +124,31 @@ test "the gain shows when a movement is being reduced" {
   for frame in 100..120 { row.show(frame, _ => Motion { heave: 30_000 }) }
   expect 5 < row.gain_percent() < 20
 }
+
+// A piston that has to slow down holds the other two back with it, and so delays what they play.
+test "only the top speed or a falling gain puts a seat behind a film with no dropped frames" (
+  rig: Rig,
+  tuning: Tuning,
+  rate: FrameRate,
+  shots: [(Motion, u8); 4],
+) {
+  var track = List<Motion>()
+  for (motion, frames) in shots { track.grow_by(frames, motion) }
+  var row = Row(Film { frame_count: track.size, rate }, 1, rig, tuning)
+  var washout = Washout(rig, tuning, rate), previous = level
+  for frame, motion in track {
+    (was_in_step, previous_gain) = (row.pistons(0) == previous, row.lookahead.gain)
+    row.show(frame, n => track[n])
+    (full, gain) = (washout.next(motion), row.lookahead.gain)
+    wanted = Pistons {
+      front: fixed.scale(full.front, gain),
+      left: fixed.scale(full.left, gain),
+      right: fixed.scale(full.right, gain),
+    }
+
+    is_within_speed = wanted.minus(previous).reach() <= row.drive.limits.step
+    if was_in_step and is_within_speed and gain >= previous_gain { expect row.pistons(0) == wanted }
+
+    previous = wanted
+  }
+}
