@@ -20,7 +20,8 @@
 - An oversized movement reduces the whole pose, tilt included, from up to half a second before it. A seat that's already tilted may then turn faster than the tuning's tilt rate.
 - Afterward the motion returns to full size slowly, which can take several seconds.
 - The ring holds 32 frames, so above 64 frames a second it sees less than half a second ahead.
-- A seat that's following the film always stays far enough from the end of travel that it could still brake.
+- A seat that's following the film always stays far enough from the end of travel that it could still brake. So a quick movement may be reduced even though it's within the travel and the top speed.
+- The film doesn't use the last half millimeter of the travel.
 - A seat that's switched off while it's moving brakes for a fifth of a second, so it may go a little farther from level first.
 - If the film resumes or the seat is switched on while it's braking close to the end of travel, it waits up to that fifth of a second before it glides back in.
 - Pistons that are too slow for a 3-second glide get a longer one.

@@ -53,7 +53,7 @@ These hold for every rig, tuning and frame rate, and every film whose camera rea
 - `show` accepts exactly the film's frames that haven't passed, and a refusal changes nothing. The intended motion that it reports is that frame's own, however many were dropped.
 - A seat that's playing makes for the washout's pose for that same frame, with one gain on all three pistons. That gain always brings the pose within the travel, so nothing is left to cut off.
 - The seat reaches that pose if its top speed and its room to brake allow. Otherwise all three pistons go the same fraction of the way, to the nanometer, and as far as they may.
-- If no pose in a film is too big or too fast, and no frame is dropped, the pistons are at exactly the washout's pose on every frame.
+- A film that fits is played exactly, at the washout's pose on every frame. It fits if no piston ever needs more than its top speed, and each could always brake to a stop half a millimeter short of the end of travel. That's for one seat, with no frame dropped, no pause and no switch.
 
 Those stop at the washout, whose poses they take as given. They don't say how far an oversized movement is reduced, only that it's enough. Nor do they say where a seat is while it glides back into the film, beyond the limits above.
 
@@ -69,7 +69,7 @@ Those stop at the washout, whose poses they take as given. They don't say how fa
 
 ## What's only tested
 - A shove is felt on its own frame, and a lasting force through the tilt. The filter keeps the tilt within its angle and rate, the creep back from a lift is under 50 mm/s², and it ends at exactly center.
-- The gain eases down ahead of an oversized movement, reduces it no more than it has to, and creeps back afterward.
+- The gain eases down ahead of an oversized movement, reduces it no more than it has to, and creeps back afterward. With no frames dropped, only the top speed or a falling gain can put a seat behind the reduced pose.
 - A seat that's switched on again, or whose film resumes, rejoins it gently and is then in step. Gentleness is tested only on the default rig.
 - The pistons agree with a floating-point model to a thousandth of their travel. The felt motion agrees with a model to about 1 mm/s², and with cases worked by hand. Neither has been compared with a real seat.
 - A `Score`'s averages, `gain_percent` and `time_of` give the right numbers.

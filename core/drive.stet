@@ -125,10 +125,14 @@ fn Drive.longest_step(self, height: Int, way: Int, reach: Int) -> Size {
   if way.abs() <= own_step { reach } else { ((own_step + 1) * reach - 1) / way.abs() }
 }
 
-// Whether a piston that took `step` to reach `height` would stop within its travel, if it lost that
-// speed evenly over the braking time.
+// Whether a piston that took `step` to reach `height` would stop within `limit` of center, if it
+// lost that speed evenly over the braking time.
+spec fn Drive.stops_within(self, limit: Int, height: Int, step: Int) -> Bool {
+  -2 * limit <= 2 * height + step * (@brake_frames - 1) <= 2 * limit
+}
+
 pub spec fn Drive.can_stop(self, height: Int, step: Int) -> Bool {
-  -2 * @limits.travel <= 2 * height + step * (@brake_frames - 1) <= 2 * @limits.travel
+  @stops_within(@limits.travel, height, step)
 }
 
 // Whether one frame's move is within the top speed, and leaves every piston room to brake.
@@ -139,9 +143,15 @@ pub spec fn Drive.is_safe_move(self, from: Pistons, to: Pistons) -> Bool {
     and @can_stop(to.right, to.right - from.right)
 }
 
-// Whether a pose can be played as it is, in the frame after `previous`.
+// Whether a pose can be played as it is, in the frame after `previous`. It's within the top speed,
+// and each piston is half a millimeter short of the end of travel, and could stop that short too.
 pub spec fn Drive.can_play(self, previous: Pistons, pose: Pistons) -> Bool {
-  pose.is_within(@limits.travel) and @is_safe_move(previous, pose)
+  limit = @limits.travel - 500_000
+  pose.is_near(previous, @limits.step)
+    and pose.is_within(limit)
+    and @stops_within(limit, pose.front, pose.front - previous.front)
+    and @stops_within(limit, pose.left, pose.left - previous.left)
+    and @stops_within(limit, pose.right, pose.right - previous.right)
 }
 
 // Whether a move takes all three pistons the same fraction of the way to `goal`, and stops short

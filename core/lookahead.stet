@@ -15,6 +15,11 @@ const horizon = 500ms
 const recovery_time = 1s
 const recovery_nm_per_s = 5_000_000
 
+// The gain keeps the film this many nanometers clear of the ends of travel. That's the room to
+// brake from the speed that its return adds. Without it, a piston at the end would have to slow
+// down, and would hold back a shove on the other two.
+const clearance = 500_000
+
 // A frame's motion, and the pose that plays it.
 pub data Cue { camera: Motion, pose: WantedPose }
 
@@ -83,7 +88,7 @@ fn ceiling(pose: WantedPose, previous: WantedPose, drive: Drive) -> Share {
 
   step = pose.minus(previous)
   farthest = max(pose.reach(), stopping_point(pose, step, drive).reach())
-  for_travel = share_within(farthest, drive.limits.travel)
+  for_travel = share_within(farthest, drive.limits.travel - clearance)
   for_speed = share_within(step.reach(), drive.limits.step)
   proof less_fits_too(pose.distance_from(level), farthest, min(for_travel, for_speed), for_travel)
   min(for_travel, for_speed)

@@ -41,8 +41,8 @@ test "the gain eases down over the half second before a jump" {
 test "a slow swell that's too high peaks once, with no flat top" {
   poses = List.filled_by(81, frame => raised(frame * (80 - frame) * mm / 24))
   heights = play(poses).map(((pose, _)) => pose.front)
-  expect poses[40].front > 66 * mm and 59 * mm < heights[40] <= 60 * mm
-  expect heights.count(height => height > 59_900_000) <= 8
+  expect poses[40].front > 66 * mm and 58_500_000 < heights[40] <= 59_500_000
+  expect heights.count(height => height > 59_400_000) <= 8
 }
 
 test "the gain creeps back after a crash, all the way" {
@@ -55,9 +55,9 @@ test "the gain creeps back after a crash, all the way" {
   expect played[199] == (raised(10 * mm), fixed.one)
 }
 
-test "every pose that comes out is within the travel" (heights: List<(i32, i32, i32)>) {
+test "every pose that comes out is clear of the ends of travel" (heights: List<(i32, i32, i32)>) {
   poses = heights.map(((front, left, right)) => Pistons { front, left, right })
-  expect play(poses).all(((pose, _)) => pose.reach() <= 60 * mm)
+  expect play(poses).all(((pose, _)) => pose.reach() <= 59_500_000)
 }
 
 test "a seat that's held high feels no kick when the gain comes back" {

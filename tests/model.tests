@@ -88,10 +88,7 @@ fn moved(pose: Vector, goal: Vector, rig: Rig, fps: F64) -> Vector {
   var part = fitting(distance(pose, goal) * fps, thousandths(rig.speed_mm_per_s))
   for i, height in pose {
     room = thousandths(rig.travel_mm) - if goal[i] > height { height } else { -height }
-    to_stop = (goal[i] - height).abs() * steps_to_stop(fps)
-
-    // A nanometer keeps rounding from leaving a piston that's at its end with no room at all.
-    part = min(part, fitting(to_stop, room + 1e-9))
+    part = min(part, fitting((goal[i] - height).abs() * steps_to_stop(fps), room))
   }
 
   mix(pose, goal, part)
@@ -106,7 +103,7 @@ fn gains(poses: [Vector], rig: Rig, fps: F64) -> List<F64> {
     var gain = min(1.0, previous + 1.0 / fps.ceil())
     for n in t..min(t + depth, poses.size) {
       stop = mix(before[n], poses[n], steps_to_stop(fps))
-      gain = min(gain, fitting(peak(poses[n] + stop), thousandths(rig.travel_mm)))
+      gain = min(gain, fitting(peak(poses[n] + stop), thousandths(rig.travel_mm) - 0.0005))
       gain =
         min(gain, fitting(distance(before[n], poses[n]) * fps, thousandths(rig.speed_mm_per_s)))
       gain = min(gain, previous + fitting(peak(poses[n]), 0.005 / fps))
