@@ -1,6 +1,6 @@
 // What a rider feels around a movement that's too big for the pistons.
 
-import seats { Film, FrameRate, Motion, Rig, Row }
+import seats { Film, FrameRate, Motion, RateTerm, Rig, Row }
 
 test "a shove is felt on its own frame while a lasting force takes all of a piston's travel" {
   frames = each(60, 120)
@@ -21,4 +21,24 @@ test "a shove is felt on its own frame while a lasting force takes all of a pist
   expect 60 < row.gain_percent() < 70
   expect (after.surge - before.surge + 5 * row.gain_percent()).abs() <= 8
   expect (after.sway - before.sway - 6 * row.gain_percent()).abs() <= 8
+}
+
+// The worst error in the felt surge before a crash, while a car pulls at a steady 1 m/s².
+fn false_surge_before_crash(frames_per_second: RateTerm) -> Int {
+  crash_at = 10 * frames_per_second
+  film = Film { frame_count: 11 * frames_per_second, rate: FrameRate { frames: frames_per_second } }
+  var row = Row(film, 1), worst = 0
+  for frame in 0..crash_at {
+    row.show(frame, n => Motion { surge: 1000, heave: if n < crash_at { 0 } else { 30_000 } })
+    if frame >= crash_at - frames_per_second {
+      worst = max(worst, (Int(row.compare(0).felt.surge) - 1000).abs())
+    }
+  }
+
+  worst
+}
+
+test "making room for a crash feels much the same at any high frame rate" {
+  at_60 = false_surge_before_crash(60)
+  expect false_surge_before_crash(each(120, 240, 1000)) <= at_60 * 5 / 4
 }
