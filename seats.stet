@@ -99,6 +99,8 @@ pub type Row {
     @lookahead.is_at_full_size()
   }
   claim @lookahead.is_for(@drive)
+  // At any frame rate, the ring holds the next half second, or all that's left of the film.
+  claim 2 * @lookahead.depth * @film.rate.seconds >= @film.rate.frames
   claim @lookahead.is_topped_up() or @lookahead.added == @film.frame_count
 
 // The seats start level and switched on, and are numbered from 0.

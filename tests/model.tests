@@ -95,7 +95,7 @@ fn moved(pose: Vector, goal: Vector, rig: Rig, fps: F64) -> Vector {
 }
 
 fn gains(poses: [Vector], rig: Rig, fps: F64) -> List<F64> {
-  depth = (fps / 2.0).ceil().to_int_clamped(1, 32)
+  depth = (fps / 2.0).ceil().to_int() else panic("a rate is finite")
   before = delayed(poses)
   var safe = List<F64>()
   for t in 0..poses.size {
