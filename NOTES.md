@@ -19,7 +19,6 @@
 - A lasting force is imitated only up to the greatest tilt, which by default feels like 0.12 g. A lasting lift or drop can't be imitated, and fades away.
 - An oversized movement reduces the whole pose, tilt included, from up to half a second before it. A seat that's already tilted may then turn faster than the tuning's tilt rate.
 - Afterward the motion returns to full size slowly, which can take several seconds.
-- The ring holds 32 frames, so above 64 frames a second it sees less than half a second ahead.
 - A seat that's following the film always stays far enough from the end of travel that it could still brake. So a quick movement may be reduced even though it's within the travel and the top speed.
 - The film doesn't use the last half millimeter of the travel.
 - A seat that's switched off while it's moving brakes for a fifth of a second, so it may go a little farther from level first.

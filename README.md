@@ -37,7 +37,7 @@ fn main() {
 
 The package has no clock, so make one call of `show` or `rest` for each frame's time.
 
-demo/ previews a mine cart ride as a table, and bench/ times a ten-minute film. A frame takes about 0.3 µs for the row, and 10 ns for each seat.
+demo/ previews a mine cart ride as a table, and bench/ times a ten-minute film. At 120 frames a second, a frame takes about 0.2 µs for the row, and 4 ns for each seat. The row's part grows with the frame rate, to about 1 µs at 1000.
 
     stet build demo/main.stet -o tmp/demo && tmp/demo
     stet build bench/main.stet -o tmp/bench && tmp/bench
@@ -51,6 +51,7 @@ These hold for every rig, tuning and frame rate, and every film whose camera rea
 
 **Playing the film**
 - `show` accepts exactly the film's frames that haven't passed, and a refusal changes nothing. The intended motion that it reports is that frame's own, however many were dropped.
+- At every frame rate, the row has read the half second that starts with the frame on the screen, or all that's left of the film.
 - A seat that's playing makes for the washout's pose for that same frame, with one gain on all three pistons. That gain always brings the pose within the travel, so nothing is left to cut off.
 - The seat reaches that pose if its top speed and its room to brake allow. Otherwise all three pistons go the same fraction of the way, to the nanometer, and as far as they may.
 - A film that fits is played exactly, at the washout's pose on every frame. It fits if no piston ever needs more than its top speed, and each could always brake to a stop half a millimeter short of the end of travel. That's for one seat, with no frame dropped, no pause and no switch.

@@ -18,8 +18,8 @@ fn row_on_the_road(frames_shown: Int) -> Row {
 
 test "a bump is played on its own frame, and not before" {
   rate = each(cinema, FrameRate { frames: 24_000, seconds: 1001 }, FrameRate { frames: 120 })
-  bump = each(0, 1, 31, 32, 99)
-  var row = Row(Film { frame_count: 100, rate }, seat_count: 1)
+  bump = each(0, 1, 31, 32, 99, 511, 512)
+  var row = Row(Film { frame_count: max(100, bump + 1), rate }, seat_count: 1)
   for frame in 0..=bump {
     expect row.is_parked()
     row.show(frame, n => Motion { heave: if n == bump { 1000 } else { 0 } })

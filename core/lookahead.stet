@@ -7,8 +7,10 @@ import ./fixed { Share, share_within }
 import ./pistons { Pistons, level }
 import ./rig { WantedPose }
 
-const capacity = 32
 const horizon = 500ms
+
+// Enough for the horizon at the highest frame rate.
+const capacity = 512
 
 // The gain comes back over at least this time, and adds at most this speed to any piston, so that
 // its return isn't felt as a movement of its own.
@@ -52,7 +54,7 @@ pub type Lookahead {
 
 pub fn Lookahead.new(rate: FrameRate) -> Lookahead {
   Lookahead {
-    depth: min(rate.frames_in(horizon), capacity),
+    depth: rate.frames_in(horizon),
     max_gain_rise: share_within(rate.frames_in(recovery_time), 1),
     recovery_step: rate.per_frame(recovery_nm_per_s),
   }

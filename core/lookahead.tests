@@ -26,7 +26,8 @@ fn play(poses: [Pistons]) -> List<(Pistons, Int)> {
 fn percent(gain: Share) -> Int { (gain * 100 + fixed.one / 2) / fixed.one }
 
 test "poses that fit come out unchanged and in order, around the ring and back" {
-  poses = List.filled_by(each(0, 1, 9, 10, 11, 100), frame => raised(frame * mm / 2))
+  count = each(0, 1, 9, 10, 11, 100, 3 * capacity)
+  poses = List.filled_by(count, frame => raised(frame * 50 * mm / max(count, 100)))
   expect play(poses) == poses.map(pose => (pose, fixed.one))
 }
 
