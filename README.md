@@ -62,6 +62,7 @@ Those stop at the washout, whose poses they take as given. They don't say how fa
 - The way back to level is smooth on every frame, whatever the seat was doing. No piston's acceleration is over 5.1 × `speed_mm_per_s`, plus the smaller of ⅔ × `travel_mm` and 1.1 × `speed_mm_per_s`. For the default rig that's 1570 mm/s². Rounding may add 24 nm to a change of step, which is 0.06 mm/s² at 50 frames a second.
 - The seat is exactly level after 3 seconds, or after 2 × travel / speed if that's longer, rounded up to a whole frame. In a pause, the row is parked a frame later.
 - A seat that's off stays level, whatever is shown and whichever other seats are switched.
+- A pause keeps the row's place in the film. A switch changes that seat's switch, and nothing else until the next frame.
 
 **Running**
 - The package's arithmetic never overflows, and its indexes are in range. The one exception is a `Score`'s count of frames, which has room for 2⁵⁶. That's the one guard that `stet add` reports.

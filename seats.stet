@@ -72,6 +72,10 @@ pub type Row {
       and @drive == old @drive
       and are_near(@seats, old @seats, @drive.limits.step)
   }
+  // Only showing a frame moves the film on. A pause or a switch never loses the row's place.
+  claim every pub method except [show] {
+    @next_frame() == (old self).next_frame() and identical(@lookahead, old @lookahead)
+  }
   claim @drive.limits.step * @film.rate.frames
     <= @rig.speed_mm_per_s * 1_000_000 * @film.rate.seconds
     < (@drive.limits.step + 1) * @film.rate.frames
@@ -213,6 +217,8 @@ pub fn Row.switch_off(edit self, seat: Size) {
     @is_on(other) == (other != seat and (old self).is_on(other))
   }
 
+  claim @differs_only_in_switches(old self)
+
   @seats[seat].is_on = false
 }
 
@@ -224,6 +230,8 @@ pub fn Row.switch_on(edit self, seat: Size) {
   claim every other in 0..@seat_count() {
     @is_on(other) == (other == seat or (old self).is_on(other))
   }
+
+  claim @differs_only_in_switches(old self)
 
   @seats[seat].is_on = true
 }
@@ -285,6 +293,12 @@ spec fn are_chasing(now: [Seat], before: [Seat], goal: Pistons, drive: Drive) ->
       seat.is_playing() and drive.is_chase(before[i].pose, goal, seat.pose)
     }
   }
+}
+
+spec fn Row.differs_only_in_switches(self, before: Row) -> Bool {
+  identical(self, Row { ..before, seats: @seats })
+    and @seats.size == before.seats.size
+    and every i, seat in @seats { seat == before.seats[i].switched(seat.is_on) }
 }
 
 // Whether `camera` agrees with every frame that has been read so far.

@@ -174,6 +174,8 @@ pub spec fn Seat.is_sound(self, drive: Drive) -> Bool {
     }
 }
 
+pub spec fn Seat.switched(self, is_on: Bool) -> Seat { Seat { ..self, is_on } }
+
 // Whether the seat is on, and has finished joining the film.
 pub spec fn Seat.is_playing(self) -> Bool { @is_on and @is_following and @glide.frames_left == 0 }
 
