@@ -29,7 +29,7 @@ fn main() {
 | `Row(film, seat_count, rig, tuning)` | Starts a showing. `Rig` has a seat's size and limits (by default ±60 mm and 300 mm/s), and `Tuning` has how it feels. Both may be left out. |
 | `show(frame, camera)` | Moves the seats for the frame on the screen. Frames may be skipped. It fails for one that has passed, or isn't in the film. |
 | `rest()` | Lets a frame's time pass while the film is paused or over. The seats glide to level. |
-| `switch_off(seat)`, `switch_on(seat)` | Glides one seat to level, or back into the film, in 3 seconds. |
+| `switch_off(seat)`, `switch_on(seat)` | Glides one seat to level, or back into the film, in 3 seconds, or longer if its pistons are slow. |
 | `pistons(seat)` | The front, left and right pistons' heights, in nanometers above center. |
 | `compare(seat)` | The intended and felt motion in mm/s²: surge (forward), sway (right) and heave (up), without gravity. A `Score` averages these over a ride. |
 | `gain_percent()` | How much of its full size the motion is being played at. |
@@ -56,7 +56,7 @@ These hold for every rig, tuning and frame rate, and every film whose camera rea
 - The seat reaches that pose if its top speed and its room to brake allow. Otherwise all three pistons go the same fraction of the way, to the nanometer, and as far as they may.
 - A film that fits is played exactly, at the washout's pose on every frame. It fits if no piston ever needs more than its top speed, and each could always brake to a stop half a millimeter short of the end of travel. That's for one seat, with no frame dropped, no pause and no switch.
 
-Those stop at the washout, whose poses they take as given. They don't say how far an oversized movement is reduced, only that it's enough. Nor do they say where a seat is while it glides back into the film, beyond the limits above.
+Those stop at the washout, whose poses they take as given. They don't say how far an oversized movement is reduced, only that it's enough. Nor do they say where a seat is while it glides back into the film, beyond the limits above, or that it ever gets there.
 
 **Switching off, and pausing**
 - The way back to level is smooth on every frame, whatever the seat was doing. No piston's acceleration is over 5.1 × `speed_mm_per_s`, plus the smaller of ⅔ × `travel_mm` and 1.1 × `speed_mm_per_s`. For the default rig that's 1570 mm/s². Rounding may add 24 nm to a change of step, which is 0.06 mm/s² at 50 frames a second.
@@ -70,9 +70,9 @@ Those stop at the washout, whose poses they take as given. They don't say how fa
 - The filter runs once for each of the film's frames, in order.
 
 ## What's only tested
-- A shove is felt on its own frame, and a lasting force through the tilt. The filter keeps the tilt within its angle and rate, the creep back from a lift is under 50 mm/s², and it ends at exactly center.
+- A shove is felt on its own frame, and a lasting force through the tilt. The filter keeps the slow tilt within its angle and rate, though a shove's lean and a falling gain add to those. The creep back from a lift is under 50 mm/s², and it ends at exactly center.
 - The gain eases down ahead of an oversized movement, reduces it no more than it has to, and creeps back afterward. With no frames dropped, only the top speed or a falling gain can put a seat behind the reduced pose.
-- A seat that's switched on again, or whose film resumes, rejoins it gently and is then in step. Gentleness is tested only on the default rig.
+- A seat that's switched on again, or whose film resumes, rejoins it gently and is then in step. Both are tested only on the default rig, and slow pistons can arrive late, with a bump.
 - The pistons agree with a floating-point model to a thousandth of their travel. The felt motion agrees with a model to about 1 mm/s², and with cases worked by hand. Neither has been compared with a real seat.
 - A `Score`'s averages, `gain_percent` and `time_of` give the right numbers.
 

@@ -18,7 +18,7 @@ const glide_time = 3s
 pub data Drive { limits: Limits, brake_frames: Size, glide_frames: Size }
   where 1 <= brake_frames <= 200
     and 3 <= glide_frames
-    // A glide is long enough that it never needs the top speed, even while it's still braking.
+    // A glide to level is long enough that it never needs the top speed, even while it's braking.
     and 15 * (brake_frames - 1) < glide_frames
     and 20 * limits.travel <= 11 * glide_frames * limits.step
 
