@@ -6,7 +6,7 @@ The figures are for the default rig and tuning at 24 frames a second, unless the
 - **Should an oversized movement reduce the tilt too?** The whole pose is reduced, starting up to half a second early. So a rider in a steady 1 m/s² pull feels a false surge of 1 to 2 m/s², and a turn of 10 to 16 degrees a second, before the crash is on the screen. The alternative is to keep the tilt, and give the crash only the travel that's left.
 - **Should a stall of a frame or two count as a pause?** Even one call of `rest` makes the seats glide back in over 3 seconds. A bump is played at 9% half a second later, and at 28% after a second. The alternative is to hold the seats briefly, and then carry on at full size.
 - **What are the real seat's measurements?** The spec gives none. The defaults in `Rig` are a guess at a typical seat, with one piston in front and two behind.
-- **How should three upright pistons shove a rider forward or sideways?** They can't slide the seat, so a shove is a small, quick lean that carries the rider's head that way. The slow tilt then goes the other way. Between the two, the rider feels up to 40% of the force the wrong way: for 0.4 s at 1 m/s², and 1.3 s at 1 g. The shove's lean also adds to the tilt, so after 1 g the seat leans 185 mrad and creeps back at 4 degrees a second, which may be noticed. A smaller `shove_ms` trades the shove for less of both.
+- **How should three upright pistons shove a rider forward or sideways?** They can't slide the seat, so a shove is a small, quick lean that carries the rider's head that way. The slow tilt then goes the other way. Between the two, the rider feels up to half of the force the wrong way: for 0.4 s at 1 m/s², and 1.3 s at 1 g. The shove's lean also adds to the tilt, so after 1 g the seat leans 185 mrad and creeps back at 4 degrees a second, which may be noticed. A smaller `shove_ms` makes that lean smaller, and the shove with it.
 - **Should the seats be level on the film's last frame?** That would fade out the finale, so they play it in full, and return to level afterward.
 
 ## Rules that must always hold
