@@ -1,6 +1,36 @@
 // What a rider feels around a movement that's too big for the pistons.
 
 import seats { Film, FrameRate, Motion, RateTerm, Rig, Row }
+import ./showing { plain, pull, with_heave }
+
+test "a crash doesn't take the tilt away" {
+  fps = each(24, 120)
+  crash_at = 10 * fps
+  seen = plain(with_heave(pull(fps), 20_000, crash_at, crash_at + fps / 6 - 1), fps)
+  for now in seen[crash_at - fps..] { expect 950 <= now.felt.surge <= 1050 }
+  expect seen[crash_at].felt.heave >= 2000 and seen[crash_at].gain_percent < 100
+}
+
+test "the tilt comes on time after a free fall" {
+  var track = List.filled(24, Motion {})
+  track.grow_by(48, Motion { heave: -9807 })
+  track.grow_by(48, Motion { heave: 9807 })
+  track.grow_by(240, Motion { surge: -1000 })
+  seen = plain(track)
+  expect (seen[168].felt.surge + 724).abs() <= 60
+  expect (seen[192].felt.surge + 955).abs() <= 60
+}
+
+test "a small rig's tilt leaves room for a drop, and isn't changed by it" {
+  track = with_heave(List.filled(1100, Motion { surge: 2000, sway: 2000 }), -500, 960, 1099)
+  seen = plain(track, rig: Rig { travel_mm: 30 })
+  expect -500 <= seen[960].felt.heave <= -100
+  before = seen[940].felt
+  for now in seen[940..] {
+    expect now.felt.surge >= 250 and (now.felt.surge - before.surge).abs() <= 20
+    expect now.felt.sway >= 250 and (now.felt.sway - before.sway).abs() <= 20
+  }
+}
 
 test "a shove is felt on its own frame while a lasting force takes all of a piston's travel" {
   frames = each(60, 120)
