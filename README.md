@@ -3,6 +3,8 @@ A simulated row of cinema motion seats, as a Stet package. Give it a camera's ac
 
 Its washout filter plays sudden motion as a short shove, imitates a lasting force with a slow tilt, and creeps back to center. It looks half a second ahead, so a movement that's too big is played smaller and isn't cut off. All of its arithmetic is in integers.
 
+The tilt always leaves room for sudden motion. On a rig that's too small or slow for the tuning, its greatest angle and rate are lowered until, in any direction, it takes at most four fifths of a piston's travel, and moves one at no more than half its top speed, or its travel in a second. The travel here leaves out the last half millimeter. The default rig keeps all of the default tilt.
+
 ## Using it
 Add it to your program with `stet add DIR cinema/seats`, where DIR is this folder.
 

@@ -5,7 +5,7 @@ import ./drive { Drive }
 import ./film { FrameRate, Motion }
 import ./fixed { Share, share_within }
 import ./pistons { Pistons, level }
-import ./rig { WantedPose }
+import ./rig { WantedPose, clearance }
 
 const horizon = 500ms
 
@@ -16,11 +16,6 @@ const capacity = 512
 // its return isn't felt as a movement of its own.
 const recovery_time = 1s
 const recovery_nm_per_s = 5_000_000
-
-// The gain keeps the film this many nanometers clear of the ends of travel. That's the room to
-// brake from the speed that its return adds. Without it, a piston at the end would have to slow
-// down, and would hold back a shove on the other two.
-const clearance = 500_000
 
 // A frame's motion, and the pose that plays it.
 pub data Cue { camera: Motion, pose: WantedPose }

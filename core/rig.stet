@@ -37,6 +37,11 @@ const max_speed = 10_000 * nm_per_mm
 pub data Limits { travel: Size, step: Size }
   where nm_per_mm <= travel <= max_travel and 1000 <= step <= max_speed
 
+// The film keeps this many nanometers clear of the ends of travel. That's the room to brake from
+// the speed that the gain's return adds. Without it, a piston at the end would have to slow down,
+// and would hold back a shove on the other two.
+internal const clearance = 500_000
+
 // The farthest, in nanometers, that the largest acceleration could ask to move a rider.
 internal const max_shove = (1 << 32) * nm_per_mm
 internal type Distance = Int where -max_shove <= it <= max_shove

@@ -9,7 +9,7 @@
 import ./film { FrameRate, Motion }
 import ./fixed { Share, approach }
 import ./pistons { Pistons, level }
-import ./rig { Angle, Distance, Lean, Rig, WantedPose, gravity, nm_per_mm }
+import ./rig { Angle, Distance, Lean, Rig, WantedPose, clearance, gravity, nm_per_mm }
 
 pub type ShoveMs = Int where 1 <= it <= 1000
 pub type SlowMs = Int where 1 <= it <= 60_000
@@ -26,6 +26,7 @@ pub data Tuning {
   creep_ms: SlowMs = 2000,
   // The time constant of each of the two filters that keep bumps out of the tilt.
   tilt_ms: SlowMs = 500,
+  // This and the next are lowered on a rig that's too small or slow for them.
   max_tilt_mrad: Tilt = 120,
   // People don't notice a turn of less than about 3 degrees a second.
   tilt_mrad_per_s: TiltRate = 50,
@@ -60,14 +61,32 @@ pub type Washout {
 } where max_tilt <= 500_000_000 and slow_tilt.fits(max_tilt) and tilt.fits(max_tilt)
 
 pub fn Washout.new(rig: Rig, tuning: Tuning, rate: FrameRate) -> Washout {
+  max_turn = min(tuning.tilt_mrad_per_s * 1_000_000, angle_within(rig, tilt_speed(rig)))
   Washout {
     rig,
     flat: ShoveShape(tuning.shove_ms, tuning.creep_ms, rate),
     upright: ShoveShape(tuning.lift_ms, tuning.creep_ms, rate),
     tilt_kept: kept_each_frame(tuning.tilt_ms, rate),
-    max_tilt: tuning.max_tilt_mrad * 1_000_000,
-    max_tilt_step: rate.per_frame(tuning.tilt_mrad_per_s * 1_000_000),
+    max_tilt: min(tuning.max_tilt_mrad * 1_000_000, angle_within(rig, tilt_travel(rig))),
+    max_tilt_step: rate.per_frame(max_turn),
   }
+}
+
+// How far the tilt may take a piston, in nanometers. The rest is left for sudden motion.
+fn tilt_travel(rig: Rig) -> Size { (rig.travel_mm * nm_per_mm - clearance) * 4 / 5 }
+
+// How far it may move one in a second. At that speed, braking takes under a tenth of the travel.
+fn tilt_speed(rig: Rig) -> Size {
+  min(rig.speed_mm_per_s * nm_per_mm / 2, rig.travel_mm * nm_per_mm - clearance)
+}
+
+// The greatest lean that moves no piston by more than `distance`, whatever its direction. A rear
+// piston is the farthest from the rider, at half of the diagonal.
+fn angle_within(rig: Rig, distance: Size) -> Size {
+  require distance <= 1000 * nm_per_mm
+
+  diagonal = length_or_more(rig.length_mm * nm_per_mm, rig.width_mm * nm_per_mm)
+  distance * 2_000_000_000 / diagonal
 }
 
 // Takes the next frame's motion, and returns its pose.

@@ -75,6 +75,33 @@ test "the tilt is never too far or too fast" (
   }
 }
 
+test "the standard rig has room for the whole of the standard tilt" {
+  washout = Washout(standard, Tuning {}, FrameRate { frames: 25 })
+  expect washout.max_tilt == 120_000_000 and washout.max_tilt_step == 2_000_000
+}
+
+test "the tilt leaves a fifth of any rig's travel, and half of its speed" (
+  rig: Rig,
+  tuning: Tuning,
+  rate: FrameRate,
+  shots: List<(Motion, u8)>,
+) {
+  var washout = Washout(rig, tuning, rate)
+  travel = rig.travel_mm * 1_000_000 - 500_000
+  max_step = rate.per_frame(min(rig.speed_mm_per_s * 500_000, travel))
+  for (camera, frames) in shots {
+    for _ in 0..frames {
+      before = rig.pose(0, washout.tilt)
+      _ = washout.next(camera)
+      pose = rig.pose(0, washout.tilt)
+
+      // Rounding may add a few nanometers to a step, and those can add up in the filter.
+      expect pose.reach() <= travel * 4 / 5 + 3 * rate.frames_in(tuning.tilt_ms * 1ms)
+      expect pose.minus(before).reach() <= max_step + 6
+    }
+  }
+}
+
 fn angle_between(a: Lean, b: Lean) -> F64 {
   F64(a.forward - b.forward).hypot(F64(a.right - b.right))
 }

@@ -57,11 +57,14 @@ fn shoves(signal: [Vector], ms: Int, creep_ms: Int, dt: F64) -> List<Vector> {
   })
 }
 
-fn tilts(flat: [Vector], tuning: Tuning, dt: F64) -> List<Vector> {
+fn tilts(flat: [Vector], rig: Rig, tuning: Tuning, dt: F64) -> List<Vector> {
+  (travel, speed) = (thousandths(rig.travel_mm) - 0.0005, thousandths(rig.speed_mm_per_s))
+  lever = thousandths(rig.length_mm).hypot(thousandths(rig.width_mm)) / 2.0
+  max_tilt = min(thousandths(tuning.max_tilt_mrad), 0.8 * travel / lever)
+  max_turn = min(thousandths(tuning.tilt_mrad_per_s), min(speed / 2.0, travel) / lever) * dt
   smooth = delayed(low_pass(low_pass(flat, tuning.shove_ms, dt), tuning.shove_ms, dt))
   ideal = low_pass(smooth.map(force => force.map(a => -a / gravity)), tuning.tilt_ms, dt)
-  allowed = ideal.map(tilt => within([0.0, 0.0], tilt, thousandths(tuning.max_tilt_mrad)))
-  max_turn = thousandths(tuning.tilt_mrad_per_s) * dt
+  allowed = ideal.map(tilt => within([0.0, 0.0], tilt, max_tilt))
   low_pass(filtered(allowed, (tilt, goal) => within(tilt, goal, max_turn)), tuning.tilt_ms, dt)
 }
 
@@ -70,7 +73,7 @@ fn full_poses(track: [Motion], rig: Rig, tuning: Tuning, dt: F64) -> List<Vector
   upright = track.map(camera => [camera.heave].map(a => thousandths(a)))
   shove = shoves(flat, tuning.shove_ms, tuning.creep_ms, dt)
   lift = shoves(upright, tuning.lift_ms, tuning.creep_ms, dt)
-  tilt = tilts(flat, tuning, dt)
+  tilt = tilts(flat, rig, tuning, dt)
   head = thousandths(rig.head_height_mm)
   List.filled_by(track.size, t => {
     pitch = (tilt[t][0] + shove[t][0] / head) * thousandths(rig.length_mm) / 2.0

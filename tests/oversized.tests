@@ -32,7 +32,7 @@ test "a small rig's tilt leaves room for a drop, and isn't changed by it" {
   }
 }
 
-test "a shove is felt on its own frame while a lasting force takes all of a piston's travel" {
+test "a shove is felt on its own frame while a lasting force takes all the travel that it may" {
   frames = each(60, 120)
   shove_at = 40 * frames
   var row = Row(Film { frame_count: 1 << 30, rate: FrameRate { frames } }, 1, Rig { travel_mm: 30 })
@@ -47,10 +47,9 @@ test "a shove is felt on its own frame while a lasting force takes all of a pist
   row.show(shove_at, _ => shoved)
   after = row.compare(0).felt
 
-  // The gain is read to a whole percent, which is up to 6 mm/s² of this shove.
-  expect 60 < row.gain_percent() < 70
-  expect (after.surge - before.surge + 5 * row.gain_percent()).abs() <= 8
-  expect (after.sway - before.sway - 6 * row.gain_percent()).abs() <= 8
+  expect row.gain_percent() == 100
+  expect (after.surge - before.surge + 500).abs() <= 3
+  expect (after.sway - before.sway - 600).abs() <= 3
 }
 
 // The worst error in the felt surge before a crash, while a car pulls at a steady 1 m/s².
