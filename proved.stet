@@ -121,22 +121,26 @@ pub fn plays_in_full(
 
   spec washout = Washout(rig, tuning, rate)
   spec is_playable = every frame in 0..track.size {
-    Drive(rig, rate).can_play(washout.pose_for(track, frame - 1), washout.pose_for(track, frame))
+    Drive(rig, rate)
+      .can_play(washout.pose_for(track, frame - 1).whole(), washout.pose_for(track, frame).whole())
   }
 
-  claim succeeds and if is_playable { result == washout.pose_for(track, last) }
+  claim succeeds and if is_playable { result == washout.pose_for(track, last).whole() }
 
   film = Film { frame_count: track.size, rate }
   var row = Row(film, 1, rig, tuning)
   for frame in 0..last + 1 {
     invariant row.is_reading(n => track[n]) and row.is_playing(0) and row.next_frame() == frame
-    invariant if is_playable { row.pistons(0) == washout.pose_for(track, frame - 1) }
+    invariant if is_playable { row.pistons(0) == washout.pose_for(track, frame - 1).whole() }
 
     row.show(frame, n => track[n])
     proof later_frames_change_nothing(washout, row.motions_read(), track)
     prove if is_playable { row.gain() == 1 << 30 }
     prove if is_playable {
-      Drive(rig, rate).can_play(washout.pose_for(track, frame - 1), washout.pose_for(track, frame))
+      Drive(rig, rate).can_play(
+        washout.pose_for(track, frame - 1).whole(),
+        washout.pose_for(track, frame).whole(),
+      )
     }
   }
 

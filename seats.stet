@@ -15,7 +15,7 @@ import ./core/lookahead { Cue, Lookahead }
 import ./core/pistons { level }
 import ./core/rig as rigs
 import ./core/seat { Seat }
-import ./core/washout { Washout }
+import ./core/washout { Parts, Washout }
 
 pub type AxisScore = comparison.AxisScore
 pub type Comparison = comparison.Comparison
@@ -90,7 +90,7 @@ pub type Row {
   claim @lookahead.added <= @film.frame_count
   // The filter has taken each frame once, in order, and the ring has each one's own pose.
   claim @track.size == @lookahead.added
-  claim @washout == Washout(@rig, @tuning, @film.rate).after(@track)
+  claim @washout.rig == @rig and @washout == Washout(@rig, @tuning, @film.rate).after(@track)
   claim every frame in @lookahead.taken..@lookahead.added {
     @lookahead.cue(frame).camera == @track[frame]
       and @lookahead.cue(frame).pose == @full_pose(frame)
@@ -98,7 +98,7 @@ pub type Row {
   claim @lookahead.last_pose() == @full_pose(@track.size - 1)
   // Only a movement that's too big is reduced.
   claim if every frame in 0..@track.size {
-    @drive.can_play(@full_pose(frame - 1), @full_pose(frame))
+    @drive.can_play(@full_pose(frame - 1).whole(), @full_pose(frame).whole())
   } {
     @lookahead.is_at_full_size()
   }
@@ -134,7 +134,7 @@ pub fn Row.show(edit self, frame: Int, camera: fn(Size) -> Motion) fails WrongFr
     @is_reading(camera) and @intended == camera(frame)
   }
 
-  // A seat that's playing makes for this frame's pose, which is reduced on all three together.
+  // A seat that's playing makes for this frame's tilt, and its sudden motion at one gain.
   claim if succeeds { are_chasing(@seats, old @seats, @played_pose(frame), @drive) }
   claim if succeeds { @played_pose(frame).is_within(@rig.travel_mm * 1_000_000) }
   claim if succeeds { are_leveling(@seats, old @seats, @drive, is_resting: false) }
@@ -144,7 +144,7 @@ pub fn Row.show(edit self, frame: Int, camera: fn(Size) -> Motion) fails WrongFr
 
   var cue = @next_cue(camera)
   while @lookahead.taken <= frame {
-    invariant @lookahead.taken <= frame + 1 and cue.pose.is_within(@drive.limits.travel)
+    invariant @lookahead.taken <= frame + 1 and cue.pose.whole().is_within(@drive.limits.travel)
     invariant @is_latest(cue)
     invariant if (old self).is_reading(camera) { @is_reading(camera) }
     decreases frame + 1 - @lookahead.taken
@@ -153,14 +153,14 @@ pub fn Row.show(edit self, frame: Int, camera: fn(Size) -> Motion) fails WrongFr
   }
 
   @intended = cue.camera
-  advance_all(edit @seats, cue.pose, @drive)
+  advance_all(edit @seats, cue.pose.whole(), @drive)
 }
 
 fn Row.next_cue(edit self, camera: fn(Size) -> Motion) -> Cue {
   require @lookahead.taken < @film.frame_count
 
   claim @lookahead.taken == old @lookahead.taken + 1
-  claim result.pose.is_within(@drive.limits.travel)
+  claim result.pose.whole().is_within(@drive.limits.travel)
   claim @is_latest(result)
   claim if (old self).is_reading(camera) { @is_reading(camera) }
 
@@ -261,8 +261,8 @@ pub fn Row.compare(self, seat: Size) -> Comparison {
   Comparison { intended: @intended, felt: @seats[seat].felt(@rig, @film.rate) }
 }
 
-// How much of its full size the last frame shown was played at. It's under 100 around a movement
-// that's too big or too fast for the pistons.
+// How much of their full size the last frame's shoves and lift were played at. It's under 100
+// around a movement that's too big or too fast for what the tilt leaves of the pistons.
 pub fn Row.gain_percent(self) -> Int { fixed.scale(100, @lookahead.gain) }
 
 // Whether every seat is level, centered and still.
@@ -307,7 +307,7 @@ pub spec fn Row.is_reading(self, camera: fn(Size) -> Motion) -> Bool {
 }
 
 // The washout's pose for a frame that has been read, before any gain.
-spec fn Row.full_pose(self, frame: Int) -> Pistons {
+spec fn Row.full_pose(self, frame: Int) -> Parts {
   Washout(@rig, @tuning, @film.rate).pose_for(@track, frame)
 }
 
@@ -325,7 +325,10 @@ pub spec fn Row.is_playing(self, seat: Size) -> Bool {
 // Whether a cue has the motion of the frame that was taken last, and its pose at the current gain.
 spec fn Row.is_latest(self, cue: Cue) -> Bool {
   frame = @lookahead.taken - 1
-  0 <= frame < @track.size and cue.camera == @track[frame] and cue.pose == @played_pose(frame)
+  0 <= frame < @track.size
+    and cue.camera == @track[frame]
+    and cue.pose.tilt == @full_pose(frame).tilt
+    and cue.pose.whole() == @played_pose(frame)
 }
 
 // Whether a seat that stays off or resting will be level within this many frames.

@@ -141,9 +141,9 @@ test "only the top speed or a falling gain puts a seat behind a film with no dro
     row.show(frame, n => track[n])
     (full, gain) = (washout.next(motion), row.lookahead.gain)
     wanted = Pistons {
-      front: fixed.scale(full.front, gain),
-      left: fixed.scale(full.left, gain),
-      right: fixed.scale(full.right, gain),
+      front: full.tilt.front + fixed.scale(full.sudden.front, gain),
+      left: full.tilt.left + fixed.scale(full.sudden.left, gain),
+      right: full.tilt.right + fixed.scale(full.sudden.right, gain),
     }
 
     is_within_speed = wanted.minus(previous).reach() <= row.drive.limits.step

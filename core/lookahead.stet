@@ -1,11 +1,13 @@
 // A ring of the next half second's poses. When one of them is too big or too fast, the gain is
-// eased down before it arrives, so that the movement is played smaller, and isn't cut off.
+// eased down before it arrives, so that the movement is played smaller, and isn't cut off. The gain
+// applies only to sudden motion, which gets the travel and the speed that the tilt leaves.
 
 import ./drive { Drive }
 import ./film { FrameRate, Motion }
 import ./fixed { Share, share_within }
 import ./pistons { Pistons, level }
-import ./rig { WantedPose, clearance }
+import ./rig { clearance }
+import ./washout { Parts, still }
 
 const horizon = 500ms
 
@@ -18,15 +20,16 @@ const recovery_time = 1s
 const recovery_nm_per_s = 5_000_000
 
 // A frame's motion, and the pose that plays it.
-pub data Cue { camera: Motion, pose: WantedPose }
+pub data Cue { camera: Motion, pose: Parts }
 
 pub type Depth = Int where 1 <= it <= capacity
 
 // Frame n is kept at n % capacity, from when it's added until it's taken.
 pub type Lookahead {
-  cues: [Cue; capacity] = [Cue { camera: Motion {}, pose: level }; capacity],
+  cues: [Cue; capacity] = [Cue { camera: Motion {}, pose: still }; capacity],
   // The greatest gain at which each cue fits.
   ceilings: [Share; capacity] = [fixed.one; capacity],
+  // How far each cue's sudden motion takes a piston.
   reaches: [Int; capacity] = [0; capacity],
   // For each of the frames taken last, a gain that suited every cue then in view.
   safe_gains: [Share; capacity] = [fixed.one; capacity],
@@ -59,36 +62,39 @@ pub fn Lookahead.has_room(self) -> Bool { @added - @taken < @depth }
 
 pub fn Lookahead.push(edit self, cue: Cue, drive: Drive) {
   require @has_room() and @added < 1 << 56
-  proved require @is_topped_up()
+  proved require @is_topped_up() and cue.pose.tilt.is_within(drive.limits.travel)
 
   claim @added == old @added + 1
   claim @cue(old @added) == cue
   claim every frame in @taken..old @added { @cue(frame) == (old self).cue(frame) }
   claim if (old self).is_for(drive) { @is_for(drive) }
   claim @last_pose() == cue.pose
-  claim if (old self).is_at_full_size() and drive.can_play((old self).last_pose(), cue.pose) {
+  claim if (old self).is_at_full_size()
+      and drive.can_play((old self).last_pose().whole(), cue.pose.whole()) {
     @is_at_full_size()
   }
 
   // Before frame 0, this slot still holds the level pose.
   previous = @cues[(@added + capacity - 1) % capacity].pose
   @ceilings[@added % capacity] = ceiling(cue.pose, previous, drive)
-  @reaches[@added % capacity] = cue.pose.reach()
+  @reaches[@added % capacity] = cue.pose.sudden.reach()
   @cues[@added % capacity] = cue
   @added += 1
 }
 
 // The stopping point has to fit too, since a seat may be switched off on any frame.
-fn ceiling(pose: WantedPose, previous: WantedPose, drive: Drive) -> Share {
-  claim if drive.can_play(previous, pose) { result == fixed.one }
-  claim pose.distance_from(level) * result <= drive.limits.travel * fixed.one
+fn ceiling(pose: Parts, previous: Parts, drive: Drive) -> Share {
+  proved require pose.tilt.is_within(drive.limits.travel)
 
-  step = pose.minus(previous)
-  farthest = max(pose.reach(), stopping_point(pose, step, drive).reach())
-  for_travel = share_within(farthest, drive.limits.travel - clearance)
-  for_speed = share_within(step.reach(), drive.limits.step)
-  proof less_fits_too(pose.distance_from(level), farthest, min(for_travel, for_speed), for_travel)
-  min(for_travel, for_speed)
+  claim if drive.can_play(previous.whole(), pose.whole()) { result == fixed.one }
+  claim pose.at_gain(result).is_within(drive.limits.travel)
+
+  (tilt, whole) = (pose.tilt, pose.whole())
+  (tilt_step, step) = (tilt.minus(previous.tilt), whole.minus(previous.whole()))
+  (tilt_stop, stop) = (stopping_point(tilt, tilt_step, drive), stopping_point(whole, step, drive))
+  travel = drive.limits.travel - clearance
+  for_travel = min(tilt.share_toward(whole, travel), tilt_stop.share_toward(stop, travel))
+  min(for_travel, tilt_step.share_toward(step, drive.limits.step))
 }
 
 // Where a seat would come to rest if it began to brake after taking `step` to reach `pose`.
@@ -102,20 +108,21 @@ inline fn stopping_point(pose: Pistons, step: Pistons, drive: Drive) -> Pistons 
   }
 }
 
-// Takes the oldest frame, with its pose reduced by the gain.
+// Takes the oldest frame, with its sudden motion reduced by the gain.
 pub fn Lookahead.pop(edit self) -> Cue {
   require @taken < @added
 
   claim @taken == old @taken + 1
   claim result.camera == @cue(old @taken).camera
-  claim result.pose == @cue(old @taken).pose.at_gain(@gain)
+  claim result.pose.tilt == @cue(old @taken).pose.tilt
+  claim result.pose.whole() == @cue(old @taken).pose.at_gain(@gain)
   claim if (old self).is_at_full_size() { @is_at_full_size() }
   claim @gain <= @ceilings[old @taken % capacity]
 
   // The gain makes the pose fit, so the travel limit has nothing left to cut off.
   claim every drive: Drive {
     if (old self).is_for(drive) {
-      @is_for(drive) and result.pose.is_within(drive.limits.travel)
+      @is_for(drive) and result.pose.whole().is_within(drive.limits.travel)
     }
   }
 
@@ -135,7 +142,7 @@ pub fn Lookahead.pop(edit self) -> Cue {
     fits_under_ceiling(cue.pose, @gain, @ceilings[old @taken % capacity], drive.limits.travel)
   }
 
-  Cue { ..cue, pose: cue.pose.scaled(@gain) }
+  Cue { ..cue, pose: Parts { ..cue.pose, sudden: cue.pose.sudden.scaled(@gain) } }
 }
 
 // The greatest gain that's under every ceiling in view, and hasn't recovered too quickly.
@@ -180,7 +187,7 @@ fn Lookahead.eased_gain(self) -> Share {
 
 pub spec fn Lookahead.cue(self, frame: Size) -> Cue { @cues[frame % capacity] }
 
-pub spec fn Lookahead.last_pose(self) -> Pistons { @cues[(@added + capacity - 1) % capacity].pose }
+pub spec fn Lookahead.last_pose(self) -> Parts { @cues[(@added + capacity - 1) % capacity].pose }
 
 // Whether nothing has had to be reduced.
 pub spec fn Lookahead.is_at_full_size(self) -> Bool {
@@ -193,26 +200,19 @@ pub spec fn Lookahead.is_at_full_size(self) -> Bool {
 // comes too late for the gain to ease down.
 pub spec fn Lookahead.is_topped_up(self) -> Bool { @taken == 0 or @added >= @taken + @depth - 1 }
 
-// Whether each pose in the ring would be within the travel at its ceiling.
+// Whether each pose in the ring would be within the travel, at no gain and at its ceiling.
 pub spec fn Lookahead.is_for(self, drive: Drive) -> Bool {
   every frame in @taken..@added {
-    @cues[frame % capacity].pose.distance_from(level) * @ceilings[frame % capacity]
-      <= drive.limits.travel * fixed.one
+    pose = @cues[frame % capacity].pose
+    pose.tilt.is_within(drive.limits.travel)
+      and pose.at_gain(@ceilings[frame % capacity]).is_within(drive.limits.travel)
   }
 }
 
-proof fn fits_under_ceiling(pose: Pistons, gain: Share, limit: Share, travel: Size) {
+proof fn fits_under_ceiling(pose: Parts, gain: Share, limit: Share, travel: Size) {
   require gain <= limit
 
-  claim if pose.distance_from(level) * limit <= travel * fixed.one {
+  claim if pose.tilt.is_within(travel) and pose.at_gain(limit).is_within(travel) {
     pose.at_gain(gain).is_within(travel)
   }
-
-  mul_monotonic(gain, limit, pose.distance_from(level))
-}
-
-proof fn less_fits_too(reach: Int, farthest: Int, share: Int, largest: Int) {
-  require 0 <= reach <= farthest and 0 <= share <= largest
-
-  claim reach * share <= farthest * largest
 }

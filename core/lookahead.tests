@@ -8,16 +8,17 @@ fn raised(height: Int) -> Pistons {
   Pistons { front: height, left: height / 2, right: -height / 4 }
 }
 
-// Each frame's reduced pose, and its gain.
-fn play(poses: [Pistons]) -> List<(Pistons, Int)> {
+// Each frame's pose once its sudden motion has been reduced, and its gain.
+fn play(poses: [Pistons], tilt: Pistons = level) -> List<(Pistons, Int)> {
   var ring = Lookahead(rate), played = List<(Pistons, Int)>()
   for _ in poses {
     while ring.has_room() and ring.added < poses.size {
-      ring.push(Cue { camera: Motion {}, pose: poses[ring.added] }, standard)
+      pose = Parts { tilt, sudden: poses[ring.added] }
+      ring.push(Cue { camera: Motion {}, pose }, standard)
     }
 
-    pose = ring.pop().pose
-    played.push((pose, ring.gain))
+    cue = ring.pop()
+    played.push((cue.pose.whole(), ring.gain))
   }
 
   played
@@ -44,6 +45,13 @@ test "a slow swell that's too high peaks once, with no flat top" {
   heights = play(poses).map(((pose, _)) => pose.front)
   expect poses[40].front > 66 * mm and 58_500_000 < heights[40] <= 59_500_000
   expect heights.count(height => height > 59_400_000) <= 8
+}
+
+test "sudden motion gets the travel that the tilt leaves, in its own direction" {
+  (height, expected) = each((100 * mm, 49_500_000), (-100 * mm, -69_500_000))
+  poses = List.filled_by(200, frame => raised(height * min(frame, 100) / 100))
+  (pose, _) = play(poses, tilt: raised(10 * mm))[199]
+  expect pose.minus(raised(10 * mm + expected)).reach() <= 1
 }
 
 test "the gain creeps back after a crash, all the way" {

@@ -91,6 +91,31 @@ internal fn Pistons.toward(self, goal: Pistons, max_step: Size) -> Pistons {
   @plus(goal.minus(self).shrunk_to(max_step))
 }
 
+// How much of the straight way to `goal` can be gone before a piston goes out past `limit`.
+internal inline fn Pistons.share_toward(self, goal: Pistons, limit: Size) -> Share {
+  require @fits(1 << 50) and goal.fits(3 << 61) and limit <= 1 << 50
+
+  claim if goal.is_within(limit) { result == fixed.one }
+
+  front = share_toward(@front, goal.front, limit)
+  left = share_toward(@left, goal.left, limit)
+  right = share_toward(@right, goal.right, limit)
+  min(front, min(left, right))
+}
+
+inline fn share_toward(height: Int, goal: Int, limit: Size) -> Share {
+  require height.abs() <= 1 << 50 and goal.abs() <= 3 << 61 and limit <= 1 << 50
+
+  if -limit <= goal <= limit { return fixed.one }
+  (way, room) = if goal > 0 {
+    (goal - height, limit - height)
+  } else {
+    (height - goal, limit + height)
+  }
+
+  fixed.share_within(way, max(room, 0))
+}
+
 pub spec fn Pistons.is_within(self, limit: Int) -> Bool { @is_near(level, limit) }
 
 pub spec fn Pistons.is_near(self, other: Pistons, limit: Int) -> Bool {

@@ -9,7 +9,7 @@
 import ./film { FrameRate, Motion }
 import ./fixed { Share, approach }
 import ./pistons { Pistons, level }
-import ./rig { Angle, Distance, Lean, Rig, WantedPose, clearance, gravity, nm_per_mm }
+import ./rig { Angle, Distance, Lean, Pose, Rig, WantedPose, clearance, gravity, nm_per_mm }
 
 pub type ShoveMs = Int where 1 <= it <= 1000
 pub type SlowMs = Int where 1 <= it <= 60_000
@@ -32,6 +32,23 @@ pub data Tuning {
   tilt_mrad_per_s: TiltRate = 50,
 }
 
+// A pose in its two parts. Only the sudden motion, which is the shoves and the lift, is ever
+// reduced.
+pub data Parts { tilt: Pose, sudden: WantedPose }
+
+pub const still = Parts { tilt: level, sudden: level }
+
+pub inline fn Parts.whole(self) -> Pistons { @tilt.plus(@sudden) }
+
+pub spec fn Parts.at_gain(self, gain: Int) -> Pistons {
+  reduced = @sudden.at_gain(gain)
+  Pistons {
+    front: @tilt.front + reduced.front,
+    left: @tilt.left + reduced.left,
+    right: @tilt.right + reduced.right,
+  }
+}
+
 // Any of a camera's accelerations, in nm/s².
 type Acceleration = Int where -(1 << 31) * nm_per_mm <= it <= (1 << 31) * nm_per_mm
 
@@ -46,7 +63,7 @@ type Shove {
 type ShoveShape { kept: Share, average_kept: Share, reach: Share }
 
 pub type Washout {
-  rig: Rig,
+  pub readonly rig: Rig,
   flat: ShoveShape,
   upright: ShoveShape,
   tilt_kept: Share,
@@ -90,7 +107,9 @@ fn angle_within(rig: Rig, distance: Size) -> Size {
 }
 
 // Takes the next frame's motion, and returns its pose.
-pub fn Washout.next(edit self, camera: Motion) -> WantedPose {
+pub fn Washout.next(edit self, camera: Motion) -> Parts {
+  claim @rig == old @rig and result.tilt.is_within(@rig.travel_mm * 800_000)
+
   // Starting to tilt swings the head against the shove. So the tilt is worked out first, from the
   // frames before this one, and the shove has its first frame to itself.
   @advance_tilt()
@@ -100,7 +119,10 @@ pub fn Washout.next(edit self, camera: Motion) -> WantedPose {
     right: @tilt.right + @rig.lean_to_move_head(@sway.next(camera.sway, @flat)),
   }
 
-  @rig.pose(@heave.next(camera.heave, @upright), lean)
+  // Rounding can carry the filters a hair past the tilt's share of the travel.
+  tilt = @rig.pose(0, @tilt)
+  sudden = @rig.pose(@heave.next(camera.heave, @upright), lean).minus(tilt)
+  Parts { tilt: tilt.shrunk_to(tilt_travel(@rig)), sudden }
 }
 
 fn Washout.advance_tilt(edit self) {
@@ -184,7 +206,7 @@ fn kept_each_frame(time_ms: SlowMs, rate: FrameRate) -> Share {
 }
 
 // `next` as a function, which a claim can call.
-pub fn Washout.stepped(self, camera: Motion) -> (Washout, WantedPose) {
+pub fn Washout.stepped(self, camera: Motion) -> (Washout, Parts) {
   claim never panics
 
   var washout = copy self
@@ -200,8 +222,8 @@ pub spec fn Washout.after(self, track: [Motion]) -> Washout {
 
 // The pose that the filter gives for one frame of a track, from that frame and those before it.
 // Outside the track, it's level.
-pub spec fn Washout.pose_for(self, track: [Motion], frame: Int) -> Pistons {
-  if 0 <= frame < track.size { @after(track[..frame]).stepped(track[frame]).1 } else { level }
+pub spec fn Washout.pose_for(self, track: [Motion], frame: Int) -> Parts {
+  if 0 <= frame < track.size { @after(track[..frame]).stepped(track[frame]).1 } else { still }
 }
 
 spec fn is_between(lean: Lean, a: Lean, b: Lean) -> Bool {

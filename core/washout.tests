@@ -5,7 +5,7 @@ fn felt_holding(camera: Motion, rate: FrameRate, time: Duration) -> List<Motion>
   var washout = Washout(standard, Tuning {}, rate), pose = pistons.level, step = pistons.level
   var felt = List<Motion>()
   for _ in 0..rate.frames_in(time) {
-    next = washout.next(camera)
+    next = washout.next(camera).whole()
     felt.push(standard.felt(rate, next, next.minus(pose).minus(step)))
     (pose, step) = (next, next.minus(pose))
   }
@@ -52,7 +52,7 @@ test "after any motion, the seat comes back to exactly center" (track: List<Moti
   var washout = Washout(standard, Tuning {}, FrameRate { frames: 24 })
   for camera in track { _ = washout.next(camera) }
   for _ in 0..24 * 80 { _ = washout.next(Motion {}) }
-  expect washout.next(Motion {}) == pistons.level
+  expect washout.next(Motion {}) == still
 }
 
 test "the tilt is never too far or too fast" (
@@ -109,8 +109,8 @@ fn angle_between(a: Lean, b: Lean) -> F64 {
 test "a mirrored film gives mirrored poses" (tuning: Tuning, track: List<(i32, i16, i32)>) {
   var washout = Washout(standard, tuning, FrameRate { frames: 24 }), mirror = copy washout
   for (surge, sway, heave) in track {
-    pose = washout.next(Motion { surge, sway, heave })
-    expect mirror.next(Motion { surge, sway: -i32(sway), heave })
+    pose = washout.next(Motion { surge, sway, heave }).whole()
+    expect mirror.next(Motion { surge, sway: -i32(sway), heave }).whole()
       == Pistons { front: pose.front, left: pose.right, right: pose.left }
   }
 }

@@ -68,18 +68,38 @@ fn tilts(flat: [Vector], rig: Rig, tuning: Tuning, dt: F64) -> List<Vector> {
   low_pass(filtered(allowed, (tilt, goal) => within(tilt, goal, max_turn)), tuning.tilt_ms, dt)
 }
 
-fn full_poses(track: [Motion], rig: Rig, tuning: Tuning, dt: F64) -> List<Vector> {
+fn pose_of(lift: F64, lean: Vector, rig: Rig) -> Vector {
+  pitch = lean[0] * thousandths(rig.length_mm) / 2.0
+  roll = lean[1] * thousandths(rig.width_mm) / 2.0
+  [lift - pitch, lift + pitch + roll, lift + pitch - roll]
+}
+
+// The pistons' heights in each frame for the tilt alone, and with all of the sudden motion.
+fn full_poses(track: [Motion], rig: Rig, tuning: Tuning, dt: F64) -> (List<Vector>, List<Vector>) {
   flat = track.map(camera => [camera.surge, camera.sway].map(a => thousandths(a)))
   upright = track.map(camera => [camera.heave].map(a => thousandths(a)))
   shove = shoves(flat, tuning.shove_ms, tuning.creep_ms, dt)
   lift = shoves(upright, tuning.lift_ms, tuning.creep_ms, dt)
   tilt = tilts(flat, rig, tuning, dt)
   head = thousandths(rig.head_height_mm)
-  List.filled_by(track.size, t => {
-    pitch = (tilt[t][0] + shove[t][0] / head) * thousandths(rig.length_mm) / 2.0
-    roll = (tilt[t][1] + shove[t][1] / head) * thousandths(rig.width_mm) / 2.0
-    [-pitch, pitch + roll, pitch - roll].map(height => lift[t][0] + height)
+  poses = List.filled_by(track.size, t => {
+    pose_of(lift[t][0], List.filled_by(2, i => tilt[t][i] + shove[t][i] / head), rig)
   })
+
+  (tilt.map(lean => pose_of(0.0, lean, rig)), poses)
+}
+
+fn minus(a: Vector, b: Vector) -> Vector { List.filled_by(3, i => a[i] - b[i]) }
+
+// How much of the way from `from` to `to` keeps every piston from going out past `limit`.
+fn room(from: Vector, to: Vector, limit: F64) -> F64 {
+  var part = 1.0
+  for i, height in to {
+    sign = if height > from[i] { 1.0 } else { -1.0 }
+    part = min(part, fitting(sign * (height - from[i]), max(limit - sign * from[i], 0.0)))
+  }
+
+  part
 }
 
 fn distance(a: Vector, b: Vector) -> F64 { peak([a[0] - b[0], a[1] - b[1], a[2] - b[2]]) }
@@ -90,26 +110,27 @@ fn steps_to_stop(fps: F64) -> F64 { ((fps / 5.0).ceil() + 1.0) / 2.0 }
 fn moved(pose: Vector, goal: Vector, rig: Rig, fps: F64) -> Vector {
   var part = fitting(distance(pose, goal) * fps, thousandths(rig.speed_mm_per_s))
   for i, height in pose {
-    room = thousandths(rig.travel_mm) - if goal[i] > height { height } else { -height }
-    part = min(part, fitting((goal[i] - height).abs() * steps_to_stop(fps), room))
+    left = thousandths(rig.travel_mm) - if goal[i] > height { height } else { -height }
+    part = min(part, fitting((goal[i] - height).abs() * steps_to_stop(fps), left))
   }
 
   mix(pose, goal, part)
 }
 
-fn gains(poses: [Vector], rig: Rig, fps: F64) -> List<F64> {
+fn gains(tilt: [Vector], poses: [Vector], rig: Rig, fps: F64) -> List<F64> {
   depth = (fps / 2.0).ceil().to_int() else panic("a rate is finite")
-  before = delayed(poses)
+  (tilt_before, before) = (delayed(tilt), delayed(poses))
+  (travel, top_step) = (thousandths(rig.travel_mm) - 0.0005, thousandths(rig.speed_mm_per_s) / fps)
   var safe = List<F64>()
   for t in 0..poses.size {
     previous = safe.last() else 1.0
     var gain = min(1.0, previous + 1.0 / fps.ceil())
     for n in t..min(t + depth, poses.size) {
+      tilt_stop = mix(tilt_before[n], tilt[n], steps_to_stop(fps))
       stop = mix(before[n], poses[n], steps_to_stop(fps))
-      gain = min(gain, fitting(peak(poses[n] + stop), thousandths(rig.travel_mm) - 0.0005))
-      gain =
-        min(gain, fitting(distance(before[n], poses[n]) * fps, thousandths(rig.speed_mm_per_s)))
-      gain = min(gain, previous + fitting(peak(poses[n]), 0.005 / fps))
+      gain = min(gain, min(room(tilt[n], poses[n], travel), room(tilt_stop, stop, travel)))
+      gain = min(gain, room(minus(tilt[n], tilt_before[n]), minus(poses[n], before[n]), top_step))
+      gain = min(gain, previous + fitting(distance(tilt[n], poses[n]), 0.005 / fps))
     }
 
     safe.push(gain)
@@ -129,10 +150,10 @@ fn expect_agreement(rig: Rig, tuning: Tuning, rate: FrameRate, shots: [(i16, i16
   var track = List<Motion>()
   for (surge, sway, heave) in shots { track.grow_by(25, Motion { surge, sway, heave }) }
   fps = F64(rate.frames) / F64(rate.seconds)
-  poses = full_poses(track, rig, tuning, 1.0 / fps)
+  (tilt, poses) = full_poses(track, rig, tuning, 1.0 / fps)
   var row = Row(Film { frame_count: track.size, rate }, 1, rig, tuning), pose = List.filled(3, 0.0)
-  for frame, gain in gains(poses, rig, fps) {
-    goal = poses[frame].map(height => height * gain)
+  for frame, gain in gains(tilt, poses, rig, fps) {
+    goal = mix(tilt[frame], poses[frame], gain)
     pose = moved(pose, goal, rig, fps)
     row.show(frame, n => track[n])
     real = [row.pistons(0).front, row.pistons(0).left, row.pistons(0).right]

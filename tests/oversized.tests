@@ -67,7 +67,6 @@ fn false_surge_before_crash(frames_per_second: RateTerm) -> Int {
   worst
 }
 
-test "making room for a crash feels much the same at any high frame rate" {
-  at_60 = false_surge_before_crash(60)
-  expect false_surge_before_crash(each(120, 240, 1000)) <= at_60 * 5 / 4
+test "making room for a crash isn't felt, at any high frame rate" {
+  expect false_surge_before_crash(each(60, 120, 240, 1000)) <= 10
 }
