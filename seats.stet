@@ -11,6 +11,7 @@ import ./core/comparison
 import ./core/drive { Drive }
 import ./core/film as films
 import ./core/fixed
+import ./core/lead { Lead }
 import ./core/lookahead { Cue, Lookahead }
 import ./core/pistons { level }
 import ./core/rig as rigs
@@ -57,6 +58,7 @@ pub type Row {
   drive: Drive,
   washout: Washout,
   lookahead: Lookahead,
+  lead: Lead,
   intended: Motion,
   seats: List<Seat>,
   // Every motion that the camera has given, from frame 0. It's only kept in proofs.
@@ -82,6 +84,7 @@ pub type Row {
   claim @drive == Drive(@rig, @film.rate)
   claim @drive.limits.travel == @rig.travel_mm * 1_000_000
   claim every seat in @seats { seat.is_sound(@drive) }
+  claim @lead.pose.is_within(@drive.limits.travel)
   // Nothing moves before the film starts.
   claim if @lookahead.taken == 0 {
     every seat in @seats { seat.is_idle() }
@@ -116,6 +119,7 @@ pub fn Row.new(film: Film, seat_count: Size, rig: Rig = Rig {}, tuning: Tuning =
     drive: Drive(rig, film.rate),
     washout: Washout(rig, tuning, film.rate),
     lookahead: Lookahead(film.rate),
+    lead: Lead(),
     intended: Motion {},
     seats: List.filled(seat_count, Seat()),
     track: proof_only([]),
@@ -134,26 +138,25 @@ pub fn Row.show(edit self, frame: Int, camera: fn(Size) -> Motion) fails WrongFr
     @is_reading(camera) and @intended == camera(frame)
   }
 
-  // A seat that's playing makes for this frame's tilt, and its sudden motion at one gain.
-  claim if succeeds { are_chasing(@seats, old @seats, @played_pose(frame), @drive) }
+  // A seat that's playing makes for the lead's pose.
+  claim if succeeds { are_chasing(@seats, old @seats, @lead.pose, @drive) }
   claim if succeeds { @played_pose(frame).is_within(@rig.travel_mm * 1_000_000) }
   claim if succeeds { are_leveling(@seats, old @seats, @drive, is_resting: false) }
 
   if not 0 <= frame < @film.frame_count { fail :not_in_film(frame) }
   if frame < @next_frame() { fail :already_passed(frame) }
 
-  var cue = @next_cue(camera)
   while @lookahead.taken <= frame {
-    invariant @lookahead.taken <= frame + 1 and cue.pose.whole().is_within(@drive.limits.travel)
-    invariant @is_latest(cue)
+    invariant @lookahead.taken <= frame + 1
     invariant if (old self).is_reading(camera) { @is_reading(camera) }
     decreases frame + 1 - @lookahead.taken
 
     cue = @next_cue(camera)
+    @intended = cue.camera
+    @lead.advance(cue.pose, @drive)
   }
 
-  @intended = cue.camera
-  advance_all(edit @seats, cue.pose.whole(), @drive)
+  advance_all(edit @seats, @lead.pose, @drive)
 }
 
 fn Row.next_cue(edit self, camera: fn(Size) -> Motion) -> Cue {

@@ -5,7 +5,7 @@ part proofs/drive
 import ./film { FrameRate }
 import ./pistons { Pistons, part_of }
 import ./proofs/curve { cancel }
-import ./rig { Limits, Pose, Rig, WantedPose }
+import ./rig { Limits, NearPose, Pose, Rig, WantedPose }
 
 // How long a seat takes to lose the speed that it had when it was switched.
 const brake_time = 200ms
@@ -41,15 +41,24 @@ pub fn Drive.new(rig: Rig, rate: FrameRate) -> Drive {
   Drive { limits, brake_frames: rate.frames_in(brake_time), glide_frames }
 }
 
-// Whether a seat that took `step` to reach `pose` could still stop within its travel. Braking
-// evenly covers `brake_frames - 1` half steps.
+// Whether a seat that took `step` to reach `pose` could still stop within its travel.
 internal inline fn Drive.has_room_to_brake(self, pose: Pose, step: Pistons) -> Bool {
   require step.fits(1 << 40)
 
-  (half_steps, limit) = (@brake_frames - 1, 2 * @limits.travel)
-  -limit <= 2 * pose.front + half_steps * step.front <= limit
-    and -limit <= 2 * pose.left + half_steps * step.left <= limit
-    and -limit <= 2 * pose.right + half_steps * step.right <= limit
+  @twice_stop(pose, step).fits(2 * @limits.travel)
+}
+
+// Twice the heights at which such a seat would stop. Braking evenly covers `brake_frames - 1` half
+// steps.
+inline fn Drive.twice_stop(self, pose: NearPose, step: Pistons) -> Pistons {
+  require step.fits(1 << 40)
+
+  half_steps = @brake_frames - 1
+  Pistons {
+    front: 2 * pose.front + half_steps * step.front,
+    left: 2 * pose.left + half_steps * step.left,
+    right: 2 * pose.right + half_steps * step.right,
+  }
 }
 
 // Where one frame takes a seat that's making for `goal`.
@@ -75,6 +84,22 @@ internal inline fn Drive.next_pose(self, from: Pose, goal: WantedPose, is_follow
   // A seat that isn't following the film is braking already.
   within: Pose = goal.shrunk_to(@limits.travel)
   if is_following { @chase(from, within) } else { from.toward(within, @limits.step) }
+}
+
+// Where one frame takes a seat whose slow motion, such as its tilt, would take it to `slow`. The
+// rest of the way to `goal` is sudden motion, which gets only the speed and room that are left.
+internal fn Drive.next_pose_via(self, from: Pose, slow: NearPose, goal: NearPose) -> Pose {
+  proved require from.is_within(@limits.travel)
+
+  claim result.is_within(@limits.travel) and @is_safe_move(from, result)
+  claim if @is_safe_move(from, goal) { result == goal }
+
+  (slow_step, step) = (slow.minus(from), goal.minus(from))
+  for_speed = slow_step.share_toward(step, @limits.step)
+  for_travel =
+    @twice_stop(slow, slow_step).share_toward(@twice_stop(goal, step), 2 * @limits.travel)
+  reduced = slow.plus(goal.minus(slow).scaled(min(for_speed, for_travel)))
+  @next_pose(from, reduced, is_following: true)
 }
 
 // Moves in a straight line toward `goal`, as far as the top speed allows while leaving room to

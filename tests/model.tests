@@ -107,7 +107,20 @@ fn distance(a: Vector, b: Vector) -> F64 { peak([a[0] - b[0], a[1] - b[1], a[2] 
 // A step, and then a fifth of a second of braking, cover this many times the step.
 fn steps_to_stop(fps: F64) -> F64 { ((fps / 5.0).ceil() + 1.0) / 2.0 }
 
-fn moved(pose: Vector, goal: Vector, rig: Rig, fps: F64) -> Vector {
+// The tilt takes its step first, and the sudden motion has what's left.
+fn moved(pose: Vector, tilt_step: Vector, goal: Vector, rig: Rig, fps: F64) -> Vector {
+  tilted = List.filled_by(3, i => pose[i] + tilt_step[i])
+  (tilted_stop, stop) = (mix(pose, tilted, steps_to_stop(fps)), mix(pose, goal, steps_to_stop(fps)))
+  for_speed = room(tilt_step, minus(goal, pose), thousandths(rig.speed_mm_per_s) / fps)
+  for_travel = room(tilted_stop, stop, thousandths(rig.travel_mm))
+  reduced = mix(tilted, goal, min(for_speed, for_travel))
+
+  // A seat that has fallen behind may be so near the end that even the tilt's step is too much.
+  fit = fitting(peak(reduced), thousandths(rig.travel_mm))
+  chased(pose, reduced.map(height => height * fit), rig, fps)
+}
+
+fn chased(pose: Vector, goal: Vector, rig: Rig, fps: F64) -> Vector {
   var part = fitting(distance(pose, goal) * fps, thousandths(rig.speed_mm_per_s))
   for i, height in pose {
     left = thousandths(rig.travel_mm) - if goal[i] > height { height } else { -height }
@@ -151,10 +164,11 @@ fn expect_agreement(rig: Rig, tuning: Tuning, rate: FrameRate, shots: [(i16, i16
   for (surge, sway, heave) in shots { track.grow_by(25, Motion { surge, sway, heave }) }
   fps = F64(rate.frames) / F64(rate.seconds)
   (tilt, poses) = full_poses(track, rig, tuning, 1.0 / fps)
+  tilt_before = delayed(tilt)
   var row = Row(Film { frame_count: track.size, rate }, 1, rig, tuning), pose = List.filled(3, 0.0)
   for frame, gain in gains(tilt, poses, rig, fps) {
     goal = mix(tilt[frame], poses[frame], gain)
-    pose = moved(pose, goal, rig, fps)
+    pose = moved(pose, minus(tilt[frame], tilt_before[frame]), goal, rig, fps)
     row.show(frame, n => track[n])
     real = [row.pistons(0).front, row.pistons(0).left, row.pistons(0).right]
     expect distance(pose, real.map(nm => F64(nm) / 1e9)) < thousandths(rig.travel_mm) / 1000.0
@@ -194,6 +208,21 @@ test "a seat that's tilted as far as its travel allows matches the model" {
 
   shots: [(i16, i16, i16); 4] = [(11, 9, 0), (8, 0, 6), (0, 0, 0), (0, 0, 0)]
   expect_agreement(rig, tuning, FrameRate { frames: 12 }, shots)
+}
+
+test "a seat that has fallen behind at the end of its travel matches the model" {
+  rig = Rig { travel_mm: 7, speed_mm_per_s: 1, length_mm: 200, width_mm: 200, head_height_mm: 200 }
+  tuning = Tuning {
+    shove_ms: 1,
+    lift_ms: 1,
+    creep_ms: 9447,
+    tilt_ms: 1,
+    max_tilt_mrad: 15,
+    tilt_mrad_per_s: 3,
+  }
+
+  shots: [(i16, i16, i16); 4] = [(0, 3321, 0), (0, 0, 0), (0, 0, 0), (0, 147, 14_373)]
+  expect_agreement(rig, tuning, FrameRate { frames: 1 }, shots)
 }
 
 // The force at a rider's head in mm/s², from the pistons' heights in three frames in a row.
