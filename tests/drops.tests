@@ -1,0 +1,80 @@
+// What a rider feels after dropped frames, or a start partway through the film.
+
+import seats { Pistons }
+import ./showing { Seen, plain, pull, row_for, watch, with_heave }
+
+const level = Pistons { front: 0, left: 0, right: 0 }
+
+test "dropped frames aren't felt as a blow" {
+  (fps, first, in_step) = each((24, 48, 125), (120, 240, 605))
+  track = pull(fps)
+  var row = row_for(track, fps)
+  _ = watch(edit row, track, 0, first)
+  expected = plain(track, fps)
+  for now in watch(edit row, track, first + 5, track.size) {
+    expect (now.felt.surge - expected[now.frame].felt.surge).abs() <= 150
+    if now.frame >= in_step { expect now.pistons == expected[now.frame].pistons }
+  }
+}
+
+test "a start partway through eases into the tilt" {
+  track = pull()
+  var row = row_for(track)
+  expected = plain(track)
+  for now in watch(edit row, track, 150, track.size) {
+    expect -150 <= now.felt.surge <= 1150
+    if now.frame >= 222 { expect now.pistons == expected[now.frame].pistons }
+  }
+}
+
+test "a seat that's switched off while its gap is closing returns smoothly" {
+  track = pull()
+  var row = row_for(track), step = level
+  for frame in 150..track.size {
+    if frame == 170 { row.switch_off(1) }
+    (before, previous_step) = (row.pistons(1), step)
+    row.show(frame, n => track[n])
+    step = row.pistons(1).minus(before)
+    if frame >= 170 {
+      expect step.minus(previous_step).reach() * 24 * 24 <= 1_570_000_000
+    }
+
+    if frame >= 241 { expect row.pistons(1) == level }
+  }
+}
+
+test "a bump on the first frame after a drop is felt in full" {
+  track = with_heave(pull(), 1000, 53, 53)
+  var row = row_for(track)
+  _ = watch(edit row, track, 0, 48)
+  expect 950 <= watch(edit row, track, 53, 54)[0].felt.heave <= 1050
+}
+
+test "dropping every tenth frame doesn't mute a bump" {
+  track = with_heave(pull(), 1000, 240, 240)
+  var row = row_for(track)
+  _ = watch(edit row, track, 0, 49)
+  for first in 50..240 by 10 { _ = watch(edit row, track, first, first + 9) }
+  expect 950 <= watch(edit row, track, 240, 241)[0].felt.heave <= 1050
+}
+
+test "a drop doesn't jolt a seat that's fading in" {
+  track = pull()
+  var row = row_for(track)
+  row.switch_off(0)
+  _ = watch(edit row, track, 0, 24)
+  row.switch_on(0)
+  _ = watch(edit row, track, 24, 46)
+  var seen = watch(edit row, track, 46, 48)
+  seen.append(watch(edit row, track, 53, track.size))
+  expect greatest_change_in_surge(seen) <= 200
+}
+
+fn greatest_change_in_surge(seen: [Seen]) -> Int {
+  var greatest = 0
+  for i in 1..seen.size {
+    greatest = max(greatest, Int(seen[i].felt.surge - seen[i - 1].felt.surge).abs())
+  }
+
+  greatest
+}
