@@ -1,0 +1,97 @@
+// A seat whose showing is interrupted at random, beside one that's shown every frame.
+
+import seats { Film, FrameRate, Motion, Pistons, Rig, Row, Tuning }
+
+const level = Pistons { front: 0, left: 0, right: 0 }
+
+type Action = play(Frames) | drop(u8)
+type Frames = Int where 1 <= it <= 40
+
+// One seat, and how its pistons moved in the latest frame.
+type Ride { row: Row, step: Pistons = level, speedup: Pistons = level }
+
+fn Ride.show(edit self, frame: Int, shots: [Motion]) {
+  before = @row.pistons(0)
+  @row.show(frame, n => shots[n / 20 % shots.size])
+  step = @row.pistons(0).minus(before)
+  (@step, @speedup) = (step, step.minus(@step))
+}
+
+// `widest` and `fastest` are the most that the two have differed in height and in step, at the
+// moment of an interruption. `worst_jolt` is the most that their speedups have differed.
+type Pair {
+  shots: List<Motion>,
+  seat: Ride,
+  plain: Ride,
+  widest: Int = 0,
+  fastest: Int = 0,
+  worst_jolt: Int = 0,
+}
+
+fn Pair.new(rig: Rig, tuning: Tuning, rate: FrameRate, shots: [Motion]) -> Pair {
+  ride = Ride { row: Row(Film { frame_count: 1 << 30, rate }, 1, rig, tuning) }
+  Pair { shots: copy shots, seat: ride, plain: ride }
+}
+
+fn Pair.gap(self) -> Pistons { @seat.row.pistons(0).minus(@plain.row.pistons(0)) }
+
+fn Pair.play(edit self, frames: Int) {
+  for _ in 0..frames {
+    frame = @plain.row.next_frame()
+    @plain.show(frame, @shots)
+    @seat.show(frame, @shots)
+    @worst_jolt = max(@worst_jolt, @seat.speedup.minus(@plain.speedup).reach())
+  }
+}
+
+fn Pair.act(edit self, action: Action) {
+  match action {
+    :play(frames) => return @play(frames)
+    :drop(frames) => for _ in 0..=frames { @plain.show(@plain.row.next_frame(), @shots) }
+  }
+
+  @widest = max(@widest, @gap().reach())
+  @fastest = max(@fastest, @seat.step.minus(@plain.step).reach())
+}
+
+type UsualRate = Int where 10 <= it <= 240
+
+// The rig is so big and quick that these films never meet a limit. Matching the plain seat's
+// acceleration on every frame also means that no sudden motion is late or muted.
+test "an interruption adds only a gentle acceleration, and is made up in 3 seconds" (
+  frames: UsualRate,
+  forces: [(i16, i16, i16); 5],
+  actions: [Action; 8],
+) {
+  shots = forces.map(((x, y, z)) => Motion { surge: x % 4000, sway: y % 4000, heave: z % 4000 })
+  rig = Rig { travel_mm: 1000, speed_mm_per_s: 10_000 }
+  var pair = Pair(rig, Tuning {}, FrameRate { frames }, shots)
+  for action in actions { pair.act(action) }
+  pair.play(3 * frames)
+  expect pair.gap() == level
+
+  // Losing the difference in speed in a fifth of a second, plus the curve that closes the gap, plus
+  // rounding. Catching up in one frame would take at least 25 times as much.
+  allowed = 7 * pair.fastest * frames + 4 * pair.widest + 8 * frames * frames
+  expect pair.worst_jolt * frames * frames <= allowed
+}
+
+test "on any rig, a seat comes exactly back in step, even if the film stays at the rig's limits" (
+  rig: Rig,
+  tuning: Tuning,
+  rate: FrameRate,
+  shots: [Motion; 5],
+  actions: [Action; 6],
+) {
+  // A switch-on may take over half an hour. Past 20,000 frames, this raises the rig's speed.
+  slowest = (rig.travel_mm * rate.frames).ceil_div(10_000 * rate.seconds)
+  speed_mm_per_s = max(rig.speed_mm_per_s, slowest)
+  var pair = Pair(Rig { ..rig, speed_mm_per_s }, tuning, rate, shots)
+  for action in actions { pair.act(action) }
+  switch_on_frames = rate.frames_in(max(3s, 2s * rig.travel_mm / speed_mm_per_s))
+  pair.play(3 * switch_on_frames + 100)
+  for _ in 0..100 {
+    expect pair.gap() == level
+    pair.play(1)
+  }
+}
