@@ -15,7 +15,7 @@ import ./core/lead { Lead }
 import ./core/lookahead { Cue, Lookahead }
 import ./core/pistons { level }
 import ./core/rig as rigs
-import ./core/seat { Seat }
+import ./core/seat { Seat, Tick }
 import ./core/washout { Parts, Washout }
 
 pub type AxisScore = comparison.AxisScore
@@ -119,7 +119,7 @@ pub fn Row.new(film: Film, seat_count: Size, rig: Rig = Rig {}, tuning: Tuning =
     drive: Drive(rig, film.rate),
     washout: Washout(rig, tuning, film.rate),
     lookahead: Lookahead(film.rate),
-    lead: Lead(),
+    lead: Lead {},
     intended: Motion {},
     seats: List.filled(seat_count, Seat()),
     track: proof_only([]),
@@ -127,7 +127,8 @@ pub fn Row.new(film: Film, seat_count: Size, rig: Rig = Rig {}, tuning: Tuning =
 }
 
 // Moves the seats for the frame that's now on the screen, counting from 0. If frames were dropped,
-// the filters run through them, and the seats make a single frame's move toward this one.
+// or this is a start partway through, the filters run through them. The seats carry on from where
+// they are with this frame's motion, and close their gap from the film in the time of a switch-on.
 //
 // `camera` returns a frame's motion. It's asked for each frame once, in order, and at most half a
 // second ahead.
@@ -139,13 +140,17 @@ pub fn Row.show(edit self, frame: Int, camera: fn(Size) -> Motion) fails WrongFr
   }
 
   // A seat that's playing makes for the lead's pose.
-  claim if succeeds { are_chasing(@seats, old @seats, @lead.pose, @drive) }
+  claim if succeeds and frame == (old self).next_frame() {
+    are_chasing(@seats, old @seats, @lead.pose, @drive)
+  }
+
   claim if succeeds { @played_pose(frame).is_within(@rig.travel_mm * 1_000_000) }
   claim if succeeds { are_leveling(@seats, old @seats, @drive, is_resting: false) }
 
   if not 0 <= frame < @film.frame_count { fail :not_in_film(frame) }
   if frame < @next_frame() { fail :already_passed(frame) }
 
+  is_after_drop = frame > @next_frame()
   while @lookahead.taken <= frame {
     invariant @lookahead.taken <= frame + 1
     invariant if (old self).is_reading(camera) { @is_reading(camera) }
@@ -156,7 +161,8 @@ pub fn Row.show(edit self, frame: Int, camera: fn(Size) -> Motion) fails WrongFr
     @lead.advance(cue.pose, @drive)
   }
 
-  advance_all(edit @seats, @lead.pose, @drive)
+  tick: Tick = if is_after_drop { :frame_after_drop(@lead) } else { :frame(@lead) }
+  advance_all(edit @seats, tick, @drive)
 }
 
 fn Row.next_cue(edit self, camera: fn(Size) -> Motion) -> Cue {
@@ -195,21 +201,21 @@ pub fn Row.rest(edit self) {
   // Before the film, the seats are level already, and a glide would only mute its opening.
   if @next_frame() == 0 { return }
   @intended = Motion {}
-  advance_all(edit @seats, none, @drive)
+  advance_all(edit @seats, :pause, @drive)
 }
 
-fn advance_all(edit seats: [Seat], film_pose: rigs.WantedPose?, drive: Drive) {
+fn advance_all(edit seats: [Seat], tick: Tick, drive: Drive) {
   proved require every seat in seats { seat.is_sound(drive) }
 
   // The gain has made the pose fit, so the travel limit has nothing left to cut off.
-  proved require if film_pose is some(pose) { pose.is_within(drive.limits.travel) }
+  proved require if tick is :frame(lead) { lead.pose.is_within(drive.limits.travel) }
 
   claim every seat in seats { seat.is_sound(drive) }
   claim are_near(seats, old seats, drive.limits.step)
-  claim are_leveling(seats, old seats, drive, is_resting: film_pose is none)
-  claim if film_pose is some(pose) { are_chasing(seats, old seats, pose, drive) }
+  claim are_leveling(seats, old seats, drive, is_resting: tick is :pause)
+  claim if tick is :frame(lead) { are_chasing(seats, old seats, lead.pose, drive) }
 
-  for edit seat in seats { seat.advance(film_pose, drive) }
+  for edit seat in seats { seat.advance(tick, drive) }
 }
 
 // From the next frame, this seat glides to level and stays there.

@@ -51,23 +51,23 @@ test "a wrong frame is refused, and changes nothing" {
   expect row.show(-1, road) fails :not_in_film(-1)
   expect row.show(1000, road) fails :not_in_film(1000)
   before = row_on_the_road(10)
-  expect (row.washout, row.lookahead, row.intended)
-    == (before.washout, before.lookahead, before.intended)
+  expect (row.washout, row.lookahead, row.lead, row.intended)
+    == (before.washout, before.lookahead, before.lead, before.intended)
   expect row.seats == before.seats
 }
 
 expect "{WrongFrame.not_in_film(7)}" == "the film has no frame 7"
 expect "{WrongFrame.already_passed(7)}" == "the seats have already passed frame 7"
 
-test "after dropped frames, the seats are soon where they would have been" {
+test "after dropped frames, the seats are where they would have been in 3 seconds" {
   var row = row_on_the_road(50)
   resumed = each(51, 60, 500)
-  for frame in resumed..resumed + 10 {
+  for frame in resumed..resumed + 72 {
     row.show(frame, road)
     expect row.compare(0).intended == road(frame)
   }
 
-  expect row.pistons(0) == row_on_the_road(resumed + 10).pistons(0)
+  expect row.pistons(0) == row_on_the_road(resumed + 72).pistons(0)
 }
 
 test "a seat that's switched off ignores the film, and leaves its neighbors playing" {

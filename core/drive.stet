@@ -14,8 +14,11 @@ const brake_time = 200ms
 // greatest tilt, that's a turn of about 3 degrees a second.
 const glide_time = 3s
 
+// The longest glide covers a meter at half a millimeter a second, at 1000 frames a second.
+pub type GlideFrames = Int where 0 <= it <= 2_000_000
+
 // What all the seats in a row share.
-pub data Drive { limits: Limits, brake_frames: Size, glide_frames: Size }
+pub data Drive { limits: Limits, brake_frames: Size, glide_frames: GlideFrames }
   where 1 <= brake_frames <= 200
     and 3 <= glide_frames
     // A glide to level is long enough that it never needs the top speed, even while it's braking.
@@ -51,7 +54,7 @@ internal inline fn Drive.has_room_to_brake(self, pose: Pose, step: Pistons) -> B
 // Twice the heights at which such a seat would stop. Braking evenly covers `brake_frames - 1` half
 // steps.
 inline fn Drive.twice_stop(self, pose: NearPose, step: Pistons) -> Pistons {
-  require step.fits(1 << 40)
+  require step.fits(1 << 46)
 
   half_steps = @brake_frames - 1
   Pistons {

@@ -2,13 +2,18 @@
 // moves is safe, so a real seat that's where it is can stay exactly in step with it.
 
 import ./drive { Drive }
-import ./pistons { level }
-import ./rig { Pose }
+import ./pistons { Pistons, level }
+import ./rig { Pose, Step }
 import ./washout { Parts }
 
-pub type Lead { pub readonly pose: Pose = level, tilt: Pose = level }
-
-pub fn Lead.new() -> Lead { Lead {} }
+pub data Lead {
+  // Its poses in the latest frame and the two before, even if those were dropped.
+  pose: Pose = level,
+  previous: Pose = level,
+  earlier: Pose = level,
+  tilt: Pose = level,
+  tilt_step: Step = level,
+}
 
 // Makes for the next frame's pose. The gain nearly always makes that reachable, but a falling gain
 // is a movement too. If the two are too much, the sudden motion falls behind, and the tilt doesn't.
@@ -18,7 +23,11 @@ pub fn Lead.advance(edit self, goal: Parts, drive: Drive) {
 
   claim @pose.is_within(drive.limits.travel) and drive.is_safe_move(old @pose, @pose)
 
-  tilted = @pose.plus(goal.tilt.minus(@tilt))
-  @pose = drive.next_pose_via(@pose, tilted, goal.whole())
+  @tilt_step = goal.tilt.minus(@tilt)
   @tilt = goal.tilt
+  (@earlier, @previous) = (@previous, @pose)
+  @pose = drive.next_pose_via(@pose, @pose.plus(@tilt_step), goal.whole())
 }
+
+// The part of the latest step that wasn't the tilt's.
+pub fn Lead.sudden_step(self) -> Pistons { @pose.minus(@previous).minus(@tilt_step) }

@@ -7,7 +7,7 @@ import ./washout { Tuning, Washout }
 const mm = 1_000_000
 
 test "a lift that's too fast gets the speed that the tilt leaves" {
-  var lead = Lead()
+  var lead = Lead {}
   tilt = Pistons { front: mm, left: -mm, right: -mm }
   lift = Pistons { front: 40 * mm, left: 40 * mm, right: 40 * mm }
   lead.advance(Parts { tilt, sudden: lift }, Drive(Rig {}, FrameRate { frames: 50 }))
@@ -30,7 +30,7 @@ test "a lift that falls behind never takes the tilt with it" (
   }
 
   drive = Drive(rig, rate)
-  var ring = Lookahead(rate), lead = Lead()
+  var ring = Lookahead(rate), lead = Lead {}
   for pose in poses {
     while ring.has_room() and ring.added < poses.size {
       ring.push(Cue { camera: Motion {}, pose: poses[ring.added] }, drive)

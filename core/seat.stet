@@ -2,17 +2,22 @@
 
 part proofs/seat
 
-import ./drive { Drive }
+import ./drive { Drive, GlideFrames }
 import ./film { FrameRate, Motion }
-import ./fixed
+import ./fixed { Share }
+import ./gap { Gap }
+import ./lead { Lead }
 import ./pistons { Pistons, level }
 import ./proofs/glide { braking_step, eased, glides_on, is_on_course, starts_on_course }
-import ./rig { Limits, Pose, Rig, Step, WantedPose }
+import ./rig { Limits, Pose, Rig, Step }
 
 // A change between following the film and resting. An imaginary seat brakes from where this one
 // was, and this one crosses from that to its goal along an S-curve. So its speed never jumps,
 // however often it's switched.
-type Glide { braking: Pose, first_step: Step, frames_left: Size }
+type Glide { braking: Pose, first_step: Step, frames_left: GlideFrames }
+
+// What the projector does in one frame's time.
+pub type Tick = frame(Lead) | frame_after_drop(Lead) | pause
 
 pub type Seat {
   pub is_on: Bool = true,
@@ -21,6 +26,7 @@ pub type Seat {
   previous_step: Step = level,
   is_following: Bool = true,
   glide: Glide = Glide { braking: level, first_step: level, frames_left: 0 },
+  gap: Gap = Gap(),
 }
 
 pub fn Seat.new() -> Seat { Seat {} }
@@ -35,7 +41,7 @@ pub fn Seat.felt(self, rig: Rig, rate: FrameRate) -> Motion {
 }
 
 // Moves for one frame: with the film if it's playing and the seat is on, or else back to level.
-pub fn Seat.advance(edit self, film_pose: WantedPose?, drive: Drive) {
+pub fn Seat.advance(edit self, tick: Tick, drive: Drive) {
   proved require @is_sound(drive)
 
   claim @is_sound(drive)
@@ -43,17 +49,18 @@ pub fn Seat.advance(edit self, film_pose: WantedPose?, drive: Drive) {
   claim @is_on == old @is_on
 
   // A seat that's playing the film departs from it only by reducing all three pistons together.
-  claim if (old self).is_playing() and film_pose is some(wanted) {
-    @is_playing() and drive.is_chase(old @pose, wanted.shrunk_to(drive.limits.travel), @pose)
+  claim if (old self).is_playing() and tick is :frame(lead) {
+    @is_playing() and drive.is_chase(old @pose, lead.pose.shrunk_to(drive.limits.travel), @pose)
   }
 
   // One that's off or resting comes smoothly a frame nearer to being level, and then stays there.
-  claim if not @is_on or film_pose is none { @is_leveling_from(old self, drive) }
+  claim if not @is_on or tick is :pause { @is_leveling_from(old self, drive) }
 
-  should_follow = @is_on and film_pose is not none and (@is_following or @can_rejoin(drive))
+  should_follow = @is_on and tick is not :pause and (@is_following or @can_rejoin(drive))
   if should_follow != @is_following {
     @is_following = should_follow
     @glide = Glide { braking: @pose, first_step: @step, frames_left: drive.glide_frames }
+    @gap = Gap()
 
     // A new glide starts from exactly where the seat is, at the speed that it has.
     proof {
@@ -61,6 +68,8 @@ pub fn Seat.advance(edit self, film_pose: WantedPose?, drive: Drive) {
       starts_on_course(drive, @pose.left, @step.left)
       starts_on_course(drive, @pose.right, @step.right)
     }
+  } else if @is_following and tick is :frame_after_drop(lead) {
+    @open_gap(lead, drive)
   }
 
   proof if not @is_following and @glide.frames_left > 0 {
@@ -71,13 +80,49 @@ pub fn Seat.advance(edit self, film_pose: WantedPose?, drive: Drive) {
     glides_on(drive, @pose.right, @step.right, braking.right, first_step.right, elapsed)
   }
 
-  var goal: WantedPose = level
-  if @is_following and film_pose is some(pose) { goal = pose }
-  if @glide.frames_left > 0 { goal = @glide.next(goal, drive) }
-  next = drive.next_pose(@pose, goal, @is_following)
+  next = match tick {
+    :frame(lead) | :frame_after_drop(lead) if @is_following => if @gap.is_open() {
+      @close_gap(lead, drive)
+    } else {
+      @glide_toward(lead.pose, drive)
+    }
+    else => @glide_toward(level, drive)
+  }
+
   @previous_step = @step
   @step = next.minus(@pose)
   @pose = next
+}
+
+// Where this frame takes a seat that has no gap to close.
+inline fn Seat.glide_toward(edit self, goal: Pose, drive: Drive) -> Pose {
+  wanted = if @glide.frames_left > 0 { @glide.next(goal, drive) } else { goal }
+  drive.next_pose(@pose, wanted, @is_following)
+}
+
+// The film has jumped, and the seat will carry on from where it is, at the speed that it has. If
+// it's fading in, the fade goes on, and the gap takes over its braking.
+fn Seat.open_gap(edit self, lead: Lead, drive: Drive) {
+  @glide.first_step = level
+  previous = @glide.blend(lead.previous, drive)
+  earlier = @glide.blend(lead.earlier, drive, frames_ago: 1)
+  @gap.open(@step.minus(previous.minus(earlier)), drive)
+}
+
+// Where this frame takes a seat that's closing a gap. If a limit holds it back, it gives up sudden
+// motion first, and what it has lost becomes part of the gap, so there's nothing to catch up on.
+fn Seat.close_gap(edit self, lead: Lead, drive: Drive) -> Pose {
+  size = @pose.minus(@glide.blend(lead.previous, drive))
+  var course = lead.pose, sudden = lead.sudden_step()
+  if @glide.frames_left > 0 {
+    course = @glide.next(course, drive)
+    sudden = sudden.scaled(fixed.one - still_to_go(@glide.frames_left, drive))
+  }
+
+  wanted = course.plus(@gap.next(size, drive))
+  next = drive.next_pose_via(@pose, wanted.minus(sudden), wanted)
+  if next != wanted { @gap.extend(next.minus(course), drive) }
+  next
 }
 
 // Rejoining the film starts the braking over, which makes it longer. So a seat that's braking close
@@ -86,7 +131,7 @@ inline fn Seat.can_rejoin(self, drive: Drive) -> Bool {
   drive.has_room_to_brake(@pose, @step.plus(@step))
 }
 
-fn Glide.next(edit self, goal: WantedPose, drive: Drive) -> WantedPose {
+fn Glide.next(edit self, goal: Pose, drive: Drive) -> Pose {
   require @frames_left > 0
   proved require @is_sound(drive)
 
@@ -105,8 +150,17 @@ fn Glide.next(edit self, goal: WantedPose, drive: Drive) -> WantedPose {
     @braking = @braking.plus(@first_step.scaled(speed_left))
   }
 
-  still_to_go = fixed.smoothstep(fixed.share_within(drive.glide_frames, @frames_left))
-  goal.plus(@braking.minus(goal).scaled(still_to_go))
+  @blend(goal, drive)
+}
+
+// The point that the S-curve has reached, between the imaginary seat and `goal`.
+inline fn Glide.blend(self, goal: Pose, drive: Drive, frames_ago: u8 = 0) -> Pose {
+  if @frames_left == 0 { return goal }
+  goal.plus(@braking.minus(goal).scaled(still_to_go(@frames_left + frames_ago, drive)))
+}
+
+inline fn still_to_go(frames_left: Size, drive: Drive) -> Share {
+  fixed.smoothstep(fixed.share_within(drive.glide_frames, frames_left))
 }
 
 // Whether a piston that's been braking from `first_step` for so many frames will stop within its
@@ -176,8 +230,10 @@ pub spec fn Seat.is_sound(self, drive: Drive) -> Bool {
 
 pub spec fn Seat.switched(self, is_on: Bool) -> Seat { Seat { ..self, is_on } }
 
-// Whether the seat is on, and has finished joining the film.
-pub spec fn Seat.is_playing(self) -> Bool { @is_on and @is_following and @glide.frames_left == 0 }
+// Whether the seat is on, and has finished joining the film and closing any gap.
+pub spec fn Seat.is_playing(self) -> Bool {
+  @is_on and @is_following and @glide.frames_left == 0 and not @gap.is_open()
+}
 
 // Whether the seat is level, with no speed left to lose.
 pub spec fn Seat.is_idle(self) -> Bool {

@@ -7,9 +7,12 @@ fn rocking(frame: Int) -> Pistons {
   Pistons { front: height, left: -height / 2, right: height / 4 }
 }
 
+// A frame whose pose is this one, whether or not a seat could get there.
+fn frame_at(pose: Pose) -> Tick { :frame(Lead { pose }) }
+
 fn rocked_for(frames: Int) -> Seat {
   var seat = Seat()
-  for frame in 0..frames { seat.advance(rocking(frame), standard) }
+  for frame in 0..frames { seat.advance(frame_at(rocking(frame)), standard) }
   seat
 }
 
@@ -24,9 +27,9 @@ test "a seat plays a pose that's within its limits exactly" {
 test "a pose that's out of reach is reduced on all three pistons" {
   var seat = Seat()
   pose = Pistons { front: 600 * mm, left: -300 * mm, right: 100 * mm }
-  seat.advance(pose, standard)
+  seat.advance(frame_at(pose), standard)
   expect seat.pose == Pistons { front: 6 * mm, left: -3 * mm, right: mm }
-  for _ in 0..200 { seat.advance(pose, standard) }
+  for _ in 0..200 { seat.advance(frame_at(pose), standard) }
 
   // It slows as it nears the end, and stops where even a 1 nm step would leave no room to brake.
   expect seat.pose == Pistons { front: 60 * mm - 5, left: -30 * mm + 5, right: 10 * mm - 5 }
@@ -34,7 +37,7 @@ test "a pose that's out of reach is reduced on all three pistons" {
 
 test "a piston that's at the end of its travel doesn't hold the others back" {
   var seat = Seat { pose: Pistons { front: 60 * mm - 1, left: 0, right: 0 } }
-  seat.advance(Pistons { front: 60 * mm, left: 20 * mm, right: -10 * mm }, standard)
+  seat.advance(frame_at(Pistons { front: 60 * mm, left: 20 * mm, right: -10 * mm }), standard)
   expect seat.pose == Pistons { front: 60 * mm - 1, left: 6 * mm, right: -3 * mm }
 }
 
@@ -43,27 +46,27 @@ test "a seat that's let go in mid-swing brakes, then only nears level, and is th
 
   // Losing 250 mm/s in a fifth of a second takes 1250 mm/s², and the S-curve adds under 50.
   for _ in 0..10 {
-    seat.advance(none, standard)
+    seat.advance(:pause, standard)
     expect seat.jolt() < 1300
   }
 
   for _ in 10..150 {
     before = seat.pose.reach()
-    seat.advance(none, standard)
+    seat.advance(:pause, standard)
     expect seat.pose.reach() <= before and seat.jolt() < 50
   }
 
   expect seat.pose == level
-  seat.advance(none, standard)
+  seat.advance(:pause, standard)
   expect seat.pose == level and seat.jolt() < 50
 }
 
 test "a seat rejoins the film gently, and is exactly in step after 3 s" {
   var seat = Seat()
-  seat.advance(none, standard)
-  seat.advance(rocking(12), standard)
+  seat.advance(:pause, standard)
+  seat.advance(frame_at(rocking(12)), standard)
   expect seat.jolt() < 50
-  for frame in 13..162 { seat.advance(rocking(frame), standard) }
+  for frame in 13..162 { seat.advance(frame_at(rocking(frame)), standard) }
   expect seat.pose == rocking(161)
 }
 
@@ -71,7 +74,7 @@ test "playing with the switch doesn't jolt the seat" (holds: List<u8>) {
   var seat = rocked_for(10), frame = 10
   for turn, hold in holds {
     for _ in 0..=hold {
-      seat.advance(if turn % 2 == 0 { none } else { rocking(frame) }, standard)
+      seat.advance(if turn % 2 == 0 { :pause } else { frame_at(rocking(frame)) }, standard)
       frame += 1
 
       // The rocking itself reaches 1563 mm/s². A dead stop would be 12,500.
@@ -84,7 +87,7 @@ test "slow pistons get a longer glide, and never need their top speed" {
   drive = Drive(Rig { speed_mm_per_s: 10 }, FrameRate { frames: 50 })
   var seat = Seat { pose: Pistons { front: 60 * mm, left: 0, right: -60 * mm } }
   for _ in 0..12 * 50 {
-    seat.advance(none, drive)
+    seat.advance(:pause, drive)
     expect 0 < seat.step.reach() < drive.limits.step
   }
 
@@ -100,11 +103,11 @@ test "a seat starts to rejoin the film by the time that it has braked, on any ri
   drive = Drive(rig, rate)
   var seat = Seat(), pose = level
   for (front, left, right, frames) in swings {
-    pose = Pistons { front, left, right }
-    for _ in 0..frames { seat.advance(pose, drive) }
+    pose = Pistons { front, left, right }.shrunk_to(drive.limits.travel)
+    for _ in 0..frames { seat.advance(frame_at(pose), drive) }
   }
 
-  for _ in 0..paused { seat.advance(none, drive) }
-  for _ in 0..=max(drive.brake_frames - paused, 0) { seat.advance(pose, drive) }
+  for _ in 0..paused { seat.advance(:pause, drive) }
+  for _ in 0..=max(drive.brake_frames - paused, 0) { seat.advance(frame_at(pose), drive) }
   expect seat.is_following
 }
