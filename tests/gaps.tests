@@ -4,15 +4,19 @@ import seats { Film, FrameRate, Motion, Pistons, Rig, Row, Tuning }
 
 const level = Pistons { front: 0, left: 0, right: 0 }
 
-type Action = play(Frames) | drop(u8)
+type Action = play(Frames) | drop(u8) | stall(Percent)
 type Frames = Int where 1 <= it <= 40
+
+// How much of half a second a stall lasts.
+type Percent = Int where 0 <= it <= 100
 
 // One seat, and how its pistons moved in the latest frame.
 type Ride { row: Row, step: Pistons = level, speedup: Pistons = level }
 
-fn Ride.show(edit self, frame: Int, shots: [Motion]) {
+// Shows the frame if there is one, and otherwise rests.
+fn Ride.tick(edit self, frame: Int?, shots: [Motion]) {
   before = @row.pistons(0)
-  @row.show(frame, n => shots[n / 20 % shots.size])
+  if frame is some(shown) { @row.show(shown, n => shots[n / 20 % shots.size]) } else { @row.rest() }
   step = @row.pistons(0).minus(before)
   (@step, @speedup) = (step, step.minus(@step))
 }
@@ -26,6 +30,7 @@ type Pair {
   widest: Int = 0,
   fastest: Int = 0,
   worst_jolt: Int = 0,
+  rests: Int = 0,
 }
 
 fn Pair.new(rig: Rig, tuning: Tuning, rate: FrameRate, shots: [Motion]) -> Pair {
@@ -38,8 +43,9 @@ fn Pair.gap(self) -> Pistons { @seat.row.pistons(0).minus(@plain.row.pistons(0))
 fn Pair.play(edit self, frames: Int) {
   for _ in 0..frames {
     frame = @plain.row.next_frame()
-    @plain.show(frame, @shots)
-    @seat.show(frame, @shots)
+    @plain.tick(frame, @shots)
+    @seat.tick(frame, @shots)
+    @rests = 0
     @worst_jolt = max(@worst_jolt, @seat.speedup.minus(@plain.speedup).reach())
   }
 }
@@ -47,7 +53,14 @@ fn Pair.play(edit self, frames: Int) {
 fn Pair.act(edit self, action: Action) {
   match action {
     :play(frames) => return @play(frames)
-    :drop(frames) => for _ in 0..=frames { @plain.show(@plain.row.next_frame(), @shots) }
+    :drop(frames) => for _ in 0..=frames { @plain.tick(@plain.row.next_frame(), @shots) }
+    :stall(percent) => {
+      rate = @seat.row.film.rate
+      while @rests < rate.frames * percent / (200 * rate.seconds) {
+        @seat.tick(none, @shots)
+        @rests += 1
+      }
+    }
   }
 
   @widest = max(@widest, @gap().reach())
