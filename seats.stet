@@ -60,6 +60,8 @@ pub type Row {
   lookahead: Lookahead,
   lead: Lead,
   intended: Motion,
+  // How many more rests in a row would still be a stall.
+  stall_frames_left: Size,
   seats: List<Seat>,
   // Every motion that the camera has given, from frame 0. It's only kept in proofs.
   track: ProofOnly<List<Motion>>,
@@ -121,6 +123,7 @@ pub fn Row.new(film: Film, seat_count: Size, rig: Rig = Rig {}, tuning: Tuning =
     lookahead: Lookahead(film.rate),
     lead: Lead {},
     intended: Motion {},
+    stall_frames_left: 0,
     seats: List.filled(seat_count, Seat()),
     track: proof_only([]),
   }
@@ -161,6 +164,7 @@ pub fn Row.show(edit self, frame: Int, camera: fn(Size) -> Motion) fails WrongFr
     @lead.advance(cue.pose, @drive)
   }
 
+  @stall_frames_left = @film.rate.frames / (2 * @film.rate.seconds)
   tick: Tick = if is_after_drop { :frame_after_drop(@lead) } else { :frame(@lead) }
   advance_all(edit @seats, tick, @drive)
 }
@@ -193,15 +197,21 @@ fn Row.add_frame(edit self, motion: Motion) {
   @track = proof_only(@track + [motion])
 }
 
-// Lets one frame's time pass while the film is paused or over. The seats glide toward level, and
-// glide back into the film if it resumes.
+// Lets one frame's time pass while the film is paused or over. The seats glide toward level. If
+// the film resumes within half a second they carry on as after dropped frames, and if later they
+// fade back in.
 pub fn Row.rest(edit self) {
   claim are_leveling(@seats, old @seats, @drive, is_resting: true)
 
   // Before the film, the seats are level already, and a glide would only mute its opening.
   if @next_frame() == 0 { return }
   @intended = Motion {}
-  advance_all(edit @seats, :pause, @drive)
+  if @stall_frames_left > 0 {
+    @stall_frames_left -= 1
+    advance_all(edit @seats, :stall, @drive)
+  } else {
+    advance_all(edit @seats, :pause, @drive)
+  }
 }
 
 fn advance_all(edit seats: [Seat], tick: Tick, drive: Drive) {
@@ -212,7 +222,7 @@ fn advance_all(edit seats: [Seat], tick: Tick, drive: Drive) {
 
   claim every seat in seats { seat.is_sound(drive) }
   claim are_near(seats, old seats, drive.limits.step)
-  claim are_leveling(seats, old seats, drive, is_resting: tick is :pause)
+  claim are_leveling(seats, old seats, drive, is_resting: tick.is_rest())
   claim if tick is :frame(lead) { are_chasing(seats, old seats, lead.pose, drive) }
 
   for edit seat in seats { seat.advance(tick, drive) }

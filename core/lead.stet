@@ -31,3 +31,6 @@ pub fn Lead.advance(edit self, goal: Parts, drive: Drive) {
 
 // The part of the latest step that wasn't the tilt's.
 pub fn Lead.sudden_step(self) -> Pistons { @pose.minus(@previous).minus(@tilt_step) }
+
+// The latest step less the one before.
+pub fn Lead.speedup(self) -> Pistons { @pose.minus(@previous).minus(@previous.minus(@earlier)) }

@@ -16,8 +16,10 @@ import ./rig { Limits, Pose, Rig, Step }
 // however often it's switched.
 type Glide { braking: Pose, first_step: Step, frames_left: GlideFrames }
 
-// What the projector does in one frame's time.
-pub type Tick = frame(Lead) | frame_after_drop(Lead) | pause
+// What the projector does in one frame's time. A rest starts as a stall, and becomes a pause.
+pub type Tick = frame(Lead) | frame_after_drop(Lead) | stall | pause
+
+pub inline fn Tick.is_rest(self) -> Bool { self is :stall | :pause }
 
 pub type Seat {
   pub is_on: Bool = true,
@@ -27,6 +29,8 @@ pub type Seat {
   is_following: Bool = true,
   glide: Glide = Glide { braking: level, first_step: level, frames_left: 0 },
   gap: Gap = Gap(),
+  // If only a stall has taken the seat from the film, the frames that its fade-in had left.
+  stalled_fade: GlideFrames? = none,
 }
 
 pub fn Seat.new() -> Seat { Seat {} }
@@ -54,22 +58,15 @@ pub fn Seat.advance(edit self, tick: Tick, drive: Drive) {
   }
 
   // One that's off or resting comes smoothly a frame nearer to being level, and then stays there.
-  claim if not @is_on or tick is :pause { @is_leveling_from(old self, drive) }
+  claim if not @is_on or tick.is_rest() { @is_leveling_from(old self, drive) }
 
-  should_follow = @is_on and tick is not :pause and (@is_following or @can_rejoin(drive))
-  if should_follow != @is_following {
-    @is_following = should_follow
-    @glide = Glide { braking: @pose, first_step: @step, frames_left: drive.glide_frames }
-    @gap = Gap()
-
-    // A new glide starts from exactly where the seat is, at the speed that it has.
-    proof {
-      starts_on_course(drive, @pose.front, @step.front)
-      starts_on_course(drive, @pose.left, @step.left)
-      starts_on_course(drive, @pose.right, @step.right)
+  match tick {
+    :frame(lead) | :frame_after_drop(lead) if @is_on => if not @is_following {
+      @rejoin(lead, drive)
+    } else if tick is :frame_after_drop(_) {
+      @open_gap(lead, drive)
     }
-  } else if @is_following and tick is :frame_after_drop(lead) {
-    @open_gap(lead, drive)
+    else => @leave(drive, is_stall: @is_on and tick is :stall)
   }
 
   proof if not @is_following and @glide.frames_left > 0 {
@@ -92,6 +89,47 @@ pub fn Seat.advance(edit self, tick: Tick, drive: Drive) {
   @previous_step = @step
   @step = next.minus(@pose)
   @pose = next
+}
+
+// Starts the way back to level, unless the seat is on it already.
+inline fn Seat.leave(edit self, drive: Drive, is_stall: Bool) {
+  if @is_following {
+    @is_following = false
+    @stalled_fade = @glide.frames_left
+    @start_glide(drive)
+  }
+
+  if not is_stall { @stalled_fade = none }
+}
+
+// Rejoining the film starts the braking over, which makes it longer. So a seat that's braking close
+// to the end of its travel carries on until it has room.
+fn Seat.rejoin(edit self, lead: Lead, drive: Drive) {
+  if @stalled_fade is some(frames_left) {
+    // At full strength, this frame's own motion may slow the seat enough.
+    has_room = drive.has_room_to_brake(@pose, @step)
+      or frames_left == 0 and drive.has_room_to_brake(@pose, @step.plus(lead.speedup()))
+    if not has_room { return }
+    @glide = Glide { braking: level, first_step: level, frames_left }
+    @open_gap(lead, drive)
+  } else {
+    // A fade waits for twice the room that its braking needs.
+    if not drive.has_room_to_brake(@pose, @step.plus(@step)) { return }
+    @start_glide(drive)
+    @gap = Gap()
+  }
+
+  @is_following = true
+}
+
+// A new glide starts from exactly where the seat is, at the speed that it has.
+inline fn Seat.start_glide(edit self, drive: Drive) {
+  @glide = Glide { braking: @pose, first_step: @step, frames_left: drive.glide_frames }
+  proof {
+    starts_on_course(drive, @pose.front, @step.front)
+    starts_on_course(drive, @pose.left, @step.left)
+    starts_on_course(drive, @pose.right, @step.right)
+  }
 }
 
 // Where this frame takes a seat that has no gap to close.
@@ -123,12 +161,6 @@ fn Seat.close_gap(edit self, lead: Lead, drive: Drive) -> Pose {
   next = drive.next_pose_via(@pose, wanted.minus(sudden), wanted)
   if next != wanted { @gap.extend(next.minus(course), drive) }
   next
-}
-
-// Rejoining the film starts the braking over, which makes it longer. So a seat that's braking close
-// to the end of its travel carries on until it has twice the room that it would need.
-inline fn Seat.can_rejoin(self, drive: Drive) -> Bool {
-  drive.has_room_to_brake(@pose, @step.plus(@step))
 }
 
 fn Glide.next(edit self, goal: Pose, drive: Drive) -> Pose {
