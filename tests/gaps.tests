@@ -1,5 +1,6 @@
 // A seat whose showing is interrupted at random, beside one that's shown every frame.
 
+import random
 import seats { Film, FrameRate, Motion, Pistons, Rig, Row, Tuning }
 
 const level = Pistons { front: 0, left: 0, right: 0 }
@@ -22,7 +23,8 @@ fn Ride.tick(edit self, frame: Int?, shots: [Motion]) {
 }
 
 // `widest` and `fastest` are the most that the two have differed in height and in step, at the
-// moment of an interruption. `worst_jolt` is the most that their speedups have differed.
+// moment of an interruption. `worst_jolt` is the most that their speedups have differed, and
+// `worst_excess` the most that the interrupted seat's was the greater by.
 type Pair {
   shots: List<Motion>,
   seat: Ride,
@@ -30,6 +32,7 @@ type Pair {
   widest: Int = 0,
   fastest: Int = 0,
   worst_jolt: Int = 0,
+  worst_excess: Int = 0,
   rests: Int = 0,
 }
 
@@ -47,6 +50,7 @@ fn Pair.play(edit self, frames: Int) {
     @seat.tick(frame, @shots)
     @rests = 0
     @worst_jolt = max(@worst_jolt, @seat.speedup.minus(@plain.speedup).reach())
+    @worst_excess = max(@worst_excess, @seat.speedup.reach() - @plain.speedup.reach())
   }
 }
 
@@ -106,5 +110,26 @@ test "on any rig, a seat comes exactly back in step, even if the film stays at t
   for _ in 0..100 {
     expect pair.gap() == level
     pair.play(1)
+  }
+}
+
+// Generated values seldom bring a gap to the end of the travel, so this draws rough films itself.
+test "a gap that meets the end of the travel doesn't jolt the seat" {
+  set_time_limit(120s)
+  var rng = random.new(1)
+  for _ in 0..300 {
+    var shots = List<Motion>()
+    for _ in 0..12 {
+      force = List.filled_by(3, _ => i32(rng.below(40_000) - 20_000))
+      shots.grow_by(1 + rng.below(6), Motion { surge: force[0], sway: force[1], heave: force[2] })
+    }
+
+    var pair = Pair(Rig { travel_mm: 30 }, Tuning {}, FrameRate { frames: 120 }, shots)
+    pair.play(300)
+    pair.act(:drop(u8(rng.below(256))))
+    pair.play(360)
+
+    // The two may differ by twice the top speed, and losing that in a fifth of a second is 3 m/s².
+    expect pair.worst_excess * 120 * 120 <= 3_000_000_000
   }
 }
