@@ -5,7 +5,8 @@ part proofs/drive
 import ./film { FrameRate }
 import ./pistons { Pistons, part_of }
 import ./proofs/curve { cancel }
-import ./rig { Limits, NearPose, Pose, Rig, WantedPose }
+import ./rig { Limits, NearPose, Pose, Rig, Step, WantedPose }
+import ./fixed
 
 // How long a seat takes to lose the speed that it had when it was switched.
 const brake_time = 200ms
@@ -54,7 +55,7 @@ internal inline fn Drive.has_room_to_brake(self, pose: Pose, step: Pistons) -> B
 // Twice the heights at which such a seat would stop. Braking evenly covers `brake_frames - 1` half
 // steps.
 inline fn Drive.twice_stop(self, pose: NearPose, step: Pistons) -> Pistons {
-  require step.fits(1 << 46)
+  require step.fits(1 << 48)
 
   half_steps = @brake_frames - 1
   Pistons {
@@ -89,19 +90,40 @@ internal inline fn Drive.next_pose(self, from: Pose, goal: WantedPose, is_follow
   if is_following { @chase(from, within) } else { from.toward(within, @limits.step) }
 }
 
-// Where one frame takes a seat whose slow motion, such as its tilt, would take it to `slow`. The
-// rest of the way to `goal` is sudden motion, which gets only the speed and room that are left.
-internal fn Drive.next_pose_via(self, from: Pose, slow: NearPose, goal: NearPose) -> Pose {
+internal inline fn Drive.allows(self, from: Pose, to: NearPose) -> Bool {
+  claim result == @is_safe_move(from, to)
+
+  step = to.minus(from)
+  step.fits(@limits.step) and @twice_stop(to, step).fits(2 * @limits.travel)
+}
+
+// Where one frame takes a seat that keeps up `slow_step`, and brakes the rest of its last `step`.
+// The slow motion brakes too if there's no room for it.
+internal fn Drive.braked(self, from: Pose, step: Step, slow_step: Pistons) -> Pose {
+  require slow_step.fits(1 << 45)
+  proved require from.is_within(@limits.travel)
+
+  // A seat that has room to brake still has after keeping this much of its speed. The rest of the
+  // motion brakes twice as hard as that, to make room for the slow part.
+  kept = fixed.share_within(@brake_frames + 1, @brake_frames - 1)
+  rest = step.minus(slow_step).scaled(kept).scaled(kept)
+  @next_pose_via(from, from.plus(step.scaled(kept)), from.plus(slow_step).plus(rest))
+}
+
+// Where one frame takes a seat that's making for `goal`, and should at least get to `first`. The
+// rest of the way gets only the speed and the room that are left, on all three pistons together.
+internal fn Drive.next_pose_via(self, from: Pose, first: NearPose, goal: NearPose) -> Pose {
   proved require from.is_within(@limits.travel)
 
   claim result.is_within(@limits.travel) and @is_safe_move(from, result)
   claim if @is_safe_move(from, goal) { result == goal }
 
-  (slow_step, step) = (slow.minus(from), goal.minus(from))
-  for_speed = slow_step.share_toward(step, @limits.step)
+  if @allows(from, goal) { return goal }
+  (first_step, step) = (first.minus(from), goal.minus(from))
+  for_speed = first_step.share_toward(step, @limits.step)
   for_travel =
-    @twice_stop(slow, slow_step).share_toward(@twice_stop(goal, step), 2 * @limits.travel)
-  reduced = slow.plus(goal.minus(slow).scaled(min(for_speed, for_travel)))
+    @twice_stop(first, first_step).share_toward(@twice_stop(goal, step), 2 * @limits.travel)
+  reduced = first.plus(goal.minus(first).scaled(min(for_speed, for_travel)))
   @next_pose(from, reduced, is_following: true)
 }
 

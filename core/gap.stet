@@ -1,9 +1,9 @@
 // The gap between a seat and the film, after the film has jumped. The seat makes each of the film's
 // moves, and adds a small step of its own that closes the gap.
 //
-// That step has two parts. The slip is the difference in speed that the jump caused, and is braked
-// away evenly. The curve is a cubic that ends in step with the film on the gap's last frame. It's
-// worked out afresh on each frame, so it takes in whatever a limit has held back.
+// That step has two parts. The slip is the difference in speed that the jump or a limit caused, and
+// is braked away evenly. The curve is a cubic that ends in step with the film on the gap's last
+// frame. It's worked out afresh on each frame, so it takes in whatever a limit has held back.
 
 import ./drive { Drive, GlideFrames }
 import ./fixed
@@ -21,7 +21,7 @@ type BrakeFrames = Int where 0 <= it <= 200
 pub type Gap {
   pub readonly frames_left: GlideFrames = 0,
   curve_step: FineStep = level,
-  slip: Slip = level,
+  pub readonly slip: Slip = level,
   slip_frames: BrakeFrames = 0,
 } where slip_frames <= frames_left
 
@@ -79,12 +79,22 @@ inline fn in_nanometers(step: Pistons) -> Pistons {
   Pistons { front: step.front / fine, left: step.left / fine, right: step.right / fine }
 }
 
-// A limit has held the seat back, and left it `size` from the film. This allows it long enough to
-// close that with no more acceleration than a glide over the whole travel has.
-pub fn Gap.extend(edit self, size: Step, drive: Drive) {
-  claim @frames_left >= old @frames_left and @is_open()
+// A limit has changed the seat's step by `lost`, and left it `size` from the film. The seat will
+// carry on at the speed that it has, and the gap lasts longer if it has to.
+pub fn Gap.take_in(edit self, lost: Pistons, size: Step, drive: Drive) {
+  require lost.fits(1 << 48)
 
-  share = fixed.share_within(drive.limits.travel, size.reach())
-  needed = fixed.scale(drive.glide_frames * drive.glide_frames, share).isqrt()
-  @frames_left = max(@frames_left, max(needed, 1))
+  claim @is_open() and @frames_left >= old @frames_left
+
+  // It regains its speed as quickly as it would brake, so the smallest losses leave no slip.
+  slip = @slip.plus(lost).shrunk_to(4 * drive.limits.step)
+  of_top_speed = fixed.share_within(drive.limits.step, slip.reach())
+  slip_frames = max(@slip_frames, fixed.scale(drive.brake_frames - 1, of_top_speed) + 1)
+
+  // In this time, the curve accelerates no harder than a glide over the whole travel does.
+  farthest = size.reach() + slip.reach() * (slip_frames - 1) / 2
+  of_travel = fixed.share_within(drive.limits.travel, farthest)
+  needed = fixed.scale(drive.glide_frames * drive.glide_frames, of_travel).isqrt()
+  frames_left = max(@frames_left, max(needed, slip_frames))
+  self = Gap { ..self, frames_left, slip, slip_frames }
 }

@@ -93,7 +93,7 @@ internal fn Pistons.toward(self, goal: Pistons, max_step: Size) -> Pistons {
 
 // How much of the straight way to `goal` can be gone before a piston goes out past `limit`.
 internal inline fn Pistons.share_toward(self, goal: Pistons, limit: Size) -> Share {
-  require @fits(1 << 55) and goal.fits(3 << 61) and limit <= 1 << 50
+  require @fits(1 << 57) and goal.fits(3 << 61) and limit <= 1 << 50
 
   claim if goal.is_within(limit) { result == fixed.one }
 
@@ -104,7 +104,7 @@ internal inline fn Pistons.share_toward(self, goal: Pistons, limit: Size) -> Sha
 }
 
 inline fn share_toward(height: Int, goal: Int, limit: Size) -> Share {
-  require height.abs() <= 1 << 55 and goal.abs() <= 3 << 61 and limit <= 1 << 50
+  require height.abs() <= 1 << 57 and goal.abs() <= 3 << 61 and limit <= 1 << 50
 
   if -limit <= goal <= limit { return fixed.one }
   (way, room) = if goal > 0 {

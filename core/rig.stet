@@ -60,8 +60,8 @@ internal const max_wanted = 1 << 57
 internal type Pose = Pistons where it.fits(max_travel)
 internal type Step = Pistons where it.fits(2 * max_travel)
 
-// Heights that a seat makes for, which may be some steps beyond its travel.
-internal type NearPose = Pistons where it.fits(1 << 45)
+// Heights that a seat makes for, which may be far beyond its travel.
+internal type NearPose = Pistons where it.fits(1 << 47)
 
 internal fn Lean.fits(self, limit: Size) -> Bool {
   -limit <= @forward <= limit and -limit <= @right <= limit

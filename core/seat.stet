@@ -147,19 +147,19 @@ fn Seat.open_gap(edit self, lead: Lead, drive: Drive) {
   @gap.open(@step.minus(previous.minus(earlier)), drive)
 }
 
-// Where this frame takes a seat that's closing a gap. If a limit holds it back, it gives up sudden
-// motion first, and what it has lost becomes part of the gap, so there's nothing to catch up on.
+// Where this frame takes a seat that's closing a gap. The gain has made room for the film but not
+// for the gap, so a limit may hold the seat back. Then its sudden motion brakes as much as it has
+// to, and what it loses becomes part of the gap, so that there's nothing to catch up on.
 fn Seat.close_gap(edit self, lead: Lead, drive: Drive) -> Pose {
   size = @pose.minus(@glide.blend(lead.previous, drive))
-  var course = lead.pose, sudden = lead.sudden_step()
-  if @glide.frames_left > 0 {
-    course = @glide.next(course, drive)
-    sudden = sudden.scaled(fixed.one - still_to_go(@glide.frames_left, drive))
-  }
-
+  course = if @glide.frames_left > 0 { @glide.next(lead.pose, drive) } else { lead.pose }
   wanted = course.plus(@gap.next(size, drive))
-  next = drive.next_pose_via(@pose, wanted.minus(sudden), wanted)
-  if next != wanted { @gap.extend(next.minus(course), drive) }
+  if drive.allows(@pose, wanted) { return wanted }
+
+  strength = fixed.one - still_to_go(@glide.frames_left, drive)
+  slow_step = wanted.minus(@pose).minus(lead.sudden_step().scaled(strength)).minus(@gap.slip)
+  next = drive.next_pose_via(@pose, drive.braked(@pose, @step, slow_step), wanted)
+  @gap.take_in(next.minus(wanted), next.minus(course), drive)
   next
 }
 
