@@ -72,8 +72,9 @@ pub fn returns_smoothly(
 }
 
 // The lookahead never shifts the film, however many frames were dropped or refused. What's reported
-// is the motion of the frame that was asked for. The pistons make for the washout's pose for that
-// frame, at one gain that brings it within the travel, and go as far toward it as is safe.
+// is the motion of the frame that was asked for. The lead makes for the washout's tilt for that
+// frame, plus its sudden motion at one gain that brings the two within the travel. A seat that has
+// missed no frame is exactly where the lead is.
 pub fn stays_on_frame(
   track: [Motion],
   rate: FrameRate,
@@ -90,23 +91,54 @@ pub fn stays_on_frame(
 
   film = Film { frame_count: track.size, rate }
   var row = Row(film, seat_count, rig, tuning)
+  spec var has_dropped = false
   for other in earlier {
     invariant row.film == film and row.rig == rig and row.tuning == tuning
-    invariant row.is_reading(n => track[n]) and row.is_playing(seat)
+    invariant row.is_reading(n => track[n]) and seat < row.seat_count()
+    invariant has_dropped or row.is_playing(seat) and row.pistons(seat) == row.lead_pose()
 
+    spec has_dropped = has_dropped or row.next_frame() < other < track.size
     row.show(other, n => track[n]) catch _ {}
   }
 
-  before = row.pistons(seat)
+  spec has_dropped = has_dropped or row.next_frame() < frame
   row.show(frame, n => track[n])
   (after, reported) = (row.pistons(seat), row.compare(seat).intended)
 
-  spec goal = Washout(rig, tuning, rate).pose_for(track, frame).at_gain(row.gain())
+  spec washout = Washout(rig, tuning, rate)
+  spec (before, now) = (washout.pose_for(track, frame - 1), washout.pose_for(track, frame))
+  proof later_frames_change_nothing(washout, row.motions_read(), track)
   proof_only(
     reported == track[frame]
-      and goal.is_within(rig.travel_mm * 1_000_000)
-      and Drive(rig, rate).is_chase(before, goal, after)
+      and row.has_played(now.at_gain(row.gain()), before.tilt, now.tilt)
+      and (has_dropped or after == row.lead_pose())
   )
+}
+
+// Neither dropped frames nor a stall of up to half a second mutes a seat. Any showing is a series
+// of these, until a longer pause or a switch-off.
+pub fn is_never_muted(
+  edit row: Row,
+  seat: Size,
+  track: [Motion],
+  frame: Int,
+  rests: Size,
+  next_frame: Int,
+) {
+  spec is_stall = (old row).is_at_full_strength(seat)
+    and 2 * rests * (old row).film.rate.seconds <= (old row).film.rate.frames
+  claim if succeeds and is_stall { row.is_at_full_strength(seat) }
+
+  row.show(frame, n => track[n])
+  for done in 0..rests {
+    invariant if is_stall {
+      row.is_at_full_strength(seat) and row.can_stall_for(rests - done)
+    }
+
+    row.rest()
+  }
+
+  row.show(next_frame, n => track[n])
 }
 
 // A film that the pistons can play is played exactly, each pose on its own frame.
@@ -131,10 +163,13 @@ pub fn plays_in_full(
   var row = Row(film, 1, rig, tuning)
   for frame in 0..last + 1 {
     invariant row.is_reading(n => track[n]) and row.is_playing(0) and row.next_frame() == frame
+    invariant row.pistons(0) == row.lead_pose()
     invariant if is_playable { row.pistons(0) == washout.pose_for(track, frame - 1).whole() }
 
     row.show(frame, n => track[n])
     proof later_frames_change_nothing(washout, row.motions_read(), track)
+    prove row.pistons(0) == row.lead_pose()
+    prove if is_playable { row.lead_pose() == washout.pose_for(track, frame).whole() }
     prove if is_playable { row.gain() == 1 << 30 }
     prove if is_playable {
       Drive(rig, rate).can_play(

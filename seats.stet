@@ -86,7 +86,9 @@ pub type Row {
   claim @drive == Drive(@rig, @film.rate)
   claim @drive.limits.travel == @rig.travel_mm * 1_000_000
   claim every seat in @seats { seat.is_sound(@drive) }
+  // The lead has the washout's own tilt, whatever the gain has been.
   claim @lead.pose.is_within(@drive.limits.travel)
+    and @lead.tilt == @full_pose(@lookahead.taken - 1).tilt
   // Nothing moves before the film starts.
   claim if @lookahead.taken == 0 {
     every seat in @seats { seat.is_idle() }
@@ -101,11 +103,11 @@ pub type Row {
       and @lookahead.cue(frame).pose == @full_pose(frame)
   }
   claim @lookahead.last_pose() == @full_pose(@track.size - 1)
-  // Only a movement that's too big is reduced.
+  // Only a movement that's too big is reduced, and dropped frames make no difference to that.
   claim if every frame in 0..@track.size {
     @drive.can_play(@full_pose(frame - 1).whole(), @full_pose(frame).whole())
   } {
-    @lookahead.is_at_full_size()
+    @lookahead.is_at_full_size() and @lead.pose == @full_pose(@lookahead.taken - 1).whole()
   }
   claim @lookahead.is_for(@drive)
   // At any frame rate, the ring holds the next half second, or all that's left of the film.
@@ -142,26 +144,35 @@ pub fn Row.show(edit self, frame: Int, camera: fn(Size) -> Motion) fails WrongFr
     @is_reading(camera) and @intended == camera(frame)
   }
 
-  // A seat that's playing makes for the lead's pose.
+  // The lead makes for this frame's tilt, and for its sudden motion at one gain.
+  claim if succeeds { @has_played_latest() }
+
+  // A seat that's playing makes for the lead's pose, unless it now has a gap to close.
   claim if succeeds and frame == (old self).next_frame() {
-    are_chasing(@seats, old @seats, @lead.pose, @drive)
+    @lead.previous == old @lead.pose and are_chasing(@seats, old @seats, @lead.pose, @drive)
   }
 
-  claim if succeeds { @played_pose(frame).is_within(@rig.travel_mm * 1_000_000) }
+  claim if succeeds { are_as_strong(@seats, old @seats) }
+  claim if succeeds {
+    every rests: Size {
+      @can_stall_for(rests) == (2 * rests * @film.rate.seconds <= @film.rate.frames)
+    }
+  }
+
   claim if succeeds { are_leveling(@seats, old @seats, @drive, is_resting: false) }
 
   if not 0 <= frame < @film.frame_count { fail :not_in_film(frame) }
   if frame < @next_frame() { fail :already_passed(frame) }
 
   is_after_drop = frame > @next_frame()
+  @play_next(camera)
   while @lookahead.taken <= frame {
-    invariant @lookahead.taken <= frame + 1
+    invariant @lookahead.taken <= frame + 1 and @has_played_latest()
+    invariant is_after_drop or @lookahead.taken == frame + 1 and @lead.previous == old @lead.pose
     invariant if (old self).is_reading(camera) { @is_reading(camera) }
     decreases frame + 1 - @lookahead.taken
 
-    cue = @next_cue(camera)
-    @intended = cue.camera
-    @lead.advance(cue.pose, @drive)
+    @play_next(camera)
   }
 
   @stall_frames_left = @film.rate.frames / (2 * @film.rate.seconds)
@@ -169,12 +180,12 @@ pub fn Row.show(edit self, frame: Int, camera: fn(Size) -> Motion) fails WrongFr
   advance_all(edit @seats, tick, @drive)
 }
 
-fn Row.next_cue(edit self, camera: fn(Size) -> Motion) -> Cue {
+// Moves the lead through the next frame, whether it's shown or dropped.
+fn Row.play_next(edit self, camera: fn(Size) -> Motion) {
   require @lookahead.taken < @film.frame_count
 
   claim @lookahead.taken == old @lookahead.taken + 1
-  claim result.pose.whole().is_within(@drive.limits.travel)
-  claim @is_latest(result)
+  claim @has_played_latest() and @lead.previous == old @lead.pose
   claim if (old self).is_reading(camera) { @is_reading(camera) }
 
   while @lookahead.has_room() and @lookahead.added < @film.frame_count {
@@ -184,7 +195,17 @@ fn Row.next_cue(edit self, camera: fn(Size) -> Motion) -> Cue {
     @add_frame(camera(@lookahead.added))
   }
 
-  @lookahead.pop()
+  spec frame = @lookahead.taken
+  spec is_playable = every n in 0..@track.size {
+    @drive.can_play(@full_pose(n - 1).whole(), @full_pose(n).whole())
+  }
+
+  prove if is_playable { @drive.can_play(@lead.pose, @full_pose(frame).whole()) }
+  cue = @lookahead.pop()
+  prove if is_playable { cue.pose.whole() == @full_pose(frame).whole() }
+  prove if is_playable { @drive.is_safe_move(@lead.pose, cue.pose.whole()) }
+  @intended = cue.camera
+  @lead.advance(cue.pose, @drive)
 }
 
 fn Row.add_frame(edit self, motion: Motion) {
@@ -202,6 +223,10 @@ fn Row.add_frame(edit self, motion: Motion) {
 // fade back in.
 pub fn Row.rest(edit self) {
   claim are_leveling(@seats, old @seats, @drive, is_resting: true)
+  claim if (old self).can_stall_for(1) { are_as_strong(@seats, old @seats) }
+  claim every rests: Size {
+    if (old self).can_stall_for(rests + 1) { @can_stall_for(rests) }
+  }
 
   // Before the film, the seats are level already, and a glide would only mute its opening.
   if @next_frame() == 0 { return }
@@ -217,12 +242,12 @@ pub fn Row.rest(edit self) {
 fn advance_all(edit seats: [Seat], tick: Tick, drive: Drive) {
   proved require every seat in seats { seat.is_sound(drive) }
 
-  // The gain has made the pose fit, so the travel limit has nothing left to cut off.
   proved require if tick is :frame(lead) { lead.pose.is_within(drive.limits.travel) }
 
   claim every seat in seats { seat.is_sound(drive) }
   claim are_near(seats, old seats, drive.limits.step)
   claim are_leveling(seats, old seats, drive, is_resting: tick.is_rest())
+  claim if tick is not :pause { are_as_strong(seats, old seats) }
   claim if tick is :frame(lead) { are_chasing(seats, old seats, lead.pose, drive) }
 
   for edit seat in seats { seat.advance(tick, drive) }
@@ -314,6 +339,15 @@ spec fn are_chasing(now: [Seat], before: [Seat], goal: Pistons, drive: Drive) ->
   }
 }
 
+// Whether no seat that's on has had a fade-in started or set back.
+spec fn are_as_strong(now: [Seat], before: [Seat]) -> Bool {
+  now.size == before.size and every i, seat in now {
+    if seat.is_on and before[i].fade_left() is some(frames) {
+      seat.fade_left() is some(left) and 0 <= left <= frames
+    }
+  }
+}
+
 spec fn Row.differs_only_in_switches(self, before: Row) -> Bool {
   identical(self, Row { ..before, seats: @seats })
     and @seats.size == before.seats.size
@@ -341,13 +375,27 @@ pub spec fn Row.is_playing(self, seat: Size) -> Bool {
   seat < @seats.size and @seats[seat].is_playing()
 }
 
-// Whether a cue has the motion of the frame that was taken last, and its pose at the current gain.
-spec fn Row.is_latest(self, cue: Cue) -> Bool {
+pub spec fn Row.lead_pose(self) -> Pistons { @lead.pose }
+
+// Whether the lead's latest move made for `goal`, and took the step between these two tilts first.
+pub spec fn Row.has_played(self, goal: Pistons, tilt_before: Pistons, tilt: Pistons) -> Bool {
+  @lead.has_played(goal, tilt_before, tilt, @drive)
+}
+
+// Whether a seat is on and has no fade-in ahead of it.
+pub spec fn Row.is_at_full_strength(self, seat: Size) -> Bool {
+  seat < @seats.size and @seats[seat].is_on and @seats[seat].fade_left() == 0
+}
+
+// Whether this many more rests would still be a stall.
+pub spec fn Row.can_stall_for(self, rests: Int) -> Bool { rests <= @stall_frames_left }
+
+// Whether the intended motion and the lead's move are those of the frame that was taken last.
+spec fn Row.has_played_latest(self) -> Bool {
   frame = @lookahead.taken - 1
   0 <= frame < @track.size
-    and cue.camera == @track[frame]
-    and cue.pose.tilt == @full_pose(frame).tilt
-    and cue.pose.whole() == @played_pose(frame)
+    and @intended == @track[frame]
+    and @has_played(@played_pose(frame), @full_pose(frame - 1).tilt, @full_pose(frame).tilt)
 }
 
 // Whether a seat that stays off or resting will be level within this many frames.

@@ -3,7 +3,8 @@
 part proofs/drive
 
 import ./film { FrameRate }
-import ./pistons { Pistons, part_of }
+import ./fixed { Share }
+import ./pistons { Pistons, is_within_at, part_of }
 import ./proofs/curve { cancel }
 import ./rig { Limits, NearPose, Pose, Rig, Step, WantedPose }
 import ./fixed
@@ -55,7 +56,7 @@ internal inline fn Drive.has_room_to_brake(self, pose: Pose, step: Pistons) -> B
 // Twice the heights at which such a seat would stop. Braking evenly covers `brake_frames - 1` half
 // steps.
 inline fn Drive.twice_stop(self, pose: NearPose, step: Pistons) -> Pistons {
-  require step.fits(1 << 48)
+  require step.fits(1 << 47)
 
   half_steps = @brake_frames - 1
   Pistons {
@@ -116,15 +117,33 @@ internal fn Drive.next_pose_via(self, from: Pose, first: NearPose, goal: NearPos
   proved require from.is_within(@limits.travel)
 
   claim result.is_within(@limits.travel) and @is_safe_move(from, result)
-  claim if @is_safe_move(from, goal) { result == goal }
+  claim @is_move_via(from, first, goal, result)
 
   if @allows(from, goal) { return goal }
+  share = @share_left(from, first, goal)
+  reduced = first.plus(goal.minus(first).scaled(share))
+  prove if @is_safe_move(from, first) { @is_safe_move(from, reduced) } by {
+    rounds_safely(self, from.front, first.front, goal.front, share)
+    rounds_safely(self, from.left, first.left, goal.left, share)
+    rounds_safely(self, from.right, first.right, goal.right, share)
+  }
+
+  prove if @is_safe_move(from, reduced) { reduced.is_within(@limits.travel) }
+  @next_pose(from, reduced, is_following: true)
+}
+
+// How much of the way from `first` to `goal` there's speed and room for, in a move from `from`.
+fn Drive.share_left(self, from: Pose, first: NearPose, goal: NearPose) -> Share {
+  claim if @is_safe_move(from, first) {
+    @is_safe_share(from, first, goal, result)
+      and (result == fixed.one or not @is_safe_share(from, first, goal, result + 1))
+  }
+
   (first_step, step) = (first.minus(from), goal.minus(from))
   for_speed = first_step.share_toward(step, @limits.step)
   for_travel =
     @twice_stop(first, first_step).share_toward(@twice_stop(goal, step), 2 * @limits.travel)
-  reduced = first.plus(goal.minus(first).scaled(min(for_speed, for_travel)))
-  @next_pose(from, reduced, is_following: true)
+  min(for_speed, for_travel)
 }
 
 // Moves in a straight line toward `goal`, as far as the top speed allows while leaving room to
@@ -212,6 +231,34 @@ pub spec fn Drive.is_chase(self, from: Pistons, goal: Pistons, to: Pistons) -> B
   moved < goal.distance_from(from)
     and to == from.along(goal, moved)
     and not @is_safe_move(from, from.along(goal, moved + 1))
+}
+
+// Whether the point at this share of the way from `first` to `goal` is a safe move, with no
+// rounding.
+spec fn Drive.is_safe_share(self, from: Pose, first: NearPose, goal: NearPose, share: Int) -> Bool {
+  (first_step, step) = (first.minus(from), goal.minus(from))
+  first_step.is_within_at(step, share, @limits.step)
+    and @twice_stop(first, first_step)
+      .is_within_at(@twice_stop(goal, step), share, 2 * @limits.travel)
+}
+
+// Whether a move reaches `goal` if that's safe. If not, it takes all three pistons to `first`, and
+// then the same share of the rest of the way. Only if `first` isn't safe either does it stop short
+// of that.
+pub spec fn Drive.is_move_via(
+  self,
+  from: Pose,
+  first: NearPose,
+  goal: NearPose,
+  to: Pistons,
+) -> Bool {
+  if @is_safe_move(from, goal) { return to == goal }
+  reduced = first.plus(goal.minus(first).scaled(@share_left(from, first, goal)))
+  if @is_safe_move(from, first) {
+    to == reduced
+  } else {
+    @is_chase(from, reduced.shrunk_to(@limits.travel), to)
+  }
 }
 
 // The most that a piston's step changes from one frame to the next on its way back to level. The

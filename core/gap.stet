@@ -16,6 +16,7 @@ const fine = 1 << 16
 
 type FineStep = Pistons where it.fits(1 << 51)
 type Slip = Pistons where it.fits(1 << 36)
+pub type WantedSize = Pistons where it.fits(1 << 44)
 type BrakeFrames = Int where 0 <= it <= 200
 
 pub type Gap {
@@ -41,11 +42,11 @@ pub fn Gap.open(edit self, extra_step: Pistons, drive: Drive) {
 }
 
 // Takes the seat's heights above the film's, and returns what they should be a frame later.
-pub fn Gap.next(edit self, size: Step, drive: Drive) -> Pistons {
+pub fn Gap.next(edit self, size: Step, drive: Drive) -> WantedSize {
   require @is_open()
 
   claim @frames_left == old @frames_left - 1
-  claim result.fits(1 << 44) and if not @is_open() { result == level }
+  claim if not @is_open() { result == level }
 
   slip_frames = max(@slip_frames - 1, 0)
   slip = @slip.scaled(fixed.share_within(slip_frames + 1, slip_frames))
@@ -66,7 +67,7 @@ pub fn Gap.next(edit self, size: Step, drive: Drive) -> Pistons {
 
 // The step that follows `step`, on the cubic that goes from `height` to rest at zero in `frames`.
 fn along_curve(height: Int, step: Int, frames: GlideFrames) -> Int {
-  require frames > 0 and height.abs() <= 1 << 43 and step.abs() <= 1 << 51
+  require frames > 0 and -(1 << 43) <= height <= 1 << 43 and -(1 << 51) <= step <= 1 << 51
 
   claim if frames == 1 { result == -height * fine }
 

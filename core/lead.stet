@@ -21,7 +21,9 @@ pub fn Lead.advance(edit self, goal: Parts, drive: Drive) {
   proved require @pose.is_within(drive.limits.travel)
   proved require goal.whole().is_within(drive.limits.travel)
 
-  claim @pose.is_within(drive.limits.travel) and drive.is_safe_move(old @pose, @pose)
+  claim @pose.is_within(drive.limits.travel) and @previous == old @pose
+  claim @has_played(goal.whole(), old @tilt, goal.tilt, drive)
+  claim if drive.is_safe_move(old @pose, goal.whole()) { @pose == goal.whole() }
 
   @tilt_step = goal.tilt.minus(@tilt)
   @tilt = goal.tilt
@@ -34,3 +36,18 @@ pub fn Lead.sudden_step(self) -> Pistons { @pose.minus(@previous).minus(@tilt_st
 
 // The latest step less the one before.
 pub fn Lead.speedup(self) -> Pistons { @pose.minus(@previous).minus(@previous.minus(@earlier)) }
+
+// Whether the latest move was safe, and made for `goal` with the tilt's whole step taken first.
+pub spec fn Lead.has_played(
+  self,
+  goal: Pistons,
+  tilt_before: Pistons,
+  tilt: Pistons,
+  drive: Drive,
+) -> Bool {
+  @tilt == tilt
+    and tilt_before.is_within(1_000_000_000)
+    and goal.is_within(drive.limits.travel)
+    and drive.is_safe_move(@previous, @pose)
+    and drive.is_move_via(@previous, @previous.plus(tilt.minus(tilt_before)), goal, @pose)
+}

@@ -5,7 +5,7 @@
 import ./drive { Drive }
 import ./film { FrameRate, Motion }
 import ./fixed { Share, share_within }
-import ./pistons { Pistons, level }
+import ./pistons { Pistons, is_within_at, level, part_of }
 import ./rig { clearance }
 import ./washout { Parts, still }
 
@@ -62,7 +62,7 @@ pub fn Lookahead.has_room(self) -> Bool { @added - @taken < @depth }
 
 pub fn Lookahead.push(edit self, cue: Cue, drive: Drive) {
   require @has_room() and @added < 1 << 56
-  proved require @is_topped_up() and cue.pose.tilt.is_within(drive.limits.travel)
+  proved require @is_topped_up() and cue.pose.tilt.is_within(drive.limits.travel - clearance)
 
   claim @added == old @added + 1
   claim @cue(old @added) == cue
@@ -84,7 +84,7 @@ pub fn Lookahead.push(edit self, cue: Cue, drive: Drive) {
 
 // The stopping point has to fit too, since a seat may be switched off on any frame.
 fn ceiling(pose: Parts, previous: Parts, drive: Drive) -> Share {
-  proved require pose.tilt.is_within(drive.limits.travel)
+  proved require pose.tilt.is_within(drive.limits.travel - clearance)
 
   claim if drive.can_play(previous.whole(), pose.whole()) { result == fixed.one }
   claim pose.at_gain(result).is_within(drive.limits.travel)
@@ -94,7 +94,15 @@ fn ceiling(pose: Parts, previous: Parts, drive: Drive) -> Share {
   (tilt_stop, stop) = (stopping_point(tilt, tilt_step, drive), stopping_point(whole, step, drive))
   travel = drive.limits.travel - clearance
   for_travel = min(tilt.share_toward(whole, travel), tilt_stop.share_toward(stop, travel))
-  min(for_travel, tilt_step.share_toward(step, drive.limits.step))
+  gain = min(for_travel, tilt_step.share_toward(step, drive.limits.step))
+  prove tilt.is_within_at(whole, gain, travel)
+  proof {
+    rounds_inward(tilt.front, pose.sudden.front, gain, travel)
+    rounds_inward(tilt.left, pose.sudden.left, gain, travel)
+    rounds_inward(tilt.right, pose.sudden.right, gain, travel)
+  }
+
+  gain
 }
 
 // Where a seat would come to rest if it began to brake after taking `step` to reach `pose`.
@@ -215,4 +223,10 @@ proof fn fits_under_ceiling(pose: Parts, gain: Share, limit: Share, travel: Size
   claim if pose.tilt.is_within(travel) and pose.at_gain(limit).is_within(travel) {
     pose.at_gain(gain).is_within(travel)
   }
+}
+
+proof fn rounds_inward(tilt: Int, sudden: Int, gain: Share, limit: Int) {
+  require -limit <= tilt <= limit and is_within_at(tilt, tilt + sudden, gain, limit)
+
+  claim -limit <= tilt + part_of(sudden, gain, fixed.one) <= limit
 }

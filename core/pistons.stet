@@ -93,9 +93,12 @@ internal fn Pistons.toward(self, goal: Pistons, max_step: Size) -> Pistons {
 
 // How much of the straight way to `goal` can be gone before a piston goes out past `limit`.
 internal inline fn Pistons.share_toward(self, goal: Pistons, limit: Size) -> Share {
-  require @fits(1 << 57) and goal.fits(3 << 61) and limit <= 1 << 50
+  require @fits(1 << 55) and goal.fits(3 << 61) and limit <= 1 << 50
 
   claim if goal.is_within(limit) { result == fixed.one }
+  claim if @is_within(limit) {
+    every share in 0..=fixed.one { @is_within_at(goal, share, limit) == (share <= result) }
+  }
 
   front = share_toward(@front, goal.front, limit)
   left = share_toward(@left, goal.left, limit)
@@ -104,7 +107,14 @@ internal inline fn Pistons.share_toward(self, goal: Pistons, limit: Size) -> Sha
 }
 
 inline fn share_toward(height: Int, goal: Int, limit: Size) -> Share {
-  require height.abs() <= 1 << 57 and goal.abs() <= 3 << 61 and limit <= 1 << 50
+  require -(1 << 55) <= height <= 1 << 55 and -(3 << 61) <= goal <= 3 << 61 and limit <= 1 << 50
+
+  claim if -limit <= goal <= limit { result == fixed.one }
+  claim if -limit <= height <= limit {
+    every share in 0..=fixed.one {
+      is_within_at(height, goal, share, limit) == (share <= result)
+    }
+  }
 
   if -limit <= goal <= limit { return fixed.one }
   (way, room) = if goal > 0 {
@@ -114,6 +124,19 @@ inline fn share_toward(height: Int, goal: Int, limit: Size) -> Share {
   }
 
   fixed.share_within(way, max(room, 0))
+}
+
+// Whether the point at this share of the way to `goal` is within `limit`, before any rounding.
+pub spec fn Pistons.is_within_at(self, goal: Pistons, share: Int, limit: Int) -> Bool {
+  is_within_at(@front, goal.front, share, limit)
+    and is_within_at(@left, goal.left, share, limit)
+    and is_within_at(@right, goal.right, share, limit)
+}
+
+pub spec fn is_within_at(height: Int, goal: Int, share: Int, limit: Int) -> Bool {
+  opaque
+
+  -limit * fixed.one <= height * fixed.one + (goal - height) * share <= limit * fixed.one
 }
 
 pub spec fn Pistons.is_within(self, limit: Int) -> Bool { @is_near(level, limit) }

@@ -61,7 +61,7 @@ internal type Pose = Pistons where it.fits(max_travel)
 internal type Step = Pistons where it.fits(2 * max_travel)
 
 // Heights that a seat makes for, which may be far beyond its travel.
-internal type NearPose = Pistons where it.fits(1 << 47)
+internal type NearPose = Pistons where it.fits(3 << 45)
 
 internal fn Lean.fits(self, limit: Size) -> Bool {
   -limit <= @forward <= limit and -limit <= @right <= limit

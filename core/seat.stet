@@ -57,6 +57,16 @@ pub fn Seat.advance(edit self, tick: Tick, drive: Drive) {
     @is_playing() and drive.is_chase(old @pose, lead.pose.shrunk_to(drive.limits.travel), @pose)
   }
 
+  // A drop or a stall never starts a fade, or sets one back.
+  claim if @is_on and tick is not :pause and (old self).fade_left() is some(before) {
+    @fade_left() is some(now) and now <= before
+  }
+
+  // A gap only ends with the seat exactly in step.
+  claim if (old self).is_closing_gap() and @is_playing() {
+    if tick is :frame(lead) | :frame_after_drop(lead) { @pose == lead.pose }
+  }
+
   // One that's off or resting comes smoothly a frame nearer to being level, and then stays there.
   claim if not @is_on or tick.is_rest() { @is_leveling_from(old self, drive) }
 
@@ -105,6 +115,11 @@ inline fn Seat.leave(edit self, drive: Drive, is_stall: Bool) {
 // Rejoining the film starts the braking over, which makes it longer. So a seat that's braking close
 // to the end of its travel carries on until it has room.
 fn Seat.rejoin(edit self, lead: Lead, drive: Drive) {
+  proved require @is_sound(drive) and not @is_following
+
+  claim if @is_following { @glide.is_sound(drive) } else { self == old self }
+  claim if old @stalled_fade is some(frames) { @fade_left() == frames }
+
   if @stalled_fade is some(frames_left) {
     // At full strength, this frame's own motion may slow the seat enough.
     has_room = drive.has_room_to_brake(@pose, @step)
@@ -134,6 +149,8 @@ inline fn Seat.start_glide(edit self, drive: Drive) {
 
 // Where this frame takes a seat that has no gap to close.
 inline fn Seat.glide_toward(edit self, goal: Pose, drive: Drive) -> Pose {
+  proved require @glide.is_sound(drive) and @pose.is_within(drive.limits.travel)
+
   wanted = if @glide.frames_left > 0 { @glide.next(goal, drive) } else { goal }
   drive.next_pose(@pose, wanted, @is_following)
 }
@@ -141,6 +158,8 @@ inline fn Seat.glide_toward(edit self, goal: Pose, drive: Drive) -> Pose {
 // The film has jumped, and the seat will carry on from where it is, at the speed that it has. If
 // it's fading in, the fade goes on, and the gap takes over its braking.
 fn Seat.open_gap(edit self, lead: Lead, drive: Drive) {
+  claim @gap.is_open() and @glide == Glide { ..old @glide, first_step: level }
+
   @glide.first_step = level
   previous = @glide.blend(lead.previous, drive)
   earlier = @glide.blend(lead.earlier, drive, frames_ago: 1)
@@ -151,6 +170,13 @@ fn Seat.open_gap(edit self, lead: Lead, drive: Drive) {
 // for the gap, so a limit may hold the seat back. Then its sudden motion brakes as much as it has
 // to, and what it loses becomes part of the gap, so that there's nothing to catch up on.
 fn Seat.close_gap(edit self, lead: Lead, drive: Drive) -> Pose {
+  require @gap.is_open()
+  proved require @glide.is_sound(drive) and @pose.is_within(drive.limits.travel)
+
+  claim result.is_within(drive.limits.travel) and drive.is_safe_move(@pose, result)
+  claim @glide.is_sound(drive) and @glide.frames_left == max(old @glide.frames_left - 1, 0)
+  claim if not @gap.is_open() and @glide.frames_left == 0 { result == lead.pose }
+
   size = @pose.minus(@glide.blend(lead.previous, drive))
   course = if @glide.frames_left > 0 { @glide.next(lead.pose, drive) } else { lead.pose }
   wanted = course.plus(@gap.next(size, drive))
@@ -249,6 +275,7 @@ pub spec fn Seat.is_within(self, limits: Limits) -> Bool {
 pub spec fn Seat.is_sound(self, drive: Drive) -> Bool {
   @is_within(drive.limits)
     and @glide.is_sound(drive)
+    and (@stalled_fade else 0) <= drive.glide_frames
     and if @is_following {
       drive.can_stop(@pose.front, @step.front)
         and drive.can_stop(@pose.left, @step.left)
@@ -265,6 +292,13 @@ pub spec fn Seat.switched(self, is_on: Bool) -> Seat { Seat { ..self, is_on } }
 // Whether the seat is on, and has finished joining the film and closing any gap.
 pub spec fn Seat.is_playing(self) -> Bool {
   @is_on and @is_following and @glide.frames_left == 0 and not @gap.is_open()
+}
+
+pub spec fn Seat.is_closing_gap(self) -> Bool { @is_following and @gap.is_open() }
+
+// How many frames of the film the seat needs to reach full strength, unless it has to start over.
+pub spec fn Seat.fade_left(self) -> Int? {
+  if @is_following { @glide.frames_left } else { @stalled_fade }
 }
 
 // Whether the seat is level, with no speed left to lose.

@@ -108,7 +108,7 @@ fn angle_within(rig: Rig, distance: Size) -> Size {
 
 // Takes the next frame's motion, and returns its pose.
 pub fn Washout.next(edit self, camera: Motion) -> Parts {
-  claim @rig == old @rig and result.tilt.is_within(@rig.travel_mm * 800_000)
+  claim @rig == old @rig and result.tilt.is_within(@rig.travel_mm * 800_000 - 400_000)
 
   // Starting to tilt swings the head against the shove. So the tilt is worked out first, from the
   // frames before this one, and the shove has its first frame to itself.

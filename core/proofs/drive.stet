@@ -108,3 +108,27 @@ proof fn slower_than_three_seconds(part: Int, whole: Int, glide: Int, frames: In
 
   mul_monotonic(9 * frames * frames, glide * seconds * glide * seconds, part)
 }
+
+// Rounding only takes a piston back toward `first`, and all the moves between two safe ones are
+// safe.
+proof fn rounds_safely(drive: Drive, from: Int, first: Int, goal: Int, share: Share) {
+  spec (top, half_steps) = (drive.limits.step, drive.brake_frames - 1)
+  spec to = first + (goal - first) * share / fixed.one
+
+  claim if -top <= first - from <= top
+      and drive.can_stop(first, first - from)
+      and is_within_at(first - from, goal - from, share, top)
+      and is_within_at(
+        2 * first + half_steps * (first - from),
+        2 * goal + half_steps * (goal - from),
+        share,
+        2 * drive.limits.travel,
+      ) {
+    -top <= to - from <= top and drive.can_stop(to, to - from)
+  }
+
+  exact = (goal - first) * share
+  prove min(exact, 0) * half_steps
+    <= (to - first) * fixed.one * half_steps
+    <= max(exact, 0) * half_steps
+}
