@@ -70,6 +70,11 @@ pub fn Seat.advance(edit self, tick: Tick, drive: Drive) {
   // One that's off or resting comes smoothly a frame nearer to being level, and then stays there.
   claim if not @is_on or tick.is_rest() { @is_leveling_from(old self, drive) }
 
+  // Nearly always, a seat is playing and can go straight to the lead's pose.
+  if tick is :frame(lead) and @is_playing() and drive.allows(@pose, lead.pose) {
+    return @move_to(lead.pose)
+  }
+
   match tick {
     :frame(lead) | :frame_after_drop(lead) if @is_on => if not @is_following {
       @rejoin(lead, drive)
@@ -96,6 +101,10 @@ pub fn Seat.advance(edit self, tick: Tick, drive: Drive) {
     else => @glide_toward(level, drive)
   }
 
+  @move_to(next)
+}
+
+inline fn Seat.move_to(edit self, next: Pose) {
   @previous_step = @step
   @step = next.minus(@pose)
   @pose = next
@@ -290,7 +299,7 @@ pub spec fn Seat.is_sound(self, drive: Drive) -> Bool {
 pub spec fn Seat.switched(self, is_on: Bool) -> Seat { Seat { ..self, is_on } }
 
 // Whether the seat is on, and has finished joining the film and closing any gap.
-pub spec fn Seat.is_playing(self) -> Bool {
+pub inline fn Seat.is_playing(self) -> Bool {
   @is_on and @is_following and @glide.frames_left == 0 and not @gap.is_open()
 }
 
