@@ -99,12 +99,21 @@ test "on any rig, a seat comes exactly back in step, even if the film stays at t
   rate: FrameRate,
   shots: [Motion; 5],
   actions: [Action; 6],
+  pause_before: u8,
 ) {
   // A switch-on may take over half an hour. Past 20,000 frames, this raises the rig's speed.
   slowest = (rig.travel_mm * rate.frames).ceil_div(10_000 * rate.seconds)
   speed_mm_per_s = max(rig.speed_mm_per_s, slowest)
   var pair = Pair(Rig { ..rig, speed_mm_per_s }, tuning, rate, shots)
-  for action in actions { pair.act(action) }
+  for i, action in actions {
+    // A pause of over half a second starts a fade-in, which the later actions may interrupt.
+    if i == pause_before {
+      for _ in 0..rate.frames_in(1s) { pair.seat.tick(none, shots) }
+    }
+
+    pair.act(action)
+  }
+
   switch_on_frames = rate.frames_in(max(3s, 2s * rig.travel_mm / speed_mm_per_s))
   pair.play(3 * switch_on_frames + 100)
   for _ in 0..100 {
