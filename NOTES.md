@@ -1,33 +1,36 @@
 # Notes
 
 ## Open questions
-The figures are for the default rig and tuning at 24 frames a second, unless they say otherwise.
-- **Should catching up after dropped frames be gentle?** The spec ties the seats to the frame count, so they catch up as soon as they can. A piston may go from rest to top speed in one frame, and stop as suddenly. In a slow tilt, 5 dropped frames feel like a bump of 4.8 m/s² that isn't in the film, or 21 m/s² at 120 frames a second. The alternative is a limit on acceleration, which leaves the seats behind for longer.
-- **Should an oversized movement reduce the tilt too?** The whole pose is reduced, starting up to half a second early. So a rider in a steady 1 m/s² pull feels a false surge of 1 to 2 m/s², and a turn of 10 to 16 degrees a second, before the crash is on the screen. The alternative is to keep the tilt, and give the crash only the travel that's left.
-- **Should a stall of a frame or two count as a pause?** Even one call of `rest` makes the seats glide back in over 3 seconds. A bump is played at 9% half a second later, and at 28% after a second. The alternative is to hold the seats briefly, and then carry on at full size.
-- **What are the real seat's measurements?** The spec gives none. The defaults in `Rig` are a guess at a typical seat, with one piston in front and two behind.
-- **How should three upright pistons shove a rider forward or sideways?** They can't slide the seat, so a shove is a small, quick lean that carries the rider's head that way. The slow tilt then goes the other way. Between the two, the rider feels up to half of the force the wrong way: for 0.4 s at 1 m/s², and 1.3 s at 1 g. The shove's lean also adds to the tilt, so after 1 g the seat leans 185 mrad and creeps back at 4 degrees a second, which may be noticed. A smaller `shove_ms` makes that lean smaller, and the shove with it.
-- **Should the seats be level on the film's last frame?** That would fade out the finale, so they play it in full, and return to level afterward.
+- **Should a stall restart a fade-in that's under way?** The ticket on jolts only says what a seat that was playing does. Here the fade goes on from where it was, as it does after a drop, since frequent stalls would otherwise keep a seat muted for good.
 
 ## Rules that must always hold
 1. No piston goes past the end of its travel.
 2. No piston moves faster than its top speed.
-3. A movement that's too big is reduced on all three pistons together, so it keeps its shape.
+3. A movement that's too big is reduced on all three pistons together, so it keeps its shape. That never changes the tilt.
 4. The seats play the frame that's on the screen: never early, never late, and never past the film's last.
-5. A seat that's switched off returns smoothly to level and stays there, whatever the film does and whatever the seat was doing, even catching up after dropped frames.
+5. A seat that's switched off returns smoothly to level and stays there, whatever the film does and whatever the seat was doing, even closing a gap.
 6. Sudden motion is felt at once, a lasting force becomes a slow tilt, and then the seat creeps back to center unnoticed.
 7. A frame takes the same small amount of work for each seat, however long the film is.
+8. A drop or a stall adds no jolt of its own, and delays no sudden motion. On every rig, a seat that's left on comes exactly back in step with a film that it can play.
 
 ## Other rules
+The figures are for the default rig and tuning at 24 frames a second.
+- The default rig's measurements stay as they are, with one piston in front and two behind.
+- A forward or sideways shove is a small, quick lean, and the slow tilt then goes the other way. Between the two, the rider feels up to half of the force the wrong way: for 0.4 s at 1 m/s², and 1.3 s at 1 g.
+- The finale plays in full, and the seats return to level afterward.
 - A lasting force is imitated only up to the greatest tilt, which by default feels like 0.12 g. A lasting lift or drop can't be imitated, and fades away.
-- An oversized movement reduces the whole pose, tilt included, from up to half a second before it. A seat that's already tilted may then turn faster than the tuning's tilt rate.
-- Afterward the motion returns to full size slowly, which can take several seconds.
+- An oversized movement reduces the shoves and lifts, from up to half a second before it. They get only what the tilt leaves, so a crash in a tilted seat is weaker.
+- Afterward they return to full size slowly, which can take several seconds.
+- On slow pistons, a reduced movement can fall behind. If it leaves a piston so near the end that the tilt's own step isn't safe, the travel comes first, and the tilt is held back too.
 - A seat that's following the film always stays far enough from the end of travel that it could still brake. So a quick movement may be reduced even though it's within the travel and the top speed.
 - The film doesn't use the last half millimeter of the travel.
 - A seat that's switched off while it's moving brakes for a fifth of a second, so it may go a little farther from level first.
-- If the film resumes or the seat is switched on while it's braking close to the end of travel, it waits up to that fifth of a second before it glides back in.
-- Pistons that are too slow for a 3-second glide get a longer one. On the way back into the film they may still need their top speed, and then arrive a little late, with a bump like that after dropped frames.
-- After dropped frames, the seats catch up as fast as their pistons allow, but slow down near the end of travel. A film can't be rewound: park the seats, and start a new `Row`.
+- If the film resumes or the seat is switched on while it's braking close to the end of travel, it waits up to that fifth of a second before it rejoins the film. That goes for a stall too, since it would otherwise have to stop almost dead.
+- Pistons that are too slow for a 3-second glide get a longer one. After a fade-in they may arrive a little late, with a bump.
+- After a drop or a stall, a seat loses its difference in speed from the film in a fifth of a second, as when it's switched off. Each further drop or stall starts the gap's time again.
+- The gain makes room for the film, but not for a gap on top of it. A seat that meets a limit while it's closing one brakes its sudden motion, and the gap may last longer. `gain_percent` doesn't show that.
+- A seat that's off for any frame of a stall fades in afterward. Below 2 frames a second, one rest is already a pause.
+- A film can't be rewound: park the seats, and start a new `Row`.
 - A cut between shots isn't detected. If the track has its jump as an acceleration, it's played as a crash.
 - Below 4 frames a second, the default rig's forward and sideways shoves are felt the wrong way, since their lean outweighs them.
 - Felt motion is the force at the rider's head, for small angles. It leaves out the sense of turning.

@@ -1,7 +1,7 @@
 # seats
 A simulated row of cinema motion seats, as a Stet package. Give it a camera's accelerations, one frame at a time, and it returns the heights of each seat's three pistons, and what the rider feels beside what the film intended.
 
-Its washout filter plays sudden motion as a short shove, imitates a lasting force with a slow tilt, and creeps back to center. It looks half a second ahead, so a movement that's too big is played smaller and isn't cut off. All of its arithmetic is in integers.
+Its washout filter plays sudden motion as a short shove, imitates a lasting force with a slow tilt, and creeps back to center. It looks half a second ahead, so a shove or a lift that's too big is played smaller and isn't cut off, while the tilt plays on unchanged. All of its arithmetic is in integers.
 
 The tilt always leaves room for sudden motion. On a rig that's too small or slow for the tuning, its greatest angle and rate are lowered until, in any direction, it takes at most four fifths of a piston's travel, and moves one at no more than half its top speed, or its travel in a second. The travel here leaves out the last half millimeter. The default rig keeps all of the default tilt.
 
@@ -29,17 +29,17 @@ fn main() {
 | Call | What it does |
 |-|-|
 | `Row(film, seat_count, rig, tuning)` | Starts a showing. `Rig` has a seat's size and limits (by default ±60 mm and 300 mm/s), and `Tuning` has how it feels. Both may be left out. |
-| `show(frame, camera)` | Moves the seats for the frame on the screen. Frames may be skipped. It fails for one that has passed, or isn't in the film. |
-| `rest()` | Lets a frame's time pass while the film is paused or over. The seats glide to level. |
+| `show(frame, camera)` | Moves the seats for the frame on the screen. Frames may be skipped: a seat carries on from where it is, plays the film's sudden motion, and closes its gap in the time of a switch-on. It fails for one that has passed, or isn't in the film. |
+| `rest()` | Lets a frame's time pass while the film is paused or over. The seats glide to level. After a stall of half a second or less they carry on as after skipped frames, and after a longer pause they fade back in. |
 | `switch_off(seat)`, `switch_on(seat)` | Glides one seat to level, or back into the film, in 3 seconds, or longer if its pistons are slow. |
 | `pistons(seat)` | The front, left and right pistons' heights, in nanometers above center. |
 | `compare(seat)` | The intended and felt motion in mm/s²: surge (forward), sway (right) and heave (up), without gravity. A `Score` averages these over a ride. |
-| `gain_percent()` | How much of its full size the motion is being played at. |
+| `gain_percent()` | How much of their full size the shoves and lifts are being played at. |
 | `film.rate.time_of(frame)` | When a frame is due, with no drift at rates such as 24000/1001. |
 
 The package has no clock, so make one call of `show` or `rest` for each frame's time.
 
-demo/ previews a mine cart ride as a table, and bench/ times a ten-minute film. At 120 frames a second, a frame takes about 0.2 µs for the row, and 4 ns for each seat. The row's part grows with the frame rate, to about 1 µs at 1000.
+demo/ previews a mine cart ride as a table, and bench/ times a ten-minute film. At 120 frames a second, a frame takes about 0.2 µs for the row, and 4 ns for each seat, or 30 while it's closing a gap. The row's part grows with the frame rate, to about 1 µs at 1000.
 
     stet build demo/main.stet -o tmp/demo && tmp/demo
     stet build bench/main.stet -o tmp/bench && tmp/bench
@@ -54,11 +54,13 @@ These hold for every rig, tuning and frame rate, and every film whose camera rea
 **Playing the film**
 - `show` accepts exactly the film's frames that haven't passed, and a refusal changes nothing. The intended motion that it reports is that frame's own, however many were dropped.
 - At every frame rate, the row has read the half second that starts with the frame on the screen, or all that's left of the film.
-- A seat that's playing makes for the washout's pose for that same frame, with one gain on all three pistons. That gain always brings the pose within the travel, so nothing is left to cut off.
-- The seat reaches that pose if its top speed and its room to brake allow. Otherwise all three pistons go the same fraction of the way, to the nanometer, and as far as they may.
-- A film that fits is played exactly, at the washout's pose on every frame. It fits if no piston ever needs more than its top speed, and each could always brake to a stop half a millimeter short of the end of travel. That's for one seat, with no frame dropped, no pause and no switch.
+- The row moves an imaginary seat, the lead, through every frame, shown or dropped. It makes for the washout's whole tilt for that frame, plus the shoves and lift at one gain on all three pistons. That gain always brings the pose within the travel, so nothing is left to cut off.
+- The lead reaches that pose if its top speed and its room to brake allow. Otherwise it takes the tilt's whole step, and all three pistons go the same fraction of the rest of the way, as far as they may. Only if the tilt's step alone isn't safe can that be shortened too.
+- A seat that has had no dropped frame, rest or switch is exactly where the lead is.
+- A film that fits is played exactly by the lead, at the washout's pose on every frame, whatever is dropped. It fits if no piston ever needs more than its top speed, and each could always brake to a stop half a millimeter short of the end of travel.
+- Neither dropped frames nor a stall starts a fade-in, or sets one back. A gap only ends with the seat exactly where the lead is.
 
-Those stop at the washout, whose poses they take as given. They don't say how far an oversized movement is reduced, only that it's enough. Nor do they say where a seat is while it glides back into the film, beyond the limits above, or that it ever gets there.
+Those stop at the washout, whose poses they take as given. They don't say how far an oversized movement is reduced, only that it's enough. Nor do they say where a seat is while it fades in or closes a gap, beyond the limits above, or that it ever gets back in step.
 
 **Switching off, and pausing**
 - The way back to level is smooth on every frame, whatever the seat was doing. No piston's acceleration is over 5.1 × `speed_mm_per_s`, plus the smaller of ⅔ × `travel_mm` and 1.1 × `speed_mm_per_s`. For the default rig that's 1570 mm/s². Rounding may add 24 nm to a change of step, which is 0.06 mm/s² at 50 frames a second.
@@ -72,9 +74,11 @@ Those stop at the washout, whose poses they take as given. They don't say how fa
 - The filter runs once for each of the film's frames, in order.
 
 ## What's only tested
-- A shove is felt on its own frame, and a lasting force through the tilt. The filter keeps the slow tilt within its angle and rate, though a shove's lean and a falling gain add to those. The creep back from a lift is under 50 mm/s², and it ends at exactly center.
-- The gain eases down ahead of an oversized movement, reduces it no more than it has to, and creeps back afterward. With no frames dropped, only the top speed or a falling gain can put a seat behind the reduced pose.
-- A seat that's switched on again, or whose film resumes, rejoins it gently and is then in step. Both are tested only on the default rig, and slow pistons can arrive late, with a bump.
+- A shove is felt on its own frame, and a lasting force through the tilt. The filter keeps the slow tilt within its angle and rate, and within its share of the rig, though a shove's lean adds to those. The creep back from a lift is under 50 mm/s², and it ends at exactly center.
+- The gain eases down ahead of an oversized movement, reduces it no more than it has to, and creeps back afterward. With no frames dropped, only the top speed or a falling gain can put a seat behind the reduced pose. No lift changes the tilt, on any rig.
+- After dropped frames or a stall, a seat accelerates as an uninterrupted one does, apart from the gentle closing of its gap, and is in step in 3 seconds. That's tested where no limit is met. In rough films that meet the limits, at 120 frames a second, a piston's acceleration is at most 3 m/s² more than it would have been.
+- On any rig, a seat that's left on comes exactly back in step, within about three times as long as a switch-on takes.
+- A seat that's switched on again, or whose film resumes after a pause, fades in gently. That's tested only on the default rig, and slow pistons can arrive late, with a bump.
 - The pistons agree with a floating-point model to a thousandth of their travel. The felt motion agrees with a model to about 1 mm/s², and with cases worked by hand. Neither has been compared with a real seat.
 - A `Score`'s averages, `gain_percent` and `time_of` give the right numbers.
 

@@ -241,7 +241,6 @@ pub fn Row.rest(edit self) {
 
 fn advance_all(edit seats: [Seat], tick: Tick, drive: Drive) {
   proved require every seat in seats { seat.is_sound(drive) }
-
   proved require if tick is :frame(lead) { lead.pose.is_within(drive.limits.travel) }
 
   claim every seat in seats { seat.is_sound(drive) }

@@ -147,7 +147,7 @@ fn Drive.share_left(self, from: Pose, first: NearPose, goal: NearPose) -> Share 
 }
 
 // Moves in a straight line toward `goal`, as far as the top speed allows while leaving room to
-// brake. A seat may be switched off on any frame, even one on which it's catching up.
+// brake. A seat may be switched off on any frame.
 fn Drive.chase(self, from: Pose, goal: Pose) -> Pose {
   proved require from.is_within(@limits.travel) and goal.is_within(@limits.travel)
 
