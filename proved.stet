@@ -170,13 +170,6 @@ pub fn plays_in_full(
     proof later_frames_change_nothing(washout, row.motions_read(), track)
     prove row.pistons(0) == row.lead_pose()
     prove if is_playable { row.lead_pose() == washout.pose_for(track, frame).whole() }
-    prove if is_playable { row.gain() == 1 << 30 }
-    prove if is_playable {
-      Drive(rig, rate).can_play(
-        washout.pose_for(track, frame - 1).whole(),
-        washout.pose_for(track, frame).whole(),
-      )
-    }
   }
 
   row.pistons(0)

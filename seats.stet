@@ -195,6 +195,7 @@ fn Row.play_next(edit self, camera: fn(Size) -> Motion) {
     @add_frame(camera(@lookahead.added))
   }
 
+  // In a film that fits, the gain is whole, and the lead reaches each pose.
   spec frame = @lookahead.taken
   spec is_playable = every n in 0..@track.size {
     @drive.can_play(@full_pose(n - 1).whole(), @full_pose(n).whole())

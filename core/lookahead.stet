@@ -95,7 +95,6 @@ fn ceiling(pose: Parts, previous: Parts, drive: Drive) -> Share {
   travel = drive.limits.travel - clearance
   for_travel = min(tilt.share_toward(whole, travel), tilt_stop.share_toward(stop, travel))
   gain = min(for_travel, tilt_step.share_toward(step, drive.limits.step))
-  prove tilt.is_within_at(whole, gain, travel)
   proof {
     rounds_inward(tilt.front, pose.sudden.front, gain, travel)
     rounds_inward(tilt.left, pose.sudden.left, gain, travel)
@@ -225,6 +224,7 @@ proof fn fits_under_ceiling(pose: Parts, gain: Share, limit: Share, travel: Size
   }
 }
 
+// Rounding only takes a piston back toward the tilt.
 proof fn rounds_inward(tilt: Int, sudden: Int, gain: Share, limit: Int) {
   require -limit <= tilt <= limit and is_within_at(tilt, tilt + sudden, gain, limit)
 

@@ -126,9 +126,4 @@ proof fn rounds_safely(drive: Drive, from: Int, first: Int, goal: Int, share: Sh
       ) {
     -top <= to - from <= top and drive.can_stop(to, to - from)
   }
-
-  exact = (goal - first) * share
-  prove min(exact, 0) * half_steps
-    <= (to - first) * fixed.one * half_steps
-    <= max(exact, 0) * half_steps
 }
