@@ -1,7 +1,7 @@
 # Notes
 
 ## Open questions
-- **Should a stall restart a fade-in that's under way?** The ticket on jolts only says what a seat that was playing does. Here the fade goes on from where it was, as it does after a drop, since frequent stalls would otherwise keep a seat muted for good.
+- **Does a change of strength go on while no frame is shown?** The ticket says that it "carries on through" drops and stalls. Here its time keeps running through dropped frames and rests, unlike a fade-in's, so that a struggling projector can't keep a rider waiting for a gentler ride.
 
 ## Rules that must always hold
 1. No piston goes past the end of its travel.
@@ -12,6 +12,8 @@
 6. Sudden motion is felt at once, a lasting force becomes a slow tilt, and then the seat creeps back to center unnoticed.
 7. A frame takes the same small amount of work for each seat, however long the film is.
 8. A drop or a stall adds no jolt of its own, and delays no sudden motion. On every rig, a seat that's left on comes exactly back in step with a film that it can play.
+9. On every rig, a seat that's left on settles at exactly its share of the full ride, on the same frame, whatever other seats are set to. Its share is the lower of its own strength and the house limit.
+10. No change of strength or of the house limit jolts a rider, however often it's made. Rules 1, 2, 5 and 7 hold at every strength, and during every change.
 
 ## Other rules
 The figures are for the default rig and tuning at 24 frames a second.
@@ -29,6 +31,10 @@ The figures are for the default rig and tuning at 24 frames a second.
 - Pistons that are too slow for a 3-second glide get a longer one. After a fade-in they may arrive a little late, with a bump.
 - After a drop or a stall, a seat loses its difference in speed from the film in a fifth of a second, as when it's switched off. Each further drop or stall starts the gap's time again.
 - The gain makes room for the film, but not for a gap on top of it. A seat that meets a limit while it's closing one brakes its sudden motion, and the gap may last longer. `gain_percent` doesn't show that.
+- After a drop or a stall, a fade-in goes on from where it was.
+- Only the settings that stand when a frame's time passes count, so one that's undone before then does nothing.
+- A change that's reversed midway slows down before it turns back, so the strength first goes a little farther the old way.
+- A change of strength starts a gap's time again, as a drop does. If a limit holds the seat back during a change, what it loses becomes a gap.
 - A seat that's off for any frame of a stall fades in afterward. Below 2 frames a second, one rest is already a pause.
 - A film can't be rewound: park the seats, and start a new `Row`.
 - A cut between shots isn't detected. If the track has its jump as an acceleration, it's played as a crash.
