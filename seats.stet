@@ -16,6 +16,7 @@ import ./core/lookahead { Cue, Lookahead }
 import ./core/pistons { level }
 import ./core/rig as rigs
 import ./core/seat { Seat, Tick }
+import ./core/strength as strengths
 import ./core/washout { Parts, Washout }
 
 pub type AxisScore = comparison.AxisScore
@@ -37,6 +38,7 @@ pub type ShoveMs = washout.ShoveMs
 pub type SlowMs = washout.SlowMs
 pub type Tilt = washout.Tilt
 pub type TiltRate = washout.TiltRate
+pub type Percent = strengths.Percent
 
 // A frame that can't be played. Each case holds the frame's number.
 pub type WrongFrame = not_in_film(Int) | already_passed(Int)
@@ -250,7 +252,7 @@ fn advance_all(edit seats: [Seat], tick: Tick, drive: Drive) {
   claim if tick is not :pause { are_as_strong(seats, old seats) }
   claim if tick is :frame(lead) { are_chasing(seats, old seats, lead.pose, drive) }
 
-  for edit seat in seats { seat.advance(tick, drive) }
+  for edit seat in seats { seat.play(tick, drive) }
 }
 
 // From the next frame, this seat glides to level and stays there.
@@ -284,6 +286,19 @@ pub fn Row.is_on(self, seat: Size) -> Bool {
   require seat < @seat_count()
 
   @seats[seat].is_on
+}
+
+// Sets how much of the full ride this seat plays.
+pub fn Row.set_strength(edit self, seat: Size, percent: Percent) {
+  require seat < @seat_count()
+
+  @seats[seat].strength.setting = percent
+}
+
+pub fn Row.strength(self, seat: Size) -> Percent {
+  require seat < @seat_count()
+
+  @seats[seat].strength.setting
 }
 
 pub fn Row.seat_count(self) -> Size { @seats.size }

@@ -6,6 +6,10 @@ import ./pistons { Pistons, level }
 import ./rig { Pose, Step }
 import ./washout { Parts }
 
+// A part of the full ride, in billionths. Unlike a `Share`, it holds each percentage exactly.
+pub type Portion = Int where 0 <= it <= 100 * per_percent
+pub const per_percent = 10_000_000
+
 pub data Lead {
   // Its poses in the latest frame and the two before, even if those were dropped.
   pose: Pose = level,
@@ -29,6 +33,28 @@ pub fn Lead.advance(edit self, goal: Parts, drive: Drive) {
   @tilt = goal.tilt
   (@earlier, @previous) = (@previous, @pose)
   @pose = drive.next_pose_via(@pose, @pose.plus(@tilt_step), goal.whole())
+}
+
+// The same moves at a part of their size.
+pub fn Lead.at_strength(self, now: Portion) -> Lead {
+  Lead {
+    pose: portion_of(@pose, now),
+    previous: portion_of(@previous, now),
+    earlier: portion_of(@earlier, now),
+    tilt: portion_of(@tilt, now),
+    tilt_step: portion_of(@tilt_step, now),
+  }
+}
+
+inline fn portion_of(full: Step, portion: Portion) -> Pistons {
+  claim result.is_between(level, full)
+
+  whole = 100 * per_percent
+  Pistons {
+    front: full.front * portion / whole,
+    left: full.left * portion / whole,
+    right: full.right * portion / whole,
+  }
 }
 
 // The part of the latest step that wasn't the tilt's.

@@ -10,6 +10,7 @@ import ./lead { Lead }
 import ./pistons { Pistons, level }
 import ./proofs/glide { braking_step, eased, glides_on, is_on_course, starts_on_course }
 import ./rig { Limits, Pose, Rig, Step }
+import ./strength { Strength }
 
 // A change between following the film and resting. An imaginary seat brakes from where this one
 // was, and this one crosses from that to its goal along an S-curve. So its speed never jumps,
@@ -23,6 +24,7 @@ pub inline fn Tick.is_rest(self) -> Bool { self is :stall | :pause }
 
 pub type Seat {
   pub is_on: Bool = true,
+  pub strength: Strength = Strength(),
   pub readonly pose: Pose = level,
   pub readonly step: Step = level,
   previous_step: Step = level,
@@ -44,8 +46,24 @@ pub fn Seat.felt(self, rig: Rig, rate: FrameRate) -> Motion {
   rig.felt(rate, @pose, @speedup())
 }
 
+// Moves for one frame, with the film at this seat's own strength.
+pub inline fn Seat.play(edit self, tick: Tick, drive: Drive) {
+  proved require @is_sound(drive)
+
+  if @strength.is_full() { return @advance(tick, drive) }
+  if not @is_following and @stalled_fade is none { @strength.leave() }
+  @strength.advance()
+  own_tick: Tick = match tick {
+    :frame(lead) => :frame(@strength.applied_to(lead))
+    :frame_after_drop(lead) => :frame_after_drop(@strength.applied_to(lead))
+    :stall | :pause => tick
+  }
+
+  @advance(own_tick, drive)
+}
+
 // Moves for one frame: with the film if it's playing and the seat is on, or else back to level.
-pub fn Seat.advance(edit self, tick: Tick, drive: Drive) {
+fn Seat.advance(edit self, tick: Tick, drive: Drive) {
   proved require @is_sound(drive)
 
   claim @is_sound(drive)
@@ -130,7 +148,7 @@ fn Seat.rejoin(edit self, lead: Lead, drive: Drive) {
   claim if old @stalled_fade is some(frames) { @fade_left() == frames }
 
   if @stalled_fade is some(frames_left) {
-    // At full strength, this frame's own motion may slow the seat enough.
+    // With no fade left, this frame's own motion may slow the seat enough.
     has_room = drive.has_room_to_brake(@pose, @step)
       or frames_left == 0 and drive.has_room_to_brake(@pose, @step.plus(lead.speedup()))
     if not has_room { return }
@@ -191,8 +209,8 @@ fn Seat.close_gap(edit self, lead: Lead, drive: Drive) -> Pose {
   wanted = course.plus(@gap.next(size, drive))
   if drive.allows(@pose, wanted) { return wanted }
 
-  strength = fixed.one - still_to_go(@glide.frames_left, drive)
-  slow_step = wanted.minus(@pose).minus(lead.sudden_step().scaled(strength)).minus(@gap.slip)
+  faded_in = fixed.one - still_to_go(@glide.frames_left, drive)
+  slow_step = wanted.minus(@pose).minus(lead.sudden_step().scaled(faded_in)).minus(@gap.slip)
   next = drive.next_pose_via(@pose, drive.braked(@pose, @step, slow_step), wanted)
   @gap.take_in(next.minus(wanted), next.minus(course), drive)
   next
@@ -305,7 +323,7 @@ pub inline fn Seat.is_playing(self) -> Bool {
 
 pub spec fn Seat.is_closing_gap(self) -> Bool { @is_following and @gap.is_open() }
 
-// How many frames of the film the seat needs to reach full strength, unless it has to start over.
+// How many frames of the film the seat needs to finish fading in, unless it has to start over.
 pub spec fn Seat.fade_left(self) -> Int? {
   if @is_following { @glide.frames_left } else { @stalled_fade }
 }

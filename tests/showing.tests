@@ -18,6 +18,15 @@ pub fn row_for(track: [Motion], fps: RateTerm = 24, rig: Rig = Rig {}) -> Row {
   Row(Film { frame_count: track.size, rate: FrameRate { frames: fps } }, 2, rig)
 }
 
+// Each piston at a percentage of its height, rounded toward zero.
+pub fn share_of(full: Pistons, percent: Int) -> Pistons {
+  Pistons {
+    front: full.front * percent / 100,
+    left: full.left * percent / 100,
+    right: full.right * percent / 100,
+  }
+}
+
 // Shows the frames from `first` up to `end`.
 pub fn watch(edit row: Row, track: [Motion], first: Int, end: Int) -> List<Seen> {
   var seen = List<Seen>()
