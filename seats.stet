@@ -288,7 +288,8 @@ pub fn Row.is_on(self, seat: Size) -> Bool {
   @seats[seat].is_on
 }
 
-// Sets how much of the full ride this seat plays.
+// Sets how much of the full ride this seat plays. From the next frame, it eases to that in the time
+// of a switch-on. A seat that has yet to start the film, or to fade back in, goes straight to it.
 pub fn Row.set_strength(edit self, seat: Size, percent: Percent) {
   require seat < @seat_count()
 

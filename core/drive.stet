@@ -46,6 +46,11 @@ pub fn Drive.new(rig: Rig, rate: FrameRate) -> Drive {
   Drive { limits, brake_frames: rate.frames_in(brake_time), glide_frames }
 }
 
+// How much of a glide's S-curve is still to go.
+internal inline fn Drive.still_to_go(self, frames_left: Size) -> Share {
+  fixed.smoothstep(fixed.share_within(@glide_frames, frames_left))
+}
+
 // Whether a seat that took `step` to reach `pose` could still stop within its travel.
 internal inline fn Drive.has_room_to_brake(self, pose: Pose, step: Pistons) -> Bool {
   require step.fits(1 << 40)

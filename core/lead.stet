@@ -35,12 +35,12 @@ pub fn Lead.advance(edit self, goal: Parts, drive: Drive) {
   @pose = drive.next_pose_via(@pose, @pose.plus(@tilt_step), goal.whole())
 }
 
-// The same moves at a part of their size.
-pub fn Lead.at_strength(self, now: Portion) -> Lead {
+// The same moves at a part of their size, which is given for the latest frame and the two before.
+pub fn Lead.at_strength(self, now: Portion, previous: Portion, earlier: Portion) -> Lead {
   Lead {
     pose: portion_of(@pose, now),
-    previous: portion_of(@previous, now),
-    earlier: portion_of(@earlier, now),
+    previous: portion_of(@previous, previous),
+    earlier: portion_of(@earlier, earlier),
     tilt: portion_of(@tilt, now),
     tilt_step: portion_of(@tilt_step, now),
   }

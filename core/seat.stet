@@ -4,7 +4,7 @@ part proofs/seat
 
 import ./drive { Drive, GlideFrames }
 import ./film { FrameRate, Motion }
-import ./fixed { Share }
+import ./fixed
 import ./gap { Gap }
 import ./lead { Lead }
 import ./pistons { Pistons, level }
@@ -52,10 +52,13 @@ pub inline fn Seat.play(edit self, tick: Tick, drive: Drive) {
 
   if @strength.is_full() { return @advance(tick, drive) }
   if not @is_following and @stalled_fade is none { @strength.leave() }
-  @strength.advance()
+  is_new_change = @strength.advance(drive)
+
+  // A change opens a gap, as a drop does. It stays empty unless a limit holds the seat back, and
+  // then the seat catches up gently.
   own_tick: Tick = match tick {
-    :frame(lead) => :frame(@strength.applied_to(lead))
-    :frame_after_drop(lead) => :frame_after_drop(@strength.applied_to(lead))
+    :frame(lead) if not is_new_change => :frame(@strength.applied_to(lead, drive))
+    :frame(lead) | :frame_after_drop(lead) => :frame_after_drop(@strength.applied_to(lead, drive))
     :stall | :pause => tick
   }
 
@@ -209,7 +212,7 @@ fn Seat.close_gap(edit self, lead: Lead, drive: Drive) -> Pose {
   wanted = course.plus(@gap.next(size, drive))
   if drive.allows(@pose, wanted) { return wanted }
 
-  faded_in = fixed.one - still_to_go(@glide.frames_left, drive)
+  faded_in = fixed.one - drive.still_to_go(@glide.frames_left)
   slow_step = wanted.minus(@pose).minus(lead.sudden_step().scaled(faded_in)).minus(@gap.slip)
   next = drive.next_pose_via(@pose, drive.braked(@pose, @step, slow_step), wanted)
   @gap.take_in(next.minus(wanted), next.minus(course), drive)
@@ -241,11 +244,7 @@ fn Glide.next(edit self, goal: Pose, drive: Drive) -> Pose {
 // The point that the S-curve has reached, between the imaginary seat and `goal`.
 inline fn Glide.blend(self, goal: Pose, drive: Drive, frames_ago: u8 = 0) -> Pose {
   if @frames_left == 0 { return goal }
-  goal.plus(@braking.minus(goal).scaled(still_to_go(@frames_left + frames_ago, drive)))
-}
-
-inline fn still_to_go(frames_left: Size, drive: Drive) -> Share {
-  fixed.smoothstep(fixed.share_within(drive.glide_frames, frames_left))
+  goal.plus(@braking.minus(goal).scaled(drive.still_to_go(@frames_left + frames_ago)))
 }
 
 // Whether a piston that's been braking from `first_step` for so many frames will stop within its

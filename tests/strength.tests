@@ -93,3 +93,88 @@ test "a seat at 0 stays level through drops, stalls and pauses" {
   for _ in 0..each(0, 5, 20) { row.rest() }
   expect watch(edit row, track, each(103, 108), 200).all(now => now.pistons == level)
 }
+
+test "a seat eases to a new strength, and feels a bump on the way" {
+  track = with_heave(pull(), 1000, 276, 276)
+  var row = row_for(track)
+  var surge = watch(edit row, track, 0, 240)[239].felt.surge
+  before = row.pistons(0)
+  for seat in 0..2 { row.set_strength(seat, 40) }
+  expect row.strength(0) == 40 and row.pistons(0) == before
+  for full in plain(track)[240..] {
+    row.set_strength(1, 40)
+    row.show(full.frame, n => track[n])
+    felt = row.compare(0).felt
+    expect 300 <= felt.surge <= 1100 and (felt.surge - surge).abs() <= 80
+    surge = felt.surge
+    if full.frame == 276 { expect 450 <= felt.heave <= 950 }
+
+    // Frame 311 is the change's 72nd.
+    expect (row.pistons(0) == share_of(full.pistons, 40)) == (full.frame >= 311)
+    expect row.pistons(1) == row.pistons(0)
+  }
+}
+
+test "a setting that's undone before the next frame does nothing" {
+  track = pull()
+  var row = row_for(track)
+  _ = watch(edit row, track, 0, 100)
+  for seat in 0..2 { row.set_strength(seat, 40) }
+  for frame in 100..200 {
+    row.set_strength(1, 90)
+    row.set_strength(1, 40)
+    row.show(frame, n => track[n])
+    expect row.pistons(1) == row.pistons(0)
+  }
+}
+
+test "a change that's under way doesn't alter the way back to level, or outlast a pause" {
+  track = with_heave(pull(), 1000, 185, 185)
+  var row = row_for(track), always_weak = row_at(track, [20])
+  _ = watch(edit row, track, 0, 140)
+  for seat in 0..2 { row.set_strength(seat, 60) }
+  _ = watch(edit row, track, 140, 150)
+  _ = watch(edit always_weak, track, 0, 150)
+  for rest in 0..13 {
+    if rest == 1 { row.set_strength(0, 20) }
+    row.rest()
+    always_weak.rest()
+    expect row.pistons(0) == row.pistons(1)
+  }
+
+  // Halfway through the fade, the bump is at half of 20%.
+  expect 95 <= watch(edit row, track, 150, 186)[35].felt.heave <= 105
+  _ = watch(edit always_weak, track, 150, 222)
+  _ = watch(edit row, track, 186, 222)
+  expect row.pistons(0) == always_weak.pistons(0)
+}
+
+test "seats that are turned up in a violent film keep their limits, and settle or level" {
+  track = List.filled_by(480, n => {
+    force: i32 = if n / 6 % 2 == 0 { 20_000 } else { -20_000 }
+    Motion { surge: force, sway: force, heave: force }
+  })
+
+  var row = row_at(track, [10, 10]), steps = [level, level]
+  for full in plain(track) {
+    frame = full.frame
+    if frame == 48 {
+      for seat in 0..2 { row.set_strength(seat, 100) }
+    }
+
+    if frame == 84 { row.switch_off(1) }
+    (before, previous_step) = ([row.pistons(0), row.pistons(1)], steps[1])
+    row.show(frame, n => track[n])
+    for seat in 0..2 {
+      steps[seat] = row.pistons(seat).minus(before[seat])
+      expect row.pistons(seat).reach() <= 60_000_000 and steps[seat].reach() * 24 <= 300_000_000
+    }
+
+    if frame >= 264 { expect row.pistons(0) == full.pistons }
+    if frame >= 84 {
+      expect steps[1].minus(previous_step).reach() * 24 * 24 <= 1_570_000_000
+    }
+
+    if frame >= 155 { expect row.pistons(1) == level }
+  }
+}
