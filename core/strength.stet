@@ -6,8 +6,22 @@ import ./lead { Lead, Portion, per_percent }
 
 pub type Percent = Int where 0 <= it <= 100
 
-// The way to a new strength, along the S-curve of a switch-on.
-type Change { from: Portion, to: Percent, elapsed: GlideFrames = 0 }
+// The way to a new strength. As in a seat's glide, an imaginary strength brakes evenly from where
+// the last change had got to, and the real one crosses from that to its goal along an S-curve. So
+// its rate never jumps, however often it's changed.
+type Change {
+  // The strength in the two frames that came before this change.
+  before: Portion,
+  from: Portion,
+  // Where the imaginary strength stops, and after how many frames.
+  stop: Portion,
+  coasting: GlideFrames = 0,
+  to: Percent,
+  // The range that has been asked for since the seat last settled.
+  lowest: Percent,
+  highest: Percent,
+  elapsed: GlideFrames = 0,
+}
 
 pub type Strength {
   // The rider's own setting.
@@ -27,16 +41,11 @@ pub fn Strength.leave(edit self) { self = Strength { setting: @setting } }
 
 // Lets a frame's time pass, and returns whether a change started in it.
 pub fn Strength.advance(edit self, drive: Drive) -> Bool {
-  if @change is some(change) and change.elapsed >= drive.glide_frames { @change = none }
   aim = @aim else @setting
   if aim != @setting {
-    from = if @change is some(change) {
-      change.at(change.elapsed, drive)
-    } else {
-      aim * per_percent
-    }
-
-    @change = Change { from, to: @setting }
+    @change = (@change else Change.at_rest(aim)).turned_to(@setting, drive)
+  } else if @change is some(change) and change.is_over(drive) {
+    @change = none
   }
 
   @aim = @setting
@@ -59,9 +68,39 @@ pub fn Strength.applied_to(self, lead: Lead, drive: Drive) -> Lead {
   lead.at_strength(steady, steady, steady)
 }
 
+fn Change.at_rest(percent: Percent) -> Change {
+  steady = percent * per_percent
+  Change {
+    before: steady,
+    from: steady,
+    stop: steady,
+    to: percent,
+    lowest: percent,
+    highest: percent,
+  }
+}
+
+fn Change.is_over(self, drive: Drive) -> Bool { @elapsed >= drive.glide_frames }
+
+// A new change, from the strength that this one has reached, and at the rate that it has.
+fn Change.turned_to(self, to: Percent, drive: Drive) -> Change {
+  (before, from) = (@at(@elapsed - 1, drive), @at(@elapsed, drive))
+  lowest = min(if @is_over(drive) { @to } else { @lowest }, to)
+  highest = max(if @is_over(drive) { @to } else { @highest }, to)
+  step = from - before
+  room = if step > 0 { highest * per_percent - from } else { from - lowest * per_percent }
+
+  // It brakes over half of the change, or sooner if that would take it out of the range.
+  coasting = if step == 0 { 0 } else { min(2 * room / step.abs(), drive.glide_frames / 2) }
+  Change { before, from, stop: from + step * coasting / 2, coasting, to, lowest, highest }
+}
+
 // The strength once a change has gone on for so many frames.
 fn Change.at(self, frame: Int, drive: Drive) -> Portion {
-  if frame < 0 { return @from }
+  if frame < 0 { return @before }
+  left = max(@coasting - frame, 0)
+  to_stop = fixed.share_within(@coasting * (@coasting + 1), left * (left + 1))
+  braking = @stop + fixed.scale(@from - @stop, to_stop)
   goal = @to * per_percent
-  goal + fixed.scale(@from - goal, drive.still_to_go(max(drive.glide_frames - frame, 0)))
+  goal + fixed.scale(braking - goal, drive.still_to_go(max(drive.glide_frames - frame, 0)))
 }

@@ -178,3 +178,54 @@ test "seats that are turned up in a violent film keep their limits, and settle o
     if frame >= 155 { expect row.pistons(1) == level }
   }
 }
+
+test "a strength that's changed back and forth doesn't jolt the seat" {
+  (fps, times) = each((24, 1), (120, 5))
+  track = pull(fps)
+  var row = row_for(track, fps), step = level
+  for full in plain(track, fps) {
+    frame = full.frame
+    if 240 * times <= frame <= 330 * times and frame % (10 * times) == 0 {
+      row.set_strength(0, if frame % (20 * times) == 0 { 0 } else { 100 })
+    }
+
+    (before, previous_step) = (row.pistons(0), step)
+    row.show(frame, n => track[n])
+    step = row.pistons(0).minus(before)
+    if frame >= 240 * times {
+      expect step.minus(previous_step).reach() * fps * fps <= 100_000_000
+    }
+
+    if frame >= 402 * times { expect row.pistons(0) == full.pistons }
+  }
+}
+
+test "a further change is as smooth as the first, and stays within what was asked for" {
+  track = pull()
+  var row = row_for(track)
+  var surge = watch(edit row, track, 0, 240)[239].felt.surge
+  (again_at, percent) = (each(241..313), each(40, 41, 70, 100))
+  row.set_strength(0, 40)
+  for frame in 240..again_at + 72 {
+    if frame == again_at { row.set_strength(0, percent) }
+    row.show(frame, n => track[n])
+    expect (row.compare(0).felt.surge - surge).abs() <= 80
+    surge = row.compare(0).felt.surge
+    expect share_of(row.pistons(1), 40).front <= row.pistons(0).front <= row.pistons(1).front
+  }
+
+  expect row.pistons(0) == share_of(row.pistons(1), percent)
+}
+
+test "a rider who can't leave the setting alone still gets a weaker ride" {
+  fps = each(24, 120)
+  track = pull(fps)
+  var row = row_for(track, fps)
+  _ = watch(edit row, track, 0, 10 * fps)
+  for frame in 10 * fps..15 * fps {
+    row.set_strength(0, 10 + frame % 2)
+    row.show(frame, n => track[n])
+  }
+
+  expect row.pistons(0).front <= share_of(row.pistons(1), 15).front
+}
