@@ -166,11 +166,11 @@ pub fn Row.show(edit self, frame: Int, camera: fn(Size) -> Motion) fails WrongFr
   if not 0 <= frame < @film.frame_count { fail :not_in_film(frame) }
   if frame < @next_frame() { fail :already_passed(frame) }
 
-  is_after_drop = frame > @next_frame()
+  dropped = frame - @next_frame()
   @play_next(camera)
   while @lookahead.taken <= frame {
     invariant @lookahead.taken <= frame + 1 and @has_played_latest()
-    invariant is_after_drop or @lookahead.taken == frame + 1 and @lead.previous == old @lead.pose
+    invariant dropped > 0 or @lookahead.taken == frame + 1 and @lead.previous == old @lead.pose
     invariant if (old self).is_reading(camera) { @is_reading(camera) }
     decreases frame + 1 - @lookahead.taken
 
@@ -178,8 +178,8 @@ pub fn Row.show(edit self, frame: Int, camera: fn(Size) -> Motion) fails WrongFr
   }
 
   @stall_frames_left = @film.rate.frames / (2 * @film.rate.seconds)
-  tick: Tick = if is_after_drop { :frame_after_drop(@lead) } else { :frame(@lead) }
-  advance_all(edit @seats, tick, @drive)
+  tick: Tick = if dropped > 0 { :frame_after_drop(@lead) } else { :frame(@lead) }
+  advance_all(edit @seats, tick, dropped, @drive)
 }
 
 // Moves the lead through the next frame, whether it's shown or dropped.
@@ -236,13 +236,13 @@ pub fn Row.rest(edit self) {
   @intended = Motion {}
   if @stall_frames_left > 0 {
     @stall_frames_left -= 1
-    advance_all(edit @seats, :stall, @drive)
+    advance_all(edit @seats, :stall, 0, @drive)
   } else {
-    advance_all(edit @seats, :pause, @drive)
+    advance_all(edit @seats, :pause, 0, @drive)
   }
 }
 
-fn advance_all(edit seats: [Seat], tick: Tick, drive: Drive) {
+fn advance_all(edit seats: [Seat], tick: Tick, dropped: Size, drive: Drive) {
   proved require every seat in seats { seat.is_sound(drive) }
   proved require if tick is :frame(lead) { lead.pose.is_within(drive.limits.travel) }
 
@@ -252,7 +252,7 @@ fn advance_all(edit seats: [Seat], tick: Tick, drive: Drive) {
   claim if tick is not :pause { are_as_strong(seats, old seats) }
   claim if tick is :frame(lead) { are_chasing(seats, old seats, lead.pose, drive) }
 
-  for edit seat in seats { seat.play(tick, drive) }
+  for edit seat in seats { seat.play(tick, dropped, drive) }
 }
 
 // From the next frame, this seat glides to level and stays there.

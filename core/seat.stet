@@ -47,11 +47,12 @@ pub fn Seat.felt(self, rig: Rig, rate: FrameRate) -> Motion {
 }
 
 // Moves for one frame, with the film at this seat's own strength.
-pub inline fn Seat.play(edit self, tick: Tick, drive: Drive) {
+pub inline fn Seat.play(edit self, tick: Tick, dropped: Size, drive: Drive) {
   proved require @is_sound(drive)
 
   if @strength.is_full() { return @advance(tick, drive) }
   if not @is_following and @stalled_fade is none { @strength.leave() }
+  @strength.skip(dropped, drive)
   is_new_change = @strength.advance(drive)
 
   // A change opens a gap, as a drop does. It stays empty unless a limit holds the seat back, and

@@ -39,6 +39,13 @@ pub inline fn Strength.is_full(self) -> Bool { @aim == 100 and @setting == 100 a
 // The seat has left the film, and will fade straight in to whatever is asked for by then.
 pub fn Strength.leave(edit self) { self = Strength { setting: @setting } }
 
+// A change that's under way goes on through frames that weren't shown.
+pub fn Strength.skip(edit self, frames: Size, drive: Drive) {
+  if edit @change is some(change) {
+    change.elapsed = min(change.elapsed + frames, drive.glide_frames)
+  }
+}
+
 // Lets a frame's time pass, and returns whether a change started in it.
 pub fn Strength.advance(edit self, drive: Drive) -> Bool {
   aim = @aim else @setting

@@ -229,3 +229,42 @@ test "a rider who can't leave the setting alone still gets a weaker ride" {
 
   expect row.pistons(0).front <= share_of(row.pistons(1), 15).front
 }
+
+test "a change carries on through a stall and a drop" {
+  track = pull()
+  var row = row_for(track)
+  _ = watch(edit row, track, 0, 240)
+  row.set_strength(0, 40)
+  var seen = watch(edit row, track, 240, 260)
+  for _ in 0..12 { row.rest() }
+  seen.append(watch(edit row, track, 260, 280))
+  seen.append(watch(edit row, track, 285, track.size))
+  full = plain(track)
+  for now in seen {
+    expect 200 <= now.felt.surge <= 1200
+    if now.frame >= 357 { expect now.pistons == share_of(full[now.frame].pistons, 40) }
+  }
+}
+
+test "dropped frames and rests count toward a change's time" {
+  (rests, dropped) = each((0, 0), (12, 0), (0, 34), (12, 22))
+  bump = 275 - rests
+  track = with_heave(pull(), 1000, bump, bump)
+  var row = row_for(track)
+  _ = watch(edit row, track, 0, 240)
+  row.set_strength(0, 40)
+  _ = watch(edit row, track, 240, 241)
+  for _ in 0..rests { row.rest() }
+
+  // The bump comes halfway through the change. The gap's closing adds a little.
+  seen = watch(edit row, track, 241 + dropped, bump + 1)
+  expect 690 <= seen[seen.size - 1].felt.heave <= 710
+}
+
+test "a change that's made just before a drop still starts from the old strength" {
+  track = with_heave(pull(), 1000, 400, 400)
+  var row = row_at(track, [20])
+  _ = watch(edit row, track, 0, 240)
+  row.set_strength(0, 100)
+  expect 190 <= watch(edit row, track, 400, 401)[0].felt.heave <= 210
+}
