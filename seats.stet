@@ -65,6 +65,8 @@ pub type Row {
   // How many more rests in a row would still be a stall.
   stall_frames_left: Size,
   seats: List<Seat>,
+  // The house limit.
+  limit: Percent,
   // Every motion that the camera has given, from frame 0. It's only kept in proofs.
   track: ProofOnly<List<Motion>>,
 }
@@ -129,6 +131,7 @@ pub fn Row.new(film: Film, seat_count: Size, rig: Rig = Rig {}, tuning: Tuning =
     intended: Motion {},
     stall_frames_left: 0,
     seats: List.filled(seat_count, Seat()),
+    limit: 100,
     track: proof_only([]),
   }
 }
@@ -179,7 +182,7 @@ pub fn Row.show(edit self, frame: Int, camera: fn(Size) -> Motion) fails WrongFr
 
   @stall_frames_left = @film.rate.frames / (2 * @film.rate.seconds)
   tick: Tick = if dropped > 0 { :frame_after_drop(@lead) } else { :frame(@lead) }
-  advance_all(edit @seats, tick, dropped, @drive)
+  advance_all(edit @seats, tick, dropped, @limit, @drive)
 }
 
 // Moves the lead through the next frame, whether it's shown or dropped.
@@ -236,13 +239,13 @@ pub fn Row.rest(edit self) {
   @intended = Motion {}
   if @stall_frames_left > 0 {
     @stall_frames_left -= 1
-    advance_all(edit @seats, :stall, 0, @drive)
+    advance_all(edit @seats, :stall, 0, @limit, @drive)
   } else {
-    advance_all(edit @seats, :pause, 0, @drive)
+    advance_all(edit @seats, :pause, 0, @limit, @drive)
   }
 }
 
-fn advance_all(edit seats: [Seat], tick: Tick, dropped: Size, drive: Drive) {
+fn advance_all(edit seats: [Seat], tick: Tick, dropped: Size, house_limit: Percent, drive: Drive) {
   proved require every seat in seats { seat.is_sound(drive) }
   proved require if tick is :frame(lead) { lead.pose.is_within(drive.limits.travel) }
 
@@ -252,7 +255,7 @@ fn advance_all(edit seats: [Seat], tick: Tick, dropped: Size, drive: Drive) {
   claim if tick is not :pause { are_as_strong(seats, old seats) }
   claim if tick is :frame(lead) { are_chasing(seats, old seats, lead.pose, drive) }
 
-  for edit seat in seats { seat.play(tick, dropped, drive) }
+  for edit seat in seats { seat.play(tick, dropped, house_limit, drive) }
 }
 
 // From the next frame, this seat glides to level and stays there.
@@ -296,11 +299,18 @@ pub fn Row.set_strength(edit self, seat: Size, percent: Percent) {
   @seats[seat].strength.setting = percent
 }
 
+// The seat's own setting, whatever the house limit is.
 pub fn Row.strength(self, seat: Size) -> Percent {
   require seat < @seat_count()
 
   @seats[seat].strength.setting
 }
+
+// Each seat plays at the lower of its own strength and this limit, and eases to that in the same
+// way.
+pub fn Row.set_house_limit(edit self, percent: Percent) { @limit = percent }
+
+pub fn Row.house_limit(self) -> Percent { @limit }
 
 pub fn Row.seat_count(self) -> Size { @seats.size }
 

@@ -10,7 +10,7 @@ import ./lead { Lead }
 import ./pistons { Pistons, level }
 import ./proofs/glide { braking_step, eased, glides_on, is_on_course, starts_on_course }
 import ./rig { Limits, Pose, Rig, Step }
-import ./strength { Strength }
+import ./strength { Percent, Strength }
 
 // A change between following the film and resting. An imaginary seat brakes from where this one
 // was, and this one crosses from that to its goal along an S-curve. So its speed never jumps,
@@ -47,13 +47,13 @@ pub fn Seat.felt(self, rig: Rig, rate: FrameRate) -> Motion {
 }
 
 // Moves for one frame, with the film at this seat's own strength.
-pub inline fn Seat.play(edit self, tick: Tick, dropped: Size, drive: Drive) {
+pub inline fn Seat.play(edit self, tick: Tick, dropped: Size, house_limit: Percent, drive: Drive) {
   proved require @is_sound(drive)
 
-  if @strength.is_full() { return @advance(tick, drive) }
+  if @strength.is_full(house_limit) { return @advance(tick, drive) }
   if not @is_following and @stalled_fade is none { @strength.leave() }
   @strength.skip(dropped, drive)
-  is_new_change = @strength.advance(drive)
+  is_new_change = @strength.advance(house_limit, drive)
 
   // A change opens a gap, as a drop does. It stays empty unless a limit holds the seat back, and
   // then the seat catches up gently.

@@ -26,15 +26,22 @@ type Change {
 pub type Strength {
   // The rider's own setting.
   pub setting: Percent = 100,
-  // What the seat plays at, or is changing to. It's none until the seat joins the film.
-  aim: Percent? = none,
+  // What the seat plays at, or is changing to.
+  aim: Percent = 100,
   change: Change? = none,
+  // Until the seat joins the film, a setting needs no easing.
+  has_joined: Bool = false,
 }
 
 pub fn Strength.new() -> Strength { Strength {} }
 
 // Whether the seat plays the whole ride, and hasn't been asked for less.
-pub inline fn Strength.is_full(self) -> Bool { @aim == 100 and @setting == 100 and @change is none }
+pub inline fn Strength.is_full(self, house_limit: Percent) -> Bool {
+  @has_joined and @aim == 100 and @wanted(house_limit) == 100 and @change is none
+}
+
+// What the seat should play at.
+pub inline fn Strength.wanted(self, house_limit: Percent) -> Percent { min(@setting, house_limit) }
 
 // The seat has left the film, and will fade straight in to whatever is asked for by then.
 pub fn Strength.leave(edit self) { self = Strength { setting: @setting } }
@@ -47,17 +54,18 @@ pub fn Strength.skip(edit self, frames: Size, drive: Drive) {
 }
 
 // Lets a frame's time pass, and returns whether a change started in it.
-pub fn Strength.advance(edit self, drive: Drive) -> Bool {
-  aim = @aim else @setting
-  if aim != @setting {
-    @change = (@change else Change.at_rest(aim)).turned_to(@setting, drive)
+pub fn Strength.advance(edit self, house_limit: Percent, drive: Drive) -> Bool {
+  wanted = @wanted(house_limit)
+  is_new = @has_joined and wanted != @aim
+  if is_new {
+    @change = (@change else Change.at_rest(@aim)).turned_to(wanted, drive)
   } else if @change is some(change) and change.is_over(drive) {
     @change = none
   }
 
-  @aim = @setting
+  (@aim, @has_joined) = (wanted, true)
   if edit @change is some(change) { change.elapsed += 1 }
-  aim != @setting
+  is_new
 }
 
 // The lead as this seat plays it.
@@ -71,7 +79,7 @@ pub fn Strength.applied_to(self, lead: Lead, drive: Drive) -> Lead {
     )
   }
 
-  steady = (@aim else @setting) * per_percent
+  steady = @aim * per_percent
   lead.at_strength(steady, steady, steady)
 }
 

@@ -4,7 +4,7 @@ import ./rig { Rig }
 
 fn Strength.now(self, drive: Drive) -> Portion {
   if @change is some(change) { return change.at(change.elapsed, drive) }
-  (@aim else @setting) * per_percent
+  @aim * per_percent
 }
 
 type UsualRate = Int where 4 <= it <= 240
@@ -17,13 +17,13 @@ test "a strength stays in range and bends gently, however often it's changed" (
 ) {
   drive = Drive(Rig {}, FrameRate { frames })
   var rng = random.new(seed), strength = Strength { setting: choices[0] }, step = 0
-  _ = strength.advance(drive)
+  _ = strength.advance(100, drive)
   (lowest, highest) = (choices.min() else panic("empty"), choices.max() else panic("empty"))
   for _ in 0..100 {
     strength.setting = choices[rng.below(3)]
     for _ in 0..=rng.below(Int(longest_hold) + 1) {
       (before, previous_step) = (strength.now(drive), step)
-      _ = strength.advance(drive)
+      _ = strength.advance(100, drive)
       step = strength.now(drive) - before
       expect lowest * per_percent <= strength.now(drive) <= highest * per_percent
 

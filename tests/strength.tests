@@ -11,7 +11,7 @@ fn row_at(track: [Motion], strengths: [Percent]) -> Row {
   row
 }
 
-expect row_for(pull()).strength(0) == 100
+expect row_for(pull()).strength(0) == 100 and row_for(pull()).house_limit() == 100
 expect Percent.of(-1) is none and Percent.of(101) is none
 
 test "a strength that's set before the film scales the tilt and a reduced crash alike" {
@@ -267,4 +267,48 @@ test "a change that's made just before a drop still starts from the old strength
   _ = watch(edit row, track, 0, 240)
   row.set_strength(0, 100)
   expect 190 <= watch(edit row, track, 400, 401)[0].felt.heave <= 210
+}
+
+test "each seat plays at the lower of its own strength and the house limit" {
+  track = pull()
+  var row = row_at(track, [100, 80, 30])
+  for full in plain(track) {
+    frame = full.frame
+    if frame == 120 { row.set_house_limit(60) }
+    if frame == 240 { row.set_strength(1, 90) }
+    if frame == 300 { row.set_house_limit(100) }
+    row.show(frame, n => track[n])
+    for seat, (limited, own) in [(60, 100), (60, 90), (30, 30)] {
+      if 192 <= frame <= 299 { expect row.pistons(seat) == share_of(full.pistons, limited) }
+      if frame >= 372 or seat == 2 { expect row.pistons(seat) == share_of(full.pistons, own) }
+      if frame == 250 { expect row.strength(seat) == own and row.house_limit() == 60 }
+    }
+  }
+}
+
+test "a house limit that's set before the film applies in full from the first frame" {
+  track = pull()
+  var row = row_at(track, [100, 30])
+  row.set_house_limit(60)
+  for full in plain(track) {
+    row.show(full.frame, n => track[n])
+    expect row.pistons(0) == share_of(full.pistons, 60)
+    expect row.pistons(1) == share_of(full.pistons, 30)
+  }
+}
+
+test "a setting that leaves the lower of the two alone does nothing, even during a change" {
+  track = pull()
+  var row = row_for(track)
+  _ = watch(edit row, track, 0, 100)
+  var other = copy row
+  row.set_strength(0, 40)
+  for frame in 100..200 {
+    (own, limit) = [(40, 100), (40, 70), (90, 40), (40, 40)][frame % 4]
+    other.set_strength(0, own)
+    other.set_house_limit(limit)
+    row.show(frame, n => track[n])
+    other.show(frame, n => track[n])
+    expect other.pistons(0) == row.pistons(0)
+  }
 }
