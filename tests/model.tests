@@ -1,7 +1,7 @@
 // A plain version of a seat that follows the film: floats, meters and seconds, and the whole film
 // at once. It calls none of the package's code.
 
-import seats { Film, FrameRate, Motion, Rig, Row, Tuning }
+import seats { Film, FrameRate, Motion, Percent, Rig, Row, Tuning }
 
 type Vector = List<F64>
 
@@ -159,19 +159,29 @@ fn gains(tilt: [Vector], poses: [Vector], rig: Rig, fps: F64) -> List<F64> {
   })
 }
 
-fn expect_agreement(rig: Rig, tuning: Tuning, rate: FrameRate, shots: [(i16, i16, i16)]) {
+fn expect_agreement(
+  rig: Rig,
+  tuning: Tuning,
+  rate: FrameRate,
+  shots: [(i16, i16, i16)],
+  strength: Percent = 100,
+  house_limit: Percent = 100,
+) {
   var track = List<Motion>()
   for (surge, sway, heave) in shots { track.grow_by(25, Motion { surge, sway, heave }) }
   fps = F64(rate.frames) / F64(rate.seconds)
   (tilt, poses) = full_poses(track, rig, tuning, 1.0 / fps)
   tilt_before = delayed(tilt)
   var row = Row(Film { frame_count: track.size, rate }, 1, rig, tuning), pose = List.filled(3, 0.0)
+  row.set_strength(0, strength)
+  row.set_house_limit(house_limit)
   for frame, gain in gains(tilt, poses, rig, fps) {
     goal = mix(tilt[frame], poses[frame], gain)
     pose = moved(pose, minus(tilt[frame], tilt_before[frame]), goal, rig, fps)
     row.show(frame, n => track[n])
     real = [row.pistons(0).front, row.pistons(0).left, row.pistons(0).right]
-    expect distance(pose, real.map(nm => F64(nm) / 1e9)) < thousandths(rig.travel_mm) / 1000.0
+    share = pose.map(height => height * F64(min(strength, house_limit)) / 100.0)
+    expect distance(share, real.map(nm => F64(nm) / 1e9)) < thousandths(rig.travel_mm) / 1000.0
   }
 }
 
@@ -186,6 +196,16 @@ test "any seat matches the model" (
   shots: [(i16, i16, i16); 4],
 ) {
   expect_agreement(rig, tuning, rate, shots)
+}
+
+test "a seat at any strength and house limit matches the model" (
+  rig: Rig,
+  rate: FrameRate,
+  shots: [(i16, i16, i16); 4],
+  strength: Percent,
+  house_limit: Percent,
+) {
+  expect_agreement(rig, Tuning {}, rate, shots, strength, house_limit)
 }
 
 test "a seat that's tilted as far as its travel allows matches the model" {

@@ -1,0 +1,167 @@
+// A seat whose strength is changed at random, beside one that plays every frame in full.
+
+import random
+import seats { Film, FrameRate, Motion, Percent, Pistons, Rig, Row, Tuning }
+import ./showing { share_of }
+
+const level = Pistons { front: 0, left: 0, right: 0 }
+
+type Frames = Int where 1 <= it <= 40
+
+type Action =
+  | play(Frames)
+  | drop(Frames)
+  | rest(Frames)
+  | flip
+  | strength(Percent)
+  | neighbor(Percent)
+  | limit(Percent)
+
+// Seat 0 of a row, and how its pistons moved in the latest frame.
+type Ride { row: Row, shots: List<Motion>, step: Pistons = level, speedup: Pistons = level }
+
+fn Ride.new(rig: Rig, tuning: Tuning, rate: FrameRate, shots: [Motion]) -> Ride {
+  Ride { row: Row(Film { frame_count: 1 << 30, rate }, 2, rig, tuning), shots: copy shots }
+}
+
+// Shows the frame if there is one, and otherwise rests. Either way, the limits have to hold.
+fn Ride.tick(edit self, frame: Int?) {
+  (before, shots) = (@row.pistons(0), @shots[..])
+  if frame is some(shown) { @row.show(shown, n => shots[n / 20 % shots.size]) } else { @row.rest() }
+  step = @row.pistons(0).minus(before)
+  (@step, @speedup) = (step, step.minus(@step))
+  (rig, rate) = (@row.rig, @row.film.rate)
+  expect @row.pistons(0).reach() <= rig.travel_mm * 1_000_000
+  expect step.reach() * rate.frames <= rig.speed_mm_per_s * 1_000_000 * rate.seconds
+}
+
+fn Ride.play(edit self, frames: Int) {
+  for _ in 0..frames { @tick(@row.next_frame()) }
+}
+
+fn Ride.act(edit self, action: Action) {
+  match action {
+    :play(frames) => @play(frames)
+    :drop(frames) => @tick(@row.next_frame() + frames)
+    :rest(frames) => for _ in 0..frames { @tick(none) }
+    :flip => if @row.is_on(0) { @row.switch_off(0) } else { @row.switch_on(0) }
+    :strength(percent) => @row.set_strength(0, percent)
+    :neighbor(percent) => @row.set_strength(1, percent)
+    :limit(percent) => @row.set_house_limit(percent)
+  }
+}
+
+fn Ride.switch_on_frames(self) -> Int {
+  @row.film.rate.frames_in(max(3s, 2s * @row.rig.travel_mm / @row.rig.speed_mm_per_s))
+}
+
+// A switch-on may take over half an hour. Past 20,000 frames, this raises the rig's speed.
+fn quick_enough(rig: Rig, rate: FrameRate) -> Rig {
+  slowest = (rig.travel_mm * rate.frames).ceil_div(10_000 * rate.seconds)
+  Rig { ..rig, speed_mm_per_s: max(rig.speed_mm_per_s, slowest) }
+}
+
+test "on any rig, a seat that's left on settles at exactly its share, whatever came before" (
+  rig: Rig,
+  tuning: Tuning,
+  rate: FrameRate,
+  shots: [Motion; 5],
+  actions: [Action; 12],
+) {
+  set_time_limit(120s)
+  var ride = Ride(quick_enough(rig, rate), tuning, rate, shots), full = copy ride
+  for action in actions { ride.act(action) }
+  ride.row.switch_on(0)
+  ride.play(3 * ride.switch_on_frames() + 100)
+  full.play(ride.row.next_frame())
+  percent = min(ride.row.strength(0), ride.row.house_limit())
+  for _ in 0..100 {
+    expect ride.row.pistons(0) == share_of(full.row.pistons(0), percent)
+    expect ride.row.gain_percent() == full.row.gain_percent()
+    ride.play(1)
+    full.play(1)
+  }
+}
+
+test "a seat isn't moved by its neighbor's strength, or by its own while it's off or resting" (
+  rig: Rig,
+  rate: FrameRate,
+  shots: [Motion; 5],
+  actions: [Action; 12],
+  settings: [(Percent, Percent); 4],
+  is_pause: Bool,
+) {
+  var ride = Ride(rig, Tuning {}, rate, shots), left_alone = copy ride
+  for action in actions {
+    ride.act(action)
+    if action is not :neighbor(_) { left_alone.act(action) }
+    expect ride.row.pistons(0) == left_alone.row.pistons(0)
+  }
+
+  if not is_pause {
+    ride.row.switch_off(0)
+    left_alone.row.switch_off(0)
+  }
+
+  for (strength, limit) in settings {
+    ride.act(:strength(strength))
+    ride.act(:limit(limit))
+    action: Action = if is_pause { :rest(20) } else { :play(20) }
+    ride.act(action)
+    left_alone.act(action)
+    expect ride.row.pistons(0) == left_alone.row.pistons(0)
+  }
+}
+
+// Generated values seldom bring a change up against a limit, so this draws rough films itself.
+test "changes in a rough film don't jolt the seat, even when a limit holds it back" {
+  set_time_limit(120s)
+
+  // The first figure is mostly that of scaling a piston that's at its top speed. The second is that
+  // of keeping room to brake, which is twice as hard as braking. Catching up in one frame could
+  // take 120 times the top speed.
+  (rig, allowed_mm_per_s2) = each((Rig {}, 400), (Rig { travel_mm: 15, speed_mm_per_s: 10 }, 110))
+  var rng = random.new(1)
+  for _ in 0..100 {
+    var shots = List<Motion>()
+    for _ in 0..12 {
+      force = List.filled_by(3, _ => i32(rng.below(40_000) - 20_000))
+      shots.grow_by(1 + rng.below(6), Motion { surge: force[0], sway: force[1], heave: force[2] })
+    }
+
+    var ride = Ride(rig, Tuning {}, FrameRate { frames: 120 }, shots), full = copy ride
+    for change in 0..6 {
+      percent = [0, 50, 99, 100, 100][rng.below(5)]
+      ride.act(if rng.below(4) == 0 { :limit(percent) } else { :strength(percent) })
+      for _ in 0..if change == 5 { 600 } else { 1 + rng.below(360) } {
+        ride.play(1)
+        full.play(1)
+        excess = ride.speedup.reach() - full.speedup.reach()
+        expect excess * 120 * 120 <= allowed_mm_per_s2 * 1_000_000
+      }
+    }
+
+    percent = min(ride.row.strength(0), ride.row.house_limit())
+    expect ride.row.pistons(0) == share_of(full.row.pistons(0), percent)
+  }
+}
+
+// The tilt is steady by then, and moves a piston 31 mm, so all of the acceleration is added.
+test "changes among drops, stalls, pauses and switches add only a gentle acceleration" (
+  actions: [Action; 20],
+) {
+  var ride = Ride(Rig {}, Tuning {}, FrameRate { frames: 50 }, [Motion { surge: 1000 }])
+  ride.play(750)
+  for action in actions {
+    (single, times): (Action, Int) = match action {
+      :play(frames) => (:play(1), frames)
+      :rest(frames) => (:rest(1), frames)
+      else => (action, 1)
+    }
+
+    for _ in 0..times {
+      ride.act(single)
+      expect ride.speedup.reach() * 50 * 50 <= 150_000_000
+    }
+  }
+}
