@@ -2,6 +2,7 @@
 
 part proofs/seat
 
+import hint
 import ./drive { Drive, GlideFrames }
 import ./film { FrameRate, Motion }
 import ./fixed
@@ -51,6 +52,14 @@ pub inline fn Seat.play(edit self, tick: Tick, dropped: Size, house_limit: Perce
   proved require @is_sound(drive)
 
   if @strength.is_full(house_limit) { return @advance(tick, drive) }
+  @play_weaker(tick, dropped, house_limit, drive)
+}
+
+// This is kept out of the row's loop, where it would slow the seats that play in full.
+fn Seat.play_weaker(edit self, tick: Tick, dropped: Size, house_limit: Percent, drive: Drive) {
+  proved require @is_sound(drive)
+
+  hint.no_inline()
   if not @is_following and @stalled_fade is none { @strength.leave() }
   @strength.skip(dropped, drive)
   is_new_change = @strength.advance(house_limit, drive)
@@ -67,7 +76,7 @@ pub inline fn Seat.play(edit self, tick: Tick, dropped: Size, house_limit: Perce
 }
 
 // Moves for one frame: with the film if it's playing and the seat is on, or else back to level.
-fn Seat.advance(edit self, tick: Tick, drive: Drive) {
+inline fn Seat.advance(edit self, tick: Tick, drive: Drive) {
   proved require @is_sound(drive)
 
   claim @is_sound(drive)
