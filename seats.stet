@@ -152,9 +152,9 @@ pub fn Row.show(edit self, frame: Int, camera: fn(Size) -> Motion) fails WrongFr
   // The lead makes for this frame's tilt, and for its sudden motion at one gain.
   claim if succeeds { @has_played_latest() }
 
-  // A seat that's playing makes for the lead's pose, unless it now has a gap to close.
+  // A seat that's playing makes for its share of the lead's pose, unless it now has a gap to close.
   claim if succeeds and frame == (old self).next_frame() {
-    @lead.previous == old @lead.pose and are_chasing(@seats, old @seats, @lead.pose, @drive)
+    @lead.previous == old @lead.pose and are_chasing(@seats, old @seats, @lead.pose, @limit, @drive)
   }
 
   claim if succeeds { are_as_strong(@seats, old @seats) }
@@ -253,7 +253,7 @@ fn advance_all(edit seats: [Seat], tick: Tick, dropped: Size, house_limit: Perce
   claim are_near(seats, old seats, drive.limits.step)
   claim are_leveling(seats, old seats, drive, is_resting: tick.is_rest())
   claim if tick is not :pause { are_as_strong(seats, old seats) }
-  claim if tick is :frame(lead) { are_chasing(seats, old seats, lead.pose, drive) }
+  claim if tick is :frame(lead) { are_chasing(seats, old seats, lead.pose, house_limit, drive) }
 
   for edit seat in seats { seat.play(tick, dropped, house_limit, drive) }
 }
@@ -296,6 +296,12 @@ pub fn Row.is_on(self, seat: Size) -> Bool {
 pub fn Row.set_strength(edit self, seat: Size, percent: Percent) {
   require seat < @seat_count()
 
+  claim every other in 0..@seat_count() {
+    @strength(other) == if other == seat { percent } else { (old self).strength(other) }
+  }
+
+  claim @differs_only_in_strengths(old self)
+
   @seats[seat].strength.setting = percent
 }
 
@@ -308,7 +314,11 @@ pub fn Row.strength(self, seat: Size) -> Percent {
 
 // Each seat plays at the lower of its own strength and this limit, and eases to that in the same
 // way.
-pub fn Row.set_house_limit(edit self, percent: Percent) { @limit = percent }
+pub fn Row.set_house_limit(edit self, percent: Percent) {
+  claim @house_limit() == percent and identical(self, Row { ..old self, limit: percent })
+
+  @limit = percent
+}
 
 pub fn Row.house_limit(self) -> Percent { @limit }
 
@@ -350,17 +360,26 @@ spec fn are_near(now: [Seat], before: [Seat], limit: Int) -> Bool {
 spec fn are_leveling(now: [Seat], before: [Seat], drive: Drive, is_resting: Bool) -> Bool {
   now.size == before.size and every i, seat in now {
     seat.is_on == before[i].is_on
+      and seat.strength.setting == before[i].strength.setting
       and seat.step == seat.pose.minus(before[i].pose)
       and if is_resting or not seat.is_on { seat.is_leveling_from(before[i], drive) }
   }
 }
 
-// Whether each seat that was playing the film still is, and has gone as far toward `goal` as it
-// may.
-spec fn are_chasing(now: [Seat], before: [Seat], goal: Pistons, drive: Drive) -> Bool {
+// Whether each seat that was playing the film at a steady strength still is, and has gone as far
+// toward its share of `full` as it may.
+spec fn are_chasing(
+  now: [Seat],
+  before: [Seat],
+  full: Pistons,
+  house_limit: Percent,
+  drive: Drive,
+) -> Bool {
   now.size == before.size and every i, seat in now {
-    if before[i].is_playing() {
-      seat.is_playing() and drive.is_chase(before[i].pose, goal, seat.pose)
+    if before[i].is_playing_steadily(house_limit, drive) {
+      goal = full.at_percent(min(before[i].strength.setting, house_limit))
+      seat.is_playing_steadily(house_limit, drive)
+        and drive.is_chase(before[i].pose, goal, seat.pose)
     }
   }
 }
@@ -380,6 +399,12 @@ spec fn Row.differs_only_in_switches(self, before: Row) -> Bool {
     and every i, seat in @seats { seat == before.seats[i].switched(seat.is_on) }
 }
 
+spec fn Row.differs_only_in_strengths(self, before: Row) -> Bool {
+  identical(self, Row { ..before, seats: @seats })
+    and @seats.size == before.seats.size
+    and every i, seat in @seats { seat == before.seats[i].set_to(seat.strength.setting) }
+}
+
 // Whether `camera` agrees with every frame that has been read so far.
 pub spec fn Row.is_reading(self, camera: fn(Size) -> Motion) -> Bool {
   every frame, motion in @track { motion == camera(frame) }
@@ -397,8 +422,13 @@ pub spec fn Row.motions_read(self) -> [Motion] { @track }
 // The gain for the last frame shown, where 2³⁰ is full size.
 pub spec fn Row.gain(self) -> Int { @lookahead.gain }
 
-pub spec fn Row.is_playing(self, seat: Size) -> Bool {
-  seat < @seats.size and @seats[seat].is_playing()
+pub spec fn Row.is_playing(self, seat: Size) -> Bool { @is_playing_at(seat, 100) }
+
+// Whether a seat is on and at this strength, with no fade-in, gap or change ahead of it.
+pub spec fn Row.is_playing_at(self, seat: Size, percent: Int) -> Bool {
+  seat < @seats.size
+    and @seats[seat].is_playing_steadily(@limit, @drive)
+    and percent == min(@strength(seat), @house_limit())
 }
 
 pub spec fn Row.lead_pose(self) -> Pistons { @lead.pose }
@@ -408,7 +438,7 @@ pub spec fn Row.has_played(self, goal: Pistons, tilt_before: Pistons, tilt: Pist
   @lead.has_played(goal, tilt_before, tilt, @drive)
 }
 
-// Whether a seat is on and has no fade-in ahead of it.
+// Whether a seat is on and has no fade-in ahead of it, whatever its own strength is.
 pub spec fn Row.is_at_full_strength(self, seat: Size) -> Bool {
   seat < @seats.size and @seats[seat].is_on and @seats[seat].fade_left() == 0
 }

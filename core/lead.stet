@@ -37,6 +37,11 @@ pub fn Lead.advance(edit self, goal: Parts, drive: Drive) {
 
 // The same moves at a part of their size, which is given for the latest frame and the two before.
 pub fn Lead.at_strength(self, now: Portion, previous: Portion, earlier: Portion) -> Lead {
+  claim result.pose.is_between(level, @pose)
+  claim every percent in 0..=100 {
+    if now == percent * per_percent { result.pose == @pose.at_percent(percent) }
+  }
+
   Lead {
     pose: portion_of(@pose, now),
     previous: portion_of(@previous, previous),
@@ -47,7 +52,7 @@ pub fn Lead.at_strength(self, now: Portion, previous: Portion, earlier: Portion)
 }
 
 inline fn portion_of(full: Step, portion: Portion) -> Pistons {
-  claim result.is_between(level, full)
+  claim result.is_between(level, full) and result.is_fraction_of(full, portion, 100 * per_percent)
 
   whole = 100 * per_percent
   Pistons {

@@ -192,6 +192,15 @@ pub spec fn part_of(way: Int, part: Int, whole: Int) -> Int {
   if part >= whole { way } else if part <= 0 { 0 } else { way * part / whole }
 }
 
+// All three at the same percentage of their heights, rounded toward zero.
+pub spec fn Pistons.at_percent(self, percent: Int) -> Pistons {
+  Pistons {
+    front: part_of(@front, percent, 100),
+    left: part_of(@left, percent, 100),
+    right: part_of(@right, percent, 100),
+  }
+}
+
 // All three at the same gain, to the nanometer.
 pub spec fn Pistons.at_gain(self, gain: Int) -> Pistons {
   Pistons {

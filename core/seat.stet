@@ -51,6 +51,8 @@ pub fn Seat.felt(self, rig: Rig, rate: FrameRate) -> Motion {
 pub inline fn Seat.play(edit self, tick: Tick, dropped: Size, house_limit: Percent, drive: Drive) {
   proved require @is_sound(drive)
 
+  claim @is_sound(drive) and @has_played(old self, tick, house_limit, drive)
+
   if @strength.is_full(house_limit) { return @advance(tick, drive) }
   @play_weaker(tick, dropped, house_limit, drive)
 }
@@ -58,6 +60,8 @@ pub inline fn Seat.play(edit self, tick: Tick, dropped: Size, house_limit: Perce
 // This is kept out of the row's loop, where it would slow the seats that play in full.
 fn Seat.play_weaker(edit self, tick: Tick, dropped: Size, house_limit: Percent, drive: Drive) {
   proved require @is_sound(drive)
+
+  claim @is_sound(drive) and @has_played(old self, tick, house_limit, drive)
 
   hint.no_inline()
   if not @is_following and @stalled_fade is none { @strength.leave() }
@@ -321,6 +325,47 @@ pub spec fn Seat.is_sound(self, drive: Drive) -> Bool {
     } else {
       @pose == level and @step.is_within(drive.max_speedup())
     }
+}
+
+// Whether a frame's time has kept each of `advance`'s claims, at the seat's own strength.
+spec fn Seat.has_played(
+  self,
+  before: Seat,
+  tick: Tick,
+  house_limit: Percent,
+  drive: Drive,
+) -> Bool {
+  percent = before.strength.wanted(house_limit)
+  @pose.is_near(before.pose, drive.limits.step)
+    and @step == @pose.minus(before.pose)
+    and @is_on == before.is_on
+    and @strength.setting == before.strength.setting
+    and (if before.is_playing_steadily(house_limit, drive) and tick is :frame(lead) {
+      @is_playing_steadily(house_limit, drive)
+        and drive.is_chase(
+          before.pose,
+          lead.pose.at_percent(percent).shrunk_to(drive.limits.travel),
+          @pose,
+        )
+    })
+    and (if @is_on and tick is not :pause and before.fade_left() is some(frames) {
+      @fade_left() is some(now) and now <= frames
+    })
+    and (if before.is_closing_gap() and @is_playing_steadily(house_limit, drive) {
+      if tick is :frame(lead) | :frame_after_drop(lead) { @pose == lead.pose.at_percent(percent) }
+    })
+    and (if not @is_on or tick.is_rest() { @is_leveling_from(before, drive) })
+}
+
+// Whether the seat is playing, with no change of strength under way or about to start.
+pub spec fn Seat.is_playing_steadily(self, house_limit: Percent, drive: Drive) -> Bool {
+  @is_playing() and @strength.is_steady(house_limit, drive)
+}
+
+pub spec fn Seat.set_to(self, setting: Percent) -> Seat {
+  var seat = self
+  seat.strength.setting = setting
+  seat
 }
 
 pub spec fn Seat.switched(self, is_on: Bool) -> Seat { Seat { ..self, is_on } }

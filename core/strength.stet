@@ -3,6 +3,7 @@
 import ./drive { Drive, GlideFrames }
 import ./fixed
 import ./lead { Lead, Portion, per_percent }
+import ./pistons { level }
 
 pub type Percent = Int where 0 <= it <= 100
 
@@ -22,6 +23,7 @@ type Change {
   highest: Percent,
   elapsed: GlideFrames = 0,
 }
+  claim @lowest <= @to <= @highest and @has_in_range(@from) and @has_in_range(@stop)
 
 pub type Strength {
   // The rider's own setting.
@@ -32,6 +34,7 @@ pub type Strength {
   // Until the seat joins the film, a setting needs no easing.
   has_joined: Bool = false,
 }
+  claim if @change is some(change) { @has_joined and change.to == @aim }
 
 pub fn Strength.new() -> Strength { Strength {} }
 
@@ -55,6 +58,17 @@ pub fn Strength.skip(edit self, frames: Size, drive: Drive) {
 
 // Lets a frame's time pass, and returns whether a change started in it.
 pub fn Strength.advance(edit self, house_limit: Percent, drive: Drive) -> Bool {
+  claim @has_joined and @aim == (old self).wanted(house_limit) and @setting == old @setting
+  claim result == (old @has_joined and @aim != old @aim)
+
+  // Only a new aim starts the time again, and a change is over after the frames of a switch-on.
+  claim @frames_left(drive)
+    == if result { drive.glide_frames - 1 } else { max((old self).frames_left(drive) - 1, 0) }
+
+  // The range only ever takes in what was asked for, and it starts afresh once a change is over.
+  claim min((old self).range(drive).0, @aim) <= @range(drive).0
+    and @range(drive).1 <= max((old self).range(drive).1, @aim)
+
   wanted = @wanted(house_limit)
   is_new = @has_joined and wanted != @aim
   if is_new {
@@ -70,6 +84,13 @@ pub fn Strength.advance(edit self, house_limit: Percent, drive: Drive) -> Bool {
 
 // The lead as this seat plays it.
 pub fn Strength.applied_to(self, lead: Lead, drive: Drive) -> Lead {
+  claim result.pose.is_between(level, lead.pose)
+  claim if @frames_left(drive) == 0 { result.pose == lead.pose.at_percent(@aim) }
+  claim result.pose.is_between(
+    lead.pose.at_percent(@range(drive).0),
+    lead.pose.at_percent(@range(drive).1),
+  )
+
   if @change is some(change) {
     frame = change.elapsed
     return lead.at_strength(
@@ -112,10 +133,36 @@ fn Change.turned_to(self, to: Percent, drive: Drive) -> Change {
 
 // The strength once a change has gone on for so many frames.
 fn Change.at(self, frame: Int, drive: Drive) -> Portion {
+  claim if frame >= 0 { @has_in_range(result) }
+  claim if frame >= drive.glide_frames { result == @to * per_percent }
+
   if frame < 0 { return @before }
   left = max(@coasting - frame, 0)
   to_stop = fixed.share_within(@coasting * (@coasting + 1), left * (left + 1))
   braking = @stop + fixed.scale(@from - @stop, to_stop)
   goal = @to * per_percent
   goal + fixed.scale(braking - goal, drive.still_to_go(max(drive.glide_frames - frame, 0)))
+}
+
+spec fn Change.has_in_range(self, portion: Int) -> Bool {
+  @lowest * per_percent <= portion <= @highest * per_percent
+}
+
+// How many more frames the latest change takes.
+pub spec fn Strength.frames_left(self, drive: Drive) -> Int {
+  if @change is some(change) { max(drive.glide_frames - change.elapsed, 0) } else { 0 }
+}
+
+// The lowest and the highest percentage that have been asked for since the strength last settled.
+pub spec fn Strength.range(self, drive: Drive) -> (Int, Int) {
+  if @change is some(change) and not change.is_over(drive) {
+    (change.lowest, change.highest)
+  } else {
+    (@aim, @aim)
+  }
+}
+
+// Whether there's no change under way, and none to start.
+pub spec fn Strength.is_steady(self, house_limit: Percent, drive: Drive) -> Bool {
+  not @has_joined or @aim == @wanted(house_limit) and @frames_left(drive) == 0
 }
