@@ -3,10 +3,17 @@
 import ./core/drive { Drive, is_gentle, is_time_to_level, max_speedup_is_gentle }
 import ./core/pistons { Pistons, level }
 import ./core/washout { Washout }
-import ./seats { Film, FrameRate, Motion, Rig, Row, Tuning }
+import ./seats { Film, FrameRate, Motion, Percent, Rig, Row, Tuning }
 
-// What happens in one frame's time: a frame is shown, or none in a pause, and switches may be used.
-pub data Tick { frame: Int?, switched_on: Size?, switched_off: Size? }
+// What happens in one frame's time: a frame is shown, or none in a pause, and switches and
+// settings may be used.
+pub data Tick {
+  frame: Int?,
+  switched_on: Size?,
+  switched_off: Size?,
+  strength: (Size, Percent)?,
+  house_limit: Percent?,
+}
 
 // A seat that's switched off ends up exactly level, whatever it was doing, whatever is shown next,
 // and whatever its neighbors do.
@@ -23,6 +30,8 @@ pub fn switch_off_and_wait(edit row: Row, seat: Size, track: [Motion], ticks: [T
 
     if tick.switched_on is some(other) and other != seat { row.switch_on(other) }
     if tick.switched_off is some(other) { row.switch_off(other) }
+    if tick.strength is some((other, percent)) { row.set_strength(other, percent) }
+    if tick.house_limit is some(percent) { row.set_house_limit(percent) }
     if tick.frame is some(frame) { row.show(frame, n => track[n]) } else { row.rest() }
   }
 }
@@ -51,6 +60,8 @@ pub fn returns_smoothly(
   track: [Motion],
   before: Int?,
   tick: Int?,
+  strength: Percent,
+  house_limit: Percent,
 ) -> Int {
   require seat < row.seat_count()
 
@@ -59,6 +70,8 @@ pub fn returns_smoothly(
   start = row.pistons(seat)
   if before is some(frame) { row.show(frame, n => track[n]) } else { row.rest() }
   middle = row.pistons(seat)
+  row.set_strength(seat, strength)
+  row.set_house_limit(house_limit)
   if tick is some(frame) {
     row.switch_off(seat)
     row.show(frame, n => track[n])
@@ -173,6 +186,43 @@ pub fn plays_in_full(
   }
 
   row.pistons(0)
+}
+
+// A seat that's set before the film is at exactly its share of the lead's pose on
+// every frame. That holds whatever its neighbors are set to, and when.
+pub fn plays_its_share(
+  track: [Motion],
+  rate: FrameRate,
+  rig: Rig,
+  tuning: Tuning,
+  seat_count: Size,
+  seat: Size,
+  strength: Percent,
+  house_limit: Percent,
+  neighbors: [(Size, Percent)],
+) -> ProofOnly<Bool> {
+  require seat < seat_count
+
+  claim if succeeds { result }
+
+  spec percent = min(strength, house_limit)
+  var row = Row(Film { frame_count: track.size, rate }, seat_count, rig, tuning)
+  row.set_strength(seat, strength)
+  row.set_house_limit(house_limit)
+  for frame, (other, setting) in neighbors {
+    invariant row.next_frame() == frame and row.is_settled_at(seat, percent)
+
+    if other != seat { row.set_strength(other, setting) }
+    row.show(frame, n => track[n])
+  }
+
+  pistons = row.pistons(seat)
+  spec full = row.lead_pose()
+  proof_only(
+    pistons.front == full.front * percent / 100
+      and pistons.left == full.left * percent / 100
+      and pistons.right == full.right * percent / 100
+  )
 }
 
 proof fn later_frames_change_nothing(washout: Washout, start: [Motion], track: [Motion]) {

@@ -8,7 +8,7 @@ pub module
 must only panic explicitly
 
 import ./core/comparison
-import ./core/drive { Drive }
+import ./core/drive { Drive, shares_safely }
 import ./core/film as films
 import ./core/fixed
 import ./core/lead { Lead }
@@ -157,6 +157,15 @@ pub fn Row.show(edit self, frame: Int, camera: fn(Size) -> Motion) fails WrongFr
     @lead.previous == old @lead.pose and are_chasing(@seats, old @seats, @lead.pose, @limit, @drive)
   }
 
+  // A seat that has settled stays at exactly its share. No limit can hold it back.
+  claim if succeeds and frame == (old self).next_frame() {
+    every seat in 0..@seat_count() {
+      percent = min(@strength(seat), @house_limit())
+      if (old self).is_settled_at(seat, percent) { @is_settled_at(seat, percent) }
+    }
+  }
+
+  claim if succeeds { are_easing(@seats, old @seats, @limit, @drive) }
   claim if succeeds { are_as_strong(@seats, old @seats) }
   claim if succeeds {
     every rests: Size {
@@ -178,6 +187,12 @@ pub fn Row.show(edit self, frame: Int, camera: fn(Size) -> Motion) fails WrongFr
     decreases frame + 1 - @lookahead.taken
 
     @play_next(camera)
+  }
+
+  prove every percent in 0..=100 {
+    @drive.is_safe_move(@lead.previous.at_percent(percent), @lead.pose.at_percent(percent))
+  } by {
+    shares_safely(@drive, @lead.previous, @lead.pose, percent)
   }
 
   @stall_frames_left = @film.rate.frames / (2 * @film.rate.seconds)
@@ -229,6 +244,7 @@ fn Row.add_frame(edit self, motion: Motion) {
 // fade back in.
 pub fn Row.rest(edit self) {
   claim are_leveling(@seats, old @seats, @drive, is_resting: true)
+  claim if @next_frame() > 0 { are_easing(@seats, old @seats, @limit, @drive) }
   claim if (old self).can_stall_for(1) { are_as_strong(@seats, old @seats) }
   claim every rests: Size {
     if (old self).can_stall_for(rests + 1) { @can_stall_for(rests) }
@@ -252,6 +268,7 @@ fn advance_all(edit seats: [Seat], tick: Tick, dropped: Size, house_limit: Perce
   claim every seat in seats { seat.is_sound(drive) }
   claim are_near(seats, old seats, drive.limits.step)
   claim are_leveling(seats, old seats, drive, is_resting: tick.is_rest())
+  claim are_easing(seats, old seats, house_limit, drive)
   claim if tick is not :pause { are_as_strong(seats, old seats) }
   claim if tick is :frame(lead) { are_chasing(seats, old seats, lead.pose, house_limit, drive) }
 
@@ -360,7 +377,6 @@ spec fn are_near(now: [Seat], before: [Seat], limit: Int) -> Bool {
 spec fn are_leveling(now: [Seat], before: [Seat], drive: Drive, is_resting: Bool) -> Bool {
   now.size == before.size and every i, seat in now {
     seat.is_on == before[i].is_on
-      and seat.strength.setting == before[i].strength.setting
       and seat.step == seat.pose.minus(before[i].pose)
       and if is_resting or not seat.is_on { seat.is_leveling_from(before[i], drive) }
   }
@@ -381,6 +397,13 @@ spec fn are_chasing(
       seat.is_playing_steadily(house_limit, drive)
         and drive.is_chase(before[i].pose, goal, seat.pose)
     }
+  }
+}
+
+// Whether each seat's strength has moved on toward what it should play at.
+spec fn are_easing(now: [Seat], before: [Seat], house_limit: Percent, drive: Drive) -> Bool {
+  now.size == before.size and every i, seat in now {
+    seat.strength.is_after(before[i].strength, house_limit, drive)
   }
 }
 
@@ -429,6 +452,11 @@ pub spec fn Row.is_playing_at(self, seat: Size, percent: Int) -> Bool {
   seat < @seats.size
     and @seats[seat].is_playing_steadily(@limit, @drive)
     and percent == min(@strength(seat), @house_limit())
+}
+
+// Whether such a seat is also exactly at its share of the lead's pose.
+pub spec fn Row.is_settled_at(self, seat: Size, percent: Int) -> Bool {
+  @is_playing_at(seat, percent) and @pistons(seat) == @lead.pose.at_percent(percent)
 }
 
 pub spec fn Row.lead_pose(self) -> Pistons { @lead.pose }

@@ -339,7 +339,7 @@ spec fn Seat.has_played(
   @pose.is_near(before.pose, drive.limits.step)
     and @step == @pose.minus(before.pose)
     and @is_on == before.is_on
-    and @strength.setting == before.strength.setting
+    and @strength.is_after(before.strength, house_limit, drive)
     and (if before.is_playing_steadily(house_limit, drive) and tick is :frame(lead) {
       @is_playing_steadily(house_limit, drive)
         and drive.is_chase(

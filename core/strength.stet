@@ -162,6 +162,18 @@ pub spec fn Strength.range(self, drive: Drive) -> (Int, Int) {
   }
 }
 
+// Whether at least a frame's time has passed since `before`. The strength is a frame nearer to what
+// was asked for, unless that's new, and its range has taken in nothing else.
+pub spec fn Strength.is_after(self, before: Strength, house_limit: Percent, drive: Drive) -> Bool {
+  wanted = min(before.setting, house_limit)
+  frames = if wanted == before.aim { before.frames_left(drive) } else { drive.glide_frames }
+  @setting == before.setting
+    and @aim == wanted
+    and @frames_left(drive) <= max(frames - 1, 0)
+    and min(before.range(drive).0, wanted) <= @range(drive).0
+    and @range(drive).1 <= max(before.range(drive).1, wanted)
+}
+
 // Whether there's no change under way, and none to start.
 pub spec fn Strength.is_steady(self, house_limit: Percent, drive: Drive) -> Bool {
   not @has_joined or @aim == @wanted(house_limit) and @frames_left(drive) == 0

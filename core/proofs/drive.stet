@@ -109,6 +109,36 @@ proof fn slower_than_three_seconds(part: Int, whole: Int, glide: Int, frames: In
   mul_monotonic(9 * frames * frames, glide * seconds * glide * seconds, part)
 }
 
+// A share of a safe move is safe. Rounding may add a nanometer to a step, but a seat that's weaker
+// by even 1% has far more room than that needs.
+pub proof fn shares_safely(drive: Drive, from: Pistons, to: Pistons, percent: Int) {
+  require 0 <= percent <= 100 and drive.is_safe_move(from, to)
+
+  claim drive.is_safe_move(from.at_percent(percent), to.at_percent(percent))
+
+  one_shares_safely(drive, from.front, to.front, percent)
+  one_shares_safely(drive, from.left, to.left, percent)
+  one_shares_safely(drive, from.right, to.right, percent)
+}
+
+proof fn one_shares_safely(drive: Drive, from: Int, to: Int, percent: Int) {
+  spec (top, height) = (drive.limits.step, part_of(to, percent, 100))
+  spec step = height - part_of(from, percent, 100)
+
+  require 0 <= percent <= 100 and -top <= to - from <= top and drive.can_stop(to, to - from)
+
+  claim -top <= step <= top and drive.can_stop(height, step)
+
+  if 0 < percent < 100 {
+    half_steps = drive.brake_frames - 1
+    error = 100 * step - percent * (to - from)
+    prove -200 <= error <= 200
+    prove -40_000 <= error * half_steps <= 40_000
+    stop = 2 * to + half_steps * (to - from)
+    prove -198 * drive.limits.travel <= percent * stop <= 198 * drive.limits.travel
+  }
+}
+
 // Rounding only takes a piston back toward `first`, and all the moves between two safe ones are
 // safe.
 proof fn rounds_safely(drive: Drive, from: Int, first: Int, goal: Int, share: Share) {
