@@ -1,21 +1,26 @@
-// Previews a ride on a row of eight seats. One rider switches off in the middle of the bend.
+// Previews a ride on a row of eight seats. One rider turns the strength down on the trestle, and
+// another switches off in the middle of the bend.
 
 import seats { AxisScore, Pistons, Row, Score }
 import ./ride { film, frames_per_second }
 
 const brave_seat = 0
+const sore_seat = 3
+const sore_frame = 8 * frames_per_second
+const sore_strength = 50
 const queasy_seat = 7
 const queasy_frame = 14 * frames_per_second
 
-const heading = """
-                      seat 0 in mm             intended>felt in m/s²           seat 7 in mm
-  time scene       front  left right gain       surge       sway      heave  front  left right
-  """
+const heading = "                    seat 0 in mm             intended>felt in m/s²      "
+  + "        seat 3 in mm          seat 7 in mm\n"
+  + "time scene       front  left right gain       surge       sway      heave"
+  + "  set  front  left right  front  left right"
 
 fn main() {
   var row = Row(film, seat_count: 8), score = Score()
   Console.print(heading)
   for frame in 0..film.frame_count {
+    if frame == sore_frame { row.set_strength(sore_seat, sore_strength) }
     if frame == queasy_frame { row.switch_off(queasy_seat) }
     row.show(frame, ride.camera)
     score.add(row.compare(brave_seat))
@@ -45,6 +50,8 @@ fn print_line(row: Row, tick: Size, scene: Str) {
     pair(comparison.intended.surge, comparison.felt.surge).pad_start(11),
     pair(comparison.intended.sway, comparison.felt.sway).pad_start(10),
     pair(comparison.intended.heave, comparison.felt.heave).pad_start(10),
+    "{row.strength(sore_seat)}%".pad_start(4),
+    heights(row.pistons(sore_seat)),
     heights(row.pistons(queasy_seat)),
   ]
 
