@@ -246,6 +246,25 @@ test "a change carries on through a stall and a drop" {
   }
 }
 
+test "a change that's made during a fade-in or a late start takes the usual time" {
+  track = pull()
+  var row = row_for(track)
+  if each(false, true) {
+    row.switch_off(0)
+    _ = watch(edit row, track, 0, 150)
+    row.switch_on(0)
+  }
+
+  changed_at = 150 + each(1, 3, 36, 71, 72)
+  _ = watch(edit row, track, 150, changed_at)
+  row.set_strength(0, 40)
+  full = plain(track)
+  for now in watch(edit row, track, changed_at, track.size) {
+    expect -150 <= now.felt.surge <= 1150
+    if now.frame >= changed_at + 71 { expect now.pistons == share_of(full[now.frame].pistons, 40) }
+  }
+}
+
 test "dropped frames and rests count toward a change's time" {
   (rests, dropped) = each((0, 0), (12, 0), (0, 34), (12, 22))
   bump = 275 - rests
