@@ -17,6 +17,7 @@ fn main() {
   var row = Row(Film { frame_count: track.size, rate: FrameRate { frames: 24 } }, seat_count: 8)
 
   for frame in 0..track.size {
+    if frame == 24 { row.set_strength(3, 50) }
     if frame == 48 { row.switch_off(7) }
     row.show(frame, n => track[n])
     Console.print("{frame}: front {row.pistons(0).front} nm, felt {row.compare(0).felt.surge} mm/s²")
@@ -32,6 +33,8 @@ fn main() {
 | `show(frame, camera)` | Moves the seats for the frame on the screen. Frames may be skipped: a seat carries on from where it is, plays the film's sudden motion, and closes its gap in the time of a switch-on. It fails for one that has passed, or isn't in the film. |
 | `rest()` | Lets a frame's time pass while the film is paused or over. The seats glide to level. After a stall of half a second or less they carry on as after skipped frames, and after a longer pause they fade back in. |
 | `switch_off(seat)`, `switch_on(seat)` | Glides one seat to level, or back into the film, in 3 seconds, or longer if its pistons are slow. |
+| `set_strength(seat, percent)`, `strength(seat)` | Sets or reads how much of the full ride one seat plays, from 0 to 100. It starts at 100. |
+| `set_house_limit(percent)`, `house_limit()` | Sets or reads the most that any seat plays at, from 0 to 100. It starts at 100. |
 | `pistons(seat)` | The front, left and right pistons' heights, in nanometers above center. |
 | `compare(seat)` | The intended and felt motion in mm/s²: surge (forward), sway (right) and heave (up), without gravity. A `Score` averages these over a ride. |
 | `gain_percent()` | How much of their full size the shoves and lifts are being played at. |
@@ -39,13 +42,24 @@ fn main() {
 
 The package has no clock, so make one call of `show` or `rest` for each frame's time.
 
-demo/ previews a mine cart ride as a table, and bench/ times a ten-minute film. At 120 frames a second, a frame takes about 0.2 µs for the row, and 4 ns for each seat, or 30 while it's closing a gap. The row's part grows with the frame rate, to about 1 µs at 1000.
+### Strength
+A seat plays at the lower of its own strength and the house limit. The limit doesn't alter a seat's setting, which applies again when it's raised. To test a number from outside, write `Percent.of(n)`.
+
+Once a seat has settled, each piston is at that percentage of a full-strength seat's height, rounded toward zero. That's after any reduction of an oversized movement, so at 50 a crash is half as hard. At 0 the seat is level, but still on. The intended motion stays the film's, and the gain the row's.
+
+Either can be set at any time, and moves nothing until the next frame:
+- Before the first frame, it applies in full from the start.
+- During the film, the seat eases to it in the time of a switch-on, and still plays sudden motion on its own frame. A further change starts that time again, unless it leaves the lower of the two settings as it was. Dropped frames and stalls count toward the time, though they leave their usual gap to close. The travel, the top speed or the room to brake can make a change take longer.
+- A seat that's off or paused goes to level as usual, and later fades straight in to its latest strength.
+
+### The demo and the benchmark
+demo/ previews a mine cart ride as a table, in which one rider turns the strength down and another switches off. bench/ times a ten-minute film. At 120 frames a second, a frame takes about 0.2 µs for the row, and 4 ns for each seat, or 30 while it's closing a gap. A seat below full strength takes about three times as long as one at 100, and nine times while its strength changes. The row's part grows with the frame rate, to about 1 µs at 1000.
 
     stet build demo/main.stet -o tmp/demo && tmp/demo
     stet build bench/main.stet -o tmp/bench && tmp/bench
 
 ## What's proved
-These hold for every rig, tuning and frame rate, and every film whose camera reads from a list. Most are stated in proved.stet, or on `Row` in seats.stet.
+These hold for every rig, tuning, frame rate, strength and house limit, and every film whose camera reads from a list. Most are stated in proved.stet, or on `Row` in seats.stet.
 
 **Limits**
 - No piston is ever past its travel, and no call moves one farther than its top speed allows in a frame.
@@ -56,16 +70,23 @@ These hold for every rig, tuning and frame rate, and every film whose camera rea
 - At every frame rate, the row has read the half second that starts with the frame on the screen, or all that's left of the film.
 - The row moves an imaginary seat, the lead, through every frame, shown or dropped. It makes for the washout's whole tilt for that frame, plus the shoves and lift at one gain on all three pistons. That gain always brings the pose within the travel, so nothing is left to cut off.
 - The lead reaches that pose if its top speed and its room to brake allow. Otherwise it takes the tilt's whole step, and all three pistons go the same fraction of the rest of the way, as far as they may. Only if the tilt's step alone isn't safe can that be shortened too.
-- A seat that has had no dropped frame, rest or switch is exactly where the lead is.
+- A seat that has had no dropped frame, rest, switch or setting is exactly where the lead is.
 - A film that fits is played exactly by the lead, at the washout's pose on every frame, whatever is dropped. It fits if no piston ever needs more than its top speed, and each could always brake to a stop half a millimeter short of the end of travel.
-- Neither dropped frames nor a stall starts a fade-in, or sets one back. A gap only ends with the seat exactly where the lead is.
+- Neither dropped frames nor a stall starts a fade-in, or sets one back. Unless its strength is changing, a seat's gap only ends with it exactly at its share of the lead's pose.
 
 Those stop at the washout, whose poses they take as given. They don't say how far an oversized movement is reduced, only that it's enough. Nor do they say where a seat is while it fades in or closes a gap, beyond the limits above, or that it ever gets back in step.
+
+**Strength**
+- A seat that's set before the film is at exactly its share of the lead's pose on every frame, whatever the other seats' strengths are. Any seat that has settled stays so, until a drop, a rest, a switch-off or a change of its share.
+- During a change, the strength stays between the lowest and the highest that have been asked for since it last settled. It reaches the new one in the time of a switch-on, and only a different share starts that time again.
+- Setting a strength or the house limit changes that setting, and nothing else until the next frame.
+
+The second is about the strength, and not the pistons. That they follow it smoothly, and that they settle after a change, is only tested.
 
 **Switching off, and pausing**
 - The way back to level is smooth on every frame, whatever the seat was doing. No piston's acceleration is over 5.1 × `speed_mm_per_s`, plus the smaller of ⅔ × `travel_mm` and 1.1 × `speed_mm_per_s`. For the default rig that's 1570 mm/s². Rounding may add 24 nm to a change of step, which is 0.06 mm/s² at 50 frames a second.
 - The seat is exactly level after 3 seconds, or after 2 × travel / speed if that's longer, rounded up to a whole frame. In a pause, the row is parked a frame later.
-- A seat that's off stays level, whatever is shown and whichever other seats are switched.
+- A seat that's off stays level, whatever is shown and whichever other seats are switched or settings are made.
 - A pause keeps the row's place in the film. A switch changes that seat's switch, and nothing else until the next frame.
 
 **Running**
@@ -78,6 +99,8 @@ Those stop at the washout, whose poses they take as given. They don't say how fa
 - The gain eases down ahead of an oversized movement, reduces it no more than it has to, and creeps back afterward. With no frames dropped, only the top speed or a falling gain can put a seat behind the reduced pose. No lift changes the tilt, on any rig.
 - After dropped frames or a stall, a seat accelerates as an uninterrupted one does, apart from the gentle closing of its gap, and is in step in 3 seconds. That's tested where no limit is met. In rough films that meet the limits, at 120 frames a second, a piston's acceleration is at most 3 m/s² more than it would have been.
 - On any rig, a seat that's left on comes exactly back in step, within about three times as long as a switch-on takes.
+- A change of strength has no jump in position or speed, however often it's made, and sudden motion is felt during it. With no drop or stall, in rough films at 120 frames a second, a piston of the default rig accelerates at most 0.4 m/s² harder than a full-strength seat's hardest. One slow rig is tested too, where the top speed holds the change back.
+- On any rig, a seat that's left on settles at exactly its share after any changes, drops, pauses and switching, within about three times as long as a switch-on takes. A setting doesn't alter the way back to level.
 - A seat that's switched on again, or whose film resumes after a pause, fades in gently. That's tested only on the default rig, and slow pistons can arrive late, with a bump.
 - The pistons agree with a floating-point model to a thousandth of their travel. The felt motion agrees with a model to about 1 mm/s², and with cases worked by hand. Neither has been compared with a real seat.
 - A `Score`'s averages, `gain_percent` and `time_of` give the right numbers.
