@@ -99,7 +99,7 @@ The second is about the strength, and not the pistons. That they follow it smoot
 - The gain eases down ahead of an oversized movement, reduces it no more than it has to, and creeps back afterward. With no frames dropped, only the top speed or a falling gain can put a seat behind the reduced pose. No lift changes the tilt, on any rig.
 - After dropped frames or a stall, a seat accelerates as an uninterrupted one does, apart from the gentle closing of its gap, and is in step in 3 seconds. That's tested where no limit is met. In rough films that meet the limits, at 120 frames a second, a piston's acceleration is at most 3 m/s² more than it would have been.
 - On any rig, a seat that's left on comes exactly back in step, within about three times as long as a switch-on takes.
-- A change of strength has no jump in position or speed, however often it's made, and sudden motion is felt during it. With no drop or stall, in rough films at 120 frames a second, a piston of the default rig accelerates at most 0.4 m/s² harder than a full-strength seat's hardest. One slow rig is tested too, where the top speed holds the change back.
+- A change of strength has no jump in position or speed, however often it's made, and sudden motion is felt during it. With no drop or stall, in rough films at 120 frames a second, a default seat's hardest piston accelerates at most 0.4 m/s² more than a full-strength seat's does on that frame. One slow rig is tested too, where the top speed holds the change back.
 - On any rig, a seat that's left on settles at exactly its share after any changes, drops, pauses and switching, within about three times as long as a switch-on takes. A setting doesn't alter the way back to level.
 - A seat that's switched on again, or whose film resumes after a pause, fades in gently. That's tested only on the default rig, and slow pistons can arrive late, with a bump.
 - The pistons agree with a floating-point model to a thousandth of their travel. The felt motion agrees with a model to about 1 mm/s², and with cases worked by hand. Neither has been compared with a real seat.

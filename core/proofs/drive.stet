@@ -130,11 +130,10 @@ proof fn one_shares_safely(drive: Drive, from: Int, to: Int, percent: Int) {
   claim -top <= step <= top and drive.can_stop(height, step)
 
   if 0 < percent < 100 {
-    half_steps = drive.brake_frames - 1
+    // Rounding moves the step by under 2 nm, and 1% of the travel is at least 10,000.
     error = 100 * step - percent * (to - from)
     prove -200 <= error <= 200
-    prove -40_000 <= error * half_steps <= 40_000
-    stop = 2 * to + half_steps * (to - from)
+    stop = 2 * to + (drive.brake_frames - 1) * (to - from)
     prove -198 * drive.limits.travel <= percent * stop <= 198 * drive.limits.travel
   }
 }
