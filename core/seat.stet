@@ -2,7 +2,6 @@
 
 part proofs/seat
 
-import hint
 import ./drive { Drive, GlideFrames }
 import ./film { FrameRate, Motion }
 import ./fixed
@@ -63,7 +62,6 @@ fn Seat.play_weaker(edit self, tick: Tick, dropped: Size, house_limit: Percent, 
 
   claim @is_sound(drive) and @has_played(old self, tick, house_limit, drive)
 
-  hint.no_inline()
   if not @is_following and @stalled_fade is none { @strength.leave() }
   @strength.skip(dropped, drive)
   is_new_change = @strength.advance(house_limit, drive)
