@@ -1,7 +1,7 @@
 # Notes
 
 ## Open questions
-- **Does a change of strength go on while no frame is shown?** The ticket says that it "carries on through" drops and stalls. Here its time keeps running through dropped frames and rests, unlike a fade-in's, so that a struggling projector can't keep a rider waiting for a gentler ride.
+- **May an evacuation take longer on slow pistons?** The ticket asks for one second, which some rigs can't do within their top speed. Rules 2 and 5 come first here, so a seat takes longer if a one-second glide from where it is would be too fast. That never happens on the default rig.
 
 ## Rules that must always hold
 1. No piston goes past the end of its travel.
@@ -14,6 +14,7 @@
 8. A drop or a stall adds no jolt of its own, and delays no sudden motion. On every rig, a seat that's left on comes exactly back in step with a film that it can play.
 9. On every rig, a seat that's left on settles at exactly its share of the full ride, on the same frame, whatever other seats are set to. Its share is the lower of its own strength and the house limit.
 10. No change of strength or of the house limit jolts a rider, however often it's made. Rules 1, 2, 5 and 7 hold at every strength, and during every change.
+11. An evacuated seat is exactly level no later than if it had only been switched off, and stays level until it's switched on. Rules 1, 2, 5 and 7 hold during an evacuation.
 
 ## Other rules
 The figures are for the default rig and tuning at 24 frames a second.
@@ -29,6 +30,9 @@ The figures are for the default rig and tuning at 24 frames a second.
 - A seat that's switched off while it's moving brakes for a fifth of a second, so it may go a little farther from level first.
 - If the film resumes or the seat is switched on while it's braking close to the end of travel, it waits up to that fifth of a second before it rejoins the film. That goes for a stall too, since it would otherwise have to stop almost dead.
 - Pistons that are too slow for a 3-second glide get a longer one. After a fade-in they may arrive a little late, with a bump.
+- An evacuated seat brakes just as one that's switched off does, and only its glide is shorter. So it may accelerate harder: up to about 2 m/s², where a switch-off stays under 1.6.
+- An evacuation that's undone by a switch-on before the next frame does nothing to that seat. Switching an evacuated seat off changes nothing.
+- A seat that's switched on partway through an evacuation keeps its quick glide until it rejoins the film, as in a pause. Until then, a switch-off or another evacuation doesn't alter that glide.
 - After a drop or a stall, a seat loses its difference in speed from the film in a fifth of a second, as when it's switched off. Each further drop or stall starts the gap's time again.
 - The gain makes room for the film, but not for a gap on top of it. A seat that meets a limit while it's closing one brakes its sudden motion, and the gap may last longer. `gain_percent` doesn't show that.
 - After a drop or a stall, a fade-in goes on from where it was.
