@@ -285,7 +285,7 @@ pub fn Row.switch_off(edit self, seat: Size) {
 
   claim @differs_only_in_switches(old self)
 
-  @seats[seat].is_on = false
+  @seats[seat].switch_off()
 }
 
 // From the next frame, this seat glides back into the film. One that's braking close to the end of
@@ -299,7 +299,13 @@ pub fn Row.switch_on(edit self, seat: Size) {
 
   claim @differs_only_in_switches(old self)
 
-  @seats[seat].is_on = true
+  @seats[seat].switch_on()
+}
+
+// Switches every seat off. From the next frame each glides to level in a second, unless it would
+// have been level sooner.
+pub fn Row.evacuate(edit self) {
+  for edit seat in @seats { seat.evacuate() }
 }
 
 pub fn Row.is_on(self, seat: Size) -> Bool {

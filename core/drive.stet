@@ -16,16 +16,25 @@ const brake_time = 200ms
 // greatest tilt, that's a turn of about 3 degrees a second.
 const glide_time = 3s
 
+// How long a seat takes to return to level when the row is evacuated.
+const evacuation_time = 1s
+
 // The longest glide covers a meter at half a millimeter a second, at 1000 frames a second.
 pub type GlideFrames = Int where 0 <= it <= 2_000_000
 
 // What all the seats in a row share.
-pub data Drive { limits: Limits, brake_frames: Size, glide_frames: GlideFrames }
+pub data Drive {
+  limits: Limits,
+  brake_frames: Size,
+  glide_frames: GlideFrames,
+  evacuation_frames: GlideFrames,
+}
   where 1 <= brake_frames <= 200
     and 3 <= glide_frames
     // A glide to level is long enough that it never needs the top speed, even while it's braking.
     and 15 * (brake_frames - 1) < glide_frames
     and 20 * limits.travel <= 11 * glide_frames * limits.step
+    and 5 * (brake_frames - 1) < evacuation_frames <= glide_frames
 
 pub fn Drive.new(rig: Rig, rate: FrameRate) -> Drive {
   claim never panics
@@ -43,7 +52,12 @@ pub fn Drive.new(rig: Rig, rate: FrameRate) -> Drive {
   time = max(glide_time, slowest)
   (limits, glide_frames) = (rig.limits(rate), rate.frames_in(time))
   proof glide_fits_its_time(rig, rate, limits, time.micros(), glide_frames)
-  Drive { limits, brake_frames: rate.frames_in(brake_time), glide_frames }
+  Drive {
+    limits,
+    brake_frames: rate.frames_in(brake_time),
+    glide_frames,
+    evacuation_frames: rate.frames_in(evacuation_time),
+  }
 }
 
 // How much of a glide's S-curve is still to go.

@@ -10,12 +10,13 @@ import ./lead { Lead }
 import ./pistons { Pistons, level }
 import ./proofs/glide { braking_step, eased, glides_on, is_on_course, starts_on_course }
 import ./rig { Limits, Pose, Rig, Step }
+import ./shortcut { Shortcut }
 import ./strength { Percent, Strength }
 
 // A change between following the film and resting. An imaginary seat brakes from where this one
 // was, and this one crosses from that to its goal along an S-curve. So its speed never jumps,
-// however often it's switched.
-type Glide { braking: Pose, first_step: Step, frames_left: GlideFrames }
+// however often it's switched. An evacuation shortens the curve, and leaves the braking as it is.
+type Glide { braking: Pose, first_step: Step, frames_left: GlideFrames, shortcut: Shortcut? = none }
 
 // What the projector does in one frame's time. A rest starts as a stall, and becomes a pause.
 pub type Tick = frame(Lead) | frame_after_drop(Lead) | stall | pause
@@ -23,7 +24,9 @@ pub type Tick = frame(Lead) | frame_after_drop(Lead) | stall | pause
 pub inline fn Tick.is_rest(self) -> Bool { self is :stall | :pause }
 
 pub type Seat {
-  pub is_on: Bool = true,
+  pub readonly is_on: Bool = true,
+  // Whether it has been off ever since an evacuation.
+  is_evacuated: Bool = false,
   pub strength: Strength = Strength(),
   pub readonly pose: Pose = level,
   pub readonly step: Step = level,
@@ -36,6 +39,12 @@ pub type Seat {
 }
 
 pub fn Seat.new() -> Seat { Seat {} }
+
+pub fn Seat.switch_on(edit self) { (@is_on, @is_evacuated) = (true, false) }
+
+pub fn Seat.switch_off(edit self) { @is_on = false }
+
+pub fn Seat.evacuate(edit self) { (@is_on, @is_evacuated) = (false, true) }
 
 // This frame's step less the last one's.
 inline fn Seat.speedup(self) -> Pistons { @step.minus(@previous_step) }
@@ -152,6 +161,9 @@ inline fn Seat.leave(edit self, drive: Drive, is_stall: Bool) {
   }
 
   if not is_stall { @stalled_fade = none }
+  if @is_evacuated and @glide.shortcut is none {
+    @glide.shortcut = Shortcut.at(@glide.frames_left, drive)
+  }
 }
 
 // Rejoining the film starts the braking over, which makes it longer. So a seat that's braking close
@@ -248,6 +260,10 @@ fn Glide.next(edit self, goal: Pose, drive: Drive) -> Pose {
     proof brakes_in_time(drive, @braking.left, @first_step.left, elapsed, speed_left)
     proof brakes_in_time(drive, @braking.right, @first_step.right, elapsed, speed_left)
     @braking = @braking.plus(@first_step.scaled(speed_left))
+  }
+
+  if @shortcut is some(shortcut) {
+    return @braking.scaled(shortcut.still_to_go(@frames_left, drive))
   }
 
   @blend(goal, drive)
@@ -366,7 +382,9 @@ pub spec fn Seat.set_to(self, setting: Percent) -> Seat {
   seat
 }
 
-pub spec fn Seat.switched(self, is_on: Bool) -> Seat { Seat { ..self, is_on } }
+pub spec fn Seat.switched(self, is_on: Bool) -> Seat {
+  Seat { ..self, is_on, is_evacuated: @is_evacuated and not is_on }
+}
 
 // Whether the seat is on, and has finished joining the film and closing any gap.
 pub inline fn Seat.is_playing(self) -> Bool {

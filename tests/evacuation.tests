@@ -1,0 +1,145 @@
+// An evacuation levels the whole row in a second.
+
+import seats { Film, FrameRate, Motion, Pistons, RateTerm, Row }
+import ./showing { pull, row_for, watch }
+
+const level = Pistons { front: 0, left: 0, right: 0 }
+
+// The pull, shown up to the frame before `end`.
+fn pulled_until(end: Int) -> Row {
+  var row = row_for(pull())
+  _ = watch(edit row, pull(), 0, end)
+  row
+}
+
+fn show(edit row: Row, frame: Int) { row.show(frame, _ => Motion { surge: 1000 }) }
+
+fn is_level(row: Row) -> Bool { row.pistons(0) == level and row.pistons(1) == level }
+
+test "every seat is off at once, and level after a second, and keeps its strength" {
+  fps: RateTerm = each(24, 120)
+  var row = Row(Film { frame_count: 20 * fps, rate: FrameRate { frames: fps } }, 3)
+  row.set_strength(1, 50)
+  row.set_strength(2, 0)
+  for frame in 0..10 * fps { show(edit row, frame) }
+  before = List.filled_by(3, seat => row.pistons(seat))
+  if fps == 24 { expect (before[0].front + 5000) / 10_000 == 3057 }
+
+  row.evacuate()
+  for seat in 0..3 {
+    expect not row.is_on(seat) and row.pistons(seat) == before[seat]
+  }
+
+  for frame in 10 * fps..20 * fps {
+    show(edit row, frame)
+    if frame == 10 * fps + fps / 2 - 1 { expect 5_000_000 < row.pistons(0).front < 25_000_000 }
+    for seat in 0..2 {
+      expect (row.pistons(seat) == level) == (frame >= 11 * fps - 1)
+    }
+
+    expect row.pistons(2) == level
+  }
+
+  expect (row.strength(0), row.strength(1), row.strength(2)) == (100, 50, 0)
+}
+
+test "the second is rounded up to a whole frame" {
+  (frames, seconds, needed) = each((24_000, 1001, 24), (25, 2, 13), (3, 2, 2), (1, 1, 1))
+  var row = Row(Film { frame_count: 1000, rate: FrameRate { frames, seconds } }, 2)
+  for frame in 0..240 { show(edit row, frame) }
+  row.evacuate()
+  for shown in 1..100 {
+    show(edit row, row.next_frame())
+    expect is_level(row) == (shown >= needed)
+  }
+}
+
+test "rests count toward the second, even if the seats were on their way to level" {
+  var row = pulled_until(240)
+  row.set_house_limit(80)
+  earlier = each(0, 12, 13, 47)
+  for _ in 0..earlier { row.rest() }
+  row.evacuate()
+  for rests in 1..100 {
+    row.rest()
+    expect is_level(row) == (rests >= 24) and row.is_parked() == (rests >= 25)
+  }
+
+  expect row.next_frame() == 240 and row.house_limit() == 80
+}
+
+test "a seat that's already off is hurried, unless it would be level as soon" {
+  var row = pulled_until(180)
+  row.switch_off(0)
+  for frame in 180..228 { show(edit row, frame) }
+  row.switch_off(1)
+  for frame in 228..240 { show(edit row, frame) }
+  var calm = copy row
+  row.evacuate()
+  for frame in 240..480 {
+    show(edit row, frame)
+    show(edit calm, frame)
+    expect row.pistons(0) == calm.pistons(0) and (row.pistons(0) == level) == (frame >= 251)
+    expect (row.pistons(1) == level) == (frame >= 263)
+    expect (calm.pistons(1) == level) == (frame >= 299)
+  }
+}
+
+test "evacuating again, or switching off, does nothing to an evacuated seat" {
+  var once = pulled_until(240), often = copy once
+  once.evacuate()
+  for frame in 240..480 {
+    if frame <= 300 { often.evacuate() }
+    often.switch_off(1)
+    show(edit once, frame)
+    show(edit often, frame)
+    for seat in 0..2 { expect often.pistons(seat) == once.pistons(seat) }
+  }
+}
+
+test "a seat that's switched on afterward fades in, and is switched off, in the usual time" {
+  var row = pulled_until(240), calm = pulled_until(120)
+  calm.switch_off(0)
+  for frame in 120..240 { show(edit calm, frame) }
+  row.evacuate()
+  for frame in 240..480 {
+    if frame == 300 {
+      row.switch_on(0)
+      calm.switch_on(0)
+    } else if frame == 384 {
+      row.switch_off(0)
+      calm.switch_off(0)
+    }
+
+    show(edit row, frame)
+    show(edit calm, frame)
+    if frame >= 300 {
+      expect row.pistons(0) == calm.pistons(0) and (row.pistons(0) == level) == (frame >= 455)
+    }
+
+    if frame == 420 { expect (row.pistons(0).front + 5000) / 10_000 == 1466 }
+    expect (row.pistons(1) == level) == (frame >= 263)
+  }
+}
+
+test "dropped frames don't count toward the second" {
+  var row = pulled_until(240)
+  row.evacuate()
+  for frame in 240..480 {
+    if 245 <= frame <= 249 { continue }
+    show(edit row, frame)
+    expect is_level(row) == (frame >= 268)
+  }
+}
+
+test "a row that's evacuated before the film never moves" {
+  var row = pulled_until(0)
+  row.evacuate()
+  for frame in 0..480 {
+    show(edit row, frame)
+    expect is_level(row)
+    for seat in 0..2 {
+      expect not row.is_on(seat) and row.compare(seat).intended.surge == 1000
+    }
+  }
+}
