@@ -303,7 +303,7 @@ pub fn Row.switch_on(edit self, seat: Size) {
 }
 
 // Switches every seat off. From the next frame each glides to level in a second, unless it would
-// have been level sooner.
+// have been level sooner. One whose pistons are too slow for that takes as long as they need.
 pub fn Row.evacuate(edit self) {
   for edit seat in @seats { seat.evacuate() }
 }

@@ -161,9 +161,7 @@ inline fn Seat.leave(edit self, drive: Drive, is_stall: Bool) {
   }
 
   if not is_stall { @stalled_fade = none }
-  if @is_evacuated and @glide.shortcut is none {
-    @glide.shortcut = Shortcut.at(@glide.frames_left, drive)
-  }
+  if @is_evacuated and @glide.shortcut is none { @glide.hurry(drive) }
 }
 
 // Rejoining the film starts the braking over, which makes it longer. So a seat that's braking close
@@ -267,6 +265,25 @@ fn Glide.next(edit self, goal: Pose, drive: Drive) -> Pose {
   }
 
   @blend(goal, drive)
+}
+
+// Has a glide to level take an evacuation's shortcut, if that's any quicker.
+fn Glide.hurry(edit self, drive: Drive) {
+  proved require @is_sound(drive)
+
+  left = max(drive.brake_frames - 1 - (drive.glide_frames - @frames_left), 0)
+  front = farthest(@braking.front, @first_step.front, left, drive)
+  rear_left = farthest(@braking.left, @first_step.left, left, drive)
+  rear_right = farthest(@braking.right, @first_step.right, left, drive)
+  @shortcut = Shortcut.at(@frames_left, max(front, max(rear_left, rear_right)), drive)
+}
+
+// How far from level a piston is, or gets in the frames of braking that it has left.
+fn farthest(height: Int, first_step: Int, left: Int, drive: Drive) -> Size {
+  proved require height.abs() <= 1 << 30 and first_step.abs() <= 1 << 31 and 0 <= left < 200
+
+  parts = 2 * drive.brake_frames
+  max(height.abs(), (parts * height + first_step * left * (left + 1)).abs().ceil_div(parts))
 }
 
 // The point that the S-curve has reached, between the imaginary seat and `goal`.

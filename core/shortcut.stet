@@ -9,8 +9,14 @@ import ./fixed { Share }
 pub data Shortcut { start: GlideFrames, end: GlideFrames } where 0 < end < start
 
 // The shortcut for a glide that has so many frames left, unless it'll be level as soon without one.
-pub fn Shortcut.at(frames_left: GlideFrames, drive: Drive) -> Shortcut? {
-  frames = drive.evacuation_frames
+// `reach` is the farthest from level that its imaginary seat will be.
+pub fn Shortcut.at(frames_left: GlideFrames, reach: Size, drive: Drive) -> Shortcut? {
+  proved require reach <= drive.limits.travel
+
+  // Slow pistons get as much longer as they need. The curve is at most 1.5 times as steep as its
+  // average, and 4 nm of each step are left for rounding.
+  distance = fixed.scale(reach, drive.still_to_go(frames_left))
+  frames = max(drive.evacuation_frames, (3 * distance).ceil_div(2 * (drive.limits.step - 4)))
   if frames >= frames_left { return none }
   Shortcut { start: frames_left, end: frames_left - frames }
 }

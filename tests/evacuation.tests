@@ -1,6 +1,6 @@
 // An evacuation levels the whole row in a second.
 
-import seats { Film, FrameRate, Motion, Pistons, RateTerm, Row }
+import seats { Film, FrameRate, Motion, Pistons, RateTerm, Rig, Row }
 import ./showing { pull, row_for, watch }
 
 const level = Pistons { front: 0, left: 0, right: 0 }
@@ -141,5 +141,35 @@ test "a row that's evacuated before the film never moves" {
     for seat in 0..2 {
       expect not row.is_on(seat) and row.compare(seat).intended.surge == 1000
     }
+  }
+}
+
+test "on slow pistons, only a seat that's too far from level takes longer" {
+  // A switch-off takes 4 s here. A second's glide from 30.57 mm would reach 46 mm/s, so the first
+  // seat needs 1.53 s, and the second, which is half as far, only needs 0.76.
+  var row = row_for(pull(), rig: Rig { speed_mm_per_s: 30 })
+  row.set_strength(1, 50)
+  for frame in 0..240 { show(edit row, frame) }
+  is_repeated = each(false, true)
+  var step = 0
+  for shown in 1..100 {
+    if shown == 1 or is_repeated { row.evacuate() }
+    (before, previous_step) = (row.pistons(0).front, step)
+    show(edit row, row.next_frame())
+    step = row.pistons(0).front - before
+    expect step.abs() * 24 <= 30_000_000 and (step - previous_step).abs() * 24 * 24 < 90_000_000
+    expect (row.pistons(0) == level) == (shown >= 37)
+    expect (row.pistons(1) == level) == (shown >= 24)
+  }
+}
+
+test "pistons that are only just quick enough are level in a second" {
+  (speed_mm_per_s, needed) = each((46, 24), (45, 25))
+  var row = row_for(pull(), rig: Rig { speed_mm_per_s })
+  for frame in 0..240 { show(edit row, frame) }
+  row.evacuate()
+  for rests in 1..100 {
+    row.rest()
+    expect is_level(row) == (rests >= needed)
   }
 }
