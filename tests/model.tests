@@ -1,7 +1,7 @@
 // A plain version of a seat that follows the film: floats, meters and seconds, and the whole film
 // at once. It calls none of the package's code.
 
-import seats { Film, FrameRate, Motion, Percent, Rig, Row, Tuning }
+import seats { Film, FrameRate, Motion, Percent, Pistons, Rig, Row, Tuning }
 
 type Vector = List<F64>
 
@@ -245,6 +245,32 @@ test "a seat that has fallen behind at the end of its travel matches the model" 
   expect_agreement(rig, tuning, FrameRate { frames: 1 }, shots)
 }
 
+// A seat brakes evenly for a fifth of a second, and crosses to level on an S-curve of one second.
+test "an evacuated seat matches the model" (rate: FrameRate, shots: [Motion; 4], shown: u8) {
+  fps = F64(rate.frames) / F64(rate.seconds)
+  var row = Row(Film { frame_count: 1 << 30, rate }, 1)
+  var braking = List.filled(3, 0.0), step = List.filled(3, 0.0)
+  for frame in 0..shown {
+    row.show(frame, n => shots[n / 9 % 4])
+    pose = in_meters(row.pistons(0))
+    (braking, step) = (pose, minus(pose, braking))
+  }
+
+  row.evacuate()
+  for done in 1..2000 {
+    row.show(row.next_frame(), n => shots[n / 9 % 4])
+    speed_left = max(1.0 - F64(done) / (fps / 5.0).ceil(), 0.0)
+    braking = List.filled_by(3, i => braking[i] + step[i] * speed_left)
+    part = min(F64(done) / fps.ceil(), 1.0)
+    expected = mix(braking, List.filled(3, 0.0), part * part * (3.0 - 2.0 * part))
+    expect distance(expected, in_meters(row.pistons(0))) < 1e-6
+  }
+}
+
+fn in_meters(pose: Pistons) -> Vector {
+  [pose.front, pose.left, pose.right].map(nm => F64(nm) / 1e9)
+}
+
 // The force at a rider's head in mm/s², from the pistons' heights in three frames in a row.
 fn felt_from(heights: [Vector], rig: Rig, fps: F64) -> Vector {
   (length, width) = (thousandths(rig.length_mm), thousandths(rig.width_mm))
@@ -278,7 +304,7 @@ test "what a rider feels follows from the pistons, through drops, pauses and swi
     }
 
     (pose, felt) = (row.pistons(1), row.compare(1).felt)
-    heights.push([pose.front, pose.left, pose.right].map(nm => F64(nm) / 1e9))
+    heights.push(in_meters(pose))
     expected = felt_from(heights.last_items(3), rig, fps)
 
     // It's rounded toward zero to a whole mm/s², after some much smaller roundings.

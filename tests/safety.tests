@@ -2,7 +2,7 @@
 
 import seats { Film, FrameRate, Motion, Pistons, Rig, Row, Tuning }
 
-type Action = play(u8) | drop(u8) | pause(u8) | flip(Bool)
+type Action = play(u8) | drop(u8) | pause(u8) | flip(Bool) | evacuate
 
 fn heights(row: Row, seat: Size) -> [Int; 3] {
   pose = row.pistons(seat)
@@ -47,6 +47,7 @@ test "no showing breaks a limit, and the seats always park afterward" (
         seat = Int(is_second)
         if row.is_on(seat) { row.switch_off(seat) } else { row.switch_on(seat) }
       }
+      :evacuate => row.evacuate()
     }
   }
 
