@@ -1,6 +1,9 @@
 // Laws about whole showings. This file is only here for its proofs, and users can't import it.
 
-import ./core/drive { Drive, is_gentle, is_time_to_level, max_speedup_is_gentle }
+import ./core/drive {
+  Drive, is_gentle, is_gentle_in_a_hurry, is_time_to_level, max_hurried_speedup_is_gentle,
+  max_speedup_is_gentle,
+}
 import ./core/pistons { Pistons, level }
 import ./core/washout { Washout }
 import ./seats { Film, FrameRate, Motion, Percent, Rig, Row, Tuning }
@@ -23,6 +26,7 @@ pub fn switch_off_and_wait(edit row: Row, seat: Size, track: [Motion], ticks: [T
   spec is_enough = is_time_to_level((old row).rig, (old row).film.rate, ticks.size)
   claim if succeeds and is_enough { row.pistons(seat) == level }
 
+  proof drive.glide_is_over_in(row.rig, row.film.rate, ticks.size)
   row.switch_off(seat)
   for done, tick in ticks {
     invariant seat < row.seat_count() and not row.is_on(seat)
@@ -41,6 +45,7 @@ pub fn pause_and_wait(edit row: Row, frames: Size) {
   spec is_enough = is_time_to_level((old row).rig, (old row).film.rate, frames)
   claim if is_enough { row.is_parked() }
 
+  proof drive.glide_is_over_in(row.rig, row.film.rate, frames)
   for done in 0..frames {
     invariant if is_enough {
       every seat in 0..row.seat_count() { row.can_level_in(seat, frames - done) }
@@ -52,8 +57,9 @@ pub fn pause_and_wait(edit row: Row, frames: Size) {
   row.rest()
 }
 
-// No rider is jolted by a switch-off or a pause. The row may be in any state, and the seat may be
-// off already, so this covers every frame of the way back, from the first to the last.
+// No rider is jolted by a switch-off, a pause or an evacuation. The row may be in any state, and
+// the seat may be off already, so this covers every frame of the way back, from the first to the
+// last.
 pub fn returns_smoothly(
   edit row: Row,
   seat: Size,
@@ -62,16 +68,20 @@ pub fn returns_smoothly(
   tick: Int?,
   strength: Percent,
   house_limit: Percent,
+  is_evacuation: Bool,
 ) -> Int {
   require seat < row.seat_count()
 
-  claim if succeeds { is_gentle(old row.rig, old row.film.rate, result) }
+  spec is_hurried = is_evacuation or (old row).is_hurried(seat)
+  claim if succeeds and not is_hurried { is_gentle(old row.rig, old row.film.rate, result) }
+  claim if succeeds { is_gentle_in_a_hurry(old row.rig, old row.film.rate, result) }
 
   start = row.pistons(seat)
   if before is some(frame) { row.show(frame, n => track[n]) } else { row.rest() }
   middle = row.pistons(seat)
   row.set_strength(seat, strength)
   row.set_house_limit(house_limit)
+  if is_evacuation { row.evacuate() }
   if tick is some(frame) {
     row.switch_off(seat)
     row.show(frame, n => track[n])
@@ -80,7 +90,8 @@ pub fn returns_smoothly(
   }
 
   change = row.pistons(seat).minus(middle).minus(middle.minus(start)).reach()
-  proof max_speedup_is_gentle(row.rig, row.film.rate, change)
+  proof if not is_hurried { max_speedup_is_gentle(row.rig, row.film.rate, change) }
+  proof max_hurried_speedup_is_gentle(row.rig, row.film.rate, change)
   change
 }
 
@@ -176,12 +187,22 @@ pub fn plays_in_full(
   var row = Row(film, 1, rig, tuning)
   for frame in 0..last + 1 {
     invariant row.is_reading(n => track[n]) and row.is_playing(0) and row.next_frame() == frame
+    invariant row.film == film and row.rig == rig and row.tuning == tuning
     invariant row.pistons(0) == row.lead_pose()
     invariant if is_playable { row.pistons(0) == washout.pose_for(track, frame - 1).whole() }
 
     row.show(frame, n => track[n])
     proof later_frames_change_nothing(washout, row.motions_read(), track)
     prove row.pistons(0) == row.lead_pose()
+    spec motions = row.motions_read()
+    prove if is_playable {
+      every n in 0..motions.size {
+        Drive(rig, rate)
+          .can_play(washout.pose_for(motions, n - 1).whole(), washout.pose_for(motions, n).whole())
+      }
+    }
+
+    prove if is_playable { row.lead_pose() == washout.pose_for(motions, frame).whole() }
     prove if is_playable { row.lead_pose() == washout.pose_for(track, frame).whole() }
   }
 

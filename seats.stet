@@ -84,6 +84,10 @@ pub type Row {
   claim every pub method except [show] {
     @next_frame() == (old self).next_frame() and identical(@lookahead, old @lookahead)
   }
+  // Nothing but an evacuation makes a seat hurry to level.
+  claim every pub method except [evacuate] {
+    every seat in 0..@seat_count() { (old self).is_hurried(seat) or not @is_hurried(seat) }
+  }
   claim @drive.limits.step * @film.rate.frames
     <= @rig.speed_mm_per_s * 1_000_000 * @film.rate.seconds
     < (@drive.limits.step + 1) * @film.rate.frames
@@ -120,6 +124,8 @@ pub type Row {
 
 // The seats start level and switched on, and are numbered from 0.
 pub fn Row.new(film: Film, seat_count: Size, rig: Rig = Rig {}, tuning: Tuning = Tuning {}) -> Row {
+  claim every seat in 0..seat_count { not result.is_hurried(seat) }
+
   Row {
     film,
     rig,
@@ -305,6 +311,9 @@ pub fn Row.switch_on(edit self, seat: Size) {
 // Switches every seat off. From the next frame each glides to level in a second, unless it would
 // have been level sooner. One whose pistons are too slow for that takes as long as they need.
 pub fn Row.evacuate(edit self) {
+  claim every seat in 0..@seat_count() { not @is_on(seat) }
+  claim @differs_only_in_evacuation(old self)
+
   for edit seat in @seats { seat.evacuate() }
 }
 
@@ -382,7 +391,7 @@ spec fn are_near(now: [Seat], before: [Seat], limit: Int) -> Bool {
 // Whether each seat that's off or resting has come smoothly a frame nearer to being level.
 spec fn are_leveling(now: [Seat], before: [Seat], drive: Drive, is_resting: Bool) -> Bool {
   now.size == before.size and every i, seat in now {
-    seat.is_on == before[i].is_on
+    seat.is_switched_as(before[i])
       and seat.step == seat.pose.minus(before[i].pose)
       and if is_resting or not seat.is_on { seat.is_leveling_from(before[i], drive) }
   }
@@ -426,6 +435,12 @@ spec fn Row.differs_only_in_switches(self, before: Row) -> Bool {
   identical(self, Row { ..before, seats: @seats })
     and @seats.size == before.seats.size
     and every i, seat in @seats { seat == before.seats[i].switched(seat.is_on) }
+}
+
+spec fn Row.differs_only_in_evacuation(self, before: Row) -> Bool {
+  identical(self, Row { ..before, seats: @seats })
+    and @seats.size == before.seats.size
+    and every i, seat in @seats { seat == before.seats[i].evacuated() }
 }
 
 spec fn Row.differs_only_in_strengths(self, before: Row) -> Bool {
@@ -486,6 +501,11 @@ spec fn Row.has_played_latest(self) -> Bool {
   0 <= frame < @track.size
     and @intended == @track[frame]
     and @has_played(@played_pose(frame), @full_pose(frame - 1).tilt, @full_pose(frame).tilt)
+}
+
+// Whether a seat has been evacuated, and is still off or has yet to rejoin the film.
+pub spec fn Row.is_hurried(self, seat: Size) -> Bool {
+  seat < @seats.size and @seats[seat].is_hurried()
 }
 
 // Whether a seat that stays off or resting will be level within this many frames.

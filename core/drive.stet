@@ -47,6 +47,11 @@ pub fn Drive.new(rig: Rig, rate: FrameRate) -> Drive {
   claim result.glide_frames * rate.seconds >= 3 * rate.frames
   claim not is_time_to_level(rig, rate, result.glide_frames - 1)
 
+  // An evacuation lasts a second, rounded up in the same way.
+  claim (result.evacuation_frames - 1) * rate.seconds
+    < rate.frames
+    <= result.evacuation_frames * rate.seconds
+
   // Slow pistons get longer, so that a glide stays under their top speed.
   slowest = 2s * rig.travel_mm / rig.speed_mm_per_s
   time = max(glide_time, slowest)
@@ -290,6 +295,31 @@ pub spec fn Drive.max_speedup(self) -> Int {
     + 24
 }
 
+// The same for a seat that's on an evacuation's shortcut.
+pub spec fn Drive.max_hurried_speedup(self) -> Int {
+  @limits.step / @brake_frames
+    + @max_shortcut_speedup()
+    + 3 * @limits.step * @brake_frames / (@evacuation_frames * @evacuation_frames)
+    + 32
+}
+
+// The shortcut's own part of that, for which the travel and the top speed each set a limit.
+pub spec fn Drive.max_shortcut_speedup(self) -> Int {
+  min(
+    6 * @limits.travel / (@evacuation_frames * @evacuation_frames),
+    4 * @limits.step / @evacuation_frames,
+  )
+}
+
+// How many frames an evacuation takes from the very end of the travel.
+pub spec fn Drive.longest_evacuation(self) -> Int {
+  opaque
+
+  claim result >= @evacuation_frames and 2 * result * (@limits.step - 4) >= 3 * @limits.travel
+
+  max(@evacuation_frames, (3 * @limits.travel).ceil_div(2 * (@limits.step - 4)))
+}
+
 // Whether this many frames last 3 seconds, and long enough to cover the travel at half the top
 // speed.
 pub spec fn is_time_to_level(rig: Rig, rate: FrameRate, frames: Int) -> Bool {
@@ -304,4 +334,11 @@ pub spec fn is_gentle(rig: Rig, rate: FrameRate, change: Int) -> Bool {
   (speed, travel) = (rig.speed_mm_per_s * 1_000_000, rig.travel_mm * 1_000_000)
   nm_per_s2 = 51 * speed / 10 + min(2 * travel / 3 + 1, 11 * speed / 10)
   (change - 24) * rate.frames * rate.frames <= nm_per_s2 * rate.seconds * rate.seconds
+}
+
+// The same for an evacuation, with 32 nm of rounding. For the default rig, that's 2040 mm/s².
+pub spec fn is_gentle_in_a_hurry(rig: Rig, rate: FrameRate, change: Int) -> Bool {
+  (speed, travel) = (rig.speed_mm_per_s * 1_000_000, rig.travel_mm * 1_000_000)
+  nm_per_s2 = 56 * speed / 10 + min(6 * travel, 4 * speed)
+  (change - 32) * rate.frames * rate.frames <= nm_per_s2 * rate.seconds * rate.seconds
 }

@@ -8,7 +8,9 @@ import ./fixed
 import ./gap { Gap }
 import ./lead { Lead }
 import ./pistons { Pistons, level }
-import ./proofs/glide { braking_step, eased, glides_on, is_on_course, starts_on_course }
+import ./proofs/glide {
+  braking_step, eased, glides_on, is_on_course, joins_shortcut, starts_on_course,
+}
 import ./rig { Limits, Pose, Rig, Step }
 import ./shortcut { Shortcut }
 import ./strength { Percent, Strength }
@@ -92,7 +94,7 @@ inline fn Seat.advance(edit self, tick: Tick, drive: Drive) {
 
   claim @is_sound(drive)
   claim @pose.is_near(old @pose, drive.limits.step) and @step == @pose.minus(old @pose)
-  claim @is_on == old @is_on
+  claim @is_switched_as(old self)
 
   // A seat that's playing the film departs from it only by reducing all three pistons together.
   claim if (old self).is_playing() and tick is :frame(lead) {
@@ -126,21 +128,13 @@ inline fn Seat.advance(edit self, tick: Tick, drive: Drive) {
     else => @leave(drive, is_stall: @is_on and tick is :stall)
   }
 
-  proof if not @is_following and @glide.frames_left > 0 {
-    (braking, first_step, elapsed) =
-      (@glide.braking, @glide.first_step, drive.glide_frames - @glide.frames_left)
-    glides_on(drive, @pose.front, @step.front, braking.front, first_step.front, elapsed)
-    glides_on(drive, @pose.left, @step.left, braking.left, first_step.left, elapsed)
-    glides_on(drive, @pose.right, @step.right, braking.right, first_step.right, elapsed)
-  }
-
   next = match tick {
     :frame(lead) | :frame_after_drop(lead) if @is_following => if @gap.is_open() {
       @close_gap(lead, drive)
     } else {
       @glide_toward(lead.pose, drive)
     }
-    else => @glide_toward(level, drive)
+    else => @glide_to_level(drive)
   }
 
   @move_to(next)
@@ -154,6 +148,10 @@ inline fn Seat.move_to(edit self, next: Pose) {
 
 // Starts the way back to level, unless the seat is on it already.
 inline fn Seat.leave(edit self, drive: Drive, is_stall: Bool) {
+  proved require @is_sound(drive)
+
+  claim @is_sound(drive) and not @is_following
+
   if @is_following {
     @is_following = false
     @stalled_fade = @glide.frames_left
@@ -161,7 +159,14 @@ inline fn Seat.leave(edit self, drive: Drive, is_stall: Bool) {
   }
 
   if not is_stall { @stalled_fade = none }
-  if @is_evacuated and @glide.shortcut is none { @glide.hurry(drive) }
+  if @is_evacuated and @glide.shortcut is none {
+    @glide.hurry(drive)
+    proof if @glide.shortcut is some(shortcut) {
+      joins_shortcut(drive, shortcut, @glide.braking.front, @glide.first_step.front)
+      joins_shortcut(drive, shortcut, @glide.braking.left, @glide.first_step.left)
+      joins_shortcut(drive, shortcut, @glide.braking.right, @glide.first_step.right)
+    }
+  }
 }
 
 // Rejoining the film starts the braking over, which makes it longer. So a seat that's braking close
@@ -169,7 +174,12 @@ inline fn Seat.leave(edit self, drive: Drive, is_stall: Bool) {
 fn Seat.rejoin(edit self, lead: Lead, drive: Drive) {
   proved require @is_sound(drive) and not @is_following
 
-  claim if @is_following { @glide.is_sound(drive) } else { self == old self }
+  claim if @is_following {
+    @glide.is_sound(drive) and @glide.shortcut is none
+  } else {
+    self == old self
+  }
+
   claim if old @stalled_fade is some(frames) { @fade_left() == frames }
 
   if @stalled_fade is some(frames_left) {
@@ -202,9 +212,46 @@ inline fn Seat.start_glide(edit self, drive: Drive) {
 // Where this frame takes a seat that has no gap to close.
 inline fn Seat.glide_toward(edit self, goal: Pose, drive: Drive) -> Pose {
   proved require @glide.is_sound(drive) and @pose.is_within(drive.limits.travel)
+  proved require @glide.shortcut is none or goal == level
 
   wanted = if @glide.frames_left > 0 { @glide.next(goal, drive) } else { goal }
   drive.next_pose(@pose, wanted, @is_following)
+}
+
+// Where this frame takes a seat that has left the film.
+inline fn Seat.glide_to_level(edit self, drive: Drive) -> Pose {
+  proved require @is_sound(drive) and not @is_following
+
+  spec step = result.minus(old @pose)
+  claim self == Seat { ..old self, glide: @glide } and @glide.is_sound(drive)
+  claim @glide.shortcut == old @glide.shortcut and @glide.first_step == old @glide.first_step
+  claim @glide.frames_left == max(old @glide.frames_left - 1, 0)
+  claim if old @glide.frames_left > 0 {
+    @glide.is_after(old @glide, drive)
+  } else {
+    @glide == old @glide
+  }
+
+  claim result.is_within(drive.limits.travel) and step.is_within(drive.limits.step)
+  claim @glide.has_led_to(result, step, drive)
+  claim step.is_near(
+    @step,
+    if @glide.shortcut is none {
+      drive.max_speedup()
+    } else {
+      max(drive.max_speedup(), drive.max_hurried_speedup())
+    },
+  )
+
+  proof if @glide.frames_left > 0 {
+    (braking, first_step, shortcut) = (@glide.braking, @glide.first_step, @glide.shortcut)
+    elapsed = drive.glide_frames - @glide.frames_left
+    glides_on(drive, shortcut, @pose.front, @step.front, braking.front, first_step.front, elapsed)
+    glides_on(drive, shortcut, @pose.left, @step.left, braking.left, first_step.left, elapsed)
+    glides_on(drive, shortcut, @pose.right, @step.right, braking.right, first_step.right, elapsed)
+  }
+
+  @glide_toward(level, drive)
 }
 
 // The film has jumped, and the seat will carry on from where it is, at the speed that it has. If
@@ -224,7 +271,9 @@ fn Seat.open_gap(edit self, lead: Lead, drive: Drive) {
 fn Seat.close_gap(edit self, lead: Lead, drive: Drive) -> Pose {
   require @gap.is_open()
   proved require @glide.is_sound(drive) and @pose.is_within(drive.limits.travel)
+  proved require @glide.shortcut is none
 
+  claim @glide.shortcut is none
   claim result.is_within(drive.limits.travel) and drive.is_safe_move(@pose, result)
   claim @glide.is_sound(drive) and @glide.frames_left == max(old @glide.frames_left - 1, 0)
   claim if not @gap.is_open() and @glide.frames_left == 0 { result == lead.pose }
@@ -243,10 +292,11 @@ fn Seat.close_gap(edit self, lead: Lead, drive: Drive) -> Pose {
 
 fn Glide.next(edit self, goal: Pose, drive: Drive) -> Pose {
   require @frames_left > 0
-  proved require @is_sound(drive)
+  proved require @is_sound(drive) and (@shortcut is none or goal == level)
 
   claim @is_sound(drive) and result.is_between(@braking, goal)
   claim @frames_left == old @frames_left - 1 and @first_step == old @first_step
+  claim @shortcut == old @shortcut
   claim @is_after(old self, drive)
   claim if goal == level { @is_at(result, drive) }
 
@@ -254,9 +304,10 @@ fn Glide.next(edit self, goal: Pose, drive: Drive) -> Pose {
   elapsed = drive.glide_frames - @frames_left
   if elapsed < drive.brake_frames {
     speed_left = fixed.share_within(drive.brake_frames, drive.brake_frames - elapsed)
-    proof brakes_in_time(drive, @braking.front, @first_step.front, elapsed, speed_left)
-    proof brakes_in_time(drive, @braking.left, @first_step.left, elapsed, speed_left)
-    proof brakes_in_time(drive, @braking.right, @first_step.right, elapsed, speed_left)
+    spec limit = @max_reach(drive)
+    proof brakes_in_time(drive, limit, @braking.front, @first_step.front, elapsed, speed_left)
+    proof brakes_in_time(drive, limit, @braking.left, @first_step.left, elapsed, speed_left)
+    proof brakes_in_time(drive, limit, @braking.right, @first_step.right, elapsed, speed_left)
     @braking = @braking.plus(@first_step.scaled(speed_left))
   }
 
@@ -269,20 +320,29 @@ fn Glide.next(edit self, goal: Pose, drive: Drive) -> Pose {
 
 // Has a glide to level take an evacuation's shortcut, if that's any quicker.
 fn Glide.hurry(edit self, drive: Drive) {
-  proved require @is_sound(drive)
+  proved require @is_sound(drive) and @shortcut is none
 
-  left = max(drive.brake_frames - 1 - (drive.glide_frames - @frames_left), 0)
-  front = farthest(@braking.front, @first_step.front, left, drive)
-  rear_left = farthest(@braking.left, @first_step.left, left, drive)
-  rear_right = farthest(@braking.right, @first_step.right, left, drive)
-  @shortcut = Shortcut.at(@frames_left, max(front, max(rear_left, rear_right)), drive)
+  claim @is_sound(drive) and self == Glide { ..old self, shortcut: @shortcut }
+  claim @frames_to_level() <= drive.longest_evacuation()
+  claim if @shortcut is some(shortcut) { shortcut.start == @frames_left }
+
+  elapsed = drive.glide_frames - @frames_left
+  front = farthest(drive, @braking.front, @first_step.front, elapsed)
+  left = farthest(drive, @braking.left, @first_step.left, elapsed)
+  right = farthest(drive, @braking.right, @first_step.right, elapsed)
+  @shortcut = Shortcut.at(@frames_left, max(front, max(left, right)), drive)
 }
 
-// How far from level a piston is, or gets in the frames of braking that it has left.
-fn farthest(height: Int, first_step: Int, left: Int, drive: Drive) -> Size {
-  proved require height.abs() <= 1 << 30 and first_step.abs() <= 1 << 31 and 0 <= left < 200
+// The farthest from level that a braking piston will be, from now until it has stopped.
+fn farthest(drive: Drive, height: Int, first_step: Int, elapsed: Size) -> Size {
+  proved require -(1 << 30) <= height <= 1 << 30 and -(1 << 31) <= first_step <= 1 << 31
 
-  parts = 2 * drive.brake_frames
+  claim every limit: Int {
+    (result <= limit)
+      == (-limit <= height <= limit and will_stop(drive, limit, height, first_step, elapsed))
+  }
+
+  (left, parts) = (max(drive.brake_frames - 1 - elapsed, 0), 2 * drive.brake_frames)
   max(height.abs(), (parts * height + first_step * left * (left + 1)).abs().ceil_div(parts))
 }
 
@@ -292,24 +352,36 @@ inline fn Glide.blend(self, goal: Pose, drive: Drive, frames_ago: u8 = 0) -> Pos
   goal.plus(@braking.minus(goal).scaled(drive.still_to_go(@frames_left + frames_ago)))
 }
 
-// Whether a piston that's been braking from `first_step` for so many frames will stop within its
-// travel. Its steps to come are 1 / `brake_frames` of the first, and each multiple up to `left`.
-spec fn will_stop(drive: Drive, height: Int, first_step: Int, elapsed: Int) -> Bool {
+// Whether a piston that's been braking from `first_step` for so many frames will stop within
+// `limit`. Its steps to come are 1 / `brake_frames` of the first, and each multiple up to `left`.
+spec fn will_stop(drive: Drive, limit: Int, height: Int, first_step: Int, elapsed: Int) -> Bool {
   opaque
 
   left = max(drive.brake_frames - 1 - elapsed, 0)
-  limit = 2 * drive.brake_frames * drive.limits.travel
-  -limit <= 2 * drive.brake_frames * height + first_step * left * (left + 1) <= limit
+  parts = 2 * drive.brake_frames
+  -parts * limit <= parts * height + first_step * left * (left + 1) <= parts * limit
+}
+
+// How far from level the imaginary seat may go.
+spec fn Glide.max_reach(self, drive: Drive) -> Int {
+  if @shortcut is some(shortcut) { shortcut.max_reach(drive) } else { drive.limits.travel }
+}
+
+spec fn Glide.frames_to_level(self) -> Int {
+  if @shortcut is some(shortcut) { max(@frames_left - shortcut.end, 0) } else { @frames_left }
 }
 
 spec fn Glide.is_sound(self, drive: Drive) -> Bool {
-  elapsed = drive.glide_frames - @frames_left
+  (elapsed, limit) = (drive.glide_frames - @frames_left, @max_reach(drive))
   elapsed >= 0
+    and (if @shortcut is some(shortcut) {
+      shortcut.is_for(drive) and @frames_left <= shortcut.start
+    })
     and @first_step.is_within(drive.limits.step)
-    and @braking.is_within(drive.limits.travel)
-    and will_stop(drive, @braking.front, @first_step.front, elapsed)
-    and will_stop(drive, @braking.left, @first_step.left, elapsed)
-    and will_stop(drive, @braking.right, @first_step.right, elapsed)
+    and @braking.is_within(limit)
+    and will_stop(drive, limit, @braking.front, @first_step.front, elapsed)
+    and will_stop(drive, limit, @braking.left, @first_step.left, elapsed)
+    and will_stop(drive, limit, @braking.right, @first_step.right, elapsed)
 }
 
 // Whether the imaginary seat has braked for one frame more than in `before`.
@@ -323,17 +395,31 @@ spec fn Glide.is_after(self, before: Glide, drive: Drive) -> Bool {
 // Whether a glide to level has come to this pose.
 spec fn Glide.is_at(self, pose: Pistons, drive: Drive) -> Bool {
   elapsed = drive.glide_frames - @frames_left
-  pose.front == eased(drive, @braking.front, elapsed)
-    and pose.left == eased(drive, @braking.left, elapsed)
-    and pose.right == eased(drive, @braking.right, elapsed)
+  pose.front == eased(drive, @shortcut, @braking.front, elapsed)
+    and pose.left == eased(drive, @shortcut, @braking.left, elapsed)
+    and pose.right == eased(drive, @shortcut, @braking.right, elapsed)
 }
 
 // Whether a seat is exactly where a glide to level has put it, with nothing cut off by a limit.
 spec fn Glide.is_followed_by(self, pose: Pistons, step: Pistons, drive: Drive) -> Bool {
   elapsed = max(drive.glide_frames - @frames_left, 0)
-  is_on_course(drive, pose.front, step.front, @braking.front, @first_step.front, elapsed)
-    and is_on_course(drive, pose.left, step.left, @braking.left, @first_step.left, elapsed)
-    and is_on_course(drive, pose.right, step.right, @braking.right, @first_step.right, elapsed)
+  is_on_course(drive, @shortcut, pose.front, step.front, @braking.front, @first_step.front, elapsed)
+    and is_on_course(
+      drive, @shortcut, pose.left, step.left, @braking.left, @first_step.left, elapsed,
+    )
+    and is_on_course(
+      drive, @shortcut, pose.right, step.right, @braking.right, @first_step.right, elapsed,
+    )
+}
+
+// Whether a glide to level has brought a seat to this pose, by this step.
+spec fn Glide.has_led_to(self, pose: Pistons, step: Pistons, drive: Drive) -> Bool {
+  (@frames_to_level() > 0 or pose == level)
+    and if @frames_left > 0 {
+      @is_followed_by(pose, step, drive)
+    } else {
+      step.is_within(drive.max_speedup())
+    }
 }
 
 pub spec fn Seat.is_within(self, limits: Limits) -> Bool {
@@ -347,14 +433,14 @@ pub spec fn Seat.is_sound(self, drive: Drive) -> Bool {
   @is_within(drive.limits)
     and @glide.is_sound(drive)
     and (@stalled_fade else 0) <= drive.glide_frames
+    and not (@is_on and @is_evacuated)
     and if @is_following {
-      drive.can_stop(@pose.front, @step.front)
+      @glide.shortcut is none
+        and drive.can_stop(@pose.front, @step.front)
         and drive.can_stop(@pose.left, @step.left)
         and drive.can_stop(@pose.right, @step.right)
-    } else if @glide.frames_left > 0 {
-      @glide.is_followed_by(@pose, @step, drive)
     } else {
-      @pose == level and @step.is_within(drive.max_speedup())
+      @glide.has_led_to(@pose, @step, drive)
     }
 }
 
@@ -369,7 +455,7 @@ spec fn Seat.has_played(
   percent = before.strength.wanted(house_limit)
   @pose.is_near(before.pose, drive.limits.step)
     and @step == @pose.minus(before.pose)
-    and @is_on == before.is_on
+    and @is_switched_as(before)
     and @strength.is_after(before.strength, house_limit, drive)
     and (if before.is_playing_steadily(house_limit, drive) and tick is :frame(lead) {
       @is_playing_steadily(house_limit, drive)
@@ -403,6 +489,8 @@ pub spec fn Seat.switched(self, is_on: Bool) -> Seat {
   Seat { ..self, is_on, is_evacuated: @is_evacuated and not is_on }
 }
 
+pub spec fn Seat.evacuated(self) -> Seat { Seat { ..self, is_on: false, is_evacuated: true } }
+
 // Whether the seat is on, and has finished joining the film and closing any gap.
 pub inline fn Seat.is_playing(self) -> Bool {
   @is_on and @is_following and @glide.frames_left == 0 and not @gap.is_open()
@@ -424,11 +512,24 @@ pub spec fn Seat.is_idle(self) -> Bool {
 
 // The most frames that the seat needs to become level, if it's off or resting from now on.
 pub spec fn Seat.frames_to_level(self, drive: Drive) -> Int {
-  if @is_idle() { 0 } else if @is_following { drive.glide_frames } else { @glide.frames_left }
+  if @is_idle() { return 0 }
+  frames = if @is_following { drive.glide_frames } else { @glide.frames_to_level() }
+  if @is_evacuated { min(frames, drive.longest_evacuation()) } else { frames }
+}
+
+// Whether the seat has been evacuated, and is still off or has yet to rejoin the film.
+pub spec fn Seat.is_hurried(self) -> Bool { @is_evacuated or @glide.shortcut is not none }
+
+// Whether the seat's switch is as it was, and nothing but an evacuation has hurried it.
+pub spec fn Seat.is_switched_as(self, before: Seat) -> Bool {
+  @is_on == before.is_on
+    and @is_evacuated == before.is_evacuated
+    and (before.is_hurried() or not @is_hurried())
 }
 
 // Whether the seat has come a frame nearer to being level, with no jump in its speed.
 pub spec fn Seat.is_leveling_from(self, before: Seat, drive: Drive) -> Bool {
   @frames_to_level(drive) <= max(before.frames_to_level(drive) - 1, 0)
-    and @step.is_near(before.step, drive.max_speedup())
+    and (@step.is_near(before.step, drive.max_speedup())
+      or before.is_hurried() and @step.is_near(before.step, drive.max_hurried_speedup()))
 }

@@ -14,7 +14,7 @@ pub spec fn to_go(frames: Size, elapsed: Int) -> Int {
 }
 
 // The exact curve never falls, and is never steeper than 1.5.
-proof fn cubic_is_gradual(a: Int, b: Int, whole: Int) {
+pub proof fn cubic_is_gradual(a: Int, b: Int, whole: Int) {
   require 0 <= a <= b <= whole
 
   claim 0 <= 2 * (cubic(b, whole) - cubic(a, whole)) <= 3 * (b - a) * whole * whole
@@ -30,7 +30,7 @@ proof fn cubic_scales(x: Int, whole: Int, factor: Int) {
 }
 
 // Rounding leaves it less than 2.5 under the exact curve.
-proof fn rounding_is_small(frames: Size, elapsed: Int) {
+pub proof fn rounding_is_small(frames: Size, elapsed: Int) {
   require 0 <= elapsed <= frames and frames > 0
 
   spec cube = frames * frames * frames

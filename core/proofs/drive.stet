@@ -21,6 +21,10 @@ proof fn glide_fits_its_time(rig: Rig, rate: FrameRate, limits: Limits, micros: 
   }
 }
 
+pub proof fn glide_is_over_in(rig: Rig, rate: FrameRate, frames: Int) {
+  claim if is_time_to_level(rig, rate, frames) { Drive(rig, rate).glide_frames <= frames }
+}
+
 // The drive's own limit on a change of step is gentle for the rig and the frame rate.
 pub proof fn max_speedup_is_gentle(rig: Rig, rate: FrameRate, change: Int) {
   require change <= Drive(rig, rate).max_speedup()
@@ -107,6 +111,87 @@ proof fn slower_than_three_seconds(part: Int, whole: Int, glide: Int, frames: In
   claim 9 * part * frames * frames <= whole * seconds * seconds
 
   mul_monotonic(9 * frames * frames, glide * seconds * glide * seconds, part)
+}
+
+// So is its limit for an evacuation, by that measure.
+pub proof fn max_hurried_speedup_is_gentle(rig: Rig, rate: FrameRate, change: Int) {
+  require change <= max(Drive(rig, rate).max_speedup(), Drive(rig, rate).max_hurried_speedup())
+
+  claim is_gentle_in_a_hurry(rig, rate, change)
+
+  drive = Drive(rig, rate)
+  (top, travel) = (drive.limits.step, drive.limits.travel)
+  (brake, least) = (drive.brake_frames, drive.evacuation_frames)
+  (frames, seconds, speed) = (rate.frames, rate.seconds, rig.speed_mm_per_s * 1_000_000)
+  if change <= drive.max_speedup() {
+    max_speedup_is_gentle(rig, rate, change)
+    mul_monotonic(
+      51 * speed / 10 + min(2 * travel / 3 + 1, 11 * speed / 10),
+      56 * speed / 10 + min(6 * travel, 4 * speed),
+      seconds * seconds,
+    )
+  } else {
+    with_curve = 3 * top * brake / (least * least)
+    hurried_braking_in_seconds(top / brake, with_curve, top, brake, least, frames, seconds, speed)
+    shortcut_in_seconds(drive.max_shortcut_speedup(), travel, top, least, frames, seconds, speed)
+    mul_monotonic(change, drive.max_hurried_speedup(), frames * frames)
+  }
+}
+
+proof fn hurried_braking_in_seconds(
+  alone: Int,
+  with_curve: Int,
+  top: Int,
+  brake: Int,
+  least: Int,
+  frames: Int,
+  seconds: Int,
+  speed: Int,
+) {
+  require alone >= 0 and with_curve >= 0 and top > 0 and brake > 0 and frames > 0 and seconds > 0
+  require alone * brake <= top and with_curve * least * least <= 3 * top * brake
+  require top * frames <= speed * seconds and brake * seconds <= frames <= 5 * brake * seconds
+  require frames <= least * seconds
+
+  claim 10 * (alone + with_curve) * frames * frames <= 56 * speed * seconds * seconds
+
+  // With the braking's length in these units, the two parts are top / length and 3 × top × length.
+  length = brake * seconds
+  mul_monotonic(alone * brake, top, seconds * frames * frames)
+  slower_than_a_second(with_curve, 3 * top * brake, least, frames, seconds)
+  mul_monotonic(with_curve * frames * frames, 3 * top * brake * seconds * seconds, length)
+  mul_nonnegative(5 * length - frames, 5 * frames - 3 * length)
+  mul_nonnegative((5 * length - frames) * (5 * frames - 3 * length), top * seconds)
+  cancel(10 * (alone + with_curve) * frames * frames, 56 * top * frames * seconds, length)
+}
+
+proof fn shortcut_in_seconds(
+  part: Int,
+  travel: Int,
+  top: Int,
+  least: Int,
+  frames: Int,
+  seconds: Int,
+  speed: Int,
+) {
+  require part >= 0 and frames > 0 and seconds > 0
+  require part * least * least <= 6 * travel and part * least <= 4 * top
+  require top * frames <= speed * seconds and frames <= least * seconds
+
+  claim part * frames * frames <= min(6 * travel, 4 * speed) * seconds * seconds
+
+  slower_than_a_second(part, 6 * travel, least, frames, seconds)
+  mul_monotonic(frames, least * seconds, part * frames)
+  mul_monotonic(part * least, 4 * top, frames * seconds)
+}
+
+proof fn slower_than_a_second(part: Int, whole: Int, least: Int, frames: Int, seconds: Int) {
+  require part >= 0 and frames > 0 and seconds > 0 and part * least * least <= whole
+  require frames <= least * seconds
+
+  claim part * frames * frames <= whole * seconds * seconds
+
+  mul_monotonic(frames * frames, least * seconds * least * seconds, part)
 }
 
 // A share of a safe move is safe. Rounding may add a nanometer to a step, but a seat that's weaker

@@ -1,7 +1,10 @@
 // One piston's way back to level: it's under the top speed, and its speed never jumps.
 
+part hurry
+
 import ../drive { Drive }
 import ../fixed { one }
+import ../shortcut { Shortcut, bends_as_either, falls_as_either, slope_is_gentle }
 import ./curve { cancel, to_go }
 
 // The imaginary seat's step, once it has been braking from `first_step` for `elapsed` frames.
@@ -15,36 +18,50 @@ pub spec fn braking_step(drive: Drive, first_step: Int, elapsed: Size) -> Int {
 }
 
 // The real seat's height when the imaginary one is at `braking`.
-pub spec fn eased(drive: Drive, braking: Int, elapsed: Int) -> Int {
+pub spec fn eased(drive: Drive, shortcut: Shortcut?, braking: Int, elapsed: Int) -> Int {
   opaque
 
   claim if braking == 0 { result == 0 }
+  claim if shortcut is some(taken) and elapsed >= drive.glide_frames - taken.end { result == 0 }
 
+  if shortcut is some(taken) { return braking * taken.to_go(elapsed, drive) / one }
   braking * to_go(drive.glide_frames, elapsed) / one
 }
 
 // Whether a piston took `step` to reach `height` by following its glide exactly.
 pub spec fn is_on_course(
   drive: Drive,
+  shortcut: Shortcut?,
   height: Int,
   step: Int,
   braking: Int,
   first_step: Int,
   elapsed: Size,
 ) -> Bool {
-  height == eased(drive, braking, elapsed)
+  height == eased(drive, shortcut, braking, elapsed)
     and height - step
-      == eased(drive, braking - braking_step(drive, first_step, elapsed), elapsed - 1)
+      == eased(drive, shortcut, braking - braking_step(drive, first_step, elapsed), elapsed - 1)
 }
 
 pub proof fn starts_on_course(drive: Drive, height: Int, step: Int) {
-  claim is_on_course(drive, height, step, height, step, 0)
+  claim is_on_course(drive, none, height, step, height, step, 0)
+}
+
+// A shortcut changes nothing up to the frame where it starts.
+pub proof fn joins_shortcut(drive: Drive, shortcut: Shortcut, braking: Int, first_step: Int) {
+  require shortcut.start <= drive.glide_frames
+
+  spec elapsed = drive.glide_frames - shortcut.start
+  spec earlier = braking - braking_step(drive, first_step, elapsed)
+  claim eased(drive, shortcut, braking, elapsed) == eased(drive, none, braking, elapsed)
+  claim eased(drive, shortcut, earlier, elapsed - 1) == eased(drive, none, earlier, elapsed - 1)
 }
 
 // A piston that's on course can take its next step: it's under the top speed, and close to the
 // last.
 pub proof fn glides_on(
   drive: Drive,
+  shortcut: Shortcut?,
   height: Int,
   step: Int,
   braking: Int,
@@ -53,18 +70,30 @@ pub proof fn glides_on(
 ) {
   require elapsed < drive.glide_frames and is_within(braking, drive.limits.travel)
   require is_within(first_step, min(drive.limits.step, 2_000_000_000))
-  require is_on_course(drive, height, step, braking, first_step, elapsed)
+  require is_on_course(drive, shortcut, height, step, braking, first_step, elapsed)
+  require if shortcut is some(taken) {
+    drive.glide_frames - taken.start <= elapsed and has_time_for(drive, taken, braking)
+  }
 
-  spec next = eased(drive, braking + braking_step(drive, first_step, elapsed + 1), elapsed + 1)
+  spec next =
+    eased(drive, shortcut, braking + braking_step(drive, first_step, elapsed + 1), elapsed + 1)
   claim is_within(next - height, drive.limits.step)
-  claim is_within(next - height - step, drive.max_speedup())
+  claim is_within(
+    next - height - step,
+    if shortcut is none { drive.max_speedup() } else { drive.max_hurried_speedup() },
+  )
   claim if elapsed + 1 == drive.glide_frames {
     next == 0 and is_within(height, drive.max_speedup())
   }
 
-  stays_under_top_speed(drive, braking, first_step, elapsed)
-  changes_speed_gently(drive, braking, first_step, elapsed)
-  if elapsed + 1 == drive.glide_frames { arrives_gently(drive, braking) }
+  if shortcut is some(taken) {
+    hurries_under_top_speed(drive, taken, braking, first_step, elapsed)
+    hurries_gently(drive, taken, braking, first_step, elapsed)
+  } else {
+    stays_under_top_speed(drive, braking, first_step, elapsed)
+    changes_speed_gently(drive, braking, first_step, elapsed)
+    if elapsed + 1 == drive.glide_frames { arrives_gently(drive, braking) }
+  }
 }
 
 spec fn is_within(value: Int, limit: Int) -> Bool { -limit <= value <= limit }
@@ -115,7 +144,7 @@ proof fn stays_under_top_speed(drive: Drive, braking: Int, first_step: Int, elap
 
   spec step = braking_step(drive, first_step, elapsed + 1)
   claim is_within(
-    eased(drive, braking + step, elapsed + 1) - eased(drive, braking, elapsed),
+    eased(drive, none, braking + step, elapsed + 1) - eased(drive, none, braking, elapsed),
     drive.limits.step,
   )
 
@@ -154,9 +183,9 @@ proof fn changes_speed_gently(drive: Drive, braking: Int, first_step: Int, elaps
   spec step = braking_step(drive, first_step, elapsed)
   spec next_step = braking_step(drive, first_step, elapsed + 1)
   claim is_within(
-    eased(drive, braking + next_step, elapsed + 1)
-      - 2 * eased(drive, braking, elapsed)
-      + eased(drive, braking - step, elapsed - 1),
+    eased(drive, none, braking + next_step, elapsed + 1)
+      - 2 * eased(drive, none, braking, elapsed)
+      + eased(drive, none, braking - step, elapsed - 1),
     drive.max_speedup(),
   )
 
@@ -179,7 +208,7 @@ proof fn changes_speed_gently(drive: Drive, braking: Int, first_step: Int, elaps
 
   // The two together.
   brakes_evenly(drive, first_step, elapsed)
-  both_are_gentle(drive, step, before - after, elapsed)
+  both_are_gentle(drive, frames, step, before - after, elapsed)
 }
 
 proof fn brakes_gently(drive: Drive, first_step: Int, elapsed: Size) {
@@ -211,10 +240,11 @@ proof fn curve_is_gentle(travel: Int, squared: Int, braking: Int, bend: Int) {
   mul_monotonic((size(bend) - 5) * squared, 6 * one, travel)
 }
 
-proof fn both_are_gentle(drive: Drive, step: Int, fall: Int, elapsed: Size) {
+proof fn both_are_gentle(drive: Drive, curve_frames: Int, step: Int, fall: Int, elapsed: Size) {
   spec (frames, top) = (drive.brake_frames, drive.limits.step)
-  spec squared = drive.glide_frames * drive.glide_frames
+  spec squared = curve_frames * curve_frames
 
+  require curve_frames > 0
   require size(step) <= 2_000_000_000 and size(step) * frames <= top * max(frames - elapsed, 0)
   require fall >= -4 and (fall - 5) * squared <= max(12 * elapsed, 3) * one
 
@@ -230,7 +260,7 @@ proof fn both_are_gentle(drive: Drive, step: Int, fall: Int, elapsed: Size) {
 proof fn arrives_gently(drive: Drive, braking: Int) {
   require is_within(braking, drive.limits.travel)
 
-  claim is_within(eased(drive, braking, drive.glide_frames - 1), drive.max_speedup())
+  claim is_within(eased(drive, none, braking, drive.glide_frames - 1), drive.max_speedup())
 
   frames = drive.glide_frames
   curve.ends_flat(frames)

@@ -2,16 +2,24 @@
 
 part of seat
 
-// A frame of braking keeps a piston within its travel, and on course to stop there.
-proof fn brakes_in_time(drive: Drive, height: Int, first_step: Int, elapsed: Int, speed: Int) {
-  spec (frames, travel) = (drive.brake_frames, drive.limits.travel)
+// A frame of braking keeps a piston within its limit, and on course to stop there.
+proof fn brakes_in_time(
+  drive: Drive,
+  limit: Int,
+  height: Int,
+  first_step: Int,
+  elapsed: Int,
+  speed: Int,
+) {
+  spec frames = drive.brake_frames
 
-  require 1 <= elapsed < frames and -travel <= height <= travel
+  require 1 <= elapsed < frames and -limit <= height <= limit
   require 0 <= speed and frames * speed <= (frames - elapsed) * fixed.one
-  require will_stop(drive, height, first_step, elapsed - 1)
+  require will_stop(drive, limit, height, first_step, elapsed - 1)
 
   spec step = first_step * speed / fixed.one
-  claim -travel <= height + step <= travel and will_stop(drive, height + step, first_step, elapsed)
+  claim -limit <= height + step <= limit
+    and will_stop(drive, limit, height + step, first_step, elapsed)
 
   left = frames - elapsed
   prove min(first_step * left, 0) <= frames * step <= max(first_step * left, 0)
