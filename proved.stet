@@ -1,21 +1,22 @@
 // Laws about whole showings. This file is only here for its proofs, and users can't import it.
 
 import ./core/drive {
-  Drive, is_gentle, is_gentle_in_a_hurry, is_time_to_level, max_hurried_speedup_is_gentle,
-  max_speedup_is_gentle,
+  Drive, is_gentle, is_gentle_in_a_hurry, is_time_to_evacuate, is_time_to_level,
+  evacuation_is_over_in, glide_is_over_in, max_hurried_speedup_is_gentle, max_speedup_is_gentle,
 }
 import ./core/pistons { Pistons, level }
 import ./core/washout { Washout }
 import ./seats { Film, FrameRate, Motion, Percent, Rig, Row, Tuning }
 
-// What happens in one frame's time: a frame is shown, or none in a pause, and switches and
-// settings may be used.
+// What happens in one frame's time: a frame is shown, or none in a pause, and switches, settings
+// and the alarm may be used.
 pub data Tick {
   frame: Int?,
   switched_on: Size?,
   switched_off: Size?,
   strength: (Size, Percent)?,
   house_limit: Percent?,
+  is_evacuation: Bool,
 }
 
 // A seat that's switched off ends up exactly level, whatever it was doing, whatever is shown next,
@@ -26,18 +27,41 @@ pub fn switch_off_and_wait(edit row: Row, seat: Size, track: [Motion], ticks: [T
   spec is_enough = is_time_to_level((old row).rig, (old row).film.rate, ticks.size)
   claim if succeeds and is_enough { row.pistons(seat) == level }
 
-  proof drive.glide_is_over_in(row.rig, row.film.rate, ticks.size)
+  proof glide_is_over_in(row.rig, row.film.rate, ticks.size)
   row.switch_off(seat)
   for done, tick in ticks {
     invariant seat < row.seat_count() and not row.is_on(seat)
     invariant if is_enough { row.can_level_in(seat, ticks.size - done) }
 
-    if tick.switched_on is some(other) and other != seat { row.switch_on(other) }
-    if tick.switched_off is some(other) { row.switch_off(other) }
-    if tick.strength is some((other, percent)) { row.set_strength(other, percent) }
-    if tick.house_limit is some(percent) { row.set_house_limit(percent) }
-    if tick.frame is some(frame) { row.show(frame, n => track[n]) } else { row.rest() }
+    pass(edit row, tick, seat, track)
   }
+}
+
+// An evacuation levels every seat sooner, and it stays level until it's switched on.
+pub fn evacuate_and_wait(edit row: Row, seat: Size, track: [Motion], ticks: [Tick]) {
+  require seat < row.seat_count()
+
+  spec is_enough = is_time_to_evacuate((old row).rig, (old row).film.rate, ticks.size)
+  claim if succeeds and is_enough { row.pistons(seat) == level }
+
+  proof evacuation_is_over_in(row.rig, row.film.rate, ticks.size)
+  row.evacuate()
+  for done, tick in ticks {
+    invariant seat < row.seat_count() and not row.is_on(seat)
+    invariant if is_enough { row.can_level_in(seat, ticks.size - done) }
+
+    pass(edit row, tick, seat, track)
+  }
+}
+
+// Lets a frame's time pass, in which this one seat isn't switched on.
+fn pass(edit row: Row, tick: Tick, seat: Size, track: [Motion]) {
+  if tick.switched_on is some(other) and other != seat { row.switch_on(other) }
+  if tick.switched_off is some(other) { row.switch_off(other) }
+  if tick.strength is some((other, percent)) { row.set_strength(other, percent) }
+  if tick.house_limit is some(percent) { row.set_house_limit(percent) }
+  if tick.is_evacuation { row.evacuate() }
+  if tick.frame is some(frame) { row.show(frame, n => track[n]) } else { row.rest() }
 }
 
 // A pause levels every seat in that same time, and a frame later the row is parked.
@@ -45,7 +69,7 @@ pub fn pause_and_wait(edit row: Row, frames: Size) {
   spec is_enough = is_time_to_level((old row).rig, (old row).film.rate, frames)
   claim if is_enough { row.is_parked() }
 
-  proof drive.glide_is_over_in(row.rig, row.film.rate, frames)
+  proof glide_is_over_in(row.rig, row.film.rate, frames)
   for done in 0..frames {
     invariant if is_enough {
       every seat in 0..row.seat_count() { row.can_level_in(seat, frames - done) }

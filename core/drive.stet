@@ -327,6 +327,13 @@ pub spec fn is_time_to_level(rig: Rig, rate: FrameRate, frames: Int) -> Bool {
     and frames * rate.seconds * rig.speed_mm_per_s >= 2 * rig.travel_mm * rate.frames
 }
 
+// Whether this many frames last a second, and long enough to cover the travel 1.51 times at the top
+// speed.
+pub spec fn is_time_to_evacuate(rig: Rig, rate: FrameRate, frames: Int) -> Bool {
+  frames * rate.seconds >= rate.frames
+    and 100 * frames * rate.seconds * rig.speed_mm_per_s >= 151 * rig.travel_mm * rate.frames
+}
+
 // Whether a change of this many nanometers in a piston's step is gentle. Apart from 24 nm of
 // rounding, it's an acceleration that's no more than losing the top speed in a fifth of a second,
 // plus a little for the glide. For the default rig, that's 1570 mm/s².

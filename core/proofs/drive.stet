@@ -25,6 +25,22 @@ pub proof fn glide_is_over_in(rig: Rig, rate: FrameRate, frames: Int) {
   claim if is_time_to_level(rig, rate, frames) { Drive(rig, rate).glide_frames <= frames }
 }
 
+pub proof fn evacuation_is_over_in(rig: Rig, rate: FrameRate, frames: Int) {
+  claim if is_time_to_evacuate(rig, rate, frames) {
+    Drive(rig, rate).longest_evacuation() <= frames
+  }
+
+  if is_time_to_evacuate(rig, rate, frames) {
+    drive = Drive(rig, rate)
+    (top, travel) = (drive.limits.step, drive.limits.travel)
+    prove drive.evacuation_frames <= frames
+    mul_monotonic(rig.speed_mm_per_s * 1_000_000 * rate.seconds, (top + 1) * rate.frames, frames)
+    cancel(151 * travel, 100 * frames * (top + 1), rate.frames)
+    mul_monotonic(1000, top, frames)
+    prove 3 * travel <= 2 * frames * (top - 4)
+  }
+}
+
 // The drive's own limit on a change of step is gentle for the rig and the frame rate.
 pub proof fn max_speedup_is_gentle(rig: Rig, rate: FrameRate, change: Int) {
   require change <= Drive(rig, rate).max_speedup()
