@@ -6,7 +6,7 @@ import ./core/drive {
 }
 import ./core/pistons { Pistons, level }
 import ./core/washout { Washout }
-import ./seats { Film, FrameRate, Motion, Percent, Rig, Row, Tuning }
+import ./seats { Film, FrameRate, Motion, Percent, Rig, Row, Tuning, is_no_farther_out_than }
 
 // What happens in one frame's time: a frame is shown, or none in a pause, and switches, settings
 // and the alarm may be used.
@@ -54,13 +54,51 @@ pub fn evacuate_and_wait(edit row: Row, seat: Size, track: [Motion], ticks: [Tic
   }
 }
 
+// An evacuation never makes things worse. On every frame, each piston is between level and where a
+// switch-off would have had it, so the seat is exactly level no later.
+pub fn evacuate_or_switch_off(
+  row: Row,
+  seat: Size,
+  track: [Motion],
+  ticks: [Tick],
+) -> (Pistons, Pistons) {
+  require seat < row.seat_count()
+
+  claim if succeeds and not row.is_hurried(seat) { result.0.is_between(level, result.1) }
+
+  var evacuated = copy row, calm = copy row
+  evacuated.evacuate()
+  calm.switch_off(seat)
+  for tick in ticks {
+    invariant evacuated.has_way_back_of(calm, seat)
+    invariant not evacuated.is_on(seat) and not calm.is_on(seat)
+    invariant row.is_hurried(seat) or not calm.is_hurried(seat)
+
+    pass(edit evacuated, tick, seat, track)
+    pass(edit calm, Tick { ..tick, is_evacuation: false }, seat, track)
+  }
+
+  proof if not row.is_hurried(seat) { is_no_farther_out_than(evacuated, calm, seat) }
+  (evacuated.pistons(seat), calm.pistons(seat))
+}
+
 // Lets a frame's time pass, in which this one seat isn't switched on.
 fn pass(edit row: Row, tick: Tick, seat: Size, track: [Motion]) {
+  proved require seat < row.seat_count() and not row.is_on(seat)
+
+  claim if succeeds {
+    row.is_on_way_back_from(old row, seat) and not row.is_on(seat)
+  }
+
+  claim tick.is_evacuation or (old row).is_hurried(seat) or not row.is_hurried(seat)
+
+  spec before = row
   if tick.switched_on is some(other) and other != seat { row.switch_on(other) }
   if tick.switched_off is some(other) { row.switch_off(other) }
   if tick.strength is some((other, percent)) { row.set_strength(other, percent) }
   if tick.house_limit is some(percent) { row.set_house_limit(percent) }
   if tick.is_evacuation { row.evacuate() }
+  prove row.has_way_back_of(before, seat) and not row.is_on(seat)
   if tick.frame is some(frame) { row.show(frame, n => track[n]) } else { row.rest() }
 }
 

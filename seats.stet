@@ -15,7 +15,7 @@ import ./core/lead { Lead }
 import ./core/lookahead { Cue, Lookahead }
 import ./core/pistons { level }
 import ./core/rig as rigs
-import ./core/seat { Seat, Tick }
+import ./core/seat { Seat, Tick, is_no_farther_out }
 import ./core/strength as strengths
 import ./core/washout { Parts, Washout }
 
@@ -506,6 +506,30 @@ spec fn Row.has_played_latest(self) -> Bool {
 // Whether a seat has been evacuated, and is still off or has yet to rejoin the film.
 pub spec fn Row.is_hurried(self, seat: Size) -> Bool {
   seat < @seats.size and @seats[seat].is_hurried()
+}
+
+// Whether a switch-off would take a seat the same way to level in this row and in `other`.
+pub spec fn Row.has_way_back_of(self, other: Row, seat: Size) -> Bool {
+  @drive == other.drive
+    and seat < @seats.size
+    and seat < other.seats.size
+    and @seats[seat].has_way_back_of(other.seats[seat], @drive)
+}
+
+// Whether a seat is a frame farther along that way than in `before`.
+pub spec fn Row.is_on_way_back_from(self, before: Row, seat: Size) -> Bool {
+  @drive == before.drive
+    and seat < @seats.size
+    and seat < before.seats.size
+    and @seats[seat].is_on_way_back_from(before.seats[seat], @drive)
+}
+
+internal proof fn is_no_farther_out_than(row: Row, calm: Row, seat: Size) {
+  require row.has_way_back_of(calm, seat) and not calm.is_hurried(seat)
+
+  claim row.pistons(seat).is_between(level, calm.pistons(seat))
+
+  is_no_farther_out(row.seats[seat], calm.seats[seat], row.drive)
 }
 
 // Whether a seat that stays off or resting will be level within this many frames.

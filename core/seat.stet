@@ -9,7 +9,7 @@ import ./gap { Gap }
 import ./lead { Lead }
 import ./pistons { Pistons, level }
 import ./proofs/glide {
-  braking_step, eased, glides_on, is_on_course, joins_shortcut, starts_on_course,
+  braking_step, eased, glides_on, is_never_behind, is_on_course, joins_shortcut, starts_on_course,
 }
 import ./rig { Limits, Pose, Rig, Step }
 import ./shortcut { Shortcut }
@@ -392,6 +392,14 @@ spec fn Glide.is_after(self, before: Glide, drive: Drive) -> Bool {
     and @braking.right == before.braking.right + braking_step(drive, @first_step.right, elapsed)
 }
 
+// Whether this is the glide that `before` becomes a frame later.
+spec fn Glide.is_next_after(self, before: Glide, drive: Drive) -> Bool {
+  if before.frames_left == 0 { return self == before }
+  @frames_left == before.frames_left - 1
+    and @first_step == before.first_step
+    and @is_after(before, drive)
+}
+
 // Whether a glide to level has come to this pose.
 spec fn Glide.is_at(self, pose: Pistons, drive: Drive) -> Bool {
   elapsed = drive.glide_frames - @frames_left
@@ -517,6 +525,30 @@ pub spec fn Seat.frames_to_level(self, drive: Drive) -> Int {
   if @is_evacuated { min(frames, drive.longest_evacuation()) } else { frames }
 }
 
+// The glide that a switch-off would give the seat, or has given it, with no shortcut. For a seat
+// that's level already, that takes no time.
+spec fn Seat.way_back(self, drive: Drive) -> Glide {
+  glide = if @is_following {
+    Glide { braking: @pose, first_step: @step, frames_left: drive.glide_frames }
+  } else {
+    Glide { ..@glide, shortcut: none }
+  }
+
+  if glide.braking == level and glide.first_step == level {
+    Glide { ..glide, frames_left: 0 }
+  } else {
+    glide
+  }
+}
+
+pub spec fn Seat.is_on_way_back_from(self, before: Seat, drive: Drive) -> Bool {
+  @way_back(drive).is_next_after(before.way_back(drive), drive)
+}
+
+pub spec fn Seat.has_way_back_of(self, other: Seat, drive: Drive) -> Bool {
+  @way_back(drive) == other.way_back(drive)
+}
+
 // Whether the seat has been evacuated, and is still off or has yet to rejoin the film.
 pub spec fn Seat.is_hurried(self) -> Bool { @is_evacuated or @glide.shortcut is not none }
 
@@ -530,6 +562,7 @@ pub spec fn Seat.is_switched_as(self, before: Seat) -> Bool {
 // Whether the seat has come a frame nearer to being level, with no jump in its speed.
 pub spec fn Seat.is_leveling_from(self, before: Seat, drive: Drive) -> Bool {
   @frames_to_level(drive) <= max(before.frames_to_level(drive) - 1, 0)
+    and @is_on_way_back_from(before, drive)
     and (@step.is_near(before.step, drive.max_speedup())
       or before.is_hurried() and @step.is_near(before.step, drive.max_hurried_speedup()))
 }

@@ -57,6 +57,17 @@ pub proof fn joins_shortcut(drive: Drive, shortcut: Shortcut, braking: Int, firs
   claim eased(drive, shortcut, earlier, elapsed - 1) == eased(drive, none, earlier, elapsed - 1)
 }
 
+// Nor does it ever leave a piston farther from level, or on the other side of it.
+pub proof fn is_never_behind(drive: Drive, shortcut: Shortcut?, braking: Int, elapsed: Int) {
+  spec usual = eased(drive, none, braking, elapsed)
+  claim min(usual, 0) <= eased(drive, shortcut, braking, elapsed) <= max(usual, 0)
+  claim if elapsed == 0 { usual == braking }
+
+  if shortcut is some(taken) {
+    mul_monotonic(taken.to_go(elapsed, drive), to_go(drive.glide_frames, elapsed), size(braking))
+  }
+}
+
 // A piston that's on course can take its next step: it's under the top speed, and close to the
 // last.
 pub proof fn glides_on(

@@ -24,3 +24,17 @@ proof fn brakes_in_time(
   left = frames - elapsed
   prove min(first_step * left, 0) <= frames * step <= max(first_step * left, 0)
 }
+
+// Of two seats on the same way back, one that may be hurried is no farther out than one that isn't.
+pub proof fn is_no_farther_out(seat: Seat, calm: Seat, drive: Drive) {
+  require seat.is_sound(drive) and calm.is_sound(drive)
+  require seat.has_way_back_of(calm, drive) and not calm.is_hurried()
+
+  claim seat.pose.is_between(level, calm.pose)
+
+  glide = seat.way_back(drive)
+  (shortcut, elapsed) = (seat.glide.shortcut, drive.glide_frames - glide.frames_left)
+  is_never_behind(drive, shortcut, glide.braking.front, elapsed)
+  is_never_behind(drive, shortcut, glide.braking.left, elapsed)
+  is_never_behind(drive, shortcut, glide.braking.right, elapsed)
+}
