@@ -27,6 +27,7 @@ pub fn switch_off_and_wait(edit row: Row, seat: Size, track: [Motion], ticks: [T
   spec is_enough = is_time_to_level((old row).rig, (old row).film.rate, ticks.size)
   claim if succeeds and is_enough { row.pistons(seat) == level }
 
+  // Without this step, the prover needs its longer search to start the loop.
   proof glide_is_over_in(row.rig, row.film.rate, ticks.size)
   row.switch_off(seat)
   for done, tick in ticks {

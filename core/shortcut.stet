@@ -50,7 +50,6 @@ fn Shortcut.slope(self, height: Share, drive: Drive) -> Int {
 
   claim result == @first_slope(drive) and 0 <= result <= 2 * height
 
-  proof slope_is_the_curves(self, drive)
   whole = drive.glide_frames
   Int(i128(height) * 6 * (whole - @start) * (@start - @end) / (@start * (3 * whole - 2 * @start)))
 }

@@ -34,10 +34,7 @@ pub proof fn evacuation_is_over_in(rig: Rig, rate: FrameRate, frames: Int) {
     drive = Drive(rig, rate)
     (top, travel) = (drive.limits.step, drive.limits.travel)
     prove drive.evacuation_frames <= frames
-    mul_monotonic(rig.speed_mm_per_s * 1_000_000 * rate.seconds, (top + 1) * rate.frames, frames)
     cancel(151 * travel, 100 * frames * (top + 1), rate.frames)
-    mul_monotonic(1000, top, frames)
-    prove 3 * travel <= 2 * frames * (top - 4)
   }
 }
 
@@ -177,7 +174,6 @@ proof fn hurried_braking_in_seconds(
   slower_than_a_second(with_curve, 3 * top * brake, least, frames, seconds)
   mul_monotonic(with_curve * frames * frames, 3 * top * brake * seconds * seconds, length)
   mul_nonnegative(5 * length - frames, 5 * frames - 3 * length)
-  mul_nonnegative((5 * length - frames) * (5 * frames - 3 * length), top * seconds)
   cancel(10 * (alone + with_curve) * frames * frames, 56 * top * frames * seconds, length)
 }
 
@@ -197,7 +193,6 @@ proof fn shortcut_in_seconds(
   claim part * frames * frames <= min(6 * travel, 4 * speed) * seconds * seconds
 
   slower_than_a_second(part, 6 * travel, least, frames, seconds)
-  mul_monotonic(frames, least * seconds, part * frames)
   mul_monotonic(part * least, 4 * top, frames * seconds)
 }
 

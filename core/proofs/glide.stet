@@ -62,10 +62,6 @@ pub proof fn is_never_behind(drive: Drive, shortcut: Shortcut?, braking: Int, el
   spec usual = eased(drive, none, braking, elapsed)
   claim min(usual, 0) <= eased(drive, shortcut, braking, elapsed) <= max(usual, 0)
   claim if elapsed == 0 { usual == braking }
-
-  if shortcut is some(taken) {
-    mul_monotonic(taken.to_go(elapsed, drive), to_go(drive.glide_frames, elapsed), size(braking))
-  }
 }
 
 // A piston that's on course can take its next step: it's under the top speed, and close to the

@@ -24,15 +24,10 @@ proof fn hurries_under_top_speed(
   )
 
   after = shortcut.to_go(elapsed + 1, drive)
-  fall = shortcut.to_go(elapsed, drive) - after
   spare = drive.limits.step - size(step)
   brakes_evenly(drive, first_step, elapsed + 1)
   shortcut_fits_spare_speed(drive, shortcut, braking, elapsed, spare)
   product_is_within(step, size(step), after, one)
-  prove is_within(
-    (braking + step) * after - braking * (after + fall),
-    (drive.limits.step - 1) * one,
-  )
 }
 
 proof fn shortcut_fits_spare_speed(
@@ -60,7 +55,6 @@ proof fn shortcut_fits_spare_speed(
       (shortcut.height(drive), shortcut.first_slope(drive), shortcut.frames())
     earlier = whole - shortcut.start
     slope_is_gentle(shortcut, drive)
-    mul_monotonic(size(braking), shortcut.max_reach(drive), height)
     if elapsed + 1 >= drive.brake_frames {
       cancel(drive.limits.step, spare, drive.brake_frames)
       fits_top_speed(drive, size(braking), fall - 1, height, slope, frames)
@@ -78,8 +72,6 @@ proof fn shortcut_fits_spare_speed(
       )
       cancel(size(braking) * (fall - 1), (spare - 2) * one, drive.brake_frames)
     }
-
-    product_is_within(braking, size(braking), fall, fall)
   }
 }
 
@@ -95,12 +87,9 @@ proof fn fits_top_speed(drive: Drive, reach: Int, fall: Int, height: Int, slope:
 
   if 2 * fall * frames <= 3 * height {
     mul_monotonic(2 * fall * frames, 3 * height, reach)
-    cancel(reach * fall, (top - 2) * one, frames)
   } else {
-    mul_monotonic(fall * frames, slope, whole)
     cancel(2 * fall * whole, 3 * one, frames)
     mul_monotonic(20 * reach, 11 * whole * top, fall)
-    mul_monotonic(2 * fall * whole, 3 * one, top)
   }
 }
 
@@ -115,8 +104,6 @@ proof fn slope_fits_braking(drive: Drive, reach: Int, slope: Int, frames: Int, e
   claim reach * slope * drive.brake_frames <= top * one * earlier * frames
 
   mul_monotonic(20 * reach, 11 * whole * top, slope * whole)
-  mul_monotonic(slope * whole * whole, 6 * one * earlier * frames, top)
-  mul_monotonic(4 * drive.brake_frames, whole, reach * slope)
 }
 
 // Each of the `later` frames frees more than the shortcut takes up, with 2 nm left for rounding.
@@ -145,21 +132,7 @@ proof fn fits_braking(
     reach * brake,
   )
   mul_monotonic(reach * slope * brake, top * one * earlier * frames, frames)
-  mul_monotonic(3 * reach * height, 2 * frames * top * one, (2 * later - 1) * brake)
-  braking_is_quicker(brake, frames, later)
   mul_monotonic(1000 * brake * (2 * later - 1), (500 * later - brake) * frames, top * frames)
-  cancel(500 * reach * fall * brake, top * one * (500 * (earlier + later) - brake), frames * frames)
-  mul_monotonic(1000, top, brake)
-}
-
-proof fn braking_is_quicker(brake: Int, frames: Int, later: Int) {
-  require 0 < later < brake <= 200 and frames > 5 * (brake - 1)
-
-  claim 1000 * brake * (2 * later - 1) <= (500 * later - brake) * frames
-
-  mul_monotonic(5 * brake - 4, frames, 500 * later - brake)
-  mul_monotonic(brake, 200, brake)
-  if brake >= 4 { mul_nonnegative(later - 1, brake - 4) }
 }
 
 proof fn hurries_gently(
@@ -192,19 +165,18 @@ proof fn hurries_gently(
   prove (braking + next_step) * after - 2 * braking * now + (braking - step) * before
     == (next_step - step) * after + braking * (before - 2 * now + after) - step * (before - after)
 
+  // The braking.
   brakes_gently(drive, first_step, elapsed)
   product_is_within(next_step - step, drive.limits.step / drive.brake_frames + 4, after, one)
 
+  // The shortcut.
   shortcut_is_gentle(drive, shortcut, braking, elapsed)
 
+  // The two together, over the frames on either side.
   brakes_evenly(drive, first_step, elapsed)
   shortcut_falls_slowly(drive, shortcut, elapsed)
-  if elapsed > 0 {
-    shortcut_falls_slowly(drive, shortcut, elapsed - 1)
-  } else {
-    prove before == now
-  }
 
+  if elapsed > 0 { shortcut_falls_slowly(drive, shortcut, elapsed - 1) }
   both_are_gentle(drive, drive.evacuation_frames, step, before - after, elapsed)
 }
 
@@ -219,7 +191,6 @@ proof fn shortcut_is_gentle(drive: Drive, shortcut: Shortcut, braking: Int, elap
   (height, frames, whole) = (shortcut.height(drive), shortcut.frames(), drive.glide_frames)
   (own, usual) = (3 * height / (frames * frames), 3 * one / (whole * whole))
   bends_as_either(shortcut, elapsed, drive)
-  mul_monotonic(size(braking), shortcut.max_reach(drive), height)
   bends_gently(drive, size(braking), height, frames, own)
   bends_gently(drive, size(braking), one, whole, usual)
   product_is_within(braking, size(braking), bend, 2 * max(own, usual) + 12)
@@ -236,11 +207,7 @@ proof fn bends_gently(drive: Drive, reach: Int, height: Int, frames: Int, half_b
   claim 2 * reach * half_bend <= (drive.max_shortcut_speedup() + 1) * one
 
   mul_monotonic(half_bend * frames * frames, 3 * height, reach)
-  mul_monotonic(least * least, frames * frames, reach * half_bend)
-  product_is_within(reach, travel, height, one)
   divided(2 * reach * half_bend, 6 * travel, least * least)
-  cancel(reach * half_bend * frames, 2 * top * one, frames)
-  mul_monotonic(least, frames, reach * half_bend)
   divided(2 * reach * half_bend, 4 * top, least)
 }
 
@@ -255,17 +222,13 @@ proof fn shortcut_falls_slowly(drive: Drive, shortcut: Shortcut, elapsed: Int) {
 
   usual = to_go(whole, elapsed) - to_go(whole, elapsed + 1)
   falls_as_either(shortcut, elapsed, drive)
-  if fall <= 2 {
-    mul_nonnegative(5 - 2 * fall, least * least)
-  } else if fall <= usual {
+  if 2 < fall <= usual {
     curve.falls_slowly(whole, elapsed)
     mul_monotonic(least * least, whole * whole, 2 * fall - 5)
-    mul_monotonic(fall, usual, whole * whole)
-  } else {
+  } else if fall > 2 {
     (slope, earlier) = (shortcut.first_slope(drive), whole - shortcut.start)
     slope_is_gentle(shortcut, drive)
     mul_monotonic(frames * frames, whole * whole, slope)
-    cancel(slope * frames, 6 * one * earlier, frames)
     mul_monotonic(shortcut.height(drive), one, 2 * (elapsed - earlier) + 1)
     mul_monotonic(least * least, frames * frames, fall - 1)
   }

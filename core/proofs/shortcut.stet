@@ -42,8 +42,6 @@ proof fn is_long_enough(shortcut: Shortcut, reach: Int, drive: Drive) {
     <= 2 * shortcut.frames() * (drive.limits.step - 4)
 
   claim reach <= shortcut.max_reach(drive)
-
-  prove 3 * reach * shortcut.height(drive) <= 2 * shortcut.frames() * (drive.limits.step - 2) * one
 }
 
 pub spec fn Shortcut.frames(self) -> Int { @start - @end }
@@ -79,12 +77,7 @@ proof fn rounds_down(height: Int, slope: Int, frames: Int, left: Int) {
   claim value * cube <= exact(height, slope, frames, left) < (value + 1) * cube
   claim 0 <= value <= height and if left == frames { value == height }
 
-  mul_monotonic(slope, 2 * height, frames - left)
-  mul_nonnegative(left * left, height * (3 * frames - 2 * left) - slope * (frames - left))
-  mul_nonnegative(slope, left * left * (frames - left))
-  curve.cubic_is_gradual(left, frames, frames)
   mul_monotonic(cubic(left, frames), cube, height)
-  cancel(value, height, cube)
 }
 
 // The slope is the S-curve's own, less rounding.
@@ -100,12 +93,7 @@ proof fn slope_is_the_curves(shortcut: Shortcut, drive: Drive) {
   claim slope * cube <= one * fall <= (slope + 6) * cube
 
   (part, divisor) = (6 * (whole - start) * frames, start * (3 * whole - 2 * start))
-  mul_monotonic(frames, start, whole - start)
-  prove 0 <= part <= 2 * divisor and divisor > 0
   prove slope * divisor <= height * part < (slope + 1) * divisor
-  mul_monotonic(slope * divisor, height * part, start)
-  mul_monotonic(height * part + 1, (slope + 1) * divisor, start)
-  mul_monotonic(part, 2 * divisor, start)
   curve.rounding_is_small(whole, whole - start)
   keeps_ratio(height, slope, cubic(start, whole), fall, cube)
 }
@@ -122,9 +110,6 @@ pub proof fn slope_is_gentle(shortcut: Shortcut, drive: Drive) {
 
   slope_is_the_curves(shortcut, drive)
   mul_nonnegative((whole - 2 * start) * (whole - 2 * start), frames)
-  cancel(2 * slope * whole, 3 * one * frames, whole * whole)
-  mul_monotonic(start, whole, (whole - start) * frames)
-  cancel(slope * whole * whole, 6 * one * (whole - start) * frames, whole)
 }
 
 proof fn keeps_ratio(height: Int, slope: Int, full: Int, fall: Int, cube: Int) {
@@ -134,14 +119,7 @@ proof fn keeps_ratio(height: Int, slope: Int, full: Int, fall: Int, cube: Int) {
 
   claim 0 <= slope <= 2 * height and slope * cube <= one * fall <= (slope + 6) * cube
 
-  mul_monotonic(fall, 2 * full, height)
-  cancel(slope, 2 * height, full)
-  mul_monotonic(slope * full, height * fall, cube)
   mul_monotonic(height * cube, one * full, fall)
-  cancel(slope * cube, one * fall, full)
-  mul_monotonic(2 * one * full, (2 * height + 5) * cube, fall)
-  mul_monotonic((2 * height + 5) * fall, (2 * slope + 12) * full, cube)
-  cancel(one * fall, (slope + 6) * cube, full)
 }
 
 // The exact cubic is never above the S-curve, so keeping under that only takes off some rounding.
@@ -163,12 +141,10 @@ proof fn follows_cubic(shortcut: Shortcut, left: Int, drive: Drive) {
   (full, later) = (cubic(start, whole), cubic(shortcut.end + left, whole))
   usual = curve.to_go(whole, elapsed)
   curve.cubic_is_gradual(0, shortcut.end + left, whole)
-  prove full > 0
   in_proportion(height, usual, full, later, whole * whole * whole)
   is_under_curve(whole, shortcut.end, frames, left)
   rounds_near(height, slope, frames, left, full, 6 * start * (whole - start) * frames, later, usual)
   mul_monotonic(share, value, cube)
-  prove share == min(value, usual)
 }
 
 // What the S-curve has over the cubic comes from the height and the slope that it has left at
@@ -182,8 +158,6 @@ proof fn is_under_curve(whole: Int, end: Int, frames: Int, left: Int) {
     <= cubic(end + left, whole) * frames * frames * frames
 
   done = frames - left
-  curve.cubic_is_gradual(0, end, whole)
-  curve.cubic_is_gradual(0, done, frames)
   mul_nonnegative(cubic(end, whole), cubic(done, frames))
   mul_nonnegative(end * (whole - end), frames * done * done * left)
 }
@@ -193,10 +167,6 @@ proof fn in_proportion(height: Int, usual: Int, full: Int, later: Int, cube: Int
   require height * cube <= one * full and one * later <= (usual + 3) * cube
 
   claim height * later <= (usual + 3) * full
-
-  mul_monotonic(height * cube, one * full, later)
-  mul_monotonic(one * later, (usual + 3) * cube, full)
-  cancel(height * later, (usual + 3) * full, cube)
 }
 
 proof fn rounds_near(
@@ -218,10 +188,7 @@ proof fn rounds_near(
 
   weight = left * left * (frames - left)
   prove 0 <= weight <= cube
-  mul_monotonic(fall * height, (slope + 1) * full, weight)
-  mul_monotonic(weight, cube, full)
   mul_monotonic(exact(full, fall, frames, left), later * cube, height)
-  mul_monotonic(height * later, (usual + 3) * full, cube)
   cancel(exact(height, slope, frames, left), (usual + 4) * cube, full)
 }
 
@@ -233,22 +200,21 @@ proof fn cubic_falls_slowly(height: Int, slope: Int, frames: Int, left: Int) {
   claim fall >= 0 and 2 * (fall - 1) * frames <= max(3 * height, 2 * slope)
   claim (fall - 1) * frames * frames <= slope * frames + 3 * height * (2 * (frames - left) + 1)
 
-  rounds_down(height, slope, frames, left)
   rounds_down(height, slope, frames, left - 1)
   (done, squared) = (frames - left, frames * frames)
   of_height = cubic(left, frames) - cubic(left - 1, frames)
   of_slope = (left - 1) * (left - 1) * (done + 1) - left * left * done
   curve.cubic_is_gradual(left - 1, left, frames)
+
+  // A slope of twice the height makes a parabola, and one of 1.5 times is steepest at its start.
   prove of_height + 2 * of_slope == frames * (2 * left - 1)
   prove 2 * of_height + 3 * of_slope == 3 * squared - 3 * done * (done + 1) - 1
-  prove of_height <= 3 * frames * (2 * done + 1) and of_slope <= squared
   mixes(height, slope, of_height, of_slope, squared)
   drop = height * of_height + slope * of_slope
   prove (fall - 1) * frames * squared < drop < (fall + 1) * frames * squared
   mul_monotonic(of_height, 3 * frames * (2 * done + 1), height)
   mul_monotonic(of_slope, squared, slope)
   cancel(2 * (fall - 1) * frames, max(3 * height, 2 * slope), squared)
-  cancel((fall - 1) * squared, slope * frames + 3 * height * (2 * done + 1), frames)
 }
 
 proof fn mixes(height: Int, slope: Int, of_height: Int, of_slope: Int, squared: Int) {
@@ -281,10 +247,7 @@ pub proof fn falls_as_either(shortcut: Shortcut, elapsed: Int, drive: Drive) {
     follows_cubic(shortcut, left - 1, drive)
     cubic_falls_slowly(height, slope, frames, left)
     own = rounded(height, slope, frames, left) - rounded(height, slope, frames, left - 1)
-    if fall <= own {
-      mul_monotonic(fall, own, frames)
-      mul_monotonic(fall, own, frames * frames)
-    }
+    if fall <= own { mul_monotonic(fall, own, frames) }
   }
 }
 
@@ -309,7 +272,6 @@ pub proof fn bends_as_either(shortcut: Shortcut, elapsed: Int, drive: Drive) {
   slope_is_the_curves(shortcut, drive)
   if done == 0 {
     follows_cubic(shortcut, frames - 1, drive)
-    prove now == height and before == curve.to_go(whole, elapsed - 1)
     arrives_at_slope(whole, shortcut.start, frames, slope)
     leaves_at_slope(height, slope, frames, after)
   } else if left > 0 {
@@ -319,11 +281,8 @@ pub proof fn bends_as_either(shortcut: Shortcut, elapsed: Int, drive: Drive) {
     cubic_bends_slowly(height, slope, frames, left, before, now, after)
   } else if left == 0 {
     follows_cubic(shortcut, 1, drive)
-    prove now == 0 and after == 0
     mul_nonnegative(slope, frames - 1)
     cancel(before * frames * frames, 3 * height, frames)
-  } else {
-    prove before == 0 and now == 0 and after == 0
   }
 }
 
@@ -340,14 +299,11 @@ proof fn arrives_at_slope(whole: Size, start: Int, frames: Int, slope: Int) {
   each_frame = slope / frames
   mul_monotonic(each_frame * frames, slope, cube)
   cancel(each_frame * cube, one * rate, frames)
-  mul_monotonic(slope + 6, (each_frame + 6) * frames, cube)
   cancel(one * rate, (each_frame + 6) * cube, frames)
   if start < whole {
     curve.rounding_is_small(whole, whole - start - 1)
     curve.rounding_is_small(whole, whole - start)
     mul_monotonic(3 * one, (usual + 1) * whole * whole, whole)
-    cancel(fall - each_frame, usual + 10, cube)
-    cancel(-usual - 4, fall - each_frame, cube)
   }
 }
 
@@ -361,14 +317,8 @@ proof fn leaves_at_slope(height: Int, slope: Int, frames: Int, after: Int) {
   claim -own - 1 <= height - after - slope / frames <= own + 6
 
   each_frame = slope / frames
-  mul_monotonic(slope, 2 * height, 2 * frames - 1)
-  mul_nonnegative(slope, 2 * frames - 1)
-  mul_nonnegative(height, frames)
   mul_monotonic(3 * height, (own + 1) * frames * frames, frames)
-  mul_monotonic(each_frame * frames, slope, frames * frames)
   mul_monotonic(slope, (each_frame + 1) * frames, frames * frames)
-  cancel(height - after - each_frame, own + 6, cube)
-  cancel(-own - 1, height - after - each_frame, cube)
 }
 
 proof fn cubic_bends_slowly(
@@ -392,10 +342,5 @@ proof fn cubic_bends_slowly(
 
   // The exact bend is (6 × height - 2 × slope) × frames - (12 × height - 6 × slope) × left.
   mul_nonnegative(2 * height - slope, left)
-  mul_monotonic(left, frames, 2 * height - slope)
-  mul_nonnegative(slope, frames)
-  mul_monotonic(slope, 2 * height, frames)
   mul_monotonic(3 * height, (own + 1) * frames * frames, frames)
-  cancel(bend, 2 * own + 10, cube)
-  cancel(-2 * own - 10, bend, cube)
 }
