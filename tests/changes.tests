@@ -67,10 +67,15 @@ test "on any rig, a seat that's left on settles at exactly its share, whatever c
   rate: FrameRate,
   shots: [Motion; 5],
   actions: [Action; 12],
+  evacuated_after: u8?,
 ) {
   set_time_limit(120s)
   var ride = Ride(quick_enough(rig, rate), tuning, rate, shots), full = copy ride
-  for action in actions { ride.act(action) }
+  for done, action in actions {
+    ride.act(action)
+    if evacuated_after is some(count) and done == count % 12 { ride.row.evacuate() }
+  }
+
   ride.row.switch_on(0)
   ride.play(3 * ride.switch_on_frames() + 100)
   full.play(ride.row.next_frame())
