@@ -33,6 +33,7 @@ fn main() {
 | `show(frame, camera)` | Moves the seats for the frame on the screen. Frames may be skipped: a seat carries on from where it is, plays the film's sudden motion, and closes its gap in the time of a switch-on. It fails for one that has passed, or isn't in the film. |
 | `rest()` | Lets a frame's time pass while the film is paused or over. The seats glide to level. After a stall of half a second or less they carry on as after skipped frames, and after a longer pause they fade back in. |
 | `switch_off(seat)`, `switch_on(seat)` | Glides one seat to level, or back into the film, in 3 seconds, or longer if its pistons are slow. |
+| `evacuate()` | Switches every seat off, and glides it to level in 1 second, or longer if its pistons are too slow for that. |
 | `set_strength(seat, percent)`, `strength(seat)` | Sets or reads how much of the full ride one seat plays, from 0 to 100. It starts at 100. |
 | `set_house_limit(percent)`, `house_limit()` | Sets or reads the most that any seat plays at, from 0 to 100. It starts at 100. |
 | `pistons(seat)` | The front, left and right pistons' heights, in nanometers above center. |
@@ -52,8 +53,15 @@ Either can be set at any time, and moves nothing until the next frame:
 - During the film, the seat eases to it in the time of a switch-on, and still plays sudden motion on its own frame. A further change starts that time again, unless it leaves the lower of the two settings as it was. Dropped frames and stalls count toward the time, though they leave their usual gap to close. The travel, the top speed or the room to brake can make a change take longer.
 - A seat that's off or paused goes to level as usual, and later fades straight in to its latest strength.
 
+### Evacuation
+`evacuate()` can be called at any time. Every seat reads as off at once, and nothing moves until the next frame. Each then glides as after a switch-off, but is exactly level after a second, rounded up to a whole frame. Frames that are shown and rests count toward that, and dropped frames don't.
+- That includes a seat that's already on its way to level. One that would have been level sooner carries on as it was, and so does one that's still off from the last evacuation.
+- The top speed comes first. A seat takes about 1.5 × its distance from level / `speed_mm_per_s` if that's over a second, counting any farther that it goes while it brakes. So if `speed_mm_per_s` is at least 1.51 × `travel_mm`, as by default, a second is always enough.
+- A seat stays off until it's switched on, which may be partway to level. It then fades in as usual, and a later switch-off takes the usual time.
+- The strengths, the house limit and the row's place in the film are kept, and the film can go on being shown.
+
 ### The demo and the benchmark
-demo/ previews a mine cart ride as a table, in which one rider turns the strength down and another switches off. bench/ times a ten-minute film. At 120 frames a second, a frame takes about 0.2 µs for the row, and 4 ns for each seat, or 30 while it's closing a gap. A seat below full strength takes about three times as long as one at 100, and nine times while its strength changes. The row's part grows with the frame rate, to about 1 µs at 1000.
+demo/ previews a mine cart ride as a table, in which one rider turns the strength down and another switches off. bench/ times a ten-minute film. At 120 frames a second, a frame takes about 0.2 µs for the row, and 4 ns for each seat, or 30 while it's closing a gap or being evacuated. A seat below full strength takes about three times as long as one at 100, and nine times while its strength changes. The row's part grows with the frame rate, to about 1 µs at 1000.
 
     stet build demo/main.stet -o tmp/demo && tmp/demo
     stet build bench/main.stet -o tmp/bench && tmp/bench
@@ -70,24 +78,30 @@ These hold for every rig, tuning, frame rate, strength and house limit, and ever
 - At every frame rate, the row has read the half second that starts with the frame on the screen, or all that's left of the film.
 - The row moves an imaginary seat, the lead, through every frame, shown or dropped. It makes for the washout's whole tilt for that frame, plus the shoves and lift at one gain on all three pistons. That gain always brings the pose within the travel, so nothing is left to cut off.
 - The lead reaches that pose if its top speed and its room to brake allow. Otherwise it takes the tilt's whole step, and all three pistons go the same fraction of the rest of the way, as far as they may. Only if the tilt's step alone isn't safe can that be shortened too.
-- A seat that has had no dropped frame, rest, switch or setting is exactly where the lead is.
+- A seat that has had no dropped frame, rest, switch, evacuation or setting is exactly where the lead is.
 - A film that fits is played exactly by the lead, at the washout's pose on every frame, whatever is dropped. It fits if no piston ever needs more than its top speed, and each could always brake to a stop half a millimeter short of the end of travel.
 - Neither dropped frames nor a stall starts a fade-in, or sets one back. Unless its strength is changing, a seat's gap only ends with it exactly at its share of the lead's pose.
 
 Those stop at the washout, whose poses they take as given. They don't say how far an oversized movement is reduced, only that it's enough. Nor do they say where a seat is while it fades in or closes a gap, beyond the limits above, or that it ever gets back in step.
 
 **Strength**
-- A seat that's set before the film is at exactly its share of the lead's pose on every frame, whatever the other seats' strengths are. Any seat that has settled stays so, until a drop, a rest, a switch-off or a change of its share.
+- A seat that's set before the film is at exactly its share of the lead's pose on every frame, whatever the other seats' strengths are. Any seat that has settled stays so, until a drop, a rest, a switch-off, an evacuation or a change of its share.
 - During a change, the strength stays between the lowest and the highest that have been asked for since it last settled. It reaches the new one in the time of a switch-on, and only a different share starts that time again.
 - Setting a strength or the house limit changes that setting, and nothing else until the next frame.
 
 The second is about the strength, and not the pistons. That they follow it smoothly, and that they settle after a change, is only tested.
 
 **Switching off, and pausing**
-- The way back to level is smooth on every frame, whatever the seat was doing. No piston's acceleration is over 5.1 × `speed_mm_per_s`, plus the smaller of ⅔ × `travel_mm` and 1.1 × `speed_mm_per_s`. For the default rig that's 1570 mm/s². Rounding may add 24 nm to a change of step, which is 0.06 mm/s² at 50 frames a second.
+- The way back to level is smooth on every frame, whatever the seat was doing. Unless it has been evacuated, no piston's acceleration is over 5.1 × `speed_mm_per_s`, plus the smaller of ⅔ × `travel_mm` and 1.1 × `speed_mm_per_s`. For the default rig that's 1570 mm/s². Rounding may add 24 nm to a change of step, which is 0.06 mm/s² at 50 frames a second.
 - The seat is exactly level after 3 seconds, or after 2 × travel / speed if that's longer, rounded up to a whole frame. In a pause, the row is parked a frame later.
 - A seat that's off stays level, whatever is shown and whichever other seats are switched or settings are made.
 - A pause keeps the row's place in the film. A switch changes that seat's switch, and nothing else until the next frame.
+
+**Evacuating**
+- An evacuation switches every seat off, and changes no piston, strength, house limit or place in the film.
+- Whatever it was doing, a seat is exactly level after 1 second, or after 1.51 × travel / speed if that's longer, rounded up to a whole frame. It stays level until it's switched on.
+- On every frame, each piston is between level and where a switch-off would have had it, so it's exactly level no later. That leaves out a seat that has yet to rejoin the film after an earlier evacuation.
+- The way is smooth on every frame. No piston's acceleration is over 5.6 × `speed_mm_per_s`, plus the smaller of 6 × `travel_mm` and 4 × `speed_mm_per_s`. For the default rig that's 2040 mm/s². Rounding may add 32 nm to a change of step.
 
 **Running**
 - The package's arithmetic never overflows, and its indexes are in range. The one exception is a `Score`'s count of frames, which has room for 2⁵⁶. That's the one guard that `stet add` reports.
@@ -102,6 +116,7 @@ The second is about the strength, and not the pistons. That they follow it smoot
 - A change of strength has no jump in position or speed, however often it's made, and sudden motion is felt during it. With no drop or stall, in rough films at 120 frames a second, a default seat's hardest piston accelerates at most 0.4 m/s² more than a full-strength seat's does on that frame. One slow rig is tested too, where the top speed holds the change back.
 - On any rig, a seat that's left on settles at exactly its share after any changes, drops, pauses and switching, within about three times as long as a switch-on takes. A setting doesn't alter the way back to level.
 - A seat that's switched on again, or whose film resumes after a pause, fades in gently. That's tested only on the default rig, and slow pistons can arrive late, with a bump.
+- An evacuated seat takes its whole second, and on slow pistons no longer than its own distance calls for. One that would have been level sooner carries on as it was, and evacuating again changes nothing. Once it's switched on, it fades in and switches off as usual.
 - The pistons agree with a floating-point model to a thousandth of their travel. The felt motion agrees with a model to about 1 mm/s², and with cases worked by hand. Neither has been compared with a real seat.
 - A `Score`'s averages, `gain_percent` and `time_of` give the right numbers.
 
