@@ -47,6 +47,9 @@ pub fn evacuate_and_wait(edit row: Row, seat: Size, track: [Motion], ticks: [Tic
 
   proof evacuation_is_over_in(row.rig, row.film.rate, ticks.size)
   row.evacuate()
+
+  // This step only makes the proof quicker.
+  prove row.can_level_in(seat, Drive(row.rig, row.film.rate).longest_evacuation())
   for done, tick in ticks {
     invariant seat < row.seat_count() and not row.is_on(seat)
     invariant if is_enough { row.can_level_in(seat, ticks.size - done) }
