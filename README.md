@@ -69,37 +69,44 @@ demo/ previews a mine cart ride as a table, in which one rider turns the strengt
 ## What's proved
 These hold for every rig, tuning, frame rate, strength and house limit, and every film whose camera reads from a list. Most are stated in proved.stet, or on `Row` in seats.stet.
 
+A seat's times are counted in calls of `show` and `rest`, and rounded up to a whole frame. So if frames are dropped, it takes longer by the clock to be level. The limits on acceleration are for the pistons. On the default rig, a rider's head can feel about three times as much.
+
 **Limits**
 - No piston is ever past its travel, and no call moves one farther than its top speed allows in a frame.
-- A seat that's following the film always has room to brake before the end of its travel.
+- A seat that's following the film could always brake to a stop in a fifth of a second, within its travel.
+
+No other limit is proved on how far a seat tilts, or on how hard it accelerates while it follows the film.
 
 **Playing the film**
 - `show` accepts exactly the film's frames that haven't passed, and a refusal changes nothing. The intended motion that it reports is that frame's own, however many were dropped.
 - At every frame rate, the row has read the half second that starts with the frame on the screen, or all that's left of the film.
-- The row moves an imaginary seat, the lead, through every frame, shown or dropped. It makes for the washout's whole tilt for that frame, plus the shoves and lift at one gain on all three pistons. That gain always brings the pose within the travel, so nothing is left to cut off.
-- The lead reaches that pose if its top speed and its room to brake allow. Otherwise it takes the tilt's whole step, and all three pistons go the same fraction of the rest of the way, as far as they may. Only if the tilt's step alone isn't safe can that be shortened too.
+- The row moves an imaginary seat, the lead, through every frame, shown or dropped. Its goal is the washout's whole tilt for that frame, plus the shoves and lift, which one gain reduces on all three pistons together. That goal is always within the travel.
+- The lead reaches its goal if its top speed and its room to brake allow. If they don't, the tilt comes first, and all three pistons go the same fraction of the rest of the way, as far as they may. The tilt is only held back if it would break one of those limits by itself.
 - A seat that has had no dropped frame, rest, switch, evacuation or setting is exactly where the lead is.
 - A film that fits is played exactly by the lead, at the washout's pose on every frame, whatever is dropped. It fits if no piston ever needs more than its top speed, and each could always brake to a stop half a millimeter short of the end of travel.
 - Neither dropped frames nor a stall starts a fade-in, or sets one back. Unless its strength is changing, a seat's gap only ends with it exactly at its share of the lead's pose.
 
-Those stop at the washout, whose poses they take as given. They don't say how far an oversized movement is reduced, only that it's enough. Nor do they say where a seat is while it fades in or closes a gap, beyond the limits above, or that it ever gets back in step.
+Those take the washout's poses as given. They say that an oversized movement is reduced enough, but would allow it to be reduced too much.
+
+On its way back into the film after a drop, a rest or a switch-on, a seat is only proved to keep to the limits above. That it rejoins the film and closes its gap is only tested. In fact, if frames keep being dropped in a film that vibrates, the gap can grow until the seat is tilted to the end of its travel (see REVIEWS.md).
 
 **Strength**
-- A seat that's set before the film is at exactly its share of the lead's pose on every frame, whatever the other seats' strengths are. Any seat that has settled stays so, until a drop, a rest, a switch-off, an evacuation or a change of its share.
+- A seat that has settled stays at exactly its share of the lead's pose, whatever the other seats' strengths are, until a drop, a rest, a switch-off, an evacuation or a change of its share.
+- A seat that's set before the film starts out settled, if the showing starts at frame 0.
 - During a change, the strength stays between the lowest and the highest that have been asked for since it last settled. It reaches the new one in the time of a switch-on, and only a different share starts that time again.
 - Setting a strength or the house limit changes that setting, and nothing else until the next frame.
 
-The second is about the strength, and not the pistons. That they follow it smoothly, and that they settle after a change, is only tested.
+What's proved of a change is about the strength, and not the pistons. That it changes gradually, that they follow it smoothly, and that they settle afterward, is only tested.
 
 **Switching off, and pausing**
 - The way back to level is smooth on every frame, whatever the seat was doing. Unless it has been evacuated, no piston's acceleration is over 5.1 × `speed_mm_per_s`, plus the smaller of ⅔ × `travel_mm` and 1.1 × `speed_mm_per_s`. For the default rig that's 1570 mm/s². Rounding may add 24 nm to a change of step, which is 0.06 mm/s² at 50 frames a second.
-- The seat is exactly level after 3 seconds, or after 2 × travel / speed if that's longer, rounded up to a whole frame. In a pause, the row is parked a frame later.
+- The seat is exactly level within 3 seconds, or 2 × travel / speed if that's longer. In a pause, the row is parked a frame later.
 - A seat that's off stays level, whatever is shown and whichever other seats are switched or settings are made.
-- A pause keeps the row's place in the film. A switch changes that seat's switch, and nothing else until the next frame.
+- A pause keeps the row's place in the film. Switching a seat on or off moves nothing until the next frame, and changes no other seat.
 
 **Evacuating**
 - An evacuation switches every seat off, and changes no piston, strength, house limit or place in the film.
-- Whatever it was doing, a seat is exactly level after 1 second, or after 1.51 × travel / speed if that's longer, rounded up to a whole frame. It stays level until it's switched on.
+- Whatever it was doing, a seat is exactly level within 1 second, or 1.51 × travel / speed if that's longer. It stays level until it's switched on.
 - On every frame, each piston is between level and where a switch-off would have had it, so it's exactly level no later. That leaves out a seat that has yet to rejoin the film after an earlier evacuation.
 - The way is smooth on every frame. No piston's acceleration is over 5.6 × `speed_mm_per_s`, plus the smaller of 6 × `travel_mm` and 4 × `speed_mm_per_s`. For the default rig that's 2040 mm/s². Rounding may add 32 nm to a change of step.
 
