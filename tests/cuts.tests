@@ -1,0 +1,40 @@
+// What a rider feels when the camera jumps between two shots.
+
+import seats { Motion }
+import ./showing { plain, row_for, watch, with_heave }
+
+// Thirty seconds of a steady surge, with `jump` added on frame 240 and taken away on 241.
+fn cut(jump: Motion, steady: i32 = 0) -> List<Motion> {
+  var track = List.filled(720, Motion { surge: steady })
+  track[240] = Motion { ..jump, surge: steady + jump.surge }
+  track[241] = Motion { surge: steady - jump.surge, sway: -jump.sway, heave: -jump.heave }
+  track
+}
+
+const hundred_meters = Motion { surge: 57_600_000 }
+
+test "a cut is over in three seconds" {
+  seen = plain(with_heave(cut(hundred_meters), 1000, 312, 312))
+  expect seen[312].gain_percent == 100
+  expect seen[312].felt.surge == -7 and seen[312].felt.heave == 999
+  expect seen == plain(with_heave(cut(Motion { surge: 100_000 }), 1000, 312, 312))
+}
+
+test "a cut's intended motion is the film's own" {
+  track = cut(hundred_meters)
+  var row = row_for(track)
+  _ = watch(edit row, track, 0, 241)
+  expect row.compare(0).intended == hundred_meters
+}
+
+test "a cut doesn't take the film's tilt away" {
+  for now in plain(cut(hundred_meters, steady: 1000))[264..] {
+    expect 800 <= now.felt.surge <= 1010
+  }
+}
+
+test "a cut on all three axes keeps its direction" {
+  seen = plain(cut(Motion { surge: 40_000_000, sway: -20_000_000, heave: 10_000_000 }))
+  expect seen[264..].all(now => now.pistons.reach() <= 4_000_000)
+  expect seen == plain(cut(Motion { surge: 100_000, sway: -50_000, heave: 25_000 }))
+}
