@@ -49,8 +49,12 @@ pub spec fn Parts.at_gain(self, gain: Int) -> Pistons {
   }
 }
 
-// Any of a camera's accelerations, in nm/s².
-type Acceleration = Int where -(1 << 31) * nm_per_mm <= it <= (1 << 31) * nm_per_mm
+// The greatest force that's played on any axis, in mm/s². A cut between shots can have hundreds of
+// times as much, which the filters would take many seconds to forget.
+const max_force = 100_000
+
+// All that a filter ever holds, in nm/s².
+type Acceleration = Int where -max_force * nm_per_mm <= it <= max_force * nm_per_mm
 
 // One axis's high-pass filter.
 type Shove {

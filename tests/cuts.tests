@@ -1,6 +1,6 @@
 // What a rider feels when the camera jumps between two shots.
 
-import seats { Motion }
+import seats { Film, FrameRate, Motion, Rig, Row, Tuning }
 import ./showing { plain, row_for, watch, with_heave }
 
 // Thirty seconds of a steady surge, with `jump` added on frame 240 and taken away on 241.
@@ -37,4 +37,34 @@ test "a cut on all three axes keeps its direction" {
   seen = plain(cut(Motion { surge: 40_000_000, sway: -20_000_000, heave: 10_000_000 }))
   expect seen[264..].all(now => now.pistons.reach() <= 4_000_000)
   expect seen == plain(cut(Motion { surge: 100_000, sway: -50_000, heave: 25_000 }))
+}
+
+fn scaled_down(motion: Motion) -> Motion {
+  forces = [Int(motion.surge), Int(motion.sway), Int(motion.heave)]
+  largest = max(100_000, forces.map(force => force.abs()).max() else 0)
+  scaled = forces.map(force => i32(force * 100_000 / largest))
+  Motion { surge: scaled[0], sway: scaled[1], heave: scaled[2] }
+}
+
+test "on any rig, a force over 100,000 moves the seats as it does when it's scaled down to that" (
+  rig: Rig,
+  tuning: Tuning,
+  rate: FrameRate,
+  shots: [(Motion, u8); 4],
+  dropped: u8,
+) {
+  var track = List<Motion>()
+  for (motion, frames) in shots { track.grow_by(1 + frames % 40, motion) }
+  for extreme in [100_000, -100_001, i32.min_value(), i32.max_value()] {
+    track.push(Motion { ..shots[0].0, sway: extreme })
+  }
+
+  var row = Row(Film { frame_count: track.size, rate }, 1, rig, tuning), scaled = copy row
+  for frame, motion in track {
+    if frame == dropped { continue }
+    row.show(frame, n => track[n])
+    scaled.show(frame, n => scaled_down(track[n]))
+    expect row.pistons(0) == scaled.pistons(0) and row.gain_percent() == scaled.gain_percent()
+    expect row.compare(0).intended == motion
+  }
 }

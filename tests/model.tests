@@ -74,10 +74,16 @@ fn pose_of(lift: F64, lean: Vector, rig: Rig) -> Vector {
   [lift - pitch, lift + pitch + roll, lift + pitch - roll]
 }
 
+// A frame's three forces, scaled down together if one is over 100 m/s², to whole mm/s².
+fn forces(camera: Motion) -> Vector {
+  given = [camera.surge, camera.sway, camera.heave].map(a => F64(a))
+  given.map(a => (a * 100_000.0 / max(peak(given), 100_000.0)).trunc() / 1000.0)
+}
+
 // The pistons' heights in each frame for the tilt alone, and with all of the sudden motion.
 fn full_poses(track: [Motion], rig: Rig, tuning: Tuning, dt: F64) -> (List<Vector>, List<Vector>) {
-  flat = track.map(camera => [camera.surge, camera.sway].map(a => thousandths(a)))
-  upright = track.map(camera => [camera.heave].map(a => thousandths(a)))
+  flat = track.map(camera => copy forces(camera)[..2])
+  upright = track.map(camera => copy forces(camera)[2..])
   shove = shoves(flat, tuning.shove_ms, tuning.creep_ms, dt)
   lift = shoves(upright, tuning.lift_ms, tuning.creep_ms, dt)
   tilt = tilts(flat, rig, tuning, dt)
@@ -166,9 +172,13 @@ fn expect_agreement(
   shots: [(i16, i16, i16)],
   strength: Percent = 100,
   house_limit: Percent = 100,
+  times: i32 = 1,
 ) {
   var track = List<Motion>()
-  for (surge, sway, heave) in shots { track.grow_by(25, Motion { surge, sway, heave }) }
+  for (surge, sway, heave) in shots {
+    track.grow_by(25, Motion { surge: times * surge, sway: times * sway, heave: times * heave })
+  }
+
   fps = F64(rate.frames) / F64(rate.seconds)
   (tilt, poses) = full_poses(track, rig, tuning, 1.0 / fps)
   tilt_before = delayed(tilt)
@@ -187,6 +197,10 @@ fn expect_agreement(
 
 test "the standard seat matches the model" (shots: [(i16, i16, i16); 4]) {
   expect_agreement(Rig {}, Tuning {}, FrameRate { frames: 24_000, seconds: 1001 }, shots)
+}
+
+test "the standard seat matches the model through cuts" (shots: [(i16, i16, i16); 4]) {
+  expect_agreement(Rig {}, Tuning {}, FrameRate { frames: 24 }, shots, times: each(10, 60_000))
 }
 
 test "any seat matches the model" (
