@@ -15,6 +15,7 @@
 9. On every rig, a seat that's left on settles at exactly its share of the full ride, on the same frame, whatever other seats are set to. Its share is the lower of its own strength and the house limit.
 10. No change of strength or of the house limit jolts a rider, however often it's made. Rules 1, 2, 5 and 7 hold at every strength, and during every change.
 11. An evacuated seat is exactly level no later than if it had only been switched off, and stays level until it's switched on. Rules 1, 2, 5 and 7 hold during an evacuation.
+12. A force over 100,000 mm/s² moves the seats exactly as it does when it's scaled down to that.
 
 ## Other rules
 The figures are for the default rig and tuning at 24 frames a second.
@@ -41,7 +42,6 @@ The figures are for the default rig and tuning at 24 frames a second.
 - A change of strength starts a gap's time again, as a drop does. If a limit holds the seat back during a change, what it loses becomes a gap.
 - A seat that's off for any frame of a stall fades in afterward. Below 2 frames a second, one rest is already a pause.
 - A film can't be rewound: park the seats, and start a new `Row`.
-- A cut between shots isn't detected. If the track has its jump as an acceleration, it's played as a crash.
 - Below 4 frames a second, the default rig's forward and sideways shoves are felt the wrong way, since their lean outweighs them.
 - Felt motion is the force at the rider's head, for small angles. It leaves out the sense of turning.
 - Frame rates run from 1 to 1000 a second. That range and those of the other settings are there to keep the fixed-point arithmetic within 64 bits.

@@ -60,6 +60,9 @@ Either can be set at any time, and moves nothing until the next frame:
 - A seat stays off until it's switched on, which may be partway to level. It then fades in as usual, and a later switch-off takes the usual time.
 - The strengths, the house limit and the row's place in the film are kept, and the film can go on being shown.
 
+### Limits
+- A track can't say whether a huge force is a cut between shots or a crash. So on every rig, a frame with a force over 100,000 mm/s² either way on any axis is played as if its three forces were scaled down together, so that the largest is 100,000, rounding toward zero. The intended motion stays the film's own.
+
 ### The demo and the benchmark
 demo/ previews a mine cart ride as a table, in which one rider turns the strength down and another switches off. bench/ times a ten-minute film. At 120 frames a second, a frame takes about 0.2 µs for the row, and 4 ns for each seat, or 30 while it's closing a gap or being evacuated. A seat below full strength takes about three times as long as one at 100, and nine times while its strength changes. The row's part grows with the frame rate, to about 1 µs at 1000.
 

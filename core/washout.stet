@@ -1,8 +1,8 @@
 // The washout filter, which turns a camera's accelerations into the pose that a seat would take if
 // its pistons had no limits.
 //
-//     camera ─ smooth ─ smooth ─┬─ less its own slow average ────────────────── shove
-//                               └─ smooth ─ limit angle ─ limit rate ─ smooth ─ tilt
+//     camera ─ limit ─ smooth ─ smooth ─┬─ less its own slow average ────────────────── shove
+//                                       └─ smooth ─ limit angle ─ limit rate ─ smooth ─ tilt
 //
 // Every stage only moves toward its input, so none can ring, drift or overflow.
 
@@ -52,6 +52,8 @@ pub spec fn Parts.at_gain(self, gain: Int) -> Pistons {
 // The greatest force that's played on any axis, in mm/s². A cut between shots can have hundreds of
 // times as much, which the filters would take many seconds to forget.
 const max_force = 100_000
+
+type Force = Int where -max_force <= it <= max_force
 
 // All that a filter ever holds, in nm/s².
 type Acceleration = Int where -max_force * nm_per_mm <= it <= max_force * nm_per_mm
@@ -114,19 +116,29 @@ fn angle_within(rig: Rig, distance: Size) -> Size {
 pub fn Washout.next(edit self, camera: Motion) -> Parts {
   claim @rig == old @rig and result.tilt.is_within(@rig.travel_mm * 800_000 - 400_000)
 
+  (surge, sway, heave) = limited(camera)
+
   // Starting to tilt swings the head against the shove. So the tilt is worked out first, from the
   // frames before this one, and the shove has its first frame to itself.
   @advance_tilt()
 
   lean = Lean {
-    forward: @tilt.forward + @rig.lean_to_move_head(@surge.next(camera.surge, @flat)),
-    right: @tilt.right + @rig.lean_to_move_head(@sway.next(camera.sway, @flat)),
+    forward: @tilt.forward + @rig.lean_to_move_head(@surge.next(surge, @flat)),
+    right: @tilt.right + @rig.lean_to_move_head(@sway.next(sway, @flat)),
   }
 
   // Rounding can carry the filters a hair past the tilt's share of the travel.
   tilt = @rig.pose(0, @tilt)
-  sudden = @rig.pose(@heave.next(camera.heave, @upright), lean).minus(tilt)
+  sudden = @rig.pose(@heave.next(heave, @upright), lean).minus(tilt)
   Parts { tilt: tilt.shrunk_to(tilt_travel(@rig)), sudden }
+}
+
+// A frame's three forces, scaled down together just enough that none is over the greatest.
+fn limited(camera: Motion) -> (Force, Force, Force) {
+  (surge, sway, heave) = (Int(camera.surge), Int(camera.sway), Int(camera.heave))
+  largest = max(surge.abs(), max(sway.abs(), heave.abs()))
+  if largest <= max_force { return (surge, sway, heave) }
+  (surge * max_force / largest, sway * max_force / largest, heave * max_force / largest)
 }
 
 fn Washout.advance_tilt(edit self) {
@@ -185,9 +197,9 @@ fn excess_bits(a: Size, b: Size) -> Int {
 
 // Returns how far to move the rider's head, in nanometers. Smoothing an acceleration twice, and
 // multiplying by the time squared, starts out the same as integrating it twice, but levels off.
-fn Shove.next(edit self, camera: i32, shape: ShoveShape) -> Distance {
+fn Shove.next(edit self, force: Force, shape: ShoveShape) -> Distance {
   @average = approach(@average, @smoothed, shape.average_kept)
-  @half_smoothed = approach(@half_smoothed, Int(camera) * nm_per_mm, shape.kept)
+  @half_smoothed = approach(@half_smoothed, force * nm_per_mm, shape.kept)
   @smoothed = approach(@smoothed, @half_smoothed, shape.kept)
   fixed.scale(@smoothed - @average, shape.reach)
 }
