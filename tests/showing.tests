@@ -14,6 +14,14 @@ pub fn with_heave(take track: List<Motion>, heave: i32, first: Int, last: Int) -
   track
 }
 
+// A track that goes through these surges, sways and heaves again and again, a frame for each.
+pub fn repeating(forces: [(Int, Int, Int)], frame_count: Size) -> List<Motion> {
+  List.filled_by(frame_count, frame => {
+    (surge, sway, heave) = forces[frame % forces.size]
+    Motion { surge: i32(surge), sway: i32(sway), heave: i32(heave) }
+  })
+}
+
 pub fn row_for(track: [Motion], fps: RateTerm = 24, rig: Rig = Rig {}) -> Row {
   Row(Film { frame_count: track.size, rate: FrameRate { frames: fps } }, 2, rig)
 }

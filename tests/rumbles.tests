@@ -1,0 +1,49 @@
+// Coming back in step while a hard rumble keeps the pistons at their limits.
+
+import seats { Motion, RateTerm }
+import ./showing { plain, repeating, row_for, watch }
+
+// Interrupts a film before frame `at`, and expects the seat to be in step from `in_step` to the
+// end.
+fn expect_in_step(
+  track: [Motion],
+  fps: RateTerm,
+  at: Int,
+  in_step: Int,
+  dropped: Int = 0,
+  rests: Int = 0,
+) {
+  var row = row_for(track, fps)
+  _ = watch(edit row, track, 0, at)
+  for _ in 0..rests { row.rest() }
+  expected = plain(track, fps)
+  for now in watch(edit row, track, at + dropped, track.size) {
+    if now.frame >= in_step { expect now.pistons == expected[now.frame].pistons }
+  }
+}
+
+test "one dropped frame doesn't leave a seat out of step with a rumble that fits" {
+  track = repeating([(4000, 0, -4000), (1000, -5000, 6000), (-2000, 5000, -2000)], 14_400)
+  (at, in_step) = each((240, 481), (243, 484), (246, 487), (241, 313))
+  expect_in_step(track, 24, at, in_step, dropped: 1)
+}
+
+test "nor with one that has to be reduced" {
+  forces = [
+    (-5000, 10_000, -3000),
+    (-3000, -3000, 9000),
+    (-4000, -2000, -1000),
+    (-4000, -5000, -5000),
+  ]
+  expect_in_step(repeating(forces, 2400), 24, at: 240, in_step: 481, dropped: 1)
+}
+
+test "nor at 48 frames a second" {
+  forces = [(-9000, 1000, -7000), (9000, 3000, -6000), (3000, 7000, 4000), (3000, -11_000, 9000)]
+  expect_in_step(repeating(forces, 4800), 48, at: 481, in_step: 962, dropped: 1)
+}
+
+test "nor does one stall" {
+  forces = [(-1511, 21_550, 0), (-1511, 0, -32_682), (-1511, 0, 0)]
+  expect_in_step(repeating(forces, 4800), 48, at: 481, in_step: 961, rests: 11)
+}
