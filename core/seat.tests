@@ -1,3 +1,5 @@
+import ./washout { Parts }
+
 const mm = 1_000_000
 const standard = Drive(Rig {}, FrameRate { frames: 50 })
 
@@ -110,4 +112,33 @@ test "a seat starts to rejoin the film by the time that it has braked, on any ri
   for _ in 0..paused { seat.advance(:pause, drive) }
   for _ in 0..=max(drive.brake_frames - paused, 0) { seat.advance(frame_at(pose), drive) }
   expect seat.is_following
+}
+
+// This lead makes for each goal in turn as fast as it may, which is harder to follow than any film.
+test "a gap closes in ten thirds of a glide's time, whatever the lead does" (
+  rig: Rig,
+  rate: FrameRate,
+  goals: [(i8, i8, i8); 4],
+  count: u8,
+  hold: u8,
+  dropped: u8,
+) {
+  // A glide may take over half an hour. Past 5000 frames, this raises the rig's speed.
+  slowest = (rig.travel_mm * rate.frames).ceil_div(2500 * rate.seconds)
+  drive = Drive(Rig { ..rig, speed_mm_per_s: max(rig.speed_mm_per_s, slowest) }, rate)
+  var seat = Seat(), lead = Lead {}
+  resumed = 101 + Int(dropped)
+  in_step = resumed + 10 * drive.glide_frames / 3
+  for frame in 0..in_step + 20 {
+    (front, left, right) = goals[frame / (1 + hold % 8) % (2 + count % 3)]
+    goal = Pistons { front: front * 1000 * mm, left: left * 1000 * mm, right: right * 1000 * mm }
+    lead.advance(Parts { tilt: level, sudden: goal.shrunk_to(drive.limits.travel) }, drive)
+    if frame == resumed {
+      seat.advance(:frame_after_drop(lead), drive)
+    } else if not 100 <= frame < resumed {
+      seat.advance(:frame(lead), drive)
+    }
+
+    if frame >= in_step { expect seat.pose == lead.pose }
+  }
 }

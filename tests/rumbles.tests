@@ -1,6 +1,7 @@
 // Coming back in step while a hard rumble keeps the pistons at their limits.
 
-import seats { Motion, RateTerm }
+import random
+import seats { Film, FrameRate, Motion, RateTerm, Row }
 import ./showing { plain, repeating, row_for, watch }
 
 // Interrupts a film before frame `at`, and expects the seat to be in step from `in_step` to the
@@ -46,4 +47,39 @@ test "nor at 48 frames a second" {
 test "nor does one stall" {
   forces = [(-1511, 21_550, 0), (-1511, 0, -32_682), (-1511, 0, 0)]
   expect_in_step(repeating(forces, 4800), 48, at: 481, in_step: 961, rests: 11)
+}
+
+// Few rumbles can trap a seat, and generated values seldom make one, so this draws many itself.
+test "a seat is in step within 10 seconds of a drop or a stall, however hard the film rumbles" {
+  set_time_limit(120s)
+  fps = each(24, 60, 120)
+  var rng = random.new(1)
+  for _ in 0..7200 / fps {
+    greatest = [6000, 20_000, 60_000][rng.below(3)]
+    forces = List.filled_by(2 + rng.below(4), _ => {
+      force = List.filled_by(3, _ => rng.below(2 * greatest + 1) - greatest)
+      (force[0], force[1], force[2])
+    })
+
+    track = repeating(forces, forces.size)
+    var full = Row(Film { frame_count: 1 << 30, rate: FrameRate { frames: fps } }, 1)
+    for frame in 0..3 * fps { full.show(frame, n => track[n % track.size]) }
+    var row = copy full
+    for _ in 0..3 {
+      if rng.below(2) == 0 {
+        for _ in 0..=rng.below(fps / 2) { row.rest() }
+      } else {
+        full.show(full.next_frame(), n => track[n % track.size])
+      }
+
+      first = full.next_frame()
+      for frame in first..=first + 10 * fps {
+        full.show(frame, n => track[n % track.size])
+        row.show(frame, n => track[n % track.size])
+        if frame >= first + 3 * fps and row.pistons(0) == full.pistons(0) { break }
+      }
+
+      expect row.pistons(0) == full.pistons(0)
+    }
+  }
 }
