@@ -11,7 +11,7 @@
 5. A seat that's switched off returns smoothly to level and stays there, whatever the film does and whatever the seat was doing, even closing a gap.
 6. Sudden motion is felt at once, a lasting force becomes a slow tilt, and then the seat creeps back to center unnoticed.
 7. A frame takes the same small amount of work for each seat, however long the film is.
-8. A drop or a stall adds no jolt of its own, and delays no sudden motion. On every rig, a seat that's left on comes exactly back in step with a film that it can play.
+8. A drop or a stall adds no jolt of its own, and delays no sudden motion. Once the drops and stalls stop, a seat that's left on comes exactly back in step, whatever the film does. That takes at most 10 seconds, or 3⅓ times a switch-on's time on a slower rig.
 9. On every rig, a seat that's left on settles at exactly its share of the full ride, on the same frame, whatever other seats are set to. Its share is the lower of its own strength and the house limit.
 10. No change of strength or of the house limit jolts a rider, however often it's made. Rules 1, 2, 5 and 7 hold at every strength, and during every change.
 11. An evacuated seat is exactly level no later than if it had only been switched off, and stays level until it's switched on. Rules 1, 2, 5 and 7 hold during an evacuation.
@@ -36,6 +36,7 @@ The figures are for the default rig and tuning at 24 frames a second.
 - A seat that's switched on partway through an evacuation keeps its quick glide until it rejoins the film, as in a pause. Until then, a switch-off or another evacuation doesn't alter that glide.
 - After a drop or a stall, a seat loses its difference in speed from the film in a fifth of a second, as when it's switched off. Each further drop or stall starts the gap's time again.
 - The gain makes room for the film, but not for a gap on top of it. A seat that meets a limit while it's closing one brakes its sudden motion, and the gap may last longer. `gain_percent` doesn't show that.
+- If a gap is still open after twice a switch-on's time, each piston closes what's left of its own as soon as its limits allow, accelerating by up to 1 m/s² more than the film does. So the three may not finish together.
 - After a drop or a stall, a fade-in goes on from where it was.
 - Only the settings that stand when a frame's time passes count, so one that's undone before then does nothing.
 - A change that's reversed midway slows down before it turns back, so the strength first goes a little farther the old way.

@@ -19,6 +19,9 @@ const glide_time = 3s
 // How long a seat takes to return to level when the row is evacuated.
 const evacuation_time = 1s
 
+// The most acceleration that a nudge toward the film adds to the film's own.
+const nudge_nm_per_s2 = 1_000_000_000
+
 // The longest glide covers a meter at half a millimeter a second, at 1000 frames a second.
 pub type GlideFrames = Int where 0 <= it <= 2_000_000
 
@@ -28,6 +31,8 @@ pub data Drive {
   brake_frames: Size,
   glide_frames: GlideFrames,
   evacuation_frames: GlideFrames,
+  // That acceleration, as a change of step. It's no more than the braking's either.
+  max_nudge: Size,
 }
   where 1 <= brake_frames <= 200
     and 3 <= glide_frames
@@ -35,6 +40,7 @@ pub data Drive {
     and 15 * (brake_frames - 1) < glide_frames
     and 20 * limits.travel <= 11 * glide_frames * limits.step
     and 5 * (brake_frames - 1) < evacuation_frames <= glide_frames
+    and max_nudge <= nudge_nm_per_s2
 
 pub fn Drive.new(rig: Rig, rate: FrameRate) -> Drive {
   claim never panics
@@ -57,11 +63,13 @@ pub fn Drive.new(rig: Rig, rate: FrameRate) -> Drive {
   time = max(glide_time, slowest)
   (limits, glide_frames) = (rig.limits(rate), rate.frames_in(time))
   proof glide_fits_its_time(rig, rate, limits, time.micros(), glide_frames)
+  brake_frames = rate.frames_in(brake_time)
   Drive {
     limits,
-    brake_frames: rate.frames_in(brake_time),
+    brake_frames,
     glide_frames,
     evacuation_frames: rate.frames_in(evacuation_time),
+    max_nudge: min(rate.per_frame(rate.per_frame(nudge_nm_per_s2)), limits.step / brake_frames),
   }
 }
 
@@ -216,6 +224,20 @@ fn Drive.longest_step(self, height: Int, way: Int, reach: Int) -> Size {
   }
 
   if way.abs() <= own_step { reach } else { ((own_step + 1) * reach - 1) / way.abs() }
+}
+
+// The safe step for one piston that's nearest to the one it wants.
+internal fn Drive.safe_step(self, height: Int, wanted: Int) -> Int {
+  proved require -@limits.travel <= height <= @limits.travel
+
+  claim -@limits.step <= result <= @limits.step and @can_stop(height + result, result)
+  claim if -@limits.step <= wanted <= @limits.step and @can_stop(height + wanted, wanted) {
+    result == wanted
+  }
+
+  up = min(@limits.step, 2 * (@limits.travel - height) / (@brake_frames + 1))
+  down = min(@limits.step, 2 * (@limits.travel + height) / (@brake_frames + 1))
+  wanted.clamp(-down, up)
 }
 
 // Whether a piston that took `step` to reach `height` would stop within `limit` of center, if it

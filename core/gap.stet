@@ -4,11 +4,15 @@
 // That step has two parts. The slip is the difference in speed that the jump or a limit caused, and
 // is braked away evenly. The curve is a cubic that ends in step with the film on the gap's last
 // frame. It's worked out afresh on each frame, so it takes in whatever a limit has held back.
+//
+// That makes the gap last longer, and a hard rumble can meet a limit again and again. So a gap that
+// lasts twice its time is overdue, and the seat catches up by a way that no limit can undo.
 
 import ./drive { Drive, GlideFrames }
 import ./fixed
+import ./lead { Lead }
 import ./pistons { Pistons, level }
-import ./rig { Step }
+import ./rig { Pose, Step }
 
 // The curve's step is kept in this many parts of a nanometer. Over a long gap at a high frame rate,
 // it changes by much less than a nanometer a frame.
@@ -24,11 +28,14 @@ pub type Gap {
   curve_step: FineStep = level,
   pub readonly slip: Slip = level,
   slip_frames: BrakeFrames = 0,
+  frames_until_overdue: Size = 0,
 } where slip_frames <= frames_left
 
 pub fn Gap.new() -> Gap { Gap {} }
 
 pub fn Gap.is_open(self) -> Bool { @frames_left > 0 }
+
+pub fn Gap.is_overdue(self) -> Bool { @frames_until_overdue == 0 }
 
 // Starts the time again, for a seat whose last step was `extra_step` more than the film's. A gap
 // that was already closing keeps its speed, so that it still closes if frames keep being dropped.
@@ -37,17 +44,19 @@ pub fn Gap.open(edit self, extra_step: Pistons, drive: Drive) {
 
   claim @frames_left == drive.glide_frames
 
+  @frames_until_overdue = 2 * drive.glide_frames
   slip = extra_step.minus(in_nanometers(@curve_step))
   self = Gap { ..self, frames_left: drive.glide_frames, slip, slip_frames: drive.brake_frames }
 }
 
 // Takes the seat's heights above the film's, and returns what they should be a frame later.
 pub fn Gap.next(edit self, size: Step, drive: Drive) -> WantedSize {
-  require @is_open()
+  require @is_open() and not @is_overdue()
 
   claim @frames_left == old @frames_left - 1
   claim if not @is_open() { result == level }
 
+  @frames_until_overdue -= 1
   slip_frames = max(@slip_frames - 1, 0)
   slip = @slip.scaled(fixed.share_within(slip_frames + 1, slip_frames))
 
@@ -61,7 +70,7 @@ pub fn Gap.next(edit self, size: Step, drive: Drive) -> WantedSize {
 
   // No gap can close faster than when the seat and the film are both at top speed.
   kept = if frames == 1 { level } else { curve_step.shrunk_to(2 * drive.limits.step * fine) }
-  self = Gap { frames_left: frames - 1, curve_step: kept, slip, slip_frames }
+  self = Gap { ..self, frames_left: frames - 1, curve_step: kept, slip, slip_frames }
   size.plus(slip).plus(in_nanometers(curve_step))
 }
 
@@ -99,3 +108,35 @@ pub fn Gap.take_in(edit self, lost: Pistons, size: Step, drive: Drive) {
   frames_left = max(@frames_left, max(needed, slip_frames))
   self = Gap { ..self, frames_left, slip, slip_frames }
 }
+
+// Where a frame takes a seat whose gap is overdue, and whose last step was `step`. Each piston
+// makes the film's move and closes its own gap, so a limit on one can't widen another's. A piston
+// always has the speed for the film's move, and one that lacks the room is only sent nearer to the
+// film.
+pub fn catch_up(pose: Pose, step: Step, lead: Lead, drive: Drive) -> Pose {
+  proved require pose.is_within(drive.limits.travel)
+
+  claim result.is_within(drive.limits.travel) and drive.is_safe_move(pose, result)
+
+  (size, film_step) = (pose.minus(lead.previous), lead.pose.minus(lead.previous))
+  hardest = lead.speedup().reach() + drive.max_nudge
+  front = catching_step(size.front, film_step.front, step.front, hardest, drive)
+  left = catching_step(size.left, film_step.left, step.left, hardest, drive)
+  right = catching_step(size.right, film_step.right, step.right, hardest, drive)
+  Pistons {
+    front: pose.front + drive.safe_step(pose.front, front),
+    left: pose.left + drive.safe_step(pose.left, left),
+    right: pose.right + drive.safe_step(pose.right, right),
+  }
+}
+
+// The next step for a piston that's `size` above the film, within `hardest` of its last.
+fn catching_step(size: Int, film_step: Int, last: Int, hardest: Size, drive: Drive) -> Int {
+  require [size, film_step, last].all(distance => -(1 << 31) <= distance <= 1 << 31)
+
+  closing = closing_speed(size.abs(), drive.max_nudge)
+  (film_step - size.clamp(-closing, closing)).clamp(last - hardest, last + hardest)
+}
+
+// A step from which there's time to stop in `distance`, by losing `braking` of it on each frame.
+fn closing_speed(distance: Size, braking: Size) -> Size { distance.isqrt() * braking.isqrt() }

@@ -5,7 +5,7 @@ part proofs/seat
 import ./drive { Drive, GlideFrames }
 import ./film { FrameRate, Motion }
 import ./fixed
-import ./gap { Gap }
+import ./gap { Gap, catch_up }
 import ./lead { Lead }
 import ./pistons { Pistons, level }
 import ./proofs/glide {
@@ -280,6 +280,14 @@ fn Seat.close_gap(edit self, lead: Lead, drive: Drive) -> Pose {
 
   size = @pose.minus(@glide.blend(lead.previous, drive))
   course = if @glide.frames_left > 0 { @glide.next(lead.pose, drive) } else { lead.pose }
+
+  // Any fade-in is over by then.
+  if @gap.is_overdue() {
+    nearer = catch_up(@pose, @step, lead, drive)
+    if nearer == lead.pose { @gap = Gap() }
+    return nearer
+  }
+
   wanted = course.plus(@gap.next(size, drive))
   if drive.allows(@pose, wanted) { return wanted }
 
