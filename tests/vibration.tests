@@ -1,0 +1,118 @@
+// A vibration that's interrupted again and again, beside its plain showing.
+
+import math { tau }
+import random
+import seats { Motion, Pistons, RateTerm, Row }
+import ./showing { Seen, plain, repeating, row_for }
+
+const level = Pistons { front: 0, left: 0, right: 0 }
+const mm = 1_000_000
+
+// What the projector does about a frame. A stall is so many rests before it's shown.
+type Fate = shown | dropped | rested | stalled(Rests)
+type Rests = Int where 1 <= it <= 12
+
+// The frames that were shown, and the hardest that a piston accelerated from call to call, in
+// mm/s².
+type Showing { row: Row, seen: List<Seen> = [], step: Pistons = level, hardest: Int = 0 }
+
+fn Showing.new(track: [Motion], fps: RateTerm, fate: fn(Int) -> Fate) -> Showing {
+  var showing = Showing { row: row_for(track, fps) }
+  for frame in 0..track.size {
+    match fate(frame) {
+      :shown => showing.tick(frame, track)
+      :dropped => {}
+      :rested => showing.tick(none, track)
+      :stalled(rests) => {
+        for _ in 0..rests { showing.tick(none, track) }
+        showing.tick(frame, track)
+      }
+    }
+  }
+
+  showing
+}
+
+// Shows the frame if there is one, and otherwise rests.
+fn Showing.tick(edit self, frame: Int?, track: [Motion]) {
+  before = @row.pistons(0)
+  if frame is some(shown) {
+    @row.show(shown, n => track[n])
+    (pistons, felt) = (@row.pistons(0), @row.compare(0).felt)
+    @seen.push(Seen { frame: shown, pistons, felt, gain_percent: @row.gain_percent() })
+  } else {
+    @row.rest()
+  }
+
+  (step, fps) = (@row.pistons(0).minus(before), @row.film.rate.frames)
+  (@step, @hardest) = (step, max(@hardest, step.minus(@step).reach() * fps * fps / mm))
+}
+
+// Expects a showing to be gentle, and returns its gap from plain on each frame that was shown.
+fn gentle_gaps(track: [Motion], fps: RateTerm, fate: fn(Int) -> Fate) -> List<Pistons> {
+  (showing, full) = (Showing(track, fps, fate), Showing(track, fps, _ => :shown))
+  expect showing.hardest <= full.hardest + 1500
+  showing.seen.map(now => now.pistons.minus(full.seen[now.frame].pistons))
+}
+
+fn farthest(gaps: [Pistons]) -> Int { gaps.map(gap => gap.reach()).max() else 0 }
+
+fn last_of_every(count: Int, frame: Int, fate: Fate = :dropped) -> Fate {
+  if frame % count == count - 1 { fate } else { :shown }
+}
+
+fn sine(size: Int, hertz: Int, frame: Int, fps: Int) -> i32 {
+  value = F64(size) * (tau * F64(hertz * frame) / F64(fps)).sin()
+  i32(value.round().to_int() else panic("a sine is finite"))
+}
+
+test "regular drops or rests don't turn a rumble into a tilt" {
+  track = repeating([(0, 1000, 0), (0, -1000, 0)], 720)
+  (count, fate) = each((2, Fate.dropped), (2, Fate.rested), (6, Fate.dropped), (10, Fate.dropped))
+  expect farthest(gentle_gaps(track, 24, frame => last_of_every(count, frame, fate))) <= 10 * mm
+}
+
+test "nor into a lift" {
+  track = repeating([(0, 0, 1000), (0, 0, -1000)], 720)
+  expect farthest(gentle_gaps(track, 24, frame => last_of_every(2, frame))) <= 10 * mm
+}
+
+test "a sine wave that loses the same part of each swing stays near plain" {
+  sway = List.filled_by(720, frame => Motion { sway: sine(1000, 8, frame, 24) })
+  expect farthest(gentle_gaps(sway, 24, frame => last_of_every(3, frame))) <= 10 * mm
+  heave = List.filled_by(3600, frame => Motion { heave: sine(2000, 10, frame, 60) })
+  expect farthest(gentle_gaps(heave, 60, frame => last_of_every(6, frame))) <= 10 * mm
+}
+
+fn odd_ones_from_241_to_479(frame: Int) -> Fate {
+  if 241 <= frame <= 479 { last_of_every(2, frame) } else { :shown }
+}
+
+test "the film's own tilt plays under a rumble, and the seat is in step 3 seconds after the drops" {
+  track = repeating([(1000, 1000, 0), (1000, -1000, 0)], 720)
+  expect farthest(gentle_gaps(track, 24, odd_ones_from_241_to_479)) <= 10 * mm
+  expected = plain(track)
+  for now in Showing(track, 24, odd_ones_from_241_to_479).seen {
+    if now.frame == 478 {
+      expect (now.pistons.front - 30_590_000).abs() <= 10 * mm
+      expect (now.pistons.left + 30_300_000).abs() <= 10 * mm
+    }
+
+    if now.frame >= 552 { expect now.pistons == expected[now.frame].pistons }
+  }
+}
+
+test "noise that loses every other frame doesn't wander off" (seed: u64) {
+  var rng = random.new(seed)
+  track = List.filled_by(1440, _ => {
+    force = List.filled_by(3, _ => i32(rng.below(2001) - 1000))
+    Motion { surge: force[0], sway: force[1], heave: force[2] }
+  })
+
+  expect farthest(gentle_gaps(track, 24, frame => last_of_every(2, frame))) <= 25 * mm
+}
+
+test "a slow heave that loses every tenth frame is gentle" {
+  track = List.filled_by(720, frame => Motion { heave: sine(2000, 2, frame, 24) })
+  _ = gentle_gaps(track, 24, frame => last_of_every(10, frame))
+}
