@@ -116,3 +116,44 @@ test "a slow heave that loses every tenth frame is gentle" {
   track = List.filled_by(720, frame => Motion { heave: sine(2000, 2, frame, 24) })
   _ = gentle_gaps(track, 24, frame => last_of_every(10, frame))
 }
+
+test "the film's own tilt plays under a rumble, even with a stall before every frame" {
+  track = repeating([(1000, 1000, 0), (1000, -1000, 0)], 720)
+  fate = Fate.stalled(each(1, 5, 12))
+  expect farthest(gentle_gaps(track, 24, frame => if frame > 240 { fate } else { :shown }))
+    <= 10 * mm
+}
+
+type CinemaRate = Int where 24 <= it <= 60
+type Period = Int where 2 <= it <= 4
+type Pattern = List<Fate> where it.size <= 7
+
+test "no pattern of drops and stalls turns a vibration into a lasting tilt or lift" (
+  fps: CinemaRate,
+  forces: [(i16, i16, i16); 4],
+  period: Period,
+  pattern: Pattern,
+  steady: i8,
+) {
+  set_time_limit(120s)
+
+  // A rest takes a seat toward level, so only a showing that has none is given a tilt to keep.
+  surge = if pattern.all(fate => fate is :shown | :dropped) { 8 * Int(steady) } else { 0 }
+
+  // Each force is taken away again on the next frame, so the vibration has none that lasts.
+  swings = List.filled_by(period, i => {
+    (now, before) = (forces[i], forces[(i + period - 1) % period])
+    (surge + now.0 - before.0, Int(now.1) - before.1, Int(now.2) - before.2)
+  })
+
+  fates = pattern + [Fate.shown]
+  track = repeating(swings, 60 * fps)
+  gaps = gentle_gaps(track, fps, frame => fates[frame % fates.size])
+  (late, full) = (gaps[gaps.size * 3 / 4..], plain(track, fps).last_items(period + 1))
+  var total = level
+  for gap in late { total = total.plus(gap) }
+
+  // On average it's no farther off than the vibration could carry it while it brakes.
+  fastest = farthest(List.filled_by(period, i => full[i + 1].pistons.minus(full[i].pistons)))
+  expect total.reach() / late.size <= 2 * mm + fastest * fps / 10
+}
