@@ -11,11 +11,12 @@
 5. A seat that's switched off returns smoothly to level and stays there, whatever the film does and whatever the seat was doing, even closing a gap.
 6. Sudden motion is felt at once, a lasting force becomes a slow tilt, and then the seat creeps back to center unnoticed.
 7. A frame takes the same small amount of work for each seat, however long the film is.
-8. A drop or a stall adds no jolt of its own, and delays no sudden motion. Once the drops and stalls stop, a seat that's left on comes exactly back in step, whatever the film does. That takes at most 10 seconds, or 3⅓ times a switch-on's time on a slower rig.
+8. A drop or a stall adds no jolt of its own, and delays no sudden motion, apart from the nudges that rule 13 needs. Once the drops and stalls stop, a seat that's left on comes exactly back in step, whatever the film does. That takes at most 10 seconds, or 3⅓ times a switch-on's time on a slower rig.
 9. On every rig, a seat that's left on settles at exactly its share of the full ride, on the same frame, whatever other seats are set to. Its share is the lower of its own strength and the house limit.
 10. No change of strength or of the house limit jolts a rider, however often it's made. Rules 1, 2, 5 and 7 hold at every strength, and during every change.
 11. An evacuated seat is exactly level no later than if it had only been switched off, and stays level until it's switched on. Rules 1, 2, 5 and 7 hold during an evacuation.
 12. A force over 100,000 mm/s² moves the seats exactly as it does when it's scaled down to that.
+13. No pattern of drops or stalls turns a vibration into a lasting tilt or lift. While they keep coming, it may be felt more weakly, and the seat may be nudged back toward the film.
 
 ## Other rules
 The figures are for the default rig and tuning at 24 frames a second.
@@ -35,6 +36,9 @@ The figures are for the default rig and tuning at 24 frames a second.
 - An evacuation that's undone by a switch-on before the next frame does nothing to that seat. Switching an evacuated seat off changes nothing.
 - A seat that's switched on partway through an evacuation keeps its quick glide until it rejoins the film, as in a pause. Until then, a switch-off or another evacuation doesn't alter that glide.
 - After a drop or a stall, a seat loses its difference in speed from the film in a fifth of a second, as when it's switched off. Each further drop or stall starts the gap's time again.
+- A seat is nudged when a further drop or stall, or a limit, widens its gap by over a millimeter, or a sixtieth of a shorter travel. A jump in the film's own tilt doesn't count, and always closes slowly.
+- A nudge is in proportion to how hard the film has been in about the last half second, so a calm film gets next to none. It may cancel the film's acceleration, or add up to 1 m/s² to it. The speed that it gives a seat is braked away in a fifth of a second.
+- A rest moves a seat toward level. So if stalls keep coming in a calm film, part of its tilt is lost until they stop.
 - The gain makes room for the film, but not for a gap on top of it. A seat that meets a limit while it's closing one brakes its sudden motion, and the gap may last longer. `gain_percent` doesn't show that.
 - If a gap is still open after twice a switch-on's time, each piston closes what's left of its own as soon as its limits allow, accelerating by up to 1 m/s² more than the film does. So the three may not finish together.
 - After a drop or a stall, a fade-in goes on from where it was.

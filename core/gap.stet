@@ -5,14 +5,18 @@
 // is braked away evenly. The curve is a cubic that ends in step with the film on the gap's last
 // frame. It's worked out afresh on each frame, so it takes in whatever a limit has held back.
 //
-// That makes the gap last longer, and a hard rumble can meet a limit again and again. So a gap that
+// A seat that misses part of every swing of a vibration drifts faster than the curve brings it
+// back. So the gap has a plan, which is the way that it would close after just its first jump. A
+// seat that strays from the plan is nudged back, about as hard as the film has been shaking it.
+//
+// A limit makes the gap last longer, and a hard rumble can meet one again and again. So a gap that
 // lasts twice its time is overdue, and the seat catches up by a way that no limit can undo.
 
 import ./drive { Drive, GlideFrames }
 import ./fixed
-import ./lead { Lead }
+import ./lead { Lead, Roughness }
 import ./pistons { Pistons, level }
-import ./rig { Pose, Step }
+import ./rig { Pose, Step, nm_per_mm }
 
 // The curve's step is kept in this many parts of a nanometer. Over a long gap at a high frame rate,
 // it changes by much less than a nanometer a frame.
@@ -21,6 +25,7 @@ const fine = 1 << 16
 type FineStep = Pistons where it.fits(1 << 51)
 type Slip = Pistons where it.fits(1 << 36)
 pub type WantedSize = Pistons where it.fits(1 << 44)
+type Plan = Pistons where it.fits(1 << 45)
 type BrakeFrames = Int where 0 <= it <= 200
 
 pub type Gap {
@@ -29,6 +34,12 @@ pub type Gap {
   pub readonly slip: Slip = level,
   slip_frames: BrakeFrames = 0,
   frames_until_overdue: Size = 0,
+  // What the gap should come to once the slip is braked. Its first frame decides that.
+  plan: Plan? = none,
+  // The film's tilt in the latest frame that was shown.
+  tilt: Pose = level,
+  // The roughest of the frames shown lately. Each is forgotten in about twice the braking's time.
+  roughness: Roughness = 0,
 } where slip_frames <= frames_left
 
 pub fn Gap.new() -> Gap { Gap {} }
@@ -37,12 +48,21 @@ pub fn Gap.is_open(self) -> Bool { @frames_left > 0 }
 
 pub fn Gap.is_overdue(self) -> Bool { @frames_until_overdue == 0 }
 
-// Starts the time again, for a seat whose last step was `extra_step` more than the film's. A gap
-// that was already closing keeps its speed, so that it still closes if frames keep being dropped.
-pub fn Gap.open(edit self, extra_step: Pistons, drive: Drive) {
+// Starts the time again, for a seat that's `size` above the film, and whose last step was
+// `extra_step` more than the film's. A gap that was already closing keeps its speed, so that it
+// still closes if frames keep being dropped. Of this jump, only the tilt's part joins its plan.
+pub fn Gap.open(edit self, size: Step, extra_step: Pistons, lead: Lead, drive: Drive) {
   require extra_step.fits(1 << 33)
 
   claim @frames_left == drive.glide_frames
+
+  // The gap that a change of strength opens is empty, so it has had no jump yet.
+  if @plan is some(plan) and (plan != level or @slip != level) {
+    skipped_tilt = lead.tilt.minus(lead.tilt_step).minus(@tilt)
+    @plan = narrower(plan.minus(skipped_tilt), size)
+  } else {
+    (@plan, @roughness) = (none, 0)
+  }
 
   @frames_until_overdue = 2 * drive.glide_frames
   slip = extra_step.minus(in_nanometers(@curve_step))
@@ -50,28 +70,90 @@ pub fn Gap.open(edit self, extra_step: Pistons, drive: Drive) {
 }
 
 // Takes the seat's heights above the film's, and returns what they should be a frame later.
-pub fn Gap.next(edit self, size: Step, drive: Drive) -> WantedSize {
-  require @is_open() and not @is_overdue()
+// `speedup` is how the seat's step would change if it made only the film's move.
+pub fn Gap.next(edit self, size: Step, speedup: Pistons, lead: Lead, drive: Drive) -> WantedSize {
+  require @is_open() and not @is_overdue() and speedup.fits(1 << 33)
 
   claim @frames_left == old @frames_left - 1
   claim if not @is_open() { result == level }
 
   @frames_until_overdue -= 1
-  slip_frames = max(@slip_frames - 1, 0)
-  slip = @slip.scaled(fixed.share_within(slip_frames + 1, slip_frames))
+  @slip_frames = max(@slip_frames - 1, 0)
+  @slip = @slip.scaled(fixed.share_within(@slip_frames + 1, @slip_frames))
 
   // The curve starts from where the slip's remaining steps will end.
+  var start = Pistons {
+    front: size.front + @slip.front * (@slip_frames + 1) / 2,
+    left: size.left + @slip.left * (@slip_frames + 1) / 2,
+    right: size.right + @slip.right * (@slip_frames + 1) / 2,
+  }
+
+  // Whatever has brought the seat nearer to the film than its plan is welcome.
+  plan = narrower(@plan else start, start)
+  if @needs_nudge(start.minus(plan), drive) {
+    @nudge(size.minus(plan), speedup, lead, drive)
+
+    // This slip is being steered, so it won't run its course.
+    start = size
+  }
+
   frames = @frames_left
   curve_step = Pistons {
-    front: along_curve(size.front + slip.front * (slip_frames + 1) / 2, @curve_step.front, frames),
-    left: along_curve(size.left + slip.left * (slip_frames + 1) / 2, @curve_step.left, frames),
-    right: along_curve(size.right + slip.right * (slip_frames + 1) / 2, @curve_step.right, frames),
+    front: along_curve(start.front, @curve_step.front, frames),
+    left: along_curve(start.left, @curve_step.left, frames),
+    right: along_curve(start.right, @curve_step.right, frames),
   }
 
   // No gap can close faster than when the seat and the film are both at top speed.
   kept = if frames == 1 { level } else { curve_step.shrunk_to(2 * drive.limits.step * fine) }
-  self = Gap { ..self, frames_left: frames - 1, curve_step: kept, slip, slip_frames }
-  size.plus(slip).plus(in_nanometers(curve_step))
+  self = Gap {
+    ..self,
+    frames_left: frames - 1,
+    curve_step: kept,
+    plan: if frames == 1 { level } else { plan.plus(in_nanometers(curve_step)) },
+    tilt: lead.tilt,
+    roughness: max(lead.roughness, @roughness - @roughness.ceil_div(2 * drive.brake_frames)),
+  }
+
+  size.plus(@slip).plus(in_nanometers(curve_step))
+}
+
+fn narrower(a: Pistons, b: Plan) -> Plan {
+  require a.fits(1 << 46)
+
+  if a.reach() < b.reach() { a } else { b }
+}
+
+// Whether a seat that's heading for `stray` from its plan is to be nudged. That's left to the
+// slip's own braking if it's the stronger, and to the curve if there's no time left to brake a
+// nudge.
+fn Gap.needs_nudge(self, stray: Pistons, drive: Drive) -> Bool {
+  require stray.fits(1 << 46)
+
+  leeway = min(nm_per_mm, drive.limits.travel / 60)
+  not stray.fits(leeway)
+    and @slip.reach() < 2 * @roughness * (@slip_frames + 1)
+    and @frames_left > drive.brake_frames
+}
+
+// Turns the slip toward the plan, for a seat that's `stray` above that. It takes up to twice the
+// roughness, since it has to undo all that the film adds, and then gain on it.
+fn Gap.nudge(edit self, stray: Pistons, speedup: Pistons, lead: Lead, drive: Drive) {
+  require stray.fits(1 << 46) and speedup.fits(1 << 33) and @frames_left > drive.brake_frames
+
+  // Braking from this step ends on the plan, unless that braking would be harder than a nudge.
+  closing = min(2 * stray.reach() / (drive.brake_frames + 1), drive.max_nudge * drive.brake_frames)
+
+  // The frames that are shown may all lead away from the plan, so it holds back against those too.
+  holding = max(stray.plus(lead.sudden_step()).reach() - stray.reach(), 0)
+  wanted = level.minus(stray).shrunk_to(min(closing + holding, drive.limits.step))
+  slip = @slip.toward(wanted, 2 * @roughness)
+
+  // It may cancel any of the film's acceleration, but only adds a little to it.
+  unslipped = speedup.plus(in_nanometers(@curve_step))
+  hardest = max(unslipped.plus(@slip).reach(), lead.speedup().reach() + drive.max_nudge)
+  @slip = unslipped.plus(slip).shrunk_to(hardest).minus(unslipped)
+  @slip_frames = drive.brake_frames
 }
 
 // The step that follows `step`, on the cubic that goes from `height` to rest at zero in `frames`.
@@ -134,9 +216,7 @@ pub fn catch_up(pose: Pose, step: Step, lead: Lead, drive: Drive) -> Pose {
 fn catching_step(size: Int, film_step: Int, last: Int, hardest: Size, drive: Drive) -> Int {
   require [size, film_step, last].all(distance => -(1 << 31) <= distance <= 1 << 31)
 
-  closing = closing_speed(size.abs(), drive.max_nudge)
+  // From this step, a nudge on each frame can still stop it at the film.
+  closing = size.abs().isqrt() * drive.max_nudge.isqrt()
   (film_step - size.clamp(-closing, closing)).clamp(last - hardest, last + hardest)
 }
-
-// A step from which there's time to stop in `distance`, by losing `braking` of it on each frame.
-fn closing_speed(distance: Size, braking: Size) -> Size { distance.isqrt() * braking.isqrt() }

@@ -10,6 +10,9 @@ import ./washout { Parts }
 pub type Portion = Int where 0 <= it <= 100 * per_percent
 pub const per_percent = 10_000_000
 
+// How hard a frame moves a piston, as a change of step.
+pub type Roughness = Int where 0 <= it <= 6_000_000_000
+
 pub data Lead {
   // Its poses in the latest frame and the two before, even if those were dropped.
   pose: Pose = level,
@@ -17,6 +20,8 @@ pub data Lead {
   earlier: Pose = level,
   tilt: Pose = level,
   tilt_step: Step = level,
+  // The latest frame's acceleration, or if it's more, the one that would brake its sudden motion.
+  roughness: Roughness = 0,
 }
 
 // Makes for the next frame's pose. The gain nearly always makes that reachable, but a falling gain
@@ -33,6 +38,7 @@ pub fn Lead.advance(edit self, goal: Parts, drive: Drive) {
   @tilt = goal.tilt
   (@earlier, @previous) = (@previous, @pose)
   @pose = drive.next_pose_via(@pose, @pose.plus(@tilt_step), goal.whole())
+  @roughness = max(@speedup().reach(), @sudden_step().reach() / drive.brake_frames)
 }
 
 // The same moves at a part of their size, which is given for the latest frame and the two before.
@@ -48,6 +54,7 @@ pub fn Lead.at_strength(self, now: Portion, previous: Portion, earlier: Portion)
     earlier: portion_of(@earlier, earlier),
     tilt: portion_of(@tilt, now),
     tilt_step: portion_of(@tilt_step, now),
+    roughness: @roughness * now / (100 * per_percent),
   }
 }
 

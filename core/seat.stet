@@ -262,7 +262,7 @@ fn Seat.open_gap(edit self, lead: Lead, drive: Drive) {
   @glide.first_step = level
   previous = @glide.blend(lead.previous, drive)
   earlier = @glide.blend(lead.earlier, drive, frames_ago: 1)
-  @gap.open(@step.minus(previous.minus(earlier)), drive)
+  @gap.open(@pose.minus(previous), @step.minus(previous.minus(earlier)), lead, drive)
 }
 
 // Where this frame takes a seat that's closing a gap. The gain has made room for the film but not
@@ -288,7 +288,8 @@ fn Seat.close_gap(edit self, lead: Lead, drive: Drive) -> Pose {
     return nearer
   }
 
-  wanted = course.plus(@gap.next(size, drive))
+  speedup = course.plus(size).minus(@pose).minus(@step)
+  wanted = course.plus(@gap.next(size, speedup, lead, drive))
   if drive.allows(@pose, wanted) { return wanted }
 
   faded_in = fixed.one - drive.still_to_go(@glide.frames_left)

@@ -170,3 +170,13 @@ test "changes among drops, stalls, pauses and switches add only a gentle acceler
     }
   }
 }
+
+test "a change of strength isn't taken for a vibration when frames keep being dropped" {
+  var ride = Ride(Rig {}, Tuning {}, FrameRate { frames: 50 }, [Motion { surge: 1000 }])
+  ride.play(750)
+  actions: List<Action> = [:rest(1), :strength(0), :rest(1), :drop(20), :drop(35)]
+  for action in actions {
+    ride.act(action)
+    expect ride.speedup.reach() * 50 * 50 <= 150_000_000
+  }
+}

@@ -24,7 +24,8 @@ fn Ride.tick(edit self, frame: Int?, shots: [Motion]) {
 
 // `widest` and `fastest` are the most that the two have differed in height and in step, at the
 // moment of an interruption. `worst_jolt` is the most that their speedups have differed, and
-// `worst_excess` the most that the interrupted seat's was the greater by.
+// `worst_excess` the most that the interrupted seat's was the greater by. `roughest` is the plain
+// seat's greatest speedup, or the one that would brake it in a fifth of a second.
 type Pair {
   shots: List<Motion>,
   seat: Ride,
@@ -33,6 +34,7 @@ type Pair {
   fastest: Int = 0,
   worst_jolt: Int = 0,
   worst_excess: Int = 0,
+  roughest: Int = 0,
   rests: Int = 0,
 }
 
@@ -51,6 +53,8 @@ fn Pair.play(edit self, frames: Int) {
     @rests = 0
     @worst_jolt = max(@worst_jolt, @seat.speedup.minus(@plain.speedup).reach())
     @worst_excess = max(@worst_excess, @seat.speedup.reach() - @plain.speedup.reach())
+    braking = @plain.step.reach() / @plain.row.film.rate.frames_in(200ms)
+    @roughest = max(@roughest, max(@plain.speedup.reach(), braking))
   }
 }
 
@@ -73,24 +77,57 @@ fn Pair.act(edit self, action: Action) {
 
 type UsualRate = Int where 10 <= it <= 240
 
-// The rig is so big and quick that these films never meet a limit. Matching the plain seat's
-// acceleration on every frame also means that no sudden motion is late or muted.
+// The rig is so big and quick that these films never meet a limit.
+fn roomy_pair(frames: UsualRate, forces: [(i16, i16, i16)]) -> Pair {
+  shots = forces.map(((x, y, z)) => Motion { surge: x % 4000, sway: y % 4000, heave: z % 4000 })
+  Pair(Rig { travel_mm: 1000, speed_mm_per_s: 10_000 }, Tuning {}, FrameRate { frames }, shots)
+}
+
+// Losing the difference in speed in a fifth of a second, plus the curve that closes the gap, plus
+// rounding, in nm/s². Catching up in one frame would take at least 25 times as much.
+fn Pair.gentle(self) -> Int {
+  frames = @seat.row.film.rate.frames
+  7 * @fastest * frames + 4 * @widest + 8 * frames * frames
+}
+
+// Matching the plain seat's acceleration on every frame also means that no sudden motion is late or
+// muted.
 test "an interruption adds only a gentle acceleration, and is made up in 3 seconds" (
   frames: UsualRate,
   forces: [(i16, i16, i16); 5],
   actions: [Action; 8],
 ) {
-  shots = forces.map(((x, y, z)) => Motion { surge: x % 4000, sway: y % 4000, heave: z % 4000 })
-  rig = Rig { travel_mm: 1000, speed_mm_per_s: 10_000 }
-  var pair = Pair(rig, Tuning {}, FrameRate { frames }, shots)
+  var pair = roomy_pair(frames, forces)
+  for action in actions {
+    // The gap is left to close before the next interruption.
+    if action is :play(_) {
+      pair.play(3 * frames)
+      expect pair.gap() == level
+    }
+
+    pair.act(action)
+  }
+
+  pair.play(3 * frames)
+  expect pair.gap() == level
+  expect pair.worst_jolt * frames * frames <= pair.gentle()
+}
+
+test "interruptions that keep coming add only a nudge to that, and the last is made up as soon" (
+  frames: UsualRate,
+  forces: [(i16, i16, i16); 5],
+  actions: [Action; 8],
+) {
+  var pair = roomy_pair(frames, forces)
   for action in actions { pair.act(action) }
   pair.play(3 * frames)
   expect pair.gap() == level
 
-  // Losing the difference in speed in a fifth of a second, plus the curve that closes the gap, plus
-  // rounding. Catching up in one frame would take at least 25 times as much.
-  allowed = 7 * pair.fastest * frames + 4 * pair.widest + 8 * frames * frames
-  expect pair.worst_jolt * frames * frames <= allowed
+  // A nudge is at most twice as hard as the film, and so is the braking of earlier ones. It adds
+  // 1 m/s² to the film's acceleration, and a seat that it holds back has the film's speed to
+  // regain.
+  expect (pair.worst_jolt - 4 * pair.roughest) * frames * frames <= pair.gentle()
+  expect (pair.worst_excess - pair.roughest) * frames * frames <= pair.gentle() + 1_000_000_000
 }
 
 test "on any rig, a seat comes exactly back in step, even if the film stays at the rig's limits" (

@@ -3,7 +3,7 @@
 import math { tau }
 import random
 import seats { Motion, Pistons, RateTerm, Row }
-import ./showing { Seen, plain, repeating, row_for }
+import ./showing { Seen, plain, repeating, row_for, with_heave }
 
 const level = Pistons { front: 0, left: 0, right: 0 }
 const mm = 1_000_000
@@ -122,6 +122,25 @@ test "the film's own tilt plays under a rumble, even with a stall before every f
   fate = Fate.stalled(each(1, 5, 12))
   expect farthest(gentle_gaps(track, 24, frame => if frame > 240 { fate } else { :shown }))
     <= 10 * mm
+}
+
+test "a bump is felt in full while a seat is being nudged" {
+  track = with_heave(repeating([(0, 1000, 0), (0, -1000, 0)], 242), 1000, 240, 240)
+  seen = Showing(track, 24, frame => last_of_every(2, frame)).seen
+  expect seen[120].frame == 240 and 950 <= seen[120].felt.heave <= 1050
+}
+
+test "a nudge doesn't hurry a jump in the film's own tilt" {
+  track = repeating([(1000, 0, 1000), (1000, 0, -1000)], 480)
+  jump_at = each(0, 8)
+  seen = Showing(track, 24, frame => {
+    if jump_at <= frame < 150 { :dropped } else { last_of_every(2, frame) }
+  }).seen
+
+  // The tilt that was skipped is 31 mm, and a glide covers a quarter of its way in 24 frames.
+  tilts = seen[jump_at / 2..].map(now => (now.pistons.front - now.pistons.left) / 2)
+  expect tilts[..24].all(tilt => tilt <= 9 * mm)
+  expect (tilts[tilts.size - 1] - 30_590_000).abs() <= 2 * mm
 }
 
 type CinemaRate = Int where 24 <= it <= 60
