@@ -329,5 +329,8 @@ pub fn show_from_track(edit row: Row, frame: Int, track: [Motion]) {
   claim never allocates
   claim terminates
 
-  row.show(frame, n => track[n])
+  row.show(frame, n => {
+    prove n < track.size
+    track[n]
+  })
 }

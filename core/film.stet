@@ -38,6 +38,7 @@ pub fn FrameRate.frames_in(self, time: Duration) -> Int {
 // One frame's part of an amount per second. It rounds down, so that a limit is never passed.
 internal fn FrameRate.per_frame(self, per_second: Size) -> Size {
   claim result * @frames <= per_second * @seconds < (result + 1) * @frames
+  claim result <= per_second
 
   Int(i128(per_second) * @seconds / @frames)
 }

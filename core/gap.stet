@@ -118,7 +118,7 @@ pub fn Gap.next(edit self, size: Step, speedup: Pistons, lead: Lead, drive: Driv
   size.plus(@slip).plus(in_nanometers(curve_step))
 }
 
-fn narrower(a: Pistons, b: Plan) -> Plan {
+fn narrower(a: Pistons, b: WantedSize) -> WantedSize {
   require a.fits(1 << 46)
 
   if a.reach() < b.reach() { a } else { b }
@@ -161,6 +161,7 @@ fn along_curve(height: Int, step: Int, frames: GlideFrames) -> Int {
   require frames > 0 and -(1 << 43) <= height <= 1 << 43 and -(1 << 51) <= step <= 1 << 51
 
   claim if frames == 1 { result == -height * fine }
+  claim -(1 << 60) <= result <= 1 << 60
 
   Int(
     (i128(step) * (frames * (frames - 1)) - i128(height) * 6 * fine) / ((frames + 1) * (frames + 2))
