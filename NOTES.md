@@ -1,7 +1,7 @@
 # Notes
 
 ## Open questions
-- **May an evacuation take longer on slow pistons?** The ticket asks for one second, which some rigs can't do within their top speed. Rules 2 and 5 come first here, so a seat takes longer if a one-second glide from where it is would be too fast. That never happens on the default rig.
+None.
 
 ## Rules that must always hold
 1. No piston goes past the end of its travel.

@@ -43,6 +43,11 @@ fn main() {
 
 The package has no clock, so make one call of `show` or `rest` for each frame's time.
 
+### Drops and stalls
+A seat plays the acceleration of each frame that's shown, so a vibration that keeps losing frames would carry it away. While drops or stalls keep widening its gap, it's nudged back toward the film, and the vibration may be felt more weakly. The film's own tilt still plays.
+
+Once they stop, the seat is usually exactly in step in the time of a switch-on. The travel and the top speed can make that longer, but however hard the film rumbles it takes at most 10 seconds, or 3⅓ times a switch-on's time on a slower rig.
+
 ### Strength
 A seat plays at the lower of its own strength and the house limit. The limit doesn't alter a seat's setting, which applies again when it's raised. To test a number from outside, write `Percent.of(n)`.
 
@@ -62,9 +67,11 @@ Either can be set at any time, and moves nothing until the next frame:
 
 ### Limits
 - A track can't say whether a huge force is a cut between shots or a crash. So on every rig, a frame with a force over 100,000 mm/s² either way on any axis is played as if its three forces were scaled down together, so that the largest is 100,000, rounding toward zero. The intended motion stays the film's own.
+- A forward or sideways rocking between about 0.2 and 2 Hz is mostly felt the wrong way round.
+- A seat that's away from center may start toward it up to half a second before an oversized movement.
 
 ### The demo and the benchmark
-demo/ previews a mine cart ride as a table, in which one rider turns the strength down and another switches off. bench/ times a ten-minute film. At 120 frames a second, a frame takes about 0.2 µs for the row, and 4 ns for each seat, or 30 while it's closing a gap or being evacuated. A seat below full strength takes about three times as long as one at 100, and nine times while its strength changes. The row's part grows with the frame rate, to about 1 µs at 1000.
+demo/ previews a mine cart ride as a table, in which one rider turns the strength down and another switches off. bench/ times a ten-minute film. At 120 frames a second, a frame takes about 0.2 µs for the row, and 4 ns for each seat, or 30 while it's closing a gap or being evacuated, and 50 while it's being nudged. A seat below full strength takes about three times as long as one at 100, and nine times while its strength changes. The row's part grows with the frame rate, to about 1 µs at 1000.
 
     stet build demo/main.stet -o tmp/demo && tmp/demo
     stet build bench/main.stet -o tmp/bench && tmp/bench
@@ -91,7 +98,7 @@ No other limit is proved on how far a seat tilts, or on how hard it accelerates 
 
 Those take the washout's poses as given. They say that an oversized movement is reduced enough, but would allow it to be reduced too much.
 
-On its way back into the film after a drop, a rest or a switch-on, a seat is only proved to keep to the limits above. That it rejoins the film and closes its gap is only tested. In fact, if frames keep being dropped in a film that vibrates, the gap can grow until the seat is tilted to the end of its travel (see REVIEWS.md).
+On its way back into the film after a drop, a rest or a switch-on, a seat is only proved to keep to the limits above. That it stays near the film, rejoins it and closes its gap is only tested.
 
 **Strength**
 - A seat that has settled stays at exactly its share of the lead's pose, whatever the other seats' strengths are, until a drop, a rest, a switch-off, an evacuation or a change of its share.
@@ -116,13 +123,15 @@ What's proved of a change is about the strength, and not the pistons. That it ch
 **Running**
 - The package's arithmetic never overflows, and its indexes are in range. The one exception is a `Score`'s count of frames, which has room for 2⁵⁶. That's the one guard that `stet add` reports.
 - Showing a frame always ends, never panics, allocates nothing, and asks for no frame outside the film, given a list with a motion for each frame.
-- The filter runs once for each of the film's frames, in order.
+- The filter runs once for each of the film's frames, in order, and no stage of it ever holds a force over 100,000 mm/s².
 
 ## What's only tested
 - A shove is felt on its own frame, and a lasting force through the tilt. The filter keeps the slow tilt within its angle and rate, and within its share of the rig, though a shove's lean adds to those. The creep back from a lift is under 50 mm/s², and it ends at exactly center.
 - The gain eases down ahead of an oversized movement, reduces it no more than it has to, and creeps back afterward. With no frames dropped, only the top speed or a falling gain can put a seat behind the reduced pose. No lift changes the tilt, on any rig.
-- After dropped frames or a stall, a seat accelerates as an uninterrupted one does, apart from the gentle closing of its gap, and is in step in 3 seconds. That's tested where no limit is met. In rough films that meet the limits, at 120 frames a second, a piston's acceleration is at most 3 m/s² more than it would have been.
-- On any rig, a seat that's left on comes exactly back in step, within about three times as long as a switch-on takes.
+- A force over 100,000 mm/s² moves the seats exactly as it does when it's scaled down to that.
+- After dropped frames or a stall, a seat accelerates as an uninterrupted one does, apart from the gentle closing of its gap and any nudge that a further one brings, and is in step in 3 seconds. That's tested where no limit is met. In rough films that meet the limits, at 120 frames a second, a piston's acceleration is at most 3 m/s² more than it would have been.
+- No pattern of drops and stalls turns a vibration into a lasting tilt or lift. On the default rig, with a vibration that repeats every 2 to 4 frames at 24 to 60 a second, a seat's average distance from the film settles under 2 mm, plus what the vibration's top speed covers in a tenth of a second. Its hardest acceleration is at most 1.5 m/s² more than an uninterrupted seat's. A rumble of 1 m/s² stays within 10 mm throughout, in the patterns that are tried.
+- On any rig, a seat that's left on comes exactly back in step within 3⅓ times as long as a switch-on takes, even if the film meets a limit on every frame.
 - A change of strength has no jump in position or speed, however often it's made, and sudden motion is felt during it. With no drop or stall, in rough films at 120 frames a second, a default seat's hardest piston accelerates at most 0.4 m/s² more than a full-strength seat's does on that frame. One slow rig is tested too, where the top speed holds the change back.
 - On any rig, a seat that's left on settles at exactly its share after any changes, drops, pauses and switching, within about three times as long as a switch-on takes. A setting doesn't alter the way back to level.
 - A seat that's switched on again, or whose film resumes after a pause, fades in gently. That's tested only on the default rig, and slow pistons can arrive late, with a bump.

@@ -145,6 +145,7 @@ pub fn Row.new(film: Film, seat_count: Size, rig: Rig = Rig {}, tuning: Tuning =
 // Moves the seats for the frame that's now on the screen, counting from 0. If frames were dropped,
 // or this is a start partway through, the filters run through them. The seats carry on from where
 // they are with this frame's motion, and close their gap from the film in the time of a switch-on.
+// If further drops keep widening it, they're nudged back.
 //
 // `camera` returns a frame's motion. It's asked for each frame once, in order, and at most half a
 // second ahead.
