@@ -1,7 +1,7 @@
 // What a rider feels when the camera jumps between two shots.
 
-import seats { Film, FrameRate, Motion, Rig, Row, Tuning }
-import ./showing { plain, row_for, watch, with_heave }
+import seats { Film, FrameRate, Motion, Pistons, Rig, Row, Tuning }
+import ./showing { plain, pull, row_for, watch, with_heave }
 
 // Thirty seconds of a steady surge, with `jump` added on frame 240 and taken away on 241.
 fn cut(jump: Motion, steady: i32 = 0) -> List<Motion> {
@@ -37,6 +37,33 @@ test "a cut on all three axes keeps its direction" {
   seen = plain(cut(Motion { surge: 40_000_000, sway: -20_000_000, heave: 10_000_000 }))
   expect seen[264..].all(now => now.pistons.reach() <= 4_000_000)
   expect seen == plain(cut(Motion { surge: 100_000, sway: -50_000, heave: 25_000 }))
+}
+
+// The pistons in each frame of a still film that has this motion on frame 240 alone.
+fn pistons_around(motion: Motion) -> List<Pistons> {
+  var track = List.filled(480, Motion {})
+  track[240] = motion
+  plain(track).map(now => now.pistons)
+}
+
+test "a force that's just over 100,000 scales the other two down, rounding toward zero" {
+  over = pistons_around(Motion { surge: 100_001, sway: 50_000, heave: -3 })
+  expect over == pistons_around(Motion { surge: 100_000, sway: 49_999, heave: -2 })
+  expect over != pistons_around(Motion { surge: 100_000, sway: 50_000, heave: -3 })
+}
+
+test "a cut is scaled down even if its frames are dropped, and the seat is in step 3 seconds later" {
+  var track = pull(), scaled_track = pull()
+  (track[240].surge, track[241].surge) = (57_601_000, -57_599_000)
+  (scaled_track[240].surge, scaled_track[241].surge) = (100_000, -100_000)
+  var row = row_for(track), scaled = copy row
+  expect watch(edit row, track, 0, 240) == watch(edit scaled, scaled_track, 0, 240)
+  seen = watch(edit row, track, 242, 480)
+  expect seen == watch(edit scaled, scaled_track, 242, 480)
+  expected = plain(track)
+  for now in seen {
+    if now.frame >= 313 { expect now.pistons == expected[now.frame].pistons }
+  }
 }
 
 fn scaled_down(motion: Motion) -> Motion {

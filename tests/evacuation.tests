@@ -1,7 +1,7 @@
 // An evacuation levels the whole row in a second.
 
 import seats { Film, FrameRate, Motion, Pistons, RateTerm, Rig, Row }
-import ./showing { pull, row_for, watch }
+import ./showing { pull, row_for, shaky, watch, watch_shaky }
 
 const level = Pistons { front: 0, left: 0, right: 0 }
 
@@ -171,5 +171,37 @@ test "pistons that are only just quick enough are level in a second" {
   for rests in 1..100 {
     row.rest()
     expect is_level(row) == (rests >= needed)
+  }
+}
+
+test "while a rumble loses frames, an evacuation takes 24 that are shown, and a switch-off 72" {
+  var row = row_for(shaky()), calm = copy row
+  _ = watch_shaky(edit row, 300)
+  _ = watch_shaky(edit calm, 300)
+  row.evacuate()
+  calm.switch_off(0)
+  for now in watch_shaky(edit row) { expect (now.pistons == level) == (now.frame >= 346) }
+  for now in watch_shaky(edit calm) { expect (now.pistons == level) == (now.frame >= 442) }
+}
+
+test "a seat that's switched on partway through an evacuation keeps its quick glide in a pause" {
+  var row = pulled_until(240)
+  row.evacuate()
+  var switched_off = copy row, evacuated_again = copy row
+  for rests in 1..100 {
+    row.rest()
+    switched_off.rest()
+    evacuated_again.rest()
+    expect (row.pistons(0) == level) == (rests >= 24) and row.is_parked() == (rests >= 25)
+    expect switched_off.pistons(0) == row.pistons(0)
+    expect evacuated_again.pistons(0) == row.pistons(0)
+    if rests == 5 {
+      row.switch_on(0)
+      switched_off.switch_on(0)
+      evacuated_again.switch_on(0)
+    } else if rests == 10 {
+      switched_off.switch_off(0)
+      evacuated_again.evacuate()
+    }
   }
 }

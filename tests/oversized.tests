@@ -1,7 +1,7 @@
 // What a rider feels around a movement that's too big for the pistons.
 
 import seats { Film, FrameRate, Motion, RateTerm, Rig, Row }
-import ./showing { plain, pull, with_heave }
+import ./showing { hundredths, plain, pull, with_heave }
 
 test "a crash doesn't take the tilt away" {
   fps = each(24, 120)
@@ -19,6 +19,19 @@ test "the tilt comes on time after a free fall" {
   seen = plain(track)
   expect (seen[168].felt.surge + 724).abs() <= 60
   expect (seen[192].felt.surge + 955).abs() <= 60
+}
+
+test "a falling seat starts toward center in the half second before it lands, and no sooner" {
+  fall = with_heave(List.filled(100, Motion {}), -9807, 24, 47)
+  landing = plain(with_heave(fall, 20_000, 48, 51))
+  falling = plain(with_heave(fall, -9807, 48, 99))
+  for frame in 0..=37 {
+    expect (landing[frame].pistons == falling[frame].pistons) == (frame <= 36)
+  }
+
+  for (pose, height) in [(landing[47].pistons, -2087), (falling[47].pistons, -4900)] {
+    expect [pose.front, pose.left, pose.right].all(nm => hundredths(nm) == height)
+  }
 }
 
 test "a small rig's tilt leaves room for a drop, and isn't changed by it" {

@@ -52,3 +52,22 @@ pub fn plain(track: [Motion], fps: RateTerm = 24, rig: Rig = Rig {}) -> List<See
   var row = row_for(track, fps, rig)
   watch(edit row, track, 0, track.size)
 }
+
+// Thirty seconds of the pull, with a sideways rumble that turns around on every frame.
+pub fn shaky() -> List<Motion> { repeating([(1000, 1000, 0), (1000, -1000, 0)], 720) }
+
+// Shows the shaky film up to `end`, without its odd frames from 241 to 479.
+pub fn watch_shaky(edit row: Row, end: Int = 720) -> List<Seen> {
+  track = shaky()
+  var seen = List<Seen>()
+  for frame in row.next_frame()..end {
+    if not 241 <= frame <= 479 or frame % 2 == 0 {
+      seen.append(watch(edit row, track, frame, frame + 1))
+    }
+  }
+
+  seen
+}
+
+// A height in hundredths of a millimeter, to the nearest.
+pub fn hundredths(nm: Int) -> Int { (nm + 5000).floor_div(10_000) }

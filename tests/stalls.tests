@@ -55,6 +55,15 @@ test "a stall is half a second or less at any rate, with or without dropped fram
   expect bump_felt(row) < 10
 }
 
+test "one rest is a stall at 2 frames a second, and a pause at 1" {
+  (fps, felt) = each((2, 10), (1, 2))
+  track = with_heave(List.filled(20, Motion {}), 10, 10, 10)
+  var row = row_for(track, fps)
+  _ = watch(edit row, track, 0, 10)
+  row.rest()
+  expect watch(edit row, track, 10, 11)[0].felt.heave == felt
+}
+
 test "stalls with a frame between them don't add up to a pause" {
   var row = row_before(bump_at - 1)
   rest_for(edit row, 12)

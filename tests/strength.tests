@@ -1,7 +1,9 @@
 // Seats that play at less than full strength.
 
 import seats { Film, FrameRate, Motion, Percent, Pistons, Rig, Row, Tuning }
-import ./showing { plain, pull, row_for, share_of, watch, with_heave }
+import ./showing {
+  hundredths, plain, pull, row_for, shaky, share_of, watch, watch_shaky, with_heave,
+}
 
 const level = Pistons { front: 0, left: 0, right: 0 }
 
@@ -329,5 +331,26 @@ test "a setting that leaves the lower of the two alone does nothing, even during
     row.show(frame, n => track[n])
     other.show(frame, n => track[n])
     expect other.pistons(0) == row.pistons(0)
+  }
+}
+
+test "a seat at 50 stays near its share while a rumble loses frames, and then settles at it" {
+  var row = row_at(shaky(), [50])
+  full = plain(shaky())
+  for now in watch_shaky(edit row) {
+    share = share_of(full[now.frame].pistons, 50)
+    expect now.pistons.minus(share).reach() <= 2_000_000
+    if now.frame >= 551 { expect now.pistons == share }
+  }
+}
+
+test "a house limit that's lowered while a rumble loses frames settles once the drops stop" {
+  var row = row_for(shaky())
+  _ = watch_shaky(edit row, 300)
+  row.set_house_limit(40)
+  full = plain(shaky())
+  for now in watch_shaky(edit row) {
+    if now.frame == 478 { expect hundredths(now.pistons.front) == 1565 }
+    if now.frame >= 551 { expect now.pistons == share_of(full[now.frame].pistons, 40) }
   }
 }
