@@ -1,21 +1,16 @@
+import ../tests/helpers/rigs { mm, rocking }
 import ./film { FrameRate }
 import ./rig { Rig }
 
-const mm = 1_000_000
-
-// A rocking motion, of one swing a second and up to 125 mm/s, at 50 frames a second.
-fn rocking(frame: Int) -> Pose {
-  height = (20e6 * (F64(frame) / 8.0).sin()).to_int() else panic("a sine is finite")
-  Pistons { front: height, left: -height / 2, right: height / 4 }
-}
+fn film_at(frame: Int) -> Pose { rocking(frame, 20 * mm) }
 
 test "a seat that's overdue catches up gently" (tenths: (i8, i8, i8), first: u8) {
   drive = Drive(Rig {}, FrameRate { frames: 50 })
   (front, left, right) = (Int(tenths.0), Int(tenths.1), Int(tenths.2))
   var size = Pistons { front: front * mm / 10, left: left * mm / 10, right: right * mm / 10 }
-  var pose = rocking(first).plus(size), step = rocking(first).minus(rocking(Int(first) - 1))
+  var pose = film_at(first).plus(size), step = film_at(first).minus(film_at(Int(first) - 1))
   for frame in Int(first) + 1..Int(first) + 25 {
-    lead = Lead { pose: rocking(frame), previous: rocking(frame - 1), earlier: rocking(frame - 2) }
+    lead = Lead { pose: film_at(frame), previous: film_at(frame - 1), earlier: film_at(frame - 2) }
     (before, previous_step) = (pose, step)
     pose = catch_up(pose, step, lead, drive)
     (step, size) = (pose.minus(before), pose.minus(lead.pose))

@@ -1,10 +1,9 @@
+import ../tests/helpers/rigs { mm }
 import ./film { FrameRate, Motion }
 import ./lookahead { Cue, Lookahead }
 import ./pistons { Pistons }
 import ./rig { Rig }
 import ./washout { Tuning, Washout }
-
-const mm = 1_000_000
 
 test "a lift that's too fast gets the speed that the tilt leaves" {
   var lead = Lead {}

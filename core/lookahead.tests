@@ -1,6 +1,6 @@
+import ../tests/helpers/rigs { mm }
 import ./rig { Rig }
 
-const mm = 1_000_000
 const rate = FrameRate { frames: 20 }
 const standard = Drive(Rig {}, rate)
 

@@ -1,13 +1,7 @@
+import ../tests/helpers/rigs { mm, quick_enough, rocking }
 import ./washout { Parts }
 
-const mm = 1_000_000
 const standard = Drive(Rig {}, FrameRate { frames: 50 })
-
-// A rocking motion, of one swing a second and up to 250 mm/s.
-fn rocking(frame: Int) -> Pistons {
-  height = (40e6 * (F64(frame) / 8.0).sin()).to_int() else panic("a sine is finite")
-  Pistons { front: height, left: -height / 2, right: height / 4 }
-}
 
 // A frame whose pose is this one, whether or not a seat could get there.
 fn frame_at(pose: Pose) -> Tick { :frame(Lead { pose }) }
@@ -123,9 +117,7 @@ test "a gap closes in ten thirds of a glide's time, whatever the lead does" (
   hold: u8,
   dropped: u8,
 ) {
-  // A glide may take over half an hour. Past 5000 frames, this raises the rig's speed.
-  slowest = (rig.travel_mm * rate.frames).ceil_div(2500 * rate.seconds)
-  drive = Drive(Rig { ..rig, speed_mm_per_s: max(rig.speed_mm_per_s, slowest) }, rate)
+  drive = Drive(quick_enough(rig, rate, most_frames: 5000), rate)
   var seat = Seat(), lead = Lead {}
   resumed = 101 + Int(dropped)
   in_step = resumed + 10 * drive.glide_frames / 3

@@ -2,8 +2,8 @@
 
 import random
 import seats { Film, FrameRate, Motion, Percent, Pistons, Rig, Row, Tuning }
-
-const level = Pistons { front: 0, left: 0, right: 0 }
+import ./helpers/films { rough_shots }
+import ./helpers/rigs { heights, level }
 
 type Frames = Int where 1 <= it <= 40
 type Action = play(Frames) | drop(Frames) | rest(Frames) | flip | strength(Percent)
@@ -44,8 +44,6 @@ fn Ride.act(edit self, action: Action) {
     :strength(percent) => @row.set_strength(0, percent)
   }
 }
-
-fn heights(pose: Pistons) -> [Int; 3] { [pose.front, pose.left, pose.right] }
 
 // Evacuates a copy of the row, and follows it through 3 seconds of frames, drops and rests.
 fn Ride.expect_good_evacuation(self) {
@@ -88,18 +86,12 @@ test "any seat is evacuated smoothly, on time, and never behind a switch-off" (
   }
 }
 
-// Generated values seldom have a seat brake right up to the end of its travel.
 test "so is a seat in a rough film, at every moment of its way back from a switch-off" {
   set_time_limit(120s)
   rig = each(Rig {}, Rig { speed_mm_per_s: 40 }, Rig { travel_mm: 5 })
   rate = FrameRate { frames: each(2, 6, 24, 50) }
   var rng = random.new(1)
-  shots = List.filled_by(12, _ => {
-    force = List.filled_by(3, _ => i32(rng.below(40_000) - 20_000))
-    Motion { surge: force[0], sway: force[1], heave: force[2] }
-  })
-
-  var ride = Ride(rig, rate, shots)
+  var ride = Ride(rig, rate, rough_shots(edit rng, longest: 1))
   for _ in 0..30 {
     ride.act(if rng.below(3) == 0 { :drop(1 + rng.below(40)) } else { :play(1 + rng.below(9)) })
     var off = copy ride

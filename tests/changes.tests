@@ -2,9 +2,8 @@
 
 import random
 import seats { Film, FrameRate, Motion, Percent, Pistons, Rig, Row, Tuning }
-import ./showing { share_of }
-
-const level = Pistons { front: 0, left: 0, right: 0 }
+import ./helpers/films { rough_shots }
+import ./helpers/rigs { level, quick_enough, share_of, switch_frames }
 
 type Frames = Int where 1 <= it <= 40
 
@@ -51,16 +50,6 @@ fn Ride.act(edit self, action: Action) {
   }
 }
 
-fn Ride.switch_on_frames(self) -> Int {
-  @row.film.rate.frames_in(max(3s, 2s * @row.rig.travel_mm / @row.rig.speed_mm_per_s))
-}
-
-// A switch-on may take over half an hour. Past 20,000 frames, this raises the rig's speed.
-fn quick_enough(rig: Rig, rate: FrameRate) -> Rig {
-  slowest = (rig.travel_mm * rate.frames).ceil_div(10_000 * rate.seconds)
-  Rig { ..rig, speed_mm_per_s: max(rig.speed_mm_per_s, slowest) }
-}
-
 test "on any rig, a seat that's left on settles at exactly its share, whatever came before" (
   rig: Rig,
   tuning: Tuning,
@@ -77,7 +66,7 @@ test "on any rig, a seat that's left on settles at exactly its share, whatever c
   }
 
   ride.row.switch_on(0)
-  ride.play(3 * ride.switch_on_frames() + 100)
+  ride.play(3 * switch_frames(ride.row.rig, rate) + 100)
   full.play(ride.row.next_frame())
   percent = min(ride.row.strength(0), ride.row.house_limit())
   for _ in 0..100 {
@@ -118,7 +107,6 @@ test "a seat isn't moved by its neighbor's strength, or by its own while it's of
   }
 }
 
-// Generated values seldom bring a change up against a limit, so this draws rough films itself.
 test "changes in a rough film don't jolt the seat, even when a limit holds it back" {
   set_time_limit(120s)
 
@@ -128,12 +116,7 @@ test "changes in a rough film don't jolt the seat, even when a limit holds it ba
   (rig, allowed_mm_per_s2) = each((Rig {}, 400), (Rig { travel_mm: 15, speed_mm_per_s: 10 }, 110))
   var rng = random.new(1)
   for _ in 0..100 {
-    var shots = List<Motion>()
-    for _ in 0..12 {
-      force = List.filled_by(3, _ => i32(rng.below(40_000) - 20_000))
-      shots.grow_by(1 + rng.below(6), Motion { surge: force[0], sway: force[1], heave: force[2] })
-    }
-
+    shots = rough_shots(edit rng)
     var ride = Ride(rig, Tuning {}, FrameRate { frames: 120 }, shots), full = copy ride
     for change in 0..6 {
       percent = [0, 50, 99, 100, 100][rng.below(5)]

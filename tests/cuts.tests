@@ -1,7 +1,8 @@
 // What a rider feels when the camera jumps between two shots.
 
 import seats { Film, FrameRate, Motion, Pistons, Rig, Row, Tuning }
-import ./showing { plain, pull, row_for, watch, with_heave }
+import ./helpers/films { pull, with_heave }
+import ./helpers/showing { plain, row_for, watch }
 
 // Thirty seconds of a steady surge, with `jump` added on frame 240 and taken away on 241.
 fn cut(jump: Motion, steady: i32 = 0) -> List<Motion> {

@@ -1,9 +1,9 @@
 // What a rider feels after dropped frames, or a start partway through the film.
 
-import seats { Motion, Pistons, Rig }
-import ./showing { Seen, plain, pull, row_for, watch, with_heave }
-
-const level = Pistons { front: 0, left: 0, right: 0 }
+import seats { Motion, Rig }
+import ./helpers/films { pull, with_heave }
+import ./helpers/rigs { level }
+import ./helpers/showing { Seen, plain, row_for, watch }
 
 test "dropped frames aren't felt as a blow" {
   (fps, first, in_step) = each((24, 48, 125), (120, 240, 605))

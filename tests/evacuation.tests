@@ -1,9 +1,9 @@
 // An evacuation levels the whole row in a second.
 
-import seats { Film, FrameRate, Motion, Pistons, RateTerm, Rig, Row }
-import ./showing { pull, row_for, shaky, watch, watch_shaky }
-
-const level = Pistons { front: 0, left: 0, right: 0 }
+import seats { Film, FrameRate, Motion, RateTerm, Rig, Row }
+import ./helpers/films { pull, shaky }
+import ./helpers/rigs { hundredths, level }
+import ./helpers/showing { row_for, watch, watch_shaky }
 
 // The pull, shown up to the frame before `end`.
 fn pulled_until(end: Int) -> Row {
@@ -23,7 +23,7 @@ test "every seat is off at once, and level after a second, and keeps its strengt
   row.set_strength(2, 0)
   for frame in 0..10 * fps { show(edit row, frame) }
   before = List.filled_by(3, seat => row.pistons(seat))
-  if fps == 24 { expect (before[0].front + 5000) / 10_000 == 3057 }
+  if fps == 24 { expect hundredths(before[0].front) == 3057 }
 
   row.evacuate()
   for seat in 0..3 {
@@ -117,7 +117,7 @@ test "a seat that's switched on afterward fades in, and is switched off, in the 
       expect row.pistons(0) == calm.pistons(0) and (row.pistons(0) == level) == (frame >= 455)
     }
 
-    if frame == 420 { expect (row.pistons(0).front + 5000) / 10_000 == 1466 }
+    if frame == 420 { expect hundredths(row.pistons(0).front) == 1466 }
     expect (row.pistons(1) == level) == (frame >= 263)
   }
 }

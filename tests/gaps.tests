@@ -1,15 +1,13 @@
 // A seat whose showing is interrupted at random, beside one that's shown every frame.
 
 import random
-import seats { Film, FrameRate, Motion, Pistons, Rig, Row, Tuning }
+import seats { Film, FrameRate, Motion, Percent, Pistons, Rig, Row, Tuning }
+import ./helpers/films { rough_shots }
+import ./helpers/rigs { level, quick_enough, switch_frames }
 
-const level = Pistons { front: 0, left: 0, right: 0 }
-
+// A stall lasts that much of half a second.
 type Action = play(Frames) | drop(u8) | stall(Percent)
 type Frames = Int where 1 <= it <= 40
-
-// How much of half a second a stall lasts.
-type Percent = Int where 0 <= it <= 100
 
 // One seat, and how its pistons moved in the latest frame.
 type Ride { row: Row, step: Pistons = level, speedup: Pistons = level }
@@ -138,10 +136,7 @@ test "on any rig, a seat comes exactly back in step, even if the film stays at t
   actions: [Action; 6],
   pause_before: u8,
 ) {
-  // A switch-on may take over half an hour. Past 20,000 frames, this raises the rig's speed.
-  slowest = (rig.travel_mm * rate.frames).ceil_div(10_000 * rate.seconds)
-  speed_mm_per_s = max(rig.speed_mm_per_s, slowest)
-  var pair = Pair(Rig { ..rig, speed_mm_per_s }, tuning, rate, shots)
+  var pair = Pair(quick_enough(rig, rate), tuning, rate, shots)
   for i, action in actions {
     // A pause of over half a second starts a fade-in, which the later actions may interrupt.
     if i == pause_before {
@@ -151,25 +146,18 @@ test "on any rig, a seat comes exactly back in step, even if the film stays at t
     pair.act(action)
   }
 
-  switch_on_frames = rate.frames_in(max(3s, 2s * rig.travel_mm / speed_mm_per_s))
-  pair.play(3 * switch_on_frames + 100)
+  pair.play(3 * switch_frames(pair.seat.row.rig, rate) + 100)
   for _ in 0..100 {
     expect pair.gap() == level
     pair.play(1)
   }
 }
 
-// Generated values seldom bring a gap to the end of the travel, so this draws rough films itself.
 test "a gap that meets the end of the travel doesn't jolt the seat" {
   set_time_limit(120s)
   var rng = random.new(1)
   for _ in 0..300 {
-    var shots = List<Motion>()
-    for _ in 0..12 {
-      force = List.filled_by(3, _ => i32(rng.below(40_000) - 20_000))
-      shots.grow_by(1 + rng.below(6), Motion { surge: force[0], sway: force[1], heave: force[2] })
-    }
-
+    shots = rough_shots(edit rng)
     var pair = Pair(Rig { travel_mm: 30 }, Tuning {}, FrameRate { frames: 120 }, shots)
     pair.play(300)
     pair.act(:drop(u8(rng.below(256))))

@@ -1,7 +1,9 @@
 // What a rider feels around a movement that's too big for the pistons.
 
 import seats { Film, FrameRate, Motion, RateTerm, Rig, Row }
-import ./showing { hundredths, plain, pull, with_heave }
+import ./helpers/films { pull, with_heave }
+import ./helpers/rigs { heights, hundredths }
+import ./helpers/showing { plain }
 
 test "a crash doesn't take the tilt away" {
   fps = each(24, 120)
@@ -30,7 +32,7 @@ test "a falling seat starts toward center in the half second before it lands, an
   }
 
   for (pose, height) in [(landing[47].pistons, -2087), (falling[47].pistons, -4900)] {
-    expect [pose.front, pose.left, pose.right].all(nm => hundredths(nm) == height)
+    expect heights(pose).all(nm => hundredths(nm) == height)
   }
 }
 

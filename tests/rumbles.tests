@@ -2,7 +2,8 @@
 
 import random
 import seats { Film, FrameRate, Motion, RateTerm, Row }
-import ./showing { plain, repeating, row_for, watch }
+import ./helpers/films { random_motion, repeating }
+import ./helpers/showing { plain, row_for, watch }
 
 // Interrupts a film before frame `at`, and expects the seat to be in step from `in_step` to the
 // end.
@@ -56,12 +57,7 @@ test "a seat is in step within 10 seconds of a drop or a stall, however hard the
   var rng = random.new(1)
   for _ in 0..7200 / fps {
     greatest = [6000, 20_000, 60_000][rng.below(3)]
-    forces = List.filled_by(2 + rng.below(4), _ => {
-      force = List.filled_by(3, _ => rng.below(2 * greatest + 1) - greatest)
-      (force[0], force[1], force[2])
-    })
-
-    track = repeating(forces, forces.size)
+    track = List.filled_by(2 + rng.below(4), _ => random_motion(edit rng, greatest))
     var full = Row(Film { frame_count: 1 << 30, rate: FrameRate { frames: fps } }, 1)
     for frame in 0..3 * fps { full.show(frame, n => track[n % track.size]) }
     var row = copy full

@@ -1,24 +1,20 @@
 // What must never happen to a rider, checked from outside the package on the worst of films.
 
-import seats { Film, FrameRate, Motion, Pistons, Rig, Row, Tuning }
+import seats { Film, FrameRate, Motion, Rig, Row, Tuning }
+import ./helpers/rigs { heights, level, switch_frames }
 
 type Action = play(u8) | drop(u8) | pause(u8) | flip(Bool) | evacuate
 
-fn heights(row: Row, seat: Size) -> [Int; 3] {
-  pose = row.pistons(seat)
-  [pose.front, pose.left, pose.right]
-}
-
 // Lets one frame's time pass, by showing the frame if there is one, and checks the limits.
 fn tick(edit row: Row, frame: Int?, camera: fn(Size) -> Motion) {
-  before = [heights(row, 0), heights(row, 1)]
+  before = [heights(row.pistons(0)), heights(row.pistons(1))]
   if frame is some(shown) { row.show(shown, camera) } else { row.rest() }
 
   rate = row.film.rate
   for seat in 0..2 {
     expect row.compare(seat).intended
       == if frame is some(shown) { camera(shown) } else { Motion {} }
-    for piston, height in heights(row, seat) {
+    for piston, height in heights(row.pistons(seat)) {
       expect height.abs() <= row.rig.travel_mm * 1_000_000
       moved = (height - before[seat][piston]).abs()
       expect moved * rate.frames <= row.rig.speed_mm_per_s * 1_000_000 * rate.seconds
@@ -51,7 +47,7 @@ test "no showing breaks a limit, and the seats always park afterward" (
     }
   }
 
-  for _ in 0..=rate.frames_in(max(3s, 2s * rig.travel_mm / rig.speed_mm_per_s)) {
+  for _ in 0..=switch_frames(rig, rate) {
     if row.is_parked() { break }
     row.rest()
   }
@@ -110,7 +106,7 @@ test "a seat that's switched off in the middle of a crash still brakes gently" (
     }
   }
 
-  expect row.pistons(0) == Pistons { front: 0, left: 0, right: 0 }
+  expect row.pistons(0) == level
 }
 
 test "a cut between two shots doesn't silence the rest of the film" {

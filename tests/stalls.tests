@@ -1,7 +1,8 @@
 // What a rider feels when the film resumes after a few rests.
 
 import seats { Film, FrameRate, Motion, Row }
-import ./showing { plain, pull, row_for, watch, with_heave }
+import ./helpers/films { pull, with_heave }
+import ./helpers/showing { plain, row_for, watch }
 
 fn rest_for(edit row: Row, rests: Int) {
   for _ in 0..rests { row.rest() }

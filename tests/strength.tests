@@ -1,11 +1,9 @@
 // Seats that play at less than full strength.
 
-import seats { Film, FrameRate, Motion, Percent, Pistons, Rig, Row, Tuning }
-import ./showing {
-  hundredths, plain, pull, row_for, shaky, share_of, watch, watch_shaky, with_heave,
-}
-
-const level = Pistons { front: 0, left: 0, right: 0 }
+import seats { Film, FrameRate, Motion, Percent, Rig, Row, Tuning }
+import ./helpers/films { pull, shaky, with_heave }
+import ./helpers/rigs { hundredths, level, share_of }
+import ./helpers/showing { plain, row_for, watch, watch_shaky }
 
 fn row_at(track: [Motion], strengths: [Percent]) -> Row {
   var row = Row(Film { frame_count: track.size, rate: FrameRate { frames: 24 } }, strengths.size)

@@ -1,8 +1,7 @@
 // A seat that's switched off or paused returns smoothly, whatever it was doing at the time.
 
 import seats { Film, FrameRate, Motion, Pistons, Rig, Row, Tuning }
-
-const level = Pistons { front: 0, left: 0, right: 0 }
+import ./helpers/rigs { level }
 
 // One seat, and how its pistons moved in the latest frame.
 type Ride { row: Row, step: Pistons = level, speedup: Pistons = level }

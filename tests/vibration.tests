@@ -3,10 +3,9 @@
 import math { tau }
 import random
 import seats { Motion, Pistons, RateTerm, Row }
-import ./showing { Seen, plain, repeating, row_for, with_heave }
-
-const level = Pistons { front: 0, left: 0, right: 0 }
-const mm = 1_000_000
+import ./helpers/films { random_motion, repeating, shaky, with_heave }
+import ./helpers/rigs { level, mm }
+import ./helpers/showing { Seen, plain, row_for }
 
 // What the projector does about a frame. A stall is so many rests before it's shown.
 type Fate = shown | dropped | rested | stalled(Rests)
@@ -89,7 +88,7 @@ fn odd_ones_from_241_to_479(frame: Int) -> Fate {
 }
 
 test "the film's own tilt plays under a rumble, and the seat is in step 3 seconds after the drops" {
-  track = repeating([(1000, 1000, 0), (1000, -1000, 0)], 720)
+  track = shaky()
   expect farthest(gentle_gaps(track, 24, odd_ones_from_241_to_479)) <= 10 * mm
   expected = plain(track)
   for now in Showing(track, 24, odd_ones_from_241_to_479).seen {
@@ -104,11 +103,7 @@ test "the film's own tilt plays under a rumble, and the seat is in step 3 second
 
 test "noise that loses every other frame doesn't wander off" (seed: u64) {
   var rng = random.new(seed)
-  track = List.filled_by(1440, _ => {
-    force = List.filled_by(3, _ => i32(rng.below(2001) - 1000))
-    Motion { surge: force[0], sway: force[1], heave: force[2] }
-  })
-
+  track = List.filled_by(1440, _ => random_motion(edit rng, 1000))
   expect farthest(gentle_gaps(track, 24, frame => last_of_every(2, frame))) <= 25 * mm
 }
 
@@ -118,7 +113,7 @@ test "a slow heave that loses every tenth frame is gentle" {
 }
 
 test "the film's own tilt plays under a rumble, even with a stall before every frame" {
-  track = repeating([(1000, 1000, 0), (1000, -1000, 0)], 720)
+  track = shaky()
   fate = Fate.stalled(each(1, 5, 12))
   expect farthest(gentle_gaps(track, 24, frame => if frame > 240 { fate } else { :shown }))
     <= 10 * mm

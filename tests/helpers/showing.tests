@@ -1,0 +1,42 @@
+// A way to show a track, and to list what each frame did to a seat.
+
+import seats { Film, FrameRate, Motion, Pistons, RateTerm, Rig, Row }
+import ./films { shaky }
+
+// A frame that was shown, and what it did to seat 0.
+pub data Seen { frame: Int, pistons: Pistons, felt: Motion, gain_percent: Int }
+
+pub fn row_for(track: [Motion], fps: RateTerm = 24, rig: Rig = Rig {}) -> Row {
+  Row(Film { frame_count: track.size, rate: FrameRate { frames: fps } }, 2, rig)
+}
+
+// Shows the frames from `first` up to `end`.
+pub fn watch(edit row: Row, track: [Motion], first: Int, end: Int) -> List<Seen> {
+  var seen = List<Seen>()
+  for frame in first..end {
+    row.show(frame, n => track[n])
+    (pistons, felt) = (row.pistons(0), row.compare(0).felt)
+    seen.push(Seen { frame, pistons, felt, gain_percent: row.gain_percent() })
+  }
+
+  seen
+}
+
+// The whole film, with no drop or rest.
+pub fn plain(track: [Motion], fps: RateTerm = 24, rig: Rig = Rig {}) -> List<Seen> {
+  var row = row_for(track, fps, rig)
+  watch(edit row, track, 0, track.size)
+}
+
+// Shows the shaky film up to `end`, without its odd frames from 241 to 479.
+pub fn watch_shaky(edit row: Row, end: Int = 720) -> List<Seen> {
+  track = shaky()
+  var seen = List<Seen>()
+  for frame in row.next_frame()..end {
+    if not 241 <= frame <= 479 or frame % 2 == 0 {
+      seen.append(watch(edit row, track, frame, frame + 1))
+    }
+  }
+
+  seen
+}
