@@ -2,6 +2,7 @@
 
 import seats { Motion, Rig }
 import ./helpers/films { pull, with_heave }
+import ./helpers/ride { Ride }
 import ./helpers/rigs { level }
 import ./helpers/showing { Seen, plain, row_for, watch }
 
@@ -28,18 +29,12 @@ test "a start partway through eases into the tilt" {
 }
 
 test "a seat that's switched off while its gap is closing returns smoothly" {
-  track = pull()
-  var row = row_for(track), step = level
-  for frame in 150..track.size {
-    if frame == 170 { row.switch_off(1) }
-    (before, previous_step) = (row.pistons(1), step)
-    row.show(frame, n => track[n])
-    step = row.pistons(1).minus(before)
-    if frame >= 170 {
-      expect step.minus(previous_step).reach() * 24 * 24 <= 1_570_000_000
-    }
-
-    if frame >= 241 { expect row.pistons(1) == level }
+  var ride = Ride.through(pull())
+  for frame in 150..480 {
+    if frame == 170 { ride.row.switch_off(0) }
+    ride.tick(frame)
+    if frame >= 170 { expect ride.jolt() <= 1570.0 }
+    if frame >= 241 { expect ride.pose() == level }
   }
 }
 

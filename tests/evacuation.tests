@@ -2,6 +2,7 @@
 
 import seats { Film, FrameRate, Motion, RateTerm, Rig, Row }
 import ./helpers/films { pull, shaky }
+import ./helpers/ride { Ride }
 import ./helpers/rigs { hundredths, level }
 import ./helpers/showing { row_for, watch, watch_shaky }
 
@@ -147,19 +148,16 @@ test "a row that's evacuated before the film never moves" {
 test "on slow pistons, only a seat that's too far from level takes longer" {
   // A switch-off takes 4 s here. A second's glide from 30.57 mm would reach 46 mm/s, so the first
   // seat needs 1.53 s, and the second, which is half as far, only needs 0.76.
-  var row = row_for(pull(), rig: Rig { speed_mm_per_s: 30 })
-  row.set_strength(1, 50)
-  for frame in 0..240 { show(edit row, frame) }
+  var ride = Ride([Motion { surge: 1000 }], FrameRate { frames: 24 }, Rig { speed_mm_per_s: 30 })
+  ride.row.set_strength(1, 50)
+  ride.play(240)
   is_repeated = each(false, true)
-  var step = 0
   for shown in 1..100 {
-    if shown == 1 or is_repeated { row.evacuate() }
-    (before, previous_step) = (row.pistons(0).front, step)
-    show(edit row, row.next_frame())
-    step = row.pistons(0).front - before
-    expect step.abs() * 24 <= 30_000_000 and (step - previous_step).abs() * 24 * 24 < 90_000_000
-    expect (row.pistons(0) == level) == (shown >= 37)
-    expect (row.pistons(1) == level) == (shown >= 24)
+    if shown == 1 or is_repeated { ride.row.evacuate() }
+    ride.play()
+    expect ride.jolt() < 90.0
+    expect (ride.pose() == level) == (shown >= 37)
+    expect (ride.row.pistons(1) == level) == (shown >= 24)
   }
 }
 

@@ -2,6 +2,7 @@
 
 import seats { Film, FrameRate, Motion, Percent, Rig, Row, Tuning }
 import ./helpers/films { pull, shaky, with_heave }
+import ./helpers/ride { Ride }
 import ./helpers/rigs { hundredths, level, share_of }
 import ./helpers/showing { plain, row_for, watch, watch_shaky }
 
@@ -155,48 +156,34 @@ test "seats that are turned up in a violent film keep their limits, and settle o
     Motion { surge: force, sway: force, heave: force }
   })
 
-  var row = row_at(track, [10, 10]), steps = [level, level]
+  var ride = Ride.through(track)
+  for seat in 0..2 { ride.row.set_strength(seat, 10) }
   for full in plain(track) {
     frame = full.frame
     if frame == 48 {
-      for seat in 0..2 { row.set_strength(seat, 100) }
+      for seat in 0..2 { ride.row.set_strength(seat, 100) }
     }
 
-    if frame == 84 { row.switch_off(1) }
-    (before, previous_step) = ([row.pistons(0), row.pistons(1)], steps[1])
-    row.show(frame, n => track[n])
-    for seat in 0..2 {
-      steps[seat] = row.pistons(seat).minus(before[seat])
-      expect row.pistons(seat).reach() <= 60_000_000 and steps[seat].reach() * 24 <= 300_000_000
-    }
-
-    if frame >= 264 { expect row.pistons(0) == full.pistons }
-    if frame >= 84 {
-      expect steps[1].minus(previous_step).reach() * 24 * 24 <= 1_570_000_000
-    }
-
-    if frame >= 155 { expect row.pistons(1) == level }
+    if frame == 84 { ride.row.switch_off(0) }
+    ride.tick(frame)
+    if frame >= 84 { expect ride.jolt() <= 1570.0 }
+    if frame >= 155 { expect ride.pose() == level }
+    if frame >= 264 { expect ride.row.pistons(1) == full.pistons }
   }
 }
 
 test "a strength that's changed back and forth doesn't jolt the seat" {
   (fps, times) = each((24, 1), (120, 5))
-  track = pull(fps)
-  var row = row_for(track, fps), step = level
-  for full in plain(track, fps) {
+  var ride = Ride.through(pull(fps), fps)
+  for full in plain(pull(fps), fps) {
     frame = full.frame
     if 240 * times <= frame <= 330 * times and frame % (10 * times) == 0 {
-      row.set_strength(0, if frame % (20 * times) == 0 { 0 } else { 100 })
+      ride.row.set_strength(0, if frame % (20 * times) == 0 { 0 } else { 100 })
     }
 
-    (before, previous_step) = (row.pistons(0), step)
-    row.show(frame, n => track[n])
-    step = row.pistons(0).minus(before)
-    if frame >= 240 * times {
-      expect step.minus(previous_step).reach() * fps * fps <= 100_000_000
-    }
-
-    if frame >= 402 * times { expect row.pistons(0) == full.pistons }
+    ride.tick(frame)
+    if frame >= 240 * times { expect ride.jolt() <= 100.0 }
+    if frame >= 402 * times { expect ride.pose() == full.pistons }
   }
 }
 

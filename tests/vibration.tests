@@ -2,10 +2,11 @@
 
 import math { tau }
 import random
-import seats { Motion, Pistons, RateTerm, Row }
+import seats { Motion, Pistons, RateTerm }
 import ./helpers/films { random_motion, repeating, shaky, with_heave }
+import ./helpers/ride { Ride }
 import ./helpers/rigs { level, mm }
-import ./helpers/showing { Seen, plain, row_for }
+import ./helpers/showing { Seen, plain }
 
 // What the projector does about a frame. A stall is so many rests before it's shown.
 type Fate = shown | dropped | rested | stalled(Rests)
@@ -13,44 +14,37 @@ type Rests = Int where 1 <= it <= 12
 
 // The frames that were shown, and the hardest that a piston accelerated from call to call, in
 // mm/s².
-type Showing { row: Row, seen: List<Seen> = [], step: Pistons = level, hardest: Int = 0 }
+type Showing { seen: List<Seen> = [], hardest: F64 = 0.0 }
 
 fn Showing.new(track: [Motion], fps: RateTerm, fate: fn(Int) -> Fate) -> Showing {
-  var showing = Showing { row: row_for(track, fps) }
+  var showing = Showing {}, ride = Ride.through(track, fps)
   for frame in 0..track.size {
-    match fate(frame) {
-      :shown => showing.tick(frame, track)
-      :dropped => {}
-      :rested => showing.tick(none, track)
-      :stalled(rests) => {
-        for _ in 0..rests { showing.tick(none, track) }
-        showing.tick(frame, track)
-      }
+    (rests, is_shown) = match fate(frame) {
+      :shown => (0, true)
+      :dropped => (0, false)
+      :rested => (1, false)
+      :stalled(count) => (count, true)
+    }
+
+    for _ in 0..rests {
+      ride.tick(none)
+      showing.hardest = max(showing.hardest, ride.jolt())
+    }
+
+    if is_shown {
+      ride.tick(frame)
+      showing.hardest = max(showing.hardest, ride.jolt())
+      showing.seen.push(Seen.on(ride.row))
     }
   }
 
   showing
 }
 
-// Shows the frame if there is one, and otherwise rests.
-fn Showing.tick(edit self, frame: Int?, track: [Motion]) {
-  before = @row.pistons(0)
-  if frame is some(shown) {
-    @row.show(shown, n => track[n])
-    (pistons, felt) = (@row.pistons(0), @row.compare(0).felt)
-    @seen.push(Seen { frame: shown, pistons, felt, gain_percent: @row.gain_percent() })
-  } else {
-    @row.rest()
-  }
-
-  (step, fps) = (@row.pistons(0).minus(before), @row.film.rate.frames)
-  (@step, @hardest) = (step, max(@hardest, step.minus(@step).reach() * fps * fps / mm))
-}
-
 // Expects a showing to be gentle, and returns its gap from plain on each frame that was shown.
 fn gentle_gaps(track: [Motion], fps: RateTerm, fate: fn(Int) -> Fate) -> List<Pistons> {
   (showing, full) = (Showing(track, fps, fate), Showing(track, fps, _ => :shown))
-  expect showing.hardest <= full.hardest + 1500
+  expect showing.hardest <= full.hardest + 1500.0
   showing.seen.map(now => now.pistons.minus(full.seen[now.frame].pistons))
 }
 

@@ -6,6 +6,12 @@ import ./films { shaky }
 // A frame that was shown, and what it did to seat 0.
 pub data Seen { frame: Int, pistons: Pistons, felt: Motion, gain_percent: Int }
 
+// The latest frame that this row has shown.
+pub fn Seen.on(row: Row) -> Seen {
+  (pistons, felt) = (row.pistons(0), row.compare(0).felt)
+  Seen { frame: row.next_frame() - 1, pistons, felt, gain_percent: row.gain_percent() }
+}
+
 pub fn row_for(track: [Motion], fps: RateTerm = 24, rig: Rig = Rig {}) -> Row {
   Row(Film { frame_count: track.size, rate: FrameRate { frames: fps } }, 2, rig)
 }
@@ -15,8 +21,7 @@ pub fn watch(edit row: Row, track: [Motion], first: Int, end: Int) -> List<Seen>
   var seen = List<Seen>()
   for frame in first..end {
     row.show(frame, n => track[n])
-    (pistons, felt) = (row.pistons(0), row.compare(0).felt)
-    seen.push(Seen { frame, pistons, felt, gain_percent: row.gain_percent() })
+    seen.push(Seen.on(row))
   }
 
   seen
