@@ -1,20 +1,7 @@
+import ./tests/helpers/showing { row_on_the_road }
+import ./tests/helpers/tracks { road }
+
 const cinema = FrameRate { frames: 24 }
-
-// A winding, bumpy road that the standard rig can play at full size.
-fn road(frame: Size) -> Motion {
-  Motion { surge: wave(frame, 700, 31), sway: wave(frame, 600, 17), heave: wave(frame, 900, 3) }
-}
-
-fn wave(frame: Int, size: Int, frames_per_radian: Int) -> i32 {
-  value = F64(size) * (F64(frame) / F64(frames_per_radian)).cos()
-  i32(value.to_int() else panic("a cosine is finite"))
-}
-
-fn row_on_the_road(frames_shown: Int) -> Row {
-  var row = Row(Film { frame_count: 1000, rate: cinema }, seat_count: 3)
-  for frame in 0..frames_shown { row.show(frame, road) }
-  row
-}
 
 test "a bump is played on its own frame, and not before" {
   rate = each(cinema, FrameRate { frames: 24_000, seconds: 1001 }, FrameRate { frames: 120 })
@@ -59,70 +46,11 @@ test "a wrong frame is refused, and changes nothing" {
 expect "{WrongFrame.not_in_film(7)}" == "the film has no frame 7"
 expect "{WrongFrame.already_passed(7)}" == "the seats have already passed frame 7"
 
-test "after dropped frames, the seats are where they would have been in 3 seconds" {
-  var row = row_on_the_road(50)
-  resumed = each(51, 60, 500)
-  for frame in resumed..resumed + 72 {
-    row.show(frame, road)
-    expect row.compare(0).intended == road(frame)
-  }
-
-  expect row.pistons(0) == row_on_the_road(resumed + 72).pistons(0)
-}
-
-test "a seat that's switched off ignores the film, and leaves its neighbors playing" {
-  var row = row_on_the_road(50), crashing = copy row
-  row.switch_off(1)
-  crashing.switch_off(1)
-  for frame in 50..200 {
-    expect (row.pistons(1) == level) == (frame >= 50 + 72)
-    row.show(frame, road)
-    crashing.show(frame, _ => Motion { surge: -90_000, heave: 50_000 })
-    expect crashing.pistons(1) == row.pistons(1)
-  }
-
-  expect row.is_on(0) and not row.is_on(1)
-  expect row.pistons(0) == row_on_the_road(200).pistons(0) and row.pistons(2) == row.pistons(0)
-  expect row.compare(1) == Comparison { intended: road(199), felt: Motion {} }
-
-  row.switch_on(1)
-  for frame in 200..272 { row.show(frame, road) }
-  expect row.pistons(1) == row.pistons(0)
-}
-
-test "switching one seat on leaves another off" {
-  var row = row_on_the_road(50)
-  row.switch_off(0)
-  row.switch_off(1)
-  row.switch_on(1)
-  for frame in 50..122 { row.show(frame, road) }
-  expect row.pistons(0) == level and row.pistons(1) == row.pistons(2)
-}
-
-test "a pause parks the seats without using up the film" {
-  var row = row_on_the_road(50)
-  for _ in 0..73 {
-    expect not row.is_parked()
-    row.rest()
-  }
-
-  expect row.is_parked() and row.next_frame() == 50 and row.compare(0).intended == Motion {}
-  for frame in 50..122 { row.show(frame, road) }
-  expect row.pistons(0) == row_on_the_road(122).pistons(0)
-}
-
 test "waiting for the film to start doesn't mute its opening" {
   var row = row_on_the_road(0)
   for _ in 0..10 { row.rest() }
   row.show(0, road)
   expect row.pistons(0) == row_on_the_road(1).pistons(0)
-}
-
-test "the gain shows when a movement is being reduced" {
-  var row = row_on_the_road(100)
-  expect row.gain_percent() == 100
-  for frame in 100..120 { row.show(frame, _ => Motion { heave: 30_000 }) }
-  expect 5 < row.gain_percent() < 20
 }
 
 // A piston that has to slow down holds the other two back with it, and so delays what they play.

@@ -1,8 +1,9 @@
 // What a rider feels when the camera jumps between two shots.
 
 import seats { Film, FrameRate, Motion, Pistons, Rig, Row, Tuning }
-import ./helpers/films { pull, with_heave }
+import ./helpers/ride { Ride }
 import ./helpers/showing { plain, row_for, watch }
+import ./helpers/tracks { pull, with_heave }
 
 // Thirty seconds of a steady surge, with `jump` added on frame 240 and taken away on 241.
 fn cut(jump: Motion, steady: i32 = 0) -> List<Motion> {
@@ -21,11 +22,15 @@ test "a cut is over in three seconds" {
   expect seen == plain(with_heave(cut(Motion { surge: 100_000 }), 1000, 312, 312))
 }
 
-test "a cut's intended motion is the film's own" {
-  track = cut(hundred_meters)
-  var row = row_for(track)
-  _ = watch(edit row, track, 0, 241)
-  expect row.compare(0).intended == hundred_meters
+// A ride checks the limits and the intended motion on every frame.
+test "a cut breaks no limit, doesn't silence the film, and is reported as the film's own motion" {
+  jump = each(Motion { surge: 5_760_000 }, hundred_meters)
+  var ride = Ride.through(cut(jump))
+  ride.play(241)
+  expect ride.row.compare(0).intended == jump
+  ride.play(5 * 24)
+  expect ride.row.gain_percent() == 100
+  ride.play(720 - ride.row.next_frame())
 }
 
 test "a cut doesn't take the film's tilt away" {

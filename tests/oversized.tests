@@ -1,9 +1,16 @@
 // What a rider feels around a movement that's too big for the pistons.
 
 import seats { Film, FrameRate, Motion, RateTerm, Rig, Row }
-import ./helpers/films { pull, with_heave }
 import ./helpers/rigs { heights, hundredths }
-import ./helpers/showing { plain }
+import ./helpers/showing { plain, row_on_the_road }
+import ./helpers/tracks { pull, with_heave }
+
+test "the gain shows when a movement is being reduced" {
+  var row = row_on_the_road(100)
+  expect row.gain_percent() == 100
+  for frame in 100..120 { row.show(frame, _ => Motion { heave: 30_000 }) }
+  expect 5 < row.gain_percent() < 20
+}
 
 test "a crash doesn't take the tilt away" {
   fps = each(24, 120)

@@ -1,8 +1,52 @@
-// A seat that's switched off or paused returns smoothly, whatever it was doing at the time.
+// A seat that's switched off or paused returns smoothly to level, whatever it was doing at the
+// time.
 
-import seats { FrameRate, Motion, Rig, Tuning }
+import seats { Comparison, FrameRate, Motion, Rig, Tuning }
 import ./helpers/ride { Ride, Routine }
 import ./helpers/rigs { level }
+import ./helpers/showing { row_on_the_road }
+import ./helpers/tracks { pull, road }
+
+test "a seat that's switched off ignores the film, and leaves its neighbors playing" {
+  var row = row_on_the_road(50), crashing = copy row
+  row.switch_off(1)
+  crashing.switch_off(1)
+  for frame in 50..200 {
+    expect (row.pistons(1) == level) == (frame >= 50 + 72)
+    row.show(frame, road)
+    crashing.show(frame, _ => Motion { surge: -90_000, heave: 50_000 })
+    expect crashing.pistons(1) == row.pistons(1)
+  }
+
+  expect row.is_on(0) and not row.is_on(1)
+  expect row.pistons(0) == row_on_the_road(200).pistons(0) and row.pistons(2) == row.pistons(0)
+  expect row.compare(1) == Comparison { intended: road(199), felt: Motion {} }
+
+  row.switch_on(1)
+  for frame in 200..272 { row.show(frame, road) }
+  expect row.pistons(1) == row.pistons(0)
+}
+
+test "switching one seat on leaves another off" {
+  var row = row_on_the_road(50)
+  row.switch_off(0)
+  row.switch_off(1)
+  row.switch_on(1)
+  for frame in 50..122 { row.show(frame, road) }
+  expect row.pistons(0) == level and row.pistons(1) == row.pistons(2)
+}
+
+test "a pause parks the seats without using up the film" {
+  var row = row_on_the_road(50)
+  for _ in 0..73 {
+    expect not row.is_parked()
+    row.rest()
+  }
+
+  expect row.is_parked() and row.next_frame() == 50 and row.compare(0).intended == Motion {}
+  for frame in 50..122 { row.show(frame, road) }
+  expect row.pistons(0) == row_on_the_road(122).pistons(0)
+}
 
 // Switches a copy of the seat off or pauses its film, and follows the seat until it's level. For a
 // glide of more than 3 seconds, it follows just the first 3.
@@ -60,6 +104,26 @@ test "a pause that ends while the seat is still braking doesn't jolt it" {
   var unpaused = Ride([lift], FrameRate { frames: 50 })
   unpaused.play(ride.row.next_frame())
   expect ride.pose() == unpaused.pose()
+}
+
+test "a seat that's switched off while its gap is closing returns smoothly" {
+  var ride = Ride.through(pull())
+  for frame in 150..480 {
+    if frame == 170 { ride.row.switch_off(0) }
+    ride.tick(frame)
+    if frame >= 170 { expect ride.jolt() <= 1570.0 }
+    if frame >= 241 { expect ride.pose() == level }
+  }
+}
+
+test "a seat that's switched off in the middle of a crash still brakes gently" (
+  forces: [(i16, i16, i16); 6],
+  off_at: u8,
+) {
+  shots = forces.map(((surge, sway, heave)) => Motion { surge, sway, heave })
+  var ride = Ride(shots, FrameRate { frames: 50 })
+  ride.play(off_at)
+  expect_smooth_return(ride, is_pause: false)
 }
 
 test "any seat returns smoothly, after any drops, pauses and switching" (

@@ -1,7 +1,7 @@
 // A way to show a track, and to list what each frame did to a seat.
 
-import seats { Film, FrameRate, Motion, Pistons, RateTerm, Rig, Row }
-import ./films { shaky }
+import seats { Film, FrameRate, Motion, Percent, Pistons, RateTerm, Rig, Row }
+import ./tracks { road, shaky }
 
 // A frame that was shown, and what it did to seat 0.
 pub data Seen { frame: Int, pistons: Pistons, felt: Motion, gain_percent: Int }
@@ -14,6 +14,20 @@ pub fn Seen.on(row: Row) -> Seen {
 
 pub fn row_for(track: [Motion], fps: RateTerm = 24, rig: Rig = Rig {}) -> Row {
   Row(Film { frame_count: track.size, rate: FrameRate { frames: fps } }, 2, rig)
+}
+
+// A seat for each of these strengths.
+pub fn row_at(track: [Motion], strengths: [Percent]) -> Row {
+  var row = Row(Film { frame_count: track.size, rate: FrameRate { frames: 24 } }, strengths.size)
+  for seat, percent in strengths { row.set_strength(seat, percent) }
+  row
+}
+
+// Three seats, once so many frames of the road have been shown.
+pub fn row_on_the_road(frames_shown: Int) -> Row {
+  var row = Row(Film { frame_count: 1000, rate: FrameRate { frames: 24 } }, seat_count: 3)
+  for frame in 0..frames_shown { row.show(frame, road) }
+  row
 }
 
 // Shows the frames from `first` up to `end`.

@@ -1,4 +1,4 @@
-// The films that the tests share.
+// The films that the tests share. Most are tracks, which have a motion for each frame.
 
 import random
 import seats { Motion, RateTerm }
@@ -22,6 +22,16 @@ pub fn repeating(forces: [(Int, Int, Int)], frame_count: Size) -> List<Motion> {
 
 // Thirty seconds of the pull, with a sideways rumble that turns around on every frame.
 pub fn shaky() -> List<Motion> { repeating([(1000, 1000, 0), (1000, -1000, 0)], 720) }
+
+// A winding, bumpy road that the standard rig can play at full size.
+pub fn road(frame: Size) -> Motion {
+  Motion { surge: wave(frame, 700, 31), sway: wave(frame, 600, 17), heave: wave(frame, 900, 3) }
+}
+
+fn wave(frame: Int, size: Int, frames_per_radian: Int) -> i32 {
+  value = F64(size) * (F64(frame) / F64(frames_per_radian)).cos()
+  i32(value.to_int() else panic("a cosine is finite"))
+}
 
 // A force of up to `greatest` either way, on each axis.
 pub fn random_motion(edit rng: random.Rng, greatest: Int) -> Motion {

@@ -1,9 +1,23 @@
-// Coming back in step while a hard rumble keeps the pistons at their limits.
+// Once drops and stalls stop, a seat comes exactly back in step, whatever the film does.
 
 import random
-import seats { Film, FrameRate, Motion, RateTerm, Row }
-import ./helpers/films { random_motion, repeating }
-import ./helpers/showing { plain, row_for, watch }
+import seats { Film, FrameRate, Motion, RateTerm, Rig, Row, Tuning }
+import ./helpers/pair { Pair, Projection }
+import ./helpers/ride { Ride }
+import ./helpers/rigs { level, quick_enough, switch_frames }
+import ./helpers/showing { plain, row_for, row_on_the_road, watch }
+import ./helpers/tracks { random_motion, repeating, road }
+
+test "after dropped frames, the seats are where they would have been in 3 seconds" {
+  var row = row_on_the_road(50)
+  resumed = each(51, 60, 500)
+  for frame in resumed..resumed + 72 {
+    row.show(frame, road)
+    expect row.compare(0).intended == road(frame)
+  }
+
+  expect row.pistons(0) == row_on_the_road(resumed + 72).pistons(0)
+}
 
 // Interrupts a film before frame `at`, and expects the seat to be in step from `in_step` to the
 // end.
@@ -77,5 +91,31 @@ test "a seat is in step within 10 seconds of a drop or a stall, however hard the
 
       expect row.pistons(0) == full.pistons(0)
     }
+  }
+}
+
+test "on any rig, a seat comes exactly back in step, even if the film stays at the rig's limits" (
+  rig: Rig,
+  tuning: Tuning,
+  rate: FrameRate,
+  shots: [Motion; 5],
+  actions: [Projection; 6],
+  pause_before: u8,
+  pause_ms: u16,
+) {
+  var pair = Pair(Ride(shots, rate, quick_enough(rig, rate), tuning))
+  for i, action in actions {
+    // A pause of over half a second starts a fade-in, which the later actions may interrupt.
+    if i == pause_before {
+      for _ in 0..rate.frames_in(1s + pause_ms % 501 * 1ms) { pair.seat.tick(none) }
+    }
+
+    pair.act(action)
+  }
+
+  pair.play(3 * switch_frames(pair.seat.row.rig, rate) + 100)
+  for _ in 0..100 {
+    expect pair.gap() == level
+    pair.play(1)
   }
 }

@@ -1,12 +1,13 @@
-// A vibration that's interrupted again and again, beside its plain showing.
+// No pattern of drops and stalls turns a vibration into a lasting tilt or lift, since a seat that
+// drifts from the film is nudged back.
 
 import math { tau }
 import random
 import seats { Motion, Pistons, RateTerm }
-import ./helpers/films { random_motion, repeating, shaky, with_heave }
 import ./helpers/ride { Ride }
 import ./helpers/rigs { level, mm }
 import ./helpers/showing { Seen, plain }
+import ./helpers/tracks { random_motion, repeating, shaky, with_heave }
 
 // What the projector does about a frame. A stall is so many rests before it's shown.
 type Fate = shown | dropped | rested | stalled(Rests)

@@ -1,8 +1,9 @@
-// What must never happen to a rider, checked from outside the package on the worst of films.
+// No piston goes past its travel or its top speed, even in the worst of films. A `Ride` checks
+// that on every frame.
 
 import seats { FrameRate, Motion, Rig, Tuning }
 import ./helpers/ride { Action, Frames, Ride }
-import ./helpers/rigs { level, switch_frames }
+import ./helpers/rigs { switch_frames }
 
 test "no showing breaks a limit, and the seats always park afterward" (
   rig: Rig,
@@ -48,33 +49,4 @@ test "the largest accelerations fit the arithmetic at the ends of every setting"
   ride.play(310)
   ride.row.switch_off(1)
   ride.play(390)
-}
-
-test "a seat that's switched off in the middle of a crash still brakes gently" (
-  forces: [(i16, i16, i16); 6],
-  off_at: u8,
-) {
-  shots = forces.map(((surge, sway, heave)) => Motion { surge, sway, heave })
-  var ride = Ride(shots, FrameRate { frames: 50 })
-  ride.play(off_at)
-  ride.row.switch_off(0)
-  for _ in 0..150 {
-    ride.play()
-
-    // Losing the top speed in a fifth of a second takes 1.5 m/s². A dead stop would take 15.
-    expect ride.jolt() < 1600.0
-  }
-
-  expect ride.pose() == level
-}
-
-test "a cut between two shots doesn't silence the rest of the film" {
-  // The camera jumps 10 meters in one frame.
-  var track = List.filled(240, Motion {})
-  (track[24].surge, track[25].surge) = (5_760_000, -5_760_000)
-  var ride = Ride.through(track)
-  for frame in 0..240 {
-    ride.tick(frame)
-    if frame == 24 + 5 * 24 { expect ride.row.gain_percent() == 100 }
-  }
 }
