@@ -4,7 +4,7 @@ fn AxisScore.means(self) -> (Int, Int, Int)? {
 
 expect Score().surge.mean_error() is none
 
-test "each axis is averaged by size, so opposite errors don't cancel" {
+test "a score averages each axis by size, so opposite errors don't cancel" {
   var score = Score()
   score.add(Comparison {
     intended: Motion { surge: 100, sway: 8 },
@@ -17,7 +17,7 @@ test "each axis is averaged by size, so opposite errors don't cancel" {
   expect score.heave.means() == (0, 1, 1)
 }
 
-test "the widest gap fits" {
+test "a score has room for the greatest difference between intended and felt motion" {
   var score = Score()
   intended = Motion { heave: i32.min_value() }
   score.add(Comparison { intended, felt: Motion { heave: i32.max_value() } })

@@ -4,7 +4,7 @@ import ./rig { Rig }
 
 fn film_at(frame: Int) -> Pose { rocking(frame, 20 * mm) }
 
-test "a seat that's overdue catches up gently" (tenths: (i8, i8, i8), first: u8) {
+test "a seat whose gap is overdue catches up gently" (tenths: (i8, i8, i8), first: u8) {
   drive = Drive(Rig {}, FrameRate { frames: 50 })
   (front, left, right) = (Int(tenths.0), Int(tenths.1), Int(tenths.2))
   var size = Pistons { front: front * mm / 10, left: left * mm / 10, right: right * mm / 10 }

@@ -5,7 +5,7 @@ test "one piston that's over the limit reduces all three" {
   expect pose.shrunk_to(0) == level
 }
 
-test "all three arrive on the same frame" {
+test "three pistons that move toward a goal arrive on the same frame" {
   goal = Pistons { front: 900, left: -300, right: 30 }
   first = level.toward(goal, 300)
   second = first.toward(goal, 300)

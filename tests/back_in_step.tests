@@ -44,7 +44,7 @@ test "one dropped frame doesn't leave a seat out of step with a rumble that fits
   expect_in_step(track, 24, at, in_step, dropped: 1)
 }
 
-test "nor with one that has to be reduced" {
+test "one dropped frame doesn't leave a seat out of step with a rumble that has to be reduced" {
   forces = [
     (-5000, 10_000, -3000),
     (-3000, -3000, 9000),
@@ -54,12 +54,12 @@ test "nor with one that has to be reduced" {
   expect_in_step(repeating(forces, 2400), 24, at: 240, in_step: 481, dropped: 1)
 }
 
-test "nor at 48 frames a second" {
+test "one dropped frame doesn't leave a seat out of step with a rumble at 48 frames a second" {
   forces = [(-9000, 1000, -7000), (9000, 3000, -6000), (3000, 7000, 4000), (3000, -11_000, 9000)]
   expect_in_step(repeating(forces, 4800), 48, at: 481, in_step: 962, dropped: 1)
 }
 
-test "nor does one stall" {
+test "one stall doesn't leave a seat out of step with a hard rumble" {
   forces = [(-1511, 21_550, 0), (-1511, 0, -32_682), (-1511, 0, 0)]
   expect_in_step(repeating(forces, 4800), 48, at: 481, in_step: 961, rests: 11)
 }

@@ -60,18 +60,18 @@ fn sine(size: Int, hertz: Int, frame: Int, fps: Int) -> i32 {
   i32(value.round().to_int() else panic("a sine is finite"))
 }
 
-test "regular drops or rests don't turn a rumble into a tilt" {
+test "regular drops or rests don't turn a sideways rumble into a tilt" {
   track = repeating([(0, 1000, 0), (0, -1000, 0)], 720)
   (count, fate) = each((2, Fate.dropped), (2, Fate.rested), (6, Fate.dropped), (10, Fate.dropped))
   expect farthest(gentle_gaps(track, 24, frame => last_of_every(count, frame, fate))) <= 10 * mm
 }
 
-test "nor into a lift" {
+test "regular drops don't turn an up-and-down rumble into a lift" {
   track = repeating([(0, 0, 1000), (0, 0, -1000)], 720)
   expect farthest(gentle_gaps(track, 24, frame => last_of_every(2, frame))) <= 10 * mm
 }
 
-test "a sine wave that loses the same part of each swing stays near plain" {
+test "a seat stays near the film when a sine wave loses the same part of each swing" {
   sway = List.filled_by(720, frame => Motion { sway: sine(1000, 8, frame, 24) })
   expect farthest(gentle_gaps(sway, 24, frame => last_of_every(3, frame))) <= 10 * mm
   heave = List.filled_by(3600, frame => Motion { heave: sine(2000, 10, frame, 60) })

@@ -205,7 +205,7 @@ test "a seat that was off for any of a stall fades in" {
   expect bump_felt(row) < 10
 }
 
-test "a seat that's fading in goes on from the strength that it had before a stall" {
+test "a fade-in goes on from where it was before a stall" {
   var row = row_before(bump_at - 36)
   row.switch_off(0)
   row.show(bump_at - 36, camera)
@@ -248,7 +248,7 @@ fn Pair.gentle(self) -> Int {
 
 // Matching the plain seat's acceleration on every frame also means that no sudden motion is late or
 // muted.
-test "an interruption adds only a gentle acceleration, and is made up in 3 seconds" (
+test "a drop or a stall adds only a gentle acceleration, and is made up in 3 seconds" (
   frames: UsualRate,
   forces: [(i16, i16, i16); 5],
   actions: [Projection; 8],
@@ -269,7 +269,7 @@ test "an interruption adds only a gentle acceleration, and is made up in 3 secon
   expect pair.worst_jolt * frames * frames <= pair.gentle()
 }
 
-test "interruptions that keep coming add only a nudge to that, and the last is made up as soon" (
+test "repeated drops and stalls add no more than a nudge, and the last is made up in 3 seconds" (
   frames: UsualRate,
   forces: [(i16, i16, i16); 5],
   actions: [Projection; 8],

@@ -18,7 +18,7 @@ fn show(edit row: Row, frame: Int) { row.show(frame, _ => Motion { surge: 1000 }
 
 fn is_level(row: Row) -> Bool { row.pistons(0) == level and row.pistons(1) == level }
 
-test "every seat is off at once, and level after a second, and keeps its strength" {
+test "an evacuated seat is off at once, is level after a second, and keeps its strength" {
   fps: RateTerm = each(24, 120)
   var row = Row(Film { frame_count: 20 * fps, rate: FrameRate { frames: fps } }, 3)
   row.set_strength(1, 50)
@@ -45,7 +45,7 @@ test "every seat is off at once, and level after a second, and keeps its strengt
   expect (row.strength(0), row.strength(1), row.strength(2)) == (100, 50, 0)
 }
 
-test "the second is rounded up to a whole frame" {
+test "an evacuation's second is rounded up to a whole frame" {
   (frames, seconds, needed) = each((24_000, 1001, 24), (25, 2, 13), (3, 2, 2), (1, 1, 1))
   var row = Row(Film { frame_count: 1000, rate: FrameRate { frames, seconds } }, 2)
   for frame in 0..240 { show(edit row, frame) }
@@ -56,7 +56,7 @@ test "the second is rounded up to a whole frame" {
   }
 }
 
-test "rests count toward the second, even if the seats were on their way to level" {
+test "rests count toward an evacuation's second, even if the seats were on their way to level" {
   var row = pulled_until(240)
   row.set_house_limit(80)
   earlier = each(0, 12, 13, 47)
@@ -70,7 +70,7 @@ test "rests count toward the second, even if the seats were on their way to leve
   expect row.next_frame() == 240 and row.house_limit() == 80
 }
 
-test "a seat that's already off is hurried, unless it would be level as soon" {
+test "an evacuation shortens the glide of a seat that's already off, unless it's nearly over" {
   var row = pulled_until(180)
   row.switch_off(0)
   for frame in 180..228 { show(edit row, frame) }
@@ -99,7 +99,7 @@ test "evacuating again, or switching off, does nothing to an evacuated seat" {
   }
 }
 
-test "a seat that's switched on afterward fades in, and is switched off, in the usual time" {
+test "after an evacuation, a seat fades in and is switched off in the usual time" {
   var row = pulled_until(240), calm = pulled_until(120)
   calm.switch_off(0)
   for frame in 120..240 { show(edit calm, frame) }
@@ -124,7 +124,7 @@ test "a seat that's switched on afterward fades in, and is switched off, in the 
   }
 }
 
-test "dropped frames don't count toward the second" {
+test "dropped frames don't count toward an evacuation's second" {
   var row = pulled_until(240)
   row.evacuate()
   for frame in 240..480 {
@@ -146,7 +146,7 @@ test "a row that's evacuated before the film never moves" {
   }
 }
 
-test "on slow pistons, only a seat that's too far from level takes longer" {
+test "on slow pistons, only a seat that's too far from level takes over a second to evacuate" {
   // A switch-off takes 4 s here. A second's glide from 30.57 mm would reach 46 mm/s, so the first
   // seat needs 1.53 s, and the second, which is half as far, only needs 0.76.
   var ride = Ride([Motion { surge: 1000 }], FrameRate { frames: 24 }, Rig { speed_mm_per_s: 30 })
@@ -162,7 +162,7 @@ test "on slow pistons, only a seat that's too far from level takes longer" {
   }
 }
 
-test "pistons that are only just quick enough are level in a second" {
+test "pistons that are only just quick enough are evacuated in a second" {
   (speed_mm_per_s, needed) = each((46, 24), (45, 25))
   var row = row_for(pull(), rig: Rig { speed_mm_per_s })
   for frame in 0..240 { show(edit row, frame) }
@@ -215,19 +215,19 @@ fn expect_good_evacuation(ride: Ride) {
   farthest = F64(ride.pose().reach()) + F64(ride.step.reach()) * ride.frames_per_second() / 10.0
   seconds = max(1.0, 1.51 * min(farthest / 1e6, travel) / speed)
 
-  var hurried = copy ride, calm = copy ride
-  hurried.row.evacuate()
+  var evacuated = copy ride, calm = copy ride
+  evacuated.row.evacuate()
   calm.row.switch_off(0)
   for done in 1..=rate.frames_in(3s) {
     frame: Int? = if done % 7 == 0 { none } else { calm.row.next_frame() + Int(done % 11 == 0) }
-    hurried.tick(frame)
+    evacuated.tick(frame)
     calm.tick(frame)
-    expect hurried.jolt() <= allowed
+    expect evacuated.jolt() <= allowed
     for piston, height in heights(calm.pose()) {
-      expect min(height, 0) <= heights(hurried.pose())[piston] <= max(height, 0)
+      expect min(height, 0) <= heights(evacuated.pose())[piston] <= max(height, 0)
     }
 
-    if F64(done) >= seconds * ride.frames_per_second() { expect hurried.pose() == level }
+    if F64(done) >= seconds * ride.frames_per_second() { expect evacuated.pose() == level }
   }
 }
 
@@ -246,7 +246,7 @@ test "any seat is evacuated smoothly, on time, and never behind a switch-off" (
   }
 }
 
-test "so is a seat in a rough film, at every moment of its way back from a switch-off" {
+test "a seat in a rough film is evacuated smoothly and on time, at every moment of a switch-off" {
   set_time_limit(120s)
   rig = each(Rig {}, Rig { speed_mm_per_s: 40 }, Rig { travel_mm: 5 })
   rate = FrameRate { frames: each(2, 6, 24, 50) }
@@ -263,7 +263,7 @@ test "so is a seat in a rough film, at every moment of its way back from a switc
   }
 }
 
-test "a seat that's within nanometers of level is never behind a switch-off either" {
+test "a seat that's evacuated within nanometers of level is never behind a switch-off" {
   var ride = Ride([Motion { surge: each(1, 30) }], FrameRate { frames: 120 })
   ride.row.set_strength(0, 1)
   ride.play(1200)
@@ -274,7 +274,7 @@ test "a seat that's within nanometers of level is never behind a switch-off eith
   }
 }
 
-test "a seat that's switched on partway fades in gently, and then takes 3 s to switch off" {
+test "a seat that's switched on during an evacuation fades in gently, and takes 3 s to switch off" {
   var ride = Ride.tilted(), full = Ride.tilted()
   ride.row.evacuate()
   (evacuated_for, rests) = (each(0..60), each(0, 5))
@@ -296,7 +296,7 @@ test "a seat that's switched on partway fades in gently, and then takes 3 s to s
   }
 }
 
-test "a seat that was switched on again can be evacuated again" {
+test "a seat that was switched on during an evacuation can be evacuated again" {
   var ride = Ride.tilted()
   ride.row.evacuate()
   ride.play(20)

@@ -42,7 +42,7 @@ test "on any rig, a seat plays exactly its share of any film" (
   }
 }
 
-test "a seat that's set while it's off levels as before, and fades straight in to its strength" {
+test "a seat whose strength is set while it's off levels as usual, and fades straight in to it" {
   track = pull()
   var row = row_for(track)
   for full in plain(track) {
@@ -82,7 +82,7 @@ test "a late start is at the seat's own strength from its first frame" {
   }
 }
 
-test "a seat at 0 stays level through drops, stalls and pauses" {
+test "a seat at a strength of 0 stays level through drops, stalls and pauses" {
   track = with_heave(pull(), 20_000, 100, 110)
   var row = row_at(track, [0])
   _ = watch(edit row, track, 0, 103)

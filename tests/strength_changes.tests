@@ -28,7 +28,7 @@ test "a seat eases to a new strength, and feels a bump on the way" {
   }
 }
 
-test "a setting that's undone before the next frame does nothing" {
+test "a change of strength that's undone before the next frame does nothing" {
   track = pull()
   var row = row_for(track)
   _ = watch(edit row, track, 0, 100)
@@ -41,7 +41,7 @@ test "a setting that's undone before the next frame does nothing" {
   }
 }
 
-test "a change that's under way doesn't alter the way back to level, or outlast a pause" {
+test "a change of strength doesn't alter the way back to level, or outlast a pause" {
   track = with_heave(pull(), 1000, 185, 185)
   var row = row_for(track), always_weak = row_at(track, [20])
   _ = watch(edit row, track, 0, 140)
@@ -99,7 +99,7 @@ test "a strength that's changed back and forth doesn't jolt the seat" {
   }
 }
 
-test "a further change is as smooth as the first, and stays within what was asked for" {
+test "a second change of strength is as smooth as the first, and stays within what was asked for" {
   track = pull()
   var row = row_for(track)
   var surge = watch(edit row, track, 0, 240)[239].felt.surge
@@ -129,7 +129,7 @@ test "a rider who can't leave the setting alone still gets a weaker ride" {
   expect row.pistons(0).front <= share_of(row.pistons(1), 15).front
 }
 
-test "a change carries on through a stall and a drop" {
+test "a change of strength carries on through a stall and a drop" {
   track = pull()
   var row = row_for(track)
   _ = watch(edit row, track, 0, 240)
@@ -145,7 +145,7 @@ test "a change carries on through a stall and a drop" {
   }
 }
 
-test "a change that's made during a fade-in or a late start takes the usual time" {
+test "a change of strength during a fade-in or a late start takes the usual time" {
   track = pull()
   var row = row_for(track)
   if each(false, true) {
@@ -164,7 +164,7 @@ test "a change that's made during a fade-in or a late start takes the usual time
   }
 }
 
-test "dropped frames and rests count toward a change's time" {
+test "dropped frames and rests count toward the time of a change of strength" {
   (rests, dropped) = each((0, 0), (12, 0), (0, 34), (12, 22))
   bump = 275 - rests
   track = with_heave(pull(), 1000, bump, bump)
@@ -179,7 +179,7 @@ test "dropped frames and rests count toward a change's time" {
   expect 690 <= seen[seen.size - 1].felt.heave <= 710
 }
 
-test "a change that's made just before a drop still starts from the old strength" {
+test "a change of strength just before a drop still starts from the old strength" {
   track = with_heave(pull(), 1000, 400, 400)
   var row = row_at(track, [20])
   _ = watch(edit row, track, 0, 240)
@@ -187,7 +187,7 @@ test "a change that's made just before a drop still starts from the old strength
   expect 190 <= watch(edit row, track, 400, 401)[0].felt.heave <= 210
 }
 
-test "a setting that leaves the lower of the two alone does nothing, even during a change" {
+test "a setting that leaves a seat's share alone does nothing, even during a change of strength" {
   track = pull()
   var row = row_for(track)
   _ = watch(edit row, track, 0, 100)
@@ -203,7 +203,7 @@ test "a setting that leaves the lower of the two alone does nothing, even during
   }
 }
 
-test "changes in a rough film don't jolt the seat, even when a limit holds it back" {
+test "changes of strength in a rough film don't jolt the seat, even when a limit holds it back" {
   set_time_limit(120s)
 
   // The first figure is mostly that of scaling a piston that's at its top speed. The second is that
@@ -230,7 +230,7 @@ test "changes in a rough film don't jolt the seat, even when a limit holds it ba
   }
 }
 
-test "changes among drops, stalls, pauses and switches add only a gentle acceleration" (
+test "changes of strength among drops, rests and switches add only a gentle acceleration" (
   actions: [Routine; 24],
 ) {
   var ride = Ride.tilted()

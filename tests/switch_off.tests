@@ -68,7 +68,7 @@ fn expect_smooth_return(ride: Ride, is_pause: Bool) {
 
 const lift = Motion { heave: 4000 }
 
-test "a seat that's catching up after dropped frames doesn't run into the end of its travel" {
+test "a seat that's switched off just after a long drop doesn't run into the end of its travel" {
   var ride = Ride([lift], FrameRate { frames: 50 })
   ride.tick(0)
   for frame in 35..=42 { ride.tick(frame) }
@@ -81,7 +81,7 @@ test "a seat that's catching up after dropped frames doesn't run into the end of
   expect ride.pose() == level
 }
 
-test "a seat returns smoothly from every moment of a catch-up" {
+test "a seat returns smoothly to level from each of the first frames after a long drop" {
   camera = each(lift, Motion { heave: -30_000 }, Motion { surge: 20_000, heave: 3000 })
   var ride = Ride([camera], FrameRate { frames: each(24, 50, 120) })
   ride.tick(0)
@@ -126,7 +126,7 @@ test "a seat that's switched off in the middle of a crash still brakes gently" (
   expect_smooth_return(ride, is_pause: false)
 }
 
-test "any seat returns smoothly, after any drops, pauses and switching" (
+test "any seat returns smoothly to level, after any drops, rests, switching and settings" (
   rig: Rig,
   tuning: Tuning,
   rate: FrameRate,
