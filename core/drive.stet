@@ -6,8 +6,7 @@ import ./film { FrameRate }
 import ./fixed { Share }
 import ./pistons { Pistons, is_within_at, part_of }
 import ./proofs/curve { cancel }
-import ./rig { Limits, NearPose, Pose, Rig, Step, WantedPose }
-import ./fixed
+import ./rig { Limits, NearPose, Pose, Rig, Step }
 
 // How long a seat takes to lose the speed that it had when it was switched.
 const brake_time = 200ms
@@ -99,7 +98,7 @@ inline fn Drive.twice_stop(self, pose: NearPose, step: Pistons) -> Pistons {
 }
 
 // Where one frame takes a seat that's making for `goal`.
-internal inline fn Drive.next_pose(self, from: Pose, goal: WantedPose, is_following: Bool) -> Pose {
+internal inline fn Drive.next_pose(self, from: Pose, goal: NearPose, is_following: Bool) -> Pose {
   proved require from.is_within(@limits.travel)
 
   claim result.is_within(@limits.travel) and result.is_near(from, @limits.step)

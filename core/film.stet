@@ -8,6 +8,10 @@ pub data Motion {
   heave: i32 = 0,  // up
 }
 
+// The greatest force that's played on any axis, in mm/s². A cut between shots can have hundreds of
+// times as much, which the filters would take many seconds to forget.
+internal const max_force = 100_000
+
 pub type RateTerm = Int where 1 <= it <= 1_000_000
 
 // So many frames in so many seconds, from 1 to 1000 a second. It's a ratio so that a rate such as

@@ -105,13 +105,16 @@ fn ceiling(pose: Parts, previous: Parts, drive: Drive) -> Share {
 }
 
 // Where a seat would come to rest if it began to brake after taking `step` to reach `pose`.
-// A distance that's too far for an Int is cut short, since its ceiling is zero either way.
+//
+// This is half of `Drive.twice_stop`, but with the braking distance rounded toward zero. That one
+// has to be exact, since it keeps a piston within its travel. Here the clearance covers the half
+// nanometer. Using the exact one would change the gain slightly, and the pistons with it.
 inline fn stopping_point(pose: Pistons, step: Pistons, drive: Drive) -> Pistons {
-  frames = drive.brake_frames - 1
+  half_steps = drive.brake_frames - 1
   Pistons {
-    front: pose.front + step.front.saturating_mul(frames) / 2,
-    left: pose.left + step.left.saturating_mul(frames) / 2,
-    right: pose.right + step.right.saturating_mul(frames) / 2,
+    front: pose.front + step.front * half_steps / 2,
+    left: pose.left + step.left * half_steps / 2,
+    right: pose.right + step.right * half_steps / 2,
   }
 }
 

@@ -93,7 +93,7 @@ internal fn Pistons.toward(self, goal: Pistons, max_step: Size) -> Pistons {
 
 // How much of the straight way to `goal` can be gone before a piston goes out past `limit`.
 internal inline fn Pistons.share_toward(self, goal: Pistons, limit: Size) -> Share {
-  require @fits(1 << 55) and goal.fits(3 << 61) and limit <= 1 << 50
+  require @fits(1 << 55) and goal.fits(1 << 55) and limit <= 1 << 50
 
   claim if goal.is_within(limit) { result == fixed.one }
   claim if @is_within(limit) {
@@ -107,7 +107,7 @@ internal inline fn Pistons.share_toward(self, goal: Pistons, limit: Size) -> Sha
 }
 
 inline fn share_toward(height: Int, goal: Int, limit: Size) -> Share {
-  require -(1 << 55) <= height <= 1 << 55 and -(3 << 61) <= goal <= 3 << 61 and limit <= 1 << 50
+  require -(1 << 55) <= height <= 1 << 55 and -(1 << 55) <= goal <= 1 << 55 and limit <= 1 << 50
 
   claim if -limit <= goal <= limit { result == fixed.one }
   claim if -limit <= height <= limit {

@@ -7,7 +7,7 @@
 //        left     right
 //          ├─width─┤
 
-import ./film { FrameRate, Motion }
+import ./film { FrameRate, Motion, max_force }
 import ./fixed { Share }
 import ./pistons { Pistons }
 
@@ -42,19 +42,19 @@ pub data Limits { travel: Size, step: Size }
 // and would hold back a shove on the other two.
 internal const clearance = 500_000
 
-// The farthest, in nanometers, that the largest acceleration could ask to move a rider.
-internal const max_shove = (1 << 32) * nm_per_mm
+// The farthest, in nanometers, that a shove or a lift can ask to move a rider. That's a swing from
+// the greatest force one way to the greatest the other, with the longest push, of one second.
+const max_shove = 2 * max_force * nm_per_mm
 internal type Distance = Int where -max_shove <= it <= max_shove
 
 // The sine of a small angle, in billionths. Until the gain has reduced it, it may be far above 1.
-internal type Angle = Int where -(1 << 55) <= it <= 1 << 55
+internal type Angle = Int where -(1 << 40) <= it <= 1 << 40
 
 // How far the seat is tipped.
 internal data Lean { forward: Angle = 0, right: Angle = 0 }
 
 // Heights that some lift and lean ask for, whatever the pistons' limits.
-pub type WantedPose = Pistons where it.fits(max_wanted)
-internal const max_wanted = 1 << 57
+pub type WantedPose = Pistons where it.fits(1 << 42)
 
 // Heights that some rig can reach, and the step between two of those.
 internal type Pose = Pistons where it.fits(max_travel)

@@ -6,7 +6,7 @@
 //
 // Every stage only moves toward its input, so none can ring, drift or overflow.
 
-import ./film { FrameRate, Motion }
+import ./film { FrameRate, Motion, max_force }
 import ./fixed { Share, approach }
 import ./pistons { Pistons, level }
 import ./rig { Angle, Distance, Lean, Pose, Rig, WantedPose, clearance, gravity, nm_per_mm }
@@ -48,10 +48,6 @@ pub spec fn Parts.at_gain(self, gain: Int) -> Pistons {
     right: @tilt.right + reduced.right,
   }
 }
-
-// The greatest force that's played on any axis, in mm/s². A cut between shots can have hundreds of
-// times as much, which the filters would take many seconds to forget.
-const max_force = 100_000
 
 type Force = Int where -max_force <= it <= max_force
 
