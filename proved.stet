@@ -1,8 +1,8 @@
 // Laws about whole showings. This file is only here for its proofs, and users can't import it.
 
 import ./core/drive {
-  Drive, is_gentle, is_gentle_in_a_hurry, is_time_to_evacuate, is_time_to_level,
-  evacuation_is_over_in, glide_is_over_in, max_hurried_speedup_is_gentle, max_speedup_is_gentle,
+  Drive, is_gentle, is_gentle_for_evacuation, is_time_to_evacuate, is_time_to_level,
+  evacuation_is_over_in, glide_is_over_in, max_evacuation_speedup_is_gentle, max_speedup_is_gentle,
 }
 import ./core/pistons { Pistons, level }
 import ./core/washout { Washout }
@@ -10,7 +10,7 @@ import ./seats { Film, FrameRate, Motion, Percent, Rig, Row, Tuning, is_no_farth
 
 // What happens in one frame's time: a frame is shown, or none in a pause, and switches, settings
 // and the alarm may be used.
-pub data Tick {
+pub data Events {
   frame: Int?,
   switched_on: Size?,
   switched_off: Size?,
@@ -21,40 +21,40 @@ pub data Tick {
 
 // A seat that's switched off ends up exactly level, whatever it was doing, whatever is shown next,
 // and whatever its neighbors do.
-pub fn switch_off_and_wait(edit row: Row, seat: Size, track: [Motion], ticks: [Tick]) {
+pub fn switch_off_and_wait(edit row: Row, seat: Size, track: [Motion], timeline: [Events]) {
   require seat < row.seat_count()
 
-  spec is_enough = is_time_to_level((old row).rig, (old row).film.rate, ticks.size)
+  spec is_enough = is_time_to_level((old row).rig, (old row).film.rate, timeline.size)
   claim if succeeds and is_enough { row.pistons(seat) == level }
 
   // Without this step, the prover needs its longer search to start the loop.
-  proof glide_is_over_in(row.rig, row.film.rate, ticks.size)
+  proof glide_is_over_in(row.rig, row.film.rate, timeline.size)
   row.switch_off(seat)
-  for done, tick in ticks {
+  for done, events in timeline {
     invariant seat < row.seat_count() and not row.is_on(seat)
-    invariant if is_enough { row.can_level_in(seat, ticks.size - done) }
+    invariant if is_enough { row.can_level_in(seat, timeline.size - done) }
 
-    pass(edit row, tick, seat, track)
+    pass(edit row, events, seat, track)
   }
 }
 
 // An evacuation levels every seat sooner, and it stays level until it's switched on.
-pub fn evacuate_and_wait(edit row: Row, seat: Size, track: [Motion], ticks: [Tick]) {
+pub fn evacuate_and_wait(edit row: Row, seat: Size, track: [Motion], timeline: [Events]) {
   require seat < row.seat_count()
 
-  spec is_enough = is_time_to_evacuate((old row).rig, (old row).film.rate, ticks.size)
+  spec is_enough = is_time_to_evacuate((old row).rig, (old row).film.rate, timeline.size)
   claim if succeeds and is_enough { row.pistons(seat) == level }
 
-  proof evacuation_is_over_in(row.rig, row.film.rate, ticks.size)
+  proof evacuation_is_over_in(row.rig, row.film.rate, timeline.size)
   row.evacuate()
 
   // This step only makes the proof quicker.
   prove row.can_level_in(seat, Drive(row.rig, row.film.rate).longest_evacuation())
-  for done, tick in ticks {
+  for done, events in timeline {
     invariant seat < row.seat_count() and not row.is_on(seat)
-    invariant if is_enough { row.can_level_in(seat, ticks.size - done) }
+    invariant if is_enough { row.can_level_in(seat, timeline.size - done) }
 
-    pass(edit row, tick, seat, track)
+    pass(edit row, events, seat, track)
   }
 }
 
@@ -64,46 +64,46 @@ pub fn evacuate_or_switch_off(
   row: Row,
   seat: Size,
   track: [Motion],
-  ticks: [Tick],
+  timeline: [Events],
 ) -> (Pistons, Pistons) {
   require seat < row.seat_count()
 
-  claim if succeeds and not row.is_hurried(seat) { result.0.is_between(level, result.1) }
+  claim if succeeds and not row.is_in_evacuation(seat) { result.0.is_between(level, result.1) }
 
   var evacuated = copy row, calm = copy row
   evacuated.evacuate()
   calm.switch_off(seat)
-  for tick in ticks {
+  for events in timeline {
     invariant evacuated.has_way_back_of(calm, seat)
     invariant not evacuated.is_on(seat) and not calm.is_on(seat)
-    invariant row.is_hurried(seat) or not calm.is_hurried(seat)
+    invariant row.is_in_evacuation(seat) or not calm.is_in_evacuation(seat)
 
-    pass(edit evacuated, tick, seat, track)
-    pass(edit calm, Tick { ..tick, is_evacuation: false }, seat, track)
+    pass(edit evacuated, events, seat, track)
+    pass(edit calm, Events { ..events, is_evacuation: false }, seat, track)
   }
 
-  proof if not row.is_hurried(seat) { is_no_farther_out_than(evacuated, calm, seat) }
+  proof if not row.is_in_evacuation(seat) { is_no_farther_out_than(evacuated, calm, seat) }
   (evacuated.pistons(seat), calm.pistons(seat))
 }
 
 // Lets a frame's time pass, in which this one seat isn't switched on.
-fn pass(edit row: Row, tick: Tick, seat: Size, track: [Motion]) {
+fn pass(edit row: Row, events: Events, seat: Size, track: [Motion]) {
   proved require seat < row.seat_count() and not row.is_on(seat)
 
   claim if succeeds {
     row.is_on_way_back_from(old row, seat) and not row.is_on(seat)
   }
 
-  claim tick.is_evacuation or (old row).is_hurried(seat) or not row.is_hurried(seat)
+  claim events.is_evacuation or (old row).is_in_evacuation(seat) or not row.is_in_evacuation(seat)
 
   spec before = row
-  if tick.switched_on is some(other) and other != seat { row.switch_on(other) }
-  if tick.switched_off is some(other) { row.switch_off(other) }
-  if tick.strength is some((other, percent)) { row.set_strength(other, percent) }
-  if tick.house_limit is some(percent) { row.set_house_limit(percent) }
-  if tick.is_evacuation { row.evacuate() }
+  if events.switched_on is some(other) and other != seat { row.switch_on(other) }
+  if events.switched_off is some(other) { row.switch_off(other) }
+  if events.strength is some((other, percent)) { row.set_strength(other, percent) }
+  if events.house_limit is some(percent) { row.set_house_limit(percent) }
+  if events.is_evacuation { row.evacuate() }
   prove row.has_way_back_of(before, seat) and not row.is_on(seat)
-  if tick.frame is some(frame) { row.show(frame, n => track[n]) } else { row.rest() }
+  if events.frame is some(frame) { row.show(frame, n => track[n]) } else { row.rest() }
 }
 
 // A pause levels every seat in that same time, and a frame later the row is parked.
@@ -131,16 +131,18 @@ pub fn returns_smoothly(
   seat: Size,
   track: [Motion],
   before: Int?,
-  tick: Int?,
+  after: Int?,
   strength: Percent,
   house_limit: Percent,
   is_evacuation: Bool,
 ) -> Int {
   require seat < row.seat_count()
 
-  spec is_hurried = is_evacuation or (old row).is_hurried(seat)
-  claim if succeeds and not is_hurried { is_gentle(old row.rig, old row.film.rate, result) }
-  claim if succeeds { is_gentle_in_a_hurry(old row.rig, old row.film.rate, result) }
+  spec is_in_evacuation = is_evacuation or (old row).is_in_evacuation(seat)
+  claim if succeeds and not is_in_evacuation { is_gentle(old row.rig, old row.film.rate, result) }
+  claim if succeeds {
+    is_gentle_for_evacuation(old row.rig, old row.film.rate, result)
+  }
 
   start = row.pistons(seat)
   if before is some(frame) { row.show(frame, n => track[n]) } else { row.rest() }
@@ -148,7 +150,7 @@ pub fn returns_smoothly(
   row.set_strength(seat, strength)
   row.set_house_limit(house_limit)
   if is_evacuation { row.evacuate() }
-  if tick is some(frame) {
+  if after is some(frame) {
     row.switch_off(seat)
     row.show(frame, n => track[n])
   } else {
@@ -156,8 +158,8 @@ pub fn returns_smoothly(
   }
 
   change = row.pistons(seat).minus(middle).minus(middle.minus(start)).reach()
-  proof if not is_hurried { max_speedup_is_gentle(row.rig, row.film.rate, change) }
-  proof max_hurried_speedup_is_gentle(row.rig, row.film.rate, change)
+  proof if not is_in_evacuation { max_speedup_is_gentle(row.rig, row.film.rate, change) }
+  proof max_evacuation_speedup_is_gentle(row.rig, row.film.rate, change)
   change
 }
 
@@ -215,15 +217,13 @@ pub fn is_never_muted(
   rests: Size,
   next_frame: Int,
 ) {
-  spec is_stall = (old row).is_at_full_strength(seat)
+  spec is_stall = (old row).is_faded_in(seat)
     and 2 * rests * (old row).film.rate.seconds <= (old row).film.rate.frames
-  claim if succeeds and is_stall { row.is_at_full_strength(seat) }
+  claim if succeeds and is_stall { row.is_faded_in(seat) }
 
   row.show(frame, n => track[n])
   for done in 0..rests {
-    invariant if is_stall {
-      row.is_at_full_strength(seat) and row.can_stall_for(rests - done)
-    }
+    invariant if is_stall { row.is_faded_in(seat) and row.can_stall_for(rests - done) }
 
     row.rest()
   }

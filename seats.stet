@@ -84,9 +84,11 @@ pub type Row {
   claim every pub method except [show] {
     @next_frame() == (old self).next_frame() and identical(@lookahead, old @lookahead)
   }
-  // Nothing but an evacuation makes a seat hurry to level.
+  // Nothing but an evacuation shortens a seat's way to level.
   claim every pub method except [evacuate] {
-    every seat in 0..@seat_count() { (old self).is_hurried(seat) or not @is_hurried(seat) }
+    every seat in 0..@seat_count() {
+      (old self).is_in_evacuation(seat) or not @is_in_evacuation(seat)
+    }
   }
   claim @drive.limits.step * @film.rate.frames
     <= @rig.speed_mm_per_s * 1_000_000 * @film.rate.seconds
@@ -124,7 +126,7 @@ pub type Row {
 
 // The seats start level and switched on, and are numbered from 0.
 pub fn Row.new(film: Film, seat_count: Size, rig: Rig = Rig {}, tuning: Tuning = Tuning {}) -> Row {
-  claim every seat in 0..seat_count { not result.is_hurried(seat) }
+  claim every seat in 0..seat_count { not result.is_in_evacuation(seat) }
 
   Row {
     film,
@@ -173,7 +175,7 @@ pub fn Row.show(edit self, frame: Int, camera: fn(Size) -> Motion) fails WrongFr
   }
 
   claim if succeeds { are_easing(@seats, old @seats, @limit, @drive) }
-  claim if succeeds { are_as_strong(@seats, old @seats) }
+  claim if succeeds { are_as_faded_in(@seats, old @seats) }
   claim if succeeds {
     every rests: Size {
       @can_stall_for(rests) == (2 * rests * @film.rate.seconds <= @film.rate.frames)
@@ -252,7 +254,7 @@ fn Row.add_frame(edit self, motion: Motion) {
 pub fn Row.rest(edit self) {
   claim are_leveling(@seats, old @seats, @drive, is_resting: true)
   claim if @next_frame() > 0 { are_easing(@seats, old @seats, @limit, @drive) }
-  claim if (old self).can_stall_for(1) { are_as_strong(@seats, old @seats) }
+  claim if (old self).can_stall_for(1) { are_as_faded_in(@seats, old @seats) }
   claim every rests: Size {
     if (old self).can_stall_for(rests + 1) { @can_stall_for(rests) }
   }
@@ -276,7 +278,7 @@ fn advance_all(edit seats: [Seat], tick: Tick, dropped: Size, house_limit: Perce
   claim are_near(seats, old seats, drive.limits.step)
   claim are_leveling(seats, old seats, drive, is_resting: tick.is_rest())
   claim are_easing(seats, old seats, house_limit, drive)
-  claim if tick is not :pause { are_as_strong(seats, old seats) }
+  claim if tick is not :pause { are_as_faded_in(seats, old seats) }
   claim if tick is :frame(lead) { are_chasing(seats, old seats, lead.pose, house_limit, drive) }
 
   for edit seat in seats { seat.play(tick, dropped, house_limit, drive) }
@@ -424,7 +426,7 @@ spec fn are_easing(now: [Seat], before: [Seat], house_limit: Percent, drive: Dri
 }
 
 // Whether no seat that's on has had a fade-in started or set back.
-spec fn are_as_strong(now: [Seat], before: [Seat]) -> Bool {
+spec fn are_as_faded_in(now: [Seat], before: [Seat]) -> Bool {
   now.size == before.size and every i, seat in now {
     if seat.is_on and before[i].fade_left() is some(frames) {
       seat.fade_left() is some(left) and 0 <= left <= frames
@@ -489,7 +491,7 @@ pub spec fn Row.has_played(self, goal: Pistons, tilt_before: Pistons, tilt: Pist
 }
 
 // Whether a seat is on and has no fade-in ahead of it, whatever its own strength is.
-pub spec fn Row.is_at_full_strength(self, seat: Size) -> Bool {
+pub spec fn Row.is_faded_in(self, seat: Size) -> Bool {
   seat < @seats.size and @seats[seat].is_on and @seats[seat].fade_left() == 0
 }
 
@@ -505,8 +507,8 @@ spec fn Row.has_played_latest(self) -> Bool {
 }
 
 // Whether a seat has been evacuated, and is still off or has yet to rejoin the film.
-pub spec fn Row.is_hurried(self, seat: Size) -> Bool {
-  seat < @seats.size and @seats[seat].is_hurried()
+pub spec fn Row.is_in_evacuation(self, seat: Size) -> Bool {
+  seat < @seats.size and @seats[seat].is_in_evacuation()
 }
 
 // Whether a switch-off would take a seat the same way to level in this row and in `other`.
@@ -526,7 +528,7 @@ pub spec fn Row.is_on_way_back_from(self, before: Row, seat: Size) -> Bool {
 }
 
 internal proof fn is_no_farther_out_than(row: Row, calm: Row, seat: Size) {
-  require row.has_way_back_of(calm, seat) and not calm.is_hurried(seat)
+  require row.has_way_back_of(calm, seat) and not calm.is_in_evacuation(seat)
 
   claim row.pistons(seat).is_between(level, calm.pistons(seat))
 
@@ -537,3 +539,8 @@ internal proof fn is_no_farther_out_than(row: Row, calm: Row, seat: Size) {
 pub spec fn Row.can_level_in(self, seat: Int, frames: Int) -> Bool {
   0 <= seat < @seats.size and @seats[seat].frames_to_level(@drive) <= max(frames, 0)
 }
+
+// These were the first names of two terms above. They stay so that callers' claims still build.
+pub spec fn Row.is_at_full_strength(self, seat: Size) -> Bool { @is_faded_in(seat) }
+
+pub spec fn Row.is_hurried(self, seat: Size) -> Bool { @is_in_evacuation(seat) }

@@ -16,7 +16,7 @@ pub type Score {
 pub type AxisScore { frames: Size = 0, intended: i128 = 0, felt: i128 = 0, error: i128 = 0 }
   where is_sum(intended, frames) and is_sum(felt, frames) and is_sum(error, frames)
 
-// Whether so many frames could add up to this. No gap between two i32s is over 2³².
+// Whether so many frames could add up to this. No two i32s differ by over 2³².
 fn is_sum(sum: i128, frames: Size) -> Bool { 0 <= sum <= i128(frames) << 32 }
 
 pub fn Score.new() -> Score {
@@ -42,7 +42,8 @@ pub fn AxisScore.mean_intended(self) -> Int? { @mean(@intended) }
 // The average size of the felt motion, whether or not it was in the right direction.
 pub fn AxisScore.mean_felt(self) -> Int? { @mean(@felt) }
 
-// The average gap between the two. For a seat that never moves, it's the same as `mean_intended`.
+// The average difference between the two. For a seat that never moves, it's the same as
+// `mean_intended`.
 pub fn AxisScore.mean_error(self) -> Int? { @mean(@error) }
 
 fn AxisScore.mean(self, sum: i128) -> Int? {

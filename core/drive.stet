@@ -317,7 +317,7 @@ pub spec fn Drive.max_speedup(self) -> Int {
 }
 
 // The same for a seat that's on an evacuation's shortcut.
-pub spec fn Drive.max_hurried_speedup(self) -> Int {
+pub spec fn Drive.max_evacuation_speedup(self) -> Int {
   @limits.step / @brake_frames
     + @max_shortcut_speedup()
     + 3 * @limits.step * @brake_frames / (@evacuation_frames * @evacuation_frames)
@@ -365,7 +365,7 @@ pub spec fn is_gentle(rig: Rig, rate: FrameRate, change: Int) -> Bool {
 }
 
 // The same for an evacuation, with 32 nm of rounding. For the default rig, that's 2040 mm/s².
-pub spec fn is_gentle_in_a_hurry(rig: Rig, rate: FrameRate, change: Int) -> Bool {
+pub spec fn is_gentle_for_evacuation(rig: Rig, rate: FrameRate, change: Int) -> Bool {
   (speed, travel) = (rig.speed_mm_per_s * 1_000_000, rig.travel_mm * 1_000_000)
   nm_per_s2 = 56 * speed / 10 + min(6 * travel, 4 * speed)
   (change - 32) * rate.frames * rate.frames <= nm_per_s2 * rate.seconds * rate.seconds

@@ -163,10 +163,13 @@ pub spec fn Pistons.is_fraction_of(self, full: Pistons, part: Int, whole: Int) -
 
 // How far the piston that's farthest from `other` is from it.
 pub spec fn Pistons.distance_from(self, other: Pistons) -> Int {
-  max(gap(@front, other.front), max(gap(@left, other.left), gap(@right, other.right)))
+  max(
+    distance_between(@front, other.front),
+    max(distance_between(@left, other.left), distance_between(@right, other.right)),
+  )
 }
 
-spec fn gap(a: Int, b: Int) -> Int { max(a - b, b - a) }
+spec fn distance_between(a: Int, b: Int) -> Int { max(a - b, b - a) }
 
 // The point on the straight line to `goal` at which the farthest piston has gone `distance`. All
 // three have gone the same fraction of their way, to the nanometer.

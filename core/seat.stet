@@ -61,7 +61,7 @@ pub fn Seat.felt(self, rig: Rig, rate: FrameRate) -> Motion {
 pub inline fn Seat.play(edit self, tick: Tick, dropped: Size, house_limit: Percent, drive: Drive) {
   proved require @is_sound(drive)
 
-  claim @is_sound(drive) and @has_played(old self, tick, house_limit, drive)
+  claim @is_sound(drive) and @is_after(old self, tick, house_limit, drive)
 
   if @strength.is_full(house_limit) { return @advance(tick, drive) }
   @play_weaker(tick, dropped, house_limit, drive)
@@ -71,7 +71,7 @@ pub inline fn Seat.play(edit self, tick: Tick, dropped: Size, house_limit: Perce
 fn Seat.play_weaker(edit self, tick: Tick, dropped: Size, house_limit: Percent, drive: Drive) {
   proved require @is_sound(drive)
 
-  claim @is_sound(drive) and @has_played(old self, tick, house_limit, drive)
+  claim @is_sound(drive) and @is_after(old self, tick, house_limit, drive)
 
   if not @is_following and @stalled_fade is none { @strength.leave() }
   @strength.skip(dropped, drive)
@@ -160,7 +160,7 @@ inline fn Seat.leave(edit self, drive: Drive, is_stall: Bool) {
 
   if not is_stall { @stalled_fade = none }
   if @is_evacuated and @glide.shortcut is none {
-    @glide.hurry(drive)
+    @glide.take_shortcut(drive)
     proof if @glide.shortcut is some(shortcut) {
       joins_shortcut(drive, shortcut, @glide.braking.front, @glide.first_step.front)
       joins_shortcut(drive, shortcut, @glide.braking.left, @glide.first_step.left)
@@ -227,7 +227,7 @@ inline fn Seat.glide_to_level(edit self, drive: Drive) -> Pose {
   claim @glide.shortcut == old @glide.shortcut and @glide.first_step == old @glide.first_step
   claim @glide.frames_left == max(old @glide.frames_left - 1, 0)
   claim if old @glide.frames_left > 0 {
-    @glide.is_after(old @glide, drive)
+    @glide.has_braked_since(old @glide, drive)
   } else {
     @glide == old @glide
   }
@@ -239,7 +239,7 @@ inline fn Seat.glide_to_level(edit self, drive: Drive) -> Pose {
     if @glide.shortcut is none {
       drive.max_speedup()
     } else {
-      max(drive.max_speedup(), drive.max_hurried_speedup())
+      max(drive.max_speedup(), drive.max_evacuation_speedup())
     },
   )
 
@@ -306,7 +306,7 @@ fn Glide.next(edit self, goal: Pose, drive: Drive) -> Pose {
   claim @is_sound(drive) and result.is_between(@braking, goal)
   claim @frames_left == old @frames_left - 1 and @first_step == old @first_step
   claim @shortcut == old @shortcut
-  claim @is_after(old self, drive)
+  claim @has_braked_since(old self, drive)
   claim if goal == level { @is_at(result, drive) }
 
   @frames_left -= 1
@@ -328,7 +328,7 @@ fn Glide.next(edit self, goal: Pose, drive: Drive) -> Pose {
 }
 
 // Has a glide to level take an evacuation's shortcut, if that's any quicker.
-fn Glide.hurry(edit self, drive: Drive) {
+fn Glide.take_shortcut(edit self, drive: Drive) {
   proved require @is_sound(drive) and @shortcut is none
 
   claim @is_sound(drive) and self == Glide { ..old self, shortcut: @shortcut }
@@ -394,7 +394,7 @@ spec fn Glide.is_sound(self, drive: Drive) -> Bool {
 }
 
 // Whether the imaginary seat has braked for one frame more than in `before`.
-spec fn Glide.is_after(self, before: Glide, drive: Drive) -> Bool {
+spec fn Glide.has_braked_since(self, before: Glide, drive: Drive) -> Bool {
   elapsed = max(drive.glide_frames - @frames_left, 0)
   @braking.front == before.braking.front + braking_step(drive, @first_step.front, elapsed)
     and @braking.left == before.braking.left + braking_step(drive, @first_step.left, elapsed)
@@ -402,11 +402,11 @@ spec fn Glide.is_after(self, before: Glide, drive: Drive) -> Bool {
 }
 
 // Whether this is the glide that `before` becomes a frame later.
-spec fn Glide.is_next_after(self, before: Glide, drive: Drive) -> Bool {
+spec fn Glide.is_after(self, before: Glide, drive: Drive) -> Bool {
   if before.frames_left == 0 { return self == before }
   @frames_left == before.frames_left - 1
     and @first_step == before.first_step
-    and @is_after(before, drive)
+    and @has_braked_since(before, drive)
 }
 
 // Whether a glide to level has come to this pose.
@@ -461,14 +461,9 @@ pub spec fn Seat.is_sound(self, drive: Drive) -> Bool {
     }
 }
 
-// Whether a frame's time has kept each of `advance`'s claims, at the seat's own strength.
-spec fn Seat.has_played(
-  self,
-  before: Seat,
-  tick: Tick,
-  house_limit: Percent,
-  drive: Drive,
-) -> Bool {
+// Whether a frame's time has passed since `before`, and has kept each of `advance`'s claims at the
+// seat's own strength.
+spec fn Seat.is_after(self, before: Seat, tick: Tick, house_limit: Percent, drive: Drive) -> Bool {
   percent = before.strength.wanted(house_limit)
   @pose.is_near(before.pose, drive.limits.step)
     and @step == @pose.minus(before.pose)
@@ -551,21 +546,21 @@ spec fn Seat.way_back(self, drive: Drive) -> Glide {
 }
 
 pub spec fn Seat.is_on_way_back_from(self, before: Seat, drive: Drive) -> Bool {
-  @way_back(drive).is_next_after(before.way_back(drive), drive)
+  @way_back(drive).is_after(before.way_back(drive), drive)
 }
 
 pub spec fn Seat.has_way_back_of(self, other: Seat, drive: Drive) -> Bool {
   @way_back(drive) == other.way_back(drive)
 }
 
-// Whether the seat has been evacuated, and is still off or has yet to rejoin the film.
-pub spec fn Seat.is_hurried(self) -> Bool { @is_evacuated or @glide.shortcut is not none }
+// An evacuation lasts while the seat is still off, or is still on the shortcut that it was given.
+pub spec fn Seat.is_in_evacuation(self) -> Bool { @is_evacuated or @glide.shortcut is not none }
 
-// Whether the seat's switch is as it was, and nothing but an evacuation has hurried it.
+// Whether the seat's switch is as it was, and it's only in an evacuation if it was before.
 pub spec fn Seat.is_switched_as(self, before: Seat) -> Bool {
   @is_on == before.is_on
     and @is_evacuated == before.is_evacuated
-    and (before.is_hurried() or not @is_hurried())
+    and (before.is_in_evacuation() or not @is_in_evacuation())
 }
 
 // Whether the seat has come a frame nearer to being level, with no jump in its speed.
@@ -573,5 +568,5 @@ pub spec fn Seat.is_leveling_from(self, before: Seat, drive: Drive) -> Bool {
   @frames_to_level(drive) <= max(before.frames_to_level(drive) - 1, 0)
     and @is_on_way_back_from(before, drive)
     and (@step.is_near(before.step, drive.max_speedup())
-      or before.is_hurried() and @step.is_near(before.step, drive.max_hurried_speedup()))
+      or before.is_in_evacuation() and @step.is_near(before.step, drive.max_evacuation_speedup()))
 }

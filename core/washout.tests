@@ -14,7 +14,7 @@ fn felt_holding(camera: Motion, rate: FrameRate, time: Duration) -> List<Motion>
 }
 
 fn is_close(a: Motion, b: Motion) -> Bool {
-  [a.surge - b.surge, a.sway - b.sway, a.heave - b.heave].all(gap => gap.abs() <= 1)
+  [a.surge - b.surge, a.sway - b.sway, a.heave - b.heave].all(error => error.abs() <= 1)
 }
 
 test "sudden motion is felt on its own frame" {

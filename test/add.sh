@@ -15,6 +15,21 @@ cat added.txt
 # The one that's left is on a Score's count of frames, which has room for 2^56 of them.
 grep -q 'has 1 unproved guard that could panic\.' added.txt
 
+# A caller's own claims may still use the first names of the terms that were renamed.
+cat >claims.stet <<'END'
+import cinema/seats { Row }
+
+pub fn wait(edit row: Row) {
+  claim (old row).is_hurried(0) or not row.is_hurried(0)
+  claim if (old row).is_at_full_strength(0) and (old row).can_stall_for(1) {
+    row.is_at_full_strength(0)
+  }
+
+  row.rest()
+}
+END
+stet check claims.stet
+
 # The README's example is its only block of Stet.
 sed -n '/^```stet$/,/^```$/p' "$package/README.md" | grep -v '^```' >example.stet
 stet build example.stet -o example

@@ -127,10 +127,10 @@ proof fn slower_than_three_seconds(part: Int, whole: Int, glide: Int, frames: In
 }
 
 // So is its limit for an evacuation, by that measure.
-pub proof fn max_hurried_speedup_is_gentle(rig: Rig, rate: FrameRate, change: Int) {
-  require change <= max(Drive(rig, rate).max_speedup(), Drive(rig, rate).max_hurried_speedup())
+pub proof fn max_evacuation_speedup_is_gentle(rig: Rig, rate: FrameRate, change: Int) {
+  require change <= max(Drive(rig, rate).max_speedup(), Drive(rig, rate).max_evacuation_speedup())
 
-  claim is_gentle_in_a_hurry(rig, rate, change)
+  claim is_gentle_for_evacuation(rig, rate, change)
 
   drive = Drive(rig, rate)
   (top, travel) = (drive.limits.step, drive.limits.travel)
@@ -145,13 +145,22 @@ pub proof fn max_hurried_speedup_is_gentle(rig: Rig, rate: FrameRate, change: In
     )
   } else {
     with_curve = 3 * top * brake / (least * least)
-    hurried_braking_in_seconds(top / brake, with_curve, top, brake, least, frames, seconds, speed)
+    evacuation_braking_in_seconds(
+      top / brake,
+      with_curve,
+      top,
+      brake,
+      least,
+      frames,
+      seconds,
+      speed,
+    )
     shortcut_in_seconds(drive.max_shortcut_speedup(), travel, top, least, frames, seconds, speed)
-    mul_monotonic(change, drive.max_hurried_speedup(), frames * frames)
+    mul_monotonic(change, drive.max_evacuation_speedup(), frames * frames)
   }
 }
 
-proof fn hurried_braking_in_seconds(
+proof fn evacuation_braking_in_seconds(
   alone: Int,
   with_curve: Int,
   top: Int,

@@ -1,6 +1,6 @@
 // One piston's way back to level: it's under the top speed, and its speed never jumps.
 
-part hurry
+part evacuation
 
 import ../drive { Drive }
 import ../fixed { one }
@@ -87,15 +87,15 @@ pub proof fn glides_on(
   claim is_within(next - height, drive.limits.step)
   claim is_within(
     next - height - step,
-    if shortcut is none { drive.max_speedup() } else { drive.max_hurried_speedup() },
+    if shortcut is none { drive.max_speedup() } else { drive.max_evacuation_speedup() },
   )
   claim if elapsed + 1 == drive.glide_frames {
     next == 0 and is_within(height, drive.max_speedup())
   }
 
   if shortcut is some(taken) {
-    hurries_under_top_speed(drive, taken, braking, first_step, elapsed)
-    hurries_gently(drive, taken, braking, first_step, elapsed)
+    shortcut_stays_under_top_speed(drive, taken, braking, first_step, elapsed)
+    shortcut_changes_speed_gently(drive, taken, braking, first_step, elapsed)
   } else {
     stays_under_top_speed(drive, braking, first_step, elapsed)
     changes_speed_gently(drive, braking, first_step, elapsed)

@@ -25,10 +25,11 @@ proof fn brakes_in_time(
   prove min(first_step * left, 0) <= frames * step <= max(first_step * left, 0)
 }
 
-// Of two seats on the same way back, one that may be hurried is no farther out than one that isn't.
+// Of two seats on the same way back, one that may be in an evacuation is no farther out than one
+// that isn't.
 pub proof fn is_no_farther_out(seat: Seat, calm: Seat, drive: Drive) {
   require seat.is_sound(drive) and calm.is_sound(drive)
-  require seat.has_way_back_of(calm, drive) and not calm.is_hurried()
+  require seat.has_way_back_of(calm, drive) and not calm.is_in_evacuation()
 
   claim seat.pose.is_between(level, calm.pose)
 

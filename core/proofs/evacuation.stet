@@ -1,4 +1,4 @@
-// The same for a piston that's on an evacuation's shortcut.
+// A piston that's on an evacuation's shortcut is under the top speed, and its speed never jumps.
 
 part of glide
 
@@ -7,7 +7,7 @@ spec fn has_time_for(drive: Drive, shortcut: Shortcut, braking: Int) -> Bool {
   shortcut.is_for(drive) and is_within(braking, shortcut.max_reach(drive))
 }
 
-proof fn hurries_under_top_speed(
+proof fn shortcut_stays_under_top_speed(
   drive: Drive,
   shortcut: Shortcut,
   braking: Int,
@@ -135,7 +135,7 @@ proof fn fits_braking(
   mul_monotonic(1000 * brake * (2 * later - 1), (500 * later - brake) * frames, top * frames)
 }
 
-proof fn hurries_gently(
+proof fn shortcut_changes_speed_gently(
   drive: Drive,
   shortcut: Shortcut,
   braking: Int,
@@ -152,7 +152,7 @@ proof fn hurries_gently(
     eased(drive, shortcut, braking + next_step, elapsed + 1)
       - 2 * eased(drive, shortcut, braking, elapsed)
       + eased(drive, shortcut, braking - step, elapsed - 1),
-    drive.max_hurried_speedup(),
+    drive.max_evacuation_speedup(),
   )
 
   (before, now, after) = (
