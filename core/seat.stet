@@ -4,21 +4,12 @@ part proofs/seat
 
 import ./drive { Drive, GlideFrames }
 import ./film { FrameRate, Motion }
-import ./fixed
 import ./gap { Gap, catch_up }
+import ./glide { Glide, shortcut_is_never_behind }
 import ./lead { Lead }
 import ./pistons { Pistons, level }
-import ./proofs/glide {
-  braking_step, eased, glides_on, is_never_behind, is_on_course, joins_shortcut, starts_on_course,
-}
 import ./rig { Limits, Pose, Rig, Step }
-import ./shortcut { Shortcut }
 import ./strength { Percent, Strength }
-
-// A change between following the film and resting. An imaginary seat brakes from where this one
-// was, and this one crosses from that to its goal along an S-curve. So its speed never jumps,
-// however often it's switched. An evacuation shortens the curve, and leaves the braking as it is.
-type Glide { braking: Pose, first_step: Step, frames_left: GlideFrames, shortcut: Shortcut? = none }
 
 // What the projector does in one frame's time. A rest starts as a stall, and becomes a pause.
 pub type Tick = frame(Lead) | frame_after_drop(Lead) | stall | pause
@@ -34,7 +25,7 @@ pub type Seat {
   pub readonly step: Step = level,
   previous_step: Step = level,
   is_following: Bool = true,
-  glide: Glide = Glide { braking: level, first_step: level, frames_left: 0 },
+  glide: Glide = Glide.from_level(0),
   gap: Gap = Gap(),
   // If only a stall has taken the seat from the film, the frames that its fade-in had left.
   stalled_fade: GlideFrames? = none,
@@ -132,9 +123,9 @@ inline fn Seat.advance(edit self, tick: Tick, drive: Drive) {
     :frame(lead) | :frame_after_drop(lead) if @is_following => if @gap.is_open() {
       @close_gap(lead, drive)
     } else {
-      @glide_toward(lead.pose, drive)
+      drive.next_pose(@pose, @glide.next(lead.pose, drive), is_following: true)
     }
-    else => @glide_to_level(drive)
+    else => @glide.next_to_level(@pose, @step, drive)
   }
 
   @move_to(next)
@@ -155,18 +146,11 @@ inline fn Seat.leave(edit self, drive: Drive, is_stall: Bool) {
   if @is_following {
     @is_following = false
     @stalled_fade = @glide.frames_left
-    @start_glide(drive)
+    @glide = Glide(@pose, @step, drive)
   }
 
   if not is_stall { @stalled_fade = none }
-  if @is_evacuated and @glide.shortcut is none {
-    @glide.take_shortcut(drive)
-    proof if @glide.shortcut is some(shortcut) {
-      joins_shortcut(drive, shortcut, @glide.braking.front, @glide.first_step.front)
-      joins_shortcut(drive, shortcut, @glide.braking.left, @glide.first_step.left)
-      joins_shortcut(drive, shortcut, @glide.braking.right, @glide.first_step.right)
-    }
-  }
+  if @is_evacuated { @glide.take_shortcut(drive) }
 }
 
 // Rejoining the film starts the braking over, which makes it longer. So a seat that's braking close
@@ -187,79 +171,24 @@ fn Seat.rejoin(edit self, lead: Lead, drive: Drive) {
     has_room = drive.has_room_to_brake(@pose, @step)
       or frames_left == 0 and drive.has_room_to_brake(@pose, @step.plus(lead.speedup()))
     if not has_room { return }
-    @glide = Glide { braking: level, first_step: level, frames_left }
+    @glide = Glide.from_level(frames_left)
     @open_gap(lead, drive)
   } else {
     // A fade waits for twice the room that its braking needs.
     if not drive.has_room_to_brake(@pose, @step.plus(@step)) { return }
-    @start_glide(drive)
+    @glide = Glide(@pose, @step, drive)
     @gap = Gap()
   }
 
   @is_following = true
 }
 
-// A new glide starts from exactly where the seat is, at the speed that it has.
-inline fn Seat.start_glide(edit self, drive: Drive) {
-  @glide = Glide { braking: @pose, first_step: @step, frames_left: drive.glide_frames }
-  proof {
-    starts_on_course(drive, @pose.front, @step.front)
-    starts_on_course(drive, @pose.left, @step.left)
-    starts_on_course(drive, @pose.right, @step.right)
-  }
-}
-
-// Where this frame takes a seat that has no gap to close.
-inline fn Seat.glide_toward(edit self, goal: Pose, drive: Drive) -> Pose {
-  proved require @glide.is_sound(drive) and @pose.is_within(drive.limits.travel)
-  proved require @glide.shortcut is none or goal == level
-
-  wanted = if @glide.frames_left > 0 { @glide.next(goal, drive) } else { goal }
-  drive.next_pose(@pose, wanted, @is_following)
-}
-
-// Where this frame takes a seat that has left the film.
-inline fn Seat.glide_to_level(edit self, drive: Drive) -> Pose {
-  proved require @is_sound(drive) and not @is_following
-
-  spec step = result.minus(old @pose)
-  claim self == Seat { ..old self, glide: @glide } and @glide.is_sound(drive)
-  claim @glide.shortcut == old @glide.shortcut and @glide.first_step == old @glide.first_step
-  claim @glide.frames_left == max(old @glide.frames_left - 1, 0)
-  claim if old @glide.frames_left > 0 {
-    @glide.has_braked_since(old @glide, drive)
-  } else {
-    @glide == old @glide
-  }
-
-  claim result.is_within(drive.limits.travel) and step.is_within(drive.limits.step)
-  claim @glide.has_led_to(result, step, drive)
-  claim step.is_near(
-    @step,
-    if @glide.shortcut is none {
-      drive.max_speedup()
-    } else {
-      max(drive.max_speedup(), drive.max_evacuation_speedup())
-    },
-  )
-
-  proof if @glide.frames_left > 0 {
-    (braking, first_step, shortcut) = (@glide.braking, @glide.first_step, @glide.shortcut)
-    elapsed = drive.glide_frames - @glide.frames_left
-    glides_on(drive, shortcut, @pose.front, @step.front, braking.front, first_step.front, elapsed)
-    glides_on(drive, shortcut, @pose.left, @step.left, braking.left, first_step.left, elapsed)
-    glides_on(drive, shortcut, @pose.right, @step.right, braking.right, first_step.right, elapsed)
-  }
-
-  @glide_toward(level, drive)
-}
-
 // The film has jumped, and the seat will carry on from where it is, at the speed that it has. If
 // it's fading in, the fade goes on, and the gap takes over its braking.
 fn Seat.open_gap(edit self, lead: Lead, drive: Drive) {
-  claim @gap.is_open() and @glide == Glide { ..old @glide, first_step: level }
+  claim @gap.is_open() and @glide == (old @glide).without_braking()
 
-  @glide.first_step = level
+  @glide.stop_braking()
   previous = @glide.blend(lead.previous, drive)
   earlier = @glide.blend(lead.earlier, drive, frames_ago: 1)
   @gap.open(@pose.minus(previous), @step.minus(previous.minus(earlier)), lead, drive)
@@ -279,7 +208,7 @@ fn Seat.close_gap(edit self, lead: Lead, drive: Drive) -> Pose {
   claim if not @gap.is_open() and @glide.frames_left == 0 { result == lead.pose }
 
   size = @pose.minus(@glide.blend(lead.previous, drive))
-  course = if @glide.frames_left > 0 { @glide.next(lead.pose, drive) } else { lead.pose }
+  course = @glide.next(lead.pose, drive)
 
   // Any fade-in is over by then.
   if @gap.is_overdue() {
@@ -292,152 +221,14 @@ fn Seat.close_gap(edit self, lead: Lead, drive: Drive) -> Pose {
   wanted = course.plus(@gap.next(size, speedup, lead, drive))
   if drive.allows(@pose, wanted) { return wanted }
 
-  faded_in = fixed.one - drive.still_to_go(@glide.frames_left)
+  faded_in = @glide.done(drive)
   slow_step = wanted.minus(@pose).minus(lead.sudden_step().scaled(faded_in)).minus(@gap.slip)
   next = drive.next_pose_via(@pose, drive.braked(@pose, @step, slow_step), wanted)
   @gap.take_in(next.minus(wanted), next.minus(course), drive)
   next
 }
 
-fn Glide.next(edit self, goal: Pose, drive: Drive) -> Pose {
-  require @frames_left > 0
-  proved require @is_sound(drive) and (@shortcut is none or goal == level)
-
-  claim @is_sound(drive) and result.is_between(@braking, goal)
-  claim @frames_left == old @frames_left - 1 and @first_step == old @first_step
-  claim @shortcut == old @shortcut
-  claim @has_braked_since(old self, drive)
-  claim if goal == level { @is_at(result, drive) }
-
-  @frames_left -= 1
-  elapsed = drive.glide_frames - @frames_left
-  if elapsed < drive.brake_frames {
-    speed_left = fixed.share_within(drive.brake_frames, drive.brake_frames - elapsed)
-    spec limit = @max_reach(drive)
-    proof brakes_in_time(drive, limit, @braking.front, @first_step.front, elapsed, speed_left)
-    proof brakes_in_time(drive, limit, @braking.left, @first_step.left, elapsed, speed_left)
-    proof brakes_in_time(drive, limit, @braking.right, @first_step.right, elapsed, speed_left)
-    @braking = @braking.plus(@first_step.scaled(speed_left))
-  }
-
-  if @shortcut is some(shortcut) {
-    return @braking.scaled(shortcut.still_to_go(@frames_left, drive))
-  }
-
-  @blend(goal, drive)
-}
-
-// Has a glide to level take an evacuation's shortcut, if that's any quicker.
-fn Glide.take_shortcut(edit self, drive: Drive) {
-  proved require @is_sound(drive) and @shortcut is none
-
-  claim @is_sound(drive) and self == Glide { ..old self, shortcut: @shortcut }
-  claim @frames_to_level() <= drive.longest_evacuation()
-  claim if @shortcut is some(shortcut) { shortcut.start == @frames_left }
-
-  elapsed = drive.glide_frames - @frames_left
-  front = farthest(drive, @braking.front, @first_step.front, elapsed)
-  left = farthest(drive, @braking.left, @first_step.left, elapsed)
-  right = farthest(drive, @braking.right, @first_step.right, elapsed)
-  @shortcut = Shortcut.at(@frames_left, max(front, max(left, right)), drive)
-}
-
-// The farthest from level that a braking piston will be, from now until it has stopped.
-fn farthest(drive: Drive, height: Int, first_step: Int, elapsed: Size) -> Size {
-  proved require -(1 << 30) <= height <= 1 << 30 and -(1 << 31) <= first_step <= 1 << 31
-
-  claim every limit: Int {
-    (result <= limit)
-      == (-limit <= height <= limit and will_stop(drive, limit, height, first_step, elapsed))
-  }
-
-  (left, parts) = (max(drive.brake_frames - 1 - elapsed, 0), 2 * drive.brake_frames)
-  max(height.abs(), (parts * height + first_step * left * (left + 1)).abs().ceil_div(parts))
-}
-
-// The point that the S-curve has reached, between the imaginary seat and `goal`.
-inline fn Glide.blend(self, goal: Pose, drive: Drive, frames_ago: u8 = 0) -> Pose {
-  if @frames_left == 0 { return goal }
-  goal.plus(@braking.minus(goal).scaled(drive.still_to_go(@frames_left + frames_ago)))
-}
-
-// Whether a piston that's been braking from `first_step` for so many frames will stop within
-// `limit`. Its steps to come are 1 / `brake_frames` of the first, and each multiple up to `left`.
-spec fn will_stop(drive: Drive, limit: Int, height: Int, first_step: Int, elapsed: Int) -> Bool {
-  opaque
-
-  left = max(drive.brake_frames - 1 - elapsed, 0)
-  parts = 2 * drive.brake_frames
-  -parts * limit <= parts * height + first_step * left * (left + 1) <= parts * limit
-}
-
-// How far from level the imaginary seat may go.
-spec fn Glide.max_reach(self, drive: Drive) -> Int {
-  if @shortcut is some(shortcut) { shortcut.max_reach(drive) } else { drive.limits.travel }
-}
-
-spec fn Glide.frames_to_level(self) -> Int {
-  if @shortcut is some(shortcut) { max(@frames_left - shortcut.end, 0) } else { @frames_left }
-}
-
-spec fn Glide.is_sound(self, drive: Drive) -> Bool {
-  (elapsed, limit) = (drive.glide_frames - @frames_left, @max_reach(drive))
-  elapsed >= 0
-    and (if @shortcut is some(shortcut) {
-      shortcut.is_for(drive) and @frames_left <= shortcut.start
-    })
-    and @first_step.is_within(drive.limits.step)
-    and @braking.is_within(limit)
-    and will_stop(drive, limit, @braking.front, @first_step.front, elapsed)
-    and will_stop(drive, limit, @braking.left, @first_step.left, elapsed)
-    and will_stop(drive, limit, @braking.right, @first_step.right, elapsed)
-}
-
-// Whether the imaginary seat has braked for one frame more than in `before`.
-spec fn Glide.has_braked_since(self, before: Glide, drive: Drive) -> Bool {
-  elapsed = max(drive.glide_frames - @frames_left, 0)
-  @braking.front == before.braking.front + braking_step(drive, @first_step.front, elapsed)
-    and @braking.left == before.braking.left + braking_step(drive, @first_step.left, elapsed)
-    and @braking.right == before.braking.right + braking_step(drive, @first_step.right, elapsed)
-}
-
-// Whether this is the glide that `before` becomes a frame later.
-spec fn Glide.is_after(self, before: Glide, drive: Drive) -> Bool {
-  if before.frames_left == 0 { return self == before }
-  @frames_left == before.frames_left - 1
-    and @first_step == before.first_step
-    and @has_braked_since(before, drive)
-}
-
-// Whether a glide to level has come to this pose.
-spec fn Glide.is_at(self, pose: Pistons, drive: Drive) -> Bool {
-  elapsed = drive.glide_frames - @frames_left
-  pose.front == eased(drive, @shortcut, @braking.front, elapsed)
-    and pose.left == eased(drive, @shortcut, @braking.left, elapsed)
-    and pose.right == eased(drive, @shortcut, @braking.right, elapsed)
-}
-
-// Whether a seat is exactly where a glide to level has put it, with nothing cut off by a limit.
-spec fn Glide.is_followed_by(self, pose: Pistons, step: Pistons, drive: Drive) -> Bool {
-  elapsed = max(drive.glide_frames - @frames_left, 0)
-  is_on_course(drive, @shortcut, pose.front, step.front, @braking.front, @first_step.front, elapsed)
-    and is_on_course(
-      drive, @shortcut, pose.left, step.left, @braking.left, @first_step.left, elapsed,
-    )
-    and is_on_course(
-      drive, @shortcut, pose.right, step.right, @braking.right, @first_step.right, elapsed,
-    )
-}
-
-// Whether a glide to level has brought a seat to this pose, by this step.
-spec fn Glide.has_led_to(self, pose: Pistons, step: Pistons, drive: Drive) -> Bool {
-  (@frames_to_level() > 0 or pose == level)
-    and if @frames_left > 0 {
-      @is_followed_by(pose, step, drive)
-    } else {
-      step.is_within(drive.max_speedup())
-    }
-}
+// The claims about a seat are written in these terms, which are never compiled.
 
 pub spec fn Seat.is_within(self, limits: Limits) -> Bool {
   @pose.is_within(limits.travel)
@@ -517,9 +308,7 @@ pub spec fn Seat.fade_left(self) -> Int? {
 
 // Whether the seat is level, with no speed left to lose.
 pub spec fn Seat.is_idle(self) -> Bool {
-  @pose == level
-    and @step == level
-    and (@is_following or @glide.braking == level and @glide.first_step == level)
+  @pose == level and @step == level and (@is_following or @glide.is_idle())
 }
 
 // The most frames that the seat needs to become level, if it's off or resting from now on.
@@ -532,17 +321,7 @@ pub spec fn Seat.frames_to_level(self, drive: Drive) -> Int {
 // The glide that a switch-off would give the seat, or has given it, with no shortcut. For a seat
 // that's level already, that takes no time.
 spec fn Seat.way_back(self, drive: Drive) -> Glide {
-  glide = if @is_following {
-    Glide { braking: @pose, first_step: @step, frames_left: drive.glide_frames }
-  } else {
-    Glide { ..@glide, shortcut: none }
-  }
-
-  if glide.braking == level and glide.first_step == level {
-    Glide { ..glide, frames_left: 0 }
-  } else {
-    glide
-  }
+  (if @is_following { Glide(@pose, @step, drive) } else { @glide }).without_shortcut()
 }
 
 pub spec fn Seat.is_on_way_back_from(self, before: Seat, drive: Drive) -> Bool {

@@ -1,14 +1,9 @@
 // One piston's way back to level: it's under the top speed, and its speed never jumps.
 
-part evacuation
-
-import ../drive { Drive }
-import ../fixed { one }
-import ../shortcut { Shortcut, bends_as_either, falls_as_either, slope_is_gentle }
-import ./curve { cancel, to_go }
+part of glide
 
 // The imaginary seat's step, once it has been braking from `first_step` for `elapsed` frames.
-pub spec fn braking_step(drive: Drive, first_step: Int, elapsed: Size) -> Int {
+spec fn braking_step(drive: Drive, first_step: Int, elapsed: Size) -> Int {
   opaque
 
   claim if first_step == 0 { result == 0 }
@@ -18,7 +13,7 @@ pub spec fn braking_step(drive: Drive, first_step: Int, elapsed: Size) -> Int {
 }
 
 // The real seat's height when the imaginary one is at `braking`.
-pub spec fn eased(drive: Drive, shortcut: Shortcut?, braking: Int, elapsed: Int) -> Int {
+spec fn eased(drive: Drive, shortcut: Shortcut?, braking: Int, elapsed: Int) -> Int {
   opaque
 
   claim if braking == 0 { result == 0 }
@@ -29,7 +24,7 @@ pub spec fn eased(drive: Drive, shortcut: Shortcut?, braking: Int, elapsed: Int)
 }
 
 // Whether a piston took `step` to reach `height` by following its glide exactly.
-pub spec fn is_on_course(
+spec fn is_on_course(
   drive: Drive,
   shortcut: Shortcut?,
   height: Int,
@@ -43,12 +38,35 @@ pub spec fn is_on_course(
       == eased(drive, shortcut, braking - braking_step(drive, first_step, elapsed), elapsed - 1)
 }
 
-pub proof fn starts_on_course(drive: Drive, height: Int, step: Int) {
+proof fn starts_on_course(drive: Drive, height: Int, step: Int) {
   claim is_on_course(drive, none, height, step, height, step, 0)
 }
 
+// A frame of braking keeps a piston within its limit, and on course to stop there.
+proof fn brakes_in_time(
+  drive: Drive,
+  limit: Int,
+  height: Int,
+  first_step: Int,
+  elapsed: Int,
+  speed: Int,
+) {
+  spec frames = drive.brake_frames
+
+  require 1 <= elapsed < frames and -limit <= height <= limit
+  require 0 <= speed and frames * speed <= (frames - elapsed) * one
+  require will_stop(drive, limit, height, first_step, elapsed - 1)
+
+  spec step = first_step * speed / one
+  claim -limit <= height + step <= limit
+    and will_stop(drive, limit, height + step, first_step, elapsed)
+
+  left = frames - elapsed
+  prove min(first_step * left, 0) <= frames * step <= max(first_step * left, 0)
+}
+
 // A shortcut changes nothing up to the frame where it starts.
-pub proof fn joins_shortcut(drive: Drive, shortcut: Shortcut, braking: Int, first_step: Int) {
+proof fn joins_shortcut(drive: Drive, shortcut: Shortcut, braking: Int, first_step: Int) {
   require shortcut.start <= drive.glide_frames
 
   spec elapsed = drive.glide_frames - shortcut.start
@@ -58,15 +76,22 @@ pub proof fn joins_shortcut(drive: Drive, shortcut: Shortcut, braking: Int, firs
 }
 
 // Nor does it ever leave a piston farther from level, or on the other side of it.
-pub proof fn is_never_behind(drive: Drive, shortcut: Shortcut?, braking: Int, elapsed: Int) {
-  spec usual = eased(drive, none, braking, elapsed)
-  claim min(usual, 0) <= eased(drive, shortcut, braking, elapsed) <= max(usual, 0)
-  claim if elapsed == 0 { usual == braking }
+pub proof fn shortcut_is_never_behind(glide: Glide, shortcut: Shortcut?, drive: Drive) {
+  spec elapsed = drive.glide_frames - glide.frames_left
+  claim is_never_behind(drive, shortcut, glide.braking.front, elapsed)
+  claim is_never_behind(drive, shortcut, glide.braking.left, elapsed)
+  claim is_never_behind(drive, shortcut, glide.braking.right, elapsed)
+}
+
+spec fn is_never_behind(drive: Drive, shortcut: Shortcut?, braking: Int, elapsed: Int) -> Bool {
+  usual = eased(drive, none, braking, elapsed)
+  min(usual, 0) <= eased(drive, shortcut, braking, elapsed) <= max(usual, 0)
+    and if elapsed == 0 { usual == braking }
 }
 
 // A piston that's on course can take its next step: it's under the top speed, and close to the
 // last.
-pub proof fn glides_on(
+proof fn glides_on(
   drive: Drive,
   shortcut: Shortcut?,
   height: Int,
