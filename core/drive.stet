@@ -18,8 +18,9 @@ const glide_time = 3s
 // How long a seat takes to return to level when the row is evacuated.
 const evacuation_time = 1s
 
-// The most acceleration that a nudge toward the film adds to the film's own.
-const nudge_nm_per_s2 = 1_000_000_000
+// The most that's added to the film's own acceleration to bring a seat back to it. That goes for a
+// nudge, and for catching up when a gap is overdue.
+const correction_nm_per_s2 = 1_000_000_000
 
 // The longest glide covers a meter at half a millimeter a second, at 1000 frames a second.
 pub type GlideFrames = Int where 0 <= it <= 2_000_000
@@ -30,8 +31,8 @@ pub data Drive {
   brake_frames: Size,
   glide_frames: GlideFrames,
   evacuation_frames: GlideFrames,
-  // That acceleration, as a change of step. It's no more than the braking's either.
-  max_nudge: Size,
+  // The limit on a nudge and on catching up, as a change of step. It's no more than the braking's.
+  max_correction: Size,
 }
   where 1 <= brake_frames <= 200
     and 3 <= glide_frames
@@ -39,7 +40,7 @@ pub data Drive {
     and 15 * (brake_frames - 1) < glide_frames
     and 20 * limits.travel <= 11 * glide_frames * limits.step
     and 5 * (brake_frames - 1) < evacuation_frames <= glide_frames
-    and max_nudge <= nudge_nm_per_s2
+    and max_correction <= correction_nm_per_s2
 
 pub fn Drive.new(rig: Rig, rate: FrameRate) -> Drive {
   claim never panics
@@ -68,7 +69,10 @@ pub fn Drive.new(rig: Rig, rate: FrameRate) -> Drive {
     brake_frames,
     glide_frames,
     evacuation_frames: rate.frames_in(evacuation_time),
-    max_nudge: min(rate.per_frame(rate.per_frame(nudge_nm_per_s2)), limits.step / brake_frames),
+    max_correction: min(
+      rate.per_frame(rate.per_frame(correction_nm_per_s2)),
+      limits.step / brake_frames,
+    ),
   }
 }
 

@@ -4,7 +4,7 @@ part proofs/seat
 
 import ./drive { Drive, GlideFrames }
 import ./film { FrameRate, Motion }
-import ./gap { Gap, catch_up }
+import ./gap { Gap }
 import ./glide { Glide, shortcut_is_never_behind }
 import ./lead { Lead }
 import ./pistons { Pistons, level }
@@ -194,9 +194,7 @@ fn Seat.open_gap(edit self, lead: Lead, drive: Drive) {
   @gap.open(@pose.minus(previous), @step.minus(previous.minus(earlier)), lead, drive)
 }
 
-// Where this frame takes a seat that's closing a gap. The gain has made room for the film but not
-// for the gap, so a limit may hold the seat back. Then its sudden motion brakes as much as it has
-// to, and what it loses becomes part of the gap, so that there's nothing to catch up on.
+// Where this frame takes a seat that's closing a gap.
 fn Seat.close_gap(edit self, lead: Lead, drive: Drive) -> Pose {
   require @gap.is_open()
   proved require @glide.is_sound(drive) and @pose.is_within(drive.limits.travel)
@@ -210,22 +208,14 @@ fn Seat.close_gap(edit self, lead: Lead, drive: Drive) -> Pose {
   size = @pose.minus(@glide.blend(lead.previous, drive))
   course = @glide.next(lead.pose, drive)
 
-  // Any fade-in is over by then.
-  if @gap.is_overdue() {
-    nearer = catch_up(@pose, @step, lead, drive)
-    if nearer == lead.pose { @gap = Gap() }
-    return nearer
-  }
+  if @gap.is_overdue(drive) { return @gap.catch_up(@pose, @step, lead, drive) }
 
   speedup = course.plus(size).minus(@pose).minus(@step)
   wanted = course.plus(@gap.next(size, speedup, lead, drive))
   if drive.allows(@pose, wanted) { return wanted }
 
-  faded_in = @glide.done(drive)
-  slow_step = wanted.minus(@pose).minus(lead.sudden_step().scaled(faded_in)).minus(@gap.slip)
-  next = drive.next_pose_via(@pose, drive.braked(@pose, @step, slow_step), wanted)
-  @gap.take_in(next.minus(wanted), next.minus(course), drive)
-  next
+  // The gain has made room for the film, but not for the gap.
+  @gap.give_way(@pose, @step, wanted, course, lead.sudden_step().scaled(@glide.done(drive)), drive)
 }
 
 // The claims about a seat are written in these terms, which are never compiled.
