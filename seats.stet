@@ -323,7 +323,7 @@ pub fn Row.evacuate(edit self) {
 pub fn Row.is_on(self, seat: Size) -> Bool {
   require seat < @seat_count()
 
-  @seats[seat].is_on
+  @seats[seat].is_on()
 }
 
 // Sets how much of the full ride this seat plays. From the next frame, it eases to that in the time
@@ -396,7 +396,7 @@ spec fn are_leveling(now: [Seat], before: [Seat], drive: Drive, is_resting: Bool
   now.size == before.size and every i, seat in now {
     seat.is_switched_as(before[i])
       and seat.step == seat.pose.minus(before[i].pose)
-      and if is_resting or not seat.is_on { seat.is_leveling_from(before[i], drive) }
+      and if is_resting or not seat.is_on() { seat.is_leveling_from(before[i], drive) }
   }
 }
 
@@ -428,7 +428,7 @@ spec fn are_easing(now: [Seat], before: [Seat], house_limit: Percent, drive: Dri
 // Whether no seat that's on has had a fade-in started or set back.
 spec fn are_as_faded_in(now: [Seat], before: [Seat]) -> Bool {
   now.size == before.size and every i, seat in now {
-    if seat.is_on and before[i].fade_left() is some(frames) {
+    if seat.is_on() and before[i].fade_left() is some(frames) {
       seat.fade_left() is some(left) and 0 <= left <= frames
     }
   }
@@ -437,7 +437,7 @@ spec fn are_as_faded_in(now: [Seat], before: [Seat]) -> Bool {
 spec fn Row.differs_only_in_switches(self, before: Row) -> Bool {
   identical(self, Row { ..before, seats: @seats })
     and @seats.size == before.seats.size
-    and every i, seat in @seats { seat == before.seats[i].switched(seat.is_on) }
+    and every i, seat in @seats { seat == before.seats[i].switched(seat.is_on()) }
 }
 
 spec fn Row.differs_only_in_evacuation(self, before: Row) -> Bool {
@@ -492,7 +492,7 @@ pub spec fn Row.has_played(self, goal: Pistons, tilt_before: Pistons, tilt: Pist
 
 // Whether a seat is on and has no fade-in ahead of it, whatever its own strength is.
 pub spec fn Row.is_faded_in(self, seat: Size) -> Bool {
-  seat < @seats.size and @seats[seat].is_on and @seats[seat].fade_left() == 0
+  seat < @seats.size and @seats[seat].is_on() and @seats[seat].fade_left() == 0
 }
 
 // Whether this many more rests would still be a stall.

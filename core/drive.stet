@@ -102,15 +102,11 @@ inline fn Drive.twice_stop(self, pose: NearPose, step: Pistons) -> Pistons {
 }
 
 // Where one frame takes a seat that's making for `goal`.
-internal inline fn Drive.next_pose(self, from: Pose, goal: NearPose, is_following: Bool) -> Pose {
+internal inline fn Drive.next_pose(self, from: Pose, goal: NearPose) -> Pose {
   proved require from.is_within(@limits.travel)
 
   claim result.is_within(@limits.travel) and result.is_near(from, @limits.step)
-  claim if is_following {
-    @is_safe_move(from, result) and @is_chase(from, goal.shrunk_to(@limits.travel), result)
-  } else if goal.is_within(@limits.travel) and goal.is_near(from, @limits.step) {
-    result == goal
-  }
+  claim @is_safe_move(from, result) and @is_chase(from, goal.shrunk_to(@limits.travel), result)
 
   // The lookahead has nearly always made the goal fit already.
   step = goal.minus(from)
@@ -121,9 +117,7 @@ internal inline fn Drive.next_pose(self, from: Pose, goal: NearPose, is_followin
     if goal.fits(@limits.travel) and @has_room_to_brake(goal, step) { return goal }
   }
 
-  // A seat that isn't following the film is braking already.
-  within: Pose = goal.shrunk_to(@limits.travel)
-  if is_following { @chase(from, within) } else { from.toward(within, @limits.step) }
+  @chase(from, goal.shrunk_to(@limits.travel))
 }
 
 internal inline fn Drive.allows(self, from: Pose, to: NearPose) -> Bool {
@@ -164,7 +158,7 @@ internal fn Drive.next_pose_via(self, from: Pose, first: NearPose, goal: NearPos
   }
 
   prove if @is_safe_move(from, reduced) { reduced.is_within(@limits.travel) }
-  @next_pose(from, reduced, is_following: true)
+  @next_pose(from, reduced)
 }
 
 // How much of the way from `first` to `goal` there's speed and room for, in a move from `from`.

@@ -87,7 +87,8 @@ pub fn Gap.open(edit self, size: Step, extra_step: Pistons, lead: Lead, drive: D
 // Takes the seat's heights above the film's, and returns what they should be a frame later.
 // `speedup` is how the seat's step would change if it made only the film's move.
 pub fn Gap.next(edit self, size: Step, speedup: Pistons, lead: Lead, drive: Drive) -> WantedSize {
-  require @is_open() and not @is_overdue(drive) and speedup.fits(1 << 33)
+  require not @is_overdue(drive) and speedup.fits(1 << 33)
+  proved require @is_open()
 
   claim @frames_left == old @frames_left - 1
   claim if not @is_open() { result == level }

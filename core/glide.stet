@@ -85,8 +85,8 @@ pub inline fn Glide.blend(self, goal: Pose, drive: Drive, frames_ago: u8 = 0) ->
 // How much of the S-curve is behind it.
 pub inline fn Glide.done(self, drive: Drive) -> Share { one - drive.still_to_go(@frames_left) }
 
-// The next frame of a glide to level, for a seat that it has brought to `pose` by `step`. No limit
-// ever cuts that short, and the seat's speed doesn't jump.
+// The next frame of a glide to level, for a seat that it has brought to `pose` by `step`. That's
+// always within the limits, so nothing has to cut it short, and the seat's speed doesn't jump.
 pub inline fn Glide.next_to_level(edit self, pose: Pose, step: Step, drive: Drive) -> Pose {
   proved require @is_sound(drive) and @has_led_to(pose, step, drive)
   proved require pose.is_within(drive.limits.travel)
@@ -111,7 +111,7 @@ pub inline fn Glide.next_to_level(edit self, pose: Pose, step: Step, drive: Driv
     glides_on(drive, @shortcut, pose.right, step.right, @braking.right, @first_step.right, elapsed)
   }
 
-  drive.next_pose(pose, @next(level, drive), is_following: false)
+  @next(level, drive)
 }
 
 // Has a glide to level take an evacuation's shortcut, unless it has one, or none is any quicker.
@@ -169,6 +169,11 @@ pub spec fn Glide.is_sound(self, drive: Drive) -> Bool {
     and will_stop(drive, limit, @braking.right, @first_step.right, elapsed)
 }
 
+// A glide into the film never has a shortcut.
+pub spec fn Glide.is_sound_fade(self, drive: Drive) -> Bool {
+  @is_sound(drive) and @shortcut is none
+}
+
 pub spec fn Glide.frames_to_level(self) -> Int {
   if @shortcut is some(shortcut) { max(@frames_left - shortcut.end, 0) } else { @frames_left }
 }
@@ -193,8 +198,6 @@ pub spec fn Glide.is_after(self, before: Glide, drive: Drive) -> Bool {
 
 // Whether the imaginary seat is level and still, so that a glide to level has nothing to do.
 pub spec fn Glide.is_idle(self) -> Bool { @braking == level and @first_step == level }
-
-pub spec fn Glide.without_braking(self) -> Glide { Glide { ..self, first_step: level } }
 
 // The same glide to level as a switch-off would make it. If it's idle, that takes no time.
 pub spec fn Glide.without_shortcut(self) -> Glide {

@@ -1,4 +1,17 @@
 // One seat. Every piston movement is made here, within what its drive allows.
+//
+// A seat has a switch, which is what it has been told, and a state, which is what it's doing. Only
+// a tick changes the state. If the seat is off or the film is paused, any state leads to
+// `leveling`. Otherwise the state on the left leads to the one under the tick:
+//
+//                   a frame                   a frame after a drop      a stall
+//     playing       playing                   closing_gap               stalled
+//     fading_in     playing, once it's over   closing_gap               stalled
+//     closing_gap   playing, once it's shut   closing_gap               stalled
+//     stalled       closing_gap, given room   closing_gap, given room   stalled
+//     leveling      fading_in, given room     fading_in, given room     leveling
+//
+// A seat that's braking close to the end of its travel has no room yet, and carries on as it was.
 
 part proofs/seat
 
@@ -9,6 +22,7 @@ import ./glide { Glide, shortcut_is_never_behind }
 import ./lead { Lead }
 import ./pistons { Pistons, level }
 import ./rig { Limits, Pose, Rig, Step }
+import ./shortcut { Shortcut }
 import ./strength { Percent, Strength }
 
 // What the projector does in one frame's time. A rest starts as a stall, and becomes a pause.
@@ -16,28 +30,41 @@ pub type Tick = frame(Lead) | frame_after_drop(Lead) | stall | pause
 
 pub inline fn Tick.is_rest(self) -> Bool { self is :stall | :pause }
 
+// An evacuated seat is off too, and its glide to level takes a shortcut.
+type Switch = on | off | evacuated
+
+type State =
+  // It's following the film, with nothing to make up.
+  | playing
+  // It's on a glide into the film.
+  | fading_in(Glide)
+  // It's following the film from a distance, which shrinks. Any fade-in goes on meanwhile.
+  | closing_gap(Gap, Glide)
+  // It's on a glide to level, but keeps its gap and the frames that its fade-in had left.
+  | stalled(Glide, Gap, GlideFrames)
+  // It's on a glide to level, or has finished one. It'll have to fade in.
+  | leveling(Glide)
+
 pub type Seat {
-  pub readonly is_on: Bool = true,
-  // Whether it has been off ever since an evacuation.
-  is_evacuated: Bool = false,
+  switch: Switch = :on,
+  state: State = :playing,
   pub strength: Strength = Strength(),
   pub readonly pose: Pose = level,
   pub readonly step: Step = level,
   previous_step: Step = level,
-  is_following: Bool = true,
-  glide: Glide = Glide.from_level(0),
-  gap: Gap = Gap(),
-  // If only a stall has taken the seat from the film, the frames that its fade-in had left.
-  stalled_fade: GlideFrames? = none,
 }
 
 pub fn Seat.new() -> Seat { Seat {} }
 
-pub fn Seat.switch_on(edit self) { (@is_on, @is_evacuated) = (true, false) }
+pub inline fn Seat.is_on(self) -> Bool { @switch is :on }
 
-pub fn Seat.switch_off(edit self) { @is_on = false }
+pub fn Seat.switch_on(edit self) { @switch = :on }
 
-pub fn Seat.evacuate(edit self) { (@is_on, @is_evacuated) = (false, true) }
+pub fn Seat.switch_off(edit self) {
+  if @is_on() { @switch = :off }
+}
+
+pub fn Seat.evacuate(edit self) { @switch = :evacuated }
 
 // This frame's step less the last one's.
 inline fn Seat.speedup(self) -> Pistons { @step.minus(@previous_step) }
@@ -64,7 +91,7 @@ fn Seat.play_weaker(edit self, tick: Tick, dropped: Size, house_limit: Percent, 
 
   claim @is_sound(drive) and @is_after(old self, tick, house_limit, drive)
 
-  if not @is_following and @stalled_fade is none { @strength.leave() }
+  if @state is :leveling(_) { @strength.leave() }
   @strength.skip(dropped, drive)
   is_new_change = @strength.advance(house_limit, drive)
 
@@ -93,7 +120,7 @@ inline fn Seat.advance(edit self, tick: Tick, drive: Drive) {
   }
 
   // A drop or a stall never starts a fade, or sets one back.
-  claim if @is_on and tick is not :pause and (old self).fade_left() is some(before) {
+  claim if @is_on() and tick is not :pause and (old self).fade_left() is some(before) {
     @fade_left() is some(now) and now <= before
   }
 
@@ -103,29 +130,107 @@ inline fn Seat.advance(edit self, tick: Tick, drive: Drive) {
   }
 
   // One that's off or resting comes smoothly a frame nearer to being level, and then stays there.
-  claim if not @is_on or tick.is_rest() { @is_leveling_from(old self, drive) }
-
-  // Nearly always, a seat is playing and can go straight to the lead's pose.
-  if tick is :frame(lead) and @is_playing() and drive.allows(@pose, lead.pose) {
-    return @move_to(lead.pose)
-  }
+  claim if not @is_on() or tick.is_rest() { @is_leveling_from(old self, drive) }
 
   match tick {
-    :frame(lead) | :frame_after_drop(lead) if @is_on => if not @is_following {
-      @rejoin(lead, drive)
-    } else if tick is :frame_after_drop(_) {
-      @open_gap(lead, drive)
+    :frame(lead) if @is_on() => @follow(lead, drive)
+    :frame_after_drop(lead) if @is_on() => @rejoin(lead, drive)
+    :stall if @is_on() => @stall(drive)
+    else => @leave(drive)
+  }
+}
+
+// Plays a frame that comes straight after the last one.
+inline fn Seat.follow(edit self, lead: Lead, drive: Drive) {
+  proved require @is_sound(drive)
+
+  match @state {
+    // Nearly always, a seat is playing and can go straight to the lead's pose.
+    :playing if drive.allows(@pose, lead.pose) => @move_to(lead.pose)
+    :playing | :fading_in(_) | :closing_gap(_, _) => @move_with(lead, drive)
+    :stalled(_, _, _) | :leveling(_) => @rejoin(lead, drive)
+  }
+}
+
+// Plays a frame that doesn't lead on from where the seat is, since the film has jumped or the seat
+// has left it. Coming back starts its braking over, which makes that longer, so it needs room.
+inline fn Seat.rejoin(edit self, lead: Lead, drive: Drive) {
+  proved require @is_sound(drive)
+
+  match @state {
+    :playing => @state = :closing_gap(Gap(), Glide.from_level(0))
+    :fading_in(fade) => @state = :closing_gap(Gap(), fade)
+    :closing_gap(_, _) => {}
+    :stalled(_, gap, fade_left) => {
+      // With no fade left, this frame's own motion may slow the seat enough.
+      has_room = drive.has_room_to_brake(@pose, @step)
+        or fade_left == 0 and drive.has_room_to_brake(@pose, @step.plus(lead.speedup()))
+      if has_room { @state = :closing_gap(gap, Glide.from_level(fade_left)) }
     }
-    else => @leave(drive, is_stall: @is_on and tick is :stall)
+    :leveling(_) => {
+      // A fade waits for twice the room that its braking needs.
+      has_room = drive.has_room_to_brake(@pose, @step.plus(@step))
+      if has_room { @state = :fading_in(Glide(@pose, @step, drive)) }
+    }
   }
 
-  next = match tick {
-    :frame(lead) | :frame_after_drop(lead) if @is_following => if @gap.is_open() {
-      @close_gap(lead, drive)
-    } else {
-      drive.next_pose(@pose, @glide.next(lead.pose, drive), is_following: true)
+  if edit @state is :closing_gap(gap, fade) {
+    open_gap(edit gap, edit fade, @pose, @step, lead, drive)
+  }
+
+  @move_with(lead, drive)
+}
+
+// Starts or carries on the way to level, and keeps what the seat needs to pick the film up again.
+inline fn Seat.stall(edit self, drive: Drive) {
+  proved require @is_sound(drive)
+
+  var glide = @glide_to_level(drive)
+  @move_to(glide.next_to_level(@pose, @step, drive))
+  @state = match @state {
+    :playing => :stalled(glide, Gap(), 0)
+    :fading_in(fade) => :stalled(glide, Gap(), fade.frames_left)
+    :closing_gap(gap, fade) => :stalled(glide, gap, fade.frames_left)
+    :stalled(_, gap, fade_left) => :stalled(glide, gap, fade_left)
+    :leveling(_) => :leveling(glide)
+  }
+}
+
+// Starts or carries on the way to level, and keeps nothing of the film.
+inline fn Seat.leave(edit self, drive: Drive) {
+  proved require @is_sound(drive)
+
+  var glide = @glide_to_level(drive)
+  if @switch is :evacuated { glide.take_shortcut(drive) }
+  @move_to(glide.next_to_level(@pose, @step, drive))
+  @state = :leveling(glide)
+}
+
+// The glide to level that the seat is on, or else a new one.
+inline fn Seat.glide_to_level(self, drive: Drive) -> Glide {
+  match @state {
+    :playing | :fading_in(_) | :closing_gap(_, _) => Glide(@pose, @step, drive)
+    :stalled(glide, _, _) | :leveling(glide) => glide
+  }
+}
+
+// Moves for a frame of the film, as the seat's state calls for. That may end a fade-in or a gap.
+inline fn Seat.move_with(edit self, lead: Lead, drive: Drive) {
+  proved require @is_sound(drive)
+
+  next = match edit @state {
+    :playing => drive.next_pose(@pose, lead.pose)
+    :fading_in(fade) => {
+      wanted = fade.next(lead.pose, drive)
+      if fade.frames_left == 0 { @state = :playing }
+      drive.next_pose(@pose, wanted)
     }
-    else => @glide.next_to_level(@pose, @step, drive)
+    :closing_gap(gap, fade) => {
+      nearer = close_gap(edit gap, edit fade, @pose, @step, lead, drive)
+      if not gap.is_open() { @state = :playing }
+      nearer
+    }
+    :stalled(glide, _, _) | :leveling(glide) => glide.next_to_level(@pose, @step, drive)
   }
 
   @move_to(next)
@@ -137,85 +242,42 @@ inline fn Seat.move_to(edit self, next: Pose) {
   @pose = next
 }
 
-// Starts the way back to level, unless the seat is on it already.
-inline fn Seat.leave(edit self, drive: Drive, is_stall: Bool) {
-  proved require @is_sound(drive)
-
-  claim @is_sound(drive) and not @is_following
-
-  if @is_following {
-    @is_following = false
-    @stalled_fade = @glide.frames_left
-    @glide = Glide(@pose, @step, drive)
-  }
-
-  if not is_stall { @stalled_fade = none }
-  if @is_evacuated { @glide.take_shortcut(drive) }
+// The film has jumped, and a seat will carry on from `pose`, at the speed that it has. If it's
+// fading in, the fade goes on, and the gap takes over its braking.
+fn open_gap(edit gap: Gap, edit fade: Glide, pose: Pose, step: Step, lead: Lead, drive: Drive) {
+  fade.stop_braking()
+  previous = fade.blend(lead.previous, drive)
+  earlier = fade.blend(lead.earlier, drive, frames_ago: 1)
+  gap.open(pose.minus(previous), step.minus(previous.minus(earlier)), lead, drive)
 }
 
-// Rejoining the film starts the braking over, which makes it longer. So a seat that's braking close
-// to the end of its travel carries on until it has room.
-fn Seat.rejoin(edit self, lead: Lead, drive: Drive) {
-  proved require @is_sound(drive) and not @is_following
+// Where a frame takes a seat that's closing a gap, and that took `step` to reach `pose`.
+fn close_gap(
+  edit gap: Gap,
+  edit fade: Glide,
+  pose: Pose,
+  step: Step,
+  lead: Lead,
+  drive: Drive,
+) -> Pose {
+  proved require gap.is_open() and fade.is_sound_fade(drive)
+  proved require fade.frames_left <= gap.frames_left
+  proved require pose.is_within(drive.limits.travel)
 
-  claim if @is_following {
-    @glide.is_sound(drive) and @glide.shortcut is none
-  } else {
-    self == old self
-  }
+  claim result.is_within(drive.limits.travel) and drive.is_safe_move(pose, result)
+  claim fade.is_sound_fade(drive) and fade.frames_left == max(old fade.frames_left - 1, 0)
+  claim if gap.is_open() { fade.frames_left <= gap.frames_left } else { result == lead.pose }
 
-  claim if old @stalled_fade is some(frames) { @fade_left() == frames }
+  size = pose.minus(fade.blend(lead.previous, drive))
+  course = fade.next(lead.pose, drive)
+  if gap.is_overdue(drive) { return gap.catch_up(pose, step, lead, drive) }
 
-  if @stalled_fade is some(frames_left) {
-    // With no fade left, this frame's own motion may slow the seat enough.
-    has_room = drive.has_room_to_brake(@pose, @step)
-      or frames_left == 0 and drive.has_room_to_brake(@pose, @step.plus(lead.speedup()))
-    if not has_room { return }
-    @glide = Glide.from_level(frames_left)
-    @open_gap(lead, drive)
-  } else {
-    // A fade waits for twice the room that its braking needs.
-    if not drive.has_room_to_brake(@pose, @step.plus(@step)) { return }
-    @glide = Glide(@pose, @step, drive)
-    @gap = Gap()
-  }
-
-  @is_following = true
-}
-
-// The film has jumped, and the seat will carry on from where it is, at the speed that it has. If
-// it's fading in, the fade goes on, and the gap takes over its braking.
-fn Seat.open_gap(edit self, lead: Lead, drive: Drive) {
-  claim @gap.is_open() and @glide == (old @glide).without_braking()
-
-  @glide.stop_braking()
-  previous = @glide.blend(lead.previous, drive)
-  earlier = @glide.blend(lead.earlier, drive, frames_ago: 1)
-  @gap.open(@pose.minus(previous), @step.minus(previous.minus(earlier)), lead, drive)
-}
-
-// Where this frame takes a seat that's closing a gap.
-fn Seat.close_gap(edit self, lead: Lead, drive: Drive) -> Pose {
-  require @gap.is_open()
-  proved require @glide.is_sound(drive) and @pose.is_within(drive.limits.travel)
-  proved require @glide.shortcut is none
-
-  claim @glide.shortcut is none
-  claim result.is_within(drive.limits.travel) and drive.is_safe_move(@pose, result)
-  claim @glide.is_sound(drive) and @glide.frames_left == max(old @glide.frames_left - 1, 0)
-  claim if not @gap.is_open() and @glide.frames_left == 0 { result == lead.pose }
-
-  size = @pose.minus(@glide.blend(lead.previous, drive))
-  course = @glide.next(lead.pose, drive)
-
-  if @gap.is_overdue(drive) { return @gap.catch_up(@pose, @step, lead, drive) }
-
-  speedup = course.plus(size).minus(@pose).minus(@step)
-  wanted = course.plus(@gap.next(size, speedup, lead, drive))
-  if drive.allows(@pose, wanted) { return wanted }
+  speedup = course.plus(size).minus(pose).minus(step)
+  wanted = course.plus(gap.next(size, speedup, lead, drive))
+  if drive.allows(pose, wanted) { return wanted }
 
   // The gain has made room for the film, but not for the gap.
-  @gap.give_way(@pose, @step, wanted, course, lead.sudden_step().scaled(@glide.done(drive)), drive)
+  gap.give_way(pose, step, wanted, course, lead.sudden_step().scaled(fade.done(drive)), drive)
 }
 
 // The claims about a seat are written in these terms, which are never compiled.
@@ -228,18 +290,21 @@ pub spec fn Seat.is_within(self, limits: Limits) -> Bool {
 
 // What's true of a seat after every frame.
 pub spec fn Seat.is_sound(self, drive: Drive) -> Bool {
-  @is_within(drive.limits)
-    and @glide.is_sound(drive)
-    and (@stalled_fade else 0) <= drive.glide_frames
-    and not (@is_on and @is_evacuated)
-    and if @is_following {
-      @glide.shortcut is none
-        and drive.can_stop(@pose.front, @step.front)
-        and drive.can_stop(@pose.left, @step.left)
-        and drive.can_stop(@pose.right, @step.right)
-    } else {
-      @glide.has_led_to(@pose, @step, drive)
-    }
+  can_stop = drive.can_stop(@pose.front, @step.front)
+    and drive.can_stop(@pose.left, @step.left)
+    and drive.can_stop(@pose.right, @step.right)
+  @is_within(drive.limits) and match @state {
+    :playing => can_stop
+    :fading_in(fade) => can_stop and fade.is_sound_fade(drive) and fade.frames_left > 0
+    :closing_gap(gap, fade) => can_stop
+      and fade.is_sound_fade(drive)
+      and gap.is_open()
+      and fade.frames_left <= gap.frames_left
+    :stalled(glide, _, fade_left) => glide.is_sound(drive)
+      and glide.has_led_to(@pose, @step, drive)
+      and fade_left <= drive.glide_frames
+    :leveling(glide) => glide.is_sound(drive) and glide.has_led_to(@pose, @step, drive)
+  }
 }
 
 // Whether a frame's time has passed since `before`, and has kept each of `advance`'s claims at the
@@ -258,18 +323,33 @@ spec fn Seat.is_after(self, before: Seat, tick: Tick, house_limit: Percent, driv
           @pose,
         )
     })
-    and (if @is_on and tick is not :pause and before.fade_left() is some(frames) {
+    and (if @is_on() and tick is not :pause and before.fade_left() is some(frames) {
       @fade_left() is some(now) and now <= frames
     })
     and (if before.is_closing_gap() and @is_playing_steadily(house_limit, drive) {
       if tick is :frame(lead) | :frame_after_drop(lead) { @pose == lead.pose.at_percent(percent) }
     })
-    and (if not @is_on or tick.is_rest() { @is_leveling_from(before, drive) })
+    and (if not @is_on() or tick.is_rest() { @is_leveling_from(before, drive) })
 }
+
+// Whether the seat is on, and has finished joining the film and closing any gap.
+pub spec fn Seat.is_playing(self) -> Bool { @is_on() and @state is :playing }
 
 // Whether the seat is playing, with no change of strength under way or about to start.
 pub spec fn Seat.is_playing_steadily(self, house_limit: Percent, drive: Drive) -> Bool {
   @is_playing() and @strength.is_steady(house_limit, drive)
+}
+
+pub spec fn Seat.is_closing_gap(self) -> Bool { @state is :closing_gap(_, _) }
+
+// How many frames of the film the seat needs to finish fading in, unless it has to start over.
+pub spec fn Seat.fade_left(self) -> Int? {
+  match @state {
+    :playing => 0
+    :fading_in(fade) | :closing_gap(_, fade) => fade.frames_left
+    :stalled(_, _, fade_left) => fade_left
+    :leveling(_) => none
+  }
 }
 
 pub spec fn Seat.set_to(self, setting: Percent) -> Seat {
@@ -279,40 +359,46 @@ pub spec fn Seat.set_to(self, setting: Percent) -> Seat {
 }
 
 pub spec fn Seat.switched(self, is_on: Bool) -> Seat {
-  Seat { ..self, is_on, is_evacuated: @is_evacuated and not is_on }
+  Seat {
+    ..self,
+    switch: if is_on { :on } else if @switch is :evacuated { :evacuated } else { :off },
+  }
 }
 
-pub spec fn Seat.evacuated(self) -> Seat { Seat { ..self, is_on: false, is_evacuated: true } }
+pub spec fn Seat.evacuated(self) -> Seat { Seat { ..self, switch: :evacuated } }
 
-// Whether the seat is on, and has finished joining the film and closing any gap.
-pub inline fn Seat.is_playing(self) -> Bool {
-  @is_on and @is_following and @glide.frames_left == 0 and not @gap.is_open()
+// An evacuation lasts while the seat is still off, or is still on the shortcut that it was given.
+pub spec fn Seat.is_in_evacuation(self) -> Bool { @switch is :evacuated or @shortcut() is not none }
+
+spec fn Seat.shortcut(self) -> Shortcut? {
+  match @state {
+    :playing | :fading_in(_) | :closing_gap(_, _) => none
+    :stalled(glide, _, _) | :leveling(glide) => glide.shortcut
+  }
 }
 
-pub spec fn Seat.is_closing_gap(self) -> Bool { @is_following and @gap.is_open() }
-
-// How many frames of the film the seat needs to finish fading in, unless it has to start over.
-pub spec fn Seat.fade_left(self) -> Int? {
-  if @is_following { @glide.frames_left } else { @stalled_fade }
+// Whether the seat's switch is as it was, and it's only in an evacuation if it was before.
+pub spec fn Seat.is_switched_as(self, before: Seat) -> Bool {
+  @switch == before.switch and (before.is_in_evacuation() or not @is_in_evacuation())
 }
 
 // Whether the seat is level, with no speed left to lose.
 pub spec fn Seat.is_idle(self) -> Bool {
-  @pose == level and @step == level and (@is_following or @glide.is_idle())
+  @pose == level and @step == level and match @state {
+    :playing | :fading_in(_) | :closing_gap(_, _) => true
+    :stalled(glide, _, _) | :leveling(glide) => glide.is_idle()
+  }
 }
 
 // The most frames that the seat needs to become level, if it's off or resting from now on.
 pub spec fn Seat.frames_to_level(self, drive: Drive) -> Int {
   if @is_idle() { return 0 }
-  frames = if @is_following { drive.glide_frames } else { @glide.frames_to_level() }
-  if @is_evacuated { min(frames, drive.longest_evacuation()) } else { frames }
+  frames = @glide_to_level(drive).frames_to_level()
+  if @switch is :evacuated { min(frames, drive.longest_evacuation()) } else { frames }
 }
 
-// The glide that a switch-off would give the seat, or has given it, with no shortcut. For a seat
-// that's level already, that takes no time.
-spec fn Seat.way_back(self, drive: Drive) -> Glide {
-  (if @is_following { Glide(@pose, @step, drive) } else { @glide }).without_shortcut()
-}
+// The glide that a switch-off would give the seat, or has given it, with no shortcut.
+spec fn Seat.way_back(self, drive: Drive) -> Glide { @glide_to_level(drive).without_shortcut() }
 
 pub spec fn Seat.is_on_way_back_from(self, before: Seat, drive: Drive) -> Bool {
   @way_back(drive).is_after(before.way_back(drive), drive)
@@ -320,16 +406,6 @@ pub spec fn Seat.is_on_way_back_from(self, before: Seat, drive: Drive) -> Bool {
 
 pub spec fn Seat.has_way_back_of(self, other: Seat, drive: Drive) -> Bool {
   @way_back(drive) == other.way_back(drive)
-}
-
-// An evacuation lasts while the seat is still off, or is still on the shortcut that it was given.
-pub spec fn Seat.is_in_evacuation(self) -> Bool { @is_evacuated or @glide.shortcut is not none }
-
-// Whether the seat's switch is as it was, and it's only in an evacuation if it was before.
-pub spec fn Seat.is_switched_as(self, before: Seat) -> Bool {
-  @is_on == before.is_on
-    and @is_evacuated == before.is_evacuated
-    and (before.is_in_evacuation() or not @is_in_evacuation())
 }
 
 // Whether the seat has come a frame nearer to being level, with no jump in its speed.

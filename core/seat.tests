@@ -105,7 +105,7 @@ test "a seat starts to rejoin the film by the time that it has braked, on any ri
 
   for _ in 0..paused { seat.advance(:pause, drive) }
   for _ in 0..=max(drive.brake_frames - paused, 0) { seat.advance(frame_at(pose), drive) }
-  expect seat.is_following
+  expect seat.state is :playing | :fading_in(_)
 }
 
 // This lead makes for each goal in turn as fast as it may, which is harder to follow than any film.

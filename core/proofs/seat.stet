@@ -10,5 +10,5 @@ pub proof fn is_no_farther_out(seat: Seat, calm: Seat, drive: Drive) {
 
   claim seat.pose.is_between(level, calm.pose)
 
-  shortcut_is_never_behind(seat.way_back(drive), seat.glide.shortcut, drive)
+  shortcut_is_never_behind(seat.way_back(drive), seat.shortcut(), drive)
 }
