@@ -428,9 +428,7 @@ spec fn are_easing(now: [Seat], before: [Seat], house_limit: Percent, drive: Dri
 // Whether no seat that's on has had a fade-in started or set back.
 spec fn are_as_faded_in(now: [Seat], before: [Seat]) -> Bool {
   now.size == before.size and every i, seat in now {
-    if seat.is_on() and before[i].fade_left() is some(frames) {
-      seat.fade_left() is some(left) and 0 <= left <= frames
-    }
+    if seat.is_on() { seat.is_as_faded_in(before[i]) }
   }
 }
 

@@ -247,6 +247,12 @@ pub spec fn Drive.can_stop(self, height: Int, step: Int) -> Bool {
   @stops_within(@limits.travel, height, step)
 }
 
+pub spec fn Drive.can_brake(self, pose: Pistons, step: Pistons) -> Bool {
+  @can_stop(pose.front, step.front)
+    and @can_stop(pose.left, step.left)
+    and @can_stop(pose.right, step.right)
+}
+
 // Whether one frame's move is within the top speed, and leaves every piston room to brake.
 pub spec fn Drive.is_safe_move(self, from: Pistons, to: Pistons) -> Bool {
   to.is_near(from, @limits.step)

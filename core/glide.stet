@@ -24,6 +24,13 @@ pub type Glide {
 
 // A new glide starts from exactly where the seat is, at the speed that it has.
 pub inline fn Glide.new(pose: Pose, step: Step, drive: Drive) -> Glide {
+  claim result.has_led_to(pose, step, drive)
+  claim if pose.is_within(drive.limits.travel)
+      and step.is_within(drive.limits.step)
+      and drive.can_brake(pose, step) {
+    result.is_sound(drive)
+  }
+
   proof {
     starts_on_course(drive, pose.front, step.front)
     starts_on_course(drive, pose.left, step.left)
@@ -35,6 +42,10 @@ pub inline fn Glide.new(pose: Pose, step: Step, drive: Drive) -> Glide {
 
 // The last so many frames of a glide that started level and still.
 pub inline fn Glide.from_level(frames_left: GlideFrames) -> Glide {
+  claim every drive: Drive {
+    if frames_left <= drive.glide_frames { result.is_sound(drive) }
+  }
+
   Glide { braking: level, first_step: level, frames_left }
 }
 

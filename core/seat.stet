@@ -110,9 +110,7 @@ fn Seat.play_weaker(edit self, tick: Tick, dropped: Size, house_limit: Percent, 
 inline fn Seat.advance(edit self, tick: Tick, drive: Drive) {
   proved require @is_sound(drive)
 
-  claim @is_sound(drive)
-  claim @pose.is_near(old @pose, drive.limits.step) and @step == @pose.minus(old @pose)
-  claim @is_switched_as(old self)
+  claim @has_moved_from(old self, drive)
 
   // A seat that's playing the film departs from it only by reducing all three pistons together.
   claim if (old self).is_playing() and tick is :frame(lead) {
@@ -120,9 +118,7 @@ inline fn Seat.advance(edit self, tick: Tick, drive: Drive) {
   }
 
   // A drop or a stall never starts a fade, or sets one back.
-  claim if @is_on() and tick is not :pause and (old self).fade_left() is some(before) {
-    @fade_left() is some(now) and now <= before
-  }
+  claim if @is_on() and tick is not :pause { @is_as_faded_in(old self) }
 
   // A gap only ends with the seat exactly in step.
   claim if (old self).is_closing_gap() and @is_playing() {
@@ -157,6 +153,9 @@ inline fn Seat.follow(edit self, lead: Lead, drive: Drive) {
 inline fn Seat.rejoin(edit self, lead: Lead, drive: Drive) {
   proved require @is_sound(drive)
 
+  claim @has_moved_from(old self, drive) and @is_as_faded_in(old self)
+  claim if (old self).is_closing_gap() and @state is :playing { @pose == lead.pose }
+
   match @state {
     :playing => @state = :closing_gap(Gap(), Glide.from_level(0))
     :fading_in(fade) => @state = :closing_gap(Gap(), fade)
@@ -170,6 +169,7 @@ inline fn Seat.rejoin(edit self, lead: Lead, drive: Drive) {
     :leveling(_) => {
       // A fade waits for twice the room that its braking needs.
       has_room = drive.has_room_to_brake(@pose, @step.plus(@step))
+      prove if has_room { drive.can_brake(@pose, @step) }
       if has_room { @state = :fading_in(Glide(@pose, @step, drive)) }
     }
   }
@@ -183,7 +183,10 @@ inline fn Seat.rejoin(edit self, lead: Lead, drive: Drive) {
 
 // Starts or carries on the way to level, and keeps what the seat needs to pick the film up again.
 inline fn Seat.stall(edit self, drive: Drive) {
-  proved require @is_sound(drive)
+  proved require @is_sound(drive) and @is_on()
+
+  claim @has_moved_from(old self, drive) and @is_as_faded_in(old self)
+  claim @is_leveling_from(old self, drive)
 
   var glide = @glide_to_level(drive)
   @move_to(glide.next_to_level(@pose, @step, drive))
@@ -199,6 +202,8 @@ inline fn Seat.stall(edit self, drive: Drive) {
 // Starts or carries on the way to level, and keeps nothing of the film.
 inline fn Seat.leave(edit self, drive: Drive) {
   proved require @is_sound(drive)
+
+  claim @has_moved_from(old self, drive) and @is_leveling_from(old self, drive)
 
   var glide = @glide_to_level(drive)
   if @switch is :evacuated { glide.take_shortcut(drive) }
@@ -216,7 +221,14 @@ inline fn Seat.glide_to_level(self, drive: Drive) -> Glide {
 
 // Moves for a frame of the film, as the seat's state calls for. That may end a fade-in or a gap.
 inline fn Seat.move_with(edit self, lead: Lead, drive: Drive) {
-  proved require @is_sound(drive)
+  proved require @is_within(drive.limits) and @has_sound_state(drive)
+
+  claim @has_moved_from(old self, drive) and @is_as_faded_in(old self)
+  claim if (old self).is_closing_gap() and @state is :playing { @pose == lead.pose }
+  claim if old @state is :playing {
+    @state is :playing
+      and drive.is_chase(old @pose, lead.pose.shrunk_to(drive.limits.travel), @pose)
+  }
 
   next = match edit @state {
     :playing => drive.next_pose(@pose, lead.pose)
@@ -245,6 +257,11 @@ inline fn Seat.move_to(edit self, next: Pose) {
 // The film has jumped, and a seat will carry on from `pose`, at the speed that it has. If it's
 // fading in, the fade goes on, and the gap takes over its braking.
 fn open_gap(edit gap: Gap, edit fade: Glide, pose: Pose, step: Step, lead: Lead, drive: Drive) {
+  proved require fade.is_sound_fade(drive)
+
+  claim fade.is_sound_fade(drive) and fade.frames_left == old fade.frames_left
+  claim gap.frames_left == drive.glide_frames
+
   fade.stop_braking()
   previous = fade.blend(lead.previous, drive)
   earlier = fade.blend(lead.earlier, drive, frames_ago: 1)
@@ -288,23 +305,37 @@ pub spec fn Seat.is_within(self, limits: Limits) -> Bool {
     and @previous_step.is_within(limits.step)
 }
 
-// What's true of a seat after every frame.
+// What's true of a seat after every frame. One that's following the film has room to brake.
 pub spec fn Seat.is_sound(self, drive: Drive) -> Bool {
-  can_stop = drive.can_stop(@pose.front, @step.front)
-    and drive.can_stop(@pose.left, @step.left)
-    and drive.can_stop(@pose.right, @step.right)
-  @is_within(drive.limits) and match @state {
-    :playing => can_stop
-    :fading_in(fade) => can_stop and fade.is_sound_fade(drive) and fade.frames_left > 0
-    :closing_gap(gap, fade) => can_stop
-      and fade.is_sound_fade(drive)
-      and gap.is_open()
-      and fade.frames_left <= gap.frames_left
+  @is_within(drive.limits)
+    and @has_sound_state(drive)
+    and if @state is :playing | :fading_in(_) | :closing_gap(_, _) { drive.can_brake(@pose, @step) }
+}
+
+spec fn Seat.has_sound_state(self, drive: Drive) -> Bool {
+  match @state {
+    :playing => true
+    :fading_in(fade) => fade.is_sound_fade(drive) and fade.frames_left > 0
+    :closing_gap(gap, fade) =>
+      fade.is_sound_fade(drive) and gap.is_open() and fade.frames_left <= gap.frames_left
     :stalled(glide, _, fade_left) => glide.is_sound(drive)
       and glide.has_led_to(@pose, @step, drive)
       and fade_left <= drive.glide_frames
     :leveling(glide) => glide.is_sound(drive) and glide.has_led_to(@pose, @step, drive)
   }
+}
+
+// Whether the seat has made one move since `before`, within its limits.
+spec fn Seat.has_moved_from(self, before: Seat, drive: Drive) -> Bool {
+  @is_sound(drive)
+    and @pose.is_near(before.pose, drive.limits.step)
+    and @step == @pose.minus(before.pose)
+    and @is_switched_as(before)
+}
+
+// Whether no fade-in has been started or set back since `before`.
+pub spec fn Seat.is_as_faded_in(self, before: Seat) -> Bool {
+  if before.fade_left() is some(frames) { @fade_left() is some(left) and 0 <= left <= frames }
 }
 
 // Whether a frame's time has passed since `before`, and has kept each of `advance`'s claims at the
@@ -323,9 +354,7 @@ spec fn Seat.is_after(self, before: Seat, tick: Tick, house_limit: Percent, driv
           @pose,
         )
     })
-    and (if @is_on() and tick is not :pause and before.fade_left() is some(frames) {
-      @fade_left() is some(now) and now <= frames
-    })
+    and (if @is_on() and tick is not :pause { @is_as_faded_in(before) })
     and (if before.is_closing_gap() and @is_playing_steadily(house_limit, drive) {
       if tick is :frame(lead) | :frame_after_drop(lead) { @pose == lead.pose.at_percent(percent) }
     })
