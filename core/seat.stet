@@ -199,8 +199,9 @@ inline fn Seat.stall(edit self, drive: Drive) {
   }
 }
 
-// Starts or carries on the way to level, and keeps nothing of the film.
-inline fn Seat.leave(edit self, drive: Drive) {
+// Starts or carries on the way to level, and keeps nothing of the film. Seats that are off are
+// quicker if this isn't inline.
+fn Seat.leave(edit self, drive: Drive) {
   proved require @is_sound(drive)
 
   claim @has_moved_from(old self, drive) and @is_leveling_from(old self, drive)

@@ -83,7 +83,7 @@ pub fn Strength.advance(edit self, house_limit: Percent, drive: Drive) -> Bool {
 }
 
 // The lead as this seat plays it.
-pub fn Strength.applied_to(self, lead: Lead, drive: Drive) -> Lead {
+pub inline fn Strength.applied_to(self, lead: Lead, drive: Drive) -> Lead {
   claim result.pose.is_between(level, lead.pose)
   claim if @frames_left(drive) == 0 { result.pose == lead.pose.at_percent(@aim) }
   claim result.pose.is_between(
