@@ -7,7 +7,7 @@
 //                   a frame                   a frame after a drop      a stall
 //     playing       playing                   closing_gap               stalled
 //     fading_in     playing, once it's over   closing_gap               stalled
-//     closing_gap   playing, once it's shut   closing_gap               stalled
+//     closing_gap   playing, once it's over   closing_gap               stalled
 //     stalled       closing_gap, given room   closing_gap, given room   stalled
 //     leveling      fading_in, given room     fading_in, given room     leveling
 //
@@ -96,7 +96,7 @@ fn Seat.play_weaker(edit self, tick: Tick, dropped: Size, house_limit: Percent, 
   is_new_change = @strength.advance(house_limit, drive)
 
   // A change opens a gap, as a drop does. It stays empty unless a limit holds the seat back, and
-  // then the seat catches up gently.
+  // then the seat makes that up gently.
   own_tick: Tick = match tick {
     :frame(lead) if not is_new_change => :frame(@strength.applied_to(lead, drive))
     :frame(lead) | :frame_after_drop(lead) => :frame_after_drop(@strength.applied_to(lead, drive))

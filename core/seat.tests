@@ -15,6 +15,44 @@ fn rocked_for(frames: Int) -> Seat {
 // The hardest that any piston is speeding up or slowing down, in mm/s².
 fn Seat.jolt(self) -> Int { @speedup().reach() * 50 * 50 / mm }
 
+fn Seat.state_name(self) -> Str {
+  match @state {
+    :playing => "playing"
+    :fading_in(_) => "fading_in"
+    :closing_gap(_, _) => "closing_gap"
+    :stalled(_, _, _) => "stalled"
+    :leveling(_) => "leveling"
+  }
+}
+
+test "each tick leads from one state to another as the table in seat.stet says" {
+  (frame, drop) = (frame_at(level), Tick.frame_after_drop(Lead {}))
+  ways_in: List<List<Tick>> = [[], [:pause, frame], [drop], [:stall], [:pause]]
+  rows = [
+    ["playing", "playing", "closing_gap", "stalled"],
+    ["fading_in", "fading_in", "closing_gap", "stalled"],
+    ["closing_gap", "closing_gap", "closing_gap", "stalled"],
+    ["stalled", "closing_gap", "closing_gap", "stalled"],
+    ["leveling", "fading_in", "fading_in", "leveling"],
+  ]
+
+  row = each(0..5)
+  var seat = Seat()
+  for tick in ways_in[row] { seat.advance(tick, standard) }
+  expect seat.state_name() == rows[row][0]
+  for column, tick in [frame, drop, :stall, :pause] {
+    var on = copy seat, off = copy seat
+    off.switch_off()
+    on.advance(tick, standard)
+    off.advance(tick, standard)
+    expect on.state_name() == if tick is :pause { "leveling" } else { rows[row][column + 1] }
+    expect off.state_name() == "leveling"
+  }
+
+  for _ in 0..standard.glide_frames { seat.advance(frame, standard) }
+  expect seat.state_name() == "playing"
+}
+
 test "a seat plays a pose that's within its limits exactly" {
   frame = each(0..50)
   expect rocked_for(frame + 1).pose == rocking(frame)
