@@ -66,7 +66,7 @@ fn Gap.is_empty(self) -> Bool { @plan == level and @slip.step == level }
 pub fn Gap.open(edit self, size: Step, extra_step: Pistons, lead: Lead, drive: Drive) {
   require extra_step.fits(1 << 33)
 
-  claim @frames_left == drive.glide_frames
+  claim @frames_left == drive.glide_frames and @age == 0
 
   slip = Slip {
     step: extra_step.minus(in_nanometers(@curve_step)),
@@ -90,7 +90,7 @@ pub fn Gap.next(edit self, size: Step, speedup: Pistons, lead: Lead, drive: Driv
   require not @is_overdue(drive) and speedup.fits(1 << 33)
   proved require @is_open()
 
-  claim @frames_left == old @frames_left - 1
+  claim @frames_left == old @frames_left - 1 and @age == old @age + 1
   claim if not @is_open() { result == level }
 
   @age += 1
@@ -296,4 +296,9 @@ fn catching_step(size: Int, film_step: Int, last: Int, hardest: Size, drive: Dri
   // From this step, a correction on each frame can still stop it at the film.
   closing = size.abs().isqrt() * drive.max_correction.isqrt()
   (film_step - size.clamp(-closing, closing)).clamp(last - hardest, last + hardest)
+}
+
+// Whether a fade-in with so many frames left will be over before the gap has closed or is overdue.
+pub spec fn Gap.outlasts(self, fade_left: Int, drive: Drive) -> Bool {
+  fade_left <= @frames_left and fade_left <= max(drive.glide_frames - @age, 0)
 }

@@ -210,6 +210,8 @@ pub spec fn Glide.is_after(self, before: Glide, drive: Drive) -> Bool {
 // Whether the imaginary seat is level and still, so that a glide to level has nothing to do.
 pub spec fn Glide.is_idle(self) -> Bool { @braking == level and @first_step == level }
 
+pub spec fn Glide.without_braking(self) -> Glide { Glide { ..self, first_step: level } }
+
 // The same glide to level as a switch-off would make it. If it's idle, that takes no time.
 pub spec fn Glide.without_shortcut(self) -> Glide {
   Glide { ..self, frames_left: if @is_idle() { 0 } else { @frames_left }, shortcut: none }

@@ -153,8 +153,14 @@ inline fn Seat.follow(edit self, lead: Lead, drive: Drive) {
 inline fn Seat.rejoin(edit self, lead: Lead, drive: Drive) {
   proved require @is_sound(drive)
 
-  claim @has_moved_from(old self, drive) and @is_as_faded_in(old self)
+  claim @has_moved_from(old self, drive)
   claim if (old self).is_closing_gap() and @state is :playing { @pose == lead.pose }
+
+  // A seat that has to wait carries on toward level, and one that doesn't picks its fade-in up.
+  claim if not @is_following() { @is_on_way_back_from(old self, drive) }
+  claim if (old self).fade_left() is some(frames) {
+    @fade_left() == if @is_following() { max(frames - 1, 0) } else { frames }
+  }
 
   match @state {
     :playing => @state = :closing_gap(Gap(), Glide.from_level(0))
@@ -185,7 +191,7 @@ inline fn Seat.rejoin(edit self, lead: Lead, drive: Drive) {
 inline fn Seat.stall(edit self, drive: Drive) {
   proved require @is_sound(drive) and @is_on()
 
-  claim @has_moved_from(old self, drive) and @is_as_faded_in(old self)
+  claim @has_moved_from(old self, drive) and @fade_left() == (old self).fade_left()
   claim @is_leveling_from(old self, drive)
 
   var glide = @glide_to_level(drive)
@@ -205,6 +211,7 @@ fn Seat.leave(edit self, drive: Drive) {
   proved require @is_sound(drive)
 
   claim @has_moved_from(old self, drive) and @is_leveling_from(old self, drive)
+  claim not @is_following()
 
   var glide = @glide_to_level(drive)
   if @switch is :evacuated { glide.take_shortcut(drive) }
@@ -224,7 +231,12 @@ inline fn Seat.glide_to_level(self, drive: Drive) -> Glide {
 inline fn Seat.move_with(edit self, lead: Lead, drive: Drive) {
   proved require @is_within(drive.limits) and @has_sound_state(drive)
 
-  claim @has_moved_from(old self, drive) and @is_as_faded_in(old self)
+  claim @has_moved_from(old self, drive) and @is_following() == (old self).is_following()
+  claim if not @is_following() { @is_on_way_back_from(old self, drive) }
+  claim if (old self).fade_left() is some(frames) {
+    @fade_left() == if @is_following() { max(frames - 1, 0) } else { frames }
+  }
+
   claim if (old self).is_closing_gap() and @state is :playing { @pose == lead.pose }
   claim if old @state is :playing {
     @state is :playing
@@ -260,8 +272,8 @@ inline fn Seat.move_to(edit self, next: Pose) {
 fn open_gap(edit gap: Gap, edit fade: Glide, pose: Pose, step: Step, lead: Lead, drive: Drive) {
   proved require fade.is_sound_fade(drive)
 
-  claim fade.is_sound_fade(drive) and fade.frames_left == old fade.frames_left
-  claim gap.frames_left == drive.glide_frames
+  claim fade.is_sound_fade(drive) and fade == (old fade).without_braking()
+  claim gap.is_open() and gap.outlasts(fade.frames_left, drive)
 
   fade.stop_braking()
   previous = fade.blend(lead.previous, drive)
@@ -279,12 +291,13 @@ fn close_gap(
   drive: Drive,
 ) -> Pose {
   proved require gap.is_open() and fade.is_sound_fade(drive)
-  proved require fade.frames_left <= gap.frames_left
+  proved require gap.outlasts(fade.frames_left, drive)
   proved require pose.is_within(drive.limits.travel)
 
   claim result.is_within(drive.limits.travel) and drive.is_safe_move(pose, result)
   claim fade.is_sound_fade(drive) and fade.frames_left == max(old fade.frames_left - 1, 0)
-  claim if gap.is_open() { fade.frames_left <= gap.frames_left } else { result == lead.pose }
+  claim gap.outlasts(fade.frames_left, drive)
+  claim if not gap.is_open() { result == lead.pose }
 
   size = pose.minus(fade.blend(lead.previous, drive))
   course = fade.next(lead.pose, drive)
@@ -310,15 +323,17 @@ pub spec fn Seat.is_within(self, limits: Limits) -> Bool {
 pub spec fn Seat.is_sound(self, drive: Drive) -> Bool {
   @is_within(drive.limits)
     and @has_sound_state(drive)
-    and if @state is :playing | :fading_in(_) | :closing_gap(_, _) { drive.can_brake(@pose, @step) }
+    and if @is_following() { drive.can_brake(@pose, @step) }
 }
+
+spec fn Seat.is_following(self) -> Bool { @state is :playing | :fading_in(_) | :closing_gap(_, _) }
 
 spec fn Seat.has_sound_state(self, drive: Drive) -> Bool {
   match @state {
     :playing => true
     :fading_in(fade) => fade.is_sound_fade(drive) and fade.frames_left > 0
     :closing_gap(gap, fade) =>
-      fade.is_sound_fade(drive) and gap.is_open() and fade.frames_left <= gap.frames_left
+      fade.is_sound_fade(drive) and gap.is_open() and gap.outlasts(fade.frames_left, drive)
     :stalled(glide, _, fade_left) => glide.is_sound(drive)
       and glide.has_led_to(@pose, @step, drive)
       and fade_left <= drive.glide_frames
