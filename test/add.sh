@@ -30,8 +30,10 @@ pub fn wait(edit row: Row) {
 END
 stet check claims.stet
 
-# The README's example is its only block of Stet.
-sed -n '/^```stet$/,/^```$/p' "$package/README.md" | grep -v '^```' >example.stet
+# The README's example is its only block of Stet, and what that prints is its only block of text.
+block() { sed -n "/^\`\`\`$1\$/,/^\`\`\`\$/p" "$package/README.md" | grep -v '^```'; }
+block stet >example.stet
+block text >expected.txt
 stet build example.stet -o example
 ./example >printed.txt
-test "$(wc -l <printed.txt)" -eq 120
+diff expected.txt printed.txt

@@ -1,4 +1,5 @@
-// What a rider feels when the camera jumps between two shots.
+// A force over 100,000 mm/s², as in a cut between two shots, plays as if it were scaled down to
+// that.
 
 import seats { Film, FrameRate, Motion, Pistons, Rig, Row, Tuning }
 import ./helpers/ride { Ride }

@@ -1,5 +1,5 @@
-// A plain version of a seat that follows the film: floats, meters and seconds, and the whole film
-// at once. It calls none of the package's code.
+// A seat agrees with a plain version of one: floats, meters and seconds, and the whole film at
+// once. That model calls none of the package's code.
 
 import seats { Film, FrameRate, Motion, Percent, Pistons, Rig, Row, Tuning }
 

@@ -1,4 +1,4 @@
-// What a rider feels around a movement that's too big for the pistons.
+// A movement that's too big for the pistons is played smaller, and never takes the tilt away.
 
 import seats { Film, FrameRate, Motion, RateTerm, Rig, Row }
 import ./helpers/rigs { heights, hundredths }
