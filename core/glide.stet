@@ -31,12 +31,6 @@ pub inline fn Glide.new(pose: Pose, step: Step, drive: Drive) -> Glide {
     result.is_sound(drive)
   }
 
-  proof {
-    starts_on_course(drive, pose.front, step.front)
-    starts_on_course(drive, pose.left, step.left)
-    starts_on_course(drive, pose.right, step.right)
-  }
-
   Glide { braking: pose, first_step: step, frames_left: drive.glide_frames }
 }
 

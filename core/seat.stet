@@ -175,7 +175,6 @@ inline fn Seat.rejoin(edit self, lead: Lead, drive: Drive) {
     :leveling(_) => {
       // A fade waits for twice the room that its braking needs.
       has_room = drive.has_room_to_brake(@pose, @step.plus(@step))
-      prove if has_room { drive.can_brake(@pose, @step) }
       if has_room { @state = :fading_in(Glide(@pose, @step, drive)) }
     }
   }

@@ -38,10 +38,6 @@ spec fn is_on_course(
       == eased(drive, shortcut, braking - braking_step(drive, first_step, elapsed), elapsed - 1)
 }
 
-proof fn starts_on_course(drive: Drive, height: Int, step: Int) {
-  claim is_on_course(drive, none, height, step, height, step, 0)
-}
-
 // A frame of braking keeps a piston within its limit, and on course to stop there.
 proof fn brakes_in_time(
   drive: Drive,
